@@ -1,0 +1,3 @@
+# Ensemble tempo peer
+
+A UDP peer that keeps several composers' sequencers on one beat timeline.
