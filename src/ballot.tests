@@ -1,0 +1,43 @@
+import random
+
+fn proposal(bar: Bar, setting: Setting, revision: Revision = 0, author: PeerId = 1) -> Proposal {
+  Proposal { bar, setting, revision, author }
+}
+
+test "the higher revision wins, then the higher author, and then the higher value" {
+  (winner, loser) = each(
+    (proposal(5, :tempo(90), revision: 1), proposal(5, :tempo(140), author: 9)),
+    (proposal(5, :tempo(90), author: 9), proposal(5, :tempo(140))),
+    (proposal(5, :meter(7)), proposal(5, :meter(3))),
+  )
+  expect tally([winner, loser]).in_order() == [winner]
+  expect tally([loser, winner]).in_order() == [winner]
+}
+
+test "a tempo and a meter share a barline" {
+  heard = [proposal(9, :tempo(60)), proposal(5, :meter(3)), proposal(5, :tempo(90))]
+  expect tally(heard).in_order() == [heard[2], heard[1], heard[0]]
+}
+
+test "a repeat isn't news" {
+  var ballot = Ballot.new()
+  expect ballot.hear(proposal(5, :meter(3)))
+  expect not ballot.hear(proposal(5, :meter(3)))
+}
+
+type EarlyBar = Int where 1 <= it <= 4
+
+test "a full ballot keeps the same winners in any order" (
+  drafts: List<(EarlyBar, Setting, PeerId)>,
+  seed: u32,
+) {
+  heard = drafts.map(((bar, setting, author)) => proposal(bar, setting, author: author))
+  var shuffled = heard + heard, rng = random.new(seed), ballot = Ballot.new()
+  rng.shuffle(edit shuffled)
+  for one in shuffled {
+    _ = ballot.hear(one)
+    ballot.keep_earliest(3)
+  }
+
+  expect ballot.in_order() == tally(heard).in_order().first_items(3)
+}
