@@ -5,6 +5,7 @@ pub const max_bar = 10_000_000_000  // At any tempo and meter, this takes over t
 // A tick is how far the music moves in a microsecond at 0.001 beats per minute. So a tempo's units
 // are ticks per microsecond, and playing needs no rounding.
 pub const ticks_per_beat = 60_000_000_000
+pub const max_bar_micros = 384_000_000  // 64 beats at 10 a minute
 
 pub type Thousandths = Decimal(3)
 pub type Tempo = Thousandths where 10 <= it <= 1000  // beats per minute
@@ -15,8 +16,14 @@ pub type Ticks = Int where 0 <= it <= 64 * ticks_per_beat
 // The tempo and meter of a bar.
 pub data Pulse { tempo: Tempo, meter: Meter }
 
+// A place in the music. It has its own meter, because a bar that has begun keeps its length, even
+// if news comes that it should have had another.
+pub data Position { bar: Bar, meter: Meter, ticks: Ticks } where ticks < meter * ticks_per_beat
+
+pub fn Position.ticks_left(self) -> Int { @meter * ticks_per_beat - @ticks }
+
 pub fn Pulse.bar_micros(self) -> Int {
-  claim 60_000 <= result <= 384_000_000
+  claim 60_000 <= result <= max_bar_micros
 
   @meter * ticks_per_beat / @tempo.units
 }
