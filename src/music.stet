@@ -22,6 +22,10 @@ pub data Position { bar: Bar, meter: Meter, ticks: Ticks } where ticks < meter *
 
 pub fn Position.ticks_left(self) -> Int { @meter * ticks_per_beat - @ticks }
 
+pub spec fn is_at_or_after(later: Position, earlier: Position) -> Bool {
+  later.bar > earlier.bar or later.bar == earlier.bar and later.ticks >= earlier.ticks
+}
+
 pub fn Pulse.bar_micros(self) -> Int {
   claim 60_000 <= result <= max_bar_micros
 
