@@ -1,20 +1,51 @@
 // The text that a sequencer and its peer exchange, one line to a datagram.
+import ./clock { millisecond }
+import ./music { Bar, Meter, Pulse, Tempo, Thousandths, ticks_per_beat }
+import ./session { Report }
 
-pub type Command = locate
+pub type Command = locate | start(Pulse)
 
-pub type Reply = waiting
+pub table Refusal | explanation: Str {
+  bad_tempo       | "a tempo is from 10 to 1000, with at most three decimal places"
+  bad_meter       | "a meter is a whole number from 1 to 64"
+  bad_arguments   | "write start TEMPO METER or where"
+  already_started | "the ensemble is already playing"
+}
 
-// Returns none for anything that isn't a command. That gets no reply, so that two programs can't
-// answer each other's complaints forever.
-pub fn parse(datagram: [u8]) -> Command? {
+pub type Reply = waiting | position(Report) | accepted(Bar) | refused(Refusal)
+
+fn parse_tempo(word: Str) -> Tempo fails Refusal {
+  Tempo.of(Thousandths.read(word) else fail :bad_tempo) else fail :bad_tempo
+}
+
+fn parse_meter(word: Str) -> Meter fails Refusal {
+  Meter.of(word.to_int() else fail :bad_meter) else fail :bad_meter
+}
+
+// Returns none for anything that doesn't begin as a command does. That gets no reply, so that two
+// programs can't answer each other's complaints forever.
+pub fn parse(datagram: [u8]) -> Command? fails Refusal {
   match (try datagram.utf8()).words().list() {
     ["where"] => :locate
+    ["start", tempo, meter] =>
+      :start(Pulse { tempo: parse_tempo(tempo), meter: parse_meter(meter) })
+    ["where" | "start", ..] => fail :bad_arguments
     else => none
   }
+}
+
+fn position_line(report: Report) -> Text {
+  // Musicians count from 1. Rounding down keeps the beat inside its bar.
+  beat = Thousandths.units(1000 + report.position.ticks / (ticks_per_beat / 1000))
+  "position bar={report.position.bar} beat={beat} meter={report.position.meter}"
+    + " tempo={report.tempo} pace={report.pace} lag_ms={report.lag / millisecond}\n"
 }
 
 pub fn Reply.line(self) -> Text {
   match self {
     :waiting => "waiting\n"
+    :position(report) => position_line(report)
+    :accepted(bar) => "ok bar={bar}\n"
+    :refused(refusal) => "refused {refusal.name}: {refusal.explanation}\n"
   }
 }

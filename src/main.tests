@@ -1,10 +1,12 @@
 // These tests run the real main on a simulated network and clock.
-import server/scenarios { checkpoint, send_sigterm, udp_connect_to, write_bytes }
+import server/scenarios {
+  checkpoint, send_sigterm, udp_connect_to, udp_listen_at, wait, write_bytes,
+}
 
 with scenarios
 
 fn with_server(scenario: fn()) {
-  scenarios.run(main, settings: ["--control", "8090"], () => {
+  scenarios.run(main, settings: ["--control", "8090", "--sequencer", "9000"], () => {
     udp_connect_to("composer", 8090)
     scenario()
   })
@@ -15,6 +17,29 @@ fn ask(command: Str) -> Text { write_bytes("composer", command, 100ms).bytes().u
 
 test "a new peer has no position" {
   with_server(() => { expect ask("where\n") == "waiting\n" })
+}
+
+test "the music starts once, and runs at its tempo" {
+  with_server(() => {
+    expect ask("start 120 0").starts_with("refused bad_meter: ")
+    expect ask("start 120 4") == "ok bar=1\n"
+    wait(5s)
+    line = ask("where")
+    expect line.starts_with("position bar=3 beat=3.00")  // The datagrams take a few milliseconds.
+    expect line.ends_with(" meter=4 tempo=120.000 pace=120.000 lag_ms=0\n")
+    expect ask("start 90 3").starts_with("refused already_started: ")
+  })
+}
+
+test "the sequencer is told the position every 20 ms" {
+  with_server(() => {
+    expect ask("start 60 4") == "ok bar=1\n"
+    udp_listen_at("sequencer", 9000)
+    for beat in ["1.020", "1.040", "1.060"] {
+      line = write_bytes("sequencer", [], 1s).bytes().utf8_lossy()
+      expect line.starts_with("position bar=1 beat={beat} ")
+    }
+  })
 }
 
 test "a datagram that isn't a command gets no reply" {

@@ -1,0 +1,17 @@
+import ./music { Position }
+
+test "a tempo and a meter are checked as they come in" {
+  expect parse("start 10 1") == :start(Pulse { tempo: 10, meter: 1 })
+  expect parse(" start  999.999 64\r\n") == :start(Pulse { tempo: 999.999, meter: 64 })
+  expect parse("start {each("9.999", "1000.001", "-120", "99.0001", "fast")} 4") fails :bad_tempo
+  expect parse("start 120 {each("0", "65", "3.5", "99999999999999999999")}") fails :bad_meter
+  expect parse(each("start 120", "where now")) fails :bad_arguments
+}
+
+test "no reply is taken for a command" (reply: Reply) { expect parse(reply.line()) is none }
+
+test "the last instant of a bar is still in its last beat" {
+  position = Position { bar: 7, meter: 3, ticks: 3 * ticks_per_beat - 1 }
+  expect position_line(Report { position, tempo: 92.5, pace: 90, lag: -54_000 })
+    == "position bar=7 beat=3.999 meter=3 tempo=92.500 pace=90.000 lag_ms=-54\n"
+}
