@@ -57,11 +57,23 @@ pub fn Ballot.in_order(self) -> List<Proposal> {
 }
 
 // Forgets all but the earliest `limit` winners. This too gives the same outcome in any order.
-pub fn Ballot.keep_earliest(edit self, limit: Size) {
+fn Ballot.keep_earliest(edit self, limit: Size) {
   if @winners.size <= limit { return }
   for rank, winner in @in_order() {
     if rank >= limit { @winners.swap_remove(winner.slot()) }
   }
+}
+
+// Returns the proposals that were news. One that doesn't fit isn't, or peers would pass it around
+// forever.
+pub fn Ballot.hear_all(edit self, proposals: [Proposal], limit: Size) -> List<Proposal> {
+  var news = List<Proposal>()
+  for proposal in proposals {
+    if @hear(proposal) { news.push(proposal) }
+  }
+
+  @keep_earliest(limit)
+  news.filter(proposal => @winners.get(proposal.slot()) == proposal)
 }
 
 // The ballot of a peer that has heard these proposals, in this order.

@@ -34,10 +34,7 @@ test "a full ballot keeps the same winners in any order" (
   heard = drafts.map(((bar, setting, author)) => proposal(bar, setting, author: author))
   var shuffled = heard + heard, rng = random.new(seed), ballot = Ballot.new()
   rng.shuffle(edit shuffled)
-  for one in shuffled {
-    _ = ballot.hear(one)
-    ballot.keep_earliest(3)
-  }
+  for one in shuffled { _ = ballot.hear_all([one], 3) }
 
   expect ballot.in_order() == tally(heard).in_order().first_items(3)
 }

@@ -1,15 +1,18 @@
 // The text that a sequencer and its peer exchange, one line to a datagram.
+import ./ballot { Setting }
 import ./clock { millisecond }
 import ./music { Bar, Meter, Pulse, Tempo, Thousandths, ticks_per_beat }
 import ./session { Report }
 
-pub type Command = locate | start(Pulse)
+pub type Command = locate | start(Pulse) | propose(Setting)
 
 pub table Refusal | explanation: Str {
   bad_tempo       | "a tempo is from 10 to 1000, with at most three decimal places"
   bad_meter       | "a meter is a whole number from 1 to 64"
-  bad_arguments   | "write start TEMPO METER or where"
+  bad_arguments   | "write start TEMPO METER, tempo TEMPO, meter METER or where"
   already_started | "the ensemble is already playing"
+  not_started     | "nobody is playing yet"
+  full            | "the session has no room for another change"
 }
 
 pub type Reply = waiting | position(Report) | accepted(Bar) | refused(Refusal)
@@ -29,7 +32,9 @@ pub fn parse(datagram: [u8]) -> Command? fails Refusal {
     ["where"] => :locate
     ["start", tempo, meter] =>
       :start(Pulse { tempo: parse_tempo(tempo), meter: parse_meter(meter) })
-    ["where" | "start", ..] => fail :bad_arguments
+    ["tempo", tempo] => :propose(:tempo(parse_tempo(tempo)))
+    ["meter", meter] => :propose(:meter(parse_meter(meter)))
+    ["where" | "start" | "tempo" | "meter", ..] => fail :bad_arguments
     else => none
   }
 }

@@ -5,7 +5,7 @@ test "a tempo and a meter are checked as they come in" {
   expect parse(" start  999.999 64\r\n") == :start(Pulse { tempo: 999.999, meter: 64 })
   expect parse("start {each("9.999", "1000.001", "-120", "99.0001", "fast")} 4") fails :bad_tempo
   expect parse("start 120 {each("0", "65", "3.5", "99999999999999999999")}") fails :bad_meter
-  expect parse(each("start 120", "where now")) fails :bad_arguments
+  expect parse(each("start 120", "where now", "tempo", "meter 3 4")) fails :bad_arguments
 }
 
 test "no reply is taken for a command" (reply: Reply) { expect parse(reply.line()) is none }

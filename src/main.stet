@@ -51,7 +51,7 @@ fn keep_time(socket: net.Socket, sequencer: net.Port?) {
 
 // Returns true if it was canceled, and false if a socket failed.
 fn serve(options: Options, control_socket: net.Socket) -> Bool {
-  with Local = Node.new() {
+  with Local = Node.new(Random.below(1 << 53)) {
     tasks.cancel_when(
       () => serve_sequencer(control_socket),
       () => keep_time(control_socket, options.sequencer),

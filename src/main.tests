@@ -31,6 +31,20 @@ test "the music starts once, and runs at its tempo" {
   })
 }
 
+test "a new tempo and meter wait for their barline" {
+  with_server(() => {
+    expect ask("tempo 60").starts_with("refused not_started: ")
+    expect ask("start 120 4") == "ok bar=1\n"
+    wait(1500ms)
+    expect ask("tempo 60") == "ok bar=3\n"
+    expect ask("meter 7") == "ok bar=3\n"
+    wait(2400ms)
+    expect ask("where").contains(" meter=4 tempo=120.000 ")
+    wait(200ms)
+    expect ask("where").contains(" meter=7 tempo=60.000 ")
+  })
+}
+
 test "the sequencer is told the position every 20 ms" {
   with_server(() => {
     expect ask("start 60 4") == "ok bar=1\n"

@@ -1,0 +1,39 @@
+import ./ballot { Proposal }
+import ./clock { millisecond, second }
+import ./score { max_changes }
+
+fn started() -> Session { Session.start(Pulse { tempo: 120, meter: 4 }, 0) }
+
+test "a change goes to the first barline that gives enough notice" {
+  (now, bar) = each((0, 2), (second, 2), (second + 1, 3), (3 * second, 3))
+  var session = started()
+  session.play_until(now)
+  expect session.propose(:tempo(90), 1, notice: second)?.bar == bar
+}
+
+test "a second thought replaces the first, even if that gave more notice" {
+  var session = started()
+  _ = session.propose(:tempo(140), 9, notice: each(1, 5) * second)
+  _ = session.propose(:tempo(90), 1, notice: second)
+  session.play_until(10 * second)
+  expect session.report().tempo == 90
+}
+
+test "a player who is ahead of the timeline doesn't propose a bar that it has already played" {
+  var session = started()
+  session.play_until(20 * second)
+  _ = session.score.hear([Proposal { bar: 2, setting: :tempo(30), revision: 0, author: 2 }])
+  expect session.report().position.bar == 11 and session.report().lag < -50_000 * millisecond
+  expect session.propose(:meter(3), 1, notice: second)?.bar == 12
+}
+
+test "a full score takes no more changes, and doesn't call them news" {
+  var session = started()
+  changes = List.filled_by(max_changes + 1, i => {
+    Proposal { bar: i + 1, setting: :meter(4), revision: 0, author: 2 }
+  })
+
+  expect session.score.hear(changes).size == max_changes
+  expect session.score.hear(changes).is_empty()
+  expect session.propose(:tempo(90), 1, notice: second) is none
+}
