@@ -1,4 +1,4 @@
-// Times on a peer's own steady clock, which starts from an arbitrary zero.
+// Each peer has its own steady clock, which starts from an arbitrary zero. This compares them.
 
 pub const millisecond = 1000
 pub const second = 1_000_000
@@ -7,3 +7,75 @@ pub type Micros = Int where 0 <= it <= 1 << 53
 
 // When bar 1 began, which may be before this clock's zero.
 pub type Origin = Int where -(1 << 55) <= it <= 1 << 55
+
+// Two clocks are taken to drift apart by up to 200 parts in a million.
+const micros_per_drift = 5000
+const leap = 5 * millisecond  // Samples that disagree by this much beyond their errors show a leap.
+const samples_to_settle = 4
+const far_apart = 50 * millisecond
+
+// How far another peer's clock is ahead of this one, give or take `error`.
+pub data Sample { offset: Offset, error: Micros, taken: Micros }
+pub type Offset = Int where -(1 << 53) <= it <= 1 << 53
+
+// The other clock read `theirs` at some point in a round trip from `sent` to `received`.
+pub fn Sample.new(sent: Micros, theirs: Micros, received: Micros) -> Sample {
+  require sent <= received
+
+  // However the delay was split between the two directions, the true offset is within the error.
+  claim every actual: Int {
+    if sent <= theirs - actual <= received {
+      result.offset - result.error <= actual <= result.offset + result.error
+    }
+  }
+
+  claim 2 * result.error <= received - sent + 1
+
+  Sample {
+    offset: theirs - (sent + received) / 2,
+    error: (received - sent + 1) / 2,
+    taken: received,
+  }
+}
+
+pub fn Sample.error_at(self, now: Micros) -> Int {
+  @error + (now - @taken).abs() / micros_per_drift
+}
+
+// Keeps the sample with the least possible error. A quick round trip says more than a slow one, so
+// it outlasts a spell of congestion, but it's worth less as the clocks drift.
+pub type Estimate { best: Sample? = none, agreeing: Int = 0 }
+  where 0 <= agreeing <= samples_to_settle
+
+pub fn Estimate.new() -> Estimate { Estimate {} }
+
+pub fn Estimate.add(edit self, sample: Sample) {
+  if @best is some(best)
+      and (best.offset - sample.offset).abs() <= best.error_at(sample.taken) + sample.error + leap {
+    if sample.error <= best.error_at(sample.taken) { @best = sample }
+    if @agreeing < samples_to_settle { @agreeing += 1 }
+  } else {
+    // It's the first, or one of the machines has slept or restarted.
+    self = Estimate { best: sample, agreeing: 1 }
+  }
+}
+
+// Returns none until there have been enough samples to choose among.
+pub fn Estimate.settled(self) -> Sample? {
+  if @agreeing == samples_to_settle { @best } else { none }
+}
+
+// Returns this peer's origin, once it has heard the origin of one of its `neighbors`. Both are on
+// this peer's clock. No peer leads: they all move a little toward each other.
+//
+// A clock can stand still while its machine sleeps, but it can't run ahead. So of two peers that
+// are far apart, the one with the later origin is wrong, and it alone moves.
+pub fn steer(mine: Origin, theirs: Origin, error: Int, neighbors: Size) -> Origin {
+  require 0 <= error <= 1 << 54, neighbors >= 1
+
+  claim min(mine, theirs) <= result <= max(mine, theirs)
+  claim 4 * (result - mine) <= 2 * error + far_apart  // Nobody can hold this peer back by much.
+
+  is_far = (mine - theirs).abs() > 2 * error + far_apart
+  if is_far { min(mine, theirs) } else { mine + (theirs - mine) / (4 * neighbors) }
+}
