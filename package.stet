@@ -2,5 +2,5 @@ stet 55 sha384:26ddffcae810c9e652173bd82c143449b901fbec22662ef3d37be99e9c436ea6b
 
 // All that this program may access.
 limits src/main.stet
-  may listen on 127.0.0.1:$--control
-  may connect to 127.0.0.1:$--sequencer
+  may listen on $--listen, 127.0.0.1:$--control
+  may connect to each $--peer, 127.0.0.1:$--sequencer

@@ -15,7 +15,11 @@ pub table Refusal | explanation: Str {
   full            | "the session has no room for another change"
 }
 
-pub type Reply = waiting | position(Report) | accepted(Bar) | refused(Refusal)
+pub type Reply =
+  | waiting(peers: Int)
+  | position(Report, peers: Int)
+  | accepted(Bar)
+  | refused(Refusal)
 
 fn parse_tempo(word: Str) -> Tempo fails Refusal {
   Tempo.of(Thousandths.read(word) else fail :bad_tempo) else fail :bad_tempo
@@ -39,17 +43,18 @@ pub fn parse(datagram: [u8]) -> Command? fails Refusal {
   }
 }
 
-fn position_line(report: Report) -> Text {
+fn position_line(report: Report, peers: Int) -> Text {
   // Musicians count from 1. Rounding down keeps the beat inside its bar.
   beat = Thousandths.units(1000 + report.position.ticks / (ticks_per_beat / 1000))
   "position bar={report.position.bar} beat={beat} meter={report.position.meter}"
-    + " tempo={report.tempo} pace={report.pace} lag_ms={report.lag / millisecond}\n"
+    + " tempo={report.tempo} pace={report.pace} lag_ms={report.lag / millisecond}"
+    + " peers={peers}\n"
 }
 
 pub fn Reply.line(self) -> Text {
   match self {
-    :waiting => "waiting\n"
-    :position(report) => position_line(report)
+    :waiting(peers) => "waiting peers={peers}\n"
+    :position(report, peers) => position_line(report, peers)
     :accepted(bar) => "ok bar={bar}\n"
     :refused(refusal) => "refused {refusal.name}: {refusal.explanation}\n"
   }

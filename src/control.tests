@@ -12,6 +12,6 @@ test "no reply is taken for a command" (reply: Reply) { expect parse(reply.line(
 
 test "the last instant of a bar is still in its last beat" {
   position = Position { bar: 7, meter: 3, ticks: 3 * ticks_per_beat - 1 }
-  expect position_line(Report { position, tempo: 92.5, pace: 90, lag: -54_000 })
-    == "position bar=7 beat=3.999 meter=3 tempo=92.500 pace=90.000 lag_ms=-54\n"
+  expect position_line(Report { position, tempo: 92.5, pace: 90, lag: -54_000 }, 2)
+    == "position bar=7 beat=3.999 meter=3 tempo=92.500 pace=90.000 lag_ms=-54 peers=2\n"
 }

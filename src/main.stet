@@ -3,21 +3,30 @@ import cli
 import io
 import net
 import serving
+import settings
 import tasks
+import ./ballot { PeerId }
 import ./control { Reply }
-import ./node { Node }
+import ./node { Node, Outgoing }
+import ./wire { Packet }
 
 const this_machine: Host = "127.0.0.1"
 const max_datagram_size = 1400
 const report_interval = 20ms
+const round_interval = 250ms
+const greeting_interval = 500ms
 
-shared port Local = Node { obey }
+shared port Local = Node { obey, begin_round, receive }
 
 // Keeps a sequencer on one beat timeline with the rest of an ensemble.
 data Options is cli.Cli {
-  control: net.Port,     // where to take the sequencer's commands, on this machine
-  sequencer: net.Port?,  // where to send the position every 20 ms, on this machine
+  listen: net.Address,        // where other peers reach this one
+  peer: List<settings.Peer>,  // another peer to link to; give this once for each
+  control: net.Port,          // where to take the sequencer's commands, on this machine
+  sequencer: net.Port?,       // where to send the position every 20 ms, on this machine
 }
+
+type Sockets { peers: net.Socket, control: net.Socket }
 
 // Handles each datagram in turn, until the task is canceled or the socket fails.
 fn each_datagram(socket: net.Socket, handle: fn(net.Peer, [u8])) {
@@ -29,6 +38,37 @@ fn each_datagram(socket: net.Socket, handle: fn(net.Peer, [u8])) {
       :closed | :canceled | :malformed => return
     }
   }
+}
+
+// A datagram that can't be sent is no worse than one that's lost, which a later round makes up for.
+fn send_all(socket: net.Socket, all: [Outgoing]) {
+  for outgoing in all { _ = Udp.reply(socket, outgoing.to, outgoing.packet.encode()) }
+}
+
+fn serve_peers(socket: net.Socket) {
+  each_datagram(socket, (sender, bytes) => {
+    arrived = Clock.monotonic_micros()
+    packet = wire.decode(bytes) else return
+    send_all(socket, Local.receive(sender, packet, arrived))
+  })
+}
+
+fn run_rounds(socket: net.Socket) {
+  while tasks.sleep(round_interval) is :woke {
+    send_all(socket, Local.begin_round(Clock.monotonic_micros()))
+  }
+}
+
+// Each peer gets a task of its own, since looking up one's name may be slow. It never stops, so a
+// link comes back after a restart or an outage of any length.
+fn greet_peers(socket: net.Socket, peers: [settings.Peer], id: PeerId) {
+  hello = Packet { from: id, message: :hello }.encode()
+  tasks.each_index(peers.size, i => {
+    loop {
+      _ = Udp.send(socket, peers[i].host, peers[i].port, hello)
+      if tasks.sleep(greeting_interval) is not :woke { return }
+    }
+  })
 }
 
 fn answer(datagram: [u8]) -> Reply? {
@@ -50,11 +90,21 @@ fn keep_time(socket: net.Socket, sequencer: net.Port?) {
 }
 
 // Returns true if it was canceled, and false if a socket failed.
-fn serve(options: Options, control_socket: net.Socket) -> Bool {
-  with Local = Node.new(Random.below(1 << 53)) {
+fn serve(options: Options, sockets: Sockets) -> Bool {
+  id = Random.below(1 << 53)
+  with Local = Node.new(id) {
     tasks.cancel_when(
-      () => serve_sequencer(control_socket),
-      () => keep_time(control_socket, options.sequencer),
+      () => tasks.cancel_when(
+        () => serve_peers(sockets.peers),
+        () => serve_sequencer(sockets.control),
+      ),
+      () => {
+        _ = tasks.all(
+          () => greet_peers(sockets.peers, options.peer, id),
+          () => run_rounds(sockets.peers),
+          () => keep_time(sockets.control, options.sequencer),
+        )
+      },
     )
   }
 
@@ -64,9 +114,13 @@ fn serve(options: Options, control_socket: net.Socket) -> Bool {
 fn main() -> u8 {
   options = cli.read<Options>("ensemble") catch e { return cli.report(e) }
   _serving = serving.begin()
-  control_socket = net.listen_udp(this_machine, options.control)
+  sockets = Sockets {
+    peers: net.listen_udp(options.listen.host, options.listen.port),
+    control: net.listen_udp(this_machine, options.control),
+  }
+
   Console.line("ready")
   was_told_to_stop =
-    tasks.cancel_when(() => serve(options, control_socket), () => { _ = Signal.wait_for_term() })
+    tasks.cancel_when(() => serve(options, sockets), () => { _ = Signal.wait_for_term() })
   if was_told_to_stop { 0 } else { io.report(1, "ensemble: a socket failed") }
 }

@@ -2,11 +2,13 @@
 import server/scenarios {
   checkpoint, send_sigterm, udp_connect_to, udp_listen_at, wait, write_bytes,
 }
+import ./wire { Message, Pong }
 
 with scenarios
 
 fn with_server(scenario: fn()) {
-  scenarios.run(main, settings: ["--control", "8090", "--sequencer", "9000"], () => {
+  settings = "--listen 127.0.0.1:7000 --peer 127.0.0.1:7001 --control 8090 --sequencer 9000"
+  scenarios.run(main, settings: settings.words().list(), () => {
     udp_connect_to("composer", 8090)
     scenario()
   })
@@ -15,8 +17,34 @@ fn with_server(scenario: fn()) {
 // Sends a command, and returns the reply, which is empty if there's none.
 fn ask(command: Str) -> Text { write_bytes("composer", command, 100ms).bytes().utf8_lossy() }
 
+// The test plays the peer that's named by --peer. This waits for the next message to it.
+fn hear() -> Message {
+  packet = wire.decode(write_bytes("neighbor", [], 1s).bytes()) else panic("nothing was sent")
+  packet.message
+}
+
+// Sends a message from that peer, without waiting for an answer.
+fn tell(message: Message) {
+  _ = write_bytes("neighbor", Packet { from: 1, message }.encode(), 0s)
+}
+
+test "a peer counts while it answers pings, and is forgotten when it stops" {
+  with_server(() => {
+    udp_listen_at("neighbor", 7001)
+    expect hear() is :hello
+    tell(:hello)
+    for _ in 0..4 {
+      if hear() is :ping(ping) { tell(:pong(Pong { ping, clock: 0 })) }
+    }
+
+    expect ask("where") == "waiting peers=1\n"
+    wait(11s)
+    expect ask("where") == "waiting peers=0\n"
+  })
+}
+
 test "a new peer has no position" {
-  with_server(() => { expect ask("where\n") == "waiting\n" })
+  with_server(() => { expect ask("where\n") == "waiting peers=0\n" })
 }
 
 test "the music starts once, and runs at its tempo" {
@@ -26,7 +54,7 @@ test "the music starts once, and runs at its tempo" {
     wait(5s)
     line = ask("where")
     expect line.starts_with("position bar=3 beat=3.00")  // The datagrams take a few milliseconds.
-    expect line.ends_with(" meter=4 tempo=120.000 pace=120.000 lag_ms=0\n")
+    expect line.ends_with(" meter=4 tempo=120.000 pace=120.000 lag_ms=0 peers=0\n")
     expect ask("start 90 3").starts_with("refused already_started: ")
   })
 }

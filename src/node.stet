@@ -1,14 +1,20 @@
 // A whole peer, apart from its sockets and its clock.
+import net
 import ./ballot { PeerId, Setting }
 import ./clock { Micros, second }
 import ./control { Command, Reply }
+import ./link { Link }
 import ./music { Pulse, is_at_or_after }
 import ./session { Session }
+import ./wire { Message, Packet, Pong }
 
 // Each change is proposed at least this long before its barline.
 const min_notice = second
+const max_links = 64
 
-pub type Node { id: PeerId, session: Session? = none }
+pub data Outgoing { to: net.Peer, packet: Packet }
+
+pub type Node { id: PeerId, links: Map<net.Peer, Link> = Map(), session: Session? = none }
   // Once a peer has a position it always has one, and nothing moves it backward.
   claim every method { has_not_gone_back(old @session, @session) }
 
@@ -26,15 +32,16 @@ fn Node.play_until(edit self, now: Micros) {
 pub fn Node.obey(edit self, command: Command, now: Micros) -> Reply {
   @play_until(now)
   match command {
-    :locate => @locate()
+    :locate => @locate(now)
     :start(opening) => @start(opening, now)
     :propose(setting) => @propose(setting)
   }
 }
 
-fn Node.locate(self) -> Reply {
-  playing = @session else return :waiting
-  :position(playing.report())
+fn Node.locate(self, now: Micros) -> Reply {
+  peers = @links.count((_, link) => link.is_up(now))
+  playing = @session else return :waiting(peers)
+  :position(playing.report(), peers)
 }
 
 fn Node.start(edit self, opening: Pulse, now: Micros) -> Reply {
@@ -43,8 +50,46 @@ fn Node.start(edit self, opening: Pulse, now: Micros) -> Reply {
   :accepted(1)
 }
 
+// How far ahead a change has to be for every neighbor to hear of it, even if a few tries are lost.
+fn Node.notice(self) -> Micros {
+  claim result >= min_notice
+  claim every _, link in @links { result >= min_notice + 2 * link.round_trip }
+
+  var notice: Micros = min_notice
+  for _, link in @links { notice = max(notice, min_notice + 2 * link.round_trip) }
+
+  notice
+}
+
 fn Node.propose(edit self, setting: Setting) -> Reply {
+  notice = @notice()
   edit playing = @session else return :refused(:not_started)
-  proposal = playing.propose(setting, @id, min_notice) else return :refused(:full)
+  proposal = playing.propose(setting, @id, notice) else return :refused(:full)
   :accepted(proposal.bar)
+}
+
+fn Node.outgoing(self, to: net.Peer, message: Message) -> Outgoing {
+  Outgoing { to, packet: Packet { from: @id, message } }
+}
+
+// Forgets the neighbors that have gone quiet, and pings the rest.
+pub fn Node.begin_round(edit self, now: Micros) -> List<Outgoing> {
+  @links.retain((_, link) => not link.is_gone(now))
+  @links.map((address, link) => @outgoing(address, :ping(link.ping(now))))
+}
+
+pub fn Node.receive(edit self, sender: net.Peer, packet: Packet, now: Micros) -> List<Outgoing> {
+  // Everyone may be given the same list of peers, which then has this one on it.
+  if packet.from == @id { return [] }
+  if not @links.has(sender) and @links.size >= max_links { return [] }
+  edit link = @links.get_or_insert_by(sender, () => Link.new(Random.below(1 << 53), now))
+  link.note_heard(now)
+  match packet.message {
+    :hello => []
+    :ping(ping) => [@outgoing(sender, :pong(Pong { ping, clock: now }))]
+    :pong(pong) => {
+      _ = link.hear_pong(pong, now)
+      []
+    }
+  }
 }

@@ -1,0 +1,39 @@
+// What a peer knows about one of its neighbors.
+import ./clock { Estimate, Micros, Sample, second }
+import ./wire { Ping, Pong, Token }
+
+const patience = 10 * second
+
+pub type Link {
+  token: Token,
+  last_heard: Micros,
+  last_answered: Micros? = none,  // when the latest ping that got its pong was sent
+  pub readonly estimate: Estimate = Estimate.new(),
+  pub readonly round_trip: Delay = 0,  // the slowest lately
+}
+
+type Delay = Int where 0 <= it <= patience
+
+pub fn Link.new(token: Token, now: Micros) -> Link { Link { token, last_heard: now } }
+
+pub fn Link.note_heard(edit self, now: Micros) { @last_heard = now }
+
+pub fn Link.is_gone(self, now: Micros) -> Bool { now - @last_heard > patience }
+
+// Whether datagrams have lately got through in both directions.
+pub fn Link.is_up(self, now: Micros) -> Bool {
+  @last_answered is some(sent) and now - sent <= patience
+}
+
+pub fn Link.ping(self, now: Micros) -> Ping { Ping { token: @token, sent: now } }
+
+// Returns false, and learns nothing, if the pong is forged, repeated or overtaken by a later one.
+pub fn Link.hear_pong(edit self, pong: Pong, now: Micros) -> Bool {
+  sent = pong.ping.sent
+  round_trip = Delay.of(now - sent) else return false
+  if pong.ping.token != @token or @last_answered is some(latest) and sent <= latest { return false }
+  @last_answered = sent
+  @round_trip = max(round_trip, @round_trip * 7 / 8)
+  @estimate.add(Sample.new(sent, pong.clock, now))
+  true
+}

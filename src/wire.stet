@@ -1,0 +1,20 @@
+// What peers send each other: one JSON object to a datagram. Each number's range is checked by its
+// type as it's read.
+import json { Json }
+import ./ballot { PeerId }
+import ./clock { Micros }
+
+// A random number that a pong has to echo, to show that its sender's address isn't forged.
+pub type Token = Int where 0 <= it < 1 << 53
+
+pub data Ping { token: Token, sent: Micros }
+pub data Pong { ping: Ping, clock: Micros }
+
+pub type Message = hello | ping(Ping) | pong(Pong)
+
+pub data Packet { from: PeerId, message: Message }
+pub Packet is Json
+
+pub fn Packet.encode(self) -> Text { json.encode(self) }
+
+pub fn decode(datagram: [u8]) -> Packet? { json.try_decode<Packet>(try datagram.utf8()) }
