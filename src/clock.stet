@@ -16,6 +16,7 @@ const far_apart = 50 * millisecond
 
 // How far another peer's clock is ahead of this one, give or take `error`.
 pub data Sample { offset: Offset, error: Micros, taken: Micros }
+pub type Uncertainty = Int where 0 <= it <= 1 << 54
 pub type Offset = Int where -(1 << 53) <= it <= 1 << 53
 
 // The other clock read `theirs` at some point in a round trip from `sent` to `received`.
@@ -38,7 +39,7 @@ pub fn Sample.new(sent: Micros, theirs: Micros, received: Micros) -> Sample {
   }
 }
 
-pub fn Sample.error_at(self, now: Micros) -> Int {
+pub fn Sample.error_at(self, now: Micros) -> Uncertainty {
   @error + (now - @taken).abs() / micros_per_drift
 }
 
@@ -70,8 +71,8 @@ pub fn Estimate.settled(self) -> Sample? {
 //
 // A clock can stand still while its machine sleeps, but it can't run ahead. So of two peers that
 // are far apart, the one with the later origin is wrong, and it alone moves.
-pub fn steer(mine: Origin, theirs: Origin, error: Int, neighbors: Size) -> Origin {
-  require 0 <= error <= 1 << 54, neighbors >= 1
+pub fn steer(mine: Origin, theirs: Origin, error: Uncertainty, neighbors: Size) -> Origin {
+  require neighbors >= 1
 
   claim min(mine, theirs) <= result <= max(mine, theirs)
   claim 4 * (result - mine) <= 2 * error + far_apart  // Nobody can hold this peer back by much.

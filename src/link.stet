@@ -1,5 +1,6 @@
 // What a peer knows about one of its neighbors.
 import ./clock { Estimate, Micros, Sample, second }
+import ./session { Status }
 import ./wire { Ping, Pong, Token }
 
 const patience = 10 * second
@@ -10,6 +11,7 @@ pub type Link {
   last_answered: Micros? = none,  // when the latest ping that got its pong was sent
   pub readonly estimate: Estimate = Estimate.new(),
   pub readonly round_trip: Delay = 0,  // the slowest lately
+  pub readonly status: Status? = none,
 }
 
 type Delay = Int where 0 <= it <= patience
@@ -33,6 +35,7 @@ pub fn Link.hear_pong(edit self, pong: Pong, now: Micros) -> Bool {
   round_trip = Delay.of(now - sent) else return false
   if pong.ping.token != @token or @last_answered is some(latest) and sent <= latest { return false }
   @last_answered = sent
+  @status = pong.status
   @round_trip = max(round_trip, @round_trip * 7 / 8)
   @estimate.add(Sample.new(sent, pong.clock, now))
   true

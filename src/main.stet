@@ -73,7 +73,7 @@ fn greet_peers(socket: net.Socket, peers: [settings.Peer], id: PeerId) {
 
 fn answer(datagram: [u8]) -> Reply? {
   command = control.parse(datagram) catch refusal { return :refused(refusal) }
-  Local.obey(try command, Clock.monotonic_micros())
+  Local.obey(try command, Clock.monotonic_micros(), Clock.now())
 }
 
 fn serve_sequencer(socket: net.Socket) {
@@ -84,7 +84,7 @@ fn serve_sequencer(socket: net.Socket) {
 
 fn keep_time(socket: net.Socket, sequencer: net.Port?) {
   while tasks.sleep(report_interval) is :woke {
-    reply = Local.obey(:locate, Clock.monotonic_micros())
+    reply = Local.obey(:locate, Clock.monotonic_micros(), Clock.now())
     if sequencer is some(port) { _ = Udp.send(socket, this_machine, port, reply.line()) }
   }
 }
@@ -92,7 +92,7 @@ fn keep_time(socket: net.Socket, sequencer: net.Port?) {
 // Returns true if it was canceled, and false if a socket failed.
 fn serve(options: Options, sockets: Sockets) -> Bool {
   id = Random.below(1 << 53)
-  with Local = Node.new(id) {
+  with Local = Node.new(id, Clock.monotonic_micros()) {
     tasks.cancel_when(
       () => tasks.cancel_when(
         () => serve_peers(sockets.peers),

@@ -10,6 +10,7 @@ fn with_server(scenario: fn()) {
   settings = "--listen 127.0.0.1:7000 --peer 127.0.0.1:7001 --control 8090 --sequencer 9000"
   scenarios.run(main, settings: settings.words().list(), () => {
     udp_connect_to("composer", 8090)
+    wait(2s)  // It won't start until it has listened for this long.
     scenario()
   })
 }

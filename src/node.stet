@@ -1,20 +1,29 @@
 // A whole peer, apart from its sockets and its clock.
 import net
-import ./ballot { PeerId, Setting }
-import ./clock { Micros, second }
+import ./ballot { Ballot, PeerId, Setting }
+import ./clock { Estimate, Micros, Origin, second }
 import ./control { Command, Reply }
 import ./link { Link }
-import ./music { Pulse, is_at_or_after }
-import ./session { Session }
+import ./music { is_at_or_after }
+import ./score { Score }
+import ./session { Session, SessionId }
 import ./wire { Message, Packet, Pong }
 
 // Each change is proposed at least this long before its barline.
 const min_notice = second
 const max_links = 64
 
+// A new peer gives the others this long to find it, before it may start a session of its own.
+const listening_time = 2 * second
+
 pub data Outgoing { to: net.Peer, packet: Packet }
 
-pub type Node { id: PeerId, links: Map<net.Peer, Link> = Map(), session: Session? = none }
+pub type Node {
+  id: PeerId,
+  launched: Micros,
+  links: Map<net.Peer, Link> = Map(),
+  session: Session? = none,
+}
   // Once a peer has a position it always has one, and nothing moves it backward.
   claim every method { has_not_gone_back(old @session, @session) }
 
@@ -23,17 +32,17 @@ spec fn has_not_gone_back(before: Session?, after: Session?) -> Bool {
   after is some(later) and is_at_or_after(later.playhead.position, earlier.playhead.position)
 }
 
-pub fn Node.new(id: PeerId) -> Node { Node { id } }
+pub fn Node.new(id: PeerId, now: Micros) -> Node { Node { id, launched: now } }
 
 fn Node.play_until(edit self, now: Micros) {
   if edit @session is some(playing) { playing.play_until(now) }
 }
 
-pub fn Node.obey(edit self, command: Command, now: Micros) -> Reply {
+pub fn Node.obey(edit self, command: Command, now: Micros, date: Moment) -> Reply {
   @play_until(now)
   match command {
     :locate => @locate(now)
-    :start(opening) => @start(opening, now)
+    :start(opening) => @start(SessionId { started: date, founder: @id, opening }, now)
     :propose(setting) => @propose(setting)
   }
 }
@@ -44,9 +53,13 @@ fn Node.locate(self, now: Micros) -> Reply {
   :position(playing.report(), peers)
 }
 
-fn Node.start(edit self, opening: Pulse, now: Micros) -> Reply {
-  if @session is not none { return :refused(:already_started) }
-  @session = Session.start(opening, now)
+fn Node.start(edit self, id: SessionId, now: Micros) -> Reply {
+  if @session is not none or @links.any((_, link) => link.is_up(now) and link.status is not none) {
+    return :refused(:already_started)
+  }
+
+  if now - @launched < listening_time { return :refused(:listening) }
+  @session = Session.start(id, now)
   :accepted(1)
 }
 
@@ -81,15 +94,41 @@ pub fn Node.begin_round(edit self, now: Micros) -> List<Outgoing> {
 pub fn Node.receive(edit self, sender: net.Peer, packet: Packet, now: Micros) -> List<Outgoing> {
   // Everyone may be given the same list of peers, which then has this one on it.
   if packet.from == @id { return [] }
+  @play_until(now)
   if not @links.has(sender) and @links.size >= max_links { return [] }
   edit link = @links.get_or_insert_by(sender, () => Link.new(Random.below(1 << 53), now))
   link.note_heard(now)
   match packet.message {
     :hello => []
-    :ping(ping) => [@outgoing(sender, :pong(Pong { ping, clock: now }))]
+    :ping(ping) => [@outgoing(sender, :pong(Pong { ping, clock: now, status: @session?.status() }))]
     :pong(pong) => {
-      _ = link.hear_pong(pong, now)
+      if link.hear_pong(pong, now) { @follow(pong, link.estimate, now) }
       []
     }
+  }
+}
+
+// Keeps time with a neighbor that's in the same session, or joins its session if that's better.
+fn Node.follow(edit self, pong: Pong, estimate: Estimate, now: Micros) {
+  status = pong.status else return
+  sample = estimate.settled() else return
+  origin = status.origin(pong.clock, sample) else return
+  if edit @session is some(playing) and playing.id == status.session {
+    playing.steer(origin, sample.error_at(now), @links.size)
+  } else if @would_join(status.session) {
+    @join(status.session, Score.new(status.session.opening, Ballot.new()), origin, now)
+  }
+}
+
+fn Node.would_join(self, id: SessionId) -> Bool {
+  playing = @session else return true
+  id.outranks(playing.id)
+}
+
+fn Node.join(edit self, id: SessionId, take score: Score, origin: Origin, now: Micros) {
+  if edit @session is some(playing) {
+    playing.switch_to(id, score, origin)
+  } else {
+    @session = Session.join(id, score, origin, now)
   }
 }

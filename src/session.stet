@@ -1,9 +1,35 @@
 // One peer's part in a session, which is everything that follows from one `start` command.
 import ./ballot { Ballot, PeerId, Proposal, Setting }
-import ./clock { Micros, Origin }
+import ./clock { Micros, Origin, Sample, Uncertainty, second }
 import ./music { Position, Pulse, Tempo, Thousandths, is_at_or_after }
 import ./playhead { Playhead }
 import ./score { Score }
+
+const max_age = 10 * 365 * 24 * 3600 * second
+
+pub data SessionId {
+  started: Moment,  // by its founder's calendar, which is used only to choose between sessions
+  founder: PeerId,
+  opening: Pulse,
+}
+
+// Where two sessions meet, everyone moves to the one that started first.
+pub fn SessionId.outranks(self, other: SessionId) -> Bool {
+  (@started, @founder) < (other.started, other.founder)
+}
+
+// What a neighbor is told.
+pub data Status {
+  session: SessionId,
+  elapsed: Int,  // microseconds since bar 1 began
+  position: Position,
+}
+
+// Returns when bar 1 began on this peer's clock, from a status that was sent as its sender's clock
+// read `theirs`. Returns none if the status can't be right.
+pub fn Status.origin(self, theirs: Micros, sample: Sample) -> Origin? {
+  if 0 <= @elapsed <= max_age { theirs - sample.offset - @elapsed } else { none }
+}
 
 // What a sequencer is told.
 pub data Report {
@@ -13,15 +39,44 @@ pub data Report {
   lag: Int,           // microseconds behind the timeline
 }
 
-pub type Session { pub readonly score: Score, origin: Origin, pub readonly playhead: Playhead }
+pub type Session {
+  pub readonly id: SessionId,
+  pub readonly score: Score,
+  origin: Origin,
+  pub readonly playhead: Playhead,
+}
   claim every method { is_at_or_after(@playhead.position, old @playhead.position) }
 
-pub fn Session.start(opening: Pulse, now: Micros) -> Session {
+pub fn Session.start(id: SessionId, now: Micros) -> Session {
   Session {
-    score: Score.new(opening, Ballot.new()),
+    id,
+    score: Score.new(id.opening, Ballot.new()),
     origin: now,
-    playhead: Playhead.new(Position { bar: 1, meter: opening.meter, ticks: 0 }, now),
+    playhead: Playhead.new(Position { bar: 1, meter: id.opening.meter, ticks: 0 }, now),
   }
+}
+
+// A newcomer has no position to keep, so it begins wherever the timeline is.
+pub fn Session.join(id: SessionId, take score: Score, origin: Origin, now: Micros) -> Session? {
+  position = try score.timeline.position_at(now - origin)
+  Session { id, score, origin, playhead: Playhead.new(position, now) }
+}
+
+// Moves to another session's timeline, which the playhead then has to catch up with or wait for.
+pub fn Session.switch_to(edit self, id: SessionId, take score: Score, origin: Origin) {
+  @id = id
+  @score = score
+  @origin = origin
+}
+
+pub fn Session.steer(edit self, theirs: Origin, error: Uncertainty, neighbors: Size) {
+  require neighbors >= 1
+
+  @origin = clock.steer(@origin, theirs, error, neighbors)
+}
+
+pub fn Session.status(self) -> Status {
+  Status { session: @id, elapsed: @playhead.time - @origin, position: @playhead.position }
 }
 
 pub fn Session.play_until(edit self, now: Micros) {

@@ -2,7 +2,10 @@ import ./ballot { Proposal }
 import ./clock { millisecond, second }
 import ./score { max_changes }
 
-fn started() -> Session { Session.start(Pulse { tempo: 120, meter: 4 }, 0) }
+fn started() -> Session {
+  opening = Pulse { tempo: 120, meter: 4 }
+  Session.start(SessionId { started: Moment.epoch(), founder: 1, opening }, 0)
+}
 
 test "a change goes to the first barline that gives enough notice" {
   (now, bar) = each((0, 2), (second, 2), (second + 1, 3), (3 * second, 3))

@@ -3,12 +3,15 @@
 import json { Json }
 import ./ballot { PeerId }
 import ./clock { Micros }
+import ./session { Status }
 
 // A random number that a pong has to echo, to show that its sender's address isn't forged.
 pub type Token = Int where 0 <= it < 1 << 53
 
 pub data Ping { token: Token, sent: Micros }
-pub data Pong { ping: Ping, clock: Micros }
+
+// A peer that's waiting has no status.
+pub data Pong { ping: Ping, clock: Micros, status: Status? = none }
 
 pub type Message = hello | ping(Ping) | pong(Pong)
 

@@ -1,0 +1,163 @@
+// A simulated ensemble, for the tests of Node. Each player has a clock of its own, and the network
+// delays, reorders, loses and repeats datagrams. Rules 1 and 2 are checked all the time, from what
+// the sequencers are told.
+import net { fake_sender }
+import random
+import ./clock { Micros, millisecond, second }
+import ./control { Reply }
+import ./music { ticks_per_beat }
+import ./node { Node, Outgoing }
+import ./session { Report }
+import ./wire { Packet }
+
+const step = 2 * millisecond
+
+pub data Network {
+  delay: Int = 4 * millisecond,
+  jitter: Int = 4 * millisecond,
+  loss: F64 = 0.0,
+  repeats: F64 = 0.0,
+  max_burst: Int = 1000,  // Of the datagrams that are sent together, the rest are dropped.
+}
+
+pub data Player {
+  node: Node,
+  id: Int,
+  clock: Micros,
+  drift: Int,         // parts in a million
+  greets: List<Int>,  // the players that its --peer options name
+  is_cut_off: Bool = false,
+  is_asleep: Bool = false,
+  told: Report? = none,
+}
+
+pub data Flight { due: Int, from: Int, to: Int, text: Text }
+
+pub data Band {
+  network: Network,
+  rng: random.Rng,
+  players: List<Player> = [],
+  flights: List<Flight> = [],
+  now: Int = 0,
+}
+
+// Each player greets all those before it, and they've all been listening for long enough to start.
+pub fn band_of(size: Int, network: Network = Network {}, seed: u32 = 1) -> Band {
+  var band = Band { network, rng: random.new(seed) }
+  for i in 0..size { band.add_player(List.filled_by(i, earlier => earlier)) }
+
+  band.run(3s)
+  band
+}
+
+fn Band.new_player(edit self, take greets: List<Int>) -> Player {
+  id = @rng.below(1 << 53)
+  clock = @rng.below(1000 * second)
+  Player { node: Node.new(id, clock), id, clock, drift: @rng.below(201) - 100, greets }
+}
+
+pub fn Band.add_player(edit self, greets: [Int]) { @players.push(@new_player(copy greets)) }
+
+pub fn Band.restart(edit self, who: Int) { @players[who] = @new_player(@players[who].greets) }
+
+fn address(who: Int) -> net.Peer { fake_sender([10, 0, 0, u8(who)], 7000) }
+
+fn Band.send(edit self, from: Int, to: Int, packet: Packet) {
+  if @players[from].is_cut_off or @players[to].is_cut_off { return }
+  for _ in 0..if @rng.chance(@network.repeats) { 2 } else { 1 } {
+    if @rng.chance(@network.loss) { continue }
+    due = @now + @network.delay + @rng.below(@network.jitter + 1)
+    @flights.push(Flight { due, from, to, text: packet.encode() })
+  }
+}
+
+fn Band.send_all(edit self, from: Int, all: [Outgoing]) {
+  for outgoing in all.first_items(@network.max_burst) {
+    for to in 0..@players.size {
+      if address(to) == outgoing.to { @send(from, to, outgoing.packet) }
+    }
+  }
+}
+
+// Gives a player a line from its sequencer.
+pub fn Band.command(edit self, who: Int, line: Str) -> Reply {
+  command = control.parse(line) else panic("that's not a command")
+  edit player = @players[who]
+  player.node.obey(command, player.clock, Moment.from_ms(@now / millisecond))
+}
+
+pub fn Band.report(edit self, who: Int) -> Report? {
+  :position(report, _) = @command(who, "where") else return none
+  report
+}
+
+// The ticks from one report to another, which are less than a bar apart.
+fn distance(from: Report, to: Report) -> Int {
+  ticks = to.position.ticks - from.position.ticks
+  match to.position.bar - from.position.bar {
+    0 => ticks
+    1 => ticks + from.position.meter * ticks_per_beat
+    -1 => ticks - to.position.meter * ticks_per_beat
+    else => panic("bars {from.position.bar} and {to.position.bar} are far apart")
+  }
+}
+
+fn Band.watch(edit self, who: Int) {
+  report = @report(who)
+  if @players[who].told is some(before) {
+    after = report else panic("a position was lost")
+
+    // The 1% allows for drift.
+    expect distance(before, after) >= min(before.tempo, after.tempo).units * 10 * step * 74 / 100
+    expect distance(before, after) <= max(before.tempo, after.tempo).units * 10 * step * 126 / 100
+  }
+
+  @players[who].told = report
+}
+
+fn Band.deliver(edit self) {
+  arrived = @flights.filter(flight => flight.due <= @now)
+  @flights.retain(flight => flight.due > @now)
+  for flight in arrived {
+    edit player = @players[flight.to]
+    if player.is_asleep { continue }
+    packet = wire.decode(flight.text) else panic("a peer sent a bad packet")
+    @send_all(flight.to, player.node.receive(address(flight.from), packet, player.clock))
+  }
+}
+
+fn Band.take_turn(edit self, who: Int) {
+  edit player = @players[who]
+  if player.is_asleep { return }
+  player.clock += step + if @now % (100 * millisecond) == 0 { player.drift / 10 } else { 0 }
+  turn = @now + who * 17 * step
+  if turn % (250 * millisecond) == 0 { @send_all(who, player.node.begin_round(player.clock)) }
+  if turn % (500 * millisecond) == 0 {
+    for to in copy @players[who].greets {
+      @send(who, to, Packet { from: @players[who].id, message: :hello })
+    }
+  }
+
+  if @now % (10 * step) == 0 { @watch(who) }
+}
+
+pub fn Band.run(edit self, time: Duration) {
+  for _ in 0..time.micros() / step {
+    @now += step
+    for who in 0..@players.size { @take_turn(who) }
+
+    @deliver()
+  }
+}
+
+// Expects that everyone is playing the same tempo and meter, and is this near to the first player.
+pub fn Band.expect_together(edit self, within: Duration = 3ms) {
+  first = @report(0) else panic("player 0 isn't playing")
+  for who in 1..@players.size {
+    other = @report(who) else panic("player {who} isn't playing")
+    expect distance(first, other).abs() / first.tempo.units <= within.micros()
+    if other.position.bar == first.position.bar {
+      expect (other.tempo, other.position.meter) == (first.tempo, first.position.meter)
+    }
+  }
+}
