@@ -83,7 +83,9 @@ fn Band.send_all(edit self, from: Int, all: [Outgoing]) {
 pub fn Band.command(edit self, who: Int, line: Str) -> Reply {
   command = control.parse(line) else panic("that's not a command")
   edit player = @players[who]
-  player.node.obey(command, player.clock, Moment.from_ms(@now / millisecond))
+  (reply, news) = player.node.obey(command, player.clock, Moment.from_ms(@now / millisecond))
+  @send_all(who, news)
+  reply
 }
 
 pub fn Band.report(edit self, who: Int) -> Report? {

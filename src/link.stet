@@ -1,6 +1,6 @@
 // What a peer knows about one of its neighbors.
 import ./clock { Estimate, Micros, Sample, second }
-import ./session { Status }
+import ./session { SessionId, Status }
 import ./wire { Ping, Pong, Token }
 
 const patience = 10 * second
@@ -25,6 +25,11 @@ pub fn Link.is_gone(self, now: Micros) -> Bool { now - @last_heard > patience }
 // Whether datagrams have lately got through in both directions.
 pub fn Link.is_up(self, now: Micros) -> Bool {
   @last_answered is some(sent) and now - sent <= patience
+}
+
+// The neighbor's latest status, if it's still playing in this session.
+pub fn Link.status_in(self, session: SessionId, now: Micros) -> Status? {
+  if @is_up(now) and @status?.session == session { @status } else { none }
 }
 
 pub fn Link.ping(self, now: Micros) -> Ping { Ping { token: @token, sent: now } }

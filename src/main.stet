@@ -6,7 +6,7 @@ import serving
 import settings
 import tasks
 import ./ballot { PeerId }
-import ./control { Reply }
+import ./control { Command, Reply }
 import ./node { Node, Outgoing }
 import ./wire { Packet }
 
@@ -71,21 +71,32 @@ fn greet_peers(socket: net.Socket, peers: [settings.Peer], id: PeerId) {
   })
 }
 
-fn answer(datagram: [u8]) -> Reply? {
-  command = control.parse(datagram) catch refusal { return :refused(refusal) }
-  Local.obey(try command, Clock.monotonic_micros(), Clock.now())
+fn obey(sockets: Sockets, command: Command) -> Reply {
+  (reply, news) = Local.obey(command, Clock.monotonic_micros(), Clock.now())
+  send_all(sockets.peers, news)
+  reply
 }
 
-fn serve_sequencer(socket: net.Socket) {
-  each_datagram(socket, (sender, bytes) => {
-    if answer(bytes) is some(reply) { _ = Udp.reply(socket, sender, reply.line()) }
+fn answer(sockets: Sockets, datagram: [u8]) -> Reply? {
+  command = control.parse(datagram) catch refusal { return :refused(refusal) }
+  obey(sockets, try command)
+}
+
+fn serve_sequencer(sockets: Sockets) {
+  each_datagram(sockets.control, (sender, bytes) => {
+    if answer(sockets, bytes) is some(reply) {
+      _ = Udp.reply(sockets.control, sender, reply.line())
+    }
   })
 }
 
-fn keep_time(socket: net.Socket, sequencer: net.Port?) {
+// This asks even if no sequencer is listening, so that there's never much playing to make up.
+fn keep_time(sockets: Sockets, sequencer: net.Port?) {
   while tasks.sleep(report_interval) is :woke {
-    reply = Local.obey(:locate, Clock.monotonic_micros(), Clock.now())
-    if sequencer is some(port) { _ = Udp.send(socket, this_machine, port, reply.line()) }
+    reply = obey(sockets, :locate)
+    if sequencer is some(port) {
+      _ = Udp.send(sockets.control, this_machine, port, reply.line())
+    }
   }
 }
 
@@ -94,15 +105,12 @@ fn serve(options: Options, sockets: Sockets) -> Bool {
   id = Random.below(1 << 53)
   with Local = Node.new(id, Clock.monotonic_micros()) {
     tasks.cancel_when(
-      () => tasks.cancel_when(
-        () => serve_peers(sockets.peers),
-        () => serve_sequencer(sockets.control),
-      ),
+      () => tasks.cancel_when(() => serve_peers(sockets.peers), () => serve_sequencer(sockets)),
       () => {
         _ = tasks.all(
           () => greet_peers(sockets.peers, options.peer, id),
           () => run_rounds(sockets.peers),
-          () => keep_time(sockets.control, options.sequencer),
+          () => keep_time(sockets, options.sequencer),
         )
       },
     )

@@ -7,7 +7,7 @@ import ./link { Link }
 import ./music { is_at_or_after }
 import ./score { Score }
 import ./session { Session, SessionId }
-import ./wire { Message, Packet, Pong }
+import ./wire { Changes, Message, Packet, Pong }
 
 // Each change is proposed at least this long before its barline.
 const min_notice = second
@@ -38,12 +38,18 @@ fn Node.play_until(edit self, now: Micros) {
   if edit @session is some(playing) { playing.play_until(now) }
 }
 
-pub fn Node.obey(edit self, command: Command, now: Micros, date: Moment) -> Reply {
+// Returns the reply for the sequencer, and anything that the neighbors have to be told.
+pub fn Node.obey(
+  edit self,
+  command: Command,
+  now: Micros,
+  date: Moment,
+) -> (Reply, List<Outgoing>) {
   @play_until(now)
   match command {
-    :locate => @locate(now)
-    :start(opening) => @start(SessionId { started: date, founder: @id, opening }, now)
-    :propose(setting) => @propose(setting)
+    :locate => (@locate(now), [])
+    :start(opening) => (@start(SessionId { started: date, founder: @id, opening }, now), [])
+    :propose(setting) => @propose(setting, now)
   }
 }
 
@@ -74,11 +80,31 @@ fn Node.notice(self) -> Micros {
   notice
 }
 
-fn Node.propose(edit self, setting: Setting) -> Reply {
+fn Node.propose(edit self, setting: Setting, now: Micros) -> (Reply, List<Outgoing>) {
   notice = @notice()
-  edit playing = @session else return :refused(:not_started)
-  proposal = playing.propose(setting, @id, notice) else return :refused(:full)
-  :accepted(proposal.bar)
+  edit playing = @session else return (:refused(:not_started), [])
+  others = @links.filter_map((_, link) => link.status_in(playing.id, now)?.position)
+  proposal = playing.propose(setting, @id, notice, others) else return (:refused(:full), [])
+  news = Changes { session: playing.id, proposals: [proposal] }
+  (:accepted(proposal.bar), @spread(news, none, now))
+}
+
+// Passes news on at once, since not every peer is linked to every other.
+fn Node.spread(self, news: Changes, source: net.Peer?, now: Micros) -> List<Outgoing> {
+  var all = List<Outgoing>()
+  for address, link in @links {
+    if link.is_up(now) and address != source { all.push(@outgoing(address, :changes(copy news))) }
+  }
+
+  all
+}
+
+fn Node.hear_changes(edit self, sender: net.Peer, changes: Changes, now: Micros) -> List<Outgoing> {
+  edit playing = @session else return []
+  if playing.id != changes.session { return [] }
+  news = playing.hear(changes.proposals)
+  if news.is_empty() { return [] }
+  @spread(Changes { session: changes.session, proposals: news }, sender, now)
 }
 
 fn Node.outgoing(self, to: net.Peer, message: Message) -> Outgoing {
@@ -105,6 +131,7 @@ pub fn Node.receive(edit self, sender: net.Peer, packet: Packet, now: Micros) ->
       if link.hear_pong(pong, now) { @follow(pong, link.estimate, now) }
       []
     }
+    :changes(changes) => @hear_changes(sender, changes, now)
   }
 }
 

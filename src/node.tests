@@ -1,5 +1,6 @@
 import ./band { Band, Network, band_of }
 import ./clock { millisecond }
+import ./music { Tempo, Thousandths }
 
 fn playing_band(size: Int, network: Network = Network {}, seed: u32 = 1) -> Band {
   var band = band_of(size, network, seed)
@@ -64,4 +65,37 @@ test "of two starts, the earlier wins" {
   band.run(60s)
   band.expect_together()
   expect band.report(0)?.tempo == 100
+}
+
+test "a change reaches the far end of a chain before its barline" {
+  var band = playing_band(2)
+  for last in 1..4 { band.add_player([last]) }
+
+  band.run(4500ms)
+  expect band.command(4, "tempo 90") == :accepted(9)
+  expect band.command(0, "meter 5") == :accepted(9)
+  for _ in 0..50 {
+    band.run(100ms)
+    band.expect_together()
+  }
+
+  expect band.report(0)?.tempo == 90 and band.report(4)?.position.meter == 5
+}
+
+test "players who propose at once all play the same winner" (seed: u32) {
+  var band = playing_band(3, Network { repeats: 0.3 }, seed)
+  for who in 0..3 { expect band.command(who, "tempo {90 + who}") == :accepted(7) }
+
+  band.run(3s)
+  band.expect_together()
+  expect band.report(0)?.tempo == Tempo.of(Thousandths.units(1000 * (90 + highest_id(band))))
+}
+
+fn highest_id(band: Band) -> Int {
+  band.players.find_max_by(player => player.id) else panic("there are players")
+}
+
+test "a slow link makes for more notice" {
+  var band = playing_band(2, Network { delay: 600 * millisecond })
+  expect band.command(0, "tempo 90") == :accepted(8)
 }

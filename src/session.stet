@@ -75,6 +75,9 @@ pub fn Session.steer(edit self, theirs: Origin, error: Uncertainty, neighbors: S
   @origin = clock.steer(@origin, theirs, error, neighbors)
 }
 
+// Returns the proposals that were news.
+pub fn Session.hear(edit self, proposals: [Proposal]) -> List<Proposal> { @score.hear(proposals) }
+
 pub fn Session.status(self) -> Status {
   Status { session: @id, elapsed: @playhead.time - @origin, position: @playhead.position }
 }
@@ -94,26 +97,37 @@ pub fn Session.report(self) -> Report {
   }
 }
 
-// Proposes a change at the first barline that's at least `notice` microseconds away, both for the
-// timeline and for this player, who may be ahead of it. Returns none if there's no room.
-pub fn Session.propose(edit self, setting: Setting, author: PeerId, notice: Micros) -> Proposal? {
+// Proposes a change at the first barline that's at least `notice` microseconds away. That holds for
+// the timeline, and for this player and the `others`, who may be ahead of it while they ease off.
+// Returns none if there's no room.
+pub fn Session.propose(
+  edit self,
+  setting: Setting,
+  author: PeerId,
+  notice: Micros,
+  others: [Position] = [],
+) -> Proposal? {
   spec known = (old @score).timeline
   claim if result is some(proposal) {
     proposal.setting == setting
       and known.start_of(proposal.bar) >= @playhead.time - @origin + notice
       and known.start_of(proposal.bar) >= known.time_at(@playhead.position) + notice
+      and every other in others {
+        known.start_of(proposal.bar) >= known.time_at(other) + notice
+      }
   }
 
-  reached = max(@playhead.time - @origin, @score.timeline.time_at(@playhead.position))
-  var earliest = reached + notice
+  timeline = @score.timeline
+  var earliest = max(@playhead.time - @origin, timeline.time_at(@playhead.position)) + notice
+  for other in others { earliest = max(earliest, timeline.time_at(other) + notice) }
 
   // A change that's already waiting at a later barline would undo this one.
   if @score.changes.last() is some(waiting) {
-    earliest = max(earliest, @score.timeline.start_of(waiting.bar))
+    earliest = max(earliest, timeline.start_of(waiting.bar))
   }
 
-  bar = (try @score.timeline.bar_at(earliest - 1)) + 1
+  bar = (try timeline.bar_at(earliest - 1)) + 1
   proposal = try @score.draft(bar, setting, author)
-  _ = @score.hear([proposal])
+  _ = @hear([proposal])
   proposal
 }

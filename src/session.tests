@@ -25,9 +25,15 @@ test "a second thought replaces the first, even if that gave more notice" {
 test "a player who is ahead of the timeline doesn't propose a bar that it has already played" {
   var session = started()
   session.play_until(20 * second)
-  _ = session.score.hear([Proposal { bar: 2, setting: :tempo(30), revision: 0, author: 2 }])
+  _ = session.hear([Proposal { bar: 2, setting: :tempo(30), revision: 0, author: 2 }])
   expect session.report().position.bar == 11 and session.report().lag < -50_000 * millisecond
   expect session.propose(:meter(3), 1, notice: second)?.bar == 12
+}
+
+test "a neighbor who is ahead of the timeline gets its notice too" {
+  var session = started()
+  ahead = Position { bar: 20, meter: 4, ticks: 0 }
+  expect session.propose(:meter(3), 1, notice: second, others: [ahead])?.bar == 21
 }
 
 test "a full score takes no more changes, and doesn't call them news" {
@@ -36,7 +42,7 @@ test "a full score takes no more changes, and doesn't call them news" {
     Proposal { bar: i + 1, setting: :meter(4), revision: 0, author: 2 }
   })
 
-  expect session.score.hear(changes).size == max_changes
-  expect session.score.hear(changes).is_empty()
+  expect session.hear(changes).size == max_changes
+  expect session.hear(changes).is_empty()
   expect session.propose(:tempo(90), 1, notice: second) is none
 }

@@ -1,9 +1,12 @@
 // What peers send each other: one JSON object to a datagram. Each number's range is checked by its
 // type as it's read.
 import json { Json }
-import ./ballot { PeerId }
+import ./ballot { PeerId, Proposal }
 import ./clock { Micros }
-import ./session { Status }
+import ./session { SessionId, Status }
+
+// This many keep a datagram under 1,232 bytes, which any path carries whole.
+pub const page_size = 10
 
 // A random number that a pong has to echo, to show that its sender's address isn't forged.
 pub type Token = Int where 0 <= it < 1 << 53
@@ -13,7 +16,9 @@ pub data Ping { token: Token, sent: Micros }
 // A peer that's waiting has no status.
 pub data Pong { ping: Ping, clock: Micros, status: Status? = none }
 
-pub type Message = hello | ping(Ping) | pong(Pong)
+pub data Changes { session: SessionId, proposals: List<Proposal> }
+
+pub type Message = hello | ping(Ping) | pong(Pong) | changes(Changes)
 
 pub data Packet { from: PeerId, message: Message }
 pub Packet is Json

@@ -1,3 +1,5 @@
+import ./music { Pulse, max_bar }
+
 test "a packet reads back" (packet: Packet) { expect decode(packet.encode()) == packet }
 
 test "packets look as README.md says" {
@@ -8,4 +10,13 @@ test "packets look as README.md says" {
 
 test "a damaged packet, or a number out of range, is dropped" {
   expect decode(each("", `{"from":7,"mess`, `{"from":-1,"message":"hello"}`)) is none
+}
+
+test "the largest page fits any path" {
+  author = (1 << 53) - 1
+  proposal = Proposal { bar: max_bar, setting: :tempo(1000), revision: 1_000_000_000, author }
+  opening = Pulse { tempo: 1000, meter: 64 }
+  session = SessionId { started: Moment.from_ms(-500_000_000_000_000), founder: author, opening }
+  changes = Changes { session, proposals: List.filled(page_size, proposal) }
+  expect Packet { from: author, message: :changes(changes) }.encode().size <= 1232
 }
