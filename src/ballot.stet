@@ -1,5 +1,6 @@
 // Settles competing proposals. Each slot keeps the greatest proposal that has been heard for it, so
 // neither order nor repetition can affect the outcome.
+import xxh
 import ./music { Bar, Meter, Tempo }
 
 // A random number that a peer draws when it starts. It's small enough for any JSON reader.
@@ -31,7 +32,19 @@ pub fn Proposal.beats(self, rival: Proposal) -> Bool {
   (@revision, @author, @setting.amount()) > (rival.revision, rival.author, rival.setting.amount())
 }
 
-pub type Ballot { pub readonly winners: Map<Slot, Proposal> = Map() }
+// A hash of a ballot's winners, which doesn't depend on their order.
+pub type Digest = u64
+
+// Like an id, it has 53 bits.
+fn Proposal.digest(self) -> Digest {
+  kind = if @setting is :meter(_) { "meter" } else { "tempo" }
+  xxh.xxh64("{@bar} {kind} {@setting.amount()} {@revision} {@author}") >> 11
+}
+
+pub type Ballot {
+  pub readonly winners: Map<Slot, Proposal> = Map(),
+  pub readonly digest: Digest = 0,
+}
   claim every slot, winner in @winners { winner.slot() == slot }
 
 pub fn Ballot.new() -> Ballot { Ballot {} }
@@ -46,7 +59,12 @@ pub fn Ballot.hear(edit self, proposal: Proposal) -> Bool {
       == if result and slot == proposal.slot() { proposal } else { (old @winners).get(slot) }
   }
 
-  if @winners.get(proposal.slot()) is some(rival) and not proposal.beats(rival) { return false }
+  if @winners.get(proposal.slot()) is some(rival) {
+    if not proposal.beats(rival) { return false }
+    @digest ^= rival.digest()
+  }
+
+  @digest ^= proposal.digest()
   @winners[proposal.slot()] = proposal
   true
 }
@@ -60,7 +78,9 @@ pub fn Ballot.in_order(self) -> List<Proposal> {
 fn Ballot.keep_earliest(edit self, limit: Size) {
   if @winners.size <= limit { return }
   for rank, winner in @in_order() {
-    if rank >= limit { @winners.swap_remove(winner.slot()) }
+    if rank < limit { continue }
+    @winners.swap_remove(winner.slot())
+    @digest ^= winner.digest()
   }
 }
 

@@ -25,6 +25,16 @@ test "a repeat isn't news" {
   expect not ballot.hear(proposal(5, :meter(3)))
 }
 
+test "any difference in a winner shows in the digest" {
+  other = each(
+    proposal(6, :meter(3)),
+    proposal(5, :meter(4)),
+    proposal(5, :meter(3), revision: 1),
+    proposal(5, :meter(3), author: 2),
+  )
+  expect tally([other]).digest != tally([proposal(5, :meter(3))]).digest
+}
+
 type EarlyBar = Int where 1 <= it <= 4
 
 test "a full ballot keeps the same winners in any order" (
@@ -37,4 +47,5 @@ test "a full ballot keeps the same winners in any order" (
   for one in shuffled { _ = ballot.hear_all([one], 3) }
 
   expect ballot.in_order() == tally(heard).in_order().first_items(3)
+  expect ballot.digest == tally(ballot.in_order()).digest
 }

@@ -1,5 +1,6 @@
 // What a peer knows about one of its neighbors.
 import ./clock { Estimate, Micros, Sample, second }
+import ./repair { Repair }
 import ./session { SessionId, Status }
 import ./wire { Ping, Pong, Token }
 
@@ -12,6 +13,7 @@ pub type Link {
   pub readonly estimate: Estimate = Estimate.new(),
   pub readonly round_trip: Delay = 0,  // the slowest lately
   pub readonly status: Status? = none,
+  pub repair: Repair = Repair.new(),
 }
 
 type Delay = Int where 0 <= it <= patience

@@ -1,12 +1,12 @@
 // A whole peer, apart from its sockets and its clock.
 import net
-import ./ballot { Ballot, PeerId, Setting }
+import ./ballot { Ballot, PeerId, Proposal, Setting }
 import ./clock { Estimate, Micros, Origin, second }
 import ./control { Command, Reply }
 import ./link { Link }
 import ./music { is_at_or_after }
-import ./score { Score }
-import ./session { Session, SessionId }
+import ./score { Score, max_changes }
+import ./session { Session, SessionId, Status }
 import ./wire { Changes, Message, Packet, Pong }
 
 // Each change is proposed at least this long before its barline.
@@ -18,11 +18,15 @@ const listening_time = 2 * second
 
 pub data Outgoing { to: net.Peer, packet: Packet }
 
+// A session that this peer will join, once it has all of its changes.
+type Joining { id: SessionId, ballot: Ballot }
+
 pub type Node {
   id: PeerId,
   launched: Micros,
   links: Map<net.Peer, Link> = Map(),
   session: Session? = none,
+  joining: Joining? = none,
 }
   // Once a peer has a position it always has one, and nothing moves it backward.
   claim every method { has_not_gone_back(old @session, @session) }
@@ -60,10 +64,7 @@ fn Node.locate(self, now: Micros) -> Reply {
 }
 
 fn Node.start(edit self, id: SessionId, now: Micros) -> Reply {
-  if @session is not none or @links.any((_, link) => link.is_up(now) and link.status is not none) {
-    return :refused(:already_started)
-  }
-
+  if @session is not none or @joining is not none { return :refused(:already_started) }
   if now - @launched < listening_time { return :refused(:listening) }
   @session = Session.start(id, now)
   :accepted(1)
@@ -100,6 +101,10 @@ fn Node.spread(self, news: Changes, source: net.Peer?, now: Micros) -> List<Outg
 }
 
 fn Node.hear_changes(edit self, sender: net.Peer, changes: Changes, now: Micros) -> List<Outgoing> {
+  if edit @joining is some(joining) and joining.id == changes.session {
+    _ = joining.ballot.hear_all(changes.proposals, max_changes)
+  }
+
   edit playing = @session else return []
   if playing.id != changes.session { return [] }
   news = playing.hear(changes.proposals)
@@ -111,9 +116,15 @@ fn Node.outgoing(self, to: net.Peer, message: Message) -> Outgoing {
   Outgoing { to, packet: Packet { from: @id, message } }
 }
 
-// Forgets the neighbors that have gone quiet, and pings the rest.
+// Forgets the neighbors that have gone quiet, and any session that only they offered. Pings the
+// rest.
 pub fn Node.begin_round(edit self, now: Micros) -> List<Outgoing> {
   @links.retain((_, link) => not link.is_gone(now))
+  if @joining is some(joining)
+      and @links.all((_, link) => link.status_in(joining.id, now) is none) {
+    @joining = none
+  }
+
   @links.map((address, link) => @outgoing(address, :ping(link.ping(now))))
 }
 
@@ -128,28 +139,37 @@ pub fn Node.receive(edit self, sender: net.Peer, packet: Packet, now: Micros) ->
     :hello => []
     :ping(ping) => [@outgoing(sender, :pong(Pong { ping, clock: now, status: @session?.status() }))]
     :pong(pong) => {
-      if link.hear_pong(pong, now) { @follow(pong, link.estimate, now) }
-      []
+      if not link.hear_pong(pong, now) { return [] }
+      @follow(pong, link.estimate, now)
+      @repair(sender, pong.status)
     }
     :changes(changes) => @hear_changes(sender, changes, now)
   }
 }
 
-// Keeps time with a neighbor that's in the same session, or joins its session if that's better.
+// Keeps time with a neighbor that's in the same session, or moves toward its session if that's
+// better.
 fn Node.follow(edit self, pong: Pong, estimate: Estimate, now: Micros) {
   status = pong.status else return
+  if @would_join(status.session) {
+    @joining = Joining { id: status.session, ballot: Ballot.new() }
+  }
+
   sample = estimate.settled() else return
   origin = status.origin(pong.clock, sample) else return
   if edit @session is some(playing) and playing.id == status.session {
     playing.steer(origin, sample.error_at(now), @links.size)
-  } else if @would_join(status.session) {
-    @join(status.session, Score.new(status.session.opening, Ballot.new()), origin, now)
+  } else if @joining is some(joining)
+      and joining.id == status.session
+      and joining.ballot.digest == status.digest {
+    @join(joining.id, Score.new(joining.id.opening, joining.ballot), origin, now)
+    @joining = none
   }
 }
 
 fn Node.would_join(self, id: SessionId) -> Bool {
-  playing = @session else return true
-  id.outranks(playing.id)
+  best_so_far = @joining?.id else @session?.id else return true
+  id.outranks(best_so_far)
 }
 
 fn Node.join(edit self, id: SessionId, take score: Score, origin: Origin, now: Micros) {
@@ -158,4 +178,24 @@ fn Node.join(edit self, id: SessionId, take score: Score, origin: Origin, now: M
   } else {
     @session = Session.join(id, score, origin, now)
   }
+}
+
+// Sends changes to a neighbor whose status shows that it may lack some.
+fn Node.repair(edit self, neighbor: net.Peer, theirs: Status?) -> List<Outgoing> {
+  edit link = @links.get(neighbor) else panic("its pong has just been heard")
+
+  // A newcomer may have a change from someone who has left. Unless it passes that on, its digest
+  // will never match.
+  if @joining is some(joining) and theirs is some(status) and status.session == joining.id {
+    if status.digest == joining.ballot.digest { return [] }
+    return @resend(neighbor, joining.id, link.repair.pages(joining.ballot.in_order()))
+  }
+
+  playing = @session else return []
+  if not playing.has_news_for(theirs) { return [] }
+  @resend(neighbor, playing.id, link.repair.pages(playing.score.changes))
+}
+
+fn Node.resend(self, to: net.Peer, session: SessionId, pages: [List<Proposal>]) -> List<Outgoing> {
+  pages.map(proposals => @outgoing(to, :changes(Changes { session, proposals })))
 }

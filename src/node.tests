@@ -99,3 +99,116 @@ test "a slow link makes for more notice" {
   var band = playing_band(2, Network { delay: 600 * millisecond })
   expect band.command(0, "tempo 90") == :accepted(8)
 }
+
+test "a player who misses a change hears of it later, and falls back into step" {
+  var band = playing_band(3)
+  band.players[2].is_cut_off = true
+  expect band.command(each(0, 2), each("tempo 80", "tempo 160", "meter 3", "meter 5"))
+    == :accepted(7)
+  band.run(15s)
+  band.players[2].is_cut_off = false
+  band.run(50s)
+  band.expect_together()
+  expect band.report(0) is some(report) and (report.tempo, report.position.meter) != (120, 4)
+}
+
+test "a newcomer stays silent until it has a long history, even if bursts are cut short" {
+  var band = band_of(1, Network { loss: 0.2, max_burst: 8 })
+  _ = band.command(0, "start 1000 1")
+  for i in 0..400 {
+    expect band.command(0, "tempo {600 + i}") is :accepted(_)
+    band.run(100ms)
+  }
+
+  band.add_player([0])
+  for _ in 0..300 {
+    band.run(100ms)
+    if band.report(1) is not none { band.expect_together() }
+  }
+
+  band.expect_together()
+}
+
+test "a newcomer who alone heard a departed player's change passes it on, and still joins" {
+  var band = playing_band(2)
+  band.players[1].is_cut_off = true
+  expect band.command(0, "tempo 110") == :accepted(7)
+  band.add_player([0, 1])
+  while (band.players[2].node.joining?.ballot.digest else 0) == 0 { band.run(2ms) }
+
+  band.players[0].is_cut_off = true
+  band.players[1].is_cut_off = false
+  band.run(10s)
+  expect band.report(1)?.tempo == 110 and band.report(2)?.tempo == 110
+}
+
+test "a peer may start once the session that it was joining has gone" {
+  var band = playing_band(1)
+  band.add_player([0])
+  while band.command(1, "where") != :waiting(1) { band.run(2ms) }
+
+  band.players[0].is_cut_off = true
+  band.run(3s)
+  expect band.command(1, "start 90 4") == :refused(:already_started)
+  band.run(8s)
+  expect band.command(1, "start 90 4") == :accepted(1)
+}
+
+type Who = Int where 0 <= it < 4
+type UsualTempo = Int where 60 <= it <= 180
+type UsualMeter = Int where 2 <= it <= 7
+
+type Event =
+  | start(Who, UsualTempo, UsualMeter)
+  | tempo(Who, UsualTempo)
+  | meter(Who, UsualMeter)
+  | cut_off(Who)
+  | reconnect(Who)
+  | sleep(Who)
+  | restart(Who)
+  | pause
+
+fn Band.act_out(edit self, event: Event) {
+  match event {
+    :start(who, tempo, meter) => _ = @command(who, "start {tempo} {meter}")
+    :tempo(who, tempo) => _ = @command(who, "tempo {tempo}")
+    :meter(who, meter) => _ = @command(who, "meter {meter}")
+    :cut_off(who) => @players[who].is_cut_off = true
+    :reconnect(who) => @players[who].is_cut_off = false
+    :sleep(who) => {
+      @players[who].is_asleep = true
+      @run(2s)
+      @players[who].is_asleep = false
+    }
+    :restart(who) => @restart(who)
+    :pause => @run(3s)
+  }
+
+  @run(100ms)
+}
+
+test "whatever happens on a bad network, everyone ends up on one timeline" (
+  events: [Event; 16],
+  seed: u32,
+) {
+  set_time_limit(120s)
+  var band = band_of(4, Network { jitter: 30 * millisecond, loss: 0.3, repeats: 0.2 }, seed)
+  band.act_out(:start(0, 120, 4))
+  for event in events { band.act_out(event) }
+
+  for edit player in band.players { player.is_cut_off = false }
+
+  band.run(15s)
+
+  // This is refused, unless everyone who was playing has restarted.
+  band.act_out(:start(0, 120, 4))
+  band.run(10s)
+  sessions = band.players.map(player => player.node.session else panic("somebody isn't playing"))
+  expect sessions.all(session => session.id == sessions[0].id)
+  expect sessions.all(session => session.score.changes == sessions[0].score.changes)
+
+  // At a quarter over or under the tempo, a lag takes four times its length to make up.
+  worst_lag = sessions.map(session => session.report().lag.abs()).max() else 0
+  band.run(Duration.from_ms(4 * worst_lag / millisecond) + 15s)
+  band.expect_together(within: 15ms)
+}

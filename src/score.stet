@@ -1,5 +1,5 @@
 // The changes that a peer has heard, and the timeline that they make.
-import ./ballot { Ballot, PeerId, Proposal, Revision, Setting }
+import ./ballot { Ballot, Digest, PeerId, Proposal, Revision, Setting }
 import ./music { Bar, Pulse }
 import ./timeline { Timeline }
 
@@ -17,6 +17,8 @@ pub fn Score.new(opening: Pulse, take ballot: Ballot) -> Score {
   changes = ballot.in_order()
   Score { opening, ballot, timeline: Timeline.new(opening, changes), changes }
 }
+
+pub fn Score.digest(self) -> Digest { @ballot.digest }
 
 // Returns the proposals that were news.
 pub fn Score.hear(edit self, proposals: [Proposal]) -> List<Proposal> {

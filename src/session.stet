@@ -1,5 +1,5 @@
 // One peer's part in a session, which is everything that follows from one `start` command.
-import ./ballot { Ballot, PeerId, Proposal, Setting }
+import ./ballot { Ballot, Digest, PeerId, Proposal, Setting }
 import ./clock { Micros, Origin, Sample, Uncertainty, second }
 import ./music { Position, Pulse, Tempo, Thousandths, is_at_or_after }
 import ./playhead { Playhead }
@@ -23,6 +23,7 @@ pub data Status {
   session: SessionId,
   elapsed: Int,  // microseconds since bar 1 began
   position: Position,
+  digest: Digest,
 }
 
 // Returns when bar 1 began on this peer's clock, from a status that was sent as its sender's clock
@@ -79,7 +80,21 @@ pub fn Session.steer(edit self, theirs: Origin, error: Uncertainty, neighbors: S
 pub fn Session.hear(edit self, proposals: [Proposal]) -> List<Proposal> { @score.hear(proposals) }
 
 pub fn Session.status(self) -> Status {
-  Status { session: @id, elapsed: @playhead.time - @origin, position: @playhead.position }
+  Status {
+    session: @id,
+    elapsed: @playhead.time - @origin,
+    position: @playhead.position,
+    digest: @score.digest(),
+  }
+}
+
+pub fn Session.has_news_for(self, neighbor: Status?) -> Bool {
+  theirs = neighbor else return true
+  if theirs.session == @id {
+    theirs.digest != @score.digest()
+  } else {
+    @id.outranks(theirs.session)
+  }
 }
 
 pub fn Session.play_until(edit self, now: Micros) {
@@ -119,7 +134,11 @@ pub fn Session.propose(
 
   timeline = @score.timeline
   var earliest = max(@playhead.time - @origin, timeline.time_at(@playhead.position)) + notice
-  for other in others { earliest = max(earliest, timeline.time_at(other) + notice) }
+  for at, other in others {
+    invariant every done in others[..at] { earliest >= timeline.time_at(done) + notice }
+
+    earliest = max(earliest, timeline.time_at(other) + notice)
+  }
 
   // A change that's already waiting at a later barline would undo this one.
   if @score.changes.last() is some(waiting) {
