@@ -1,4 +1,8 @@
 // Connects a peer to its sockets and its clock.
+
+// A panic in the shared Node would end the process, so no packet may be able to cause one.
+must only panic explicitly
+
 import cli
 import io
 import net

@@ -49,6 +49,10 @@ pub fn Node.obey(
   now: Micros,
   date: Moment,
 ) -> (Reply, List<Outgoing>) {
+  claim if command is :locate and @session is some(playing) {
+    result.0 is :position(report, _) and report.position == playing.playhead.position
+  }
+
   @play_until(now)
   match command {
     :locate => (@locate(now), [])
@@ -150,6 +154,8 @@ pub fn Node.receive(edit self, sender: net.Peer, packet: Packet, now: Micros) ->
 // Keeps time with a neighbor that's in the same session, or moves toward its session if that's
 // better.
 fn Node.follow(edit self, pong: Pong, estimate: Estimate, now: Micros) {
+  require @links.size >= 1
+
   status = pong.status else return
   if @would_join(status.session) {
     @joining = Joining { id: status.session, ballot: Ballot.new() }
