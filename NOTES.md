@@ -16,3 +16,22 @@
 4. A change starts at a barline that's far enough ahead for the others to hear about it.
 5. Lost or repeated packets never leave me on a different timeline for good.
 6. Somebody who joins, restarts or wakes from sleep falls in with us, and we don't follow them.
+
+## Other rules
+- A peer never starts the music by itself. It refuses `start` for its first two seconds, and once it
+  has heard of a session.
+- The music begins as `start` arrives, with no count-in. The others come in a moment into bar 1.
+- Of two sessions, the one that started earlier by its founder's calendar clock wins.
+- `ok` means that a change was proposed. A rival for the same barline may still win.
+- A bar that has begun keeps its number of beats. A late meter applies from the next bar, and a late
+  tempo at once.
+- A proposal is never put before a change that's already waiting, or in a bar that a neighbor has reported
+  reaching.
+- A peer whose machine slept also catches up gradually, which takes four times as long as it slept.
+- A link that's always slower one way leaves its two ends apart by half the difference.
+- A datagram that doesn't begin with a command's word gets no reply.
+- A peer keeps up to 64 links, and forgets one after ten seconds of silence. Alone, it plays on.
+- A session holds 20,000 changes, and keeps the earliest. After that, a change for a new barline is
+  refused as `full`. A newcomer takes about 16 seconds to fetch that many.
+- Nothing is saved. A session ends when its last peer stops, and can't be joined or kept in time after
+  ten years.
