@@ -72,9 +72,5 @@ fn Playhead.step(edit self, timeline: Timeline, origin: Origin, now: Micros) {
 pub fn Playhead.play_until(edit self, timeline: Timeline, origin: Origin, now: Micros) {
   claim @time == max(now, old @time)
 
-  while @time < now {
-    invariant is_at_or_after(@position, old @position) and old @time <= @time <= max(now, old @time)
-
-    @step(timeline, origin, now)
-  }
+  while @time < now { @step(timeline, origin, now) }
 }

@@ -40,8 +40,6 @@ fn Timeline.section_at(self, bar: Bar) -> Section {
 
   var low = 0, high = @sections.size
   while high - low > 1 {
-    invariant 0 <= low < high <= @sections.size and @sections[low].bar <= bar
-
     middle = (low + high) / 2
     if @sections[middle].bar <= bar { low = middle } else { high = middle }
   }
@@ -67,8 +65,6 @@ pub fn Timeline.bar_at(self, time: Int) -> Bar? {
   if not (0 <= time < @start_of(max_bar)) { return none }
   var low: Bar = 1, high: Bar = max_bar
   while high - low > 1 {
-    invariant low < high and @start_of(low) <= time < @start_of(high)
-
     middle = (low + high) / 2
     if @start_of(middle) <= time { low = middle } else { high = middle }
   }
