@@ -1,7 +1,7 @@
 import net { fake_sender }
 import ./band { Band, Network, band_of }
 import ./clock { millisecond }
-import ./music { Tempo, Thousandths }
+import ./music { Tempo, Thousandths, ticks_per_beat }
 
 fn playing_band(size: Int, network: Network = Network {}, seed: u32 = 1) -> Band {
   var band = band_of(size, network, seed)
@@ -14,7 +14,11 @@ test "players whose clocks drift stay together, and keep the tempo" {
   var band = playing_band(4)
   band.run(591s)
   band.expect_together()
-  expect band.report(0)?.position.bar == 301
+
+  // Steering adds no drift of its own. The worst clock would be out by 60 ms, or 0.12 beats.
+  position = band.report(0)?.position else panic("it's playing")
+  expect position.bar == 301
+  expect (position.ticks - 2 * ticks_per_beat).abs() <= ticks_per_beat * 12 / 100
 }
 
 test "a long link is as good as a short one" {
