@@ -4,6 +4,7 @@ import ./clock { Micros, Origin, Sample, Uncertainty, second }
 import ./music { Position, Pulse, Tempo, Thousandths, is_at_or_after }
 import ./playhead { Playhead }
 import ./score { Score }
+import ./timeline { Timeline }
 
 const max_age = 10 * 365 * 24 * 3600 * second
 
@@ -112,6 +113,12 @@ pub fn Session.report(self) -> Report {
   }
 }
 
+// The earliest time on the timeline that gives a player this much notice. In a bar that was begun
+// in too long a meter, that could otherwise be before the bar's start.
+fn earliest_for(timeline: Timeline, player: Position, notice: Micros) -> Int {
+  max(timeline.time_at(player) + notice, timeline.start_of(player.bar) + 1)
+}
+
 // Proposes a change at the first barline that's at least `notice` microseconds away. That holds for
 // the timeline, and for this player and the `others`, who may be ahead of it while they ease off.
 // Returns none if there's no room.
@@ -133,11 +140,12 @@ pub fn Session.propose(
   }
 
   timeline = @score.timeline
-  var earliest = max(@playhead.time - @origin, timeline.time_at(@playhead.position)) + notice
+  var earliest =
+    max(@playhead.time - @origin + notice, earliest_for(timeline, @playhead.position, notice))
   for at, other in others {
     invariant every done in others[..at] { earliest >= timeline.time_at(done) + notice }
 
-    earliest = max(earliest, timeline.time_at(other) + notice)
+    earliest = max(earliest, earliest_for(timeline, other, notice))
   }
 
   // A change that's already waiting at a later barline would undo this one.

@@ -46,3 +46,20 @@ test "a full score takes no more changes, and doesn't call them news" {
   expect session.hear(changes).is_empty()
   expect session.propose(:tempo(90), 1, notice: second) is none
 }
+
+// The player is in bar 11, which it began with four beats. By the late news that bar has only one,
+// so the time that's left in it says nothing about where it starts.
+test "a bar that was begun in too long a meter still counts as reached" {
+  var player = started(), neighbor = started()
+  late = [Setting.tempo(20), Setting.meter(1)].map(setting => {
+    Proposal { bar: 2, setting, revision: 0, author: 2 }
+  })
+
+  player.play_until(20 * second)
+  _ = player.hear(late)
+  _ = neighbor.hear(late)
+  ahead = player.report().position
+  expect ahead == Position { bar: 11, meter: 4, ticks: 0 }
+  expect player.propose(:tempo(90), 1, notice: second)?.bar == 12
+  expect neighbor.propose(:tempo(90), 1, notice: second, others: [ahead])?.bar == 12
+}
