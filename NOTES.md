@@ -28,6 +28,8 @@
 - A proposal is never put before a change that's already waiting, or in a bar that a neighbor has reported
   reaching.
 - A peer whose machine slept also catches up gradually, which takes four times as long as it slept.
+- A peer that's far behind a neighbor waits to catch up while that neighbor's datagrams take longer to
+  arrive than the gap between them.
 - A link that's always slower one way leaves its two ends apart by half the difference.
 - A datagram that doesn't begin with a command's word gets no reply.
 - A peer keeps up to 64 links, and forgets one after ten seconds of silence. Alone, it plays on.

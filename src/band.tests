@@ -18,6 +18,7 @@ pub data Network {
   loss: F64 = 0.0,
   repeats: F64 = 0.0,
   max_burst: Int = 1000,  // Of the datagrams that are sent together, the rest are dropped.
+  congestion: Map<(Int, Int), Int> = Map(),  // the extra delay from one player to another
 }
 
 pub data Player {
@@ -66,7 +67,8 @@ fn Band.send(edit self, from: Int, to: Int, packet: Packet) {
   if @players[from].is_cut_off or @players[to].is_cut_off { return }
   for _ in 0..if @rng.chance(@network.repeats) { 2 } else { 1 } {
     if @rng.chance(@network.loss) { continue }
-    due = @now + @network.delay + @rng.below(@network.jitter + 1)
+    delay = @network.delay + (@network.congestion.get((from, to)) else 0)
+    due = @now + delay + @rng.below(@network.jitter + 1)
     @flights.push(Flight { due, from, to, text: packet.encode() })
   }
 }

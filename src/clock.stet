@@ -71,12 +71,23 @@ pub fn Estimate.settled(self) -> Sample? {
 //
 // A clock can stand still while its machine sleeps, but it can't run ahead. So of two peers that
 // are far apart, the one with the later origin is wrong, and it alone moves.
-pub fn steer(mine: Origin, theirs: Origin, error: Uncertainty, neighbors: Size) -> Origin {
+//
+// A neighbor that has slept and caught up again seems to be ahead, until a round trip is quick
+// enough to show the leap in its clock. So it's only believed if its `lead` agrees. That's how much
+// further into the music it was as it wrote than this peer is now, which needs no estimate.
+pub fn steer(
+  mine: Origin,
+  theirs: Origin,
+  error: Uncertainty,
+  lead: Int,
+  neighbors: Size,
+) -> Origin {
   require neighbors >= 1
 
   claim min(mine, theirs) <= result <= max(mine, theirs)
   claim 4 * (result - mine) <= 2 * error + far_apart  // Nobody can hold this peer back by much.
 
   is_far = (mine - theirs).abs() > 2 * error + far_apart
-  if is_far { min(mine, theirs) } else { mine + (theirs - mine) / (4 * neighbors) }
+  if not is_far { return mine + (theirs - mine) / (4 * neighbors) }
+  if lead > far_apart { min(mine, theirs) } else { mine }
 }

@@ -59,6 +59,25 @@ test "a player whose machine slept catches up, and doesn't hold the others back"
   band.expect_together()
 }
 
+// Player 0's slow round trips can't show that player 2's clock stood still. So once player 2 has
+// caught up with player 1, it seems to player 0 to be a second ahead.
+test "a player who slept behind a congested link doesn't rush the others" {
+  var band = playing_band(3)
+  band.network.congestion[(0, 2)] = 1500 * millisecond
+  band.run(2s)
+  band.players[2].is_asleep = true
+  band.run(1s)
+  band.players[2].is_asleep = false
+  for _ in 0..20 {
+    band.run(1s)
+    expect band.report(1) is some(report) and report.lag.abs() < 2 * millisecond
+  }
+
+  band.network.congestion.clear()
+  band.run(15s)
+  band.expect_together()
+}
+
 test "of two starts, the earlier wins" {
   var band = band_of(2), first = each(0, 1)
   band.players[1].is_cut_off = true

@@ -64,6 +64,9 @@ pub fn Session.join(id: SessionId, take score: Score, origin: Origin, now: Micro
   Session { id, score, origin, playhead: Playhead.new(position, now) }
 }
 
+// The microseconds since bar 1 began. That's where on the timeline this peer should be.
+pub fn Session.elapsed(self) -> Int { @playhead.time - @origin }
+
 // Moves to another session's timeline, which the playhead then has to catch up with or wait for.
 pub fn Session.switch_to(edit self, id: SessionId, take score: Score, origin: Origin) {
   @id = id
@@ -71,10 +74,17 @@ pub fn Session.switch_to(edit self, id: SessionId, take score: Score, origin: Or
   @origin = origin
 }
 
-pub fn Session.steer(edit self, theirs: Origin, error: Uncertainty, neighbors: Size) {
+// Keeps time with a neighbor, whose status says that `elapsed` microseconds have been played.
+pub fn Session.steer(
+  edit self,
+  theirs: Origin,
+  error: Uncertainty,
+  elapsed: Micros,
+  neighbors: Size,
+) {
   require neighbors >= 1
 
-  @origin = clock.steer(@origin, theirs, error, neighbors)
+  @origin = clock.steer(@origin, theirs, error, elapsed - @elapsed(), neighbors)
 }
 
 // Returns the proposals that were news.
@@ -83,7 +93,7 @@ pub fn Session.hear(edit self, proposals: [Proposal]) -> List<Proposal> { @score
 pub fn Session.status(self) -> Status {
   Status {
     session: @id,
-    elapsed: @playhead.time - @origin,
+    elapsed: @elapsed(),
     position: @playhead.position,
     digest: @score.digest(),
   }
@@ -140,8 +150,7 @@ pub fn Session.propose(
   }
 
   timeline = @score.timeline
-  var earliest =
-    max(@playhead.time - @origin + notice, earliest_for(timeline, @playhead.position, notice))
+  var earliest = max(@elapsed() + notice, earliest_for(timeline, @playhead.position, notice))
   for at, other in others {
     invariant every done in others[..at] { earliest >= timeline.time_at(done) + notice }
 
