@@ -21,6 +21,11 @@ pub data Slot { bar: Bar, is_meter: Bool }
 
 pub fn Proposal.slot(self) -> Slot { Slot { bar: @bar, is_meter: @setting is :meter(_) } }
 
+// The order in which changes take effect.
+pub fn Slot.rank(self) -> Int {
+  2 * @bar + if @is_meter { 1 } else { 0 }
+}
+
 fn Setting.amount(self) -> Int {
   match self {
     :tempo(tempo) => tempo.units
@@ -41,27 +46,71 @@ fn Proposal.digest(self) -> Digest {
   xxh.xxh64("{@bar} {kind} {@setting.amount()} {@revision} {@author}") >> 11
 }
 
+// Its claims leave only one possible set of winners for what it has heard, as `same_winners` shows.
 pub type Ballot {
+  pub readonly limit: Size,
   pub readonly winners: Map<Slot, Proposal> = Map(),
   pub readonly digest: Digest = 0,
+  pub readonly heard: ProofOnly<List<Proposal>> = proof_only([]),
 }
-  claim every slot, winner in @winners { winner.slot() == slot }
+  claim 1 <= @limit and @winners.size <= @limit
+  claim every slot, winner in @winners { winner.slot() == slot and @heard.has(winner) }
+  claim every proposal in @heard { is_settled(proposal, @winners, @limit) }
 
-pub fn Ballot.new() -> Ballot { Ballot {} }
+// The proposal won, or was beaten by its slot's winner, or else earlier slots have filled the
+// ballot.
+pub spec fn is_settled(proposal: Proposal, winners: Map<Slot, Proposal>, limit: Int) -> Bool {
+  if winners.get(proposal.slot()) is some(winner) {
+    winner == proposal or winner.beats(proposal)
+  } else {
+    winners.size == limit and every slot, _ in winners { slot.rank() < proposal.slot().rank() }
+  }
+}
+
+// It keeps the winners of the earliest `limit` slots.
+pub fn Ballot.new(limit: Size) -> Ballot {
+  require limit >= 1
+
+  claim result.limit == limit and result.heard == []
+
+  Ballot { limit }
+}
+
+fn latest_winner(winners: Map<Slot, Proposal>) -> Proposal? {
+  claim (result is none) == winners.is_empty()
+  claim if result is some(latest) {
+    winners.get(latest.slot()) == latest
+      and every slot, _ in winners { slot.rank() <= latest.slot().rank() }
+  }
+
+  proved require every slot, winner in winners { winner.slot() == slot }
+
+  var latest: Proposal? = none
+  for slot, winner in winners {
+    if latest is some(so_far) and slot.rank() < so_far.slot().rank() { continue }
+    latest = winner
+  }
+
+  latest
+}
 
 // Returns true if the proposal has become its slot's winner.
 pub fn Ballot.hear(edit self, proposal: Proposal) -> Bool {
+  claim @limit == old @limit and @heard == old @heard + [proposal]
   claim result
-    == ((old @winners).get(proposal.slot()) is none
-      or (old @winners).get(proposal.slot()) is some(rival) and proposal.beats(rival))
-  claim every slot: Slot {
-    @winners.get(slot)
-      == if result and slot == proposal.slot() { proposal } else { (old @winners).get(slot) }
-  }
+    == ((old @winners).get(proposal.slot()) != proposal
+      and @winners.get(proposal.slot()) == proposal)
+  claim result or identical(@winners, old @winners)
+  claim every slot, winner in @winners { winner == proposal or (old @winners).get(slot) == winner }
 
+  @heard = proof_only(@heard + [proposal])
   if @winners.get(proposal.slot()) is some(rival) {
     if not proposal.beats(rival) { return false }
     @digest ^= rival.digest()
+  } else if @winners.size == @limit and latest_winner(@winners) is some(latest) {
+    if latest.slot().rank() < proposal.slot().rank() { return false }
+    @winners.swap_remove(latest.slot())
+    @digest ^= latest.digest()
   }
 
   @digest ^= proposal.digest()
@@ -69,58 +118,77 @@ pub fn Ballot.hear(edit self, proposal: Proposal) -> Bool {
   true
 }
 
-// Returns the winners in the order that they take effect.
-pub fn Ballot.in_order(self) -> List<Proposal> {
-  @winners.values().sorted_by(winner => (winner.bar, winner.slot().is_meter))
-}
-
-// Forgets all but the earliest `limit` winners. This too gives the same outcome in any order.
-fn Ballot.keep_earliest(edit self, limit: Size) {
-  if @winners.size <= limit { return }
-  for rank, winner in @in_order() {
-    if rank < limit { continue }
-    @winners.swap_remove(winner.slot())
-    @digest ^= winner.digest()
-  }
-}
-
 // Returns the proposals that were news. One that doesn't fit isn't, or peers would pass it around
 // forever.
-pub fn Ballot.hear_all(edit self, proposals: [Proposal], limit: Size) -> List<Proposal> {
+pub fn Ballot.hear_all(edit self, proposals: [Proposal]) -> List<Proposal> {
+  claim @limit == old @limit and @heard == old @heard + proposals
+  claim if result.is_empty() { identical(@winners, old @winners) }
+  claim every news in result { @winners.get(news.slot()) == news and proposals.has(news) }
+  claim every slot, winner in @winners { (old @winners).get(slot) == winner or result.has(winner) }
+
   var news = List<Proposal>()
-  for proposal in proposals {
+  for at, proposal in proposals {
+    invariant @limit == old @limit and @heard == old @heard + proposals[..at]
+    invariant every one in news { proposals.has(one) }
+    invariant every slot, winner in @winners {
+      (old @winners).get(slot) == winner or news.has(winner)
+    }
+
+    invariant if news.last() is some(last) {
+      @winners.get(last.slot()) == last
+    } else {
+      identical(@winners, old @winners)
+    }
+
     if @hear(proposal) { news.push(proposal) }
   }
 
-  @keep_earliest(limit)
   news.filter(proposal => @winners.get(proposal.slot()) == proposal)
 }
 
-// The ballot of a peer that has heard these proposals, in this order.
-pub fn tally(heard: [Proposal]) -> Ballot {
-  claim is_outcome(result.winners, heard)
-
-  var ballot = Ballot.new()
-  for at, proposal in heard {
-    invariant is_outcome(ballot.winners, heard[..at])
-
-    _ = ballot.hear(proposal)
-  }
-
-  ballot
+// Returns the winners in the order that they take effect.
+pub fn Ballot.in_order(self) -> List<Proposal> {
+  @winners.values().sorted_by(winner => winner.slot().rank())
 }
 
-// Each winner was proposed, and each proposal won or was beaten by its slot's winner.
-pub spec fn is_outcome(winners: Map<Slot, Proposal>, heard: [Proposal]) -> Bool {
-  (every _, winner in winners { heard.has(winner) }) and every proposal in heard {
-    winners.get(proposal.slot()) is some(winner) and (winner == proposal or winner.beats(proposal))
+pub spec fn have_heard_the_same(mine: Ballot, yours: Ballot) -> Bool {
+  mine.limit == yours.limit
+    and (every proposal in mine.heard { yours.heard.has(proposal) })
+    and every proposal in yours.heard { mine.heard.has(proposal) }
+}
+
+// Two peers that have heard the same proposals, in any order and however often, have the same
+// winners, even if some didn't fit.
+pub proof fn same_winners(mine: Ballot, yours: Ballot) {
+  require have_heard_the_same(mine, yours)
+
+  claim mine.winners == yours.winners
+
+  prove every slot, _ in mine.winners { yours.winners.has(slot) } by {
+    keeps_slot(mine, yours, slot)
+  }
+
+  prove every slot, _ in yours.winners { mine.winners.has(slot) } by {
+    keeps_slot(yours, mine, slot)
   }
 }
 
-// Two peers that have heard the same proposals, in any order and however often, agree on each slot.
-pub proof fn same_winners(mine: [Proposal], yours: [Proposal], slot: Slot) {
-  require every proposal in mine { yours.has(proposal) }
-  require every proposal in yours { mine.has(proposal) }
+// If your ballot had no room for my slot, mine would hold all of yours and that one too.
+proof fn keeps_slot(mine: Ballot, yours: Ballot, slot: Slot) {
+  require have_heard_the_same(mine, yours), mine.winners.has(slot)
 
-  claim tally(mine).winners.get(slot) == tally(yours).winners.get(slot)
+  claim yours.winners.has(slot)
+
+  if not yours.winners.has(slot) {
+    prove is_settled(mine.winners[slot], yours.winners, yours.limit)
+    prove every other, winner in yours.winners { mine.winners.has(other) } by {
+      prove is_settled(winner, mine.winners, mine.limit)
+    }
+
+    pigeonhole(
+      yours.winners.entry_list(),
+      entry => entry.key,
+      mine.winners.entry_list().map(entry => entry.key),
+    )
+  }
 }

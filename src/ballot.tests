@@ -1,5 +1,12 @@
 import random
 
+// The ballot of a peer that has heard these proposals, and has room for them all.
+pub fn tally(heard: [Proposal]) -> Ballot {
+  var ballot = Ballot.new(heard.size + 1)
+  _ = ballot.hear_all(heard)
+  ballot
+}
+
 fn proposal(bar: Bar, setting: Setting, revision: Revision = 0, author: PeerId = 1) -> Proposal {
   Proposal { bar, setting, revision, author }
 }
@@ -20,7 +27,7 @@ test "a tempo and a meter share a barline" {
 }
 
 test "a repeat isn't news" {
-  var ballot = Ballot.new()
+  var ballot = Ballot.new(9)
   expect ballot.hear(proposal(5, :meter(3)))
   expect not ballot.hear(proposal(5, :meter(3)))
 }
@@ -42,10 +49,18 @@ test "a full ballot keeps the same winners in any order" (
   seed: u32,
 ) {
   heard = drafts.map(((bar, setting, author)) => proposal(bar, setting, author: author))
-  var shuffled = heard + heard, rng = random.new(seed), ballot = Ballot.new()
+  var shuffled = heard + heard, rng = random.new(seed), ballot = Ballot.new(3)
   rng.shuffle(edit shuffled)
-  for one in shuffled { _ = ballot.hear_all([one], 3) }
+  for one in shuffled { _ = ballot.hear_all([one]) }
 
   expect ballot.in_order() == tally(heard).in_order().first_items(3)
   expect ballot.digest == tally(ballot.in_order()).digest
+}
+
+test "a full ballot gives up its latest winner for an earlier one, and for no other" {
+  var ballot = Ballot.new(2)
+  (early, middle, late) = (proposal(3, :meter(3)), proposal(5, :tempo(90)), proposal(5, :meter(7)))
+  expect ballot.hear_all([late, middle, early]) == [middle, early]
+  expect ballot.hear_all([proposal(5, :meter(7), revision: 1), early]).is_empty()
+  expect ballot.in_order() == [early, middle]
 }

@@ -106,7 +106,7 @@ fn Node.spread(self, news: Changes, source: net.Peer?, now: Micros) -> List<Outg
 
 fn Node.hear_changes(edit self, sender: net.Peer, changes: Changes, now: Micros) -> List<Outgoing> {
   if edit @joining is some(joining) and joining.id == changes.session {
-    _ = joining.ballot.hear_all(changes.proposals, max_changes)
+    _ = joining.ballot.hear_all(changes.proposals)
   }
 
   edit playing = @session else return []
@@ -158,7 +158,7 @@ fn Node.follow(edit self, pong: Pong, estimate: Estimate, now: Micros) {
 
   status = pong.status else return
   if @would_join(status.session) {
-    @joining = Joining { id: status.session, ballot: Ballot.new() }
+    @joining = Joining { id: status.session, ballot: Ballot.new(max_changes) }
   }
 
   sample = estimate.settled() else return

@@ -22,7 +22,7 @@ pub fn Score.digest(self) -> Digest { @ballot.digest }
 
 // Returns the proposals that were news.
 pub fn Score.hear(edit self, proposals: [Proposal]) -> List<Proposal> {
-  news = @ballot.hear_all(proposals, max_changes)
+  news = @ballot.hear_all(proposals)
   if not news.is_empty() {
     @changes = @ballot.in_order()
     @timeline = Timeline.new(@opening, @changes)

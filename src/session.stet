@@ -3,7 +3,7 @@ import ./ballot { Ballot, Digest, PeerId, Proposal, Setting }
 import ./clock { Micros, Origin, Sample, Uncertainty, second }
 import ./music { Position, Pulse, Tempo, Thousandths, is_at_or_after }
 import ./playhead { Playhead }
-import ./score { Score }
+import ./score { Score, max_changes }
 import ./timeline { Timeline }
 
 const max_age = 10 * 365 * 24 * 3600 * second
@@ -52,7 +52,7 @@ pub type Session {
 pub fn Session.start(id: SessionId, now: Micros) -> Session {
   Session {
     id,
-    score: Score.new(id.opening, Ballot.new()),
+    score: Score.new(id.opening, Ballot.new(max_changes)),
     origin: now,
     playhead: Playhead.new(Position { bar: 1, meter: id.opening.meter, ticks: 0 }, now),
   }

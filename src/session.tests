@@ -1,6 +1,5 @@
 import ./ballot { Proposal }
 import ./clock { millisecond, second }
-import ./score { max_changes }
 
 fn started() -> Session {
   opening = Pulse { tempo: 120, meter: 4 }
