@@ -1,5 +1,6 @@
 // Settles competing proposals. Each slot keeps the greatest proposal that has been heard for it, so
 // neither order nor repetition can affect the outcome.
+import lemmas
 import xxh
 import ./music { Bar, Meter, Tempo }
 
@@ -56,6 +57,35 @@ pub type Ballot {
   claim 1 <= @limit and @winners.size <= @limit
   claim every slot, winner in @winners { winner.slot() == slot and @heard.has(winner) }
   claim every proposal in @heard { is_settled(proposal, @winners, @limit) }
+  claim is_digest_of(@digest, @winners)
+
+// The digest is the xor of the winners' hashes, so each of its bits is set in an odd number of
+// them.
+spec fn is_digest_of(digest: Digest, winners: Map<Slot, Proposal>) -> Bool {
+  every bit in 0..64 {
+    has_bit(digest, bit) == (hashes_with_bit(winners, bit) % 2 == 1)
+  }
+}
+
+spec fn hashes_with_bit(winners: Map<Slot, Proposal>, bit: Int) -> Int {
+  winners.entry_list().sum(entry => hash_bit(entry.value, bit))
+}
+
+spec fn hash_bit(winner: Proposal, bit: Int) -> Int {
+  if has_bit(known_digest(winner) else 0, bit) { 1 } else { 0 }
+}
+
+// A proof can use this for any proposal, since it's none if the hash doesn't return.
+fn known_digest(proposal: Proposal) -> Digest? { proposal.digest() }
+
+// Puts a winner into a digest, or takes it out again.
+fn toggled(digest: Digest, winner: Proposal) -> Digest {
+  claim every bit in 0..64 {
+    has_bit(result, bit) == (has_bit(digest, bit) != (hash_bit(winner, bit) == 1))
+  }
+
+  digest ^ winner.digest()
+}
 
 // The proposal won, or was beaten by its slot's winner, or else earlier slots have filled the
 // ballot.
@@ -104,18 +134,44 @@ pub fn Ballot.hear(edit self, proposal: Proposal) -> Bool {
   claim every slot, winner in @winners { winner == proposal or (old @winners).get(slot) == winner }
 
   @heard = proof_only(@heard + [proposal])
-  if @winners.get(proposal.slot()) is some(rival) {
-    if not proposal.beats(rival) { return false }
-    @digest ^= rival.digest()
-  } else if @winners.size == @limit and latest_winner(@winners) is some(latest) {
+  if not @winners.has(proposal.slot())
+      and @winners.size == @limit
+      and latest_winner(@winners) is some(latest) {
     if latest.slot().rank() < proposal.slot().rank() { return false }
-    @winners.swap_remove(latest.slot())
-    @digest ^= latest.digest()
+    remove_winner(edit @winners, edit @digest, latest)
   }
 
-  @digest ^= proposal.digest()
-  @winners[proposal.slot()] = proposal
+  if @winners.get(proposal.slot()) is some(rival) and not proposal.beats(rival) { return false }
+  put_winner(edit @winners, edit @digest, proposal)
   true
+}
+
+// This and `remove_winner` keep the digest in step with the winners.
+fn put_winner(edit winners: Map<Slot, Proposal>, edit digest: Digest, winner: Proposal) {
+  proved require is_digest_of(digest, winners)
+  claim is_digest_of(digest, winners)
+
+  spec before = winners
+  if winners.put(winner.slot(), winner) is some(rival) { digest = toggled(digest, rival) }
+  digest = toggled(digest, winner)
+  prove every bit in 0..64 {
+    hashes_with_bit(winners, bit)
+      == hashes_with_bit(before, bit)
+        + hash_bit(winner, bit)
+        - if before.get(winner.slot()) is some(rival) { hash_bit(rival, bit) } else { 0 }
+  }
+}
+
+fn remove_winner(edit winners: Map<Slot, Proposal>, edit digest: Digest, winner: Proposal) {
+  proved require is_digest_of(digest, winners) and winners.get(winner.slot()) == winner
+  claim is_digest_of(digest, winners)
+
+  spec before = winners
+  winners.swap_remove(winner.slot())
+  digest = toggled(digest, winner)
+  prove every bit in 0..64 {
+    hashes_with_bit(winners, bit) == hashes_with_bit(before, bit) - hash_bit(winner, bit)
+  }
 }
 
 // Returns the proposals that were news. One that doesn't fit isn't, or peers would pass it around
@@ -191,4 +247,15 @@ proof fn keeps_slot(mine: Ballot, yours: Ballot, slot: Slot) {
       mine.winners.entry_list().map(entry => entry.key),
     )
   }
+}
+
+// Peers with the same winners have the same digest, however they came by them.
+pub proof fn same_digest(mine: Ballot, yours: Ballot) {
+  require mine.winners == yours.winners
+
+  claim mine.digest == yours.digest
+
+  permutation_of_equal_maps(mine.winners, yours.winners)
+  prove every bit in 0..64 { has_bit(mine.digest, bit) == has_bit(yours.digest, bit) }
+  lemmas.same_bits_are_equal(mine.digest, yours.digest)
 }
