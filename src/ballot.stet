@@ -202,8 +202,20 @@ pub fn Ballot.hear_all(edit self, proposals: [Proposal]) -> List<Proposal> {
   news.filter(proposal => @winners.get(proposal.slot()) == proposal)
 }
 
+// The list has each winner once, in the order that they take effect, and has nothing else.
+pub spec fn lists_winners(changes: [Proposal], winners: Map<Slot, Proposal>) -> Bool {
+  changes.size == winners.size
+    and (every change in changes { winners.get(change.slot()) == change })
+    and (every _, winner in winners { changes.has(winner) })
+    and every j in 0..changes.size {
+      every i in 0..j { changes[i].slot().rank() < changes[j].slot().rank() }
+    }
+}
+
 // Returns the winners in the order that they take effect.
 pub fn Ballot.in_order(self) -> List<Proposal> {
+  claim lists_winners(result, @winners)
+
   @winners.values().sorted_by(winner => winner.slot().rank())
 }
 
