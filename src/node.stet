@@ -20,6 +20,7 @@ pub data Outgoing { to: net.Peer, packet: Packet }
 
 // A session that this peer will join, once it has all of its changes.
 type Joining { id: SessionId, ballot: Ballot }
+  claim @ballot.limit == max_changes
 
 pub type Node {
   id: PeerId,
@@ -179,6 +180,8 @@ fn Node.would_join(self, id: SessionId) -> Bool {
 }
 
 fn Node.join(edit self, id: SessionId, take score: Score, origin: Origin, now: Micros) {
+  require score.opening == id.opening
+
   if edit @session is some(playing) {
     playing.switch_to(id, score, origin)
   } else {

@@ -47,6 +47,7 @@ pub type Session {
   origin: Origin,
   pub readonly playhead: Playhead,
 }
+  claim @score.opening == @id.opening
   claim every method { is_at_or_after(@playhead.position, old @playhead.position) }
 
 pub fn Session.start(id: SessionId, now: Micros) -> Session {
@@ -60,6 +61,8 @@ pub fn Session.start(id: SessionId, now: Micros) -> Session {
 
 // A newcomer has no position to keep, so it begins wherever the timeline is.
 pub fn Session.join(id: SessionId, take score: Score, origin: Origin, now: Micros) -> Session? {
+  require score.opening == id.opening
+
   position = try score.timeline.position_at(now - origin)
   Session { id, score, origin, playhead: Playhead.new(position, now) }
 }
@@ -69,6 +72,8 @@ pub fn Session.elapsed(self) -> Int { @playhead.time - @origin }
 
 // Moves to another session's timeline, which the playhead then has to catch up with or wait for.
 pub fn Session.switch_to(edit self, id: SessionId, take score: Score, origin: Origin) {
+  require score.opening == id.opening
+
   @id = id
   @score = score
   @origin = origin
