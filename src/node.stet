@@ -5,6 +5,7 @@ import ./clock { Estimate, Micros, Origin, second }
 import ./control { Command, Reply }
 import ./link { Link }
 import ./music { is_at_or_after }
+import ./playhead { has_played_on }
 import ./score { Score, max_changes }
 import ./session { Session, SessionId, Status }
 import ./wire { Changes, Message, Packet, Pong }
@@ -31,15 +32,34 @@ pub type Node {
 }
   // Once a peer has a position it always has one, and nothing moves it backward.
   claim every method { has_not_gone_back(old @session, @session) }
+  // Nor does it ever jump, even as the peer moves to another session.
+  claim every method { has_not_jumped(old @session, @session) }
+  claim every method except [play_until, obey, receive] {
+    if old @session is some(before) { @session?.playhead == before.playhead }
+  }
 
 spec fn has_not_gone_back(before: Session?, after: Session?) -> Bool {
   earlier = before else return true
   after is some(later) and is_at_or_after(later.playhead.position, earlier.playhead.position)
 }
 
+spec fn has_not_jumped(before: Session?, after: Session?) -> Bool {
+  earlier = before else return true
+  after is some(later) and has_played_on(earlier.score.timeline, earlier.playhead, later.playhead)
+}
+
 pub fn Node.new(id: PeerId, now: Micros) -> Node { Node { id, launched: now } }
 
 fn Node.play_until(edit self, now: Micros) {
+  claim identical(self, Node { ..old self, session: @session })
+  claim (@session is none) == (old @session is none)
+  claim if old @session is some(before) and @session is some(after) {
+    after.playhead.time == max(now, before.playhead.time)
+      and after.id == before.id
+      and identical(after.score, before.score)
+      and after.origin == before.origin
+  }
+
   if edit @session is some(playing) { playing.play_until(now) }
 }
 
@@ -50,6 +70,10 @@ pub fn Node.obey(
   now: Micros,
   date: Moment,
 ) -> (Reply, List<Outgoing>) {
+  claim if old @session is some(before) {
+    @session?.playhead.time == max(now, before.playhead.time)
+  }
+
   claim if command is :locate and @session is some(playing) {
     result.0 is :position(report, _) and report.position == playing.playhead.position
   }
@@ -134,6 +158,10 @@ pub fn Node.begin_round(edit self, now: Micros) -> List<Outgoing> {
 }
 
 pub fn Node.receive(edit self, sender: net.Peer, packet: Packet, now: Micros) -> List<Outgoing> {
+  claim if old @session is some(before) and packet.from != @id {
+    @session?.playhead.time == max(now, before.playhead.time)
+  }
+
   // Everyone may be given the same list of peers, which then has this one on it.
   if packet.from == @id { return [] }
   @play_until(now)

@@ -1,7 +1,7 @@
 // The position that a sequencer is told. It's never set from the timeline, which can shift under
 // it. It only plays on, a little faster or slower, until the two agree.
 import ./clock { Micros, Origin, millisecond, second }
-import ./music { Position, Tempo, Thousandths, is_at_or_after, max_bar }
+import ./music { Bar, Position, Tempo, Thousandths, is_at_or_after, max_bar, ticks_per_beat }
 import ./timeline { Timeline }
 
 const max_step = 20 * millisecond  // how long one pace is kept
@@ -13,6 +13,9 @@ pub fn pace_for(tempo: Tempo, lag: Int) -> Thousandths {
   claim if lag >= millisecond { result > tempo }
   claim if lag <= -millisecond { result < tempo }
   claim if lag == 0 { result == tempo }
+  claim if not (-500 * millisecond < lag < 500 * millisecond) {
+    (result.units - tempo.units).abs() == tempo.units / 4
+  }
 
   correction = tempo.units * lag.clamp(-settling_time / 4, settling_time / 4) / settling_time
   Thousandths.units(tempo.units + correction)
@@ -31,9 +34,48 @@ pub fn Playhead.pace(self, timeline: Timeline, origin: Origin) -> Thousandths {
   pace_for(timeline.pulse_at(@position.bar).tempo, @lag(timeline, origin))
 }
 
-// How far it is between two positions in the same bar, or in one bar and the next.
-spec fn ticks_between(from: Position, to: Position) -> Int {
-  if to.bar == from.bar { to.ticks - from.ticks } else { from.ticks_left() + to.ticks }
+// How far it is from a position to the start of a bar, which is its own or a later one.
+spec fn ticks_until(timeline: Timeline, from: Position, bar: Bar) -> Int {
+  decreases bar
+
+  if bar <= from.bar { return -from.ticks }
+  if bar == from.bar + 1 { return from.ticks_left() }
+  ticks_until(timeline, from, bar - 1) + timeline.pulse_at(bar - 1).meter * ticks_per_beat
+}
+
+spec fn ticks_between(timeline: Timeline, from: Position, to: Position) -> Int {
+  ticks_until(timeline, from, to.bar) + to.ticks
+}
+
+// The slowest and the fastest tempo of the bars from `first` to `last`, in ticks a microsecond.
+spec fn slowest(timeline: Timeline, first: Bar, last: Bar) -> Int {
+  decreases last
+  claim 0 < result <= timeline.pulse_at(last).tempo.units
+
+  tempo = timeline.pulse_at(last).tempo.units
+  if last <= first { tempo } else { min(slowest(timeline, first, last - 1), tempo) }
+}
+
+spec fn fastest(timeline: Timeline, first: Bar, last: Bar) -> Int {
+  decreases last
+  claim result >= timeline.pulse_at(last).tempo.units
+
+  tempo = timeline.pulse_at(last).tempo.units
+  if last <= first { tempo } else { max(fastest(timeline, first, last - 1), tempo) }
+}
+
+// The music has neither jumped nor stopped. In the time that has passed, it has moved at no less
+// than 75% of the slowest tempo on its way, and at no more than 125% of the fastest.
+pub spec fn has_played_on(timeline: Timeline, before: Playhead, after: Playhead) -> Bool {
+  opaque
+
+  (from, to) = (before.position, after.position)
+  span = after.time - before.time
+  span >= 0
+    and is_at_or_after(to, from)
+    and to.meter == (if to.bar == from.bar { from.meter } else { timeline.pulse_at(to.bar).meter })
+    and 3 * slowest(timeline, from.bar, to.bar) * span <= 4 * ticks_between(timeline, from, to)
+    and 4 * ticks_between(timeline, from, to) <= 5 * fastest(timeline, from.bar, to.bar) * span
 }
 
 // Plays toward `now` at one pace. It stops at a barline, where the tempo may change.
@@ -52,8 +94,17 @@ fn Playhead.step(edit self, timeline: Timeline, origin: Origin, now: Micros) {
   // The music moves at between 75% and 125% of the tempo, whatever the timeline and the clock say.
   spec at_tempo = timeline.pulse_at((old @position).bar).tempo.units
   claim 3 * at_tempo * (@time - old @time)
-    <= 4 * ticks_between(old @position, @position)
+    <= 4 * ticks_between(timeline, old @position, @position)
     <= 5 * at_tempo * (@time - old @time)
+
+  // It catches up when it's behind, and eases off when it's ahead.
+  claim if (old self).lag(timeline, origin) >= millisecond {
+    ticks_between(timeline, old @position, @position) > at_tempo * (@time - old @time)
+  }
+
+  claim if (old self).lag(timeline, origin) <= -millisecond {
+    ticks_between(timeline, old @position, @position) < at_tempo * (@time - old @time)
+  }
 
   pace = @pace(timeline, origin).units
   left = @position.ticks_left()
@@ -71,6 +122,50 @@ fn Playhead.step(edit self, timeline: Timeline, origin: Origin, now: Micros) {
 
 pub fn Playhead.play_until(edit self, timeline: Timeline, origin: Origin, now: Micros) {
   claim @time == max(now, old @time)
+  claim has_played_on(timeline, old self, self)
 
-  while @time < now { @step(timeline, origin, now) }
+  while @time < now {
+    invariant has_played_on(timeline, old self, self)
+
+    spec before = self
+    @step(timeline, origin, now)
+    proof plays_on_by_a_step(timeline, old self, before, self)
+  }
+}
+
+proof fn plays_on_by_a_step(
+  timeline: Timeline,
+  first: Playhead,
+  before: Playhead,
+  after: Playhead,
+) {
+  spec tempo = timeline.pulse_at(before.position.bar).tempo.units
+  spec span = after.time - before.time
+  spec ticks = ticks_between(timeline, before.position, after.position)
+
+  require has_played_on(timeline, first, before)
+  require span > 0,
+    is_at_or_after(after.position, before.position),
+    after.position.bar <= before.position.bar + 1
+  require after.position.meter
+    == if after.position.bar == before.position.bar {
+      before.position.meter
+    } else {
+      timeline.pulse_at(after.position.bar).meter
+    }
+
+  require 3 * tempo * span <= 4 * ticks <= 5 * tempo * span
+
+  claim has_played_on(timeline, first, after)
+
+  spec so_far = before.time - first.time
+  spec slow = slowest(timeline, first.position.bar, after.position.bar)
+  spec fast = fastest(timeline, first.position.bar, after.position.bar)
+  prove ticks_between(timeline, first.position, after.position)
+    == ticks_between(timeline, first.position, before.position) + ticks
+  prove slow <= slowest(timeline, first.position.bar, before.position.bar) <= tempo
+  prove fast >= fastest(timeline, first.position.bar, before.position.bar) >= tempo
+  prove slow * so_far <= slowest(timeline, first.position.bar, before.position.bar) * so_far
+  prove fast * so_far >= fastest(timeline, first.position.bar, before.position.bar) * so_far
+  prove slow * span <= tempo * span <= fast * span
 }

@@ -1,5 +1,5 @@
 import ./ballot { Proposal, Setting }
-import ./music { Bar, Pulse, ticks_per_beat }
+import ./music { Pulse }
 
 const opening = Pulse { tempo: 120, meter: 4 }
 

@@ -2,7 +2,7 @@
 import ./ballot { Ballot, Digest, PeerId, Proposal, Setting }
 import ./clock { Micros, Origin, Sample, Uncertainty, second }
 import ./music { Position, Pulse, Tempo, Thousandths, is_at_or_after }
-import ./playhead { Playhead }
+import ./playhead { Playhead, has_played_on }
 import ./score { Score, max_changes }
 import ./timeline { Timeline }
 
@@ -44,11 +44,13 @@ pub data Report {
 pub type Session {
   pub readonly id: SessionId,
   pub readonly score: Score,
-  origin: Origin,
+  pub readonly origin: Origin,
   pub readonly playhead: Playhead,
 }
   claim @score.opening == @id.opening
   claim every method { is_at_or_after(@playhead.position, old @playhead.position) }
+  // Only playing moves the playhead. News, steering and a change of session don't.
+  claim every method except [play_until] { @playhead == old @playhead }
 
 pub fn Session.start(id: SessionId, now: Micros) -> Session {
   Session {
@@ -114,11 +116,17 @@ pub fn Session.has_news_for(self, neighbor: Status?) -> Bool {
 }
 
 pub fn Session.play_until(edit self, now: Micros) {
+  claim @playhead.time == max(now, old @playhead.time)
+  claim has_played_on(@score.timeline, old @playhead, @playhead)
+  claim identical(self, Session { ..old self, playhead: @playhead })
+
   @playhead.play_until(@score.timeline, @origin, now)
 }
 
 pub fn Session.report(self) -> Report {
   claim result.position == @playhead.position
+  claim result.tempo == @score.timeline.pulse_at(result.position.bar).tempo
+  claim 3 * result.tempo.units <= 4 * result.pace.units <= 5 * result.tempo.units
 
   Report {
     position: @playhead.position,
