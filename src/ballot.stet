@@ -6,7 +6,8 @@ import ./music { Bar, Meter, Tempo }
 
 // A random number that a peer draws when it starts. It's small enough for any JSON reader.
 pub type PeerId = Int where 0 <= it < 1 << 53
-pub type Revision = Int where 0 <= it <= 1_000_000_000
+pub const max_revision = 1_000_000_000
+pub type Revision = Int where 0 <= it <= max_revision
 
 pub type Setting = tempo(Tempo) | meter(Meter)
 
@@ -124,12 +125,22 @@ fn latest_winner(winners: Map<Slot, Proposal>) -> Proposal? {
   latest
 }
 
+// The proposal beats its slot's winner, or else there's room for another slot.
+pub spec fn Ballot.has_place_for(self, proposal: Proposal) -> Bool {
+  if @winners.get(proposal.slot()) is some(rival) {
+    proposal.beats(rival)
+  } else {
+    @winners.size < @limit
+  }
+}
+
 // Returns true if the proposal has become its slot's winner.
 pub fn Ballot.hear(edit self, proposal: Proposal) -> Bool {
   claim @limit == old @limit and @heard == old @heard + [proposal]
   claim result
     == ((old @winners).get(proposal.slot()) != proposal
       and @winners.get(proposal.slot()) == proposal)
+  claim if (old self).has_place_for(proposal) { result }
   claim result or identical(@winners, old @winners)
   claim every slot, winner in @winners { winner == proposal or (old @winners).get(slot) == winner }
 
@@ -178,6 +189,10 @@ fn remove_winner(edit winners: Map<Slot, Proposal>, edit digest: Digest, winner:
 // forever.
 pub fn Ballot.hear_all(edit self, proposals: [Proposal]) -> List<Proposal> {
   claim @limit == old @limit and @heard == old @heard + proposals
+  claim if proposals is [only] and (old self).has_place_for(only) {
+    @winners.get(only.slot()) == only
+  }
+
   claim if result.is_empty() { identical(@winners, old @winners) }
   claim every news in result { @winners.get(news.slot()) == news and proposals.has(news) }
   claim every slot, winner in @winners { (old @winners).get(slot) == winner or result.has(winner) }
@@ -185,6 +200,11 @@ pub fn Ballot.hear_all(edit self, proposals: [Proposal]) -> List<Proposal> {
   var news = List<Proposal>()
   for at, proposal in proposals {
     invariant @limit == old @limit and @heard == old @heard + proposals[..at]
+    invariant if at == 0 { identical(@winners, old @winners) }
+    invariant if at == 1 and (old self).has_place_for(proposals[0]) {
+      @winners.get(proposals[0].slot()) == proposals[0]
+    }
+
     invariant every one in news { proposals.has(one) }
     invariant every slot, winner in @winners {
       (old @winners).get(slot) == winner or news.has(winner)

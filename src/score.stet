@@ -1,6 +1,7 @@
 // The changes that a peer has heard, and the timeline that they make.
 import ./ballot {
   Ballot, Digest, PeerId, Proposal, Revision, Setting, Slot, have_heard_the_same, lists_winners,
+  max_revision,
 }
 import ./music { Bar, Pulse }
 import ./timeline { Timeline, pulse_after }
@@ -45,12 +46,15 @@ pub fn Score.hear(edit self, proposals: [Proposal]) -> List<Proposal> {
   news
 }
 
+// It has no room for another slot, or one of its slots has had its last revision.
+pub spec fn Score.is_full(self) -> Bool {
+  @changes.size == max_changes or any change in @changes { change.revision == max_revision }
+}
+
 // Makes a proposal that beats any that's been heard for its slot, or none if there's no room.
 pub fn Score.draft(self, bar: Bar, setting: Setting, author: PeerId) -> Proposal? {
   claim if result is some(draft) { draft.bar == bar and draft.setting == setting }
-  claim if result is some(draft) and @ballot.winners.get(draft.slot()) is some(rival) {
-    draft.beats(rival)
-  }
+  claim if result is some(draft) { @ballot.has_place_for(draft) } else { @is_full() }
 
   first = Proposal { bar, setting, revision: 0, author }
   if @ballot.winners.get(first.slot()) is some(rival) {

@@ -1,10 +1,10 @@
 // One peer's part in a session, which is everything that follows from one `start` command.
 import ./ballot { Ballot, Digest, PeerId, Proposal, Setting }
 import ./clock { Micros, Origin, Sample, Uncertainty, second }
-import ./music { Position, Pulse, Tempo, Thousandths, is_at_or_after }
+import ./music { Bar, Position, Pulse, Tempo, Thousandths, is_at_or_after, max_bar }
 import ./playhead { Playhead, has_played_on }
 import ./score { Score, max_changes }
-import ./timeline { Timeline }
+import ./timeline { Timeline, starts_are_in_order }
 
 const max_age = 10 * 365 * 24 * 3600 * second
 
@@ -136,15 +136,63 @@ pub fn Session.report(self) -> Report {
   }
 }
 
+// This player hasn't reached the bar, and has at least `notice` microseconds to play before it.
+pub spec fn gives_notice(timeline: Timeline, bar: Bar, player: Position, notice: Int) -> Bool {
+  bar > player.bar and timeline.start_of(bar) >= timeline.time_at(player) + notice
+}
+
+// A change for this bar gives `notice` on the timeline, and to this player and the `others`, who
+// may be ahead of the timeline while they ease off. No change is waiting at a later bar.
+pub spec fn Session.is_far_enough(self, bar: Bar, notice: Int, others: [Position]) -> Bool {
+  @score.timeline.start_of(bar) >= @elapsed() + notice
+    and gives_notice(@score.timeline, bar, @playhead.position, notice)
+    and (every other in others { gives_notice(@score.timeline, bar, other, notice) })
+    and every change in @score.changes { change.bar <= bar }
+}
+
 // The earliest time on the timeline that gives a player this much notice. In a bar that was begun
 // in too long a meter, that could otherwise be before the bar's start.
 fn earliest_for(timeline: Timeline, player: Position, notice: Micros) -> Int {
+  claim result > 0
+  claim every bar: Bar {
+    gives_notice(timeline, bar, player, notice) == (timeline.start_of(bar) >= result)
+  }
+
+  proof starts_are_in_order(timeline, player.bar)
   max(timeline.time_at(player) + notice, timeline.start_of(player.bar) + 1)
 }
 
-// Proposes a change at the first barline that's at least `notice` microseconds away. That holds for
-// the timeline, and for this player and the `others`, who may be ahead of it while they ease off.
-// Returns none if there's no room.
+// Returns the first barline that's far enough ahead, or none if even the last one isn't.
+fn Session.next_barline(self, notice: Micros, others: [Position]) -> Bar? {
+  claim every bar: Bar {
+    @is_far_enough(bar, notice, others) == (result is some(first) and first <= bar)
+  }
+
+  timeline = @score.timeline
+  var earliest = max(@elapsed() + notice, earliest_for(timeline, @playhead.position, notice))
+  for at, other in others {
+    invariant earliest > 0
+    invariant every bar: Bar {
+      (timeline.start_of(bar) >= earliest)
+        == (timeline.start_of(bar) >= @elapsed() + notice
+          and gives_notice(timeline, bar, @playhead.position, notice)
+          and every done in others[..at] { gives_notice(timeline, bar, done, notice) })
+    }
+
+    earliest = max(earliest, earliest_for(timeline, other, notice))
+  }
+
+  proof starts_are_in_order(timeline, max_bar)
+  first = (try timeline.bar_at(earliest - 1)) + 1
+  proof starts_are_in_order(timeline, first - 1)
+  proof starts_are_in_order(timeline, first)
+  prove every bar: Bar { (timeline.start_of(bar) >= earliest) == (first <= bar) }
+
+  // A change that's already waiting at a later barline would undo this one.
+  max(first, @score.changes.last()?.bar else first)
+}
+
+// Proposes a change at the first barline that's far enough ahead. Returns none if there's no room.
 pub fn Session.propose(
   edit self,
   setting: Setting,
@@ -152,31 +200,19 @@ pub fn Session.propose(
   notice: Micros,
   others: [Position] = [],
 ) -> Proposal? {
-  spec known = (old @score).timeline
+  claim @id == old @id and @origin == old @origin
   claim if result is some(proposal) {
     proposal.setting == setting
-      and known.start_of(proposal.bar) >= @playhead.time - @origin + notice
-      and known.start_of(proposal.bar) >= known.time_at(@playhead.position) + notice
-      and every other in others {
-        known.start_of(proposal.bar) >= known.time_at(other) + notice
+      and @score.ballot.winners.get(proposal.slot()) == proposal
+      and @score.ballot.heard == old @score.ballot.heard + [proposal]
+      and every bar: Bar {
+        (old self).is_far_enough(bar, notice, others) == (proposal.bar <= bar)
       }
+  } else {
+    identical(self, old self) and (@score.is_full() or not @is_far_enough(max_bar, notice, others))
   }
 
-  timeline = @score.timeline
-  var earliest = max(@elapsed() + notice, earliest_for(timeline, @playhead.position, notice))
-  for at, other in others {
-    invariant every done in others[..at] { earliest >= timeline.time_at(done) + notice }
-
-    earliest = max(earliest, earliest_for(timeline, other, notice))
-  }
-
-  // A change that's already waiting at a later barline would undo this one.
-  if @score.changes.last() is some(waiting) {
-    earliest = max(earliest, timeline.start_of(waiting.bar))
-  }
-
-  bar = (try timeline.bar_at(earliest - 1)) + 1
-  proposal = try @score.draft(bar, setting, author)
+  proposal = try @score.draft(try @next_barline(notice, others), setting, author)
   _ = @hear([proposal])
   proposal
 }

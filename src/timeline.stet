@@ -131,7 +131,17 @@ proof fn starts_follow(sections: [Section], bar: Bar) {
   if sections.size > 1 { starts_follow(sections[..sections.size - 1], bar) }
 }
 
-pub proof fn later_bars_start_later(timeline: Timeline, earlier: Bar, later: Bar) {
+pub proof fn starts_are_in_order(timeline: Timeline, bar: Bar) {
+  claim every other: Bar {
+    (other < bar) == (timeline.start_of(other) < timeline.start_of(bar))
+      and (other > bar) == (timeline.start_of(other) > timeline.start_of(bar))
+  } by {
+    if other < bar { later_bars_start_later(timeline, other, bar) }
+    if other > bar { later_bars_start_later(timeline, bar, other) }
+  }
+}
+
+proof fn later_bars_start_later(timeline: Timeline, earlier: Bar, later: Bar) {
   require earlier < later
   decreases later
 
