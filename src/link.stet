@@ -38,6 +38,16 @@ pub fn Link.ping(self, now: Micros) -> Ping { Ping { token: @token, sent: now } 
 
 // Returns false, and learns nothing, if the pong is forged, repeated or overtaken by a later one.
 pub fn Link.hear_pong(edit self, pong: Pong, now: Micros) -> Bool {
+  claim result
+    == (pong.ping.token == old @token
+      and 0 <= now - pong.ping.sent <= 10 * second
+      and pong.ping.sent > (old @last_answered else -1))
+  claim if result {
+    @is_up(now) and @status == pong.status and @round_trip >= now - pong.ping.sent
+  } else {
+    identical(self, old self)
+  }
+
   sent = pong.ping.sent
   round_trip = Delay.of(now - sent) else return false
   if pong.ping.token != @token or @last_answered is some(latest) and sent <= latest { return false }

@@ -1,13 +1,13 @@
 // A whole peer, apart from its sockets and its clock.
 import net
-import ./ballot { Ballot, PeerId, Proposal, Setting }
+import ./ballot { Ballot, PeerId, Proposal, Setting, Slot }
 import ./clock { Estimate, Micros, Origin, second }
 import ./control { Command, Reply }
 import ./link { Link }
-import ./music { is_at_or_after }
+import ./music { Bar, is_at_or_after, max_bar }
 import ./playhead { has_played_on }
 import ./score { Score, max_changes }
-import ./session { Session, SessionId, Status }
+import ./session { Session, SessionId, Status, gives_notice }
 import ./wire { Changes, Message, Packet, Pong }
 
 // Each change is proposed at least this long before its barline.
@@ -74,6 +74,10 @@ pub fn Node.obey(
     @session?.playhead.time == max(now, before.playhead.time)
   }
 
+  claim if command is :propose(setting) {
+    @has_proposed(old @session?.score, setting, now, result.0, result.1)
+  }
+
   claim if command is :locate and @session is some(playing) {
     result.0 is :position(report, _) and report.position == playing.playhead.position
   }
@@ -101,8 +105,9 @@ fn Node.start(edit self, id: SessionId, now: Micros) -> Reply {
 
 // How far ahead a change has to be for every neighbor to hear of it, even if a few tries are lost.
 fn Node.notice(self) -> Micros {
-  claim result >= min_notice
-  claim every _, link in @links { result >= min_notice + 2 * link.round_trip }
+  claim result >= second
+  claim every _, link in @links { result >= second + 2 * link.round_trip }
+  claim result == second or any _, link in @links { result == second + 2 * link.round_trip }
 
   var notice: Micros = min_notice
   for _, link in @links { notice = max(notice, min_notice + 2 * link.round_trip) }
@@ -110,7 +115,61 @@ fn Node.notice(self) -> Micros {
   notice
 }
 
+// A change for this bar gives the notice to this peer, and to each neighbor that's playing with it.
+spec fn Node.is_far_enough(self, known: Score, bar: Bar, now: Micros) -> Bool {
+  playing = @session else return false
+  playing.is_far_enough(known, bar, @notice(), []) and every _, link in @links {
+    if link.status_in(playing.id, now) is some(theirs) {
+      gives_notice(known.timeline, bar, theirs.position, @notice())
+    }
+  }
+}
+
+// What has to be true once a sequencer has proposed a change to a peer that had the score `before`.
+spec fn Node.has_proposed(
+  self,
+  before: Score?,
+  setting: Setting,
+  now: Micros,
+  reply: Reply,
+  sent: [Outgoing],
+) -> Bool {
+  known = before else return reply == :refused(:not_started)
+  playing = @session else return false
+  if reply == :refused(:full) {
+    return identical(playing.score, known)
+      and (known.is_full() or not @is_far_enough(known, max_bar, now))
+  }
+
+  :accepted(first) = reply else return false
+  winner = playing.score.ballot.winners.get(Slot { bar: first, is_meter: setting is :meter(_) })
+    else return false
+  winner.setting == setting
+    and playing.score.ballot.heard == known.ballot.heard + [winner]
+    and (every bar: Bar { @is_far_enough(known, bar, now) == (first <= bar) })
+    and every address, link in @links {
+      if link.is_up(now) { tells(sent, address, playing.id, winner) }
+    }
+}
+
+// One of these packets takes the proposal to that neighbor.
+spec fn tells(
+  sent: [Outgoing],
+  neighbor: net.Peer,
+  session: SessionId,
+  proposal: Proposal,
+) -> Bool {
+  any outgoing in sent {
+    outgoing.to == neighbor
+      and outgoing.packet.message is :changes(changes)
+      and changes.session == session
+      and changes.proposals.has(proposal)
+  }
+}
+
 fn Node.propose(edit self, setting: Setting, now: Micros) -> (Reply, List<Outgoing>) {
+  claim @has_proposed(old @session?.score, setting, now, result.0, result.1)
+
   notice = @notice()
   edit playing = @session else return (:refused(:not_started), [])
   others = @links.filter_map((_, link) => link.status_in(playing.id, now)?.position)
@@ -121,6 +180,14 @@ fn Node.propose(edit self, setting: Setting, now: Micros) -> (Reply, List<Outgoi
 
 // Passes news on at once, since not every peer is linked to every other.
 fn Node.spread(self, news: Changes, source: net.Peer?, now: Micros) -> List<Outgoing> {
+  claim every address, link in @links {
+    if link.is_up(now) and address != source {
+      any outgoing in result {
+        outgoing.to == address and outgoing.packet.message == :changes(news)
+      }
+    }
+  }
+
   var all = List<Outgoing>()
   for address, link in @links {
     if link.is_up(now) and address != source { all.push(@outgoing(address, :changes(copy news))) }

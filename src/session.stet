@@ -141,13 +141,20 @@ pub spec fn gives_notice(timeline: Timeline, bar: Bar, player: Position, notice:
   bar > player.bar and timeline.start_of(bar) >= timeline.time_at(player) + notice
 }
 
-// A change for this bar gives `notice` on the timeline, and to this player and the `others`, who
-// may be ahead of the timeline while they ease off. No change is waiting at a later bar.
-pub spec fn Session.is_far_enough(self, bar: Bar, notice: Int, others: [Position]) -> Bool {
-  @score.timeline.start_of(bar) >= @elapsed() + notice
-    and gives_notice(@score.timeline, bar, @playhead.position, notice)
-    and (every other in others { gives_notice(@score.timeline, bar, other, notice) })
-    and every change in @score.changes { change.bar <= bar }
+// A change for this bar gives `notice` on the `known` timeline, and to this player and the
+// `others`, who may be ahead of the timeline while they ease off. No change is waiting at a later
+// bar.
+pub spec fn Session.is_far_enough(
+  self,
+  known: Score,
+  bar: Bar,
+  notice: Int,
+  others: [Position],
+) -> Bool {
+  known.timeline.start_of(bar) >= @elapsed() + notice
+    and gives_notice(known.timeline, bar, @playhead.position, notice)
+    and (every other in others { gives_notice(known.timeline, bar, other, notice) })
+    and every change in known.changes { change.bar <= bar }
 }
 
 // The earliest time on the timeline that gives a player this much notice. In a bar that was begun
@@ -165,7 +172,7 @@ fn earliest_for(timeline: Timeline, player: Position, notice: Micros) -> Int {
 // Returns the first barline that's far enough ahead, or none if even the last one isn't.
 fn Session.next_barline(self, notice: Micros, others: [Position]) -> Bar? {
   claim every bar: Bar {
-    @is_far_enough(bar, notice, others) == (result is some(first) and first <= bar)
+    @is_far_enough(@score, bar, notice, others) == (result is some(first) and first <= bar)
   }
 
   timeline = @score.timeline
@@ -206,10 +213,11 @@ pub fn Session.propose(
       and @score.ballot.winners.get(proposal.slot()) == proposal
       and @score.ballot.heard == old @score.ballot.heard + [proposal]
       and every bar: Bar {
-        (old self).is_far_enough(bar, notice, others) == (proposal.bar <= bar)
+        @is_far_enough(old @score, bar, notice, others) == (proposal.bar <= bar)
       }
   } else {
-    identical(self, old self) and (@score.is_full() or not @is_far_enough(max_bar, notice, others))
+    identical(self, old self)
+      and (@score.is_full() or not @is_far_enough(@score, max_bar, notice, others))
   }
 
   proposal = try @score.draft(try @next_barline(notice, others), setting, author)
