@@ -87,6 +87,19 @@ pub fn steer(
   claim min(mine, theirs) <= result <= max(mine, theirs)
   claim 4 * (result - mine) <= 2 * error + far_apart  // Nobody can hold this peer back by much.
 
+  spec gap = (mine - theirs).abs()
+  spec far = 2 * error + 50 * millisecond
+
+  // A peer that's far ahead stays put, and one that's far behind goes the whole way.
+  claim if theirs - mine > far { result == mine }
+  claim if mine - theirs > far and lead > 50 * millisecond { result == theirs }
+
+  // One that's near closes a quarter of the gap in a round, which it shares among its neighbors.
+  claim if gap <= far { (result - mine).abs() == gap / (4 * neighbors) }
+
+  // Whatever the estimate says, a neighbor that isn't really ahead can't rush this peer by much.
+  claim if lead <= 50 * millisecond { 4 * (mine - result) <= far }
+
   is_far = (mine - theirs).abs() > 2 * error + far_apart
   if not is_far { return mine + (theirs - mine) / (4 * neighbors) }
   if lead > far_apart { min(mine, theirs) } else { mine }

@@ -36,12 +36,16 @@ pub fn Link.status_in(self, session: SessionId, now: Micros) -> Status? {
 
 pub fn Link.ping(self, now: Micros) -> Ping { Ping { token: @token, sent: now } }
 
+// The pong answers a recent ping of this link's, which is later than any that's been answered.
+pub spec fn Link.awaits(self, pong: Pong, now: Micros) -> Bool {
+  pong.ping.token == @token
+    and 0 <= now - pong.ping.sent <= 10 * second
+    and pong.ping.sent > (@last_answered else -1)
+}
+
 // Returns false, and learns nothing, if the pong is forged, repeated or overtaken by a later one.
 pub fn Link.hear_pong(edit self, pong: Pong, now: Micros) -> Bool {
-  claim result
-    == (pong.ping.token == old @token
-      and 0 <= now - pong.ping.sent <= 10 * second
-      and pong.ping.sent > (old @last_answered else -1))
+  claim result == (old self).awaits(pong, now)
   claim if result {
     @is_up(now) and @status == pong.status and @round_trip >= now - pong.ping.sent
   } else {

@@ -5,6 +5,7 @@ pub const max_bar = 10_000_000_000  // At any tempo and meter, this takes over t
 // A tick is how far the music moves in a microsecond at 0.001 beats per minute. So a tempo's units
 // are ticks per microsecond, and playing needs no rounding.
 pub const ticks_per_beat = 60_000_000_000
+pub const min_bar_micros = 60_000       // one beat at 1000 a minute
 pub const max_bar_micros = 384_000_000  // 64 beats at 10 a minute
 
 pub type Thousandths = Decimal(3)
@@ -27,7 +28,7 @@ pub spec fn is_at_or_after(later: Position, earlier: Position) -> Bool {
 }
 
 pub fn Pulse.bar_micros(self) -> Int {
-  claim 60_000 <= result <= max_bar_micros
+  claim min_bar_micros <= result <= max_bar_micros
 
   @meter * ticks_per_beat / @tempo.units
 }

@@ -1,13 +1,15 @@
 // A whole peer, apart from its sockets and its clock.
+part node_rules
+
 import net
 import ./ballot { Ballot, PeerId, Proposal, Setting, Slot }
-import ./clock { Estimate, Micros, Origin, second }
+import ./clock { Estimate, Micros, Origin, millisecond, second }
 import ./control { Command, Reply }
 import ./link { Link }
 import ./music { Bar, is_at_or_after, max_bar }
 import ./playhead { has_played_on }
 import ./score { Score, max_changes }
-import ./session { Session, SessionId, Status, gives_notice }
+import ./session { Session, SessionId, Status, gives_notice, max_age }
 import ./wire { Changes, Message, Packet, Pong }
 
 // Each change is proposed at least this long before its barline.
@@ -30,6 +32,11 @@ pub type Node {
   session: Session? = none,
   joining: Joining? = none,
 }
+  claim @links.size <= max_links
+  claim if @joining is some(joining) and @session is some(playing) {
+    joining.id.outranks(playing.id)
+  }
+  claim every method { has_kept_seniority(old @session, @session) }
   // Once a peer has a position it always has one, and nothing moves it backward.
   claim every method { has_not_gone_back(old @session, @session) }
   // Nor does it ever jump, even as the peer moves to another session.
@@ -37,16 +44,6 @@ pub type Node {
   claim every method except [play_until, obey, receive] {
     if old @session is some(before) { @session?.playhead == before.playhead }
   }
-
-spec fn has_not_gone_back(before: Session?, after: Session?) -> Bool {
-  earlier = before else return true
-  after is some(later) and is_at_or_after(later.playhead.position, earlier.playhead.position)
-}
-
-spec fn has_not_jumped(before: Session?, after: Session?) -> Bool {
-  earlier = before else return true
-  after is some(later) and has_played_on(earlier.score.timeline, earlier.playhead, later.playhead)
-}
 
 pub fn Node.new(id: PeerId, now: Micros) -> Node { Node { id, launched: now } }
 
@@ -78,6 +75,7 @@ pub fn Node.obey(
     @has_proposed(old @session?.score, setting, now, result.0, result.1)
   }
 
+  claim old @session is none or has_held_course(old @session, @session)
   claim if command is :locate and @session is some(playing) {
     result.0 is :position(report, _) and report.position == playing.playhead.position
   }
@@ -113,58 +111,6 @@ fn Node.notice(self) -> Micros {
   for _, link in @links { notice = max(notice, min_notice + 2 * link.round_trip) }
 
   notice
-}
-
-// A change for this bar gives the notice to this peer, and to each neighbor that's playing with it.
-spec fn Node.is_far_enough(self, known: Score, bar: Bar, now: Micros) -> Bool {
-  playing = @session else return false
-  playing.is_far_enough(known, bar, @notice(), []) and every _, link in @links {
-    if link.status_in(playing.id, now) is some(theirs) {
-      gives_notice(known.timeline, bar, theirs.position, @notice())
-    }
-  }
-}
-
-// What has to be true once a sequencer has proposed a change to a peer that had the score `before`.
-spec fn Node.has_proposed(
-  self,
-  before: Score?,
-  setting: Setting,
-  now: Micros,
-  reply: Reply,
-  sent: [Outgoing],
-) -> Bool {
-  known = before else return reply == :refused(:not_started)
-  playing = @session else return false
-  if reply == :refused(:full) {
-    return identical(playing.score, known)
-      and (known.is_full() or not @is_far_enough(known, max_bar, now))
-  }
-
-  :accepted(first) = reply else return false
-  winner = playing.score.ballot.winners.get(Slot { bar: first, is_meter: setting is :meter(_) })
-    else return false
-  winner.setting == setting
-    and playing.score.ballot.heard == known.ballot.heard + [winner]
-    and (every bar: Bar { @is_far_enough(known, bar, now) == (first <= bar) })
-    and every address, link in @links {
-      if link.is_up(now) { tells(sent, address, playing.id, winner) }
-    }
-}
-
-// One of these packets takes the proposal to that neighbor.
-spec fn tells(
-  sent: [Outgoing],
-  neighbor: net.Peer,
-  session: SessionId,
-  proposal: Proposal,
-) -> Bool {
-  any outgoing in sent {
-    outgoing.to == neighbor
-      and outgoing.packet.message is :changes(changes)
-      and changes.session == session
-      and changes.proposals.has(proposal)
-  }
 }
 
 fn Node.propose(edit self, setting: Setting, now: Micros) -> (Reply, List<Outgoing>) {
@@ -215,6 +161,8 @@ fn Node.outgoing(self, to: net.Peer, message: Message) -> Outgoing {
 // Forgets the neighbors that have gone quiet, and any session that only they offered. Pings the
 // rest.
 pub fn Node.begin_round(edit self, now: Micros) -> List<Outgoing> {
+  claim identical(@session, old @session)
+
   @links.retain((_, link) => not link.is_gone(now))
   if @joining is some(joining)
       and @links.all((_, link) => link.status_in(joining.id, now) is none) {
@@ -227,6 +175,23 @@ pub fn Node.begin_round(edit self, now: Micros) -> List<Outgoing> {
 pub fn Node.receive(edit self, sender: net.Peer, packet: Packet, now: Micros) -> List<Outgoing> {
   claim if old @session is some(before) and packet.from != @id {
     @session?.playhead.time == max(now, before.playhead.time)
+  }
+
+  // Only a pong moves this peer's clock, or takes it into a session. A repeated one doesn't.
+  claim has_held_course(old @session, @session)
+    or packet.message is :pong(pong)
+      and @links.get(sender) is some(link)
+      and has_followed(old @session, @session, pong, link.estimate, now)
+  claim if packet.message is :pong(pong)
+      and packet.from != @id
+      and (old @links).get(sender) is some(link) {
+    if link.awaits(pong, now) {
+      @links.get(sender) is some(heard)
+        and has_followed(old @session, @session, pong, heard.estimate, now)
+        and has_fallen_in(old self, self, pong, heard.estimate, now)
+    } else {
+      has_held_course(old @session, @session)
+    }
   }
 
   // Everyone may be given the same list of peers, which then has this one on it.
@@ -252,6 +217,10 @@ pub fn Node.receive(edit self, sender: net.Peer, packet: Packet, now: Micros) ->
 fn Node.follow(edit self, pong: Pong, estimate: Estimate, now: Micros) {
   require @links.size >= 1
 
+  claim identical(@links, old @links) and @id == old @id
+  claim has_followed(old @session, @session, pong, estimate, now)
+  claim has_fallen_in(old self, self, pong, estimate, now)
+
   status = pong.status else return
   if @would_join(status.session) {
     @joining = Joining { id: status.session, ballot: Ballot.new(max_changes) }
@@ -264,8 +233,9 @@ fn Node.follow(edit self, pong: Pong, estimate: Estimate, now: Micros) {
   } else if @joining is some(joining)
       and joining.id == status.session
       and joining.ballot.digest == status.digest {
-    @join(joining.id, Score.new(joining.id.opening, joining.ballot), origin, now)
+    score = Score.new(status.session.opening, joining.ballot)
     @joining = none
+    @join(status.session, score, origin, now)
   }
 }
 
@@ -276,6 +246,7 @@ fn Node.would_join(self, id: SessionId) -> Bool {
 
 fn Node.join(edit self, id: SessionId, take score: Score, origin: Origin, now: Micros) {
   require score.opening == id.opening
+  proved require @joining is none and if @session is some(playing) { id.outranks(playing.id) }
 
   if edit @session is some(playing) {
     playing.switch_to(id, score, origin)

@@ -1,6 +1,5 @@
 import net { fake_sender }
 import ./band { Band, Network, band_of }
-import ./clock { millisecond }
 import ./music { Tempo, Thousandths, ticks_per_beat }
 
 fn playing_band(size: Int, network: Network = Network {}, seed: u32 = 1) -> Band {

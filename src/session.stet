@@ -1,12 +1,12 @@
 // One peer's part in a session, which is everything that follows from one `start` command.
 import ./ballot { Ballot, Digest, PeerId, Proposal, Setting }
-import ./clock { Micros, Origin, Sample, Uncertainty, second }
+import ./clock { Micros, Origin, Sample, Uncertainty, millisecond, second }
 import ./music { Bar, Position, Pulse, Tempo, Thousandths, is_at_or_after, max_bar }
 import ./playhead { Playhead, has_played_on }
 import ./score { Score, max_changes }
 import ./timeline { Timeline, starts_are_in_order }
 
-const max_age = 10 * 365 * 24 * 3600 * second
+pub const max_age = 10 * 365 * 24 * 3600 * second
 
 pub data SessionId {
   started: Moment,  // by its founder's calendar, which is used only to choose between sessions
@@ -30,7 +30,30 @@ pub data Status {
 // Returns when bar 1 began on this peer's clock, from a status that was sent as its sender's clock
 // read `theirs`. Returns none if the status can't be right.
 pub fn Status.origin(self, theirs: Micros, sample: Sample) -> Origin? {
+  claim (result is not none) == (0 <= @elapsed <= max_age)
+
+  // As their clock read `theirs`, this one read `theirs - sample.offset`.
+  claim if result is some(origin) { origin + @elapsed == theirs - sample.offset }
+
   if 0 <= @elapsed <= max_age { theirs - sample.offset - @elapsed } else { none }
+}
+
+// When a pong's own round trip is the best one, its lead confirms any gap that's far. So a peer
+// that is far behind only waits to be sure while its link is slower than usual.
+pub proof fn quick_trip_shows_lead(
+  status: Status,
+  sent: Micros,
+  theirs: Micros,
+  now: Micros,
+  mine: Origin,
+) {
+  require sent <= now
+
+  spec sample = Sample.new(sent, theirs, now)
+  claim if status.origin(theirs, sample) is some(origin)
+      and mine - origin > 2 * sample.error + 50 * millisecond {
+    status.elapsed - (now - mine) > 50 * millisecond
+  }
 }
 
 // What a sequencer is told.
@@ -64,6 +87,15 @@ pub fn Session.start(id: SessionId, now: Micros) -> Session {
 // A newcomer has no position to keep, so it begins wherever the timeline is.
 pub fn Session.join(id: SessionId, take score: Score, origin: Origin, now: Micros) -> Session? {
   require score.opening == id.opening
+
+  claim (result is not none) == (0 <= now - origin < (old score).timeline.start_of(max_bar))
+  claim if result is some(joined) {
+    joined.id == id
+      and identical(joined.score, old score)
+      and joined.origin == origin
+      and joined.playhead.time == now
+      and joined.report().lag == 0
+  }
 
   position = try score.timeline.position_at(now - origin)
   Session { id, score, origin, playhead: Playhead.new(position, now) }

@@ -1,5 +1,4 @@
 import ./ballot { Proposal }
-import ./clock { millisecond, second }
 
 fn started() -> Session {
   opening = Pulse { tempo: 120, meter: 4 }

@@ -1,14 +1,15 @@
 // Says when each bar is due. Times here are microseconds since the start of bar 1. They're worked
 // out in whole numbers, so peers with the same changes have exactly the same timeline.
 import ./ballot { Proposal }
-import ./music { Bar, Position, Pulse, max_bar, max_bar_micros }
+import ./music { Bar, Position, Pulse, max_bar, max_bar_micros, min_bar_micros }
 
 // A run of bars with one tempo and meter, which lasts until the next section.
-data Section { bar: Bar, start: Int, pulse: Pulse } where 0 <= start <= (bar - 1) * max_bar_micros
+data Section { bar: Bar, start: Int, pulse: Pulse }
+  where (bar - 1) * min_bar_micros <= start <= (bar - 1) * max_bar_micros
 
 fn Section.start_of(self, bar: Bar) -> Int {
   require bar >= @bar
-  claim 0 <= result <= (bar - 1) * max_bar_micros
+  claim (bar - 1) * min_bar_micros <= result <= (bar - 1) * max_bar_micros
 
   @start + (bar - @bar) * @pulse.bar_micros()
 }
@@ -99,7 +100,7 @@ fn Timeline.section_at(self, bar: Bar) -> Section {
 pub fn Timeline.pulse_at(self, bar: Bar) -> Pulse { @section_at(bar).pulse }
 
 pub fn Timeline.start_of(self, bar: Bar) -> Int {
-  claim 0 <= result <= (bar - 1) * max_bar_micros
+  claim (bar - 1) * min_bar_micros <= result <= (bar - 1) * max_bar_micros
 
   @section_at(bar).start_of(bar)
 }

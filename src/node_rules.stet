@@ -1,0 +1,154 @@
+// The terms that Node's claims are written in. None of this runs.
+part of node
+
+spec fn has_not_gone_back(before: Session?, after: Session?) -> Bool {
+  earlier = before else return true
+  after is some(later) and is_at_or_after(later.playhead.position, earlier.playhead.position)
+}
+
+spec fn has_not_jumped(before: Session?, after: Session?) -> Bool {
+  earlier = before else return true
+  after is some(later) and has_played_on(earlier.score.timeline, earlier.playhead, later.playhead)
+}
+
+// A change for this bar gives the notice to this peer, and to each neighbor that's playing with it.
+spec fn Node.is_far_enough(self, known: Score, bar: Bar, now: Micros) -> Bool {
+  playing = @session else return false
+  playing.is_far_enough(known, bar, @notice(), []) and every _, link in @links {
+    if link.status_in(playing.id, now) is some(theirs) {
+      gives_notice(known.timeline, bar, theirs.position, @notice())
+    }
+  }
+}
+
+// What has to be true once a sequencer has proposed a change to a peer that had the score `before`.
+spec fn Node.has_proposed(
+  self,
+  before: Score?,
+  setting: Setting,
+  now: Micros,
+  reply: Reply,
+  sent: [Outgoing],
+) -> Bool {
+  known = before else return reply == :refused(:not_started)
+  playing = @session else return false
+  if reply == :refused(:full) {
+    return identical(playing.score, known)
+      and (known.is_full() or not @is_far_enough(known, max_bar, now))
+  }
+
+  :accepted(first) = reply else return false
+  winner = playing.score.ballot.winners.get(Slot { bar: first, is_meter: setting is :meter(_) })
+    else return false
+  winner.setting == setting
+    and playing.score.ballot.heard == known.ballot.heard + [winner]
+    and (every bar: Bar { @is_far_enough(known, bar, now) == (first <= bar) })
+    and every address, link in @links {
+      if link.is_up(now) { tells(sent, address, playing.id, winner) }
+    }
+}
+
+// One of these packets takes the proposal to that neighbor.
+spec fn tells(
+  sent: [Outgoing],
+  neighbor: net.Peer,
+  session: SessionId,
+  proposal: Proposal,
+) -> Bool {
+  any outgoing in sent {
+    outgoing.to == neighbor
+      and outgoing.packet.message is :changes(changes)
+      and changes.session == session
+      and changes.proposals.has(proposal)
+  }
+}
+
+// The peer is in the session that it was in, or in one that started earlier.
+spec fn has_kept_seniority(before: Session?, after: Session?) -> Bool {
+  earlier = before else return true
+  after is some(later) and (later.id == earlier.id or later.id.outranks(earlier.id))
+}
+
+// Hearing a pong may move this peer's origin, from `before`, in only these ways.
+spec fn has_kept_time(
+  playing: Session,
+  before: Origin,
+  pong: Pong,
+  estimate: Estimate,
+  now: Micros,
+) -> Bool {
+  status = pong.status else return playing.origin == before
+  sample = estimate.settled() else return playing.origin == before
+  theirs = status.origin(pong.clock, sample) else return playing.origin == before
+  if status.session != playing.id { return playing.origin == before }
+
+  far = 2 * sample.error_at(now) + 50 * millisecond
+  if (theirs - before).abs() <= far {
+    // It goes up to a quarter of the way, and doesn't stand still unless the gap is tiny.
+    min(before, theirs) <= playing.origin <= max(before, theirs)
+      and (theirs - before).abs() / (4 * max_links)
+        <= (playing.origin - before).abs()
+        <= (theirs - before).abs() / 4
+  } else {
+    is_really_ahead = status.elapsed > playing.playhead.time - before + 50 * millisecond
+    playing.origin == if theirs < before and is_really_ahead { theirs } else { before }
+  }
+}
+
+// This is the session of the pong's sender, with its digest, and with its origin by the estimate.
+spec fn is_taken_from(playing: Session, pong: Pong, estimate: Estimate) -> Bool {
+  status = pong.status else return false
+  sample = estimate.settled() else return false
+  playing.id == status.session
+    and playing.score.digest() == status.digest
+    and status.origin(pong.clock, sample) == playing.origin
+}
+
+// What a pong may do to the session that a peer was in `before`.
+spec fn has_followed(
+  before: Session?,
+  after: Session?,
+  pong: Pong,
+  estimate: Estimate,
+  now: Micros,
+) -> Bool {
+  later = after else return before is none
+  earlier = before
+    else return is_taken_from(later, pong, estimate)
+      and later.playhead.time == now
+      and later.report().lag == 0
+  if later.id == earlier.id {
+    has_kept_time(later, earlier.origin, pong, estimate, now)
+  } else {
+    is_taken_from(later, pong, estimate)
+  }
+}
+
+// A peer sets out to join the earliest session that it's offered, and does join once it has the
+// sender's clock and digest.
+spec fn has_fallen_in(
+  before: Node,
+  after: Node,
+  pong: Pong,
+  estimate: Estimate,
+  now: Micros,
+) -> Bool {
+  status = pong.status else return true
+  offer = status.session
+  is_earliest = every id in [before.session?.id, before.joining?.id] {
+    if id is some(known) { offer.outranks(known) }
+  }
+
+  if not is_earliest and before.joining?.id != offer { return true }
+
+  sample = estimate.settled() else return after.joining?.id == offer
+  origin = status.origin(pong.clock, sample) else return after.joining?.id == offer
+  digest = if is_earliest { 0 } else { before.joining?.ballot.digest else 0 }
+  if digest != status.digest { return after.joining?.id == offer }
+  if 0 <= now - origin <= max_age { after.session?.id == offer } else { true }
+}
+
+// The peer hasn't joined or left a session, or changed its mind about when bar 1 began.
+spec fn has_held_course(before: Session?, after: Session?) -> Bool {
+  before?.id == after?.id and before?.origin == after?.origin
+}
