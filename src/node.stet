@@ -37,6 +37,7 @@ pub type Node {
     joining.id.outranks(playing.id)
   }
   claim every method { has_kept_seniority(old @session, @session) }
+  claim every method { has_forgotten_nothing(old @session, @session) }
   // Once a peer has a position it always has one, and nothing moves it backward.
   claim every method { has_not_gone_back(old @session, @session) }
   // Nor does it ever jump, even as the peer moves to another session.
@@ -143,6 +144,11 @@ fn Node.spread(self, news: Changes, source: net.Peer?, now: Micros) -> List<Outg
 }
 
 fn Node.hear_changes(edit self, sender: net.Peer, changes: Changes, now: Micros) -> List<Outgoing> {
+  claim has_held_course(old @session, @session)
+  claim if old @session is some(before) {
+    @has_passed_on(before.score, changes, sender, now, result)
+  }
+
   if edit @joining is some(joining) and joining.id == changes.session {
     _ = joining.ballot.hear_all(changes.proposals)
   }
@@ -162,6 +168,13 @@ fn Node.outgoing(self, to: net.Peer, message: Message) -> Outgoing {
 // rest.
 pub fn Node.begin_round(edit self, now: Micros) -> List<Outgoing> {
   claim identical(@session, old @session)
+  claim every address, link in old @links {
+    if not link.is_gone(now) {
+      any outgoing in result {
+        outgoing.to == address and outgoing.packet.message == :ping(link.ping(now))
+      }
+    }
+  }
 
   @links.retain((_, link) => not link.is_gone(now))
   if @joining is some(joining)
@@ -189,9 +202,23 @@ pub fn Node.receive(edit self, sender: net.Peer, packet: Packet, now: Micros) ->
       @links.get(sender) is some(heard)
         and has_followed(old @session, @session, pong, heard.estimate, now)
         and has_fallen_in(old self, self, pong, heard.estimate, now)
+        and has_begun_repair(@session, sender, pong.status, result)
     } else {
       has_held_course(old @session, @session)
     }
+  }
+
+  claim if (old self).admits(sender, packet)
+      and packet.message is :changes(changes)
+      and old @session is some(before) {
+    @has_passed_on(before.score, changes, sender, now, result)
+  }
+
+  // A neighbor is told this peer's real clock and status.
+  claim if (old self).admits(sender, packet) and packet.message is :ping(ping) {
+    result is [reply]
+      and reply.to == sender
+      and reply.packet.message == :pong(Pong { ping, clock: now, status: @session?.status() })
   }
 
   // Everyone may be given the same list of peers, which then has this one on it.
@@ -257,7 +284,11 @@ fn Node.join(edit self, id: SessionId, take score: Score, origin: Origin, now: M
 
 // Sends changes to a neighbor whose status shows that it may lack some.
 fn Node.repair(edit self, neighbor: net.Peer, theirs: Status?) -> List<Outgoing> {
-  edit link = @links.get(neighbor) else panic("its pong has just been heard")
+  require @links.has(neighbor)
+
+  claim has_begun_repair(@session, neighbor, theirs, result)
+
+  edit link = @links[neighbor]
 
   // A newcomer may have a change from someone who has left. Unless it passes that on, its digest
   // will never match.

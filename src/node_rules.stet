@@ -152,3 +152,54 @@ spec fn has_fallen_in(
 spec fn has_held_course(before: Session?, after: Session?) -> Bool {
   before?.id == after?.id and before?.origin == after?.origin
 }
+
+// While a peer stays in a session, it forgets no proposal that it has heard there.
+spec fn has_forgotten_nothing(before: Session?, after: Session?) -> Bool {
+  earlier = before else return true
+  later = after else return false
+  later.id != earlier.id or earlier.score.ballot.heard.is_prefix_of(later.score.ballot.heard)
+}
+
+// A peer hears just the changes that are for its own session, and passes on each new winner.
+spec fn Node.has_passed_on(
+  self,
+  before: Score,
+  changes: Changes,
+  sender: net.Peer,
+  now: Micros,
+  sent: [Outgoing],
+) -> Bool {
+  playing = @session else return false
+  if changes.session != playing.id { return identical(playing.score, before) }
+
+  playing.score.ballot.heard == before.ballot.heard + changes.proposals
+    and every slot, winner in playing.score.ballot.winners {
+      every address, link in @links {
+        if before.ballot.winners.get(slot) != winner and link.is_up(now) and address != sender {
+          tells(sent, address, playing.id, winner)
+        }
+      }
+    }
+}
+
+// A neighbor that's waiting, or is in this session with another digest, is sent changes again,
+// starting with the latest.
+spec fn has_begun_repair(
+  session: Session?,
+  neighbor: net.Peer,
+  theirs: Status?,
+  sent: [Outgoing],
+) -> Bool {
+  playing = session else return true
+  latest = playing.score.changes.last() else return true
+  may_lack_some = theirs is none
+    or theirs is some(status)
+      and status.session == playing.id
+      and status.digest != playing.score.digest()
+  not may_lack_some or tells(sent, neighbor, playing.id, latest)
+}
+
+// The packet is another peer's, which is linked to this one or has room to be.
+spec fn Node.admits(self, sender: net.Peer, packet: Packet) -> Bool {
+  packet.from != @id and (@links.has(sender) or @links.size < max_links)
+}

@@ -11,6 +11,8 @@ pub fn Repair.new() -> Repair { Repair {} }
 
 // Returns the pages for one round. The latest changes are the urgent ones, so they always go first.
 pub fn Repair.pages(edit self, changes: [Proposal]) -> List<List<Proposal>> {
+  claim if changes.last() is some(latest) { result.first() is some(page) and page.has(latest) }
+
   if changes.is_empty() { return [] }
   older = changes[..max(changes.size - page_size, 0)]
   var pages: List<List<Proposal>> = [copy changes[older.size..]]

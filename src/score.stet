@@ -36,6 +36,9 @@ pub fn Score.digest(self) -> Digest { @ballot.digest }
 // Returns the proposals that were news.
 pub fn Score.hear(edit self, proposals: [Proposal]) -> List<Proposal> {
   claim @opening == old @opening and @ballot.heard == old @ballot.heard + proposals
+  claim every slot, winner in @ballot.winners {
+    (old @ballot).winners.get(slot) == winner or result.has(winner)
+  }
 
   news = @ballot.hear_all(proposals)
   if not news.is_empty() {

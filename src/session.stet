@@ -130,6 +130,9 @@ pub fn Session.steer(
 pub fn Session.hear(edit self, proposals: [Proposal]) -> List<Proposal> { @score.hear(proposals) }
 
 pub fn Session.status(self) -> Status {
+  claim result.session == @id and result.position == @playhead.position
+  claim result.digest == @score.ballot.digest and @origin + result.elapsed == @playhead.time
+
   Status {
     session: @id,
     elapsed: @elapsed(),
