@@ -30,7 +30,8 @@
 - A peer whose machine slept also catches up gradually, which takes four times as long as it slept.
 - A peer that's far behind a neighbor waits to catch up while that neighbor's datagrams take longer to
   arrive than the gap between them.
-- A link that's always slower one way leaves its two ends apart by half the difference.
+- A link that's always slower one way leaves its two ends apart by half the difference. Where good links
+  join them too, it puts about 10 ms between the ends of each.
 - A datagram that doesn't begin with a command's word gets no reply.
 - A peer keeps up to 64 links, and forgets one after ten seconds of silence. Alone, it plays on.
 - A session holds 20,000 changes, and keeps the earliest. After that, a change for a new barline is

@@ -13,6 +13,7 @@ const micros_per_drift = 5000
 const leap = 5 * millisecond  // Samples that disagree by this much beyond their errors show a leap.
 const samples_to_settle = 4
 const far_apart = 50 * millisecond
+const max_doubtful_gap = 10 * millisecond
 
 // How far another peer's clock is ahead of this one, give or take `error`.
 pub data Sample { offset: Offset, error: Micros, taken: Micros }
@@ -95,12 +96,22 @@ pub fn steer(
   claim if mine - theirs > far and lead > 50 * millisecond { result == theirs }
 
   // One that's near closes a quarter of the gap in a round, which it shares among its neighbors.
-  claim if gap <= far { (result - mine).abs() == gap / (4 * neighbors) }
+  // Of the part that may be just error, it counts up to 10 ms.
+  claim if gap <= far {
+    (result - mine).abs() == min(gap, max(gap - error, 0) + 10 * millisecond) / (4 * neighbors)
+  }
 
   // Whatever the estimate says, a neighbor that isn't really ahead can't rush this peer by much.
   claim if lead <= 50 * millisecond { 4 * (mine - result) <= far }
 
   is_far = (mine - theirs).abs() > 2 * error + far_apart
-  if not is_far { return mine + (theirs - mine) / (4 * neighbors) }
-  if lead > far_apart { min(mine, theirs) } else { mine }
+  if is_far {
+    return if lead > far_apart { min(mine, theirs) } else { mine }
+  }
+
+  // A link that's slower one way shows a gap that's all error. If that pulled with its full weight,
+  // it would drag this peer far from its other neighbors, who'd then leap after it again and again.
+  doubtful = (theirs - mine).clamp(-error, error)
+  pull = theirs - mine - doubtful + doubtful.clamp(-max_doubtful_gap, max_doubtful_gap)
+  mine + pull / (4 * neighbors)
 }

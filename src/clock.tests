@@ -47,3 +47,8 @@ test "peers that are close move toward each other, and one that slept moves alon
 test "a neighbor that's ahead only by the estimate of its clock isn't followed" {
   expect steer(second, 0, error: 500, lead: each(-500, far_apart), neighbors: 2) == second
 }
+
+test "a gap that may be all error pulls only a little" {
+  expect steer(0, 200 * millisecond, error: 200 * millisecond, lead: -second, neighbors: 1) == 2500
+  expect steer(0, -220 * millisecond, error: 200 * millisecond, lead: 0, neighbors: 1) == -7500
+}

@@ -9,6 +9,12 @@ fn playing_band(size: Int, network: Network = Network {}, seed: u32 = 1) -> Band
   band
 }
 
+// How many microseconds a player's timeline is ahead of true time, in a `playing_band`.
+fn Band.gain(self, who: Int) -> Int {
+  playing = @players[who].node.session else panic("player {who} isn't playing")
+  playing.elapsed() - (@now - 3 * second)
+}
+
 test "players whose clocks drift stay together, and keep the tempo" {
   var band = playing_band(4)
   band.run(591s)
@@ -75,6 +81,17 @@ test "a player who slept behind a congested link doesn't rush the others" {
   band.network.congestion.clear()
   band.run(15s)
   band.expect_together()
+}
+
+test "a newcomer with one lopsided link doesn't rush the others" {
+  var band = playing_band(2)
+  band.network.congestion[each((2, 0), (0, 2))] = each(100, 400, 1500) * millisecond
+  band.add_player([0, 1])
+  band.run(60s)
+
+  // The bad link's pull stretches each of the two good ones by 10 ms. The rest is drift and jitter.
+  expect band.gain(0).abs() < 30 * millisecond
+  band.expect_together(within: 30ms)
 }
 
 test "of two starts, the earlier wins" {

@@ -86,7 +86,7 @@ spec fn has_kept_time(
   if (theirs - before).abs() <= far {
     // It goes up to a quarter of the way, and doesn't stand still unless the gap is tiny.
     min(before, theirs) <= playing.origin <= max(before, theirs)
-      and (theirs - before).abs() / (4 * max_links)
+      and min((theirs - before).abs(), 10 * millisecond) / (4 * max_links)
         <= (playing.origin - before).abs()
         <= (theirs - before).abs() / 4
   } else {
