@@ -30,6 +30,7 @@ pub data Player {
   is_cut_off: Bool = false,
   is_asleep: Bool = false,
   told: Report? = none,
+  told_at: Micros = 0,
 }
 
 pub data Flight { due: Int, from: Int, to: Int, text: Text }
@@ -111,12 +112,14 @@ fn Band.watch(edit self, who: Int) {
   if @players[who].told is some(before) {
     after = report else panic("a position was lost")
 
-    // The 1% allows for drift.
-    expect distance(before, after) >= min(before.tempo, after.tempo).units * 10 * step * 74 / 100
-    expect distance(before, after) <= max(before.tempo, after.tempo).units * 10 * step * 126 / 100
+    // This goes by the player's own clock, which drifts, and stands still while it sleeps.
+    span = @players[who].clock - @players[who].told_at
+    expect 4 * distance(before, after) >= 3 * min(before.tempo, after.tempo).units * span
+    expect 4 * distance(before, after) <= 5 * max(before.tempo, after.tempo).units * span
   }
 
   @players[who].told = report
+  @players[who].told_at = @players[who].clock
 }
 
 fn Band.deliver(edit self) {

@@ -8,6 +8,8 @@ pub type Micros = Int where 0 <= it <= 1 << 53
 // When bar 1 began, which may be before this clock's zero.
 pub type Origin = Int where -(1 << 55) <= it <= 1 << 55
 
+pub type Lead = Int where -(1 << 56) <= it <= 1 << 56
+
 // Two clocks are taken to drift apart by up to 200 parts in a million.
 const micros_per_drift = 5000
 const leap = 5 * millisecond  // Samples that disagree by this much beyond their errors show a leap.
@@ -73,14 +75,15 @@ pub fn Estimate.settled(self) -> Sample? {
 // A clock can stand still while its machine sleeps, but it can't run ahead. So of two peers that
 // are far apart, the one with the later origin is wrong, and it alone moves.
 //
-// A neighbor that has slept and caught up again seems to be ahead, until a round trip is quick
-// enough to show the leap in its clock. So it's only believed if its `lead` agrees. That's how much
-// further into the music it was as it wrote than this peer is now, which needs no estimate.
+// The estimate can mislead: a link may be slower one way, or too slow to show that a clock stood
+// still. Followed blindly, it would have the peers chase each other forever. So it's trusted only a
+// little beyond the `lead`, which is how far ahead the neighbor's own words prove it to be, and is
+// negative for one that's behind.
 pub fn steer(
   mine: Origin,
   theirs: Origin,
   error: Uncertainty,
-  lead: Int,
+  lead: Lead,
   neighbors: Size,
 ) -> Origin {
   require neighbors >= 1
@@ -88,7 +91,6 @@ pub fn steer(
   claim min(mine, theirs) <= result <= max(mine, theirs)
   claim 4 * (result - mine) <= 2 * error + far_apart  // Nobody can hold this peer back by much.
 
-  spec gap = (mine - theirs).abs()
   spec far = 2 * error + 50 * millisecond
 
   // A peer that's far ahead stays put, and one that's far behind goes the whole way.
@@ -96,22 +98,22 @@ pub fn steer(
   claim if mine - theirs > far and lead > 50 * millisecond { result == theirs }
 
   // One that's near closes a quarter of the gap in a round, which it shares among its neighbors.
-  // Of the part that may be just error, it counts up to 10 ms.
-  claim if gap <= far {
-    (result - mine).abs() == min(gap, max(gap - error, 0) + 10 * millisecond) / (4 * neighbors)
+  claim if 0 <= mine - theirs <= far {
+    mine - result == min(mine - theirs, max(lead, 0) + 10 * millisecond) / (4 * neighbors)
   }
 
-  // Whatever the estimate says, a neighbor that isn't really ahead can't rush this peer by much.
-  claim if lead <= 50 * millisecond { 4 * (mine - result) <= far }
-
-  is_far = (mine - theirs).abs() > 2 * error + far_apart
-  if is_far {
-    return if lead > far_apart { min(mine, theirs) } else { mine }
+  claim if 0 <= theirs - mine <= far {
+    result - mine == min(theirs - mine, max(-lead, 0) + 10 * millisecond) / (4 * neighbors)
   }
 
-  // A link that's slower one way shows a gap that's all error. If that pulled with its full weight,
-  // it would drag this peer far from its other neighbors, who'd then leap after it again and again.
-  doubtful = (theirs - mine).clamp(-error, error)
-  pull = theirs - mine - doubtful + doubtful.clamp(-max_doubtful_gap, max_doubtful_gap)
-  mine + pull / (4 * neighbors)
+  // Whatever the estimate says, a neighbor that may be in step can hardly move this peer.
+  claim if lead == 0 { (result - mine).abs() <= 2500 }
+
+  gap = mine - theirs
+  if gap.abs() > 2 * error + far_apart {
+    return if gap > 0 and lead > far_apart { theirs } else { mine }
+  }
+
+  pull = gap.clamp(min(lead, 0) - max_doubtful_gap, max(lead, 0) + max_doubtful_gap)
+  mine - pull / (4 * neighbors)
 }

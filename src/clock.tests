@@ -38,7 +38,7 @@ test "a clock that has leapt is measured afresh, even by slower trips" {
 }
 
 test "peers that are close move toward each other, and one that slept moves alone" {
-  expect steer(0, 8000, error: 500, lead: -8500, neighbors: 1) == 2000
+  expect steer(0, 8000, error: 500, lead: -7500, neighbors: 1) == 2000
   expect steer(8000, 0, error: 500, lead: 7500, neighbors: 2) == 7000
   expect steer(60 * second, 0, error: 500, lead: 59 * second, neighbors: 2) == 0
   expect steer(0, 60 * second, error: 500, lead: -61 * second, neighbors: 2) == 0
@@ -49,6 +49,13 @@ test "a neighbor that's ahead only by the estimate of its clock isn't followed" 
 }
 
 test "a gap that may be all error pulls only a little" {
-  expect steer(0, 200 * millisecond, error: 200 * millisecond, lead: -second, neighbors: 1) == 2500
-  expect steer(0, -220 * millisecond, error: 200 * millisecond, lead: 0, neighbors: 1) == -7500
+  expect steer(0, 200 * millisecond, error: 200 * millisecond, lead: 0, neighbors: 1) == 2500
+  expect steer(0, -400 * millisecond, error: 200 * millisecond, lead: 0, neighbors: 1) == -2500
+  expect steer(
+    0,
+    -220 * millisecond,
+    error: 200 * millisecond,
+    lead: 20 * millisecond,
+    neighbors: 1,
+  ) == -7500
 }

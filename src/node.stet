@@ -256,7 +256,8 @@ fn Node.follow(edit self, pong: Pong, estimate: Estimate, now: Micros) {
   sample = estimate.settled() else return
   origin = status.origin(pong.clock, sample) else return
   if edit @session is some(playing) and playing.id == status.session {
-    playing.steer(origin, sample.error_at(now), status.elapsed, @links.size)
+    lead = playing.lead_of(status.elapsed, pong.ping.sent)
+    playing.steer(origin, sample.error_at(now), lead, @links.size)
   } else if @joining is some(joining)
       and joining.id == status.session
       and joining.ballot.digest == status.digest {

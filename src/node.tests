@@ -1,3 +1,4 @@
+import clock as system_clock { FakeRandom }
 import net { fake_sender }
 import ./band { Band, Network, band_of }
 import ./music { Tempo, Thousandths, ticks_per_beat }
@@ -12,7 +13,7 @@ fn playing_band(size: Int, network: Network = Network {}, seed: u32 = 1) -> Band
 // How many microseconds a player's timeline is ahead of true time, in a `playing_band`.
 fn Band.gain(self, who: Int) -> Int {
   playing = @players[who].node.session else panic("player {who} isn't playing")
-  playing.elapsed() - (@now - 3 * second)
+  @players[who].clock - playing.origin - (@now - 3 * second)
 }
 
 test "players whose clocks drift stay together, and keep the tempo" {
@@ -286,4 +287,85 @@ test "a peer doesn't link to itself, or to more than its quota" {
 
   expect node.begin_round(0).size == max_links
   expect node.begin_round(11 * second).is_empty()
+}
+
+type Spell = Int where 100 <= it <= 4000  // milliseconds
+type Steady = Int where 0 <= it <= 1
+
+type Mishap =
+  | sleep(Spell)
+  | restart
+  | start
+  | cut_off
+  | reconnect
+  | congest(Steady, Spell)
+  | clear
+  | pause(Spell)
+
+// Players 0 and 1 keep playing on a good link, while these things happen to player 2. A congested
+// link hides half of its delay from the clocks' estimates, so it may shift them by that much, but
+// that mustn't build up.
+fn expect_steady(mishaps: [Mishap], seed: u32) {
+  var band = playing_band(2, Network { repeats: 0.2 }, seed), worst_delay = 0
+  band.add_player([0, 1])
+  for mishap in mishaps {
+    match mishap {
+      :sleep(spell) => {
+        band.players[2].is_asleep = true
+        band.run(Duration.from_ms(spell))
+        band.players[2].is_asleep = false
+      }
+      :restart => band.restart(2)
+      :start => _ = band.command(2, "start 200 3")
+      :cut_off => band.players[2].is_cut_off = true
+      :reconnect => band.players[2].is_cut_off = false
+      :congest(other, spell) => {
+        band.network.congestion = Map.of_pairs([((other, 2), spell * millisecond)])
+        worst_delay = max(worst_delay, spell * millisecond)
+      }
+      :clear => band.network.congestion.clear()
+      :pause(spell) => band.run(Duration.from_ms(spell))
+    }
+
+    band.run(1s)
+    for who in 0..2 {
+      expect band.report(who)?.tempo == 120
+      expect band.gain(who).abs() < 15 * millisecond + worst_delay / 2  // 15 for drift and jitter
+    }
+  }
+}
+
+// Generated random numbers often repeat, which a link's 53-bit token doesn't. A restarted player
+// would then take pongs that were meant for the one before it.
+test "whatever happens to one player, the others keep their own time" (
+  mishaps: [Mishap; 12],
+  seed: u32,
+) with Random = FakeRandom.new() {
+  set_time_limit(120s)
+  expect_steady(mishaps.filter(mishap => mishap is not :congest(_, _)), seed)
+  expect_steady(mishaps, seed)
+}
+
+test "a sleeper whose link is lopsided doesn't rush the others" {
+  expect_steady([:congest(0, 1783), :restart, :pause(1000), :sleep(884), :pause(4000)], 17)
+}
+
+test "restarts beside a lopsided link don't add up to much" {
+  expect_steady(
+    [Mishap.congest(0, 252), :restart, :restart, :sleep(100), :pause(106)]
+      + List.filled(6, Mishap.restart),
+    0,
+  )
+}
+
+test "a newcomer whose only link was lopsided moves the others once, by half its delay at most" {
+  var band = playing_band(2)
+  band.network.congestion[each((2, 0), (0, 2))] = 400 * millisecond
+  band.add_player([0])
+  band.run(20s)
+  expect band.gain(1).abs() < 5 * millisecond
+  band.network.congestion.clear()
+  band.run(40s)
+  expect band.gain(1).abs() < 215 * millisecond
+  band.expect_together()
 }

@@ -82,6 +82,10 @@ spec fn has_kept_time(
   theirs = status.origin(pong.clock, sample) else return playing.origin == before
   if status.session != playing.id { return playing.origin == before }
 
+  // Whatever the estimate says, a neighbor whose answer fits being in step can hardly move it.
+  may_be_in_step = pong.ping.sent <= before + status.elapsed <= playing.playhead.time
+  if may_be_in_step and (playing.origin - before).abs() > 2500 { return false }
+
   far = 2 * sample.error_at(now) + 50 * millisecond
   if (theirs - before).abs() <= far {
     // It goes up to a quarter of the way, and doesn't stand still unless the gap is tiny.

@@ -1,6 +1,6 @@
 // One peer's part in a session, which is everything that follows from one `start` command.
 import ./ballot { Ballot, Digest, PeerId, Proposal, Setting }
-import ./clock { Micros, Origin, Sample, Uncertainty, millisecond, second }
+import ./clock { Lead, Micros, Origin, Sample, Uncertainty, millisecond, second }
 import ./music { Bar, Position, Pulse, Tempo, Thousandths, is_at_or_after, max_bar }
 import ./playhead { Playhead, has_played_on }
 import ./score { Score, max_changes }
@@ -113,17 +113,21 @@ pub fn Session.switch_to(edit self, id: SessionId, take score: Score, origin: Or
   @origin = origin
 }
 
-// Keeps time with a neighbor, whose status says that `elapsed` microseconds have been played.
-pub fn Session.steer(
-  edit self,
-  theirs: Origin,
-  error: Uncertainty,
-  elapsed: Micros,
-  neighbors: Size,
-) {
+// How far ahead a neighbor is for certain, which needs no estimate of its clock. It had played for
+// `elapsed` microseconds at some time since it was `asked`, so it may be in step if this peer had
+// too.
+pub fn Session.lead_of(self, elapsed: Micros, asked: Micros) -> Lead {
+  claim if asked - @origin <= elapsed <= @elapsed() { result == 0 }
+  claim if elapsed > @elapsed() { result == elapsed - @elapsed() }
+  claim if elapsed < asked - @origin <= @elapsed() { result == elapsed - (asked - @origin) }
+
+  if elapsed > @elapsed() { elapsed - @elapsed() } else { min(elapsed - (asked - @origin), 0) }
+}
+
+pub fn Session.steer(edit self, theirs: Origin, error: Uncertainty, lead: Lead, neighbors: Size) {
   require neighbors >= 1
 
-  @origin = clock.steer(@origin, theirs, error, elapsed - @elapsed(), neighbors)
+  @origin = clock.steer(@origin, theirs, error, lead, neighbors)
 }
 
 // Returns the proposals that were news.
