@@ -347,7 +347,15 @@ test "whatever happens to one player, the others keep their own time" (
 }
 
 test "a sleeper whose link is lopsided doesn't rush the others" {
-  expect_steady([:congest(0, 1783), :restart, :pause(1000), :sleep(884), :pause(4000)], 17)
+  lead_up: List<Mishap> = [
+    :pause(3100),
+    :congest(0, 1783),
+    :reconnect,
+    :restart,
+    :restart,
+    :reconnect,
+  ]
+  expect_steady(lead_up + [:sleep(884), :pause(100), :start], 17)
 }
 
 test "restarts beside a lopsided link don't add up to much" {
