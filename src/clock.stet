@@ -54,6 +54,13 @@ pub type Estimate { best: Sample? = none, agreeing: Int = 0 }
 pub fn Estimate.new() -> Estimate { Estimate {} }
 
 pub fn Estimate.add(edit self, sample: Sample) {
+  // It keeps a real sample, which is at least as good as the latest, and doesn't contradict it.
+  claim @best == sample or @best == old @best
+  claim @best is some(kept)
+    and kept.error_at(sample.taken) <= sample.error
+    and (kept.offset - sample.offset).abs()
+      <= kept.error_at(sample.taken) + sample.error + 5 * millisecond
+
   if @best is some(best)
       and (best.offset - sample.offset).abs() <= best.error_at(sample.taken) + sample.error + leap {
     if sample.error <= best.error_at(sample.taken) { @best = sample }

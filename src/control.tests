@@ -15,3 +15,27 @@ test "the last instant of a bar is still in its last beat" {
   expect position_line(Report { position, tempo: 92.5, pace: 90, lag: -54_000 }, 2)
     == "position bar=7 beat=3.999 meter=3 tempo=92.500 pace=90.000 lag_ms=-54 peers=2\n"
 }
+
+// Reads a line as a sequencer would, as a number of thousandths for each name.
+fn numbers_in(line: Str) -> Map<Text, Int> {
+  var numbers = Map<Text, Int>()
+  for word in line.words() {
+    if word.cut('=') is (name, some(value)) {
+      numbers[name] = (Thousandths.read(value) else panic("{word} has no number")).units
+    }
+  }
+
+  numbers
+}
+
+test "a position's line has its bar, its meter and the thousandth of a beat that it's in" (
+  position: Position,
+  tempo: Tempo,
+  pace: Tempo,
+) {
+  told = numbers_in(Reply.position(Report { position, tempo, pace, lag: 0 }, 0).line())
+  expect told["bar"] == 1000 * position.bar and told["meter"] == 1000 * position.meter
+  expect told["tempo"] == tempo.units and told["pace"] == pace.units
+  beats_done = told["beat"] - 1000
+  expect beats_done * ticks_per_beat <= 1000 * position.ticks < (beats_done + 1) * ticks_per_beat
+}

@@ -2,7 +2,10 @@
 import server/scenarios {
   checkpoint, send_sigterm, udp_connect_to, udp_listen_at, wait, write_bytes,
 }
-import ./wire { Message, Pong }
+import ./ballot { Proposal, tally }
+import ./music { Position, Pulse }
+import ./session { SessionId, Status }
+import ./wire { Changes, Message, Pong }
 
 with scenarios
 
@@ -41,6 +44,61 @@ test "a peer counts while it answers pings, and is forgotten when it stops" {
     expect ask("where") == "waiting peers=1\n"
     wait(11s)
     expect ask("where") == "waiting peers=0\n"
+  })
+}
+
+const their_session = SessionId {
+  started: Moment.epoch(),
+  founder: 1,
+  opening: Pulse { tempo: 120, meter: 4 },
+}
+
+// Answers this many pings as a peer that has these changes. Its clock counts from bar 1, which
+// began a minute before the test's clock read `since`.
+fn play_along(pings: Int, since: Int, changes: [Proposal]) {
+  var answered = 0
+  while answered < pings {
+    :ping(ping) = hear() else continue
+    elapsed = (checkpoint().at - since + 60_000) * 1000
+    position = Position { bar: 1, meter: 4, ticks: 0 }
+    status = Status { session: their_session, elapsed, position, digest: tally(changes).digest }
+    tell(:pong(Pong { ping, clock: elapsed, status }))
+    answered += 1
+  }
+}
+
+test "a peer joins only with all the changes, and tells its neighbor of its own" {
+  with_server(() => {
+    udp_listen_at("neighbor", 7001)
+    expect hear() is :hello
+    tell(:hello)
+    since = checkpoint().at
+    slower = Proposal { bar: 11, setting: :tempo(60), revision: 0, author: 1 }
+    play_along(5, since, [slower])
+    expect ask("where") == "waiting peers=1\n"
+    tell(:changes(Changes { session: their_session, proposals: [slower] }))
+    play_along(1, since, [slower])
+
+    // Ten bars took 20 seconds, ten more took 40, and bar 22 is over a second away.
+    line = ask("where")
+    expect line.starts_with("position bar=21 beat=2.") and line.contains(" meter=4 tempo=60.000 ")
+    expect ask("meter 3") == "ok bar=22\n"
+    var message = hear()
+    while message is :hello | :ping(_) { message = hear() }
+
+    :changes(changes) = message else panic("it sent a pong")
+    expect changes.session == their_session
+    expect changes.proposals.map(change => (change.bar, change.setting)) == [(22, :meter(3))]
+  })
+}
+
+test "a datagram that isn't a packet doesn't stop a peer from hearing the next" {
+  with_server(() => {
+    udp_listen_at("neighbor", 7001)
+    expect hear() is :hello
+    _ = write_bytes("neighbor", each("where", `{"from":1,"mess`, "x".repeat(2000)), 0s)
+    tell(:hello)
+    expect hear() is :ping(_)
   })
 }
 
