@@ -1,6 +1,5 @@
 // Settles competing proposals. Each slot keeps the greatest proposal that has been heard for it, so
 // neither order nor repetition can affect the outcome.
-import lemmas
 import xxh
 import ./music { Bar, Meter, Tempo }
 
@@ -162,15 +161,8 @@ fn put_winner(edit winners: Map<Slot, Proposal>, edit digest: Digest, winner: Pr
   proved require is_digest_of(digest, winners)
   claim is_digest_of(digest, winners)
 
-  spec before = winners
   if winners.put(winner.slot(), winner) is some(rival) { digest = toggled(digest, rival) }
   digest = toggled(digest, winner)
-  prove every bit in 0..64 {
-    hashes_with_bit(winners, bit)
-      == hashes_with_bit(before, bit)
-        + hash_bit(winner, bit)
-        - if before.get(winner.slot()) is some(rival) { hash_bit(rival, bit) } else { 0 }
-  }
 }
 
 fn remove_winner(edit winners: Map<Slot, Proposal>, edit digest: Digest, winner: Proposal) {
@@ -199,17 +191,13 @@ pub fn Ballot.hear_all(edit self, proposals: [Proposal]) -> List<Proposal> {
 
   var news = List<Proposal>()
   for at, proposal in proposals {
-    invariant @limit == old @limit and @heard == old @heard + proposals[..at]
     invariant if at == 0 { identical(@winners, old @winners) }
-    invariant if at == 1 and (old self).has_place_for(proposals[0]) {
-      @winners.get(proposals[0].slot()) == proposals[0]
-    }
-
     invariant every one in news { proposals.has(one) }
     invariant every slot, winner in @winners {
       (old @winners).get(slot) == winner or news.has(winner)
     }
 
+    // The latest news is still a winner, so the filter below can't hide that something changed.
     invariant if news.last() is some(last) {
       @winners.get(last.slot()) == last
     } else {
@@ -252,6 +240,7 @@ pub proof fn same_winners(mine: Ballot, yours: Ballot) {
 
   claim mine.winners == yours.winners
 
+  // They have the same slots, and of two proposals for a slot only one beats the other.
   prove every slot, _ in mine.winners { yours.winners.has(slot) } by {
     keeps_slot(mine, yours, slot)
   }
@@ -269,6 +258,8 @@ proof fn keeps_slot(mine: Ballot, yours: Ballot, slot: Slot) {
 
   if not yours.winners.has(slot) {
     prove is_settled(mine.winners[slot], yours.winners, yours.limit)
+
+    // Your slots are all earlier than this one, so I can't have dropped any of them.
     prove every other, winner in yours.winners { mine.winners.has(other) } by {
       prove is_settled(winner, mine.winners, mine.limit)
     }
@@ -288,6 +279,4 @@ pub proof fn same_digest(mine: Ballot, yours: Ballot) {
   claim mine.digest == yours.digest
 
   permutation_of_equal_maps(mine.winners, yours.winners)
-  prove every bit in 0..64 { has_bit(mine.digest, bit) == has_bit(yours.digest, bit) }
-  lemmas.same_bits_are_equal(mine.digest, yours.digest)
 }

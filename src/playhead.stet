@@ -125,8 +125,6 @@ pub fn Playhead.play_until(edit self, timeline: Timeline, origin: Origin, now: M
   claim has_played_on(timeline, old self, self)
 
   while @time < now {
-    invariant has_played_on(timeline, old self, self)
-
     spec before = self
     @step(timeline, origin, now)
     proof plays_on_by_a_step(timeline, old self, before, self)
@@ -161,10 +159,6 @@ proof fn plays_on_by_a_step(
   spec so_far = before.time - first.time
   spec slow = slowest(timeline, first.position.bar, after.position.bar)
   spec fast = fastest(timeline, first.position.bar, after.position.bar)
-  prove ticks_between(timeline, first.position, after.position)
-    == ticks_between(timeline, first.position, before.position) + ticks
-  prove slow <= slowest(timeline, first.position.bar, before.position.bar) <= tempo
-  prove fast >= fastest(timeline, first.position.bar, before.position.bar) >= tempo
   prove slow * so_far <= slowest(timeline, first.position.bar, before.position.bar) * so_far
   prove fast * so_far >= fastest(timeline, first.position.bar, before.position.bar) * so_far
   prove slow * span <= tempo * span <= fast * span

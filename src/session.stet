@@ -217,7 +217,6 @@ fn Session.next_barline(self, notice: Micros, others: [Position]) -> Bar? {
   timeline = @score.timeline
   var earliest = max(@elapsed() + notice, earliest_for(timeline, @playhead.position, notice))
   for at, other in others {
-    invariant earliest > 0
     invariant every bar: Bar {
       (timeline.start_of(bar) >= earliest)
         == (timeline.start_of(bar) >= @elapsed() + notice
@@ -232,7 +231,6 @@ fn Session.next_barline(self, notice: Micros, others: [Position]) -> Bar? {
   first = (try timeline.bar_at(earliest - 1)) + 1
   proof starts_are_in_order(timeline, first - 1)
   proof starts_are_in_order(timeline, first)
-  prove every bar: Bar { (timeline.start_of(bar) >= earliest) == (first <= bar) }
 
   // A change that's already waiting at a later barline would undo this one.
   max(first, @score.changes.last()?.bar else first)
