@@ -108,6 +108,21 @@ test "of two starts, the earlier wins" {
   expect band.report(0)?.tempo == 100
 }
 
+test "of two starts at one instant, just one wins, and only its changes are played" {
+  var band = band_of(2)
+  band.players[1].is_cut_off = true
+  for who in 0..2 {
+    expect band.command(who, "start 120 4") == :accepted(1)
+    expect band.command(who, "tempo {100 + who}") == :accepted(2)
+  }
+
+  band.run(5s)
+  band.players[1].is_cut_off = false
+  band.run(15s)
+  band.expect_together()
+  expect band.report(0)?.tempo.units == 1000 * (100 + 1 - highest_id(band))
+}
+
 test "a change reaches the far end of a chain before its barline" {
   var band = playing_band(2)
   for last in 1..4 { band.add_player([last]) }

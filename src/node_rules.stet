@@ -186,8 +186,8 @@ spec fn Node.has_passed_on(
     }
 }
 
-// A neighbor that's waiting, or is in this session with another digest, is sent changes again,
-// starting with the latest.
+// A neighbor is sent changes again, with the latest among them, if it's waiting, or is in a later
+// session, or is in this one with another digest.
 spec fn has_begun_repair(
   session: Session?,
   neighbor: net.Peer,
@@ -196,10 +196,9 @@ spec fn has_begun_repair(
 ) -> Bool {
   playing = session else return true
   latest = playing.score.changes.last() else return true
-  may_lack_some = theirs is none
-    or theirs is some(status)
-      and status.session == playing.id
-      and status.digest != playing.score.digest()
+  status = theirs else return tells(sent, neighbor, playing.id, latest)
+  may_lack_some = playing.id.outranks(status.session)
+    or status.session == playing.id and status.digest != playing.score.digest()
   not may_lack_some or tells(sent, neighbor, playing.id, latest)
 }
 

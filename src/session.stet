@@ -16,7 +16,16 @@ pub data SessionId {
 
 // Where two sessions meet, everyone moves to the one that started first.
 pub fn SessionId.outranks(self, other: SessionId) -> Bool {
+  claim if @started != other.started { result == (@started < other.started) }
+
   (@started, @founder) < (other.started, other.founder)
+}
+
+// Of two players' sessions just one wins, even if they started at the same instant.
+pub proof fn one_session_wins(mine: SessionId, yours: SessionId) {
+  require mine.founder != yours.founder
+
+  claim mine.outranks(yours) != yours.outranks(mine)
 }
 
 // What a neighbor is told.
