@@ -7,6 +7,12 @@
   it does that.
 - **A change that was proposed while cut off.** It counts from its own barline, however late the
   others hear of it, so they all have to catch up or ease off. Should old news lapse?
+- **A newcomer whose only link is slower one way.** It can come in ahead by half the difference, which
+  nobody can tell. If that link later evens out, the others catch up with the newcomer, once, against
+  rule 6. Should a pong say how sure its sender is, so that the less sure one gives way?
+- **A rival start on a wrong calendar.** Someone who's cut off, and starts the music on a machine whose
+  date is too early, outranks the real session. The others then follow, against rule 6. Should the
+  session that has played for longer win instead?
 - **Who may take part.** The spec names no sign-in, so anyone who can reach the peers' port may.
 
 ## Rules that must always hold
@@ -28,8 +34,9 @@
 - A proposal is never put before a change that's already waiting, or in a bar that a neighbor has reported
   reaching.
 - A peer whose machine slept also catches up gradually, which takes four times as long as it slept.
-- A peer that's far behind a neighbor waits to catch up while that neighbor's datagrams take longer to
-  arrive than the gap between them.
+- A peer that's far behind a neighbor waits to catch up until one of that neighbor's datagrams arrives
+  in 50 ms less than the gap between them.
+- A gap of under 50 ms and a round trip is closed from both sides, even if one side slept.
 - A link that's always slower one way leaves its two ends apart by half the difference. Where good links
   join them too, it puts about 10 ms between the ends of each.
 - A datagram that doesn't begin with a command's word gets no reply.

@@ -42,7 +42,8 @@ Each datagram is JSON, such as `{"from":7,"message":{"ping":{"token":5,"sent":9}
 the four messages: `hello`, `ping`, `pong` and `changes`.
 
 - **Clocks.** Peers ping each other four times a second, and estimate each clock from the best recent
-  round trip. Each then moves its idea of when bar 1 began a little toward its neighbors'.
+  round trip. Each then moves its idea of when bar 1 began a little toward its neighbors'. It trusts
+  an estimate for only 10 ms more than the gap that the latest pong proves, unless it's far behind.
 - **Changes.** A proposal goes to the first barline that's at least a second and two round trips away.
   One that knowingly replaces another wins. Otherwise the author with the higher random id does. A
   tempo and a meter don't compete with each other.
@@ -54,20 +55,46 @@ the four messages: `hello`, `ping`, `pong` and `changes`.
 ## What's proved, and what's tested
 The numbers are those of the rules in NOTES.md.
 
-Proved:
-- No packet, command or clock reading takes a peer's position away or moves it backward, and that's the
-  position that `where` reports (1). Writing it as text is only tested.
-- Each step of playing moves at 75% to 125% of the bar's tempo (2). That this brings a peer back into
-  step is only tested.
-- Hearing the same proposals, in any order and however often, gives the same winners (3). Dropping the
-  changes that are over the quota, and building the timeline from the winners, are only tested.
-- A proposal's barline is at least the given notice ahead of the timeline, the proposer and the given
-  neighbors, on the timeline that the proposer knows. The notice is worked out as a second and twice
-  the slowest link's round trip, or more (4). Passing those values in is only tested.
-- A round trip gives the clocks' difference to within half its length. Choosing among trips is only tested.
-- No sum overflows and no index is out of range. Four assumptions are checked at run time instead, and
-  each is a `panic` in the source.
+Each proof is about one peer, or compares two, for any packet, command and clock reading. They stop at
+`Node` in src/node.stet: the sockets, timers, JSON and the sequencer's text are only tested.
 
-Only tested: that everyone ends up on one timeline (5), and that someone who joins, restarts or wakes
-doesn't disturb the rest (6). Simulated ensembles try those with drifting clocks, loss, repeats, outages
-and rival starts. The scripts in test/ run real peers over a lossy network, and at their quotas.
+Proved:
+- **Never backward (1).** Nothing takes a peer's position away or moves it backward, and that's the
+  position that `where` reports.
+- **No jump or standstill (2).** Over any time on its own clock, a peer plays at no less than 75% of the
+  slowest tempo on its way, and no more than 125% of the fastest. News, steering and a change of session
+  don't move its position. A millisecond or more behind, it plays faster than the tempo, and that far
+  ahead, slower. That it ends up in step is only tested.
+- **The same winners (3).** Two peers in a session that have heard the same proposals, in any order and
+  however often, have the same winners and digest, even over the quota. They give each bar the same
+  start, tempo and meter: those of the latest winners at or before it, or else the opening's. A bar that
+  has already begun keeps its meter. Which of two rivals wins is only tested.
+- **Notice (4).** A proposal goes to the first barline that's a second and twice the slowest link's round
+  trip ahead of the timeline, the proposer, and the last position of each neighbor whose link is up. It's
+  never in a bar that one of those has reached, or before a waiting change. It becomes the proposer's
+  winner there, and is sent on each link that's up. Once playing, a peer refuses one only for lack of
+  room. All this is on the timeline that the proposer knows. A link's round trip counts as at least its
+  latest, and how slower ones fade is only tested. So is whether the news arrives in time.
+- **The steps that make up for loss (5).** A playing peer hears all the changes that its links send for
+  its session, passes on the new winners, and forgets none while it stays there. It pings each link, and
+  answers with its real digest. If a neighbor's answer has another digest, a later session or none, it
+  resends a page with its latest change. Resending the older pages is only tested, as is what a peer
+  that's still joining hears and resends. Different winners are taken to have different digests, which
+  is 53 bits of hash, and not a proof.
+- **The steps of falling in (6).** A peer leaves a session only for an earlier one. It joins when, and only
+  when, it has a neighbor's clock and digest, and a newcomer begins exactly on the timeline as it
+  estimates it. Only a pong from its own session steers its clock. If the two are far apart, the one
+  that's ahead stays put, and the other goes the whole way once a pong shows it to be over 50 ms behind.
+  Far means 50 ms more than twice the estimate's error. Nearer than that, each moves up to a quarter of
+  the gap, so there the others do give way. A pong whose timing fits being in step moves a peer 2.5 ms at
+  most, whatever the estimate says.
+- **Clocks.** A round trip gives the clocks' difference to within half its length, and the estimate that's
+  kept is at least as good as the latest, allowing for drift. Noticing that a clock has stood still, and
+  waiting for four trips that agree, are only tested.
+- No sum overflows and no index is out of range. One assumption is checked at run time instead, by a
+  `panic`: that no session lasts for ten billion bars.
+
+Only tested: that those steps bring everyone to one timeline (5), and that someone who joins, restarts or
+wakes doesn't disturb the rest (6), apart from the cases that NOTES.md opens with. Simulated ensembles try
+those with drifting clocks, loss, repeats, outages, lopsided links and rival starts. The scripts in test/
+run real peers over a lossy network, and at their quotas.

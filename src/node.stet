@@ -36,12 +36,14 @@ pub type Node {
   claim if @joining is some(joining) and @session is some(playing) {
     joining.id.outranks(playing.id)
   }
+  // A peer leaves a session only for an earlier one, and until then forgets none of its changes.
   claim every method { has_kept_seniority(old @session, @session) }
   claim every method { has_forgotten_nothing(old @session, @session) }
   // Once a peer has a position it always has one, and nothing moves it backward.
   claim every method { has_not_gone_back(old @session, @session) }
   // Nor does it ever jump, even as the peer moves to another session.
   claim every method { has_not_jumped(old @session, @session) }
+  // Only the passing of time moves it.
   claim every method except [play_until, obey, receive] {
     if old @session is some(before) { @session?.playhead == before.playhead }
   }
