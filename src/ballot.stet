@@ -24,6 +24,8 @@ pub fn Proposal.slot(self) -> Slot { Slot { bar: @bar, is_meter: @setting is :me
 
 // The order in which changes take effect.
 pub fn Slot.rank(self) -> Int {
+  claim result / 2 == @bar
+
   2 * @bar + if @is_meter { 1 } else { 0 }
 }
 

@@ -30,6 +30,9 @@ pub spec fn is_at_or_after(later: Position, earlier: Position) -> Bool {
 pub fn Pulse.bar_micros(self) -> Int {
   claim min_bar_micros <= result <= max_bar_micros
 
+  // It's `meter / tempo` minutes, rounded down. The tempo's units are thousandths.
+  claim result * @tempo.units <= @meter * 60_000_000 * 1000 < (result + 1) * @tempo.units
+
   @meter * ticks_per_beat / @tempo.units
 }
 

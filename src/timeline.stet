@@ -1,7 +1,7 @@
 // Says when each bar is due. Times here are microseconds since the start of bar 1. They're worked
 // out in whole numbers, so peers with the same changes have exactly the same timeline.
 import ./ballot { Proposal }
-import ./music { Bar, Position, Pulse, max_bar, max_bar_micros, min_bar_micros }
+import ./music { Bar, Position, Pulse, max_bar, max_bar_micros, min_bar_micros, ticks_per_beat }
 
 // A run of bars with one tempo and meter, which lasts until the next section.
 data Section { bar: Bar, start: Int, pulse: Pulse }
@@ -186,6 +186,14 @@ pub fn Timeline.position_at(self, time: Int) -> Position? {
 // barline, so that it's also right for a bar that was begun in the wrong meter.
 pub fn Timeline.time_at(self, position: Position) -> Int {
   claim -max_bar_micros <= result <= max_bar * max_bar_micros
+
+  // From then on, the rest of the bar at its tempo lasts until the next barline.
+  claim if position.bar < max_bar {
+    @start_of(position.bar + 1) - result
+      == (position.meter * ticks_per_beat - position.ticks) / @pulse_at(position.bar).tempo.units
+  } by {
+    bars_are_end_to_end(self, position.bar)
+  }
 
   pulse = @pulse_at(position.bar)
   @start_of(position.bar) + pulse.bar_micros() - position.ticks_left() / pulse.tempo.units

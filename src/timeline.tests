@@ -1,5 +1,4 @@
 import ./ballot { Setting, tally }
-import ./music { ticks_per_beat }
 
 const opening = Pulse { tempo: 120, meter: 4 }
 
