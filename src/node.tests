@@ -65,6 +65,17 @@ test "a player whose machine slept catches up, and doesn't hold the others back"
   band.expect_together()
 }
 
+test "a player who has just woken doesn't change a bar that the others played long ago" {
+  var band = playing_band(3)
+  band.players[2].is_asleep = true
+  band.run(60s)
+  band.players[2].is_asleep = false
+  band.run(100ms)
+  _ = band.command(2, "tempo 100")
+  band.run(3s)
+  expect band.report(0) is some(report) and report.lag.abs() < 2 * millisecond
+}
+
 // Player 0's slow round trips can't show that player 2's clock stood still. So once player 2 has
 // caught up with player 1, it seems to player 0 to be a second ahead.
 test "a player who slept behind a congested link doesn't rush the others" {
