@@ -403,3 +403,48 @@ test "a newcomer whose only link was lopsided moves the others once, by half its
   expect band.gain(1).abs() < 215 * millisecond
   band.expect_together()
 }
+
+type Nap = Int where 1 <= it <= 30       // seconds
+type Outage = Int where 0 <= it <= 5000  // milliseconds
+type Latency = Int where 0 <= it <= 150  // milliseconds
+
+fn Band.put_to_sleep(edit self, who: Int, time: Duration) {
+  @players[who].is_asleep = true
+  @run(time)
+  @players[who].is_asleep = false
+}
+
+// Player 2 is linked only to player 1, who may still be catching up from a sleep of its own. Its
+// network takes a while to come back, and its sequencer proposes changes from the moment it wakes.
+test "however soon a waker proposes, everyone hears before the barline" (
+  nap: Nap,
+  neighbor_nap: Nap?,
+  outage: Outage,
+  latency: Latency,
+  seed: u32,
+) with Random = FakeRandom.new() {
+  set_time_limit(120s)
+  var band = playing_band(2, Network { delay: latency * millisecond }, seed)
+  band.add_player([1])
+  band.run(5s)
+  band.players[2].is_asleep = true
+  if neighbor_nap is some(seconds) {
+    band.put_to_sleep(1, Duration.from_seconds(seconds))
+    band.run(3s)
+  }
+
+  band.put_to_sleep(2, Duration.from_seconds(nap))
+  for tenth in 0..80 {
+    band.players[2].is_cut_off = 100 * tenth < outage
+    if band.command(2, "tempo {90 + tenth}") is :accepted(bar) {
+      band.run(500ms)
+      playing = band.players[0].node.session else panic("player 0 is playing")
+      expect playing.score.changes.last()?.bar == bar and playing.report().position.bar < bar
+      return
+    }
+
+    band.run(100ms)
+  }
+
+  panic("every proposal was refused")
+}
