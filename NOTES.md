@@ -34,6 +34,9 @@
 - A proposal is never put before a change that's already waiting, or in a bar that a neighbor has reported
   reaching.
 - A peer whose machine slept also catches up gradually, which takes four times as long as it slept.
+- A peer that has woken refuses changes as `listening` until it has measured its links again. That takes
+  about a second, or up to ten if a neighbor doesn't answer. It knows that it slept when its calendar
+  gains 100 ms or more at once, so putting the date forward has the same effect.
 - A peer that's far behind a neighbor waits to catch up until one of that neighbor's datagrams arrives
   in 50 ms less than the gap between them.
 - A gap of under 50 ms and a round trip is closed from both sides, even if one side slept.

@@ -73,7 +73,8 @@ Proved:
   trip ahead of the timeline, the proposer, and the last position of each neighbor whose link is up. It's
   never in a bar that one of those has reached, or before a waiting change. It becomes the proposer's
   winner there, and is sent on each link that's up. Once playing, a peer refuses one only for lack of
-  room. All this is on the timeline that the proposer knows. A link's round trip counts as at least its
+  room, or while it's measuring its links after a sleep, which is only tested to begin and end when it
+  should. All this is on the timeline that the proposer knows. A link's round trip counts as at least its
   latest, and how slower ones fade is only tested. So is whether the news arrives in time.
 - **The steps that make up for loss (5).** A playing peer hears all the changes that its links send for
   its session, passes on the new winners, and forgets none while it stays there. It pings each link, and

@@ -16,6 +16,16 @@ const leap = 5 * millisecond  // Samples that disagree by this much beyond their
 const samples_to_settle = 4
 const far_apart = 50 * millisecond
 const max_doubtful_gap = 10 * millisecond
+const shortest_sleep = 100 * millisecond
+
+// This peer's steady clock and its calendar, read together.
+pub data Reading { steady: Micros, date: Moment }
+
+// The steady clock stands still while its machine sleeps, and the calendar doesn't. A calendar
+// that's put forward looks just the same.
+pub fn Reading.shows_sleep_since(self, earlier: Reading) -> Bool {
+  (@date.micros() - earlier.date.micros()) - (@steady - earlier.steady) >= shortest_sleep
+}
 
 // How far another peer's clock is ahead of this one, give or take `error`.
 pub data Sample { offset: Offset, error: Micros, taken: Micros }

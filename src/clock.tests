@@ -59,3 +59,10 @@ test "a gap that may be all error pulls only a little" {
     neighbors: 1,
   ) == -7500
 }
+
+test "only a calendar that gains on the steady clock shows a sleep" {
+  earlier = Reading { steady: second, date: Moment.from_ms(5000) }
+  (date, has_slept) = each((0, false), (6000, false), (6099, false), (6100, true))
+  expect Reading { steady: 2 * second, date: Moment.from_ms(date) }.shows_sleep_since(earlier)
+    == has_slept
+}

@@ -10,7 +10,7 @@ pub table Refusal | explanation: Str {
   bad_tempo       | "a tempo is from 10 to 1000, with at most three decimal places"
   bad_meter       | "a meter is a whole number from 1 to 64"
   bad_arguments   | "write start TEMPO METER, tempo TEMPO, meter METER or where"
-  listening       | "this peer is still listening for an ensemble, so try again in two seconds"
+  listening       | "this peer is still listening for the others, so try again in a moment"
   already_started | "the ensemble is already playing"
   not_started     | "nobody is playing yet"
   full            | "the session has no room for another change"

@@ -10,6 +10,7 @@ pub type Link {
   token: Token,
   last_heard: Micros,
   last_answered: Micros? = none,  // when the latest ping that got its pong was sent
+  has_slept: Bool = false,  // this peer has, and hasn't yet measured the neighbor's clock again
   pub readonly estimate: Estimate = Estimate.new(),
   pub readonly round_trip: Delay = 0,  // the slowest lately
   pub readonly status: Status? = none,
@@ -28,6 +29,15 @@ pub fn Link.is_gone(self, now: Micros) -> Bool { now - @last_heard > patience }
 pub fn Link.is_up(self, now: Micros) -> Bool {
   @last_answered is some(sent) and now - sent <= patience
 }
+
+// This peer has woken, so it has to measure the neighbor's clock afresh.
+pub fn Link.note_sleep(edit self) {
+  @has_slept = true
+  @estimate = Estimate.new()
+}
+
+// The link seems to be up, but the neighbor may be far ahead of where this peer thinks it is.
+pub fn Link.is_stale(self, now: Micros) -> Bool { @has_slept and @is_up(now) }
 
 // The neighbor's latest status, if it's still playing in this session.
 pub fn Link.status_in(self, session: SessionId, now: Micros) -> Status? {
@@ -59,5 +69,6 @@ pub fn Link.hear_pong(edit self, pong: Pong, now: Micros) -> Bool {
   @status = pong.status
   @round_trip = max(round_trip, @round_trip * 7 / 8)
   @estimate.add(Sample.new(sent, pong.clock, now))
+  if @estimate.settled() is not none { @has_slept = false }
   true
 }

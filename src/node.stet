@@ -3,7 +3,7 @@ part node_rules
 
 import net
 import ./ballot { Ballot, PeerId, Proposal, Setting, Slot }
-import ./clock { Estimate, Micros, Origin, millisecond, second }
+import ./clock { Estimate, Micros, Origin, Reading, millisecond, second }
 import ./control { Command, Reply }
 import ./link { Link }
 import ./music { Bar, is_at_or_after, max_bar }
@@ -28,6 +28,7 @@ type Joining { id: SessionId, ballot: Ballot }
 pub type Node {
   id: PeerId,
   launched: Micros,
+  last_reading: Reading? = none,
   links: Map<net.Peer, Link> = Map(),
   session: Session? = none,
   joining: Joining? = none,
@@ -83,6 +84,7 @@ pub fn Node.obey(
     result.0 is :position(report, _) and report.position == playing.playhead.position
   }
 
+  @watch_for_sleep(Reading { steady: now, date })
   @play_until(now)
   match command {
     :locate => (@locate(now), [])
@@ -90,6 +92,24 @@ pub fn Node.obey(
     :propose(setting) => @propose(setting, now)
   }
 }
+
+fn Node.watch_for_sleep(edit self, reading: Reading) {
+  claim identical(self, Node { ..old self, links: @links, last_reading: reading })
+  claim if old @last_reading is some(earlier) and reading.shows_sleep_since(earlier) {
+    every _, link in @links { link.is_stale(reading.steady) == link.is_up(reading.steady) }
+  } else {
+    identical(@links, old @links)
+  }
+
+  if @last_reading is some(earlier) and reading.shows_sleep_since(earlier) {
+    for _, edit link in @links { link.note_sleep() }
+  }
+
+  @last_reading = reading
+}
+
+// This peer has woken, and doesn't yet know how far the others have got.
+fn Node.is_out_of_touch(self, now: Micros) -> Bool { @links.any((_, link) => link.is_stale(now)) }
 
 fn Node.locate(self, now: Micros) -> Reply {
   peers = @links.count((_, link) => link.is_up(now))
@@ -119,6 +139,7 @@ fn Node.notice(self) -> Micros {
 fn Node.propose(edit self, setting: Setting, now: Micros) -> (Reply, List<Outgoing>) {
   claim @has_proposed(old @session?.score, setting, now, result.0, result.1)
 
+  if @is_out_of_touch(now) { return (:refused(:listening), []) }
   notice = @notice()
   edit playing = @session else return (:refused(:not_started), [])
   others = @links.filter_map((_, link) => link.status_in(playing.id, now)?.position)

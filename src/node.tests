@@ -448,3 +448,13 @@ test "however soon a waker proposes, everyone hears before the barline" (
 
   panic("every proposal was refused")
 }
+
+test "a waker whose neighbors have gone may propose again after ten seconds" {
+  var band = playing_band(2)
+  band.players[0].is_cut_off = true
+  band.put_to_sleep(1, 5s)
+  band.run(9s)
+  expect band.command(1, "tempo 90") == :refused(:listening)
+  band.run(1s)
+  expect band.command(1, "tempo 90") is :accepted(_)
+}

@@ -30,6 +30,10 @@ spec fn Node.has_proposed(
   reply: Reply,
   sent: [Outgoing],
 ) -> Bool {
+  if any _, link in @links { link.is_stale(now) } {
+    return reply == :refused(:listening) and identical(@session?.score, before)
+  }
+
   known = before else return reply == :refused(:not_started)
   playing = @session else return false
   if reply == :refused(:full) {
