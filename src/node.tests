@@ -458,3 +458,11 @@ test "a waker whose neighbors have gone may propose again after ten seconds" {
   band.run(1s)
   expect band.command(1, "tempo 90") is :accepted(_)
 }
+
+test "a newcomer that's waiting for a neighbor's first answer doesn't start a rival session" {
+  var band = playing_band(1, Network { delay: 400 * millisecond })
+  band.add_player([0])
+  band.run(2100ms)
+  expect band.players[1].node.links.size == 1
+  expect band.command(1, "start 90 3") == :refused(:listening)
+}
