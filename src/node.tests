@@ -466,3 +466,32 @@ test "a newcomer that's waiting for a neighbor's first answer doesn't start a ri
   expect band.players[1].node.links.size == 1
   expect band.command(1, "start 90 3") == :refused(:listening)
 }
+
+type SlowLatency = Int where 0 <= it <= 700  // milliseconds
+type Loss = Int where 0 <= it <= 30          // percent
+
+// Player 1's sequencer keeps trying to start the music, once there's any sign of player 0. Player 1
+// has either just been launched, or slept through player 0's start.
+test "nobody who has heard from a playing neighbor starts a rival session" (
+  has_slept: Bool,
+  latency: SlowLatency,
+  loss: Loss,
+  seed: u32,
+) with Random = FakeRandom.new() {
+  var band = band_of(if has_slept { 2 } else { 1 }, Network { delay: latency * millisecond }, seed)
+  band.run(3s)
+  if has_slept { band.players[1].is_asleep = true }
+  expect band.command(0, "start 120 4") == :accepted(1)
+  band.run(5s)
+  if has_slept { band.players[1].is_asleep = false } else { band.add_player([0]) }
+  band.network.loss = F64(loss) / 100.0
+  for _ in 0..300 {
+    if not band.players[1].node.links.is_empty() {
+      expect band.command(1, "start 90 3") is :refused(:listening | :already_started)
+    }
+
+    band.run(100ms)
+  }
+
+  band.expect_together(within: 15ms)
+}
