@@ -24,8 +24,9 @@
 6. Somebody who joins, restarts or wakes from sleep falls in with us, and we don't follow them.
 
 ## Other rules
-- A peer never starts the music by itself. It refuses `start` for its first two seconds, and once it
-  has heard of a session.
+- A peer never starts the music by itself. It refuses `start` for two seconds after it's launched or
+  wakes, for up to ten while a neighbor that it can hear has yet to answer, and once it has heard of a
+  session.
 - The music begins as `start` arrives, with no count-in. The others come in a moment into bar 1.
 - Of two sessions, the one that started earlier by its founder's calendar clock wins.
 - `ok` means that a change was proposed. A rival for the same barline may still win.

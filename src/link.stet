@@ -8,6 +8,7 @@ const patience = 10 * second
 
 pub type Link {
   token: Token,
+  opened: Micros,
   last_heard: Micros,
   last_answered: Micros? = none,  // when the latest ping that got its pong was sent
   has_slept: Bool = false,  // this peer has, and hasn't yet measured the neighbor's clock again
@@ -19,7 +20,7 @@ pub type Link {
 
 type Delay = Int where 0 <= it <= patience
 
-pub fn Link.new(token: Token, now: Micros) -> Link { Link { token, last_heard: now } }
+pub fn Link.new(token: Token, now: Micros) -> Link { Link { token, opened: now, last_heard: now } }
 
 pub fn Link.note_heard(edit self, now: Micros) { @last_heard = now }
 
@@ -28,6 +29,11 @@ pub fn Link.is_gone(self, now: Micros) -> Bool { now - @last_heard > patience }
 // Whether datagrams have lately got through in both directions.
 pub fn Link.is_up(self, now: Micros) -> Bool {
   @last_answered is some(sent) and now - sent <= patience
+}
+
+// The neighbor has been heard from, and its first answer may be on the way.
+pub fn Link.is_opening(self, now: Micros) -> Bool {
+  @last_answered is none and now - @opened <= patience
 }
 
 // This peer has woken, so it has to measure the neighbor's clock afresh.

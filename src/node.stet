@@ -16,7 +16,8 @@ import ./wire { Changes, Message, Packet, Pong }
 const min_notice = second
 const max_links = 64
 
-// A new peer gives the others this long to find it, before it may start a session of its own.
+// A peer that's new or has woken gives the others this long to find it, before it may start a
+// session of its own.
 const listening_time = 2 * second
 
 pub data Outgoing { to: net.Peer, packet: Packet }
@@ -27,7 +28,7 @@ type Joining { id: SessionId, ballot: Ballot }
 
 pub type Node {
   id: PeerId,
-  launched: Micros,
+  awake_since: Micros,
   last_reading: Reading? = none,
   links: Map<net.Peer, Link> = Map(),
   session: Session? = none,
@@ -49,7 +50,7 @@ pub type Node {
     if old @session is some(before) { @session?.playhead == before.playhead }
   }
 
-pub fn Node.new(id: PeerId, now: Micros) -> Node { Node { id, launched: now } }
+pub fn Node.new(id: PeerId, now: Micros) -> Node { Node { id, awake_since: now } }
 
 fn Node.play_until(edit self, now: Micros) {
   claim identical(self, Node { ..old self, session: @session })
@@ -94,7 +95,13 @@ pub fn Node.obey(
 }
 
 fn Node.watch_for_sleep(edit self, reading: Reading) {
-  claim identical(self, Node { ..old self, links: @links, last_reading: reading })
+  claim identical(self, Node {
+    ..old self,
+    awake_since: @awake_since,
+    links: @links,
+    last_reading: reading,
+  })
+
   claim if old @last_reading is some(earlier) and reading.shows_sleep_since(earlier) {
     every _, link in @links { link.is_stale(reading.steady) == link.is_up(reading.steady) }
   } else {
@@ -102,6 +109,7 @@ fn Node.watch_for_sleep(edit self, reading: Reading) {
   }
 
   if @last_reading is some(earlier) and reading.shows_sleep_since(earlier) {
+    @awake_since = reading.steady
     for _, edit link in @links { link.note_sleep() }
   }
 
@@ -117,9 +125,16 @@ fn Node.locate(self, now: Micros) -> Reply {
   :position(playing.report(), peers)
 }
 
+// Others may be playing, who haven't yet had the time to say so.
+fn Node.is_listening(self, now: Micros) -> Bool {
+  now - @awake_since < listening_time
+    or @is_out_of_touch(now)
+    or @links.any((_, link) => link.is_opening(now))
+}
+
 fn Node.start(edit self, id: SessionId, now: Micros) -> Reply {
   if @session is not none or @joining is not none { return :refused(:already_started) }
-  if now - @launched < listening_time { return :refused(:listening) }
+  if @is_listening(now) { return :refused(:listening) }
   @session = Session.start(id, now)
   :accepted(1)
 }

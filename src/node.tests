@@ -495,3 +495,22 @@ test "nobody who has heard from a playing neighbor starts a rival session" (
 
   band.expect_together(within: 15ms)
 }
+
+test "a peer that slept alone listens again before it starts" {
+  var band = band_of(1)
+  band.put_to_sleep(0, 5s)
+  band.run(1900ms)
+  expect band.command(0, "start 90 3") == :refused(:listening)
+  band.run(200ms)
+  expect band.command(0, "start 90 3") == :accepted(1)
+}
+
+test "a neighbor that never answers holds up a start for ten seconds at most" {
+  var band = band_of(1)
+  band.network.congestion[(0, 1)] = 60 * second
+  band.add_player([0])
+  band.run(9s)
+  expect band.command(0, "start 90 3") == :refused(:listening)
+  band.run(2s)
+  expect band.command(0, "start 90 3") == :accepted(1)
+}
