@@ -19,6 +19,7 @@ pub data Network {
   repeats: F64 = 0.0,
   max_burst: Int = 1000,  // Of the datagrams that are sent together, the rest are dropped.
   congestion: Map<(Int, Int), Int> = Map(),  // the extra delay from one player to another
+  stalls: Map<(Int, Int), Int> = Map(),  // when what's held up from one to another is let through
 }
 
 pub data Player {
@@ -62,6 +63,11 @@ pub fn Band.add_player(edit self, greets: [Int]) { @players.push(@new_player(cop
 
 pub fn Band.restart(edit self, who: Int) { @players[who] = @new_player(@players[who].greets) }
 
+// Holds up everything from one player to another for this long, and then lets it all through.
+pub fn Band.stall(edit self, from: Int, to: Int, time: Duration) {
+  @network.stalls[(from, to)] = @now + time.micros()
+}
+
 fn address(who: Int) -> net.Peer { fake_sender([10, 0, 0, u8(who)], 7000) }
 
 fn Band.send(edit self, from: Int, to: Int, packet: Packet) {
@@ -69,7 +75,8 @@ fn Band.send(edit self, from: Int, to: Int, packet: Packet) {
   for _ in 0..if @rng.chance(@network.repeats) { 2 } else { 1 } {
     if @rng.chance(@network.loss) { continue }
     delay = @network.delay + (@network.congestion.get((from, to)) else 0)
-    due = @now + delay + @rng.below(@network.jitter + 1)
+    leaves = max(@now, @network.stalls.get((from, to)) else 0)
+    due = leaves + delay + @rng.below(@network.jitter + 1)
     @flights.push(Flight { due, from, to, text: packet.encode() })
   }
 }

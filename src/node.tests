@@ -514,3 +514,13 @@ test "a neighbor that never answers holds up a start for ten seconds at most" {
   band.run(2s)
   expect band.command(0, "start 90 3") == :accepted(1)
 }
+
+test "a waker whose link stalls once doesn't rush the others" {
+  var band = playing_band(2)
+  band.add_player([0])
+  band.run(5s)
+  band.put_to_sleep(2, 5s)
+  band.stall(2, 0, 2s)
+  band.run(8s)
+  expect band.gain(1).abs() < 15 * millisecond
+}
