@@ -16,6 +16,12 @@ fn Band.gain(self, who: Int) -> Int {
   @players[who].clock - playing.origin - (@now - 3 * second)
 }
 
+// At a quarter over or under the tempo, a lag takes four times its length to make up.
+fn Band.make_up_lags(edit self) {
+  lags = @players.filter_map(player => player.node.session?.report().lag.abs())
+  @run(Duration.from_ms(4 * (lags.max() else 0) / millisecond) + 15s)
+}
+
 test "players whose clocks drift stay together, and keep the tempo" {
   var band = playing_band(4)
   band.run(591s)
@@ -273,10 +279,7 @@ test "whatever happens on a bad network, everyone ends up on one timeline" (
   sessions = band.players.map(player => player.node.session else panic("somebody isn't playing"))
   expect sessions.all(session => session.id == sessions[0].id)
   expect sessions.all(session => session.score.changes == sessions[0].score.changes)
-
-  // At a quarter over or under the tempo, a lag takes four times its length to make up.
-  worst_lag = sessions.map(session => session.report().lag.abs()).max() else 0
-  band.run(Duration.from_ms(4 * worst_lag / millisecond) + 15s)
+  band.make_up_lags()
   band.expect_together(within: 15ms)
 }
 
@@ -392,7 +395,7 @@ test "restarts beside a lopsided link don't add up to much" {
   )
 }
 
-test "a newcomer whose only link was lopsided moves the others once, by half its delay at most" {
+test "a newcomer whose only link was lopsided gives way once it evens out" {
   var band = playing_band(2)
   band.network.congestion[each((2, 0), (0, 2))] = 400 * millisecond
   band.add_player([0])
@@ -400,7 +403,7 @@ test "a newcomer whose only link was lopsided moves the others once, by half its
   expect band.gain(1).abs() < 5 * millisecond
   band.network.congestion.clear()
   band.run(40s)
-  expect band.gain(1).abs() < 215 * millisecond
+  expect band.gain(1).abs() < 15 * millisecond
   band.expect_together()
 }
 
@@ -523,4 +526,43 @@ test "a waker whose link stalls once doesn't rush the others" {
   band.stall(2, 0, 2s)
   band.run(8s)
   expect band.gain(1).abs() < 15 * millisecond
+}
+
+type Arrival = joins | wakes(Nap)
+type Trouble = stall(Spell) | congestion(Spell)
+
+// Player 2 comes in again and again, each time over a link that's in trouble in one direction, and
+// player 3 may join through it meanwhile.
+test "however badly a player first measures the band, the band keeps its own time" (
+  entrances: [(Arrival, Trouble, Bool); 3],
+  has_follower: Bool,
+  seed: u32,
+) with Random = FakeRandom.new() {
+  set_time_limit(120s)
+  var band = playing_band(2, seed: seed)
+  band.add_player([0])
+  if has_follower { band.add_player([2]) }
+  band.run(5s)
+  for (arrival, trouble, is_outward) in entrances {
+    if has_follower { band.restart(3) }
+    match arrival {
+      :joins => band.restart(2)
+      :wakes(nap) => band.put_to_sleep(2, Duration.from_seconds(nap))
+    }
+
+    before = band.gain(1)
+    (from, to) = if is_outward { (2, 0) } else { (0, 2) }
+    match trouble {
+      :stall(spell) => band.stall(from, to, Duration.from_ms(spell))
+      :congestion(spell) => band.network.congestion[(from, to)] = spell * millisecond
+    }
+
+    band.run(8s)
+    band.network.congestion.clear()
+    band.run(8s)
+    expect (band.gain(1) - before).abs() < 15 * millisecond  // for drift and jitter
+  }
+
+  band.make_up_lags()
+  band.expect_together()
 }
