@@ -7,9 +7,6 @@
   it does that.
 - **A change that was proposed while cut off.** It counts from its own barline, however late the
   others hear of it, so they all have to catch up or ease off. Should old news lapse?
-- **A newcomer whose only link is slower one way.** It can come in ahead by half the difference, which
-  nobody can tell. If that link later evens out, the others catch up with the newcomer, once, against
-  rule 6. Should a pong say how sure its sender is, so that the less sure one gives way?
 - **A rival start on a wrong calendar.** Someone who's cut off, and starts the music on a machine whose
   date is too early, outranks the real session. The others then follow, against rule 6. Should the
   session that has played for longer win instead?
@@ -40,7 +37,10 @@
   gains 100 ms or more at once, so putting the date forward has the same effect.
 - A peer that's far behind a neighbor waits to catch up until one of that neighbor's datagrams arrives
   in 50 ms less than the gap between them.
-- A gap of under 50 ms and a round trip is closed from both sides, even if one side slept.
+- A gap of under 50 ms and a round trip is closed from both sides, unless one side is clearly less sure,
+  as a waker is, or a newcomer whose link has got quicker.
+- Of peers that have all slept, one that slept more often may ease off for another, by up to ten seconds
+  for each extra sleep.
 - A link that's always slower one way leaves its two ends apart by half the difference. Where good links
   join them too, it puts about 10 ms between the ends of each.
 - A datagram that doesn't begin with a command's word gets no reply.

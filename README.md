@@ -44,6 +44,9 @@ the four messages: `hello`, `ping`, `pong` and `changes`.
 - **Clocks.** Peers ping each other four times a second, and estimate each clock from the best recent
   round trip. Each then moves its idea of when bar 1 began a little toward its neighbors'. It trusts
   an estimate for only 10 ms more than the gap that the latest pong proves, unless it's far behind.
+- **Doubt.** A pong says how far off its sender may be: the errors of the estimates that it joined by,
+  and ten seconds more if it has slept since. A peer that's clearly less sure takes its neighbor's time,
+  and the neighbor stays put.
 - **Changes.** A proposal goes to the first barline that's at least a second and two round trips away.
   One that knowingly replaces another wins. Otherwise the author with the higher random id does. A
   tempo and a meter don't compete with each other.
@@ -84,11 +87,13 @@ Proved:
   is 53 bits of hash, and not a proof.
 - **The steps of falling in (6).** A peer leaves a session only for an earlier one. It joins when, and only
   when, it has a neighbor's clock and digest, and a newcomer begins exactly on the timeline as it
-  estimates it. Only a pong from its own session steers its clock. If the two are far apart, the one
-  that's ahead stays put, and the other goes the whole way once a pong shows it to be over 50 ms behind.
-  Far means 50 ms more than twice the estimate's error. Nearer than that, each moves up to a quarter of
-  the gap, so there the others do give way. A pong whose timing fits being in step moves a peer 2.5 ms at
-  most, whatever the estimate says.
+  estimates it. Only a pong from its own session steers its clock.
+  - If one of the two is clearly less sure, and that could explain the gap, it alone moves. No pong adds to
+    its doubt, and each such move lessens it. That a sleep is noticed, and adds doubt, is only tested.
+  - Otherwise, if they're far apart, the one that's ahead stays put, and the other goes the whole way once a
+    pong shows it to be over 50 ms behind. Far means 50 ms more than twice the estimate's error.
+  - Nearer than that, each moves up to a quarter of the gap, so there the others do give way. If the pong's
+    timing fits being in step, that's 2.5 ms at most, whatever the estimate says.
 - **Clocks.** A round trip gives the clocks' difference to within half its length, and the estimate that's
   kept is at least as good as the latest, allowing for drift. Noticing that a clock has stood still, and
   waiting for four trips that agree, are only tested.

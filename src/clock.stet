@@ -17,6 +17,7 @@ const samples_to_settle = 4
 const far_apart = 50 * millisecond
 const max_doubtful_gap = 10 * millisecond
 const shortest_sleep = 100 * millisecond
+const wakers_doubt = 10 * second  // A longer sleep leaves a gap that's far on any link.
 
 // This peer's steady clock and its calendar, read together.
 pub data Reading { steady: Micros, date: Moment }
@@ -86,6 +87,71 @@ pub fn Estimate.settled(self) -> Sample? {
   if @agreeing == samples_to_settle { @best } else { none }
 }
 
+// A peer's origin, and how far off that may be. A founder has no doubt. Anyone else took its origin
+// from a neighbor, and has that neighbor's doubt and the error of the estimate that it went by.
+pub data Bearing { origin: Origin, doubt: Uncertainty }
+
+// What a peer has if it takes this bearing from a neighbor.
+pub fn Bearing.taken_with(self, error: Uncertainty) -> Bearing {
+  Bearing { origin: @origin, doubt: min(@doubt + error, 1 << 54) }
+}
+
+// A peer that has woken is less sure than any that stayed awake, however slow the link between.
+pub fn Bearing.after_sleep(self) -> Bearing { @taken_with(wakers_doubt) }
+
+// Returns this peer's bearing, once it has heard a neighbor's. One of them is less sure if it would
+// have clearly less doubt by taking the other's. If its extra doubt could explain the gap, it alone
+// moves. Otherwise `steer` decides.
+pub fn reconcile(
+  mine: Bearing,
+  theirs: Bearing,
+  error: Uncertainty,
+  lead: Lead,
+  neighbors: Size,
+) -> Bearing {
+  require neighbors >= 1
+
+  // Doubt never grows here, and giving way uses some up. So a peer can't go to and fro for good
+  // between two neighbors that disagree.
+  claim result.doubt <= mine.doubt
+  claim if 4 * (result.origin - mine.origin) > far_for(error) {
+    result.doubt < mine.doubt - 10 * millisecond
+  }
+
+  gap = (mine.origin - theirs.origin).abs()
+  my_extra = mine.doubt - theirs.doubt
+  if my_extra > error + max_doubtful_gap and gap <= my_extra + far_for(error) {
+    return theirs.taken_with(error)
+  }
+
+  their_extra = -my_extra
+  if their_extra > error + max_doubtful_gap and lead <= their_extra + max_doubtful_gap {
+    return mine
+  }
+
+  Bearing { ..mine, origin: steer(mine.origin, theirs.origin, error, lead, neighbors) }
+}
+
+// Two peers that are far apart don't each wait for the other, whatever their doubts, and even if
+// their estimates have different errors. The leader's pong is taken to come in half a round trip.
+pub proof fn one_of_two_moves(
+  leader: Bearing,
+  trailer: Bearing,
+  leaders_error: Uncertainty,
+  trailers_error: Uncertainty,
+  lead: Lead,
+) {
+  spec gap = trailer.origin - leader.origin
+
+  require gap > far_for(max(leaders_error, trailers_error)), lead >= gap - leaders_error
+
+  claim reconcile(leader, trailer, leaders_error, -gap, 1).origin == trailer.origin
+    or reconcile(trailer, leader, trailers_error, lead, 1).origin == leader.origin
+}
+
+// The widest gap that two peers close from both sides.
+fn far_for(error: Uncertainty) -> Int { 2 * error + far_apart }
+
 // Returns this peer's origin, once it has heard the origin of one of its `neighbors`. Both are on
 // this peer's clock. No peer leads: they all move a little toward each other.
 //
@@ -127,7 +193,7 @@ pub fn steer(
   claim if lead == 0 { (result - mine).abs() <= 2500 }
 
   gap = mine - theirs
-  if gap.abs() > 2 * error + far_apart {
+  if gap.abs() > far_for(error) {
     return if gap > 0 and lead > far_apart { theirs } else { mine }
   }
 

@@ -3,7 +3,7 @@ part node_rules
 
 import net
 import ./ballot { Ballot, PeerId, Proposal, Setting, Slot }
-import ./clock { Estimate, Micros, Origin, Reading, millisecond, second }
+import ./clock { Bearing, Estimate, Micros, Origin, Reading, millisecond, second }
 import ./control { Command, Reply }
 import ./link { Link }
 import ./music { Bar, is_at_or_after, max_bar }
@@ -59,7 +59,7 @@ fn Node.play_until(edit self, now: Micros) {
     after.playhead.time == max(now, before.playhead.time)
       and after.id == before.id
       and identical(after.score, before.score)
-      and after.origin == before.origin
+      and after.bearing == before.bearing
   }
 
   if edit @session is some(playing) { playing.play_until(now) }
@@ -95,13 +95,9 @@ pub fn Node.obey(
 }
 
 fn Node.watch_for_sleep(edit self, reading: Reading) {
-  claim identical(self, Node {
-    ..old self,
-    awake_since: @awake_since,
-    links: @links,
-    last_reading: reading,
-  })
-
+  claim has_held_course(old @session, @session)
+  claim identical(@session?.score, old @session?.score)
+  claim @session?.playhead == old @session?.playhead
   claim if old @last_reading is some(earlier) and reading.shows_sleep_since(earlier) {
     every _, link in @links { link.is_stale(reading.steady) == link.is_up(reading.steady) }
   } else {
@@ -110,6 +106,7 @@ fn Node.watch_for_sleep(edit self, reading: Reading) {
 
   if @last_reading is some(earlier) and reading.shows_sleep_since(earlier) {
     @awake_since = reading.steady
+    if edit @session is some(playing) { playing.note_sleep() }
     for _, edit link in @links { link.note_sleep() }
   }
 
@@ -293,15 +290,17 @@ fn Node.follow(edit self, pong: Pong, estimate: Estimate, now: Micros) {
 
   sample = estimate.settled() else return
   origin = status.origin(pong.clock, sample) else return
+  theirs = Bearing { origin, doubt: status.doubt }
+  error = sample.error_at(now)
   if edit @session is some(playing) and playing.id == status.session {
     lead = playing.lead_of(status.elapsed, pong.ping.sent)
-    playing.steer(origin, sample.error_at(now), lead, @links.size)
+    playing.steer(theirs, error, lead, @links.size)
   } else if @joining is some(joining)
       and joining.id == status.session
       and joining.ballot.digest == status.digest {
     score = Score.new(status.session.opening, joining.ballot)
     @joining = none
-    @join(status.session, score, origin, now)
+    @join(status.session, score, theirs.taken_with(error), now)
   }
 }
 
@@ -310,14 +309,14 @@ fn Node.would_join(self, id: SessionId) -> Bool {
   id.outranks(best_so_far)
 }
 
-fn Node.join(edit self, id: SessionId, take score: Score, origin: Origin, now: Micros) {
+fn Node.join(edit self, id: SessionId, take score: Score, bearing: Bearing, now: Micros) {
   require score.opening == id.opening
   proved require @joining is none and if @session is some(playing) { id.outranks(playing.id) }
 
   if edit @session is some(playing) {
-    playing.switch_to(id, score, origin)
+    playing.switch_to(id, score, bearing)
   } else {
-    @session = Session.join(id, score, origin, now)
+    @session = Session.join(id, score, bearing, now)
   }
 }
 

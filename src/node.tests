@@ -13,7 +13,7 @@ fn playing_band(size: Int, network: Network = Network {}, seed: u32 = 1) -> Band
 // How many microseconds a player's timeline is ahead of true time, in a `playing_band`.
 fn Band.gain(self, who: Int) -> Int {
   playing = @players[who].node.session else panic("player {who} isn't playing")
-  @players[who].clock - playing.origin - (@now - 3 * second)
+  @players[who].clock - playing.bearing.origin - (@now - 3 * second)
 }
 
 // At a quarter over or under the tempo, a lag takes four times its length to make up.
@@ -407,9 +407,9 @@ test "a newcomer whose only link was lopsided gives way once it evens out" {
   band.expect_together()
 }
 
-type Nap = Int where 1 <= it <= 30       // seconds
-type Outage = Int where 0 <= it <= 5000  // milliseconds
-type Latency = Int where 0 <= it <= 150  // milliseconds
+type Nap = Int where 110 <= it <= 30_000  // milliseconds
+type Outage = Int where 0 <= it <= 5000   // milliseconds
+type Latency = Int where 0 <= it <= 150   // milliseconds
 
 fn Band.put_to_sleep(edit self, who: Int, time: Duration) {
   @players[who].is_asleep = true
@@ -431,12 +431,12 @@ test "however soon a waker proposes, everyone hears before the barline" (
   band.add_player([1])
   band.run(5s)
   band.players[2].is_asleep = true
-  if neighbor_nap is some(seconds) {
-    band.put_to_sleep(1, Duration.from_seconds(seconds))
+  if neighbor_nap is some(spell) {
+    band.put_to_sleep(1, Duration.from_ms(spell))
     band.run(3s)
   }
 
-  band.put_to_sleep(2, Duration.from_seconds(nap))
+  band.put_to_sleep(2, Duration.from_ms(nap))
   for tenth in 0..80 {
     band.players[2].is_cut_off = 100 * tenth < outage
     if band.command(2, "tempo {90 + tenth}") is :accepted(bar) {
@@ -547,7 +547,7 @@ test "however badly a player first measures the band, the band keeps its own tim
     if has_follower { band.restart(3) }
     match arrival {
       :joins => band.restart(2)
-      :wakes(nap) => band.put_to_sleep(2, Duration.from_seconds(nap))
+      :wakes(nap) => band.put_to_sleep(2, Duration.from_ms(nap))
     }
 
     before = band.gain(1)
@@ -565,4 +565,47 @@ test "however badly a player first measures the band, the band keeps its own tim
 
   band.make_up_lags()
   band.expect_together()
+}
+
+test "a waker whose link is slower than its sleep was long doesn't hold the others back" {
+  (nap, delay) = each((150ms, 700), (300ms, 3999), (1s, 2500), (2s, 3999))
+  var band = playing_band(2)
+  band.add_player([0])
+  band.run(5s)
+  band.put_to_sleep(2, nap)
+  band.network.congestion[(2, 0)] = delay * millisecond
+  band.run(8s)
+  band.network.congestion.clear()
+  band.run(8s)
+  expect band.gain(1).abs() < 15 * millisecond
+}
+
+// Four players in a chain are cut off from each other while they take these naps.
+fn expect_together_after(naps: [(Who, Nap)], latency: Latency, seed: u32) {
+  var band = playing_band(1, Network { delay: latency * millisecond }, seed)
+  for last in 0..3 { band.add_player([last]) }
+
+  band.run(10s)
+  for edit player in band.players { player.is_cut_off = true }
+
+  for (who, nap) in naps { band.put_to_sleep(who, Duration.from_ms(nap)) }
+
+  for edit player in band.players { player.is_cut_off = false }
+
+  band.run(15s)
+  band.make_up_lags()
+  band.expect_together(within: 5ms)
+}
+
+test "players who have all slept, each for its own time, end up together" (
+  naps: [(Who, Nap); 6],
+  latency: Latency,
+  seed: u32,
+) with Random = FakeRandom.new() {
+  set_time_limit(120s)
+  expect_together_after(naps, latency, seed)
+}
+
+test "the middle of a chain doesn't go to and fro between two ends that are surer" {
+  expect_together_after([(1, 110), (2, 110), (3, 4938), (2, 110), (1, 110), (0, 5020)], 11, 0)
 }

@@ -73,43 +73,65 @@ spec fn has_kept_seniority(before: Session?, after: Session?) -> Bool {
   after is some(later) and (later.id == earlier.id or later.id.outranks(earlier.id))
 }
 
-// Hearing a pong may move this peer's origin, from `before`, in only these ways.
+// Hearing a pong may change this peer's bearing, from `before`, in only these ways.
 spec fn has_kept_time(
   playing: Session,
-  before: Origin,
+  before: Bearing,
   pong: Pong,
   estimate: Estimate,
   now: Micros,
 ) -> Bool {
-  status = pong.status else return playing.origin == before
-  sample = estimate.settled() else return playing.origin == before
-  theirs = status.origin(pong.clock, sample) else return playing.origin == before
-  if status.session != playing.id { return playing.origin == before }
+  after = playing.bearing
+  status = pong.status else return after == before
+  sample = estimate.settled() else return after == before
+  theirs = status.origin(pong.clock, sample) else return after == before
+  if status.session != playing.id { return after == before }
+
+  error = sample.error_at(now)
+  far = 2 * error + 50 * millisecond
+  gap = (theirs - before.origin).abs()
+  lead = status.elapsed - (playing.playhead.time - before.origin)
+
+  // If one of the two is less sure, and its extra doubt could explain the gap, it alone moves.
+  extra = before.doubt - status.doubt
+  if extra > error + 10 * millisecond and gap <= extra + far {
+    return is_bearing_from(after, pong, estimate, now)
+  }
+
+  if -extra > error + 10 * millisecond and lead <= -extra + 10 * millisecond {
+    return after == before
+  }
 
   // Whatever the estimate says, a neighbor whose answer fits being in step can hardly move it.
-  may_be_in_step = pong.ping.sent <= before + status.elapsed <= playing.playhead.time
-  if may_be_in_step and (playing.origin - before).abs() > 2500 { return false }
+  moved = (after.origin - before.origin).abs()
+  may_be_in_step = pong.ping.sent <= before.origin + status.elapsed <= playing.playhead.time
+  if may_be_in_step and moved > 2500 { return false }
 
-  far = 2 * sample.error_at(now) + 50 * millisecond
-  if (theirs - before).abs() <= far {
+  if after.doubt != before.doubt { return false }
+  if gap <= far {
     // It goes up to a quarter of the way, and doesn't stand still unless the gap is tiny.
-    min(before, theirs) <= playing.origin <= max(before, theirs)
-      and min((theirs - before).abs(), 10 * millisecond) / (4 * max_links)
-        <= (playing.origin - before).abs()
-        <= (theirs - before).abs() / 4
+    min(before.origin, theirs) <= after.origin <= max(before.origin, theirs)
+      and min(gap, 10 * millisecond) / (4 * max_links) <= moved <= gap / 4
   } else {
-    is_really_ahead = status.elapsed > playing.playhead.time - before + 50 * millisecond
-    playing.origin == if theirs < before and is_really_ahead { theirs } else { before }
+    after.origin
+      == if theirs < before.origin and lead > 50 * millisecond { theirs } else { before.origin }
   }
 }
 
-// This is the session of the pong's sender, with its digest, and with its origin by the estimate.
-spec fn is_taken_from(playing: Session, pong: Pong, estimate: Estimate) -> Bool {
+// This has the origin of the pong's sender by the estimate, and the doubt of both.
+spec fn is_bearing_from(bearing: Bearing, pong: Pong, estimate: Estimate, now: Micros) -> Bool {
   status = pong.status else return false
   sample = estimate.settled() else return false
+  status.origin(pong.clock, sample) == bearing.origin
+    and bearing.doubt == min(status.doubt + sample.error_at(now), 1 << 54)
+}
+
+// This is the session of the pong's sender, with its digest and its bearing.
+spec fn is_taken_from(playing: Session, pong: Pong, estimate: Estimate, now: Micros) -> Bool {
+  status = pong.status else return false
   playing.id == status.session
     and playing.score.digest() == status.digest
-    and status.origin(pong.clock, sample) == playing.origin
+    and is_bearing_from(playing.bearing, pong, estimate, now)
 }
 
 // What a pong may do to the session that a peer was in `before`.
@@ -122,13 +144,13 @@ spec fn has_followed(
 ) -> Bool {
   later = after else return before is none
   earlier = before
-    else return is_taken_from(later, pong, estimate)
+    else return is_taken_from(later, pong, estimate, now)
       and later.playhead.time == now
       and later.report().lag == 0
   if later.id == earlier.id {
-    has_kept_time(later, earlier.origin, pong, estimate, now)
+    has_kept_time(later, earlier.bearing, pong, estimate, now)
   } else {
-    is_taken_from(later, pong, estimate)
+    is_taken_from(later, pong, estimate, now)
   }
 }
 
@@ -158,7 +180,7 @@ spec fn has_fallen_in(
 
 // The peer hasn't joined or left a session, or changed its mind about when bar 1 began.
 spec fn has_held_course(before: Session?, after: Session?) -> Bool {
-  before?.id == after?.id and before?.origin == after?.origin
+  before?.id == after?.id and before?.bearing.origin == after?.bearing.origin
 }
 
 // While a peer stays in a session, it forgets no proposal that it has heard there.

@@ -1,6 +1,6 @@
 // One peer's part in a session, which is everything that follows from one `start` command.
 import ./ballot { Ballot, Digest, PeerId, Proposal, Setting }
-import ./clock { Lead, Micros, Origin, Sample, Uncertainty, millisecond, second }
+import ./clock { Bearing, Lead, Micros, Origin, Sample, Uncertainty, millisecond, second }
 import ./music { Bar, Position, Pulse, Tempo, Thousandths, is_at_or_after, max_bar }
 import ./playhead { Playhead, has_played_on }
 import ./score { Score, max_changes }
@@ -31,7 +31,8 @@ pub proof fn one_session_wins(mine: SessionId, yours: SessionId) {
 // What a neighbor is told.
 pub data Status {
   session: SessionId,
-  elapsed: Int,  // microseconds since bar 1 began
+  elapsed: Int,            // microseconds since bar 1 began
+  doubt: Uncertainty = 0,  // how far off that may be
   position: Position,
   digest: Digest,
 }
@@ -76,7 +77,7 @@ pub data Report {
 pub type Session {
   pub readonly id: SessionId,
   pub readonly score: Score,
-  pub readonly origin: Origin,
+  pub readonly bearing: Bearing,
   pub readonly playhead: Playhead,
 }
   claim @score.opening == @id.opening
@@ -88,67 +89,77 @@ pub fn Session.start(id: SessionId, now: Micros) -> Session {
   Session {
     id,
     score: Score.new(id.opening, Ballot.new(max_changes)),
-    origin: now,
+    bearing: Bearing { origin: now, doubt: 0 },
     playhead: Playhead.new(Position { bar: 1, meter: id.opening.meter, ticks: 0 }, now),
   }
 }
 
 // A newcomer has no position to keep, so it begins wherever the timeline is.
-pub fn Session.join(id: SessionId, take score: Score, origin: Origin, now: Micros) -> Session? {
+pub fn Session.join(id: SessionId, take score: Score, bearing: Bearing, now: Micros) -> Session? {
   require score.opening == id.opening
 
-  claim (result is not none) == (0 <= now - origin < (old score).timeline.start_of(max_bar))
+  claim (result is not none) == (0 <= now - bearing.origin < (old score).timeline.start_of(max_bar))
   claim if result is some(joined) {
     joined.id == id
       and identical(joined.score, old score)
-      and joined.origin == origin
+      and joined.bearing == bearing
       and joined.playhead.time == now
       and joined.report().lag == 0
   }
 
-  position = try score.timeline.position_at(now - origin)
-  Session { id, score, origin, playhead: Playhead.new(position, now) }
+  position = try score.timeline.position_at(now - bearing.origin)
+  Session { id, score, bearing, playhead: Playhead.new(position, now) }
 }
 
 // The microseconds since bar 1 began. That's where on the timeline this peer should be.
-pub fn Session.elapsed(self) -> Int { @playhead.time - @origin }
+pub fn Session.elapsed(self) -> Int { @playhead.time - @bearing.origin }
 
 // Moves to another session's timeline, which the playhead then has to catch up with or wait for.
-pub fn Session.switch_to(edit self, id: SessionId, take score: Score, origin: Origin) {
+pub fn Session.switch_to(edit self, id: SessionId, take score: Score, bearing: Bearing) {
   require score.opening == id.opening
 
   @id = id
   @score = score
-  @origin = origin
+  @bearing = bearing
 }
 
 // How far ahead a neighbor is for certain, which needs no estimate of its clock. It had played for
 // `elapsed` microseconds at some time since it was `asked`, so it may be in step if this peer had
 // too.
 pub fn Session.lead_of(self, elapsed: Micros, asked: Micros) -> Lead {
-  claim if asked - @origin <= elapsed <= @elapsed() { result == 0 }
+  claim if asked - @bearing.origin <= elapsed <= @elapsed() { result == 0 }
   claim if elapsed > @elapsed() { result == elapsed - @elapsed() }
-  claim if elapsed < asked - @origin <= @elapsed() { result == elapsed - (asked - @origin) }
+  claim if elapsed < asked - @bearing.origin <= @elapsed() {
+    result == elapsed - (asked - @bearing.origin)
+  }
 
-  if elapsed > @elapsed() { elapsed - @elapsed() } else { min(elapsed - (asked - @origin), 0) }
+  if elapsed > @elapsed() {
+    elapsed - @elapsed()
+  } else {
+    min(elapsed - (asked - @bearing.origin), 0)
+  }
 }
 
-pub fn Session.steer(edit self, theirs: Origin, error: Uncertainty, lead: Lead, neighbors: Size) {
+pub fn Session.steer(edit self, theirs: Bearing, error: Uncertainty, lead: Lead, neighbors: Size) {
   require neighbors >= 1
 
-  @origin = clock.steer(@origin, theirs, error, lead, neighbors)
+  @bearing = clock.reconcile(@bearing, theirs, error, lead, neighbors)
 }
+
+pub fn Session.note_sleep(edit self) { @bearing = @bearing.after_sleep() }
 
 // Returns the proposals that were news.
 pub fn Session.hear(edit self, proposals: [Proposal]) -> List<Proposal> { @score.hear(proposals) }
 
 pub fn Session.status(self) -> Status {
   claim result.session == @id and result.position == @playhead.position
-  claim result.digest == @score.ballot.digest and @origin + result.elapsed == @playhead.time
+  claim result.doubt == @bearing.doubt
+  claim result.digest == @score.ballot.digest and @bearing.origin + result.elapsed == @playhead.time
 
   Status {
     session: @id,
     elapsed: @elapsed(),
+    doubt: @bearing.doubt,
     position: @playhead.position,
     digest: @score.digest(),
   }
@@ -168,7 +179,7 @@ pub fn Session.play_until(edit self, now: Micros) {
   claim has_played_on(@score.timeline, old @playhead, @playhead)
   claim identical(self, Session { ..old self, playhead: @playhead })
 
-  @playhead.play_until(@score.timeline, @origin, now)
+  @playhead.play_until(@score.timeline, @bearing.origin, now)
 }
 
 pub fn Session.report(self) -> Report {
@@ -179,8 +190,8 @@ pub fn Session.report(self) -> Report {
   Report {
     position: @playhead.position,
     tempo: @score.timeline.pulse_at(@playhead.position.bar).tempo,
-    pace: @playhead.pace(@score.timeline, @origin),
-    lag: @playhead.lag(@score.timeline, @origin),
+    pace: @playhead.pace(@score.timeline, @bearing.origin),
+    lag: @playhead.lag(@score.timeline, @bearing.origin),
   }
 }
 
@@ -253,7 +264,7 @@ pub fn Session.propose(
   notice: Micros,
   others: [Position] = [],
 ) -> Proposal? {
-  claim @id == old @id and @origin == old @origin
+  claim @id == old @id and @bearing == old @bearing
   claim if result is some(proposal) {
     proposal.setting == setting
       and @score.ballot.winners.get(proposal.slot()) == proposal
