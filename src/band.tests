@@ -28,6 +28,7 @@ pub data Player {
   clock: Micros,
   drift: Int,         // parts in a million
   greets: List<Int>,  // the players that its --peer options name
+  calendar_error: Duration = 0s,
   is_cut_off: Bool = false,
   is_asleep: Bool = false,
   told: Report? = none,
@@ -93,7 +94,8 @@ fn Band.send_all(edit self, from: Int, all: [Outgoing]) {
 pub fn Band.command(edit self, who: Int, line: Str) -> Reply {
   command = control.parse(line) else panic("that's not a command")
   edit player = @players[who]
-  (reply, news) = player.node.obey(command, player.clock, Moment.from_ms(@now / millisecond))
+  date = Moment.from_ms(@now / millisecond) + player.calendar_error
+  (reply, news) = player.node.obey(command, player.clock, date)
   @send_all(who, news)
   reply
 }

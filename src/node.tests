@@ -125,6 +125,36 @@ test "of two starts, the earlier wins" {
   expect band.report(0)?.tempo == 100
 }
 
+// NOTES.md asks whether these two should win. Whichever does, everyone has to end up together.
+test "a later start on a slow calendar wins" {
+  var band = playing_band(2)
+  band.add_player([0])
+  band.players[2].calendar_error = -1h
+  band.players[2].is_cut_off = true
+  band.run(3s)
+  expect band.command(2, "start 90 3") == :accepted(1)
+  band.players[2].is_cut_off = false
+  band.run(5s)
+  band.make_up_lags()
+  band.expect_together()
+  expect band.report(0)?.tempo == 90
+}
+
+test "a sleeper's old session wins over one that began while it slept" {
+  var band = playing_band(3)
+  band.players[2].is_asleep = true
+  for who in 0..2 { band.restart(who) }
+
+  band.run(3s)
+  expect band.command(0, "start 90 3") == :accepted(1)
+  band.run(30s)
+  band.players[2].is_asleep = false
+  band.run(5s)
+  band.make_up_lags()
+  band.expect_together()
+  expect band.report(0)?.tempo == 120
+}
+
 test "of two starts at one instant, just one wins, and only its changes are played" {
   var band = band_of(2)
   band.players[1].is_cut_off = true
