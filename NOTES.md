@@ -1,15 +1,28 @@
 # Notes
 
 ## Open questions
-- **Two ensembles that started apart, and then meet.** The spec allows no jump, so the one that
-  started later catches up gradually, however far behind it is, and its changes are dropped. A gap
-  of a minute takes four to close. Should a peer that far behind jump forward? For now, restarting
-  it does that.
-- **A change that was proposed while cut off.** It counts from its own barline, however late the
-  others hear of it, so they all have to catch up or ease off. Should old news lapse?
-- **A rival start on a wrong calendar.** Someone who's cut off, and starts the music on a machine whose
-  date is too early, outranks the real session. The others then follow, against rule 6. Should the
-  session that has played for longer win instead?
+- **Which of two sessions should win?** Now it's the earlier by its founder's calendar, which breaks
+  rule 6 in two ways. A laptop that slept through a restart brings back its old session. And someone who
+  starts while cut off, on a machine whose date is too early, outranks the real one. Either way the band
+  takes up the other's tempo, and one that was ten minutes in plays at 75% for forty. The session with
+  more players could win instead, or the one that has played longest without a break. But peers can
+  disagree about those, and swap sessions.
+- **May a peer that's very far out of step jump?** The spec allows no jump, so the loser of two sessions
+  catches up or eases off gradually, and its changes are dropped. A gap of a minute takes four to close.
+  For now, restarting the peer makes it jump.
+- **Should changes wait for a player who's far ahead?** By rule 4 they do. So if the loser of two sessions
+  is 300 bars ahead, its own and its neighbors' proposals go 300 bars away. Everyone's later ones wait
+  there too, even once it has restarted. They could instead go by the timeline, and reach that player late.
+- **Should old news lapse?** A change that was proposed while cut off counts from its own barline, however
+  late the others hear of it. A halved tempo that's a minute late puts them all at 75% for four minutes.
+  A waker whose network takes over ten seconds to come back counts as cut off, and its barline is as old
+  as its sleep was long.
+- **Should notice allow for links further off?** It allows only for the proposer's own. A player who's over
+  a second away by relays can miss the barline, against rule 4, as with four links of 300 ms. Naming
+  everyone with `--peer` avoids that. The alternative is longer notice for all.
+- **How exact must the tempo be?** A pong is longer than a ping, so on a thin link each end takes the other
+  to be behind. They stay together, but run about 0.1% slow at 1 Mbit/s, which would show against a
+  recording. Padding the pings would mend that, for more traffic.
 - **Who may take part.** The spec names no sign-in, so anyone who can reach the peers' port may.
 
 ## Rules that must always hold
@@ -23,7 +36,7 @@
 ## Other rules
 - A peer never starts the music by itself. It refuses `start` for two seconds after it's launched or
   wakes, for up to ten while a neighbor that it can hear has yet to answer, and once it has heard of a
-  session.
+  session. It can't hear of one through a neighbor that's still joining.
 - The music begins as `start` arrives, with no count-in. The others come in a moment into bar 1.
 - Of two sessions, the one that started earlier by its founder's calendar clock wins.
 - `ok` means that a change was proposed. A rival for the same barline may still win.

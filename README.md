@@ -78,7 +78,8 @@ Proved:
   winner there, and is sent on each link that's up. Once playing, a peer refuses one only for lack of
   room, or while it's measuring its links after a sleep, which is only tested to begin and end when it
   should. All this is on the timeline that the proposer knows. A link's round trip counts as at least its
-  latest, and how slower ones fade is only tested. So is whether the news arrives in time.
+  latest, and how slower ones fade is only tested. So is whether the news arrives in time, and
+  over several slow links it may not.
 - **The steps that make up for loss (5).** A playing peer hears all the changes that its links send for
   its session, passes on the new winners, and forgets none while it stays there. It pings each link, and
   answers with its real digest. If a neighbor's answer has another digest, a later session or none, it
@@ -101,6 +102,6 @@ Proved:
   `panic`: that no session lasts for ten billion bars.
 
 Only tested: that those steps bring everyone to one timeline (5), and that someone who joins, restarts or
-wakes doesn't disturb the rest (6), apart from the cases that NOTES.md opens with. Simulated ensembles try
-those with drifting clocks, loss, repeats, outages, lopsided links and rival starts. The scripts in test/
-run real peers over a lossy network, and at their quotas.
+wakes doesn't disturb the rest (6), apart from the cases that NOTES.md opens with. So is when `start` is
+refused. Simulated ensembles try those with drifting clocks, loss, repeats, outages, stalls, lopsided links
+and rival starts. The scripts in test/ run real peers over a lossy network, and at their quotas.
