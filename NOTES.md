@@ -22,7 +22,7 @@
   everyone with `--peer` avoids that. The alternative is longer notice for all.
 - **How exact must the tempo be?** A pong is longer than a ping, so on a thin link each end takes the other
   to be behind. They stay together, but run about 0.1% slow at 1 Mbit/s, which would show against a
-  recording. Padding the pings would mend that, for more traffic.
+  recording. Padding the pings should mend that, for more traffic.
 - **Who may take part.** The spec names no sign-in, so anyone who can reach the peers' port may.
 
 ## Rules that must always hold
