@@ -30,7 +30,8 @@ pub data Player {
   greets: List<Int>,  // the players that its --peer options name
   calendar_error: Duration = 0s,
   is_cut_off: Bool = false,
-  is_asleep: Bool = false,
+  is_asleep: Bool = false,  // Its clock stands still, and what's sent to it is lost.
+  is_frozen: Bool = false,  // Its clock runs on, and what's sent to it waits.
   told: Report? = none,
   told_at: Micros = 0,
 }
@@ -105,6 +106,14 @@ pub fn Band.report(edit self, who: Int) -> Report? {
   report
 }
 
+// Lets a frozen player run again. It may be many bars on from what its sequencer was last told.
+pub fn Band.thaw(edit self, who: Int) {
+  @players[who].is_frozen = false
+  before = @players[who].told.take() else return
+  after = @report(who) else panic("a position was lost")
+  expect (after.position.bar, after.position.ticks) > (before.position.bar, before.position.ticks)
+}
+
 // The ticks from one report to another, which are less than a bar apart.
 fn distance(from: Report, to: Report) -> Int {
   ticks = to.position.ticks - from.position.ticks
@@ -132,6 +141,10 @@ fn Band.watch(edit self, who: Int) {
 }
 
 fn Band.deliver(edit self) {
+  for edit flight in @flights {
+    if @players[flight.to].is_frozen { flight.due = max(flight.due, @now + step) }
+  }
+
   arrived = @flights.filter(flight => flight.due <= @now)
   @flights.retain(flight => flight.due > @now)
   for flight in arrived {
@@ -146,6 +159,7 @@ fn Band.take_turn(edit self, who: Int) {
   edit player = @players[who]
   if player.is_asleep { return }
   player.clock += step + if @now % (100 * millisecond) == 0 { player.drift / 10 } else { 0 }
+  if player.is_frozen { return }
   turn = @now + who * 17 * step
   if turn % (250 * millisecond) == 0 { @send_all(who, player.node.begin_round(player.clock)) }
   if turn % (500 * millisecond) == 0 {

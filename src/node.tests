@@ -125,8 +125,41 @@ test "of two starts, the earlier wins" {
   expect band.report(0)?.tempo == 100
 }
 
-// NOTES.md asks whether these two should win. Whichever does, everyone has to end up together.
-test "a later start on a slow calendar wins" {
+// Runs the band, and expects that these players keep this tempo and meter, and stay in step.
+fn Band.expect_undisturbed(edit self, players: [Int], tempo: Tempo, meter: Int, time: Duration) {
+  for _ in 0..time.ms() / 100 {
+    @run(100ms)
+    for who in players {
+      report = @report(who) else panic("player {who} isn't playing")
+      expect report.tempo == tempo and report.position.meter == meter
+      expect report.lag.abs() <= 15 * millisecond
+    }
+  }
+}
+
+// Player 2 is frozen while the others restart, and comes back 12 seconds into their new session.
+fn band_with_thawed_player() -> Band {
+  var band = band_of(3)
+  expect band.command(0, "start 200 3") == :accepted(1)
+  band.run(20s)
+  band.players[2].is_frozen = true
+  for who in 0..2 { band.restart(who) }
+
+  band.run(2500ms)
+  expect band.command(0, "start 100 4") == :accepted(1)
+  band.run(12s)
+  band.thaw(2)
+  band
+}
+
+test "a player who was frozen through a restart falls in with the new session" {
+  var band = band_with_thawed_player()
+  band.expect_undisturbed([0, 1], 100, 4, 5s)
+  expect band.report(2) is some(report) and report.tempo == 100 and report.pace == 75
+  band.expect_undisturbed([0, 1], 100, 4, 15s)
+}
+
+test "a later start on a slow calendar gives way to the band" {
   var band = playing_band(2)
   band.add_player([0])
   band.players[2].calendar_error = -1h
@@ -134,25 +167,44 @@ test "a later start on a slow calendar wins" {
   band.run(3s)
   expect band.command(2, "start 90 3") == :accepted(1)
   band.players[2].is_cut_off = false
-  band.run(5s)
+  band.expect_undisturbed([0, 1], 120, 4, 5s)
+  band.make_up_lags()
+  band.expect_together()
+  expect band.report(2) is some(report) and report.tempo == 120 and report.position.meter == 4
+}
+
+test "a sleeper's old session gives way to one that began while it slept" {
+  others = each(1, 2)
+  var band = playing_band(others + 1)
+  band.run(60s)
+  band.players[others].is_asleep = true
+  for who in 0..others { band.restart(who) }
+
+  band.run(3s)
+  expect band.command(0, "start 90 3") == :accepted(1)
+  band.run(30s)
+  band.players[others].is_asleep = false
+  band.expect_undisturbed([0], 90, 3, 5s)
+  expect band.report(others) is some(report) and report.tempo == 90 and report.pace == 67.5
   band.make_up_lags()
   band.expect_together()
   expect band.report(0)?.tempo == 90
 }
 
-test "a sleeper's old session wins over one that began while it slept" {
-  var band = playing_band(3)
-  band.players[2].is_asleep = true
-  for who in 0..2 { band.restart(who) }
+test "of two groups that meet, or two players who haven't slept, the earlier start wins" {
+  size = each(1, 2)
+  var band = band_of(size)
+  for i in 0..size { band.add_player(List.filled(i, size)) }
 
   band.run(3s)
-  expect band.command(0, "start 90 3") == :accepted(1)
-  band.run(30s)
-  band.players[2].is_asleep = false
+  expect band.command(0, "start 100 4") == :accepted(1)
+  band.run(1s)
+  expect band.command(size, "start 140 3") == :accepted(1)
   band.run(5s)
-  band.make_up_lags()
+  band.players[size].greets.push(size - 1)
+  band.expect_undisturbed([0, size - 1], 100, 4, 40s)
+  band.expect_undisturbed([0, size - 1, size, 2 * size - 1], 100, 4, 20s)
   band.expect_together()
-  expect band.report(0)?.tempo == 120
 }
 
 test "of two starts at one instant, just one wins, and only its changes are played" {
