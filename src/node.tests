@@ -691,3 +691,150 @@ test "players who have all slept, each for its own time, end up together" (
 test "the middle of a chain doesn't go to and fro between two ends that are surer" {
   expect_together_after([(1, 110), (2, 110), (3, 4938), (2, 110), (1, 110), (0, 5020)], 11, 0)
 }
+
+fn Band.session_of(self, who: Int) -> SessionId? { @players[who].node.session?.id }
+
+type Absence = frozen | asleep | cut_off
+type Skew = Int where -3600 <= it <= 3600  // seconds
+
+fn Band.set_absent(edit self, who: Int, absence: Absence, is_absent: Bool) {
+  match absence {
+    :frozen => if is_absent { @players[who].is_frozen = true } else { @thaw(who) }
+    :asleep => @players[who].is_asleep = is_absent
+    :cut_off => @players[who].is_cut_off = is_absent
+  }
+}
+
+// Player 2 goes away, at any point in a round, while the others restart and begin afresh. It may
+// start a session of its own meanwhile, and as it comes back a newcomer may join, who names them
+// all.
+test "however one player strays, those who are together keep their session" (
+  absence: Absence,
+  leaves: Spell,
+  stays_away: Outage,
+  own_start: Skew?,
+  has_newcomer: Bool,
+  latency: Latency,
+  seed: u32,
+) with Random = FakeRandom.new() {
+  set_time_limit(120s)
+  var band = playing_band(3, Network { delay: latency * millisecond }, seed)
+  band.run(Duration.from_ms(leaves))
+  band.set_absent(2, absence, true)
+  for who in 0..2 { band.restart(who) }
+
+  band.run(2100ms)
+  expect band.command(0, "start 100 3") == :accepted(1)
+  band.run(1500ms + Duration.from_ms(stays_away))
+  ours = band.session_of(0)
+  if own_start is some(skew) and absence is :cut_off {
+    band.restart(2)
+    band.players[2].calendar_error = Duration.from_seconds(skew)
+    band.players[2].is_cut_off = true
+    band.run(2100ms)
+    expect band.command(2, "start 90 5") == :accepted(1)
+  }
+
+  band.set_absent(2, absence, false)
+  if has_newcomer { band.add_player([0, 1, 2]) }
+  band.expect_undisturbed([0, 1], 100, 3, 8s)
+  for who in 0..band.players.size { expect band.session_of(who) == ours }
+}
+
+// What has happened to a player since its start.
+table Past              | is_together: Bool | has_slept: Bool {
+  never_joined          | false             | false
+  joined                | true              | false
+  left                  | false             | false
+  slept                 | false             | true
+  left_and_slept        | false             | true
+  slept_and_joined      | true              | false
+  slept_joined_and_left | false             | false
+}
+
+// Players 0 and 1 meet. Each has a partner, player 2 or 3, who's cut off unless its past says so.
+test "when two sessions meet, company decides, and then sleep, and then the earlier start" {
+  pasts = [each(Past.all), each(Past.all)]
+  var band = band_of(1)
+  band.add_player([])
+  for who in 0..2 {
+    band.add_player([who])
+    band.players[who + 2].is_cut_off = pasts[who] is not :left_and_slept
+  }
+
+  band.run(2100ms)
+  for who in 0..2 {
+    expect band.command(who, "start {100 + who} 4") == :accepted(1)
+    band.run(1500ms)
+    band.players[who + 2].is_cut_off = true
+    if pasts[who] is :slept | :left_and_slept | :slept_and_joined | :slept_joined_and_left {
+      band.put_to_sleep(who, 200ms)
+    }
+
+    band.players[who + 2].is_cut_off = pasts[who] is :never_joined | :slept | :left_and_slept
+  }
+
+  band.run(2s)
+  for who in 0..2 {
+    band.players[who + 2].is_cut_off = not pasts[who].is_together
+  }
+
+  band.run(3s)
+  band.players[1].greets.push(0)
+  band.run(4s)
+  does_later_win = if pasts[0].is_together != pasts[1].is_together {
+    pasts[1].is_together
+  } else {
+    pasts[0].has_slept and not pasts[1].has_slept
+  }
+
+  for who in 0..2 {
+    expect band.report(who)?.tempo == if does_later_win { 101 } else { 100 }
+  }
+}
+
+// Expects that in this time everyone comes to one session, which nobody then leaves.
+fn Band.expect_one_session(edit self, within: Duration) {
+  @run(within)
+  winner = @session_of(0) else panic("player 0 isn't playing")
+  for _ in 0..50 {
+    for who in 0..@players.size { expect @session_of(who) == winner }
+
+    @run(200ms)
+  }
+}
+
+// Each of four players may start a session by itself. Then they all meet, in a chain and over any
+// other links, while some of them nap or drop out for a while.
+test "sessions that meet end as one, and stay so" (
+  starts: [Skew?; 4],
+  links: [(Who, Who); 2],
+  troubles: [(Who, Absence, Spell); 4],
+  latency: SlowLatency,
+  loss: Loss,
+  seed: u32,
+) with Random = FakeRandom.new() {
+  set_time_limit(120s)
+  var band = band_of(1, Network { delay: latency * millisecond, loss: F64(loss) / 100.0 }, seed)
+  for _ in 0..3 { band.add_player([]) }
+
+  for who, start in starts {
+    band.players[who].calendar_error = Duration.from_seconds(start else 0)
+  }
+
+  band.run(2100ms)
+  for who, start in starts {
+    if who == 0 or start is not none { expect band.command(who, "start 120 4") == :accepted(1) }
+    if who > 0 { band.players[who].greets.push(who - 1) }
+  }
+
+  for (from, to) in links { band.players[from].greets.push(to) }
+
+  for (who, absence, spell) in troubles {
+    band.set_absent(who, absence, true)
+    band.run(Duration.from_ms(spell))
+    band.set_absent(who, absence, false)
+  }
+
+  band.expect_one_session(within: 40s)
+}
