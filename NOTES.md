@@ -1,12 +1,6 @@
 # Notes
 
 ## Open questions
-- **Which of two sessions should win?** Now it's the earlier by its founder's calendar, which breaks
-  rule 6 in two ways. A laptop that slept through a restart brings back its old session. And someone who
-  starts while cut off, on a machine whose date is too early, outranks the real one. Either way the band
-  takes up the other's tempo, and one that was ten minutes in plays at 75% for forty. The session with
-  more players could win instead, or the one that has played longest without a break. But peers can
-  disagree about those, and swap sessions.
 - **May a peer that's very far out of step jump?** The spec allows no jump, so the loser of two sessions
   catches up or eases off gradually, and its changes are dropped. A gap of a minute takes four to close.
   For now, restarting the peer makes it jump.
@@ -32,13 +26,18 @@
 4. A change starts at a barline that's far enough ahead for the others to hear about it.
 5. Lost or repeated packets never leave me on a different timeline for good.
 6. Somebody who joins, restarts or wakes from sleep falls in with us, and we don't follow them.
+7. Players who are together never leave their session for one who's alone.
+8. Sessions that meet end as one, and nobody keeps swapping between them.
 
 ## Other rules
 - A peer never starts the music by itself. It refuses `start` for two seconds after it's launched or
   wakes, for up to ten while a neighbor that it can hear has yet to answer, and once it has heard of a
   session. It can't hear of one through a neighbor that's still joining.
 - The music begins as `start` arrives, with no count-in. The others come in a moment into bar 1.
-- Of two sessions, the one that started earlier by its founder's calendar clock wins.
+- An answer counts as company for three seconds from its arrival, even if the neighbor leaves meanwhile.
+  The one that a peer joins by counts. One to a ping from before a sleep, or a freeze of a second or more,
+  doesn't.
+- A peer that's offered several sessions, as a newcomer may be, ranks them as it would against its own.
 - `ok` means that a change was proposed. A rival for the same barline may still win.
 - A bar that has begun keeps its number of beats. A late meter applies from the next bar, and a late
   tempo at once.

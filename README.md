@@ -53,6 +53,12 @@ the four messages: `hello`, `ping`, `pong` and `changes`.
 - **Loss.** Each pong has a digest of its sender's changes. They're sent again until the digests agree.
 - **Joining.** A newcomer waits until it has a neighbor's clock and all of its changes, and then begins
   where the music is.
+- **Company.** A playing peer is *alone* if no neighbor in its session has answered it in the last three
+  seconds, or none has since it woke. Otherwise it's *together*. Its pongs say which.
+- **Two sessions.** Where they meet, a peer that's alone gives way to one that's together. Of two that are
+  alone, one that has slept since it was last together, or since its `start`, gives way to one that hasn't.
+  Otherwise the earlier start wins, by its founder's calendar. The loser drops its changes, keeps its
+  position, and catches up or eases off.
 - **Playing.** The position is never set, only advanced, at 75% to 125% of the tempo.
 
 ## What's proved, and what's tested
@@ -82,13 +88,17 @@ Proved:
   over several slow links it may not.
 - **The steps that make up for loss (5).** A playing peer hears all the changes that its links send for
   its session, passes on the new winners, and forgets none while it stays there. It pings each link, and
-  answers with its real digest. If a neighbor's answer has another digest, a later session or none, it
-  resends a page with its latest change. Resending the older pages is only tested, as is what a peer
-  that's still joining hears and resends. Different winners are taken to have different digests, which
-  is 53 bits of hash, and not a proof.
-- **The steps of falling in (6).** A peer leaves a session only for an earlier one. It joins when, and only
-  when, it has a neighbor's clock and digest, and a newcomer begins exactly on the timeline as it
-  estimates it. Only a pong from its own session steers its clock.
+  answers with its real digest. If a neighbor's answer has another digest, no session or one that should
+  give way, it resends a page with its latest change. Resending the older pages is only tested, as is what
+  a peer that's still joining hears and resends. Different winners are taken to have different digests,
+  which is 53 bits of hash, and not a proof.
+- **No stray takes over (7).** A peer that's together leaves its session only for an earlier one, on a pong
+  whose sender was together too. Any pong from its own session makes it together for three seconds, apart
+  from one to a ping from before a sleep or a freeze, and its own pongs give its real standing. That a sleep
+  or a freeze is noticed is only tested.
+- **The steps of falling in (6).** A peer joins a session when, and only when, that outranks its own and any
+  other on offer, and it has the neighbor's clock and digest. Of two ranks, just one wins. A newcomer begins
+  exactly on the timeline as it estimates it. Only a pong from its own session steers a peer's clock.
   - If one of the two is clearly less sure, and that could explain the gap, it alone moves. No pong adds to
     its doubt, and each such move lessens it. That a sleep is noticed, and adds doubt, is only tested.
   - Otherwise, if they're far apart, the one that's ahead stays put, and the other goes the whole way once a
@@ -101,7 +111,7 @@ Proved:
 - No sum overflows and no index is out of range. One assumption is checked at run time instead, by a
   `panic`: that no session lasts for ten billion bars.
 
-Only tested: that those steps bring everyone to one timeline (5), and that someone who joins, restarts or
-wakes doesn't disturb the rest (6), apart from the cases that NOTES.md opens with. So is when `start` is
-refused. Simulated ensembles try those with drifting clocks, loss, repeats, outages, stalls, lopsided links
+Only tested: that those steps bring everyone to one timeline (5) and one session (8), and that someone who
+joins, restarts or wakes doesn't disturb the rest (6). So is when `start` is refused.
+Simulated ensembles try those with drifting clocks, loss, repeats, outages, stalls, freezes, lopsided links
 and rival starts. The scripts in test/ run real peers over a lossy network, and at their quotas.

@@ -22,7 +22,8 @@ const listening_time = 2 * second
 
 pub data Outgoing { to: net.Peer, packet: Packet }
 
-// A session that this peer will join, once it has all of its changes.
+// A session whose changes this peer is fetching. It joins once it has them all, if it should still
+// give way then.
 type Joining { id: SessionId, ballot: Ballot }
   claim @ballot.limit == max_changes
 
@@ -35,12 +36,13 @@ pub type Node {
   joining: Joining? = none,
 }
   claim @links.size <= max_links
-  claim if @joining is some(joining) and @session is some(playing) {
-    joining.id.outranks(playing.id)
-  }
-  // A peer leaves a session only for an earlier one, and until then forgets none of its changes.
-  claim every method { has_kept_seniority(old @session, @session) }
+  claim if @joining is some(joining) { @session?.id != joining.id }
+  // While a peer stays in a session, it forgets none of its changes.
   claim every method { has_forgotten_nothing(old @session, @session) }
+  // Only a pong takes it to another.
+  claim every method except [receive, follow, join] {
+    old @session is none or @session?.id == old @session?.id
+  }
   // Once a peer has a position it always has one, and nothing moves it backward.
   claim every method { has_not_gone_back(old @session, @session) }
   // Nor does it ever jump, even as the peer moves to another session.
@@ -106,7 +108,7 @@ fn Node.watch_for_sleep(edit self, reading: Reading) {
 
   if @last_reading is some(earlier) and reading.shows_sleep_since(earlier) {
     @awake_since = reading.steady
-    if edit @session is some(playing) { playing.note_sleep() }
+    if edit @session is some(playing) { playing.note_sleep(reading.steady) }
     for _, edit link in @links { link.note_sleep() }
   }
 
@@ -225,6 +227,17 @@ pub fn Node.receive(edit self, sender: net.Peer, packet: Packet, now: Micros) ->
     @session?.playhead.time == max(now, before.playhead.time)
   }
 
+  // A peer that's together never leaves its session for one that's alone, or for a later one.
+  claim if old @session is some(before)
+      and @session?.id != before.id
+      and before.company.standing(now) is :together {
+    packet.message is :pong(pong)
+      and pong.status is some(theirs)
+      and @session?.id == theirs.session
+      and theirs.standing is :together
+      and theirs.session.is_earlier_than(before.id)
+  }
+
   // Only a pong moves this peer's clock, or takes it into a session. A repeated one doesn't.
   claim has_held_course(old @session, @session)
     or packet.message is :pong(pong)
@@ -237,6 +250,7 @@ pub fn Node.receive(edit self, sender: net.Peer, packet: Packet, now: Micros) ->
       @links.get(sender) is some(heard)
         and has_followed(old @session, @session, pong, heard.estimate, now)
         and has_fallen_in(old self, self, pong, heard.estimate, now)
+        and has_kept_company(old @session, @session, pong, now)
         and has_begun_repair(@session, sender, pong.status, result)
     } else {
       has_held_course(old @session, @session)
@@ -282,9 +296,15 @@ fn Node.follow(edit self, pong: Pong, estimate: Estimate, now: Micros) {
   claim identical(@links, old @links) and @id == old @id
   claim has_followed(old @session, @session, pong, estimate, now)
   claim has_fallen_in(old self, self, pong, estimate, now)
+  claim has_kept_company(old @session, @session, pong, now)
 
   status = pong.status else return
-  if @would_join(status.session) {
+  if edit @session is some(playing) and playing.id == status.session {
+    playing.note_answer(pong.ping.sent, now)
+  }
+
+  gives_way = @gives_way_to(status, pong.ping.sent, now)
+  if gives_way and @joining?.id != status.session {
     @joining = Joining { id: status.session, ballot: Ballot.new(max_changes) }
   }
 
@@ -295,26 +315,33 @@ fn Node.follow(edit self, pong: Pong, estimate: Estimate, now: Micros) {
   if edit @session is some(playing) and playing.id == status.session {
     lead = playing.lead_of(status.elapsed, pong.ping.sent)
     playing.steer(theirs, error, lead, @links.size)
-  } else if @joining is some(joining)
-      and joining.id == status.session
-      and joining.ballot.digest == status.digest {
+  } else if gives_way and @joining is some(joining) and joining.ballot.digest == status.digest {
     score = Score.new(status.session.opening, joining.ballot)
     @joining = none
     @join(status.session, score, theirs.taken_with(error), now)
   }
 }
 
-fn Node.would_join(self, id: SessionId) -> Bool {
-  best_so_far = @joining?.id else @session?.id else return true
-  id.outranks(best_so_far)
+// Whether this peer should move to a neighbor's session, which has to outrank its own and any other
+// on offer. It goes by its own standing when it `asked`. Otherwise two peers that had just become
+// alone would each take the other to be together, and could swap sessions for good.
+fn Node.gives_way_to(self, theirs: Status, asked: Micros, now: Micros) -> Bool {
+  if @session is some(playing) and not theirs.rank().outranks(playing.rank(asked)) { return false }
+
+  not @links.any((_, link) => {
+    link.is_up(now)
+      and link.status is some(rival)
+      and rival.session != @session?.id
+      and rival.rank().outranks(theirs.rank())
+  })
 }
 
 fn Node.join(edit self, id: SessionId, take score: Score, bearing: Bearing, now: Micros) {
   require score.opening == id.opening
-  proved require @joining is none and if @session is some(playing) { id.outranks(playing.id) }
+  proved require @joining is none and @session?.id != id
 
   if edit @session is some(playing) {
-    playing.switch_to(id, score, bearing)
+    playing.switch_to(id, score, bearing, now)
   } else {
     @session = Session.join(id, score, bearing, now)
   }
@@ -327,17 +354,16 @@ fn Node.repair(edit self, neighbor: net.Peer, theirs: Status?) -> List<Outgoing>
   claim has_begun_repair(@session, neighbor, theirs, result)
 
   edit link = @links[neighbor]
+  if @session is some(playing) and playing.has_news_for(theirs) {
+    return @resend(neighbor, playing.id, link.repair.pages(playing.score.changes))
+  }
 
   // A newcomer may have a change from someone who has left. Unless it passes that on, its digest
   // will never match.
-  if @joining is some(joining) and theirs is some(status) and status.session == joining.id {
-    if status.digest == joining.ballot.digest { return [] }
-    return @resend(neighbor, joining.id, link.repair.pages(joining.ballot.in_order()))
-  }
-
-  playing = @session else return []
-  if not playing.has_news_for(theirs) { return [] }
-  @resend(neighbor, playing.id, link.repair.pages(playing.score.changes))
+  joining = @joining else return []
+  status = theirs else return []
+  if status.session != joining.id or status.digest == joining.ballot.digest { return [] }
+  @resend(neighbor, joining.id, link.repair.pages(joining.ballot.in_order()))
 }
 
 fn Node.resend(self, to: net.Peer, session: SessionId, pages: [List<Proposal>]) -> List<Outgoing> {

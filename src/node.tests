@@ -706,21 +706,21 @@ fn Band.set_absent(edit self, who: Int, absence: Absence, is_absent: Bool) {
 }
 
 // Player 2 goes away, at any point in a round, while the others restart and begin afresh. It may
-// start a session of its own meanwhile, and as it comes back a newcomer may join, who names them
-// all.
-test "however one player strays, those who are together keep their session" (
+// start a session of its own meanwhile, and a newcomer who names them all may join as it returns.
+data Straying {
   absence: Absence,
   leaves: Spell,
-  stays_away: Outage,
-  own_start: Skew?,
-  has_newcomer: Bool,
-  latency: Latency,
-  seed: u32,
-) with Random = FakeRandom.new() {
-  set_time_limit(120s)
+  stays_away: Outage = 0,
+  own_start: Skew? = none,
+  has_newcomer: Bool = false,
+}
+
+fn expect_no_takeover(straying: Straying, latency: Latency, seed: u32) {
+  Straying { absence, leaves, stays_away, own_start, has_newcomer } = straying
   var band = playing_band(3, Network { delay: latency * millisecond }, seed)
   band.run(Duration.from_ms(leaves))
   band.set_absent(2, absence, true)
+  band.run(200ms)  // Its last datagrams arrive, which would keep a restarted peer listening.
   for who in 0..2 { band.restart(who) }
 
   band.run(2100ms)
@@ -739,6 +739,19 @@ test "however one player strays, those who are together keep their session" (
   if has_newcomer { band.add_player([0, 1, 2]) }
   band.expect_undisturbed([0, 1], 100, 3, 8s)
   for who in 0..band.players.size { expect band.session_of(who) == ours }
+}
+
+test "however one player strays, those who are together keep their session" (
+  straying: Straying,
+  latency: Latency,
+  seed: u32,
+) with Random = FakeRandom.new() {
+  set_time_limit(120s)
+  expect_no_takeover(straying, latency, seed)
+}
+
+test "an answer that waited through a freeze doesn't count as company" {
+  expect_no_takeover(Straying { absence: :frozen, leaves: each(100, 160, 220, 280) }, 81, 0)
 }
 
 // What has happened to a player since its start.
@@ -793,12 +806,12 @@ test "when two sessions meet, company decides, and then sleep, and then the earl
   }
 }
 
-// Expects that in this time everyone comes to one session, which nobody then leaves.
-fn Band.expect_one_session(edit self, within: Duration) {
+// Expects that in this time these players come to one session, which none of them then leaves.
+fn Band.expect_one_session(edit self, players: [Int], within: Duration) {
   @run(within)
   winner = @session_of(0) else panic("player 0 isn't playing")
   for _ in 0..50 {
-    for who in 0..@players.size { expect @session_of(who) == winner }
+    for who in players { expect @session_of(who) == winner }
 
     @run(200ms)
   }
@@ -836,5 +849,48 @@ test "sessions that meet end as one, and stay so" (
     band.set_absent(who, absence, false)
   }
 
-  band.expect_one_session(within: 40s)
+  band.expect_one_session([0, 1, 2, 3], within: 40s)
+}
+
+type LongLatency = Int where 0 <= it <= 2000  // milliseconds
+type History = Int where 0 <= it <= 70        // changes
+
+// Players 0 and 1 meet, and then both lose their partners. The bursts are cut short, so that a few
+// changes take as long to fetch as thousands would.
+fn expect_no_swapping(latency: LongLatency, history: History, until_left: Spell) {
+  var band = band_of(1, Network { delay: latency * millisecond, max_burst: 2 })
+  band.add_player([])
+  for who in 0..2 { band.add_player([who]) }
+
+  band.run(8s)
+  for who in 0..2 {
+    expect band.command(who, "start 1000 1") == :accepted(1)
+    band.run(1s)
+  }
+
+  band.run(6s)
+  for _ in 0..history {
+    expect band.command(0, "tempo 1000") is :accepted(_)
+    band.run(60ms)
+  }
+
+  band.players[1].greets.push(0)
+  band.run(Duration.from_ms(until_left))
+  for who in 2..4 { band.players[who].is_cut_off = true }
+
+  band.expect_one_session([0, 1], within: 40s)
+}
+
+test "two players who are left alone as they meet don't keep swapping" (
+  latency: LongLatency,
+  history: History,
+  until_left: Spell,
+) with Random = FakeRandom.new() {
+  set_time_limit(120s)
+  expect_no_swapping(latency, history, until_left)
+}
+
+test "two players don't each give way because the other was together a moment ago"
+    with Random = FakeRandom.new() {
+  expect_no_swapping(1500, 30, each(1500, 2500, 3500))
 }

@@ -67,10 +67,18 @@ spec fn tells(
   }
 }
 
-// The peer is in the session that it was in, or in one that started earlier.
-spec fn has_kept_seniority(before: Session?, after: Session?) -> Bool {
-  earlier = before else return true
-  after is some(later) and (later.id == earlier.id or later.id.outranks(earlier.id))
+// A pong from a peer's own session, old or new, makes it together, unless it answers a ping from
+// before a sleep or a freeze. No other pong changes its standing.
+spec fn has_kept_company(before: Session?, after: Session?, pong: Pong, now: Micros) -> Bool {
+  later = after else return true
+  if before is some(earlier)
+      and earlier.id == later.id
+      and (pong.status?.session != later.id or pong.ping.sent < later.company.resumed) {
+    later.company.answered == earlier.company.answered
+      and later.company.woke == earlier.company.woke
+  } else {
+    later.company.answered == now and later.company.woke is none
+  }
 }
 
 // Hearing a pong may change this peer's bearing, from `before`, in only these ways.
@@ -154,8 +162,8 @@ spec fn has_followed(
   }
 }
 
-// A peer sets out to join the earliest session that it's offered, and does join once it has the
-// sender's clock and digest.
+// A peer sets out to join a session that outranks its own and any other on offer, and does join
+// once it has the sender's clock and digest. It joins no other.
 spec fn has_fallen_in(
   before: Node,
   after: Node,
@@ -163,17 +171,28 @@ spec fn has_fallen_in(
   estimate: Estimate,
   now: Micros,
 ) -> Bool {
-  status = pong.status else return true
+  status = pong.status else return after.session?.id == before.session?.id
   offer = status.session
-  is_earliest = every id in [before.session?.id, before.joining?.id] {
-    if id is some(known) { offer.outranks(known) }
+  beats_own = if before.session is some(playing) {
+    status.rank().outranks(playing.rank(pong.ping.sent))
   }
 
-  if not is_earliest and before.joining?.id != offer { return true }
+  beats_others = every _, link in after.links {
+    if link.is_up(now) and link.status is some(rival) and rival.session != before.session?.id {
+      not rival.rank().outranks(status.rank())
+    }
+  }
+
+  if not (beats_own and beats_others) { return after.session?.id == before.session?.id }
 
   sample = estimate.settled() else return after.joining?.id == offer
   origin = status.origin(pong.clock, sample) else return after.joining?.id == offer
-  digest = if is_earliest { 0 } else { before.joining?.ballot.digest else 0 }
+  digest = if before.joining is some(joining) and joining.id == offer {
+    joining.ballot.digest
+  } else {
+    0
+  }
+
   if digest != status.digest { return after.joining?.id == offer }
   if 0 <= now - origin <= max_age { after.session?.id == offer } else { true }
 }
@@ -212,8 +231,8 @@ spec fn Node.has_passed_on(
     }
 }
 
-// A neighbor is sent changes again, with the latest among them, if it's waiting, or is in a later
-// session, or is in this one with another digest.
+// A neighbor is sent changes again, with the latest among them, if it's waiting, or should give
+// way, or is in this session with another digest.
 spec fn has_begun_repair(
   session: Session?,
   neighbor: net.Peer,
@@ -223,7 +242,7 @@ spec fn has_begun_repair(
   playing = session else return true
   latest = playing.score.changes.last() else return true
   status = theirs else return tells(sent, neighbor, playing.id, latest)
-  may_lack_some = playing.id.outranks(status.session)
+  may_lack_some = playing.status().rank().outranks(status.rank())
     or status.session == playing.id and status.digest != playing.score.digest()
   not may_lack_some or tells(sent, neighbor, playing.id, latest)
 }

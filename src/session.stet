@@ -1,6 +1,7 @@
 // One peer's part in a session, which is everything that follows from one `start` command.
 import ./ballot { Ballot, Digest, PeerId, Proposal, Setting }
 import ./clock { Bearing, Lead, Micros, Origin, Sample, Uncertainty, millisecond, second }
+import ./company { Company, Standing }
 import ./music { Bar, Position, Pulse, Tempo, Thousandths, is_at_or_after, max_bar }
 import ./playhead { Playhead, has_played_on }
 import ./score { Score, max_changes }
@@ -14,16 +15,36 @@ pub data SessionId {
   opening: Pulse,
 }
 
-// Where two sessions meet, everyone moves to the one that started first.
-pub fn SessionId.outranks(self, other: SessionId) -> Bool {
+pub fn SessionId.is_earlier_than(self, other: SessionId) -> Bool {
   claim if @started != other.started { result == (@started < other.started) }
 
   (@started, @founder) < (other.started, other.founder)
 }
 
+// What decides between two peers whose sessions meet.
+pub data Rank { standing: Standing, session: SessionId }
+
+// Whether a peer of the other rank gives way to one of this.
+pub fn Rank.outranks(self, other: Rank) -> Bool {
+  claim result
+    == if @session == other.session {
+      false
+    } else if (@standing is :together) != (other.standing is :together) {
+      @standing is :together
+    } else if (@standing is :slept) != (other.standing is :slept) {
+      other.standing is :slept
+    } else {
+      @session.is_earlier_than(other.session)
+    }
+
+  if @session == other.session { return false }
+  if @standing != other.standing { return Int(@standing) < Int(other.standing) }
+  @session.is_earlier_than(other.session)
+}
+
 // Of two players' sessions just one wins, even if they started at the same instant.
-pub proof fn one_session_wins(mine: SessionId, yours: SessionId) {
-  require mine.founder != yours.founder
+pub proof fn one_session_wins(mine: Rank, yours: Rank) {
+  require mine.session.founder != yours.session.founder
 
   claim mine.outranks(yours) != yours.outranks(mine)
 }
@@ -35,7 +56,10 @@ pub data Status {
   doubt: Uncertainty = 0,  // how far off that may be
   position: Position,
   digest: Digest,
+  standing: Standing = :alone,
 }
+
+pub fn Status.rank(self) -> Rank { Rank { standing: @standing, session: @session } }
 
 // Returns when bar 1 began on this peer's clock, from a status that was sent as its sender's clock
 // read `theirs`. Returns none if the status can't be right.
@@ -79,6 +103,7 @@ pub type Session {
   pub readonly score: Score,
   pub readonly bearing: Bearing,
   pub readonly playhead: Playhead,
+  pub readonly company: Company,
 }
   claim @score.opening == @id.opening
   claim every method { is_at_or_after(@playhead.position, old @playhead.position) }
@@ -91,6 +116,7 @@ pub fn Session.start(id: SessionId, now: Micros) -> Session {
     score: Score.new(id.opening, Ballot.new(max_changes)),
     bearing: Bearing { origin: now, doubt: 0 },
     playhead: Playhead.new(Position { bar: 1, meter: id.opening.meter, ticks: 0 }, now),
+    company: Company.new(),
   }
 }
 
@@ -108,19 +134,32 @@ pub fn Session.join(id: SessionId, take score: Score, bearing: Bearing, now: Mic
   }
 
   position = try score.timeline.position_at(now - bearing.origin)
-  Session { id, score, bearing, playhead: Playhead.new(position, now) }
+  Session {
+    id,
+    score,
+    bearing,
+    playhead: Playhead.new(position, now),
+    company: Company.joined(now),
+  }
 }
 
 // The microseconds since bar 1 began. That's where on the timeline this peer should be.
 pub fn Session.elapsed(self) -> Int { @playhead.time - @bearing.origin }
 
 // Moves to another session's timeline, which the playhead then has to catch up with or wait for.
-pub fn Session.switch_to(edit self, id: SessionId, take score: Score, bearing: Bearing) {
+pub fn Session.switch_to(
+  edit self,
+  id: SessionId,
+  take score: Score,
+  bearing: Bearing,
+  now: Micros,
+) {
   require score.opening == id.opening
 
   @id = id
   @score = score
   @bearing = bearing
+  @company = Company.joined(now)
 }
 
 // How far ahead a neighbor is for certain, which needs no estimate of its clock. It had played for
@@ -146,14 +185,25 @@ pub fn Session.steer(edit self, theirs: Bearing, error: Uncertainty, lead: Lead,
   @bearing = clock.reconcile(@bearing, theirs, error, lead, neighbors)
 }
 
-pub fn Session.note_sleep(edit self) { @bearing = @bearing.after_sleep() }
+pub fn Session.note_answer(edit self, asked: Micros, now: Micros) {
+  @company.note_answer(asked, now)
+}
+
+pub fn Session.note_sleep(edit self, now: Micros) {
+  @bearing = @bearing.after_sleep()
+  @company.note_sleep(now)
+}
+
+pub fn Session.rank(self, now: Micros) -> Rank {
+  Rank { standing: @company.standing(now), session: @id }
+}
 
 // Returns the proposals that were news.
 pub fn Session.hear(edit self, proposals: [Proposal]) -> List<Proposal> { @score.hear(proposals) }
 
 pub fn Session.status(self) -> Status {
   claim result.session == @id and result.position == @playhead.position
-  claim result.doubt == @bearing.doubt
+  claim result.doubt == @bearing.doubt and result.standing == @company.standing(@playhead.time)
   claim result.digest == @score.ballot.digest and @bearing.origin + result.elapsed == @playhead.time
 
   Status {
@@ -162,6 +212,7 @@ pub fn Session.status(self) -> Status {
     doubt: @bearing.doubt,
     position: @playhead.position,
     digest: @score.digest(),
+    standing: @company.standing(@playhead.time),
   }
 }
 
@@ -170,15 +221,17 @@ pub fn Session.has_news_for(self, neighbor: Status?) -> Bool {
   if theirs.session == @id {
     theirs.digest != @score.digest()
   } else {
-    @id.outranks(theirs.session)
+    @rank(@playhead.time).outranks(theirs.rank())
   }
 }
 
 pub fn Session.play_until(edit self, now: Micros) {
   claim @playhead.time == max(now, old @playhead.time)
   claim has_played_on(@score.timeline, old @playhead, @playhead)
-  claim identical(self, Session { ..old self, playhead: @playhead })
+  claim identical(self, Session { ..old self, playhead: @playhead, company: @company })
+  claim @company.answered == old @company.answered and @company.woke == old @company.woke
 
+  @company.note_running(@playhead.time, now)
   @playhead.play_until(@score.timeline, @bearing.origin, now)
 }
 

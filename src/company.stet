@@ -1,0 +1,49 @@
+// Whether a playing peer is together with anyone in its session.
+import ./clock { Micros, second }
+
+const answer_lasts = 3 * second
+const shortest_freeze = second  // A peer that isn't frozen runs every 20 ms.
+
+// Of two peers in different sessions, the one that's further down this list gives way.
+pub type Standing =
+  | together
+  | alone
+  | slept  // It's alone, and has slept since it was last together, or since its start.
+
+pub type Company {
+  pub readonly answered: Micros? = none,  // when a neighbor in this session last answered
+  pub readonly woke: Micros? = none,      // when this peer last woke, if none has answered since
+  pub readonly resumed: Micros = 0,       // An answer to a ping from before this is old news.
+}
+
+// A founder, whom nobody has joined.
+pub fn Company.new() -> Company { Company {} }
+
+// A peer that has just come into a session, by a neighbor's answer.
+pub fn Company.joined(now: Micros) -> Company { Company { answered: now } }
+
+// A neighbor in this session has answered a ping that was sent at `asked`.
+pub fn Company.note_answer(edit self, asked: Micros, now: Micros) {
+  if asked < @resumed { return }
+  @answered = now
+  @woke = none
+}
+
+// This peer hasn't run since `earlier`. If it was frozen, old answers may be waiting in its socket.
+pub fn Company.note_running(edit self, earlier: Micros, now: Micros) {
+  if now - earlier >= shortest_freeze { @resumed = now }
+}
+
+pub fn Company.note_sleep(edit self, now: Micros) {
+  @woke = now
+  @resumed = now
+}
+
+pub fn Company.standing(self, now: Micros) -> Standing {
+  claim (result is :together)
+    == (@woke is none and @answered is some(latest) and now - latest <= 3 * second)
+  claim (result is :slept) == (@woke is not none)
+
+  if @woke is not none { return :slept }
+  if @answered is some(latest) and now - latest <= answer_lasts { :together } else { :alone }
+}
