@@ -159,6 +159,15 @@ test "a player who was frozen through a restart falls in with the new session" {
   band.expect_undisturbed([0, 1], 100, 4, 15s)
 }
 
+test "the loser of two sessions, who's far ahead, doesn't put off a change" {
+  var band = band_with_thawed_player()
+  band.run(20s)
+  expect band.report(2) is some(report) and report.lag < -60 * second
+  expect band.command(each(0, 2), "tempo 104") == :accepted(15)
+  band.run(2s)
+  for who in 0..3 { expect band.report(who)?.tempo == 104 }
+}
+
 test "a later start on a slow calendar gives way to the band" {
   var band = playing_band(2)
   band.add_player([0])
