@@ -903,3 +903,34 @@ test "two players don't each give way because the other was together a moment ag
     with Random = FakeRandom.new() {
   expect_no_swapping(1500, 30, each(1500, 2500, 3500))
 }
+
+type HeadStart = Int where 0 <= it <= 40_000  // milliseconds
+
+// Player 2 has played by itself for a while when it meets the others, and gives way. So it's ahead
+// by about its head start, and more if its bars were shorter.
+test "a change waits for a player who's a little ahead, and never for one who's far ahead" (
+  head_start: HeadStart,
+  opening: (UsualTempo, UsualMeter),
+  proposer: Steady?,
+  is_meter: Bool,
+  seed: u32,
+) with Random = FakeRandom.new() {
+  var band = band_of(2, seed: seed)
+  band.add_player([])
+  band.run(2100ms)
+  expect band.command(2, "start {opening.0} {opening.1}") == :accepted(1)
+  band.run(Duration.from_ms(head_start))
+  expect band.command(0, "start 120 4") == :accepted(1)
+  band.run(2s)
+  band.players[2].greets = [0, 1]
+  band.run(3500ms)
+  stray = band.report(2) else panic("player 2 is playing")
+  :accepted(bar) = band.command(proposer else 2, if is_meter { "meter 5" } else { "tempo 90" })
+    else panic("it was refused")
+
+  // The band is half a second from bar 4. The stray's lag was a little more in its latest status.
+  if stray.lag < -5100 * millisecond { expect bar == 5 }
+  if stray.lag > -4900 * millisecond { expect bar > stray.position.bar }
+  band.run(500ms)
+  for player in band.players { expect player.node.session?.score.changes.last()?.bar == bar }
+}
