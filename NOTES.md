@@ -4,9 +4,6 @@
 - **May a peer that's very far out of step jump?** The spec allows no jump, so the loser of two sessions
   catches up or eases off gradually, and its changes are dropped. A gap of a minute takes four to close.
   For now, restarting the peer makes it jump.
-- **Should changes wait for a player who's far ahead?** By rule 4 they do. So if the loser of two sessions
-  is 300 bars ahead, its own and its neighbors' proposals go 300 bars away. Everyone's later ones wait
-  there too, even once it has restarted. They could instead go by the timeline, and reach that player late.
 - **Should old news lapse?** A change that was proposed while cut off counts from its own barline, however
   late the others hear of it. A halved tempo that's a minute late puts them all at 75% for four minutes.
   A waker whose network takes over ten seconds to come back counts as cut off, and its barline is as old
@@ -23,11 +20,13 @@
 1. My bar and beat never move backward.
 2. When I'm out of step, I catch up or ease off gradually. The music never jumps or stops.
 3. Everyone who has heard the same proposals plays the same winner, whatever order they came in.
-4. A change starts at a barline that's far enough ahead for the others to hear about it.
+4. A change starts at a barline that's far enough ahead for the others to hear about it. One who's over five
+   seconds ahead of its timeline takes it as a late change.
 5. Lost or repeated packets never leave me on a different timeline for good.
 6. Somebody who joins, restarts or wakes from sleep falls in with us, and we don't follow them.
 7. Players who are together never leave their session for one who's alone.
 8. Sessions that meet end as one, and nobody keeps swapping between them.
+9. A player who's far ahead never delays our changes.
 
 ## Other rules
 - A peer never starts the music by itself. It refuses `start` for two seconds after it's launched or
@@ -42,7 +41,7 @@
 - A bar that has begun keeps its number of beats. A late meter applies from the next bar, and a late
   tempo at once.
 - A proposal is never put before a change that's already waiting, or in a bar that a neighbor has reported
-  reaching.
+  reaching, unless that neighbor is far ahead. The proposer judges that by the changes that it has heard.
 - A peer whose machine slept also catches up gradually, which takes four times as long as it slept.
 - A peer that has woken refuses changes as `listening` until it has measured its links again. That takes
   about a second, or up to ten if a neighbor doesn't answer. It knows that it slept when its calendar

@@ -48,7 +48,8 @@ the four messages: `hello`, `ping`, `pong` and `changes`.
   and ten seconds more if it has slept since. A peer that's clearly less sure takes its neighbor's time,
   and the neighbor stays put.
 - **Changes.** A proposal goes to the first barline that's at least a second and two round trips away.
-  One that knowingly replaces another wins. Otherwise the author with the higher random id does. A
+  A player whose `lag_ms` is below -5000 counts as being where its timeline is, and takes the change late.
+  A proposal that knowingly replaces another wins. Otherwise the author with the higher random id does. A
   tempo and a meter don't compete with each other.
 - **Loss.** Each pong has a digest of its sender's changes. They're sent again until the digests agree.
 - **Joining.** A newcomer waits until it has a neighbor's clock and all of its changes, and then begins
@@ -78,14 +79,14 @@ Proved:
   however often, have the same winners and digest, even over the quota. They give each bar the same
   start, tempo and meter: those of the latest winners at or before it, or else the opening's. A bar that
   has already begun keeps its meter. Which of two rivals wins is only tested.
-- **Notice (4).** A proposal goes to the first barline that's a second and twice the slowest link's round
-  trip ahead of the timeline, the proposer, and the last position of each neighbor whose link is up. It's
-  never in a bar that one of those has reached, or before a waiting change. It becomes the proposer's
-  winner there, and is sent on each link that's up. Once playing, a peer refuses one only for lack of
-  room, or while it's measuring its links after a sleep, which is only tested to begin and end when it
-  should. All this is on the timeline that the proposer knows. A link's round trip counts as at least its
-  latest, and how slower ones fade is only tested. So is whether the news arrives in time, and
-  over several slow links it may not.
+- **Notice (4, 9).** A proposal goes to the first barline that's a second and twice the slowest link's
+  round trip ahead of the timeline, the proposer, and the last position of each neighbor whose link is up.
+  It's never in a bar that one of those has reached, or before a waiting change. A player whose `lag_ms` is
+  below -5000 counts only by its timeline, so its position delays nothing. The proposal becomes the
+  proposer's winner there, and is sent on each link that's up. Once playing, a peer refuses one only for
+  lack of room, or while it's measuring its links after a sleep, which is only tested to begin and end when
+  it should. All this is on the timeline that the proposer knows. A link's round trip counts as at least
+  its latest, and how slower ones fade is only tested. So is whether the news arrives in time.
 - **The steps that make up for loss (5).** A playing peer hears all the changes that its links send for
   its session, passes on the new winners, and forgets none while it stays there. It pings each link, and
   answers with its real digest. If a neighbor's answer has another digest, no session or one that should

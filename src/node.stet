@@ -156,7 +156,7 @@ fn Node.propose(edit self, setting: Setting, now: Micros) -> (Reply, List<Outgoi
   if @is_out_of_touch(now) { return (:refused(:listening), []) }
   notice = @notice()
   edit playing = @session else return (:refused(:not_started), [])
-  others = @links.filter_map((_, link) => link.status_in(playing.id, now)?.position)
+  others = @links.filter_map((_, link) => link.status_in(playing.id, now)?.place())
   proposal = playing.propose(setting, @id, notice, others) else return (:refused(:full), [])
   news = Changes { session: playing.id, proposals: [proposal] }
   (:accepted(proposal.bar), @spread(news, none, now))

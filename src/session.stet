@@ -8,6 +8,7 @@ import ./score { Score, max_changes }
 import ./timeline { Timeline, starts_are_in_order }
 
 pub const max_age = 10 * 365 * 24 * 3600 * second
+const far_ahead_ms = 5000  // No change waits for a player who's further ahead than this.
 
 pub data SessionId {
   started: Moment,  // by its founder's calendar, which is used only to choose between sessions
@@ -49,15 +50,23 @@ pub proof fn one_session_wins(mine: Rank, yours: Rank) {
   claim mine.outranks(yours) != yours.outranks(mine)
 }
 
+// Microseconds since bar 1 began.
+pub type Elapsed = Int where -(1 << 56) <= it <= 1 << 56
+
+// Where a player is, and where on the timeline it should be.
+pub data Place { position: Position, elapsed: Elapsed }
+
 // What a neighbor is told.
 pub data Status {
   session: SessionId,
-  elapsed: Int,            // microseconds since bar 1 began
+  elapsed: Elapsed,
   doubt: Uncertainty = 0,  // how far off that may be
   position: Position,
   digest: Digest,
   standing: Standing = :alone,
 }
+
+pub fn Status.place(self) -> Place { Place { position: @position, elapsed: @elapsed } }
 
 pub fn Status.rank(self) -> Rank { Rank { standing: @standing, session: @session } }
 
@@ -144,7 +153,9 @@ pub fn Session.join(id: SessionId, take score: Score, bearing: Bearing, now: Mic
 }
 
 // The microseconds since bar 1 began. That's where on the timeline this peer should be.
-pub fn Session.elapsed(self) -> Int { @playhead.time - @bearing.origin }
+pub fn Session.elapsed(self) -> Elapsed { @playhead.time - @bearing.origin }
+
+fn Session.place(self) -> Place { Place { position: @playhead.position, elapsed: @elapsed() } }
 
 // Moves to another session's timeline, which the playhead then has to catch up with or wait for.
 pub fn Session.switch_to(
@@ -248,9 +259,15 @@ pub fn Session.report(self) -> Report {
   }
 }
 
-// This player hasn't reached the bar, and has at least `notice` microseconds to play before it.
-pub spec fn gives_notice(timeline: Timeline, bar: Bar, player: Position, notice: Int) -> Bool {
-  bar > player.bar and timeline.start_of(bar) >= timeline.time_at(player) + notice
+// This player hasn't reached the bar, and has at least `notice` microseconds to play before it. One
+// whose `lag_ms` is below -5000 counts as being where its timeline is.
+pub spec fn gives_notice(timeline: Timeline, bar: Bar, player: Place, notice: Int) -> Bool {
+  played = timeline.time_at(player.position)
+  if player.elapsed - played <= -5001 * millisecond {
+    timeline.start_of(bar) >= player.elapsed + notice
+  } else {
+    bar > player.position.bar and timeline.start_of(bar) >= played + notice
+  }
 }
 
 // A change for this bar gives `notice` on the `known` timeline, and to this player and the
@@ -261,39 +278,40 @@ pub spec fn Session.is_far_enough(
   known: Score,
   bar: Bar,
   notice: Int,
-  others: [Position],
+  others: [Place],
 ) -> Bool {
   known.timeline.start_of(bar) >= @elapsed() + notice
-    and gives_notice(known.timeline, bar, @playhead.position, notice)
+    and gives_notice(known.timeline, bar, @place(), notice)
     and (every other in others { gives_notice(known.timeline, bar, other, notice) })
     and every change in known.changes { change.bar <= bar }
 }
 
 // The earliest time on the timeline that gives a player this much notice. In a bar that was begun
 // in too long a meter, that could otherwise be before the bar's start.
-fn earliest_for(timeline: Timeline, player: Position, notice: Micros) -> Int {
-  claim result > 0
+fn earliest_for(timeline: Timeline, player: Place, notice: Micros) -> Int {
   claim every bar: Bar {
     gives_notice(timeline, bar, player, notice) == (timeline.start_of(bar) >= result)
   }
 
-  proof starts_are_in_order(timeline, player.bar)
-  max(timeline.time_at(player) + notice, timeline.start_of(player.bar) + 1)
+  played = timeline.time_at(player.position)
+  if (player.elapsed - played) / millisecond < -far_ahead_ms { return player.elapsed + notice }
+  proof starts_are_in_order(timeline, player.position.bar)
+  max(played + notice, timeline.start_of(player.position.bar) + 1)
 }
 
 // Returns the first barline that's far enough ahead, or none if even the last one isn't.
-fn Session.next_barline(self, notice: Micros, others: [Position]) -> Bar? {
+fn Session.next_barline(self, notice: Micros, others: [Place]) -> Bar? {
   claim every bar: Bar {
     @is_far_enough(@score, bar, notice, others) == (result is some(first) and first <= bar)
   }
 
   timeline = @score.timeline
-  var earliest = max(@elapsed() + notice, earliest_for(timeline, @playhead.position, notice))
+  var earliest = max(@elapsed() + notice, earliest_for(timeline, @place(), notice))
   for at, other in others {
     invariant every bar: Bar {
       (timeline.start_of(bar) >= earliest)
         == (timeline.start_of(bar) >= @elapsed() + notice
-          and gives_notice(timeline, bar, @playhead.position, notice)
+          and gives_notice(timeline, bar, @place(), notice)
           and every done in others[..at] { gives_notice(timeline, bar, done, notice) })
     }
 
@@ -301,8 +319,8 @@ fn Session.next_barline(self, notice: Micros, others: [Position]) -> Bar? {
   }
 
   proof starts_are_in_order(timeline, max_bar)
-  first = (try timeline.bar_at(earliest - 1)) + 1
-  proof starts_are_in_order(timeline, first - 1)
+  first = if earliest <= 0 { 1 } else { (try timeline.bar_at(earliest - 1)) + 1 }
+  proof starts_are_in_order(timeline, max(first - 1, 1))
   proof starts_are_in_order(timeline, first)
 
   // A change that's already waiting at a later barline would undo this one.
@@ -315,7 +333,7 @@ pub fn Session.propose(
   setting: Setting,
   author: PeerId,
   notice: Micros,
-  others: [Position] = [],
+  others: [Place] = [],
 ) -> Proposal? {
   claim @id == old @id and @bearing == old @bearing
   claim if result is some(proposal) {

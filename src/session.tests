@@ -20,18 +20,22 @@ test "a second thought replaces the first, even if that gave more notice" {
   expect session.report().tempo == 90
 }
 
-test "a player who is ahead of the timeline doesn't propose a bar that it has already played" {
+// It's in bar 11 when it hears that the bars since the first were slower.
+test "a player who is ahead of the timeline skips the bars that it has played, unless it's far ahead" {
+  (tempo, lag_ms, bar) = each((100, -3600, 12), (30, -54_000, 5))
   var session = started()
   session.play_until(20 * second)
-  _ = session.hear([Proposal { bar: 2, setting: :tempo(30), revision: 0, author: 2 }])
-  expect session.report().position.bar == 11 and session.report().lag < -50_000 * millisecond
-  expect session.propose(:meter(3), 1, notice: second)?.bar == 12
+  slower = Tempo.of(Thousandths.units(1000 * tempo)) else panic("that's a tempo")
+  _ = session.hear([Proposal { bar: 2, setting: :tempo(slower), revision: 0, author: 2 }])
+  expect session.report().position.bar == 11 and session.report().lag / millisecond == lag_ms
+  expect session.propose(:meter(3), 1, notice: second)?.bar == bar
 }
 
-test "a neighbor who is ahead of the timeline gets its notice too" {
+test "a neighbor who is ahead of the timeline gets its notice too, down to a lag_ms of -5000" {
+  (lag, bar) = each((-5_000_000, 21), (-5_000_999, 21), (-5_001_000, 18), (-38 * second, 2))
   var session = started()
-  ahead = Position { bar: 20, meter: 4, ticks: 0 }
-  expect session.propose(:meter(3), 1, notice: second, others: [ahead])?.bar == 21
+  ahead = Place { position: Position { bar: 20, meter: 4, ticks: 0 }, elapsed: 38 * second + lag }
+  expect session.propose(:meter(3), 1, notice: second, others: [ahead])?.bar == bar
 }
 
 test "a full score takes no more changes, and doesn't call them news" {
@@ -59,5 +63,5 @@ test "a bar that was begun in too long a meter still counts as reached" {
   ahead = player.report().position
   expect ahead == Position { bar: 11, meter: 4, ticks: 0 }
   expect player.propose(:tempo(90), 1, notice: second)?.bar == 12
-  expect neighbor.propose(:tempo(90), 1, notice: second, others: [ahead])?.bar == 12
+  expect neighbor.propose(:tempo(90), 1, notice: second, others: [player.place()])?.bar == 12
 }
