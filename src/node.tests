@@ -934,3 +934,56 @@ test "a change waits for a player who's a little ahead, and never for one who's 
   band.run(500ms)
   for player in band.players { expect player.node.session?.score.changes.last()?.bar == bar }
 }
+
+fn Band.expect_refused(edit self, who: Int, line: Str, reason: Str) {
+  expect @command(who, line).line().starts_with("refused {reason}: ")
+}
+
+test "a player who's cut off proposes nothing until it's back" {
+  var band = playing_band(3)
+  band.players[2].is_cut_off = true
+  band.run(5s)
+  band.expect_refused(2, "tempo 60", "cut_off")
+  band.expect_refused(2, "meter 3", "cut_off")
+  band.expect_undisturbed([0, 1, 2], 120, 4, 25s)
+  band.players[2].is_cut_off = false
+  band.expect_undisturbed([0, 1, 2], 120, 4, 2s)
+  band.expect_together()
+
+  // That bar is two seconds away.
+  expect band.command(2, "tempo 60") == :accepted(23)
+  band.expect_undisturbed([0, 1, 2], 120, 4, 1900ms)
+  band.run(100ms)
+  band.expect_undisturbed([0, 1, 2], 60, 4, 5s)
+}
+
+test "a waker whose network is slow to come back is listening, and then cut off" {
+  var band = playing_band(3)
+  band.players[2].is_cut_off = true
+  band.put_to_sleep(2, 10m)
+  band.run(1s)
+  band.expect_refused(2, "tempo 60", "listening")
+  band.run(11s)
+  band.expect_refused(2, "tempo 60", "cut_off")
+  band.run(3s)
+  band.players[2].is_cut_off = false
+  band.expect_undisturbed([0, 1], 120, 4, 10s)
+}
+
+test "a founder is never cut off until it's joined, and the last player left is for a minute" {
+  var band = band_of(1)
+  expect band.command(0, "start 120 4") == :accepted(1)
+  band.run(5s)
+  expect band.command(0, "tempo 100") is :accepted(_)
+  band.add_player([0])
+  band.run(12s)
+  band.players[1].is_cut_off = true
+  band.run(1s)
+  expect band.command(0, "tempo 90") is :accepted(_)
+  band.run(4s)
+  band.expect_refused(0, "tempo 80", "cut_off")
+  band.run(50s)
+  band.expect_refused(0, "tempo 80", "cut_off")
+  band.run(10s)
+  expect band.command(0, "tempo 80") is :accepted(_)
+}
