@@ -509,26 +509,26 @@ fn Band.put_to_sleep(edit self, who: Int, time: Duration) {
 }
 
 // Player 2 is linked only to player 1, who may still be catching up from a sleep of its own. Its
-// network takes a while to come back, and its sequencer proposes changes from the moment it wakes.
-test "however soon a waker proposes, everyone hears before the barline" (
-  nap: Nap,
-  neighbor_nap: Nap?,
-  outage: Outage,
-  latency: Latency,
-  seed: u32,
-) with Random = FakeRandom.new() {
-  set_time_limit(120s)
+// network is out for `outage` milliseconds more, and its sequencer proposes changes from the moment
+// that it wakes, or if it takes no nap, from three seconds after it's cut off.
+fn expect_heard_in_time(nap: Nap?, neighbor_nap: Nap?, outage: Int, latency: Latency, seed: u32) {
   var band = playing_band(2, Network { delay: latency * millisecond }, seed)
   band.add_player([1])
   band.run(5s)
-  band.players[2].is_asleep = true
+  band.players[2].is_asleep = nap is not none
+  band.players[2].is_cut_off = nap is none
   if neighbor_nap is some(spell) {
     band.put_to_sleep(1, Duration.from_ms(spell))
     band.run(3s)
   }
 
-  band.put_to_sleep(2, Duration.from_ms(nap))
-  for tenth in 0..80 {
+  if nap is some(spell) {
+    band.put_to_sleep(2, Duration.from_ms(spell))
+  } else {
+    band.run(3s + Duration.from_ms(latency + 10))  // Its last answer was still on the way.
+  }
+
+  for tenth in 0..outage / 100 + 30 {
     band.players[2].is_cut_off = 100 * tenth < outage
     if band.command(2, "tempo {90 + tenth}") is :accepted(bar) {
       band.run(500ms)
@@ -541,6 +541,31 @@ test "however soon a waker proposes, everyone hears before the barline" (
   }
 
   panic("every proposal was refused")
+}
+
+test "however soon a waker proposes, everyone hears before the barline" (
+  nap: Nap,
+  neighbor_nap: Nap?,
+  outage: Outage,
+  latency: Latency,
+  seed: u32,
+) with Random = FakeRandom.new() {
+  set_time_limit(120s)
+  expect_heard_in_time(nap, neighbor_nap, outage, latency, seed)
+}
+
+type LongOutage = Int where 0 <= it <= 20_000  // milliseconds
+
+// A neighbor's nap adds up to 33 seconds, so the outage ends within its first minute.
+test "however a player has lost touch, everyone hears of its next change before the barline" (
+  nap: Nap?,
+  neighbor_nap: Nap?,
+  outage: LongOutage,
+  latency: Latency,
+  seed: u32,
+) with Random = FakeRandom.new() {
+  set_time_limit(120s)
+  expect_heard_in_time(nap, neighbor_nap, outage, latency, seed)
 }
 
 test "a waker whose neighbors have gone may propose again after ten seconds" {
