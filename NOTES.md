@@ -4,10 +4,6 @@
 - **May a peer that's very far out of step jump?** The spec allows no jump, so the loser of two sessions
   catches up or eases off gradually, and its changes are dropped. A gap of a minute takes four to close.
   For now, restarting the peer makes it jump.
-- **Should old news lapse?** A change that was proposed while cut off counts from its own barline, however
-  late the others hear of it. A halved tempo that's a minute late puts them all at 75% for four minutes.
-  A waker whose network takes over ten seconds to come back counts as cut off, and its barline is as old
-  as its sleep was long.
 - **Should notice allow for links further off?** It allows only for the proposer's own. A player who's over
   a second away by relays can miss the barline, against rule 4, as with four links of 300 ms. Naming
   everyone with `--peer` avoids that. The alternative is longer notice for all.
@@ -46,6 +42,8 @@
 - A peer that has woken refuses changes as `listening` until it has measured its links again. That takes
   about a second, or up to ten if a neighbor doesn't answer. It knows that it slept when its calendar
   gains 100 ms or more at once, so putting the date forward has the same effect.
+- A last player left who sleeps is `cut_off` for a minute after each waking, however long ago the others
+  went. A freeze isn't a sleep, and starts no new minute.
 - A peer that's far behind a neighbor waits to catch up until one of that neighbor's datagrams arrives
   in 50 ms less than the gap between them.
 - A gap of under 50 ms and a round trip is closed from both sides, unless one side is clearly less sure,

@@ -35,7 +35,11 @@ Send one command in each datagram to the `--control` port, which listens on 127.
 Bars and beats count from 1. `pace` is the tempo with any catching up or easing off, so schedule notes
 by that. `lag_ms` is how far this peer is behind the timeline, and `peers` counts its working links.
 A command may instead get `refused REASON: explanation`, where the reason is `bad_tempo`, `bad_meter`,
-`bad_arguments`, `listening`, `already_started`, `not_started` or `full`.
+`bad_arguments`, `listening`, `cut_off`, `already_started`, `not_started` or `full`.
+
+A peer that has been together with someone in its session, and is now alone (see Company, below), refuses
+`tempo` and `meter` as `cut_off`, and plays on. That ends once it's together again, or 60 seconds after its
+last answer or its waking, whichever came later. Where `listening` applies too, that's the reply.
 
 ## How peers agree
 Each datagram is JSON, such as `{"from":7,"message":{"ping":{"token":5,"sent":9}}}`. src/wire.stet has
@@ -80,13 +84,17 @@ Proved:
   start, tempo and meter: those of the latest winners at or before it, or else the opening's. A bar that
   has already begun keeps its meter. Which of two rivals wins is only tested.
 - **Notice (4, 9).** A proposal goes to the first barline that's a second and twice the slowest link's
-  round trip ahead of the timeline, the proposer, and the last position of each neighbor whose link is up.
-  It's never in a bar that one of those has reached, or before a waiting change. A player whose `lag_ms` is
+  round trip ahead of the proposer and each neighbor whose link is up, by both their last positions and their
+  timelines. It's never in a bar that one of those has reached, or before a waiting change. A player whose `lag_ms` is
   below -5000 counts only by its timeline, so its position delays nothing. The proposal becomes the
   proposer's winner there, and is sent on each link that's up. Once playing, a peer refuses one only for
-  lack of room, or while it's measuring its links after a sleep, which is only tested to begin and end when
-  it should. All this is on the timeline that the proposer knows. A link's round trip counts as at least
-  its latest, and how slower ones fade is only tested. So is whether the news arrives in time.
+  lack of room, while it's cut off, or while it's measuring its links after a sleep, which is only tested to
+  begin and end when it should. All this is on the timeline that the proposer knows. A link's round trip
+  counts as at least its latest, and how slower ones fade is only tested. So is whether the news arrives in
+  time.
+- **Cut off (4).** A peer that has had an answer in its session, and is alone, accepts and sends no change
+  until 60 seconds after that answer, or after a waking that it has noticed since. One that has had none is
+  never cut off.
 - **The steps that make up for loss (5).** A playing peer hears all the changes that its links send for
   its session, passes on the new winners, and forgets none while it stays there. It pings each link, and
   answers with its real digest. If a neighbor's answer has another digest, no session or one that should

@@ -2,7 +2,8 @@
 import ./clock { Micros, second }
 
 const answer_lasts = 3 * second
-const shortest_freeze = second  // A peer that isn't frozen runs every 20 ms.
+const longest_cut_off = 60 * second  // After this, the last player left may carry on.
+const shortest_freeze = second       // A peer that isn't frozen runs every 20 ms.
 
 // Of two peers in different sessions, the one that's further down this list gives way.
 pub type Standing =
@@ -46,4 +47,15 @@ pub fn Company.standing(self, now: Micros) -> Standing {
 
   if @woke is not none { return :slept }
   if @answered is some(latest) and now - latest <= answer_lasts { :together } else { :alone }
+}
+
+// This peer has lost its company, who may well be playing on without it.
+pub fn Company.is_cut_off(self, now: Micros) -> Bool {
+  claim result
+    == (@answered is some(latest)
+      and @standing(now) is not :together
+      and now < (@woke else latest) + 60 * second)
+
+  answered = @answered else return false
+  @standing(now) is not :together and now - (@woke else answered) < longest_cut_off
 }

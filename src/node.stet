@@ -39,10 +39,8 @@ pub type Node {
   claim if @joining is some(joining) { @session?.id != joining.id }
   // While a peer stays in a session, it forgets none of its changes.
   claim every method { has_forgotten_nothing(old @session, @session) }
-  // Only a pong takes it to another.
-  claim every method except [receive, follow, join] {
-    old @session is none or @session?.id == old @session?.id
-  }
+  // Only a pong takes it to another, or counts as company.
+  claim every method except [receive, follow, join] { has_had_no_answer(old @session, @session) }
   // Once a peer has a position it always has one, and nothing moves it backward.
   claim every method { has_not_gone_back(old @session, @session) }
   // Nor does it ever jump, even as the peer moves to another session.
@@ -156,6 +154,7 @@ fn Node.propose(edit self, setting: Setting, now: Micros) -> (Reply, List<Outgoi
   if @is_out_of_touch(now) { return (:refused(:listening), []) }
   notice = @notice()
   edit playing = @session else return (:refused(:not_started), [])
+  if playing.company.is_cut_off(now) { return (:refused(:cut_off), []) }
   others = @links.filter_map((_, link) => link.status_in(playing.id, now)?.place())
   proposal = playing.propose(setting, @id, notice, others) else return (:refused(:full), [])
   news = Changes { session: playing.id, proposals: [proposal] }
@@ -253,9 +252,11 @@ pub fn Node.receive(edit self, sender: net.Peer, packet: Packet, now: Micros) ->
         and has_kept_company(old @session, @session, pong, now)
         and has_begun_repair(@session, sender, pong.status, result)
     } else {
-      has_held_course(old @session, @session)
+      has_held_course(old @session, @session) and has_had_no_answer(old @session, @session)
     }
   }
+
+  claim packet.message is :pong(_) or has_had_no_answer(old @session, @session)
 
   claim if (old self).admits(sender, packet)
       and packet.message is :changes(changes)

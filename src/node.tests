@@ -568,13 +568,22 @@ test "however a player has lost touch, everyone hears of its next change before 
   expect_heard_in_time(nap, neighbor_nap, outage, latency, seed)
 }
 
-test "a waker whose neighbors have gone may propose again after ten seconds" {
+// Player 2 has forgotten its link, so it's together before it has measured the new one.
+test "a waker whose only neighbor is still catching up goes by that neighbor's timeline" {
+  expect_heard_in_time(6502, 6498, outage: each(9601, 15_000), latency: 32, seed: 0)
+}
+
+test "a waker whose neighbors have gone listens for ten seconds, and is cut off until a minute after it woke" {
   var band = playing_band(2)
   band.players[0].is_cut_off = true
   band.put_to_sleep(1, 5s)
   band.run(9s)
   expect band.command(1, "tempo 90") == :refused(:listening)
   band.run(1s)
+  expect band.command(1, "tempo 90") == :refused(:cut_off)
+  band.run(49900ms)
+  expect band.command(1, "tempo 90") == :refused(:cut_off)
+  band.run(200ms)
   expect band.command(1, "tempo 90") is :accepted(_)
 }
 
@@ -973,13 +982,14 @@ test "a player who's cut off proposes nothing until it's back" {
   band.expect_undisturbed([0, 1, 2], 120, 4, 25s)
   band.players[2].is_cut_off = false
   band.expect_undisturbed([0, 1, 2], 120, 4, 2s)
-  band.expect_together()
+  band.expect_together(within: 15ms)  // Their clocks drifted apart by up to 6 ms.
 
   // That bar is two seconds away.
   expect band.command(2, "tempo 60") == :accepted(23)
   band.expect_undisturbed([0, 1, 2], 120, 4, 1900ms)
   band.run(100ms)
-  band.expect_undisturbed([0, 1, 2], 60, 4, 5s)
+  band.expect_undisturbed([0, 1, 2], 60, 4, 10s)
+  band.expect_together()
 }
 
 test "a waker whose network is slow to come back is listening, and then cut off" {

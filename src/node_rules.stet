@@ -36,6 +36,10 @@ spec fn Node.has_proposed(
 
   known = before else return reply == :refused(:not_started)
   playing = @session else return false
+  if playing.company.is_cut_off(now) {
+    return reply == :refused(:cut_off) and identical(playing.score, known) and sent.is_empty()
+  }
+
   if reply == :refused(:full) {
     return identical(playing.score, known)
       and (known.is_full() or not @is_far_enough(known, max_bar, now))
@@ -65,6 +69,15 @@ spec fn tells(
       and changes.session == session
       and changes.proposals.has(proposal)
   }
+}
+
+// A playing peer is in the same session, and if it had slept since its last answer, it still has.
+spec fn has_had_no_answer(before: Session?, after: Session?) -> Bool {
+  earlier = before else return true
+  after is some(later)
+    and later.id == earlier.id
+    and later.company.answered == earlier.company.answered
+    and (earlier.company.woke is none or later.company.woke is not none)
 }
 
 // A pong from a peer's own session, old or new, makes it together, unless it answers a ping from

@@ -259,20 +259,17 @@ pub fn Session.report(self) -> Report {
   }
 }
 
-// This player hasn't reached the bar, and has at least `notice` microseconds to play before it. One
-// whose `lag_ms` is below -5000 counts as being where its timeline is.
+// This player hasn't reached the bar, and has at least `notice` microseconds to play before it, as
+// does its timeline. One whose `lag_ms` is below -5000 counts only by its timeline.
 pub spec fn gives_notice(timeline: Timeline, bar: Bar, player: Place, notice: Int) -> Bool {
   played = timeline.time_at(player.position)
-  if player.elapsed - played <= -5001 * millisecond {
-    timeline.start_of(bar) >= player.elapsed + notice
-  } else {
-    bar > player.position.bar and timeline.start_of(bar) >= played + notice
-  }
+  if timeline.start_of(bar) < player.elapsed + notice { return false }
+  player.elapsed - played <= -5001 * millisecond
+    or bar > player.position.bar and timeline.start_of(bar) >= played + notice
 }
 
-// A change for this bar gives `notice` on the `known` timeline, and to this player and the
-// `others`, who may be ahead of the timeline while they ease off. No change is waiting at a later
-// bar.
+// A change for this bar gives `notice` on the `known` timeline to this player and the `others`. No
+// change is waiting at a later bar.
 pub spec fn Session.is_far_enough(
   self,
   known: Score,
@@ -280,8 +277,7 @@ pub spec fn Session.is_far_enough(
   notice: Int,
   others: [Place],
 ) -> Bool {
-  known.timeline.start_of(bar) >= @elapsed() + notice
-    and gives_notice(known.timeline, bar, @place(), notice)
+  gives_notice(known.timeline, bar, @place(), notice)
     and (every other in others { gives_notice(known.timeline, bar, other, notice) })
     and every change in known.changes { change.bar <= bar }
 }
@@ -296,7 +292,7 @@ fn earliest_for(timeline: Timeline, player: Place, notice: Micros) -> Int {
   played = timeline.time_at(player.position)
   if (player.elapsed - played) / millisecond < -far_ahead_ms { return player.elapsed + notice }
   proof starts_are_in_order(timeline, player.position.bar)
-  max(played + notice, timeline.start_of(player.position.bar) + 1)
+  max(max(played, player.elapsed) + notice, timeline.start_of(player.position.bar) + 1)
 }
 
 // Returns the first barline that's far enough ahead, or none if even the last one isn't.
@@ -306,12 +302,11 @@ fn Session.next_barline(self, notice: Micros, others: [Place]) -> Bar? {
   }
 
   timeline = @score.timeline
-  var earliest = max(@elapsed() + notice, earliest_for(timeline, @place(), notice))
+  var earliest = earliest_for(timeline, @place(), notice)
   for at, other in others {
     invariant every bar: Bar {
       (timeline.start_of(bar) >= earliest)
-        == (timeline.start_of(bar) >= @elapsed() + notice
-          and gives_notice(timeline, bar, @place(), notice)
+        == (gives_notice(timeline, bar, @place(), notice)
           and every done in others[..at] { gives_notice(timeline, bar, done, notice) })
     }
 

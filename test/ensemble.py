@@ -34,8 +34,8 @@ wait_until("Ann starts", lambda: ann.ask("start 240 4") == "ok bar=1\n")
 wait_until("the others join", lambda: are_together(band))
 
 # Ann and Cat propose for one barline, and neither can hear the other until it has passed.
-relay.is_cut = True
 wait_until("a bar is under way", lambda: 1.5 < ann.where()["beat"] < 2)
+relay.is_cut = True
 bar = max(int(peer.ask(f"tempo {tempo}").split("=")[1]) for peer, tempo in [(ann, 200), (cat, 280)])
 assert cat.ask("meter 3").startswith("ok ")
 wait_until("the barline has passed", lambda: ann.where()["bar"] > bar)
