@@ -1,6 +1,6 @@
 // These tests run the real main on a simulated network and clock.
 import server/scenarios {
-  checkpoint, send_sigterm, udp_connect_to, udp_listen_at, wait, write_bytes,
+  checkpoint, move_clock, send_sigterm, udp_connect_to, udp_listen_at, wait, write_bytes,
 }
 import ./ballot { Proposal, tally }
 import ./music { Position, Pulse }
@@ -89,6 +89,24 @@ test "a peer joins only with all the changes, and tells its neighbor of its own"
     :changes(changes) = message else panic("it sent a pong")
     expect changes.session == their_session
     expect changes.proposals.map(change => (change.bar, change.setting)) == [(22, :meter(3))]
+  })
+}
+
+test "a peer whose calendar gains on its steady clock takes that for a sleep" {
+  with_server(() => {
+    udp_listen_at("neighbor", 7001)
+    expect hear() is :hello
+    tell(:hello)
+    play_along(6, checkpoint().at, [])
+    expect ask("tempo 100").starts_with("ok ")
+    move_clock(10m)
+    expect ask("tempo 60").starts_with("refused listening: ")
+
+    // The neighbor never answers again.
+    wait(12s)
+    expect ask("tempo 60").starts_with("refused cut_off: ")
+    wait(50s)
+    expect ask("tempo 60").starts_with("ok ")
   })
 }
 
