@@ -101,7 +101,13 @@ fn Node.watch_for_sleep(edit self, reading: Reading) {
   claim if old @last_reading is some(earlier) and reading.shows_sleep_since(earlier) {
     every _, link in @links { link.is_stale(reading.steady) == link.is_up(reading.steady) }
   } else {
-    identical(@links, old @links)
+    identical(@links, old @links) and identical(@session, old @session)
+  }
+
+  claim if old @last_reading is some(earlier)
+      and reading.shows_sleep_since(earlier)
+      and @session is some(playing) {
+    playing.company.woke == reading.steady and playing.company.resumed == reading.steady
   }
 
   if @last_reading is some(earlier) and reading.shows_sleep_since(earlier) {

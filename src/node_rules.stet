@@ -72,8 +72,9 @@ spec fn tells(
 }
 
 // A playing peer is in the same session, and if it had slept since its last answer, it still has.
+// One that has just started has no company.
 spec fn has_had_no_answer(before: Session?, after: Session?) -> Bool {
-  earlier = before else return true
+  earlier = before else return after?.company.answered is none and after?.company.woke is none
   after is some(later)
     and later.id == earlier.id
     and later.company.answered == earlier.company.answered
