@@ -1,16 +1,7 @@
 # Notes
 
 ## Open questions
-- **May a peer that's very far out of step jump?** The spec allows no jump, so the loser of two sessions
-  catches up or eases off gradually, and its changes are dropped. A gap of a minute takes four to close.
-  For now, restarting the peer makes it jump.
-- **Should notice allow for links further off?** It allows only for the proposer's own. A player who's over
-  a second away by relays can miss the barline, against rule 4, as with four links of 300 ms. Naming
-  everyone with `--peer` avoids that. The alternative is longer notice for all.
-- **How exact must the tempo be?** A pong is longer than a ping, so on a thin link each end takes the other
-  to be behind. They stay together, but run about 0.1% slow at 1 Mbit/s, which would show against a
-  recording. Padding the pings should mend that, for more traffic.
-- **Who may take part.** The spec names no sign-in, so anyone who can reach the peers' port may.
+None. README.md's Limits says where rules 4 and 6 stop.
 
 ## Rules that must always hold
 1. My bar and beat never move backward.

@@ -66,6 +66,20 @@ the four messages: `hello`, `ping`, `pong` and `changes`.
   position, and catches up or eases off.
 - **Playing.** The position is never set, only advanced, at 75% to 125% of the tempo.
 
+## Limits
+- **No peer jumps,** however far out it is. A gap of a minute takes four to close. Restarting the peer is
+  the quick way back.
+- **Notice allows only for the proposer's own links.** A player who's over a second away by relays can miss
+  the barline, as with four links of 300 ms. Naming everyone with `--peer` avoids that.
+- **A thin link may run slightly slow.** The players stay together, but lose about 0.1% at 1 Mbit/s, which
+  would show against a recording.
+- **There's no sign-in.** Anyone who can reach the peers' port may take part.
+- **Of two groups that meet, the earlier start wins,** whatever their sizes. Two laptops that slept through a
+  restart are a group once they hear each other, and so are a stray and a newcomer who has joined it.
+- **A change that was accepted counts from its own barline,** however late the others hear of it. So one
+  that's accepted just as an outage begins, or after its first minute, can still leave them far out of step.
+  So can one from two players who are cut off together.
+
 ## What's proved, and what's tested
 The numbers are those of the rules in NOTES.md.
 
@@ -84,14 +98,14 @@ Proved:
   start, tempo and meter: those of the latest winners at or before it, or else the opening's. A bar that
   has already begun keeps its meter. Which of two rivals wins is only tested.
 - **Notice (4, 9).** A proposal goes to the first barline that's a second and twice the slowest link's
-  round trip ahead of the proposer and each neighbor whose link is up, by both their last positions and their
-  timelines. It's never in a bar that one of those has reached, or before a waiting change. A player whose `lag_ms` is
-  below -5000 counts only by its timeline, so its position delays nothing. The proposal becomes the
-  proposer's winner there, and is sent on each link that's up. Once playing, a peer refuses one only for
-  lack of room, while it's cut off, or while it's measuring its links after a sleep, which is only tested to
-  begin and end when it should. All this is on the timeline that the proposer knows. A link's round trip
-  counts as at least its latest, and how slower ones fade is only tested. So is whether the news arrives in
-  time.
+  round trip ahead of the proposer and of each neighbor whose link is up, by both their last positions and
+  their timelines. It's never in a bar that one of those has reached, or before a waiting change. But a
+  player whose `lag_ms` is below -5000 counts only by its timeline, so its position delays nothing. The
+  proposal becomes the proposer's winner there, and is sent on each link that's up. Once playing, a peer
+  refuses one only for lack of room, while it's cut off, or while it's measuring its links after a sleep,
+  which is only tested to begin and end when it should. All this, lags too, is on the timeline that the
+  proposer knows. A link's round trip counts as at least its latest, and how slower ones fade is only
+  tested. So is whether the news arrives in time.
 - **Cut off (4).** A peer that has had an answer in its session, and is alone, accepts and sends no change
   until 60 seconds after that answer, or after a waking that it has noticed since. One that has had none is
   never cut off.
@@ -102,12 +116,13 @@ Proved:
   a peer that's still joining hears and resends. Different winners are taken to have different digests,
   which is 53 bits of hash, and not a proof.
 - **No stray takes over (7).** A peer that's together leaves its session only for an earlier one, on a pong
-  whose sender was together too. Any pong from its own session makes it together for three seconds, apart
-  from one to a ping from before a sleep or a freeze, and its own pongs give its real standing. That a sleep
-  or a freeze is noticed is only tested.
-- **The steps of falling in (6).** A peer joins a session when, and only when, that outranks its own and any
-  other on offer, and it has the neighbor's clock and digest. Of two ranks, just one wins. A newcomer begins
-  exactly on the timeline as it estimates it. Only a pong from its own session steers a peer's clock.
+  that says that its sender is together too. Its own pongs give its real standing. Only an answer from its
+  own session makes it together, and each does for three seconds, unless the ping was from before a sleep or
+  a freeze. When it takes itself to have slept or frozen is only tested.
+- **The steps of falling in (6).** A peer joins a session when, and only when, it has a neighbor's clock and
+  digest, the neighbor outranks it as it stood when it asked, and no other session on offer ranks higher. Of
+  two peers that agree on each other's standing, just one wins. A newcomer begins exactly on the timeline as
+  it estimates it. Only a pong from its own session steers a peer's clock.
   - If one of the two is clearly less sure, and that could explain the gap, it alone moves. No pong adds to
     its doubt, and each such move lessens it. That a sleep is noticed, and adds doubt, is only tested.
   - Otherwise, if they're far apart, the one that's ahead stays put, and the other goes the whole way once a
@@ -121,6 +136,7 @@ Proved:
   `panic`: that no session lasts for ten billion bars.
 
 Only tested: that those steps bring everyone to one timeline (5) and one session (8), and that someone who
-joins, restarts or wakes doesn't disturb the rest (6). So is when `start` is refused.
-Simulated ensembles try those with drifting clocks, loss, repeats, outages, stalls, freezes, lopsided links
-and rival starts. The scripts in test/ run real peers over a lossy network, and at their quotas.
+joins, restarts or wakes doesn't disturb the rest (6), within the limits above. So is when `start` is
+refused. Simulated ensembles try those with drifting clocks, loss, repeats, outages, stalls, freezes, lopsided
+links and rival starts. The scripts in test/ run real peers over a lossy network, through a freeze, and at
+their quotas. Sleeps are only simulated.
