@@ -11,7 +11,7 @@ pub table Refusal | explanation: Str {
   bad_meter       | "a meter is a whole number from 1 to 64"
   bad_arguments   | "write start TEMPO METER, tempo TEMPO, meter METER or where"
   listening       | "this peer is still listening for the others, so try again in a moment"
-  cut_off         | "this peer has lost touch with the others, who wouldn't hear of a change in time"
+  cut_off         | "this peer has lost touch with the others, who would hear of it too late"
   already_started | "the ensemble is already playing"
   not_started     | "nobody is playing yet"
   full            | "the session has no room for another change"

@@ -573,7 +573,7 @@ test "a waker whose only neighbor is still catching up goes by that neighbor's t
   expect_heard_in_time(6502, 6498, outage: each(9601, 15_000), latency: 32, seed: 0)
 }
 
-test "a waker whose neighbors have gone listens for ten seconds, and is cut off until a minute after it woke" {
+test "a waker whose neighbors have gone may propose again a minute after it woke" {
   var band = playing_band(2)
   band.players[0].is_cut_off = true
   band.put_to_sleep(1, 5s)

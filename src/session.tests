@@ -21,7 +21,7 @@ test "a second thought replaces the first, even if that gave more notice" {
 }
 
 // It's in bar 11 when it hears that the bars since the first were slower.
-test "a player who is ahead of the timeline skips the bars that it has played, unless it's far ahead" {
+test "a player doesn't propose a bar that it has already played, unless it's far ahead" {
   (tempo, lag_ms, bar) = each((100, -3600, 12), (30, -54_000, 5))
   var session = started()
   session.play_until(20 * second)
