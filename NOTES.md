@@ -1,7 +1,10 @@
 # Notes
 
 ## Open questions
-None. README.md's Limits says where rules 4 and 6 stop.
+- Should a plan that takes all 20,000 places make room for a change that's made now? Rule 12 suggests so,
+  but that would drop a planned change that got `ok`, against rule 10. For now the new one is `full`.
+
+README.md's Limits says where rules 4, 6, 10 and 11 stop.
 
 ## Rules that must always hold
 1. My bar and beat never move backward.
@@ -14,6 +17,9 @@ None. README.md's Limits says where rules 4 and 6 stop.
 7. Players who are together never leave their session for one who's alone.
 8. Sessions that meet end as one, and nobody keeps swapping between them.
 9. A player who's far ahead never delays our changes.
+10. A planned change goes to exactly the bar that I named, with notice, or it's refused.
+11. A change that I've seen cancelled never comes back, whatever arrives late and whoever rejoins.
+12. However long our plan is, it never holds up a change that we make now, or the news of it.
 
 ## Other rules
 - A peer never starts the music by itself. It refuses `start` for two seconds after it's launched or
@@ -27,8 +33,10 @@ None. README.md's Limits says where rules 4 and 6 stop.
 - `ok` means that a change was proposed. A rival for the same barline may still win.
 - A bar that has begun keeps its number of beats. A late meter applies from the next bar, and a late
   tempo at once.
-- A proposal is never put before a change that's already waiting, or in a bar that a neighbor has reported
-  reaching, unless that neighbor is far ahead. The proposer judges that by the changes that it has heard.
+- No change or cancellation is put in a bar that a neighbor has reported reaching, unless that neighbor is
+  far ahead. A plain change is never put before a waiting plain one that's the winner at its barline. The
+  proposer judges both by the changes that it has heard.
+- `plan`, `next_meter` and `next_tempo` count from the bar that this peer is playing, even if it's out of step.
 - A peer whose machine slept also catches up gradually, which takes four times as long as it slept.
 - A peer that has woken refuses changes as `listening` until it has measured its links again. That takes
   about a second, or up to ten if a neighbor doesn't answer. It knows that it slept when its calendar
@@ -45,7 +53,8 @@ None. README.md's Limits says where rules 4 and 6 stop.
   join them too, it puts about 10 ms between the ends of each.
 - A datagram that doesn't begin with a command's word gets no reply.
 - A peer keeps up to 64 links, and forgets one after ten seconds of silence. Alone, it plays on.
-- A session holds 20,000 changes, and keeps the earliest. After that, a change for a new barline is
-  refused as `full`. A newcomer takes about 16 seconds to fetch that many.
+- A session holds 20,000 changes, counting cancelled ones, and keeps the earliest. After that, a change can
+  still be replaced or cancelled, but a new one is refused as `full`. So is any, if not even the last bar
+  would give notice. A newcomer takes about 16 seconds to fetch 20,000.
 - Nothing is saved. A session ends when its last peer stops, and can't be joined or kept in time after
   ten years.
