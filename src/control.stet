@@ -50,7 +50,7 @@ fn position_line(report: Report, peers: Int) -> Text {
   beat = Thousandths.units(1000 + report.position.ticks / (ticks_per_beat / 1000))
   "position bar={report.position.bar} beat={beat} meter={report.position.meter}"
     + " tempo={report.tempo} pace={report.pace} lag_ms={report.lag / millisecond}"
-    + " peers={peers}\n"
+    + " peers={peers} next_meter={report.next.meter} next_tempo={report.next.tempo}\n"
 }
 
 pub fn Reply.line(self) -> Text {

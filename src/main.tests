@@ -131,7 +131,9 @@ test "the music starts once, and runs at its tempo" {
     wait(5s)
     line = ask("where")
     expect line.starts_with("position bar=3 beat=3.00")  // The datagrams take a few milliseconds.
-    expect line.ends_with(" meter=4 tempo=120.000 pace=120.000 lag_ms=0 peers=0\n")
+    expect line.ends_with(
+      " meter=4 tempo=120.000 pace=120.000 lag_ms=0 peers=0 next_meter=4 next_tempo=120.000\n"
+    )
     expect ask("start 90 3").starts_with("refused already_started: ")
   })
 }
@@ -157,6 +159,22 @@ test "the sequencer is told the position every 20 ms" {
     for beat in ["1.020", "1.040", "1.060"] {
       line = write_bytes("sequencer", [], 1s).bytes().utf8_lossy()
       expect line.starts_with("position bar=1 beat={beat} ")
+    }
+  })
+}
+
+test "the sequencer is told of a change during the bar before it" {
+  with_server(() => {
+    expect ask("start 120 4") == "ok bar=1\n"
+    wait(1500ms)
+    expect ask("tempo 60") == "ok bar=3\n"
+    expect ask("meter 7") == "ok bar=3\n"
+    expect ask("where").ends_with(" next_meter=4 next_tempo=120.000\n")
+    wait(500ms)
+    udp_listen_at("sequencer", 9000)
+    for line in [ask("where"), write_bytes("sequencer", [], 1s).bytes().utf8_lossy()] {
+      expect line.starts_with("position bar=2 ") and line.contains(" meter=4 tempo=120.000 ")
+      expect line.ends_with(" next_meter=7 next_tempo=60.000\n")
     }
   })
 }

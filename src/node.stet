@@ -82,7 +82,9 @@ pub fn Node.obey(
 
   claim old @session is none or has_held_course(old @session, @session)
   claim if command is :locate and @session is some(playing) {
-    result.0 is :position(report, _) and report.position == playing.playhead.position
+    result.0 is :position(report, _)
+      and report.position == playing.playhead.position
+      and report.next == playing.report().next
   }
 
   @watch_for_sleep(Reading { steady: now, date })

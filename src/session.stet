@@ -105,6 +105,7 @@ pub data Report {
   tempo: Tempo,
   pace: Thousandths,  // the tempo, with any catching up or easing off
   lag: Int,           // microseconds behind the timeline
+  next: Pulse,        // of the next bar
 }
 
 pub type Session {
@@ -250,12 +251,17 @@ pub fn Session.report(self) -> Report {
   claim result.position == @playhead.position
   claim result.tempo == @score.timeline.pulse_at(result.position.bar).tempo
   claim 3 * result.tempo.units <= 4 * result.pace.units <= 5 * result.tempo.units
+  claim if result.position.bar < max_bar {
+    result.next == @score.timeline.pulse_at(result.position.bar + 1)
+  }
 
   Report {
     position: @playhead.position,
     tempo: @score.timeline.pulse_at(@playhead.position.bar).tempo,
     pace: @playhead.pace(@score.timeline, @bearing.origin),
     lag: @playhead.lag(@score.timeline, @bearing.origin),
+    // Nothing changes after the last bar.
+    next: @score.timeline.pulse_at(min(@playhead.position.bar + 1, max_bar)),
   }
 }
 
