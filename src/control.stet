@@ -1,15 +1,17 @@
 // The text that a sequencer and its peer exchange, one line to a datagram.
 import ./ballot { Setting }
 import ./clock { millisecond }
+import ./listing { Listing }
 import ./music { Bar, Meter, Pulse, Tempo, Thousandths, ticks_per_beat }
 import ./session { Report }
 
-pub type Command = locate | start(Pulse) | propose(Setting)
+pub type Command = locate | start(Pulse) | propose(Setting) | list(first: Bar?)
 
 pub table Refusal | explanation: Str {
   bad_tempo       | "a tempo is from 10 to 1000, with at most three decimal places"
   bad_meter       | "a meter is a whole number from 1 to 64"
-  bad_arguments   | "write start TEMPO METER, tempo TEMPO, meter METER or where"
+  bad_bar         | "a bar is a whole number from 1 to 10000000000"
+  bad_arguments   | "write start TEMPO METER, tempo TEMPO, meter METER, plan [BAR] or where"
   listening       | "this peer is still listening for the others, so try again in a moment"
   cut_off         | "this peer has lost touch with the others, who would hear of it too late"
   already_started | "the ensemble is already playing"
@@ -20,6 +22,7 @@ pub table Refusal | explanation: Str {
 pub type Reply =
   | waiting(peers: Int)
   | position(Report, peers: Int)
+  | changes(Listing)
   | accepted(Bar)
   | refused(Refusal)
 
@@ -31,6 +34,10 @@ fn parse_meter(word: Str) -> Meter fails Refusal {
   Meter.of(word.to_int() else fail :bad_meter) else fail :bad_meter
 }
 
+fn parse_bar(word: Str) -> Bar fails Refusal {
+  Bar.of(word.to_int() else fail :bad_bar) else fail :bad_bar
+}
+
 // Returns none for anything that doesn't begin as a command does. That gets no reply, so that two
 // programs can't answer each other's complaints forever.
 pub fn parse(datagram: [u8]) -> Command? fails Refusal {
@@ -40,7 +47,9 @@ pub fn parse(datagram: [u8]) -> Command? fails Refusal {
       :start(Pulse { tempo: parse_tempo(tempo), meter: parse_meter(meter) })
     ["tempo", tempo] => :propose(:tempo(parse_tempo(tempo)))
     ["meter", meter] => :propose(:meter(parse_meter(meter)))
-    ["where" | "start" | "tempo" | "meter", ..] => fail :bad_arguments
+    ["plan"] => :list(none)
+    ["plan", bar] => :list(parse_bar(bar))
+    ["where" | "start" | "tempo" | "meter" | "plan", ..] => fail :bad_arguments
     else => none
   }
 }
@@ -53,10 +62,24 @@ fn position_line(report: Report, peers: Int) -> Text {
     + " peers={peers} next_meter={report.next.meter} next_tempo={report.next.tempo}\n"
 }
 
+fn changes_line(listing: Listing) -> Text {
+  var line = "changes"
+  for change in listing.changes {
+    match change.setting {
+      :tempo(tempo) => line.add(" {change.bar}:tempo={tempo}")
+      :meter(meter) => line.add(" {change.bar}:meter={meter}")
+    }
+  }
+
+  if listing.more is some(bar) { line.add(" more={bar}") }
+  line + "\n"
+}
+
 pub fn Reply.line(self) -> Text {
   match self {
     :waiting(peers) => "waiting peers={peers}\n"
     :position(report, peers) => position_line(report, peers)
+    :changes(listing) => changes_line(listing)
     :accepted(bar) => "ok bar={bar}\n"
     :refused(refusal) => "refused {refusal.name}: {refusal.explanation}\n"
   }

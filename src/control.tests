@@ -1,4 +1,5 @@
-import ./music { Position }
+import ./ballot { Proposal }
+import ./music { Position, max_bar }
 
 test "a tempo and a meter are checked as they come in" {
   expect parse("start 10 1") == :start(Pulse { tempo: 10, meter: 1 })
@@ -6,6 +7,23 @@ test "a tempo and a meter are checked as they come in" {
   expect parse("start {each("9.999", "1000.001", "-120", "99.0001", "fast")} 4") fails :bad_tempo
   expect parse("start 120 {each("0", "65", "3.5", "99999999999999999999")}") fails :bad_meter
   expect parse(each("start 120", "where now", "tempo", "meter 3 4")) fails :bad_arguments
+}
+
+test "a bar is checked as it comes in" {
+  expect parse("plan 1") == :list(1) and parse("plan 10000000000") == :list(10_000_000_000)
+  expect parse("plan {each("x", "0", "-1", "2.5", "10000000001")}") fails :bad_bar
+  expect parse(each("plan 1 2", "plan x y")) fails :bad_arguments
+}
+
+test "the longest listing names the next bar, and fits any path" {
+  changes = List.filled_by(42, i => {
+    setting: Setting = if i % 2 == 0 { :tempo(1000) } else { :meter(64) }
+    Proposal { bar: max_bar - 20 + i / 2, setting, revision: 0, author: 1 }
+  })
+
+  line = Reply.changes(Listing.new(changes, 1)).line()
+  expect line.ends_with(" 9999999999:tempo=1000.000 9999999999:meter=64 more=10000000000\n")
+  expect line.size <= 1232
 }
 
 test "no reply is taken for a command" (reply: Reply) { expect parse(reply.line()) is none }

@@ -152,6 +152,20 @@ test "a new tempo and meter wait for their barline" {
   })
 }
 
+test "plan lists the changes after this bar, or from any other" {
+  with_server(() => {
+    expect ask(each("plan", "plan 1")).starts_with("refused not_started: ")
+    expect ask("start 120 4") == "ok bar=1\n"
+    expect ask("plan") == "changes\n"
+    expect ask("meter 4") == "ok bar=2\n"
+    expect ask("tempo 132.5") == "ok bar=2\n"
+    expect ask("plan") == "changes 2:tempo=132.500 2:meter=4\n"
+    wait(2s)
+    expect ask("plan") == "changes\n" and ask("plan 3") == "changes\n"
+    expect ask("plan 2") == "changes 2:tempo=132.500 2:meter=4\n"
+  })
+}
+
 test "the sequencer is told the position every 20 ms" {
   with_server(() => {
     expect ask("start 60 4") == "ok bar=1\n"

@@ -6,6 +6,7 @@ import ./ballot { Ballot, PeerId, Proposal, Setting, Slot }
 import ./clock { Bearing, Estimate, Micros, Origin, Reading, millisecond, second }
 import ./control { Command, Reply }
 import ./link { Link }
+import ./listing { Listing }
 import ./music { Bar, is_at_or_after, max_bar }
 import ./playhead { has_played_on }
 import ./score { Score, max_changes }
@@ -93,6 +94,7 @@ pub fn Node.obey(
     :locate => (@locate(now), [])
     :start(opening) => (@start(SessionId { started: date, founder: @id, opening }, now), [])
     :propose(setting) => @propose(setting, now)
+    :list(first) => (@list(first), [])
   }
 }
 
@@ -128,6 +130,12 @@ fn Node.locate(self, now: Micros) -> Reply {
   peers = @links.count((_, link) => link.is_up(now))
   playing = @session else return :waiting(peers)
   :position(playing.report(), peers)
+}
+
+fn Node.list(self, first: Bar?) -> Reply {
+  playing = @session else return :refused(:not_started)
+  next_bar: Int = playing.playhead.position.bar + 1
+  :changes(Listing.new(playing.score.changes, first else next_bar))
 }
 
 // Others may be playing, who haven't yet had the time to say so.
