@@ -15,12 +15,18 @@ pub data Proposal {
   setting: Setting,
   revision: Revision,  // one more than that of the proposal which its author knowingly replaced
   author: PeerId,
+  is_planned: Bool = false,  // Its author named the bar.
 }
+
+// A plain change is one that was asked for as soon as possible.
+pub fn Proposal.is_plain(self) -> Bool { not @is_planned }
 
 // What proposals compete for. A barline has two slots, so its tempo and meter can both change.
 pub data Slot { bar: Bar, is_meter: Bool }
 
-pub fn Proposal.slot(self) -> Slot { Slot { bar: @bar, is_meter: @setting is :meter(_) } }
+pub fn Setting.slot_at(self, bar: Bar) -> Slot { Slot { bar, is_meter: self is :meter(_) } }
+
+pub fn Proposal.slot(self) -> Slot { @setting.slot_at(@bar) }
 
 // The order in which changes take effect.
 pub fn Slot.rank(self) -> Int {
@@ -37,7 +43,8 @@ fn Setting.amount(self) -> Int {
 }
 
 pub fn Proposal.beats(self, rival: Proposal) -> Bool {
-  (@revision, @author, @setting.amount()) > (rival.revision, rival.author, rival.setting.amount())
+  (@revision, @author, @setting.amount(), @is_planned)
+    > (rival.revision, rival.author, rival.setting.amount(), rival.is_planned)
 }
 
 // A hash of a ballot's winners, which doesn't depend on their order.
@@ -46,7 +53,7 @@ pub type Digest = u64
 // Like an id, it has 53 bits.
 fn Proposal.digest(self) -> Digest {
   kind = if @setting is :meter(_) { "meter" } else { "tempo" }
-  xxh.xxh64("{@bar} {kind} {@setting.amount()} {@revision} {@author}") >> 11
+  xxh.xxh64("{@bar} {kind} {@setting.amount()} {@revision} {@author} {@is_planned}") >> 11
 }
 
 // Its claims leave only one possible set of winners for what it has heard, as `same_winners` shows.

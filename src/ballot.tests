@@ -38,6 +38,7 @@ test "any difference in a winner shows in the digest" {
     proposal(5, :meter(4)),
     proposal(5, :meter(3), revision: 1),
     proposal(5, :meter(3), author: 2),
+    Proposal { ..proposal(5, :meter(3)), is_planned: true },
   )
   expect tally([other]).digest != tally([proposal(5, :meter(3))]).digest
 }

@@ -93,12 +93,17 @@ fn Band.send_all(edit self, from: Int, all: [Outgoing]) {
 
 // Gives a player a line from its sequencer.
 pub fn Band.command(edit self, who: Int, line: Str) -> Reply {
-  command = control.parse(line) else panic("that's not a command")
+  parsed = control.parse(line) catch refusal { return :refused(refusal) }
+  command = parsed else panic("that's not a command")
   edit player = @players[who]
   date = Moment.from_ms(@now / millisecond) + player.calendar_error
   (reply, news) = player.node.obey(command, player.clock, date)
   @send_all(who, news)
   reply
+}
+
+pub fn Band.expect_refused(edit self, who: Int, line: Str, reason: Str) {
+  expect @command(who, line).line().starts_with("refused {reason}: ")
 }
 
 pub fn Band.report(edit self, who: Int) -> Report? {

@@ -5,13 +5,16 @@ import ./listing { Listing }
 import ./music { Bar, Meter, Pulse, Tempo, Thousandths, ticks_per_beat }
 import ./session { Report }
 
-pub type Command = locate | start(Pulse) | propose(Setting) | list(first: Bar?)
+pub type Command = locate | start(Pulse) | propose(Setting, named: Bar?) | list(first: Bar?)
+
+const usage =
+  "write start TEMPO METER, tempo TEMPO [at BAR], meter METER [at BAR]," + " plan [BAR] or where"
 
 pub table Refusal | explanation: Str {
   bad_tempo       | "a tempo is from 10 to 1000, with at most three decimal places"
   bad_meter       | "a meter is a whole number from 1 to 64"
   bad_bar         | "a bar is a whole number from 1 to 10000000000"
-  bad_arguments   | "write start TEMPO METER, tempo TEMPO, meter METER, plan [BAR] or where"
+  bad_arguments   | usage
   listening       | "this peer is still listening for the others, so try again in a moment"
   cut_off         | "this peer has lost touch with the others, who would hear of it too late"
   already_started | "the ensemble is already playing"
@@ -24,6 +27,7 @@ pub type Reply =
   | position(Report, peers: Int)
   | changes(Listing)
   | accepted(Bar)
+  | too_soon(earliest: Bar)
   | refused(Refusal)
 
 fn parse_tempo(word: Str) -> Tempo fails Refusal {
@@ -45,8 +49,10 @@ pub fn parse(datagram: [u8]) -> Command? fails Refusal {
     ["where"] => :locate
     ["start", tempo, meter] =>
       :start(Pulse { tempo: parse_tempo(tempo), meter: parse_meter(meter) })
-    ["tempo", tempo] => :propose(:tempo(parse_tempo(tempo)))
-    ["meter", meter] => :propose(:meter(parse_meter(meter)))
+    ["tempo", tempo] => :propose(:tempo(parse_tempo(tempo)), none)
+    ["meter", meter] => :propose(:meter(parse_meter(meter)), none)
+    ["tempo", tempo, "at", bar] => :propose(:tempo(parse_tempo(tempo)), parse_bar(bar))
+    ["meter", meter, "at", bar] => :propose(:meter(parse_meter(meter)), parse_bar(bar))
     ["plan"] => :list(none)
     ["plan", bar] => :list(parse_bar(bar))
     ["where" | "start" | "tempo" | "meter" | "plan", ..] => fail :bad_arguments
@@ -81,6 +87,7 @@ pub fn Reply.line(self) -> Text {
     :position(report, peers) => position_line(report, peers)
     :changes(listing) => changes_line(listing)
     :accepted(bar) => "ok bar={bar}\n"
+    :too_soon(bar) => "refused too_soon: that bar gives too little notice, earliest={bar}\n"
     :refused(refusal) => "refused {refusal.name}: {refusal.explanation}\n"
   }
 }

@@ -2,7 +2,7 @@
 part node_rules
 
 import net
-import ./ballot { Ballot, PeerId, Proposal, Setting, Slot }
+import ./ballot { Ballot, PeerId, Proposal, Setting }
 import ./clock { Bearing, Estimate, Micros, Origin, Reading, millisecond, second }
 import ./control { Command, Reply }
 import ./link { Link }
@@ -77,8 +77,8 @@ pub fn Node.obey(
     @session?.playhead.time == max(now, before.playhead.time)
   }
 
-  claim if command is :propose(setting) {
-    @has_proposed(old @session?.score, setting, now, result.0, result.1)
+  claim if command is :propose(setting, named) {
+    @has_proposed(old @session?.score, setting, named, now, result.0, result.1)
   }
 
   claim old @session is none or has_held_course(old @session, @session)
@@ -93,7 +93,7 @@ pub fn Node.obey(
   match command {
     :locate => (@locate(now), [])
     :start(opening) => (@start(SessionId { started: date, founder: @id, opening }, now), [])
-    :propose(setting) => @propose(setting, now)
+    :propose(setting, named) => @propose(setting, named, now)
     :list(first) => (@list(first), [])
   }
 }
@@ -164,17 +164,22 @@ fn Node.notice(self) -> Micros {
   notice
 }
 
-fn Node.propose(edit self, setting: Setting, now: Micros) -> (Reply, List<Outgoing>) {
-  claim @has_proposed(old @session?.score, setting, now, result.0, result.1)
+fn Node.propose(edit self, setting: Setting, named: Bar?, now: Micros) -> (Reply, List<Outgoing>) {
+  claim @has_proposed(old @session?.score, setting, named, now, result.0, result.1)
 
   if @is_out_of_touch(now) { return (:refused(:listening), []) }
   notice = @notice()
   edit playing = @session else return (:refused(:not_started), [])
   if playing.company.is_cut_off(now) { return (:refused(:cut_off), []) }
   others = @links.filter_map((_, link) => link.status_in(playing.id, now)?.place())
-  proposal = playing.propose(setting, @id, notice, others) else return (:refused(:full), [])
-  news = Changes { session: playing.id, proposals: [proposal] }
-  (:accepted(proposal.bar), @spread(news, none, now))
+  match playing.propose(setting, @id, notice, others, named) {
+    :proposed(proposal) => {
+      news = Changes { session: playing.id, proposals: [proposal] }
+      (:accepted(proposal.bar), @spread(news, none, now))
+    }
+    :too_soon(earliest) => (:too_soon(earliest), [])
+    :full => (:refused(:full), [])
+  }
 }
 
 // Passes news on at once, since not every peer is linked to every other.

@@ -376,12 +376,12 @@ test "whatever happens on a bad network, everyone ends up on one timeline" (
 
 // The stranger answers pings properly, so that whatever else it says is believed.
 test "no packets can crash a peer, or make it send one that can't be read" (
-  lies: List<(Status, Micros, List<Proposal>, Setting)>,
+  lies: List<(Status, Micros, List<Proposal>, Setting, Bar)>,
 ) {
   stranger = fake_sender([10, 0, 0, 9], 7000)
   var node = Node.new(1, 0), now = 0
   _ = node.receive(stranger, Packet { from: 2, message: :hello }, now)
-  for (lie, clock, proposals, setting) in lies {
+  for (lie, clock, proposals, setting, bar) in lies {
     status = Status { ..lie, digest: ballot.tally(proposals).digest }
     changes = Changes { session: status.session, proposals }
     for round in 0..5 {
@@ -391,7 +391,10 @@ test "no packets can crash a peer, or make it send one that can't be read" (
       var sent = node.receive(stranger, Packet { from: 2, message: :pong(pong) }, now)
       sent += node.receive(stranger, Packet { from: 2, message: :changes(changes) }, now)
       sent += node.receive(stranger, Packet { from: 2, message: :ping(ping) }, now)
-      sent += node.obey(:propose(setting), now, Moment.epoch()).1
+      for command in [Command.propose(setting, none), :propose(setting, bar), :list(none)] {
+        sent += node.obey(command, now, Moment.epoch()).1
+      }
+
       expect sent.all(outgoing => wire.decode(outgoing.packet.encode()) == outgoing.packet)
     }
   }
@@ -967,10 +970,6 @@ test "a change waits for a player who's a little ahead, and never for one who's 
   if stray.lag > -4900 * millisecond { expect bar > stray.position.bar }
   band.run(500ms)
   for player in band.players { expect player.node.session?.score.changes.last()?.bar == bar }
-}
-
-fn Band.expect_refused(edit self, who: Int, line: Str, reason: Str) {
-  expect @command(who, line).line().starts_with("refused {reason}: ")
 }
 
 test "a player who's cut off proposes nothing until it's back" {

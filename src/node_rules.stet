@@ -21,11 +21,40 @@ spec fn Node.is_far_enough(self, known: Score, bar: Bar, now: Micros) -> Bool {
   }
 }
 
+// A planned change is at the bar that was `named`, with notice. A plain one is at the first bar
+// that gives notice and isn't before a plain winner, so nothing that's planned holds it up.
+spec fn Node.is_right_bar(self, known: Score, named: Bar?, chosen: Bar, now: Micros) -> Bool {
+  if named is some(bar) { return chosen == bar and @is_far_enough(known, bar, now) }
+  every bar: Bar {
+    (@is_far_enough(known, bar, now) and known.has_no_plain_after(bar)) == (chosen <= bar)
+  }
+}
+
+// The refusals that a peer may give while it's playing and in touch.
+spec fn Node.may_refuse(
+  self,
+  known: Score,
+  setting: Setting,
+  named: Bar?,
+  now: Micros,
+  reply: Reply,
+) -> Bool {
+  if not @is_far_enough(known, max_bar, now) { return reply == :refused(:full) }
+  chosen = named else return reply == :refused(:full) and known.is_full()
+  if not @is_far_enough(known, chosen, now) {
+    return reply is :too_soon(earliest)
+      and every bar: Bar { @is_far_enough(known, bar, now) == (earliest <= bar) }
+  }
+
+  reply == :refused(:full) and known.is_full_at(setting.slot_at(chosen))
+}
+
 // What has to be true once a sequencer has proposed a change to a peer that had the score `before`.
 spec fn Node.has_proposed(
   self,
   before: Score?,
   setting: Setting,
+  named: Bar?,
   now: Micros,
   reply: Reply,
   sent: [Outgoing],
@@ -40,17 +69,16 @@ spec fn Node.has_proposed(
     return reply == :refused(:cut_off) and identical(playing.score, known) and sent.is_empty()
   }
 
-  if reply == :refused(:full) {
-    return identical(playing.score, known)
-      and (known.is_full() or not @is_far_enough(known, max_bar, now))
-  }
+  :accepted(bar) = reply
+    else return @may_refuse(known, setting, named, now, reply)
+      and identical(playing.score, known)
+      and sent.is_empty()
 
-  :accepted(first) = reply else return false
-  winner = playing.score.ballot.winners.get(Slot { bar: first, is_meter: setting is :meter(_) })
-    else return false
+  winner = playing.score.ballot.winners.get(setting.slot_at(bar)) else return false
   winner.setting == setting
+    and winner.is_planned == (named is not none)
     and playing.score.ballot.heard == known.ballot.heard + [winner]
-    and (every bar: Bar { @is_far_enough(known, bar, now) == (first <= bar) })
+    and @is_right_bar(known, named, bar, now)
     and every address, link in @links {
       if link.is_up(now) { tells(sent, address, playing.id, winner) }
     }

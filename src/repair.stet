@@ -3,7 +3,7 @@
 import ./ballot { Proposal }
 import ./wire { page_size }
 
-const pages_per_round = 32
+const pages_per_round = 40
 
 pub type Repair { next_page: Size = 0 }
 

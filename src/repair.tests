@@ -1,5 +1,5 @@
 test "the latest change is in every round, and the rest all get their turn" {
-  size = each(1, 10, 11, 330, 331, 1005)
+  size = each(1, 8, 9, 10, 11, 328, 329, 330, 331, 1005)
   changes =
     List.filled_by(size, i => Proposal { bar: i + 1, setting: :meter(3), revision: 0, author: 1 })
   var repair = Repair.new(), bars = Set<Int>()

@@ -54,12 +54,41 @@ pub spec fn Score.is_full(self) -> Bool {
   @changes.size == max_changes or any change in @changes { change.revision == max_revision }
 }
 
-// Makes a proposal that beats any that's been heard for its slot, or none if there's no room.
-pub fn Score.draft(self, bar: Bar, setting: Setting, author: PeerId) -> Proposal? {
-  claim if result is some(draft) { draft.bar == bar and draft.setting == setting }
-  claim if result is some(draft) { @ballot.has_place_for(draft) } else { @is_full() }
+// It has no room for another proposal in this slot.
+pub spec fn Score.is_full_at(self, slot: Slot) -> Bool {
+  winner = @ballot.winners.get(slot) else return @changes.size == max_changes
+  winner.revision == max_revision
+}
 
-  first = Proposal { bar, setting, revision: 0, author }
+pub spec fn Score.has_no_plain_after(self, bar: Bar) -> Bool {
+  every change in @changes {
+    if change.is_plain() { change.bar <= bar }
+  }
+}
+
+// Returns bar 1 if no plain change is a winner.
+pub fn Score.latest_plain_bar(self) -> Bar {
+  claim every bar: Bar { @has_no_plain_after(bar) == (result <= bar) }
+
+  @changes.last_where(change => change.is_plain())?.bar else 1
+}
+
+// Makes a proposal that beats any that's been heard for its slot, or none if there's no room.
+pub fn Score.draft(
+  self,
+  bar: Bar,
+  setting: Setting,
+  author: PeerId,
+  is_planned: Bool,
+) -> Proposal? {
+  claim if result is some(draft) {
+    draft.bar == bar and draft.setting == setting and draft.is_planned == is_planned
+  }
+
+  claim if result is some(draft) { @ballot.has_place_for(draft) } else { @is_full() }
+  claim (result is none) == @is_full_at(setting.slot_at(bar))
+
+  first = Proposal { bar, setting, revision: 0, author, is_planned }
   if @ballot.winners.get(first.slot()) is some(rival) {
     return Proposal { ..first, revision: try Revision.of(rival.revision + 1) }
   }

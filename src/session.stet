@@ -108,6 +108,9 @@ pub data Report {
   next: Pulse,        // of the next bar
 }
 
+// What comes of proposing a change.
+pub type Outcome = proposed(Proposal) | too_soon(earliest: Bar) | full
+
 pub type Session {
   pub readonly id: SessionId,
   pub readonly score: Score,
@@ -274,8 +277,7 @@ pub spec fn gives_notice(timeline: Timeline, bar: Bar, player: Place, notice: In
     or bar > player.position.bar and timeline.start_of(bar) >= played + notice
 }
 
-// A change for this bar gives `notice` on the `known` timeline to this player and the `others`. No
-// change is waiting at a later bar.
+// A change for this bar gives `notice` on the `known` timeline to this player and the `others`.
 pub spec fn Session.is_far_enough(
   self,
   known: Score,
@@ -285,7 +287,6 @@ pub spec fn Session.is_far_enough(
 ) -> Bool {
   gives_notice(known.timeline, bar, @place(), notice)
     and (every other in others { gives_notice(known.timeline, bar, other, notice) })
-    and every change in known.changes { change.bar <= bar }
 }
 
 // The earliest time on the timeline that gives a player this much notice. In a bar that was begun
@@ -323,33 +324,57 @@ fn Session.next_barline(self, notice: Micros, others: [Place]) -> Bar? {
   first = if earliest <= 0 { 1 } else { (try timeline.bar_at(earliest - 1)) + 1 }
   proof starts_are_in_order(timeline, max(first - 1, 1))
   proof starts_are_in_order(timeline, first)
-
-  // A change that's already waiting at a later barline would undo this one.
-  max(first, @score.changes.last()?.bar else first)
+  first
 }
 
-// Proposes a change at the first barline that's far enough ahead. Returns none if there's no room.
+// Proposes a change for the `named` bar, or else for the first that it can have.
 pub fn Session.propose(
   edit self,
   setting: Setting,
   author: PeerId,
   notice: Micros,
   others: [Place] = [],
-) -> Proposal? {
+  named: Bar? = none,
+) -> Outcome {
   claim @id == old @id and @bearing == old @bearing
-  claim if result is some(proposal) {
+  claim result is :proposed(_) or identical(self, old self)
+  claim if result is :proposed(proposal) {
     proposal.setting == setting
+      and proposal.is_planned == (named is not none)
       and @score.ballot.winners.get(proposal.slot()) == proposal
       and @score.ballot.heard == old @score.ballot.heard + [proposal]
-      and every bar: Bar {
-        @is_far_enough(old @score, bar, notice, others) == (proposal.bar <= bar)
-      }
-  } else {
-    identical(self, old self)
-      and (@score.is_full() or not @is_far_enough(@score, max_bar, notice, others))
   }
 
-  proposal = try @score.draft(try @next_barline(notice, others), setting, author)
-  _ = @hear([proposal])
-  proposal
+  claim if result is :proposed(proposal) {
+    if named is some(bar) {
+      proposal.bar == bar and @is_far_enough(old @score, bar, notice, others)
+    } else {
+      every bar: Bar {
+        (@is_far_enough(old @score, bar, notice, others) and (old @score).has_no_plain_after(bar))
+          == (proposal.bar <= bar)
+      }
+    }
+  }
+
+  claim if result is :too_soon(earliest) {
+    named is some(early) and early < earliest and every bar: Bar {
+      @is_far_enough(@score, bar, notice, others) == (earliest <= bar)
+    }
+  }
+
+  claim if result is :full and @is_far_enough(@score, max_bar, notice, others) {
+    @score.is_full()
+      and if named is some(bar) {
+        @is_far_enough(@score, bar, notice, others) and @score.is_full_at(setting.slot_at(bar))
+      }
+  }
+
+  earliest = @next_barline(notice, others) else return :full
+
+  // A plain change that's waiting at a later barline would undo a newer one.
+  chosen = named else max(earliest, @score.latest_plain_bar())
+  if chosen < earliest { return :too_soon(earliest) }
+  draft = @score.draft(chosen, setting, author, is_planned: named is not none) else return :full
+  _ = @hear([draft])
+  :proposed(draft)
 }

@@ -5,11 +5,15 @@ fn started() -> Session {
   Session.start(SessionId { started: Moment.epoch(), founder: 1, opening }, 0)
 }
 
+fn Outcome.bar(self) -> Bar? {
+  if self is :proposed(proposal) { proposal.bar } else { none }
+}
+
 test "a change goes to the first barline that gives enough notice" {
   (now, bar) = each((0, 2), (second, 2), (second + 1, 3), (3 * second, 3))
   var session = started()
   session.play_until(now)
-  expect session.propose(:tempo(90), 1, notice: second)?.bar == bar
+  expect session.propose(:tempo(90), 1, notice: second).bar() == bar
 }
 
 test "a second thought replaces the first, even if that gave more notice" {
@@ -20,6 +24,16 @@ test "a second thought replaces the first, even if that gave more notice" {
   expect session.report().tempo == 90
 }
 
+test "a plain change waits for a plain winner, and a planned one doesn't" {
+  var session = started()
+  expect session.propose(:tempo(140), 9, notice: 9 * second).bar() == 6
+  expect session.propose(:meter(3), 1, notice: second, named: 1) == :too_soon(2)
+  expect session.propose(:meter(3), 1, notice: second, named: 2).bar() == 2
+  expect session.propose(:tempo(90), 1, notice: second).bar() == 6
+  expect session.propose(:tempo(90), 1, notice: second, named: 6).bar() == 6
+  expect session.propose(:tempo(80), 1, notice: second).bar() == 2
+}
+
 // It's in bar 11 when it hears that the bars since the first were slower.
 test "a player doesn't propose a bar that it has already played, unless it's far ahead" {
   (tempo, lag_ms, bar) = each((100, -3600, 12), (30, -54_000, 5))
@@ -28,14 +42,17 @@ test "a player doesn't propose a bar that it has already played, unless it's far
   slower = Tempo.of(Thousandths.units(1000 * tempo)) else panic("that's a tempo")
   _ = session.hear([Proposal { bar: 2, setting: :tempo(slower), revision: 0, author: 2 }])
   expect session.report().position.bar == 11 and session.report().lag / millisecond == lag_ms
-  expect session.propose(:meter(3), 1, notice: second)?.bar == bar
+  expect session.propose(:meter(3), 1, notice: second).bar() == bar
 }
 
 test "a neighbor who is ahead of the timeline gets its notice too, down to a lag_ms of -5000" {
   (lag, bar) = each((-5_000_000, 21), (-5_000_999, 21), (-5_001_000, 18), (-38 * second, 2))
   var session = started()
   ahead = Place { position: Position { bar: 20, meter: 4, ticks: 0 }, elapsed: 38 * second + lag }
-  expect session.propose(:meter(3), 1, notice: second, others: [ahead])?.bar == bar
+  expect session.propose(:meter(3), 1, notice: second, others: [ahead]).bar() == bar
+  session = started()
+  expect session.propose(:tempo(90), 1, second, [ahead], named: bar - 1) == :too_soon(bar)
+  expect session.propose(:tempo(90), 1, second, [ahead], named: bar).bar() == bar
 }
 
 test "a full score takes no more changes, and doesn't call them news" {
@@ -46,7 +63,7 @@ test "a full score takes no more changes, and doesn't call them news" {
 
   expect session.hear(changes).size == max_changes
   expect session.hear(changes).is_empty()
-  expect session.propose(:tempo(90), 1, notice: second) is none
+  expect session.propose(:tempo(90), 1, notice: second) is :full
 }
 
 // The player is in bar 11, which it began with four beats. By the late news that bar has only one,
@@ -62,6 +79,6 @@ test "a bar that was begun in too long a meter still counts as reached" {
   _ = neighbor.hear(late)
   ahead = player.report().position
   expect ahead == Position { bar: 11, meter: 4, ticks: 0 }
-  expect player.propose(:tempo(90), 1, notice: second)?.bar == 12
-  expect neighbor.propose(:tempo(90), 1, notice: second, others: [player.place()])?.bar == 12
+  expect player.propose(:tempo(90), 1, notice: second).bar() == 12
+  expect neighbor.propose(:tempo(90), 1, notice: second, others: [player.place()]).bar() == 12
 }

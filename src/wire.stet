@@ -6,7 +6,7 @@ import ./clock { Micros }
 import ./session { SessionId, Status }
 
 // This many keep a datagram under 1,232 bytes, which any path carries whole.
-pub const page_size = 10
+pub const page_size = 8
 
 // A random number that a pong has to echo, to show that its sender's address isn't forged.
 pub type Token = Int where 0 <= it < 1 << 53

@@ -1,0 +1,136 @@
+// Simulated ensembles plan their pieces. Times are counted from Ann's `start 120 4`.
+import ./band { Band, Network, band_of }
+import ./clock { second }
+
+const ann = 0
+const bob = 1
+const cat = 2
+
+fn Band.run_until(edit self, time: Duration) {
+  @run(time - Duration.from_ms((@now - 3 * second) / 1000))
+}
+
+fn trio_at(time: Duration, network: Network = Network {}, seed: u32 = 1) -> Band {
+  var band = band_of(3, network, seed)
+  band.expect_ok(ann, "start 120 4", 1)
+  band.run_until(time)
+  band
+}
+
+fn Band.ask(edit self, who: Int, line: Str) -> Text { @command(who, line).line().trim_end() }
+
+fn Band.expect_ok(edit self, who: Int, line: Str, bar: Int) {
+  expect @ask(who, line) == "ok bar={bar}"
+}
+
+fn Band.expect_too_soon(edit self, who: Int, line: Str, earliest: Int) {
+  reply = @ask(who, line)
+  expect reply.starts_with("refused too_soon: ") and reply.ends_with(" earliest={earliest}")
+}
+
+fn Band.expect_all_reply(edit self, line: Str, reply: Str) {
+  for who in 0..@players.size { expect @ask(who, line) == reply }
+}
+
+fn Band.expect_all_show(edit self, fields: Str) {
+  for who in 0..@players.size { expect "{@ask(who, "where")} ".contains(" {fields} ") }
+}
+
+// Runs until just after this time, and expects that everyone begins the bar then.
+fn Band.expect_barline(edit self, bar: Int, time: Duration) {
+  @run_until(time - 10ms)
+  @expect_all_show("bar={bar - 1}")
+  @run_until(time + 10ms)
+  @expect_all_show("bar={bar}")
+}
+
+test "changes that are planned in any order are shown, and then played at their bars" {
+  var band = trio_at(2500ms)
+  band.expect_ok(ann, "tempo 180 at 7", 7)
+  band.expect_ok(ann, "tempo 60 at 5", 5)
+  band.expect_ok(bob, "meter 3 at 5", 5)
+  band.run(100ms)
+  band.expect_all_reply("plan", "changes 5:tempo=60.000 5:meter=3 7:tempo=180.000")
+  band.expect_barline(3, 4s)
+  band.expect_all_show("next_meter=4 next_tempo=120.000")
+  band.expect_barline(4, 6s)
+  band.expect_all_show("next_meter=3 next_tempo=60.000")
+  band.expect_barline(5, 8s)
+  band.expect_all_show("next_meter=3 next_tempo=60.000")
+  band.expect_all_reply("plan", "changes 7:tempo=180.000")
+  band.expect_barline(6, 11s)
+  band.expect_all_show("next_meter=3 next_tempo=180.000")
+  band.expect_barline(7, 14s)
+  band.expect_all_reply("plan", "changes")
+  band.expect_all_reply("plan 5", "changes 5:tempo=60.000 5:meter=3 7:tempo=180.000")
+  band.expect_barline(9, 16s)
+}
+
+test "a plain change replaces a planned one at its barline, and leaves a later one" {
+  var band = trio_at(2500ms)
+  band.expect_ok(ann, "tempo 90 at 100", 100)
+  band.expect_ok(ann, "tempo 80 at 3", 3)
+  band.run_until(2700ms)
+  band.expect_ok(bob, "tempo 140", 3)
+  band.run(100ms)
+  band.expect_all_reply("plan", "changes 3:tempo=140.000 100:tempo=90.000")
+}
+
+test "a bar that gives too little notice is refused, with the first that would do" {
+  var band = trio_at(3500ms)
+  for line in ["tempo 90 at 3", "meter 3 at 1"] { band.expect_too_soon(ann, line, 4) }
+
+  band.expect_ok(ann, "tempo 90 at 4", 4)
+  band.expect_barline(4, 6s)
+  band.expect_all_show("meter=4 tempo=90.000")
+  band.expect_all_reply("plan 1", "changes 4:tempo=90.000")
+}
+
+test "a refused command gives its first reason, and changes nothing" {
+  var band = band_of(3)
+  for line in ["plan", "tempo 90 at 9"] { band.expect_refused(ann, line, "not_started") }
+
+  band = trio_at(2500ms)
+  for line in ["tempo 90 at", "tempo 90 on 9", "tempo 5 on 0", "plan 1 2"] {
+    band.expect_refused(ann, line, "bad_arguments")
+  }
+
+  band.expect_refused(ann, "tempo 5 at 0", "bad_tempo")
+  band.expect_refused(ann, "meter 0 at 0", "bad_meter")
+  for line in ["tempo 90 at 0", "meter 3 at 2.5", "plan x"] {
+    band.expect_refused(ann, line, "bad_bar")
+  }
+
+  band.run(100ms)
+  band.expect_all_reply("plan 1", "changes")
+  band.expect_ok(ann, "meter 4 at 10000000000", 10_000_000_000)
+  band.run(100ms)
+  band.expect_all_reply("plan", "changes 10000000000:meter=4")
+}
+
+test "a waker shows its plan while it's listening or cut off, but can't add to it" {
+  var band = trio_at(2500ms)
+  band.expect_ok(cat, "meter 3 at 80", 80)
+  band.players[cat].is_cut_off = true
+  band.players[cat].is_asleep = true
+  band.run(5s)
+  band.players[cat].is_asleep = false
+  for reason in ["listening", "cut_off"] {
+    band.run(6s)
+    for line in ["tempo 90 at 1", "tempo 90 at 90"] { band.expect_refused(cat, line, reason) }
+
+    expect band.ask(cat, "plan") == "changes 80:meter=3"
+  }
+}
+
+test "a peer that gives way drops its plan, and takes the band's" {
+  var band = trio_at(2500ms)
+  band.expect_ok(ann, "meter 3 at 80", 80)
+  band.add_player([])
+  band.run(3s)
+  band.expect_ok(3, "start 90 3", 1)
+  band.expect_ok(3, "tempo 60 at 50", 50)
+  band.players[3].greets.push(cat)
+  band.run(3s)
+  band.expect_all_reply("plan 1", "changes 80:meter=3")
+}
