@@ -8,7 +8,11 @@ pub type PeerId = Int where 0 <= it < 1 << 53
 pub const max_revision = 1_000_000_000
 pub type Revision = Int where 0 <= it <= max_revision
 
-pub type Setting = tempo(Tempo) | meter(Meter)
+// A cancellation is a proposal to carry on from the bar before. It stays in its slot like any
+// winner, so that what it replaced can't come back.
+pub type Setting = tempo(Tempo) | meter(Meter) | cancel_tempo | cancel_meter
+
+pub fn Setting.is_cancellation(self) -> Bool { self is :cancel_tempo | :cancel_meter }
 
 pub data Proposal {
   bar: Bar,
@@ -19,12 +23,14 @@ pub data Proposal {
 }
 
 // A plain change is one that was asked for as soon as possible.
-pub fn Proposal.is_plain(self) -> Bool { not @is_planned }
+pub fn Proposal.is_plain(self) -> Bool { not @is_planned and not @setting.is_cancellation() }
 
 // What proposals compete for. A barline has two slots, so its tempo and meter can both change.
 pub data Slot { bar: Bar, is_meter: Bool }
 
-pub fn Setting.slot_at(self, bar: Bar) -> Slot { Slot { bar, is_meter: self is :meter(_) } }
+pub fn Setting.slot_at(self, bar: Bar) -> Slot {
+  Slot { bar, is_meter: self is :meter(_) | :cancel_meter }
+}
 
 pub fn Proposal.slot(self) -> Slot { @setting.slot_at(@bar) }
 
@@ -39,6 +45,7 @@ fn Setting.amount(self) -> Int {
   match self {
     :tempo(tempo) => tempo.units
     :meter(meter) => meter
+    :cancel_tempo | :cancel_meter => 0
   }
 }
 
@@ -52,7 +59,7 @@ pub type Digest = u64
 
 // Like an id, it has 53 bits.
 fn Proposal.digest(self) -> Digest {
-  kind = if @setting is :meter(_) { "meter" } else { "tempo" }
+  kind = if @slot().is_meter { "meter" } else { "tempo" }
   xxh.xxh64("{@bar} {kind} {@setting.amount()} {@revision} {@author} {@is_planned}") >> 11
 }
 

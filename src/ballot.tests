@@ -36,6 +36,7 @@ test "any difference in a winner shows in the digest" {
   other = each(
     proposal(6, :meter(3)),
     proposal(5, :meter(4)),
+    proposal(5, :cancel_meter),
     proposal(5, :meter(3), revision: 1),
     proposal(5, :meter(3), author: 2),
     Proposal { ..proposal(5, :meter(3)), is_planned: true },

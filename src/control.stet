@@ -7,8 +7,8 @@ import ./session { Report }
 
 pub type Command = locate | start(Pulse) | propose(Setting, named: Bar?) | list(first: Bar?)
 
-const usage =
-  "write start TEMPO METER, tempo TEMPO [at BAR], meter METER [at BAR]," + " plan [BAR] or where"
+const usage = "write start TEMPO METER, tempo TEMPO [at BAR], meter METER [at BAR],"
+  + " cancel tempo|meter at BAR, plan [BAR] or where"
 
 pub table Refusal | explanation: Str {
   bad_tempo       | "a tempo is from 10 to 1000, with at most three decimal places"
@@ -19,6 +19,7 @@ pub table Refusal | explanation: Str {
   cut_off         | "this peer has lost touch with the others, who would hear of it too late"
   already_started | "the ensemble is already playing"
   not_started     | "nobody is playing yet"
+  no_change       | "this peer knows of no such change, or it's already cancelled"
   full            | "the session has no room for another change"
 }
 
@@ -53,9 +54,11 @@ pub fn parse(datagram: [u8]) -> Command? fails Refusal {
     ["meter", meter] => :propose(:meter(parse_meter(meter)), none)
     ["tempo", tempo, "at", bar] => :propose(:tempo(parse_tempo(tempo)), parse_bar(bar))
     ["meter", meter, "at", bar] => :propose(:meter(parse_meter(meter)), parse_bar(bar))
+    ["cancel", "tempo", "at", bar] => :propose(:cancel_tempo, parse_bar(bar))
+    ["cancel", "meter", "at", bar] => :propose(:cancel_meter, parse_bar(bar))
     ["plan"] => :list(none)
     ["plan", bar] => :list(parse_bar(bar))
-    ["where" | "start" | "tempo" | "meter" | "plan", ..] => fail :bad_arguments
+    ["where" | "start" | "tempo" | "meter" | "cancel" | "plan", ..] => fail :bad_arguments
     else => none
   }
 }
@@ -74,6 +77,7 @@ fn changes_line(listing: Listing) -> Text {
     match change.setting {
       :tempo(tempo) => line.add(" {change.bar}:tempo={tempo}")
       :meter(meter) => line.add(" {change.bar}:meter={meter}")
+      :cancel_tempo | :cancel_meter => {}
     }
   }
 

@@ -9,11 +9,11 @@ pub data Listing {
   more: Bar? = none,  // the first bar with a change that didn't fit
 }
 
-// Lists the winners, which are in order, from bar `first` on.
+// Lists the winners, which are in order, from bar `first` on. Cancellations are left out.
 pub fn Listing.new(winners: [Proposal], first: Int) -> Listing {
   var changes = List<Proposal>(), bars = 0
   for winner in winners {
-    if winner.bar < first { continue }
+    if winner.bar < first or winner.setting.is_cancellation() { continue }
     if changes.last()?.bar != winner.bar {
       if bars == max_bars { return Listing { changes, more: winner.bar } }
       bars += 1

@@ -178,6 +178,7 @@ fn Node.propose(edit self, setting: Setting, named: Bar?, now: Micros) -> (Reply
       (:accepted(proposal.bar), @spread(news, none, now))
     }
     :too_soon(earliest) => (:too_soon(earliest), [])
+    :no_change => (:refused(:no_change), [])
     :full => (:refused(:full), [])
   }
 }

@@ -40,10 +40,17 @@ spec fn Node.may_refuse(
   reply: Reply,
 ) -> Bool {
   if not @is_far_enough(known, max_bar, now) { return reply == :refused(:full) }
-  chosen = named else return reply == :refused(:full) and known.is_full()
+  chosen = named
+    else return reply == :refused(:full) and known.is_full()
+      or reply == :refused(:no_change) and setting.is_cancellation()
+
   if not @is_far_enough(known, chosen, now) {
     return reply is :too_soon(earliest)
       and every bar: Bar { @is_far_enough(known, bar, now) == (earliest <= bar) }
+  }
+
+  if setting.is_cancellation() and not known.has_change_at(setting.slot_at(chosen)) {
+    return reply == :refused(:no_change)
   }
 
   reply == :refused(:full) and known.is_full_at(setting.slot_at(chosen))
@@ -78,6 +85,7 @@ spec fn Node.has_proposed(
   winner.setting == setting
     and winner.is_planned == (named is not none)
     and playing.score.ballot.heard == known.ballot.heard + [winner]
+    and (not setting.is_cancellation() or known.has_change_at(setting.slot_at(bar)))
     and @is_right_bar(known, named, bar, now)
     and every address, link in @links {
       if link.is_up(now) { tells(sent, address, playing.id, winner) }

@@ -1,5 +1,5 @@
 // Simulated ensembles plan their pieces. Times are counted from Ann's `start 120 4`.
-import ./band { Band, Network, band_of }
+import ./band { Band, Flight, Network, band_of }
 import ./clock { second }
 
 const ann = 0
@@ -81,6 +81,9 @@ test "a bar that gives too little notice is refused, with the first that would d
   for line in ["tempo 90 at 3", "meter 3 at 1"] { band.expect_too_soon(ann, line, 4) }
 
   band.expect_ok(ann, "tempo 90 at 4", 4)
+  band.run_until(5500ms)
+  for line in ["cancel tempo at 4", "cancel meter at 4"] { band.expect_too_soon(ann, line, 5) }
+
   band.expect_barline(4, 6s)
   band.expect_all_show("meter=4 tempo=90.000")
   band.expect_all_reply("plan 1", "changes 4:tempo=90.000")
@@ -88,19 +91,26 @@ test "a bar that gives too little notice is refused, with the first that would d
 
 test "a refused command gives its first reason, and changes nothing" {
   var band = band_of(3)
-  for line in ["plan", "tempo 90 at 9"] { band.expect_refused(ann, line, "not_started") }
+  for line in ["plan", "tempo 90 at 9", "cancel tempo at 9"] {
+    band.expect_refused(ann, line, "not_started")
+  }
 
   band = trio_at(2500ms)
   for line in ["tempo 90 at", "tempo 90 on 9", "tempo 5 on 0", "plan 1 2"] {
     band.expect_refused(ann, line, "bad_arguments")
   }
 
+  for line in ["cancel", "cancel 9", "cancel tempo", "cancel pace at 0"] {
+    band.expect_refused(ann, line, "bad_arguments")
+  }
+
   band.expect_refused(ann, "tempo 5 at 0", "bad_tempo")
   band.expect_refused(ann, "meter 0 at 0", "bad_meter")
-  for line in ["tempo 90 at 0", "meter 3 at 2.5", "plan x"] {
+  for line in ["tempo 90 at 0", "meter 3 at 2.5", "cancel meter at 10000000001", "plan x"] {
     band.expect_refused(ann, line, "bad_bar")
   }
 
+  band.expect_refused(ann, "cancel meter at 9", "no_change")
   band.run(100ms)
   band.expect_all_reply("plan 1", "changes")
   band.expect_ok(ann, "meter 4 at 10000000000", 10_000_000_000)
@@ -117,7 +127,9 @@ test "a waker shows its plan while it's listening or cut off, but can't add to i
   band.players[cat].is_asleep = false
   for reason in ["listening", "cut_off"] {
     band.run(6s)
-    for line in ["tempo 90 at 1", "tempo 90 at 90"] { band.expect_refused(cat, line, reason) }
+    for line in ["tempo 90 at 1", "tempo 90 at 90", "cancel meter at 81"] {
+      band.expect_refused(cat, line, reason)
+    }
 
     expect band.ask(cat, "plan") == "changes 80:meter=3"
   }
@@ -133,4 +145,74 @@ test "a peer that gives way drops its plan, and takes the band's" {
   band.players[3].greets.push(cat)
   band.run(3s)
   band.expect_all_reply("plan 1", "changes 80:meter=3")
+}
+
+test "a cancelled bar carries on from the one before, and revives no loser" {
+  var band = trio_at(2500ms)
+  band.expect_ok(ann, "tempo 60 at 10", 10)
+  band.expect_ok(ann, "meter 3 at 10", 10)
+  band.run_until(3s)
+  band.expect_ok(bob, "tempo 70 at 10", 10)
+  band.run_until(4s)
+  band.expect_ok(cat, "cancel tempo at 10", 10)
+  band.expect_refused(cat, "cancel tempo at 10", "no_change")
+  band.run_until(5s)
+  band.expect_ok(ann, "tempo 240 at 6", 6)
+  band.run(100ms)
+  band.expect_all_reply("plan", "changes 6:tempo=240.000 10:meter=3")
+  band.expect_barline(10, 14s)
+  band.expect_all_show("meter=3 tempo=240.000")
+}
+
+test "a plain change can be cancelled, and then holds up no other" {
+  var band = trio_at(2500ms)
+  band.network.congestion[(ann, cat)] = 3 * second
+  band.run_until(8s)
+  band.expect_ok(ann, "meter 3", 9)
+  band.run(100ms)
+  band.expect_ok(bob, "meter 5", 9)
+  band.expect_ok(bob, "cancel meter at 9", 9)
+  band.expect_ok(bob, "tempo 90", 6)
+  band.run(100ms)
+  band.expect_all_reply("plan", "changes 6:tempo=90.000")
+}
+
+test "a cancelled change doesn't come back with a lost player, a newcomer or old news" {
+  var band = trio_at(2500ms)
+  band.expect_ok(cat, "meter 3 at 8", 8)
+  band.expect_ok(cat, "tempo 60 at 30", 30)
+  old_news = copy (band.flights.last_where(flight => flight.to == ann) else panic("Ann was told"))
+  expect old_news.text.contains(`"bar":30,`)
+  band.run_until(5s)
+  band.players[cat].is_cut_off = true
+  band.run_until(10s)
+  band.expect_ok(ann, "cancel tempo at 30", 30)
+  band.expect_refused(cat, "cancel meter at 8", "cut_off")
+  expect band.ask(cat, "plan") == "changes 8:meter=3 30:tempo=60.000"
+  band.expect_barline(8, 14s)
+  band.expect_all_show("meter=3")
+  band.run_until(25s)
+  band.players[cat].is_cut_off = false
+  band.run_until(30s)
+  band.add_player([cat])
+  band.flights.push(Flight { ..old_news, due: band.now })
+  band.run_until(35s)
+  band.expect_all_reply("plan 1", "changes 8:meter=3")
+  band.expect_ok(bob, "tempo 60 at 30", 30)
+  band.expect_barline(30, 47s)
+  band.expect_all_show("meter=3 tempo=60.000")
+}
+
+test "of a cancellation and its rival, the higher id wins, in either order" (seed: u32) {
+  var band = trio_at(2500ms, seed: seed)
+  band.expect_ok(cat, "tempo 60 at 20", 20)
+  band.run(100ms)
+  (early, late) = each((ann, bob), (bob, ann))
+  for to in [early, cat] { band.stall(late, to, 200ms) }
+
+  band.expect_ok(ann, "cancel tempo at 20", 20)
+  band.expect_ok(bob, "tempo 80 at 20", 20)
+  band.run(1s)
+  does_ann_win = band.players[ann].id > band.players[bob].id
+  band.expect_all_reply("plan", if does_ann_win { "changes" } else { "changes 20:tempo=80.000" })
 }

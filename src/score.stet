@@ -73,6 +73,11 @@ pub fn Score.latest_plain_bar(self) -> Bar {
   @changes.last_where(change => change.is_plain())?.bar else 1
 }
 
+// The slot has a winner that could be cancelled.
+pub fn Score.has_change_at(self, slot: Slot) -> Bool {
+  @ballot.winners.get(slot) is some(winner) and not winner.setting.is_cancellation()
+}
+
 // Makes a proposal that beats any that's been heard for its slot, or none if there's no room.
 pub fn Score.draft(
   self,
@@ -96,11 +101,16 @@ pub fn Score.draft(
   if @changes.size < max_changes { first } else { none }
 }
 
-// Of the winners for a meter, or of those for a tempo, this is the latest at or before the bar.
+// Of the winners for a meter, or of those for a tempo, this is the latest at or before the bar
+// that isn't a cancellation.
 spec fn latest_setting(winners: Map<Slot, Proposal>, bar: Bar, is_meter: Bool) -> Setting? {
   decreases bar
 
-  if winners.get(Slot { bar, is_meter }) is some(winner) { return winner.setting }
+  if winners.get(Slot { bar, is_meter }) is some(winner)
+      and winner.setting is :tempo(_) | :meter(_) {
+    return winner.setting
+  }
+
   if bar == 1 { none } else { latest_setting(winners, bar - 1, is_meter) }
 }
 
@@ -129,15 +139,18 @@ proof fn changes_at_barline(opening: Pulse, changes: [Proposal], bar: Bar) {
   spec before = pulse_after(opening, changes, bar - 1)
   claim pulse_after(opening, changes, 0) == opening
   claim every change in changes {
-    if change.bar == bar {
+    if change.bar == bar and not change.setting.is_cancellation() {
       change.setting == :tempo(pulse.tempo) or change.setting == :meter(pulse.meter)
     }
   }
 
-  claim pulse.tempo == before.tempo
-    or any change in changes { change.slot() == Slot { bar, is_meter: false } }
-  claim pulse.meter == before.meter
-    or any change in changes { change.slot() == Slot { bar, is_meter: true } }
+  claim pulse.tempo == before.tempo or any change in changes {
+    change.slot() == Slot { bar, is_meter: false } and change.setting is :tempo(_)
+  }
+
+  claim pulse.meter == before.meter or any change in changes {
+    change.slot() == Slot { bar, is_meter: true } and change.setting is :meter(_)
+  }
 
   if changes.size > 0 {
     changes_at_barline(opening, changes[..changes.size - 1], bar)

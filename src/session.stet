@@ -109,7 +109,7 @@ pub data Report {
 }
 
 // What comes of proposing a change.
-pub type Outcome = proposed(Proposal) | too_soon(earliest: Bar) | full
+pub type Outcome = proposed(Proposal) | too_soon(earliest: Bar) | no_change | full
 
 pub type Session {
   pub readonly id: SessionId,
@@ -362,6 +362,15 @@ pub fn Session.propose(
     }
   }
 
+  claim if named is some(bar) {
+    (result is :no_change)
+      == (@is_far_enough(old @score, bar, notice, others)
+        and setting.is_cancellation()
+        and not (old @score).has_change_at(setting.slot_at(bar)))
+  } else {
+    result is not :no_change or setting.is_cancellation()
+  }
+
   claim if result is :full and @is_far_enough(@score, max_bar, notice, others) {
     @score.is_full()
       and if named is some(bar) {
@@ -374,6 +383,10 @@ pub fn Session.propose(
   // A plain change that's waiting at a later barline would undo a newer one.
   chosen = named else max(earliest, @score.latest_plain_bar())
   if chosen < earliest { return :too_soon(earliest) }
+  if setting.is_cancellation() and not @score.has_change_at(setting.slot_at(chosen)) {
+    return :no_change
+  }
+
   draft = @score.draft(chosen, setting, author, is_planned: named is not none) else return :full
   _ = @hear([draft])
   :proposed(draft)

@@ -66,6 +66,21 @@ test "a full score takes no more changes, and doesn't call them news" {
   expect session.propose(:tempo(90), 1, notice: second) is :full
 }
 
+test "a full score's changes can be cancelled and replaced, and keep their places" {
+  var session = started()
+  _ = session.hear(List.filled_by(max_changes, i => {
+    Proposal { bar: i + 1, setting: :meter(4), revision: 0, author: 2, is_planned: true }
+  }))
+
+  expect session.propose(:tempo(90), 1, second, named: 1) == :too_soon(2)
+  expect session.propose(:cancel_tempo, 1, second, named: 9) is :no_change
+  expect session.propose(:cancel_meter, 1, second, named: 9).bar() == 9
+  expect session.propose(:tempo(90), 1, second, named: 9) is :full
+  expect session.propose(:tempo(90), 1, second) is :full
+  expect session.propose(:meter(3), 1, second, named: 9).bar() == 9
+  expect session.propose(:meter(3), 1, second).bar() == 2
+}
+
 // The player is in bar 11, which it began with four beats. By the late news that bar has only one,
 // so the time that's left in it says nothing about where it starts.
 test "a bar that was begun in too long a meter still counts as reached" {

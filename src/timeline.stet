@@ -51,6 +51,7 @@ pub spec fn pulse_after(opening: Pulse, changes: [Proposal], bar: Int) -> Pulse 
   match last.setting {
     :tempo(tempo) => Pulse { ..before, tempo }
     :meter(meter) => Pulse { ..before, meter }
+    :cancel_tempo | :cancel_meter => before
   }
 }
 
@@ -75,6 +76,7 @@ pub fn Timeline.new(opening: Pulse, changes: [Proposal]) -> Timeline {
     match change.setting {
       :tempo(tempo) => latest.pulse.tempo = tempo
       :meter(meter) => latest.pulse.meter = meter
+      :cancel_tempo | :cancel_meter => {}
     }
   }
 
