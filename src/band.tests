@@ -91,6 +91,15 @@ fn Band.send_all(edit self, from: Int, all: [Outgoing]) {
   }
 }
 
+// Gives everyone a packet of any size at once, so that nobody needs to pass it on.
+pub fn Band.tell_everyone(edit self, packet: Packet) {
+  for who in 0..@players.size {
+    neighbor = address(if who == 0 { 1 } else { who - 1 })
+    edit player = @players[who]
+    _ = player.node.receive(neighbor, packet, player.clock)
+  }
+}
+
 // Gives a player a line from its sequencer.
 pub fn Band.command(edit self, who: Int, line: Str) -> Reply {
   parsed = control.parse(line) catch refusal { return :refused(refusal) }

@@ -9,6 +9,7 @@ import ./link { Link }
 import ./listing { Listing }
 import ./music { Bar, is_at_or_after, max_bar }
 import ./playhead { has_played_on }
+import ./repair { pressing_changes }
 import ./score { Score, max_changes }
 import ./session { Session, SessionId, Status, gives_notice, max_age }
 import ./wire { Changes, Message, Packet, Pong }
@@ -376,9 +377,17 @@ fn Node.repair(edit self, neighbor: net.Peer, theirs: Status?) -> List<Outgoing>
 
   claim has_begun_repair(@session, neighbor, theirs, result)
 
+  notice = @notice()
   edit link = @links[neighbor]
   if @session is some(playing) and playing.has_news_for(theirs) {
-    return @resend(neighbor, playing.id, link.repair.pages(playing.score.changes))
+    // One that has yet to join needs them all, so none is more pressing than another.
+    pressing = if theirs?.session == playing.id {
+      pressing_changes(playing.score, playing.elapsed(), notice)
+    } else {
+      []
+    }
+
+    return @resend(neighbor, playing.id, link.repair.pages(playing.score.changes, pressing))
   }
 
   // A newcomer may have a change from someone who has left. Unless it passes that on, its digest

@@ -1,6 +1,8 @@
 // Simulated ensembles plan their pieces. Times are counted from Ann's `start 120 4`.
+import ./ballot { Proposal }
 import ./band { Band, Flight, Network, band_of }
 import ./clock { second }
+import ./wire { Changes, Packet }
 
 const ann = 0
 const bob = 1
@@ -215,4 +217,61 @@ test "of a cancellation and its rival, the higher id wins, in either order" (see
   band.run(1s)
   does_ann_win = band.players[ann].id > band.players[bob].id
   band.expect_all_reply("plan", if does_ann_win { "changes" } else { "changes 20:tempo=80.000" })
+}
+
+// Ann plans a change for this many bars. To save time, all but the first are copies of her news,
+// and test/planning.py sends the real commands.
+fn Band.plan_bars(edit self, change: Str, first: Int, count: Int) {
+  @expect_ok(ann, "{change} at {first}", first)
+  packet = wire.decode(@flights[@flights.size - 1].text) else panic("that's a packet")
+  :changes(news) = packet.message else panic("that's her news")
+  proposals = List.filled_by(count, i => Proposal { ..news.proposals[0], bar: first + i })
+  @tell_everyone(Packet { from: 1, message: :changes(Changes { ..news, proposals }) })
+}
+
+// Ann's command is accepted, but all that she sends in the next 100 ms is lost.
+fn Band.expect_ok_unheard(edit self, line: Str, bar: Int) {
+  @players[ann].is_cut_off = true
+  @expect_ok(ann, line, bar)
+  @run(100ms)
+  @players[ann].is_cut_off = false
+}
+
+fn twenty_bars_from(first: Int) -> Text {
+  "changes " + List.filled_by(20, i => "{first + i}:tempo=100.000").join(" ")
+}
+
+test "a long plan is listed in parts, and holds up neither a change nor its lost news" {
+  set_time_limit(120s)
+  var band = trio_at(2500ms)
+  band.plan_bars("tempo 100", 10_001, 10_000)
+  band.expect_all_reply("plan", twenty_bars_from(10_001) + " more=10021")
+  band.expect_all_reply("plan 19981", twenty_bars_from(19_981))
+  band.run_until(4500ms)
+  band.expect_ok_unheard("tempo 90", 4)
+  band.run_until(5s)
+  band.expect_all_show("bar=3")
+  band.expect_all_show("next_tempo=90.000")
+}
+
+test "lost news of a change in the middle of a long plan is made up for in the next round" {
+  var band = trio_at(2500ms)
+  band.plan_bars("tempo 100", 10, 3000)
+  band.expect_ok_unheard(each("cancel tempo at 2000", "meter 3 at 2000"), 2000)
+  band.run(300ms)
+  band.expect_all_reply("plan 2000", band.ask(ann, "plan 2000"))
+}
+
+// Over a thousand changes have been played, and dozens more come before the lost one's barline.
+test "lost news arrives in time in a crowded plan, even if more is planned right after it" {
+  var band = band_of(3)
+  band.expect_ok(ann, "start 1000 1", 1)
+  band.run_until(2500ms)
+  for change in ["tempo 1000", "meter 1"] { band.plan_bars(change, 70, 1200) }
+
+  band.run_until(45s)
+  band.expect_ok_unheard(each("tempo 900", "tempo 900 at 769", "cancel tempo at 769"), 769)
+  band.plan_bars("tempo 100", 5000, 50)
+  band.run(300ms)
+  band.expect_all_reply("plan 769", band.ask(ann, "plan 769"))
 }

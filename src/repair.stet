@@ -1,6 +1,10 @@
 // Chooses which changes to send again to a neighbor whose digest differs. Nothing is acknowledged:
-// it goes through them all, over and over, until the digests agree.
+// it goes through them all, over and over, until the digests agree. With a long plan that takes
+// many rounds, so the urgent ones are in every round.
 import ./ballot { Proposal }
+import ./clock { Micros }
+import ./score { Score }
+import ./session { Elapsed }
 import ./wire { page_size }
 
 const pages_per_round = 40
@@ -9,23 +13,61 @@ pub type Repair { next_page: Size = 0 }
 
 pub fn Repair.new() -> Repair { Repair {} }
 
-// Returns the pages for one round. The latest changes are the urgent ones, so they always go first.
-pub fn Repair.pages(edit self, changes: [Proposal]) -> List<List<Proposal>> {
-  claim if changes.last() is some(latest) { result.first() is some(page) and page.has(latest) }
+// What a neighbor who's playing along can't wait for: the newest changes, wherever they are, and
+// all that are due within `notice`, with a page more on each side.
+pub fn pressing_changes(score: Score, elapsed: Elapsed, notice: Micros) -> List<Proposal> {
+  first = max(score.count_due_by(elapsed) - page_size, 0)
+  due = score.changes.first_items(score.count_due_by(elapsed + notice) + page_size)
+  score.newest + due[first..]
+}
 
-  if changes.is_empty() { return [] }
-  older = changes[..max(changes.size - page_size, 0)]
-  var pages: List<List<Proposal>> = [copy changes[older.size..]]
-  total = older.size.ceil_div(page_size)
-  if total == 0 { return pages }
+// Returns the pages for one round. The latest plain changes always go first.
+pub fn Repair.pages(
+  edit self,
+  changes: [Proposal],
+  pressing: [Proposal] = [],
+) -> List<List<Proposal>> {
+  claim if changes.last_where(change => change.is_plain()) is some(latest) {
+    result.first() is some(page) and page.has(latest)
+  }
+
+  var urgent = latest_plain(changes)
+  for change in pressing { urgent.push_unique(change) }
+
+  var pages = urgent.chunks(page_size).map(page => copy page)
+  for at, page in @take_turn(changes, except: urgent.first_items(page_size)) {
+    // One of these goes second, so that they all get through even if each burst is cut short.
+    if at == 0 and not pages.is_empty() { pages.insert(1, page) } else { pages.push(page) }
+  }
+
+  pages
+}
+
+// The last page of plain changes.
+fn latest_plain(changes: [Proposal]) -> List<Proposal> {
+  var page = List<Proposal>()
+  for change in reverse changes {
+    if change.is_plain() { page.insert(0, change) }
+    if page.size == page_size { break }
+  }
+
+  page
+}
+
+// Returns the pages whose turn has come.
+fn Repair.take_turn(edit self, changes: [Proposal], except: [Proposal]) -> List<List<Proposal>> {
+  total = changes.size.ceil_div(page_size)
+  if total == 0 { return [] }
 
   // The order varies, or a network that drops the end of each burst could always drop the same
   // ones.
   count = min(total, pages_per_round)
   first = Random.below(count)
+  var pages = List<List<Proposal>>()
   for i in 0..count {
     start = (@next_page + (first + i) % count) % total * page_size
-    pages.push(copy older[start..].first_items(page_size))
+    page = changes[start..].first_items(page_size).filter(change => not except.has(change))
+    if not page.is_empty() { pages.push(page) }
   }
 
   @next_page = (@next_page + count) % total

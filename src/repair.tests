@@ -12,3 +12,19 @@ test "the latest change is in every round, and the rest all get their turn" {
 
   expect bars.size == size
 }
+
+test "pressing changes are in every round, and don't crowd the rest out of a short burst" {
+  changes = List.filled_by(100, i => {
+    Proposal { bar: i + 1, setting: :meter(3), revision: 0, author: 1, is_planned: i != 5 }
+  })
+
+  var repair = Repair.new(), bars = Set<Int>()
+  for _ in 0..200 {
+    pages = repair.pages(changes, pressing: changes[40..70])
+    expect pages[0].has(changes[5]) and pages.all(page => 1 <= page.size <= page_size)
+    expect changes[40..70].all(change => pages.any(page => page.has(change)))
+    for page in pages[..2] { bars.extend(page.map(change => Int(change.bar))) }
+  }
+
+  expect bars.size == 100
+}

@@ -8,12 +8,14 @@ import ./timeline { Timeline, pulse_after }
 
 // This is enough for a change in every bar for eleven hours, at 120 with four beats to a bar.
 pub const max_changes = 20_000
+const max_newest = 8
 
 pub type Score {
   pub readonly opening: Pulse,
   pub readonly ballot: Ballot,
   pub readonly changes: List<Proposal>,  // the ballot's winners, in order
   pub readonly timeline: Timeline,
+  pub readonly newest: List<Proposal> = [],  // the winners that were heard last
 }
   claim @ballot.limit == max_changes
   // The list and the timeline are never out of date.
@@ -44,6 +46,8 @@ pub fn Score.hear(edit self, proposals: [Proposal]) -> List<Proposal> {
   if not news.is_empty() {
     @changes = @ballot.in_order()
     @timeline = Timeline.new(@opening, @changes)
+    @newest.retain(change => @ballot.winners.get(change.slot()) == change)
+    @newest = copy (@newest + news).last_items(max_newest)
   }
 
   news
@@ -71,6 +75,11 @@ pub fn Score.latest_plain_bar(self) -> Bar {
   claim every bar: Bar { @has_no_plain_after(bar) == (result <= bar) }
 
   @changes.last_where(change => change.is_plain())?.bar else 1
+}
+
+// How many of the changes have their barlines at or before this time.
+pub fn Score.count_due_by(self, time: Int) -> Size {
+  @changes.partition_point(change => @timeline.start_of(change.bar) <= time)
 }
 
 // The slot has a winner that could be cancelled.
