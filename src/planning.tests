@@ -252,6 +252,12 @@ test "a long plan is listed in parts, and holds up neither a change nor its lost
   band.run_until(5s)
   band.expect_all_show("bar=3")
   band.expect_all_show("next_tempo=90.000")
+
+  // By now the pages that take turns have moved on from the start of the plan.
+  band.run_until(6500ms)
+  band.expect_ok_unheard("tempo 80", 5)
+  band.run_until(7s)
+  band.expect_all_show("next_tempo=80.000")
 }
 
 test "lost news of a change in the middle of a long plan is made up for in the next round" {
