@@ -321,11 +321,15 @@ test "a peer may start once the session that it was joining has gone" {
 type Who = Int where 0 <= it < 4
 type UsualTempo = Int where 60 <= it <= 180
 type UsualMeter = Int where 2 <= it <= 7
+type NearBar = Int where 3 <= it <= 8
 
 type Event =
   | start(Who, UsualTempo, UsualMeter)
   | tempo(Who, UsualTempo)
   | meter(Who, UsualMeter)
+  | plan_tempo(Who, UsualTempo, NearBar)
+  | plan_meter(Who, UsualMeter, NearBar)
+  | cancel(Who)
   | cut_off(Who)
   | reconnect(Who)
   | sleep(Who)
@@ -337,6 +341,15 @@ fn Band.act_out(edit self, event: Event) {
     :start(who, tempo, meter) => _ = @command(who, "start {tempo} {meter}")
     :tempo(who, tempo) => _ = @command(who, "tempo {tempo}")
     :meter(who, meter) => _ = @command(who, "meter {meter}")
+    :plan_tempo(who, tempo, bar) => _ = @command(who, "tempo {tempo} at {bar}")
+    :plan_meter(who, meter, bar) => _ = @command(who, "meter {meter} at {bar}")
+    :cancel(who) => if @command(who, "plan") is :changes(plan)
+        and plan.changes.last() is some(last) {
+      _ = @command(
+        who,
+        "cancel {if last.slot().is_meter { "meter" } else { "tempo" }} at {last.bar}",
+      )
+    }
     :cut_off(who) => @players[who].is_cut_off = true
     :reconnect(who) => @players[who].is_cut_off = false
     :sleep(who) => {
