@@ -243,6 +243,15 @@ pub fn Ballot.in_order(self) -> List<Proposal> {
   @winners.values().sorted_by(winner => winner.slot().rank())
 }
 
+// Once a ballot has heard what replaced or cancelled a change, that change is never a winner,
+// whatever else it has heard, and even if it's full.
+pub proof fn never_comes_back(ballot: Ballot, change: Proposal, replacement: Proposal) {
+  require ballot.heard.has(replacement)
+  require replacement.slot() == change.slot(), replacement.beats(change)
+
+  claim every _, winner in ballot.winners { winner != change }
+}
+
 pub spec fn have_heard_the_same(mine: Ballot, yours: Ballot) -> Bool {
   mine.limit == yours.limit
     and (every proposal in mine.heard { yours.heard.has(proposal) })

@@ -89,6 +89,10 @@ pub fn Node.obey(
       and report.next == playing.report().next
   }
 
+  claim if command is :list(first) {
+    @has_listed(first, result.0) and identical(@session?.score, old @session?.score)
+  }
+
   @watch_for_sleep(Reading { steady: now, date })
   @play_until(now)
   match command {
@@ -134,6 +138,8 @@ fn Node.locate(self, now: Micros) -> Reply {
 }
 
 fn Node.list(self, first: Bar?) -> Reply {
+  claim @has_listed(first, result)
+
   playing = @session else return :refused(:not_started)
   next_bar: Int = playing.playhead.position.bar + 1
   :changes(Listing.new(playing.score.changes, first else next_bar))

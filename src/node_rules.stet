@@ -86,10 +86,19 @@ spec fn Node.has_proposed(
     and winner.is_planned == (named is not none)
     and playing.score.ballot.heard == known.ballot.heard + [winner]
     and (not setting.is_cancellation() or known.has_change_at(setting.slot_at(bar)))
+    and (if known.ballot.winners.get(winner.slot()) is some(replaced) { winner.beats(replaced) })
     and @is_right_bar(known, named, bar, now)
     and every address, link in @links {
       if link.is_up(now) { tells(sent, address, playing.id, winner) }
     }
+}
+
+// A playing peer always answers `plan`, from the bar that was asked for or else the next.
+spec fn Node.has_listed(self, first: Bar?, reply: Reply) -> Bool {
+  playing = @session else return reply == :refused(:not_started)
+  :changes(listing) = reply else return false
+  bar = first else return listing.shows(playing.score.changes, playing.playhead.position.bar + 1)
+  listing.shows(playing.score.changes, bar)
 }
 
 // One of these packets takes the proposal to that neighbor.
@@ -281,8 +290,8 @@ spec fn Node.has_passed_on(
     }
 }
 
-// A neighbor is sent changes again, with the latest among them, if it's waiting, or should give
-// way, or is in this session with another digest.
+// A neighbor is sent changes again, with the latest plain one among them, if it's waiting, or
+// should give way, or is in this session with another digest.
 spec fn has_begun_repair(
   session: Session?,
   neighbor: net.Peer,
@@ -290,7 +299,7 @@ spec fn has_begun_repair(
   sent: [Outgoing],
 ) -> Bool {
   playing = session else return true
-  latest = playing.score.changes.last() else return true
+  latest = playing.score.changes.last_where(change => change.is_plain()) else return true
   status = theirs else return tells(sent, neighbor, playing.id, latest)
   may_lack_some = playing.status().rank().outranks(status.rank())
     or status.session == playing.id and status.digest != playing.score.digest()

@@ -17,8 +17,8 @@ pub fn Repair.new() -> Repair { Repair {} }
 // all that are due within `notice`, with a page more on each side.
 pub fn pressing_changes(score: Score, elapsed: Elapsed, notice: Micros) -> List<Proposal> {
   first = max(score.count_due_by(elapsed) - page_size, 0)
-  due = score.changes.first_items(score.count_due_by(elapsed + notice) + page_size)
-  score.newest + due[first..]
+  end = min(score.count_due_by(elapsed + notice) + page_size, score.changes.size)
+  score.newest + score.changes[first..end]
 }
 
 // Returns the pages for one round. The latest plain changes always go first.
@@ -36,6 +36,8 @@ pub fn Repair.pages(
 
   var pages = urgent.chunks(page_size).map(page => copy page)
   for at, page in @take_turn(changes, except: urgent.first_items(page_size)) {
+    invariant if not urgent.is_empty() { pages.first() == urgent.first_items(page_size) }
+
     // One of these goes second, so that they all get through even if each burst is cut short.
     if at == 0 and not pages.is_empty() { pages.insert(1, page) } else { pages.push(page) }
   }
@@ -45,8 +47,14 @@ pub fn Repair.pages(
 
 // The last page of plain changes.
 fn latest_plain(changes: [Proposal]) -> List<Proposal> {
+  claim result.size <= page_size
+  claim result.last() == changes.last_where(change => change.is_plain())
+
   var page = List<Proposal>()
-  for change in reverse changes {
+  for at, change in reverse changes {
+    invariant page.size < page_size
+    invariant page.last() == changes[at..].last_where(later => later.is_plain())
+
     if change.is_plain() { page.insert(0, change) }
     if page.size == page_size { break }
   }

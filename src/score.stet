@@ -79,6 +79,19 @@ pub fn Score.latest_plain_bar(self) -> Bar {
 
 // How many of the changes have their barlines at or before this time.
 pub fn Score.count_due_by(self, time: Int) -> Size {
+  claim result <= @changes.size
+  claim every i in 0..@changes.size {
+    (@timeline.start_of(@changes[i].bar) <= time) == (i < result)
+  }
+
+  prove every j in 0..@changes.size {
+    every i in 0..j {
+      @timeline.start_of(@changes[i].bar) <= @timeline.start_of(@changes[j].bar)
+    }
+  } by {
+    timeline.starts_are_in_order(@timeline, @changes[j].bar)
+  }
+
   @changes.partition_point(change => @timeline.start_of(change.bar) <= time)
 }
 

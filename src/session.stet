@@ -343,6 +343,9 @@ pub fn Session.propose(
       and proposal.is_planned == (named is not none)
       and @score.ballot.winners.get(proposal.slot()) == proposal
       and @score.ballot.heard == old @score.ballot.heard + [proposal]
+      and if (old @score).ballot.winners.get(proposal.slot()) is some(replaced) {
+        proposal.beats(replaced)
+      }
   }
 
   claim if result is :proposed(proposal) {
