@@ -382,6 +382,7 @@ fn Node.repair(edit self, neighbor: net.Peer, theirs: Status?) -> List<Outgoing>
   require @links.has(neighbor)
 
   claim has_begun_repair(@session, neighbor, theirs, result)
+  claim @has_resent_what_is_due(neighbor, theirs, result)
 
   notice = @notice()
   edit link = @links[neighbor]

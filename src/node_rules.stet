@@ -306,6 +306,22 @@ spec fn has_begun_repair(
   not may_lack_some or tells(sent, neighbor, playing.id, latest)
 }
 
+// A neighbor in this session with another digest is sent each change that's due within the notice.
+spec fn Node.has_resent_what_is_due(
+  self,
+  neighbor: net.Peer,
+  theirs: Status?,
+  sent: [Outgoing],
+) -> Bool {
+  playing = @session else return true
+  if theirs?.session != playing.id or theirs?.digest == playing.score.digest() { return true }
+  every change in playing.score.changes {
+    if 0 < playing.score.timeline.start_of(change.bar) - playing.elapsed() <= @notice() {
+      tells(sent, neighbor, playing.id, change)
+    }
+  }
+}
+
 // The packet is another peer's, which is linked to this one or has room to be.
 spec fn Node.admits(self, sender: net.Peer, packet: Packet) -> Bool {
   packet.from != @id and (@links.has(sender) or @links.size < max_links)

@@ -16,6 +16,10 @@ pub fn Repair.new() -> Repair { Repair {} }
 // What a neighbor who's playing along can't wait for: the newest changes, wherever they are, and
 // all that are due within `notice`, with a page more on each side.
 pub fn pressing_changes(score: Score, elapsed: Elapsed, notice: Micros) -> List<Proposal> {
+  claim every change in score.changes {
+    if elapsed < score.timeline.start_of(change.bar) <= elapsed + notice { result.has(change) }
+  }
+
   first = max(score.count_due_by(elapsed) - page_size, 0)
   end = min(score.count_due_by(elapsed + notice) + page_size, score.changes.size)
   score.newest + score.changes[first..end]
@@ -31,17 +35,40 @@ pub fn Repair.pages(
     result.first() is some(page) and page.has(latest)
   }
 
-  var urgent = latest_plain(changes)
-  for change in pressing { urgent.push_unique(change) }
-
-  var pages = urgent.chunks(page_size).map(page => copy page)
-  for at, page in @take_turn(changes, except: urgent.first_items(page_size)) {
-    invariant if not urgent.is_empty() { pages.first() == urgent.first_items(page_size) }
-
-    // One of these goes second, so that they all get through even if each burst is cut short.
-    if at == 0 and not pages.is_empty() { pages.insert(1, page) } else { pages.push(page) }
+  claim every change in pressing {
+    any page in result { page.has(change) }
   }
 
+  var urgent = latest_plain(changes)
+  for at, change in pressing {
+    invariant every done in pressing[..at] { urgent.has(done) }
+
+    urgent.push_unique(change)
+  }
+
+  in_sending_order(in_pages(urgent), @take_turn(changes, except: urgent.first_items(page_size)))
+}
+
+// One of the others goes second, so that they all get through even if each burst is cut short.
+fn in_sending_order(urgent: [List<Proposal>], others: [List<Proposal>]) -> List<List<Proposal>> {
+  claim if not urgent.is_empty() { result.first() == urgent.first() }
+  claim every page in urgent { result.has(page) }
+
+  if urgent.is_empty() or others.is_empty() { return urgent + others }
+  urgent[..1] + others[..1] + urgent[1..] + others[1..]
+}
+
+fn in_pages(changes: [Proposal]) -> List<List<Proposal>> {
+  claim if not changes.is_empty() { result.first() == changes.first_items(page_size) }
+  claim every change in changes {
+    any page in result { page.has(change) }
+  }
+
+  pages = List.filled_by(
+    changes.size.ceil_div(page_size),
+    i => copy changes[i * page_size..].first_items(page_size),
+  )
+  prove every i in 0..changes.size { pages[i / page_size][i % page_size] == changes[i] }
   pages
 }
 
