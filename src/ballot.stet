@@ -267,7 +267,7 @@ pub proof fn same_winners(mine: Ballot, yours: Ballot) {
 
   // They have the same slots, and of two proposals for a slot only one beats the other.
   prove every slot, _ in mine.winners { yours.winners.has(slot) } by {
-    keeps_slot(mine, yours, slot)
+    keeps_slot(mine, yours, slot)  // The same argument goes each way.
   }
 
   prove every slot, _ in yours.winners { mine.winners.has(slot) } by {
@@ -286,7 +286,7 @@ proof fn keeps_slot(mine: Ballot, yours: Ballot, slot: Slot) {
 
     // Your slots are all earlier than this one, so I can't have dropped any of them.
     prove every other, winner in yours.winners { mine.winners.has(other) } by {
-      prove is_settled(winner, mine.winners, mine.limit)
+      prove is_settled(winner, mine.winners, mine.limit)  // I've heard it too.
     }
 
     pigeonhole(

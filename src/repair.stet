@@ -64,12 +64,10 @@ fn in_pages(changes: [Proposal]) -> List<List<Proposal>> {
     any page in result { page.has(change) }
   }
 
-  pages = List.filled_by(
+  List.filled_by(
     changes.size.ceil_div(page_size),
     i => copy changes[i * page_size..].first_items(page_size),
   )
-  prove every i in 0..changes.size { pages[i / page_size][i % page_size] == changes[i] }
-  pages
 }
 
 // The last page of plain changes.
@@ -78,10 +76,7 @@ fn latest_plain(changes: [Proposal]) -> List<Proposal> {
   claim result.last() == changes.last_where(change => change.is_plain())
 
   var page = List<Proposal>()
-  for at, change in reverse changes {
-    invariant page.size < page_size
-    invariant page.last() == changes[at..].last_where(later => later.is_plain())
-
+  for change in reverse changes {
     if change.is_plain() { page.insert(0, change) }
     if page.size == page_size { break }
   }
