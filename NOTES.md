@@ -1,8 +1,9 @@
 # Notes
 
 ## Open questions
-- Should a plan that takes all 20,000 places make room for a change that's made now? Rule 12 suggests so,
-  but that would drop a planned change that got `ok`, against rule 10. For now the new one is `full`.
+- Should a new `latency` take effect at once while the music is playing? The ticket says "from then on",
+  but that would be a jump, or a step back, against rules 1 and 2. For now the peer catches up or eases
+  off, and is within 10 ms after eight seconds at most.
 
 README.md's Limits says where rules 4, 6, 10 and 11 stop.
 
@@ -20,12 +21,15 @@ README.md's Limits says where rules 4, 6, 10 and 11 stop.
 10. A planned change goes to exactly the bar that I named, with notice, or it's refused.
 11. A change that I've seen cancelled never comes back, whatever arrives late and whoever rejoins.
 12. However long our plan is, it never holds up a change that we make now, or the news of it.
+13. Players whose latencies are set right sound each beat together.
+14. My latency never shifts anyone else's beat, even if they join through me.
 
 ## Other rules
 - A peer never starts the music by itself. It refuses `start` for two seconds after it's launched or
   wakes, for up to ten while a neighbor that it can hear has yet to answer, and once it has heard of a
   session. It can't hear of one through a neighbor that's still joining.
-- The music begins as `start` arrives, with no count-in. The others come in a moment into bar 1.
+- The music begins as `start` arrives, with no count-in. The others come in a moment into bar 1. A
+  founder with a latency skips that much of the opening, and still gets `ok bar=1` if that passes the bar.
 - An answer counts as company for three seconds from its arrival, even if the neighbor leaves meanwhile.
   The one that a peer joins by counts. One to a ping from before a sleep, or a freeze of a second or more,
   doesn't.
@@ -36,6 +40,10 @@ README.md's Limits says where rules 4, 6, 10 and 11 stop.
 - No change or cancellation is put in a bar that a neighbor has reported reaching, unless that neighbor is
   far ahead. A plain change is never put before a waiting plain one that's the winner at its barline. The
   proposer judges both by the changes that it has heard.
+- A player with a latency reaches each barline early, and needs its notice before then. So a plain change may
+  go to a later bar than it would have, and a planned one may be `too_soon`.
+- "Far ahead" goes by a player's own `lag_ms`, which allows for its latency. No change waits for the latency
+  of one who's far ahead.
 - `plan`, `next_meter` and `next_tempo` count from the bar that this peer is playing, even if it's out of step.
 - A peer whose machine slept also catches up gradually, which takes four times as long as it slept.
 - A peer that has woken refuses changes as `listening` until it has measured its links again. That takes
@@ -54,7 +62,7 @@ README.md's Limits says where rules 4, 6, 10 and 11 stop.
 - A datagram that doesn't begin with a command's word gets no reply.
 - A peer keeps up to 64 links, and forgets one after ten seconds of silence. Alone, it plays on.
 - A session holds 20,000 changes, counting cancelled ones, and keeps the earliest. After that, a change can
-  still be replaced or cancelled, but a new one is refused as `full`. So is any, if not even the last bar
-  would give notice. A newcomer takes about 16 seconds to fetch 20,000.
+  still be replaced or cancelled, but a new one is refused as `full`. No planned one is dropped to make room.
+  Any is `full` if not even the last bar would give notice. A newcomer takes about 16 seconds to fetch 20,000.
 - Nothing is saved. A session ends when its last peer stops, and can't be joined or kept in time after
   ten years.
