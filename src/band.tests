@@ -111,6 +111,17 @@ pub fn Band.command(edit self, who: Int, line: Str) -> Reply {
   reply
 }
 
+pub fn Band.ask(edit self, who: Int, line: Str) -> Text { @command(who, line).line().trim_end() }
+
+pub fn Band.expect_ok(edit self, who: Int, line: Str, bar: Int) {
+  expect @ask(who, line) == "ok bar={bar}"
+}
+
+pub fn Band.expect_too_soon(edit self, who: Int, line: Str, earliest: Int) {
+  reply = @ask(who, line)
+  expect reply.starts_with("refused too_soon: ") and reply.ends_with(" earliest={earliest}")
+}
+
 pub fn Band.expect_refused(edit self, who: Int, line: Str, reason: Str) {
   expect @command(who, line).line().starts_with("refused {reason}: ")
 }
@@ -192,6 +203,11 @@ pub fn Band.run(edit self, time: Duration) {
 
     @deliver()
   }
+}
+
+// The time is counted from when `band_of` returned.
+pub fn Band.run_until(edit self, time: Duration) {
+  @run(time - Duration.from_ms((@now - 3 * second) / 1000))
 }
 
 // Expects that everyone is playing the same tempo and meter, and is this near to the first player.

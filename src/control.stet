@@ -3,17 +3,23 @@ import ./ballot { Setting }
 import ./clock { millisecond }
 import ./listing { Listing }
 import ./music { Bar, Meter, Pulse, Tempo, Thousandths, ticks_per_beat }
-import ./session { Report }
+import ./session { LatencyMs, Report }
 
-pub type Command = locate | start(Pulse) | propose(Setting, named: Bar?) | list(first: Bar?)
+pub type Command =
+  | locate
+  | start(Pulse)
+  | propose(Setting, named: Bar?)
+  | list(first: Bar?)
+  | latency(new: LatencyMs?)
 
 const usage = "write start TEMPO METER, tempo TEMPO [at BAR], meter METER [at BAR],"
-  + " cancel tempo|meter at BAR, plan [BAR] or where"
+  + " cancel tempo|meter at BAR, plan [BAR], latency [MS] or where"
 
 pub table Refusal | explanation: Str {
   bad_tempo       | "a tempo is from 10 to 1000, with at most three decimal places"
   bad_meter       | "a meter is a whole number from 1 to 64"
   bad_bar         | "a bar is a whole number from 1 to 10000000000"
+  bad_latency     | "a latency is a whole number of milliseconds from 0 to 500"
   bad_arguments   | usage
   listening       | "this peer is still listening for the others, so try again in a moment"
   cut_off         | "this peer has lost touch with the others, who would hear of it too late"
@@ -28,6 +34,7 @@ pub type Reply =
   | position(Report, peers: Int)
   | changes(Listing)
   | accepted(Bar)
+  | latency(LatencyMs)
   | too_soon(earliest: Bar)
   | refused(Refusal)
 
@@ -41,6 +48,10 @@ fn parse_meter(word: Str) -> Meter fails Refusal {
 
 fn parse_bar(word: Str) -> Bar fails Refusal {
   Bar.of(word.to_int() else fail :bad_bar) else fail :bad_bar
+}
+
+fn parse_latency(word: Str) -> LatencyMs fails Refusal {
+  LatencyMs.of(word.to_int() else fail :bad_latency) else fail :bad_latency
 }
 
 // Returns none for anything that doesn't begin as a command does. That gets no reply, so that two
@@ -58,7 +69,10 @@ pub fn parse(datagram: [u8]) -> Command? fails Refusal {
     ["cancel", "meter", "at", bar] => :propose(:cancel_meter, parse_bar(bar))
     ["plan"] => :list(none)
     ["plan", bar] => :list(parse_bar(bar))
-    ["where" | "start" | "tempo" | "meter" | "cancel" | "plan", ..] => fail :bad_arguments
+    ["latency"] => :latency(none)
+    ["latency", ms] => :latency(parse_latency(ms))
+    ["where" | "start" | "tempo" | "meter" | "cancel" | "plan" | "latency", ..] =>
+      fail :bad_arguments
     else => none
   }
 }
@@ -91,6 +105,7 @@ pub fn Reply.line(self) -> Text {
     :position(report, peers) => position_line(report, peers)
     :changes(listing) => changes_line(listing)
     :accepted(bar) => "ok bar={bar}\n"
+    :latency(ms) => "ok latency={ms}\n"
     :too_soon(bar) => "refused too_soon: that bar gives too little notice, earliest={bar}\n"
     :refused(refusal) => "refused {refusal.name}: {refusal.explanation}\n"
   }

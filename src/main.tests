@@ -166,6 +166,36 @@ test "plan lists the changes after this bar, or from any other" {
   })
 }
 
+test "a latency is checked and kept, even just after launch" {
+  scenarios.run(main, settings: ["--listen", "127.0.0.1:7000", "--control", "8090"], () => {
+    udp_connect_to("composer", 8090)
+    expect ask("latency") == "ok latency=0\n"
+    for ms in [500, 0, 35] { expect ask("latency {ms}") == "ok latency={ms}\n" }
+
+    for word in ["-1", "501", "2.5", "x"] {
+      expect ask("latency {word}").starts_with("refused bad_latency: ")
+    }
+
+    for words in ["1 2", "x y"] {
+      expect ask("latency {words}").starts_with("refused bad_arguments: ")
+    }
+
+    expect ask("latency") == "ok latency=35\n"
+    expect ask("where") == "waiting peers=0\n"
+  })
+}
+
+test "the positions that the sequencer is sent are ahead by its latency" {
+  with_server(() => {
+    expect ask("latency 200") == "ok latency=200\n"
+    wait(17ms)  // That took 3 ms, so the music begins just as a position is sent.
+    expect ask("start 60 4") == "ok bar=1\n"
+    udp_listen_at("sequencer", 9000)
+    line = write_bytes("sequencer", [], 1s).bytes().utf8_lossy()
+    expect line.starts_with("position bar=1 beat=1.220 meter=4 tempo=60.000 pace=60.000 lag_ms=0 ")
+  })
+}
+
 test "the sequencer is told the position every 20 ms" {
   with_server(() => {
     expect ask("start 60 4") == "ok bar=1\n"

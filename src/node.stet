@@ -11,7 +11,7 @@ import ./music { Bar, is_at_or_after, max_bar }
 import ./playhead { has_played_on }
 import ./repair { pressing_changes }
 import ./score { Score, max_changes }
-import ./session { Session, SessionId, Status, gives_notice, max_age }
+import ./session { LatencyMs, Session, SessionId, Status, gives_notice, max_age }
 import ./wire { Changes, Message, Packet, Pong }
 
 // Each change is proposed at least this long before its barline.
@@ -33,12 +33,14 @@ pub type Node {
   id: PeerId,
   awake_since: Micros,
   last_reading: Reading? = none,
+  latency_ms: LatencyMs = 0,
   links: Map<net.Peer, Link> = Map(),
   session: Session? = none,
   joining: Joining? = none,
 }
   claim @links.size <= max_links
   claim if @joining is some(joining) { @session?.id != joining.id }
+  claim if @session is some(playing) { playing.latency_ms == @latency_ms }
   // While a peer stays in a session, it forgets none of its changes.
   claim every method { has_forgotten_nothing(old @session, @session) }
   // Only a pong takes it to another, or counts as company.
@@ -100,7 +102,16 @@ pub fn Node.obey(
     :start(opening) => (@start(SessionId { started: date, founder: @id, opening }, now), [])
     :propose(setting, named) => @propose(setting, named, now)
     :list(first) => (@list(first), [])
+    :latency(new) => {
+      if new is some(latency_ms) { @set_latency(latency_ms) }
+      (:latency(@latency_ms), [])
+    }
   }
+}
+
+fn Node.set_latency(edit self, latency_ms: LatencyMs) {
+  @latency_ms = latency_ms
+  if edit @session is some(playing) { playing.set_latency(latency_ms) }
 }
 
 fn Node.watch_for_sleep(edit self, reading: Reading) {
@@ -155,7 +166,7 @@ fn Node.is_listening(self, now: Micros) -> Bool {
 fn Node.start(edit self, id: SessionId, now: Micros) -> Reply {
   if @session is not none or @joining is not none { return :refused(:already_started) }
   if @is_listening(now) { return :refused(:listening) }
-  @session = Session.start(id, now)
+  @session = Session.start(id, now, @latency_ms)
   :accepted(1)
 }
 
@@ -373,7 +384,7 @@ fn Node.join(edit self, id: SessionId, take score: Score, bearing: Bearing, now:
   if edit @session is some(playing) {
     playing.switch_to(id, score, bearing, now)
   } else {
-    @session = Session.join(id, score, bearing, now)
+    @session = Session.join(id, score, bearing, now, @latency_ms)
   }
 }
 

@@ -8,26 +8,11 @@ const ann = 0
 const bob = 1
 const cat = 2
 
-fn Band.run_until(edit self, time: Duration) {
-  @run(time - Duration.from_ms((@now - 3 * second) / 1000))
-}
-
 fn trio_at(time: Duration, network: Network = Network {}, seed: u32 = 1) -> Band {
   var band = band_of(3, network, seed)
   band.expect_ok(ann, "start 120 4", 1)
   band.run_until(time)
   band
-}
-
-fn Band.ask(edit self, who: Int, line: Str) -> Text { @command(who, line).line().trim_end() }
-
-fn Band.expect_ok(edit self, who: Int, line: Str, bar: Int) {
-  expect @ask(who, line) == "ok bar={bar}"
-}
-
-fn Band.expect_too_soon(edit self, who: Int, line: Str, earliest: Int) {
-  reply = @ask(who, line)
-  expect reply.starts_with("refused too_soon: ") and reply.ends_with(" earliest={earliest}")
 }
 
 fn Band.expect_all_reply(edit self, line: Str, reply: Str) {

@@ -1,11 +1,14 @@
 // The position that a sequencer is told. It's never set from the timeline, which can shift under
 // it. It only plays on, a little faster or slower, until the two agree.
-import ./clock { Micros, Origin, millisecond, second }
+import ./clock { Micros, millisecond, second }
 import ./music { Bar, Position, Tempo, Thousandths, is_at_or_after, max_bar, ticks_per_beat }
 import ./timeline { Timeline }
 
 const max_step = 20 * millisecond  // how long one pace is kept
 const settling_time = 2 * second   // A small lag shrinks by about two thirds in this time.
+
+// When this player should have begun bar 1, which is early by its latency.
+pub type Cue = Int where -(1 << 56) <= it <= 1 << 56
 
 // Returns the tempo to play at. `lag` is in microseconds, and is negative for a player who's ahead.
 pub fn pace_for(tempo: Tempo, lag: Int) -> Thousandths {
@@ -26,12 +29,12 @@ pub type Playhead { pub readonly position: Position, pub readonly time: Micros }
 
 pub fn Playhead.new(position: Position, time: Micros) -> Playhead { Playhead { position, time } }
 
-pub fn Playhead.lag(self, timeline: Timeline, origin: Origin) -> Int {
-  @time - origin - timeline.time_at(@position)
+pub fn Playhead.lag(self, timeline: Timeline, cue: Cue) -> Int {
+  @time - cue - timeline.time_at(@position)
 }
 
-pub fn Playhead.pace(self, timeline: Timeline, origin: Origin) -> Thousandths {
-  pace_for(timeline.pulse_at(@position.bar).tempo, @lag(timeline, origin))
+pub fn Playhead.pace(self, timeline: Timeline, cue: Cue) -> Thousandths {
+  pace_for(timeline.pulse_at(@position.bar).tempo, @lag(timeline, cue))
 }
 
 // How far it is from a position to the start of a bar, which is its own or a later one.
@@ -79,7 +82,7 @@ pub spec fn has_played_on(timeline: Timeline, before: Playhead, after: Playhead)
 }
 
 // Plays toward `now` at one pace. It stops at a barline, where the tempo may change.
-fn Playhead.step(edit self, timeline: Timeline, origin: Origin, now: Micros) {
+fn Playhead.step(edit self, timeline: Timeline, cue: Cue, now: Micros) {
   require @time < now
 
   claim old @time < @time <= now
@@ -98,15 +101,15 @@ fn Playhead.step(edit self, timeline: Timeline, origin: Origin, now: Micros) {
     <= 5 * at_tempo * (@time - old @time)
 
   // It catches up when it's behind, and eases off when it's ahead.
-  claim if (old self).lag(timeline, origin) >= millisecond {
+  claim if (old self).lag(timeline, cue) >= millisecond {
     ticks_between(timeline, old @position, @position) > at_tempo * (@time - old @time)
   }
 
-  claim if (old self).lag(timeline, origin) <= -millisecond {
+  claim if (old self).lag(timeline, cue) <= -millisecond {
     ticks_between(timeline, old @position, @position) < at_tempo * (@time - old @time)
   }
 
-  pace = @pace(timeline, origin).units
+  pace = @pace(timeline, cue).units
   left = @position.ticks_left()
   span = min(min(now - @time, max_step), left.ceil_div(pace))
   played = span * pace
@@ -120,13 +123,13 @@ fn Playhead.step(edit self, timeline: Timeline, origin: Origin, now: Micros) {
   }
 }
 
-pub fn Playhead.play_until(edit self, timeline: Timeline, origin: Origin, now: Micros) {
+pub fn Playhead.play_until(edit self, timeline: Timeline, cue: Cue, now: Micros) {
   claim @time == max(now, old @time)
   claim has_played_on(timeline, old self, self)
 
   while @time < now {
     spec before = self
-    @step(timeline, origin, now)
+    @step(timeline, cue, now)
     proof plays_on_by_a_step(timeline, old self, before, self)
   }
 }

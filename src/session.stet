@@ -3,12 +3,15 @@ import ./ballot { Ballot, Digest, PeerId, Proposal, Setting }
 import ./clock { Bearing, Lead, Micros, Origin, Sample, Uncertainty, millisecond, second }
 import ./company { Company, Standing }
 import ./music { Bar, Position, Pulse, Tempo, Thousandths, is_at_or_after, max_bar }
-import ./playhead { Playhead, has_played_on }
+import ./playhead { Cue, Playhead, has_played_on }
 import ./score { Score, max_changes }
 import ./timeline { Timeline, starts_are_in_order }
 
 pub const max_age = 10 * 365 * 24 * 3600 * second
 const far_ahead_ms = 5000  // No change waits for a player who's further ahead than this.
+
+// How late a sequencer's sound comes out. Its peer plays that far ahead of the timeline.
+pub type LatencyMs = Int where 0 <= it <= 500
 
 pub data SessionId {
   started: Moment,  // by its founder's calendar, which is used only to choose between sessions
@@ -104,7 +107,7 @@ pub data Report {
   position: Position,
   tempo: Tempo,
   pace: Thousandths,  // the tempo, with any catching up or easing off
-  lag: Int,           // microseconds behind the timeline
+  lag: Int,           // microseconds behind where it should be, allowing for its latency
   next: Pulse,        // of the next bar
 }
 
@@ -117,47 +120,71 @@ pub type Session {
   pub readonly bearing: Bearing,
   pub readonly playhead: Playhead,
   pub readonly company: Company,
+  pub readonly latency_ms: LatencyMs,
 }
   claim @score.opening == @id.opening
   claim every method { is_at_or_after(@playhead.position, old @playhead.position) }
-  // Only playing moves the playhead. News, steering and a change of session don't.
+  // Only playing moves the playhead. News, steering, a new latency and a change of session don't.
   claim every method except [play_until] { @playhead == old @playhead }
 
-pub fn Session.start(id: SessionId, now: Micros) -> Session {
+pub fn Session.start(id: SessionId, now: Micros, latency_ms: LatencyMs) -> Session {
+  claim result.elapsed() == 0 and result.latency_ms == latency_ms and result.report().lag == 0
+
+  score = Score.new(id.opening, Ballot.new(max_changes))
+  position = score.timeline.position_at(latency_ms * millisecond)
+    else panic("no session lasts until the last bar")
   Session {
     id,
-    score: Score.new(id.opening, Ballot.new(max_changes)),
+    score,
     bearing: Bearing { origin: now, doubt: 0 },
-    playhead: Playhead.new(Position { bar: 1, meter: id.opening.meter, ticks: 0 }, now),
+    playhead: Playhead.new(position, now),
     company: Company.new(),
+    latency_ms,
   }
 }
 
-// A newcomer has no position to keep, so it begins wherever the timeline is.
-pub fn Session.join(id: SessionId, take score: Score, bearing: Bearing, now: Micros) -> Session? {
+// A newcomer has no position to keep, so it begins ahead of the timeline by just its latency.
+pub fn Session.join(
+  id: SessionId,
+  take score: Score,
+  bearing: Bearing,
+  now: Micros,
+  latency_ms: LatencyMs,
+) -> Session? {
   require score.opening == id.opening
 
-  claim (result is not none) == (0 <= now - bearing.origin < (old score).timeline.start_of(max_bar))
+  claim (result is not none)
+    == (0
+      <= now - bearing.origin
+      < (old score).timeline.start_of(max_bar) - latency_ms * millisecond)
   claim if result is some(joined) {
     joined.id == id
       and identical(joined.score, old score)
       and joined.bearing == bearing
       and joined.playhead.time == now
+      and joined.latency_ms == latency_ms
       and joined.report().lag == 0
   }
 
-  position = try score.timeline.position_at(now - bearing.origin)
+  if now < bearing.origin { return none }
+  position = try score.timeline.position_at(now - bearing.origin + latency_ms * millisecond)
   Session {
     id,
     score,
     bearing,
     playhead: Playhead.new(position, now),
     company: Company.joined(now),
+    latency_ms,
   }
 }
 
-// The microseconds since bar 1 began. That's where on the timeline this peer should be.
+// The microseconds since bar 1 began. That's where on the timeline this peer's sound should be.
 pub fn Session.elapsed(self) -> Elapsed { @playhead.time - @bearing.origin }
+
+// The latency only moves what the playhead aims for. Neighbors keep time by the bearing.
+fn Session.cue(self) -> Cue { @bearing.origin - @latency_ms * millisecond }
+
+pub fn Session.set_latency(edit self, latency_ms: LatencyMs) { @latency_ms = latency_ms }
 
 fn Session.place(self) -> Place { Place { position: @playhead.position, elapsed: @elapsed() } }
 
@@ -247,7 +274,7 @@ pub fn Session.play_until(edit self, now: Micros) {
   claim @company.answered == old @company.answered and @company.woke == old @company.woke
 
   @company.note_running(@playhead.time, now)
-  @playhead.play_until(@score.timeline, @bearing.origin, now)
+  @playhead.play_until(@score.timeline, @cue(), now)
 }
 
 pub fn Session.report(self) -> Report {
@@ -261,8 +288,8 @@ pub fn Session.report(self) -> Report {
   Report {
     position: @playhead.position,
     tempo: @score.timeline.pulse_at(@playhead.position.bar).tempo,
-    pace: @playhead.pace(@score.timeline, @bearing.origin),
-    lag: @playhead.lag(@score.timeline, @bearing.origin),
+    pace: @playhead.pace(@score.timeline, @cue()),
+    lag: @playhead.lag(@score.timeline, @cue()),
     // Nothing changes after the last bar.
     next: @score.timeline.pulse_at(min(@playhead.position.bar + 1, max_bar)),
   }

@@ -2,7 +2,7 @@ import ./ballot { Proposal }
 
 fn started() -> Session {
   opening = Pulse { tempo: 120, meter: 4 }
-  Session.start(SessionId { started: Moment.epoch(), founder: 1, opening }, 0)
+  Session.start(SessionId { started: Moment.epoch(), founder: 1, opening }, 0, latency_ms: 0)
 }
 
 fn Outcome.bar(self) -> Bar? {
