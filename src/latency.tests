@@ -161,3 +161,29 @@ test "a latency is accepted while a peer is listening or cut off" {
   band.expect_at(ann, 21, 3.0)
   band.expect_at(bob, 21, 3.6)
 }
+
+// Bob reaches bar 3 at 3.5, and a change needs a second and two round trips.
+test "a player with a latency gets its whole notice, whoever proposes" {
+  (time, bar) = each((2400ms, 3), (2510ms, 4))
+  var band = band_with([0, 500, 0]), proposer = each(ann, bob)
+  band.run_until(time)
+  band.expect_too_soon(proposer, "meter 3 at {bar - 1}", bar)
+  band.expect_ok(proposer, "tempo 90", bar)
+}
+
+// Bob reaches bar 7 at 11.5.
+test "a player's latency counts even if its latest pongs were lost" {
+  var band = band_with([0, 500, 0])
+  band.run_until(9s)
+  band.players[bob].is_cut_off = true
+  band.run_until(10600ms)
+  band.expect_ok(ann, "tempo 90", 8)
+}
+
+test "a new latency counts for notice before the player has caught up with it" {
+  var band = band_with([0, 0, 0])
+  band.run_until(10200ms)
+  band.set_latency(bob, 500)
+  band.run_until(10600ms)
+  band.expect_ok(each(ann, bob), "tempo 90", 8)
+}

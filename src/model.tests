@@ -5,7 +5,8 @@ import ./control
 
 type NearBar = Int where 1 <= it <= 8
 type Choice = Int where 0 <= it <= 2
-type Quarters = Int where 1 <= it <= 6  // of a second
+type Quarters = Int where 1 <= it <= 6   // of a second
+type Latency = Int where 0 <= it <= 500  // milliseconds
 
 // With these values, each bar lasts a whole number of quarter seconds.
 table Kind | opening: Int | values: [Int; 3] | decimals: Str {
@@ -20,15 +21,16 @@ type Step =
   | wait(Quarters)
 
 data Entry { value: Int, is_plain: Bool }
-data Model { entries: Map<(Int, Kind), Entry> = Map(), ms: Int = 0 }
+data Model { entries: Map<(Int, Kind), Entry> = Map(), ms: Int = 0, latency: Latency }
 
 fn Model.value(self, bar: Int, kind: Kind) -> Int {
   if bar == 0 { return kind.opening }
   @entries.get((bar, kind))?.value else @value(bar - 1, kind)
 }
 
+// The first bar that the peer reaches at this time or later.
 fn Model.first_bar_from(self, ms: Int) -> Int {
-  var bar = 1, start = 0
+  var bar = 1, start = -@latency
   while start < ms {
     start += 60_000 * @value(bar, :meter) / @value(bar, :tempo)
     bar += 1
@@ -76,8 +78,15 @@ fn ask(edit node: Node, ms: Int, line: Str) -> Text {
   if last.contains("=") { "{reply.cut(':').0} {last}" } else { reply.cut(':').0 }
 }
 
-test "a peer plans, cancels and looks ahead as the model does" (steps: [Step; 40]) {
-  var node = Node.new(1, 0), model = Model {}
+test "a peer plans, cancels and looks ahead as the model does" (
+  steps: [Step; 40],
+  latency: Latency?,
+) {
+  var node = Node.new(1, 0), model = Model { latency: latency else 0 }
+  if latency is some(ms) {
+    expect ask(edit node, 0, "latency {ms}") == "ok latency={ms}"
+  }
+
   expect ask(edit node, 0, "start 120 4") == "ok bar=1"
   for step in steps {
     match step {

@@ -16,7 +16,7 @@ spec fn Node.is_far_enough(self, known: Score, bar: Bar, now: Micros) -> Bool {
   playing = @session else return false
   playing.is_far_enough(known, bar, @notice(), []) and every _, link in @links {
     if link.status_in(playing.id, now) is some(theirs) {
-      gives_notice(known.timeline, bar, theirs.place(), @notice())
+      gives_notice(known.timeline, bar, theirs.place(), playing.elapsed(), @notice())
     }
   }
 }

@@ -56,8 +56,8 @@ pub proof fn one_session_wins(mine: Rank, yours: Rank) {
 // Microseconds since bar 1 began.
 pub type Elapsed = Int where -(1 << 56) <= it <= 1 << 56
 
-// Where a player is, and where on the timeline it should be.
-pub data Place { position: Position, elapsed: Elapsed }
+// Where a player is. It should be ahead of `elapsed` on the timeline by its latency.
+pub data Place { position: Position, elapsed: Elapsed, latency_ms: LatencyMs = 0 }
 
 // What a neighbor is told.
 pub data Status {
@@ -67,9 +67,12 @@ pub data Status {
   position: Position,
   digest: Digest,
   standing: Standing = :alone,
+  latency_ms: LatencyMs = 0,  // only for giving it notice of changes
 }
 
-pub fn Status.place(self) -> Place { Place { position: @position, elapsed: @elapsed } }
+pub fn Status.place(self) -> Place {
+  Place { position: @position, elapsed: @elapsed, latency_ms: @latency_ms }
+}
 
 pub fn Status.rank(self) -> Rank { Rank { standing: @standing, session: @session } }
 
@@ -186,7 +189,9 @@ fn Session.cue(self) -> Cue { @bearing.origin - @latency_ms * millisecond }
 
 pub fn Session.set_latency(edit self, latency_ms: LatencyMs) { @latency_ms = latency_ms }
 
-fn Session.place(self) -> Place { Place { position: @playhead.position, elapsed: @elapsed() } }
+fn Session.place(self) -> Place {
+  Place { position: @playhead.position, elapsed: @elapsed(), latency_ms: @latency_ms }
+}
 
 // Moves to another session's timeline, which the playhead then has to catch up with or wait for.
 pub fn Session.switch_to(
@@ -247,6 +252,7 @@ pub fn Session.status(self) -> Status {
   claim result.session == @id and result.position == @playhead.position
   claim result.doubt == @bearing.doubt and result.standing == @company.standing(@playhead.time)
   claim result.digest == @score.ballot.digest and @bearing.origin + result.elapsed == @playhead.time
+  claim result.latency_ms == @latency_ms
 
   Status {
     session: @id,
@@ -255,6 +261,7 @@ pub fn Session.status(self) -> Status {
     position: @playhead.position,
     digest: @score.digest(),
     standing: @company.standing(@playhead.time),
+    latency_ms: @latency_ms,
   }
 }
 
@@ -295,13 +302,24 @@ pub fn Session.report(self) -> Report {
   }
 }
 
-// This player hasn't reached the bar, and has at least `notice` microseconds to play before it, as
-// does its timeline. One whose `lag_ms` is below -5000 counts only by its timeline.
-pub spec fn gives_notice(timeline: Timeline, bar: Bar, player: Place, notice: Int) -> Bool {
+// This player hasn't reached the bar, and has at least `notice` microseconds to play before it. It
+// would too if it were in step, both by its own time and by the proposer's, which is `elapsed`. One
+// whose `lag_ms` is below -5000 counts only by its timeline, without its latency.
+pub spec fn gives_notice(
+  timeline: Timeline,
+  bar: Bar,
+  player: Place,
+  elapsed: Int,
+  notice: Int,
+) -> Bool {
   played = timeline.time_at(player.position)
-  if timeline.start_of(bar) < player.elapsed + notice { return false }
-  player.elapsed - played <= -5001 * millisecond
-    or bar > player.position.bar and timeline.start_of(bar) >= played + notice
+  latency = player.latency_ms * millisecond
+  deadline = timeline.start_of(bar) - notice
+  if player.elapsed + latency - played <= -5001 * millisecond { return player.elapsed <= deadline }
+  bar > player.position.bar
+    and played <= deadline
+    and player.elapsed + latency <= deadline
+    and elapsed + latency <= deadline
 }
 
 // A change for this bar gives `notice` on the `known` timeline to this player and the `others`.
@@ -312,21 +330,26 @@ pub spec fn Session.is_far_enough(
   notice: Int,
   others: [Place],
 ) -> Bool {
-  gives_notice(known.timeline, bar, @place(), notice)
-    and (every other in others { gives_notice(known.timeline, bar, other, notice) })
+  gives_notice(known.timeline, bar, @place(), @elapsed(), notice)
+    and (every other in others { gives_notice(known.timeline, bar, other, @elapsed(), notice) })
 }
 
 // The earliest time on the timeline that gives a player this much notice. In a bar that was begun
 // in too long a meter, that could otherwise be before the bar's start.
-fn earliest_for(timeline: Timeline, player: Place, notice: Micros) -> Int {
+fn earliest_for(timeline: Timeline, player: Place, elapsed: Elapsed, notice: Micros) -> Int {
   claim every bar: Bar {
-    gives_notice(timeline, bar, player, notice) == (timeline.start_of(bar) >= result)
+    gives_notice(timeline, bar, player, elapsed, notice) == (timeline.start_of(bar) >= result)
   }
 
   played = timeline.time_at(player.position)
-  if (player.elapsed - played) / millisecond < -far_ahead_ms { return player.elapsed + notice }
+  latency = player.latency_ms * millisecond
+  lag = player.elapsed + latency - played
+  if lag / millisecond < -far_ahead_ms { return player.elapsed + notice }
+
+  // A neighbor's status may be old, and it has played on since.
+  in_step = max(player.elapsed, elapsed) + latency
   proof starts_are_in_order(timeline, player.position.bar)
-  max(max(played, player.elapsed) + notice, timeline.start_of(player.position.bar) + 1)
+  max(max(played, in_step) + notice, timeline.start_of(player.position.bar) + 1)
 }
 
 // Returns the first barline that's far enough ahead, or none if even the last one isn't.
@@ -336,15 +359,15 @@ fn Session.next_barline(self, notice: Micros, others: [Place]) -> Bar? {
   }
 
   timeline = @score.timeline
-  var earliest = earliest_for(timeline, @place(), notice)
+  var earliest = earliest_for(timeline, @place(), @elapsed(), notice)
   for at, other in others {
     invariant every bar: Bar {
       (timeline.start_of(bar) >= earliest)
-        == (gives_notice(timeline, bar, @place(), notice)
-          and every done in others[..at] { gives_notice(timeline, bar, done, notice) })
+        == (gives_notice(timeline, bar, @place(), @elapsed(), notice)
+          and every done in others[..at] { gives_notice(timeline, bar, done, @elapsed(), notice) })
     }
 
-    earliest = max(earliest, earliest_for(timeline, other, notice))
+    earliest = max(earliest, earliest_for(timeline, other, @elapsed(), notice))
   }
 
   proof starts_are_in_order(timeline, max_bar)

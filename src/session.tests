@@ -55,6 +55,14 @@ test "a neighbor who is ahead of the timeline gets its notice too, down to a lag
   expect session.propose(:tempo(90), 1, second, [ahead], named: bar).bar() == bar
 }
 
+test "a neighbor's latency counts toward its lag, and delays nothing once it's far ahead" {
+  (lag, bar) = each((-5_000_999, 21), (-5_001_000, 18))
+  var session = started()
+  elapsed = 38 * second + lag - 500 * millisecond
+  ahead = Place { position: Position { bar: 20, meter: 4, ticks: 0 }, elapsed, latency_ms: 500 }
+  expect session.propose(:meter(3), 1, notice: 1500 * millisecond, others: [ahead]).bar() == bar
+}
+
 test "a full score takes no more changes, and doesn't call them news" {
   var session = started()
   changes = List.filled_by(max_changes + 1, i => {

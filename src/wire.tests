@@ -8,6 +8,13 @@ test "packets look as README.md says" {
     == `{"from":7,"message":{"ping":{"token":5,"sent":9}}}`
 }
 
+test "a pong from a peer that knows nothing of latency has none" {
+  text = `{"from":7,"message":{"pong":{"ping":{"token":5,"sent":9},"clock":9,"status":{"session":`
+    + `{"started":"2027-01-06T12:00:00Z","founder":7,"opening":{"tempo":120,"meter":4}},`
+    + `"elapsed":0,"position":{"bar":1,"meter":4,"ticks":0},"digest":0}}}}`
+  expect decode(text)?.message is some(:pong(pong)) and pong.status?.latency_ms == 0
+}
+
 test "a damaged packet, or a number out of range, is dropped" {
   expect decode(each("", `{"from":7,"mess`, `{"from":-1,"message":"hello"}`)) is none
 }
