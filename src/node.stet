@@ -399,8 +399,8 @@ fn Node.repair(edit self, neighbor: net.Peer, theirs: Status?) -> List<Outgoing>
   edit link = @links[neighbor]
   if @session is some(playing) and playing.has_news_for(theirs) {
     // One that has yet to join needs them all, so none is more pressing than another.
-    pressing = if theirs?.session == playing.id {
-      pressing_changes(playing.score, playing.elapsed(), notice)
+    pressing = if theirs is some(member) and member.session == playing.id {
+      pressing_changes(playing.score, playing.elapsed(), notice + member.latency_ms * millisecond)
     } else {
       []
     }

@@ -306,7 +306,8 @@ spec fn has_begun_repair(
   not may_lack_some or tells(sent, neighbor, playing.id, latest)
 }
 
-// A neighbor in this session with another digest is sent each change that's due within the notice.
+// A neighbor in this session with another digest is sent each change that's due within the notice,
+// allowing for its latency.
 spec fn Node.has_resent_what_is_due(
   self,
   neighbor: net.Peer,
@@ -314,9 +315,11 @@ spec fn Node.has_resent_what_is_due(
   sent: [Outgoing],
 ) -> Bool {
   playing = @session else return true
-  if theirs?.session != playing.id or theirs?.digest == playing.score.digest() { return true }
+  status = theirs else return true
+  if status.session != playing.id or status.digest == playing.score.digest() { return true }
+  horizon = @notice() + status.latency_ms * millisecond
   every change in playing.score.changes {
-    if 0 < playing.score.timeline.start_of(change.bar) - playing.elapsed() <= @notice() {
+    if 0 < playing.score.timeline.start_of(change.bar) - playing.elapsed() <= horizon {
       tells(sent, neighbor, playing.id, change)
     }
   }

@@ -266,3 +266,19 @@ test "lost news arrives in time in a crowded plan, even if more is planned right
   band.run(300ms)
   band.expect_all_reply("plan 769", band.ask(ann, "plan 769"))
 }
+
+// Bob is half a second ahead, so his notice puts the change that much further off for Ann.
+test "lost news reaches a player with a latency in the next round, in a crowded plan" {
+  var band = band_of(2)
+  expect band.ask(bob, "latency 500") == "ok latency=500"
+  band.expect_ok(ann, "start 1000 1", 1)
+  band.run_until(2500ms)
+  for change in ["tempo 1000", "meter 1"] { band.plan_bars(change, 80, 1200) }
+
+  band.run_until(45120ms)
+  band.expect_too_soon(ann, "tempo 900 at 778", 779)
+  band.expect_ok_unheard("tempo 900 at 779", 779)
+  band.plan_bars("tempo 100", 5000, 50)
+  band.run(100ms)
+  band.expect_all_reply("plan 779", band.ask(ann, "plan 779"))
+}
