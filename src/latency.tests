@@ -1,7 +1,9 @@
 // Simulated players allow for their sound's latency. Times are counted from Ann's `start`.
-import ./band { Band, band_of }
+import clock as system_clock { FakeRandom }
+import ./band { Band, Network, band_of }
 import ./clock { millisecond }
 import ./music { Thousandths, ticks_per_beat }
+import ./session { LatencyMs }
 
 const ann = 0
 const bob = 1
@@ -186,4 +188,94 @@ test "a new latency counts for notice before the player has caught up with it" {
   band.set_latency(bob, 500)
   band.run_until(10600ms)
   band.expect_ok(each(ann, bob), "tempo 90", 8)
+}
+
+type UsualTempo = Int where 40 <= it <= 240
+type UsualMeter = Int where 1 <= it <= 7
+
+// Returns when each player's speaker sounds each bar and beat that it begins in this time.
+fn Band.listen(edit self, latencies: [LatencyMs], time: Duration) -> Map<(Int, Int), List<Int>> {
+  var sounded = Map<(Int, Int), List<Int>>()
+  for _ in 0..time.ms() / 2 {
+    before = List.filled_by(latencies.size, who => @beat_of(who))
+    @run(2ms)
+    for who, ms in latencies {
+      beat = @beat_of(who)
+      if beat != before[who] {
+        sounded.get_or_insert(beat, []).push(@now + ms * millisecond)
+      }
+    }
+  }
+
+  sounded
+}
+
+fn Band.beat_of(self, who: Int) -> (Int, Int) {
+  var node = @players[who].node
+  date = Moment.from_ms(@now / millisecond)
+  :position(report, _) =
+    node.obey(:locate, @players[who].clock, date).0 else panic("player {who} isn't playing")
+  (report.position.bar, report.position.ticks / ticks_per_beat)
+}
+
+test "players whose latencies are set right sound each beat together, through any change" (
+  latencies: [LatencyMs; 3],
+  tempos: (UsualTempo, UsualTempo),
+  meter: UsualMeter,
+) with Random = FakeRandom.new() {
+  set_time_limit(120s)
+  var band = band_with(latencies.map(ms => Int(ms)), "start {tempos.0} 2")
+  band.run_until(3s)
+  expect band.command(bob, "tempo {tempos.1}") is :accepted(_)
+  expect band.command(cat, "meter {meter}") is :accepted(_)
+
+  // A beat at either end may be begun by only some of them.
+  beats = band.listen(latencies, 10s).values().filter(times => times.size == 3)
+  expect beats.size >= 5
+  for times in beats {
+    expect times.all(one => times.all(other => one - other <= 10 * millisecond))
+  }
+}
+
+type Step = dial(LatencyMs) | sleep | restart | restart_neighbor
+
+// Ann founds the session, and is the only link between Bob and Cat. Returns all that they're told.
+fn told_beside_ann(first: LatencyMs, steps: [Step], does_dial: Bool, seed: u32) -> List<Text> {
+  var band = band_of(2, Network { loss: 0.1, repeats: 0.1 }, seed), told = List<Text>()
+  band.add_player([ann])
+  band.run(3s)
+  if does_dial { band.set_latency(ann, first) }
+  band.expect_ok(ann, "start 120 4", 1)
+  band.expect_ok(ann, "tempo 90 at 4", 4)
+  band.run(3s)
+  for step in steps {
+    match step {
+      :dial(ms) => if does_dial { band.set_latency(ann, ms) }
+      :sleep => {
+        band.players[ann].is_asleep = true
+        band.run(1s)
+        band.players[ann].is_asleep = false
+      }
+      :restart => band.restart(ann)
+      :restart_neighbor => band.restart(cat)
+    }
+
+    for _ in 0..20 {
+      band.run(100ms)
+      for who in [bob, cat] { told.push(band.ask(who, "where")) }
+    }
+  }
+
+  told
+}
+
+test "whatever a player's latency, the others are told just what they would be without it" (
+  first: LatencyMs,
+  steps: [Step; 6],
+  seed: u32,
+) with Random = FakeRandom.new() {
+  set_time_limit(120s)
+  told = told_beside_ann(first, steps, does_dial: true, seed)
+  expect told.any(line => line.starts_with("position "))
+  expect told == told_beside_ann(first, steps, does_dial: false, seed)
 }

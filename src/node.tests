@@ -330,6 +330,7 @@ type Event =
   | plan_tempo(Who, UsualTempo, NearBar)
   | plan_meter(Who, UsualMeter, NearBar)
   | cancel(Who)
+  | latency(Who, LatencyMs)
   | cut_off(Who)
   | reconnect(Who)
   | sleep(Who)
@@ -350,6 +351,7 @@ fn Band.act_out(edit self, event: Event) {
         "cancel {if last.slot().is_meter { "meter" } else { "tempo" }} at {last.bar}",
       )
     }
+    :latency(who, ms) => expect @command(who, "latency {ms}") == :latency(ms)
     :cut_off(who) => @players[who].is_cut_off = true
     :reconnect(who) => @players[who].is_cut_off = false
     :sleep(who) => {
@@ -374,6 +376,9 @@ test "whatever happens on a bad network, everyone ends up on one timeline" (
   for event in events { band.act_out(event) }
 
   for edit player in band.players { player.is_cut_off = false }
+
+  // Their positions can only be compared without latencies.
+  for who in 0..4 { expect band.command(who, "latency 0") == :latency(0) }
 
   band.run(15s)
 
