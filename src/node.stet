@@ -41,6 +41,8 @@ pub type Node {
   claim @links.size <= max_links
   claim if @joining is some(joining) { @session?.id != joining.id }
   claim if @session is some(playing) { playing.latency_ms == @latency_ms }
+  // Only its own sequencer changes its latency.
+  claim every method except [obey, set_latency] { @latency_ms == old @latency_ms }
   // While a peer stays in a session, it forgets none of its changes.
   claim every method { has_forgotten_nothing(old @session, @session) }
   // Only a pong takes it to another, or counts as company.
@@ -89,6 +91,19 @@ pub fn Node.obey(
     result.0 is :position(report, _)
       and report.position == playing.playhead.position
       and report.next == playing.report().next
+      and report.lag == playing.report().lag
+  }
+
+  // A founder's timeline begins now, whatever its latency, and it's in step at once.
+  claim if old @session is none and @session is some(playing) {
+    playing.bearing.origin == now and playing.playhead.time == now and playing.report().lag == 0
+  }
+
+  claim @latency_ms == if command is :latency(some(new)) { new } else { old @latency_ms }
+  claim if command is :latency(_) {
+    result.0 == :latency(@latency_ms)
+      and result.1.is_empty()
+      and identical(@session?.score, old @session?.score)
   }
 
   claim if command is :list(first) {

@@ -131,6 +131,7 @@ pub type Session {
   claim every method except [play_until] { @playhead == old @playhead }
 
 pub fn Session.start(id: SessionId, now: Micros, latency_ms: LatencyMs) -> Session {
+  claim never panics
   claim result.elapsed() == 0 and result.latency_ms == latency_ms and result.report().lag == 0
 
   score = Score.new(id.opening, Ballot.new(max_changes))
@@ -280,6 +281,11 @@ pub fn Session.play_until(edit self, now: Micros) {
   claim identical(self, Session { ..old self, playhead: @playhead, company: @company })
   claim @company.answered == old @company.answered and @company.woke == old @company.woke
 
+  // It catches up or eases off by the lag that it reports.
+  claim before Playhead.play_until(_, _, cue, _) {
+    cue == old @bearing.origin - old @latency_ms * millisecond
+  }
+
   @company.note_running(@playhead.time, now)
   @playhead.play_until(@score.timeline, @cue(), now)
 }
@@ -287,6 +293,8 @@ pub fn Session.play_until(edit self, now: Micros) {
 pub fn Session.report(self) -> Report {
   claim result.position == @playhead.position
   claim result.tempo == @score.timeline.pulse_at(result.position.bar).tempo
+  claim result.lag
+    == @elapsed() + @latency_ms * millisecond - @score.timeline.time_at(result.position)
   claim 3 * result.tempo.units <= 4 * result.pace.units <= 5 * result.tempo.units
   claim if result.position.bar < max_bar {
     result.next == @score.timeline.pulse_at(result.position.bar + 1)
@@ -300,6 +308,17 @@ pub fn Session.report(self) -> Report {
     // Nothing changes after the last bar.
     next: @score.timeline.pulse_at(min(@playhead.position.bar + 1, max_bar)),
   }
+}
+
+// When the position that a player is at comes out of its speaker, in the timeline's time.
+spec fn Session.sounds_at(self) -> Int { @elapsed() + @latency_ms * millisecond }
+
+// Two players sound any one position as far apart as their lags are, whatever their latencies.
+pub proof fn players_in_step_sound_together(one: Session, other: Session) {
+  require identical(one.score.timeline, other.score.timeline)
+  require one.report().position == other.report().position
+
+  claim one.sounds_at() - other.sounds_at() == one.report().lag - other.report().lag
 }
 
 // This player hasn't reached the bar, and has at least `notice` microseconds to play before it. It
