@@ -71,6 +71,8 @@ pub data Status {
 }
 
 pub fn Status.place(self) -> Place {
+  claim result.latency_ms == @latency_ms
+
   Place { position: @position, elapsed: @elapsed, latency_ms: @latency_ms }
 }
 
@@ -191,6 +193,8 @@ fn Session.cue(self) -> Cue { @bearing.origin - @latency_ms * millisecond }
 pub fn Session.set_latency(edit self, latency_ms: LatencyMs) { @latency_ms = latency_ms }
 
 fn Session.place(self) -> Place {
+  claim result.latency_ms == @latency_ms
+
   Place { position: @playhead.position, elapsed: @elapsed(), latency_ms: @latency_ms }
 }
 
