@@ -4,6 +4,8 @@
 - Should a new `latency` take effect at once while the music is playing? The ticket says "from then on",
   but that would be a jump, or a step back, against rules 1 and 2. For now the peer catches up or eases
   off, and is within 10 ms after eight seconds at most.
+- Should a change wait for the latency of a player who isn't linked to the proposer? For now it doesn't, as
+  it doesn't for that player's links. Allowing 500 ms for everyone would delay changes where nobody needs it.
 
 README.md's Limits says where rules 4, 6, 10 and 11 stop.
 
