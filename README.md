@@ -128,82 +128,92 @@ the four messages: `hello`, `ping`, `pong` and `changes`.
   plain change. If two players take the last place at once, the change at the latest bar is dropped.
 
 ## What's proved, and what's tested
-The numbers are those of the rules in NOTES.md.
+The numbers are those of the rules in NOTES.md. REVIEWS.md has cases that break rules 4, 9, 10 and 12, in
+ways that the proofs don't cover.
 
-Each proof is about one peer, or compares two, for any packet, command and clock reading. They stop at
-`Node` in src/node.stet: the sockets, timers, JSON and the sequencer's text are only tested.
+Each proof is about one peer, or compares two, for any packet, command and clock reading. They share
+these gaps, which are only tested:
+- The sockets, timers, JSON and the sequencer's text. The proofs stop at `Node` in src/node.stet.
+- What a peer knows of its neighbors: which links are up or forgotten, who's playing along and where they
+  are, and which times it measures their clocks by. The proofs take all that as given.
+- That a peer notices a sleep or a freeze, and when it stops `listening` afterward.
+- That news reaches anyone, or does so in time.
 
-Proved:
-- **Never backward (1).** Nothing takes a peer's position away or moves it backward, and that's the
-  position that `where` reports.
-- **No jump or standstill (2).** Over any time on its own clock, a peer plays at no less than 75% of the
-  slowest tempo on its way, and no more than 125% of the fastest. News, steering, a new latency and a
-  change of session don't move its position. A millisecond or more behind, it plays faster than the tempo,
-  and that far ahead, slower. That it ends up in step is only tested.
+### Proved of playing
+- **Never backward (1).** Once a peer has a position, it always has one, and the position that `where`
+  reports never moves backward.
+- **No jump or standstill (2).** By its own clock, a peer always plays at between 75% of the slowest tempo on
+  its way and 125% of the fastest. Only time moves its position, and never news, a new latency or a change of
+  session. When it's a millisecond or more out, it plays faster if it's behind, and slower if it's ahead.
+- **Sounding together (13).** A peer plays by its lag, which allows for its latency. A founder and a newcomer
+  begin with no lag. Two peers with the same lag sound a beat together, if they have the same timeline and
+  agree on when bar 1 began.
+- **Nobody else's beat (14).** `latency` is always accepted, sends nothing and changes no winner, and nothing
+  else changes a peer's latency. It has no part in when a founder's bar 1 begins, or in the time that a peer
+  gives to its neighbors or takes on joining. That the others' positions are just what they'd be without it is
+  only tested, and only with planned changes: a latency can put a plain one at a later bar.
+
+### Proved of changes
 - **The same winners (3).** Two peers in a session that have heard the same proposals, in any order and
-  however often, have the same winners and digest, even over the quota. They give each bar the same start,
-  tempo and meter: those of the latest winners at or before it that aren't cancellations, or else the
-  opening's. `next_meter` and `next_tempo` are from that timeline. A bar that has already begun keeps its
-  meter. Which of two rivals wins is only tested.
-- **Notice (4, 9, 12).** A plain change goes to the first barline that's a second and twice the slowest
-  link's round trip ahead of the proposer and of each neighbor whose link is up, by both their last
-  positions and their timelines. Each one's last reported latency is added to its own timeline, and to the
-  proposer's. It's never in a bar that one of those has reached, or before a waiting plain winner. It waits
-  for no other change. A player whose `lag_ms` is below -5000 counts only by its timeline, so neither its
-  position nor its latency delays anything. The proposal becomes the proposer's winner there, and is sent on
-  each link that's up. Once playing, a peer refuses one only for lack of room, while it's cut off, or while
-  it's measuring its links after a sleep, which is only tested to begin and end when it should. All this,
-  lags too, is on the timeline that the proposer knows. A link's round trip counts as at least its latest,
-  and how slower ones fade is only tested. So is whether the news arrives in time.
+  however often, have the same winners and digest, even in a full session. They give each bar the same start,
+  tempo and meter. Those come from the latest winners up to that bar that aren't cancellations, or else from
+  `start`, and so do `next_meter` and `next_tempo`. A bar that has begun keeps its meter. Which of two rivals
+  wins is only tested.
+- **Notice (4, 9, 12).** A plain change goes to the first barline that gives notice, and isn't before a waiting
+  plain winner. It waits for no other change. It becomes the proposer's winner there, and is sent on each link
+  that's up. A playing peer refuses one only as `listening`, `cut_off` or `full`.
+  - Notice is a second, and twice the slowest link's round trip. A link's round trip counts as at least its
+    latest, and how slower ones fade is only tested.
+  - The proposer and each neighbor that's playing along get that notice, both from their last known positions
+    and from where they should be, allowing for their latencies. None of them is known to have reached the bar.
+  - The exception is a player who's over five seconds ahead. Neither its position nor its latency delays anything.
+  - **All this is judged by the changes that the proposer has heard.** One that has missed a change can take
+    players who are in step to be far ahead, and put its own change in a bar that they've already played. It
+    can also put it much too late.
+  - A long plan can still hold up a change on a thin link, where resending it slows the round trips.
 - **The bar that was named (10).** A planned change or a cancellation that gets `ok` is the proposer's winner
   at exactly that bar, gives that same notice, and is sent on each link that's up. `too_soon` is given only
   for lack of notice, and names the first bar that has it. `no_change` is given only if there's nothing to
   cancel, and `full` only if there's no room there, or no bar gives notice. A refusal changes no winner.
 - **Cancelled for good (11).** A cancellation beats the change that it withdraws. For a peer that has heard it
-  and stays in the session, that change is never a winner again. That it reaches everyone, and anyone who
-  rejoins, is only tested.
-- **Looking ahead.** A playing peer's `plan` has just its winners from the right bar up to any `more`, in
-  order and without cancellations, and `more` is a bar with a change. That it stops at 20 bars is only tested.
-- **Cut off (4).** A peer that has had an answer in its session, and is alone, accepts and sends no change
-  until 60 seconds after that answer, or after a waking that it has noticed since. One that has had none is
-  never cut off.
-- **The steps that make up for loss (5).** A playing peer hears all the changes that its links send for its
-  session, passes on the new winners, and forgets none while it stays there. It pings each link, and answers
-  with its real digest. If a neighbor's answer has another digest, no session or one that should give way,
-  it resends a page with its latest plain change, however long the plan is (12). A round of repair within a
-  session also has every change that's due within the notice and that neighbor's latency. Resending the
-  newest changes and the other pages is only tested, as is what a peer that's still joining hears and
-  resends. Different winners are taken to have different digests, which is 53 bits of hash, and not a proof.
-- **No stray takes over (7).** A peer that's together leaves its session only for an earlier one, on a pong
-  that says that its sender is together too. Its own pongs give its real standing. Only an answer from its
-  own session makes it together, and each does for three seconds, unless the ping was from before a sleep or
-  a freeze. When it takes itself to have slept or frozen is only tested.
-- **The steps of falling in (6).** A peer joins a session when, and only when, it has a neighbor's clock and
-  digest, the neighbor outranks it as it stood when it asked, and no other session on offer ranks higher. Of
-  two peers that agree on each other's standing, just one wins. A newcomer begins ahead of the timeline, as
-  it estimates it, by exactly its latency. Only a pong from its own session steers a peer's clock.
-  - If one of the two is clearly less sure, and that could explain the gap, it alone moves. No pong adds to
-    its doubt, and each such move lessens it. That a sleep is noticed, and adds doubt, is only tested.
-  - Otherwise, if they're far apart, the one that's ahead stays put, and the other goes the whole way once a
-    pong shows it to be over 50 ms behind. Far means 50 ms more than twice the estimate's error.
-  - Nearer than that, each moves up to a quarter of the gap, so there the others do give way. If the pong's
-    timing fits being in step, that's 2.5 ms at most, whatever the estimate says.
-- **Sounding together (13).** A peer's lag is how far it's short of being ahead by its latency, and that's the
-  lag that it plays by. So two peers with the same timeline sound a position as far apart as their lags are,
-  each by its own idea of when bar 1 began. A founder and a newcomer begin with no lag. That the lags then
-  come to about 0, and that the peers' ideas agree, are only tested.
-- **Nobody else's beat (14).** `latency` is always accepted, sends nothing, and changes no winner. Nothing
-  else changes a peer's latency. It has no part in when a founder's bar 1 begins, the time that a pong
-  gives, the time that a newcomer takes from one, or the rules above on how far a pong moves a peer. That
-  the others' positions are exactly what they'd be without it is only tested.
-- **Clocks.** A round trip gives the clocks' difference to within half its length, and the estimate that's
-  kept is at least as good as the latest, allowing for drift. Noticing that a clock has stood still, and
-  waiting for four trips that agree, are only tested.
-- No sum overflows and no index is out of range. One assumption is checked at run time instead, by a
-  `panic`: that no session lasts for ten billion bars.
+  and stays in the session, that change is never a winner again.
+- **Looking ahead.** A playing peer's `plan` lists just its winners, from the right bar up to any `more`, in
+  order and without cancellations. `more` is a bar with a change. That it stops at 20 bars is only tested.
+- **Cut off (4).** A peer that has lost its company refuses its sequencer's changes for 60 seconds, from its
+  last answer or a later waking. One new answer ends that, even before the peer has heard what it missed. A
+  founder whom nobody has joined is never cut off.
+- **Making up for loss (5, 12).** A playing peer hears each change that its links send for its session, passes
+  on the new winners, and forgets none while it stays there. It pings each link, and answers with its real
+  digest. Different winners are taken to have different digests, which rests on a 53-bit hash.
+  - However long the plan is, it resends its latest plain change to a neighbor that answers with another
+    digest, with no session, or with one that should give way.
+  - Each round of resending within a session has every change that's due within the notice and that
+    neighbor's latency.
+  - Resending the rest is only tested, as is what a peer hears and resends while it's still joining.
 
-Only tested: that those steps bring everyone to one timeline (5) and one session (8), and that someone who
-joins, restarts or wakes doesn't disturb the rest (6), within the limits above. So is when `start` is
+### Proved of joining and keeping time
+- **No stray takes over (7).** A peer that's together leaves its session only for an earlier one, and only for a
+  neighbor that says it's together too. Its own pongs say truly whether it is. Only an answer from its own
+  session makes it together, for three seconds, and not one to a ping from before a sleep or a freeze.
+- **Joining (6).** A peer joins a neighbor's session when, and only when, it has that neighbor's clock and
+  digest, it should give way by the rules under Two sessions, and no better session is on offer. Of two peers
+  that agree on who's alone and who has slept, just one gives way. A newcomer begins ahead of the timeline, as
+  it estimates it, by exactly its latency.
+- **Keeping time (6).** Only a pong from its own session changes a peer's idea of when bar 1 began.
+  - If one of the two is clearly less sure, and that could explain the gap, it alone moves, and becomes surer.
+  - Otherwise, if they're far apart, the one that's ahead stays put. The other goes the whole way, once a pong
+    shows it to be over 50 ms behind. Far means 50 ms more than twice the estimate's error.
+  - Nearer than that, each moves up to a quarter of the gap, so a newcomer can shift the others a little. If
+    the pong's timing fits being in step, it moves a peer by 2.5 ms at most.
+- **Clocks.** A round trip gives the clocks' difference to within half its length. The estimate that's kept is at
+  least as good as the latest, allowing for drift. Waiting for four trips that agree is only tested.
+
+It's also proved that no sum overflows and no index is out of range. That no session lasts for ten billion
+bars is checked at run time instead, by a `panic`.
+
+### Only tested
+That those steps bring everyone into step (2, 13), on one timeline (5) and in one session (8), and that someone
+who joins, restarts or wakes doesn't disturb the rest (6), within the limits above. So is when `start` is
 refused. Simulated ensembles try those with drifting clocks, loss, repeats, outages, stalls, freezes,
 lopsided links and rival starts. The scripts in test/ run real peers over a lossy network, through a freeze,
 with latencies, with a long plan and at their quotas. A lone peer's planning is compared with a slow model.
