@@ -70,3 +70,61 @@ README.md's Limits gives each of these. They're listed because each did harm whe
   Its `plan` had the change again.
 - **A planned change is dropped.** Two players took the last of the 20,000 places at once, and both got `ok`. The
   plan's last change then vanished with no warning, though NOTES.md says that none is dropped to make room.
+
+## 2027-01-07, at 49cc22d
+This looked where the review above didn't, and mostly at sleeps. It was all on real peers, through relays. For a
+sleep, the process was stopped and its datagrams dropped, and its steady clock was put back before it went on.
+
+No fault showed in: one waker beside the band, a relay with a latency that slept through a change and a
+cancellation, a whole band sleeping for different times, a player's date moving from a day back to 400 days on,
+host names and IPv6, replies mixed with sent positions on one socket, or lopsided links in triangles and rings.
+Nor did it on quick links with 19,000 changes among four peers and 10,000 among eight, where a player who had
+missed them all, and then two newcomers, took 16 s at most. Listening on `0.0.0.0` wasn't tried.
+
+### Bug 4: a waker that's linked through another waker can change a bar that the band played long ago
+**Input.** B and W1 name A, and W2 names W1. A sends `start 120 4`. At 5 s, W1 and W2 go to sleep. W2 wakes at
+about 46 s, and W1 two seconds later. From its waking, W2 sends `tempo 90` every 100 ms until it's accepted.
+
+**Right answer.** A refusal, or a bar that the band has yet to reach (rules 4 and 6). README.md's Limits excuses
+two players who are cut off together, but here every link works. Unlike in bug 1, nobody has missed a change.
+
+**What it did.** `ok bar=6`, with A in bar 25, in 14 runs of 20. A drops to 90 with no notice, and plays at
+`pace=67.500` with `lag_ms` about -12600, which takes some 50 s to close.
+- It was 3 of 20 when W2 tried once a second, and 1 of 20 when the two woke within half a second.
+- `tempo 90 at 10` got `ok bar=10` in 8 of 10, with A in bar 24 or 25. It should be `too_soon` (rule 10).
+
+### Bug 5: a newcomer can begin at a waker's old place, even with a good link to the band
+**Input.** B and C name A, and W names B. A sends `start 120 4`. At 5 s, W sleeps for a minute, and meanwhile B
+quits. Twelve seconds after W wakes, a newcomer is launched that names both A and W, over equally quick links.
+
+**Right answer.** It begins where the music is, in bar 40 (rule 6, and Joining in README.md). It has no position
+to keep, and it can hear A, who never slept and is playing with C.
+
+**What it did.** It began in bar 10, in 11 runs of 20, and in 2 of 2 when its link to A was the slower, at 20 ms.
+It then played at `pace=150.000`, a minute behind, and took 246 s to fall in. NOTES.md has a waker catch up for four
+times as long as it slept, but here the newcomer has to as well.
+
+It also happens where W has a link to A, and the newcomer names only W and is waiting when W wakes. It began in
+bar 3, with the band in bar 33, in 6 of 20 when W's link to A lost 10%. When that link came back two seconds after
+the waking, it was 20 of 20.
+
+### Bug 6: a link that has failed one way goes on delaying changes
+**Input.** B and X name A, and A sends `start 120 1`. The delay from A to X climbs to 4 s, and then nothing gets
+through that way. What X sends still reaches A. Minutes later, A sends `tempo 120`.
+
+**Right answer.** A barline at most 1.5 s away, as it is when the same link fails both ways. A's one working link
+is quick, it reports `peers=1`, and it doesn't send its changes to X at all.
+
+**What it did.** The barline was 9.5 s away after one, two and three minutes, in 3 runs of 3, and a planned change
+6 s ahead was `too_soon`. It came back to 1.5 s only once X was shut down.
+
+### Known gaps, for the owner to decide
+README.md or NOTES.md gives the first two. Each did harm when it was tried.
+- **A founder who's alone loses its plan to a later start.** A planned a change, and slept for 3 s. Half a minute
+  later it met X, who had just sent `start 60 3`. A's plan was dropped with no warning, and it played at
+  `pace=45.000`, 55 s out. Putting A's date forward by one second, with no sleep, did the same.
+- **Two laptops that slept through a restart take over the band.** They heard each other before the three who were
+  playing the new piece. The founder of that lost its plan, and was thrown from 100 in 4 to 200 in 3.
+- **Jitter makes the tempo wander.** README.md's Limits gives this only for a thin link. With delays from 20 to
+  220 ms, two players stayed within 20 ms of each other, but lost 346 ms on the clock in three minutes, or 0.2%.
+  With about 10 ms of jitter, they were at most 16 ms off.
