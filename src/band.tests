@@ -20,6 +20,7 @@ pub data Network {
   max_burst: Int = 1000,  // Of the datagrams that are sent together, the rest are dropped.
   congestion: Map<(Int, Int), Int> = Map(),  // the extra delay from one player to another
   stalls: Map<(Int, Int), Int> = Map(),  // when what's held up from one to another is let through
+  cuts: Set<(Int, Int)> = Set(),         // Nothing gets through from one to the other.
 }
 
 pub data Player {
@@ -55,6 +56,16 @@ pub fn band_of(size: Int, network: Network = Network {}, seed: u32 = 1) -> Band 
   band
 }
 
+// Each player greets those that are listed for it, and player 0 has just sent `start`.
+pub fn band_playing(start: Str, greetings: [List<Int>], network: Network, seed: u32) -> Band {
+  var band = Band { network, rng: random.new(seed) }
+  for greets in greetings { band.add_player(greets) }
+
+  band.run(3s)
+  band.expect_ok(0, start, 1)
+  band
+}
+
 fn Band.new_player(edit self, take greets: List<Int>) -> Player {
   id = @rng.below(1 << 53)
   clock = @rng.below(1000 * second)
@@ -70,10 +81,19 @@ pub fn Band.stall(edit self, from: Int, to: Int, time: Duration) {
   @network.stalls[(from, to)] = @now + time.micros()
 }
 
+pub fn Band.cut(edit self, one: Int, other: Int) {
+  @network.cuts.extend([(one, other), (other, one)])
+}
+
+pub fn Band.delay(edit self, one: Int, other: Int, each_way: Duration) {
+  for way in [(one, other), (other, one)] { @network.congestion[way] = each_way.micros() }
+}
+
 fn address(who: Int) -> net.Peer { fake_sender([10, 0, 0, u8(who)], 7000) }
 
 fn Band.send(edit self, from: Int, to: Int, packet: Packet) {
   if @players[from].is_cut_off or @players[to].is_cut_off { return }
+  if @network.cuts.has((from, to)) { return }
   for _ in 0..if @rng.chance(@network.repeats) { 2 } else { 1 } {
     if @rng.chance(@network.loss) { continue }
     delay = @network.delay + (@network.congestion.get((from, to)) else 0)
@@ -124,6 +144,17 @@ pub fn Band.expect_too_soon(edit self, who: Int, line: Str, earliest: Int) {
 
 pub fn Band.expect_refused(edit self, who: Int, line: Str, reason: Str) {
   expect @command(who, line).line().starts_with("refused {reason}: ")
+}
+
+// Sends a command every 20 ms, until it's refused neither as `listening` nor as `cut_off`.
+pub fn Band.insist(edit self, who: Int, line: Str, within: Duration) -> Reply {
+  for _ in 0..within.ms() / 20 {
+    reply = @command(who, line)
+    if reply is not :refused(:listening | :cut_off) { return reply }
+    @run(20ms)
+  }
+
+  panic("{line} was still refused after {within}")
 }
 
 pub fn Band.report(edit self, who: Int) -> Report? {
