@@ -170,6 +170,16 @@ pub fn Band.thaw(edit self, who: Int) {
   expect (after.position.bar, after.position.ticks) > (before.position.bar, before.position.ticks)
 }
 
+pub type Absence = frozen | asleep | cut_off
+
+pub fn Band.set_absent(edit self, who: Int, absence: Absence, is_absent: Bool) {
+  match absence {
+    :frozen => if is_absent { @players[who].is_frozen = true } else { @thaw(who) }
+    :asleep => @players[who].is_asleep = is_absent
+    :cut_off => @players[who].is_cut_off = is_absent
+  }
+}
+
 // The ticks from one report to another, which are less than a bar apart.
 fn distance(from: Report, to: Report) -> Int {
   ticks = to.position.ticks - from.position.ticks

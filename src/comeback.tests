@@ -1,24 +1,25 @@
 // Simulated players come back to a band that has played on. Times are counted from Ann's `start`.
-import ./band { Band, Network, band_playing }
+import clock as system_clock { FakeRandom }
+import ./band { Absence, Band, Network, band_playing }
 import ./clock { millisecond }
 
 const ann = 0
 const bob = 1
 const cat = 2
 
-// Expects that Ann is at least 950 ms from the bar, and stays in step until it has begun.
-fn Band.expect_safe(edit self, bar: Int) {
-  var ms = 0
+// Runs until Ann has begun the bar, and returns how long that took. She has to stay in step.
+fn Band.time_until(edit self, bar: Int) -> Duration {
+  var time = 0s
   loop {
     report = @report(ann) else panic("Ann is playing")
     expect report.lag.abs() <= 50 * millisecond
-    if report.position.bar >= bar { break }
+    if report.position.bar >= bar { return time }
     @run(10ms)
-    ms += 10
+    time += 10ms
   }
-
-  expect ms >= 950
 }
+
+fn Band.expect_safe(edit self, bar: Int) { expect @time_until(bar) >= 950ms }
 
 // This puts an event at each point in a round of pings, and of greetings.
 fn any_phase() -> Duration { each(0ms, 110ms, 220ms, 330ms, 440ms) }
@@ -68,4 +69,63 @@ test "a player who missed a slower tempo in an outage holds up nobody's change" 
   expect band.insist(cat, "tempo 90", within: 3s) is :accepted(15 | 16)
   band.run(20ms)
   expect band.command(ann, "tempo 100") is :accepted(15 | 16)
+}
+
+type UsualTempo = Int where 40 <= it <= 400
+type Spell = Int where 3200 <= it <= 40_000  // milliseconds
+
+// Expects that a player's change is accepted in time, and goes to the first barline that gives
+// notice by Ann's timeline. The `steady` players are never refused meanwhile.
+fn Band.expect_right_bar(edit self, who: Int, steady: [Int], within: Duration) {
+  for _ in 0..within.ms() / 20 {
+    for other in steady { expect @command(other, "tempo 90 at 1") is :too_soon(_) }
+
+    if @command(who, "tempo 90") is :accepted(bar) {
+      // It may also wait for anyone who's up to five seconds ahead.
+      lags = List.filled_by(@players.size, player => @report(player)?.lag else 0)
+      lead = -(lags.filter(lag => lag > -5200 * millisecond).min() else 0)
+      until_previous = @time_until(bar - 1)
+      expect until_previous <= 1400ms + Duration.from_ms(lead / millisecond)
+      expect until_previous + @time_until(bar) >= 950ms
+      return
+    }
+
+    @run(20ms)
+  }
+
+  panic("it was still refused after {within}")
+}
+
+// Ann proposes these tempos in the course of a spell, at once or for a bar that's coming soon.
+fn Band.change_during(edit self, spell: Duration, changes: [(UsualTempo, Bool)]) {
+  for (tempo, is_planned) in changes {
+    @run(100ms)
+    bar = (@report(ann)?.position.bar else 0) + 3
+    _ = @command(ann, if is_planned { "tempo {tempo} at {bar}" } else { "tempo {tempo}" })
+    @run(spell / changes.size - 100ms)
+  }
+}
+
+// Without Bob, Ann is alone too, and most of her changes are refused.
+test "however a player was away, and whatever it missed, its change goes to the right bar" (
+  absence: Absence,
+  spell: Spell,
+  is_over_a_minute: Bool,
+  changes: [(UsualTempo, Bool); 3],
+  has_bob: Bool,
+  is_named: Bool,
+  seed: u32,
+) with Random = FakeRandom.new() {
+  set_time_limit(120s)
+  var band = band_playing("start 120 2", [[], [ann], []], Network {}, seed)
+  if is_named { band.players[ann].greets.push(cat) } else { band.players[cat].greets.push(ann) }
+  band.players[bob].is_cut_off = not has_bob
+  band.run_until(5s)
+
+  // After a minute of outage, it's the last player left for all that it knows.
+  extra = if is_over_a_minute and absence is not :cut_off { 60s } else { 0s }
+  band.set_absent(cat, absence, true)
+  band.change_during(Duration.from_ms(spell) + extra, changes)
+  band.set_absent(cat, absence, false)
+  band.expect_right_bar(cat, steady: if has_bob { [ann, bob] } else { [] }, within: 3s)
 }

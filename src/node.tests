@@ -1,6 +1,6 @@
 import clock as system_clock { FakeRandom }
 import net { fake_sender }
-import ./band { Band, Network, band_of }
+import ./band { Absence, Band, Network, band_of }
 import ./music { Tempo, Thousandths, ticks_per_beat }
 
 fn playing_band(size: Int, network: Network = Network {}, seed: u32 = 1) -> Band {
@@ -758,16 +758,7 @@ test "the middle of a chain doesn't go to and fro between two ends that are sure
 
 fn Band.session_of(self, who: Int) -> SessionId? { @players[who].node.session?.id }
 
-type Absence = frozen | asleep | cut_off
 type Skew = Int where -3600 <= it <= 3600  // seconds
-
-fn Band.set_absent(edit self, who: Int, absence: Absence, is_absent: Bool) {
-  match absence {
-    :frozen => if is_absent { @players[who].is_frozen = true } else { @thaw(who) }
-    :asleep => @players[who].is_asleep = is_absent
-    :cut_off => @players[who].is_cut_off = is_absent
-  }
-}
 
 // Player 2 goes away, at any point in a round, while the others restart and begin afresh. It may
 // start a session of its own meanwhile, and a newcomer who names them all may join as it returns.
