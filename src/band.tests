@@ -20,7 +20,7 @@ pub data Network {
   max_burst: Int = 1000,  // Of the datagrams that are sent together, the rest are dropped.
   congestion: Map<(Int, Int), Int> = Map(),  // the extra delay from one player to another
   stalls: Map<(Int, Int), Int> = Map(),  // when what's held up from one to another is let through
-  cuts: Set<(Int, Int)> = Set(),         // Nothing gets through from one to the other.
+  cuts: Set<(Int, Int)> = Set(),  // Nothing gets through from one to the other.
 }
 
 pub data Player {
@@ -218,6 +218,9 @@ fn Band.deliver(edit self) {
     if player.is_asleep { continue }
     packet = wire.decode(flight.text) else panic("a peer sent a bad packet")
     @send_all(flight.to, player.node.receive(address(flight.from), packet, player.clock))
+
+    // Late news can change the tempo twice in 20 ms, and the check has to see the one between.
+    if packet.message is :changes(_) { @watch(flight.to) }
   }
 }
 

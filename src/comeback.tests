@@ -40,6 +40,34 @@ test "a player who was frozen through a change puts its own where the band is" {
   band.expect_safe(bar)
 }
 
+test "a player who was frozen for over a minute waits for the answer on a slow link" {
+  var band = band_playing("start 120 4", [[], [ann], [ann]], Network {}, 1)
+  band.delay(ann, cat, 800ms)
+  band.run_until(10s)
+  band.players[cat].is_frozen = true
+  band.expect_ok(bob, "tempo 180", 7)
+  band.run_until(80s + any_phase())
+  band.thaw(cat)
+  :accepted(bar) = band.insist(cat, "tempo 90", within: 8s) else panic("it was refused")
+  band.expect_safe(bar)
+}
+
+test "the last player left listens only for a moment after a freeze, and a lone founder not at all" {
+  var band = band_playing("start 120 4", [[], [ann], []], Network {}, 1)
+  band.expect_ok(cat, "start 120 4", 1)
+  band.run_until(5s)
+  band.players[bob].is_cut_off = true
+  for who in [ann, cat] { band.players[who].is_frozen = true }
+
+  band.run_until(70s)
+  for who in [ann, cat] { band.thaw(who) }
+
+  band.expect_ok(cat, "tempo 90", 37)
+  band.expect_refused(ann, "tempo 90", "listening")
+  band.run(1500ms)
+  band.expect_ok(ann, "tempo 90", 38)
+}
+
 // Cat's only link is cut from 5 to 45, and Ann changes the tempo meanwhile.
 fn band_after_outage(change: Str) -> Band {
   var band = band_playing("start 120 4", [[cat], [ann], []], Network {}, 1)

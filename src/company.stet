@@ -1,9 +1,16 @@
-// Whether a playing peer is together with anyone in its session.
-import ./clock { Micros, second }
+// Whether a playing peer is together with anyone in its session, and whether it has just come back.
+import ./clock { Micros, millisecond, second }
 
 const answer_lasts = 3 * second
 const longest_cut_off = 60 * second  // After this, the last player left may carry on.
 const shortest_freeze = second       // A peer that isn't frozen runs every 20 ms.
+
+// A peer that has come back listens until it has had no reason to doubt its timeline for this long,
+// and two round trips. That's enough for its links to form again, and on quick ones keeps the whole
+// wait under three seconds.
+const quiet_time = 1400 * millisecond
+
+pub type Deadline = Int where 0 <= it <= 1 << 55
 
 // Of two peers in different sessions, the one that's further down this list gives way.
 pub type Standing =
@@ -15,6 +22,10 @@ pub type Company {
   pub readonly answered: Micros? = none,  // when a neighbor in this session last answered
   pub readonly woke: Micros? = none,      // when this peer last woke, if none has answered since
   pub readonly resumed: Micros = 0,       // An answer to a ping from before this is old news.
+
+  // It has this from when it comes back after a sleep, a freeze or being alone, until it has caught
+  // up. An answer after this time may end that.
+  pub readonly listens_until: Deadline? = none,
 }
 
 // A founder, whom nobody has joined.
@@ -26,19 +37,40 @@ pub fn Company.joined(now: Micros) -> Company { Company { answered: now } }
 // A neighbor in this session has answered a ping that was sent at `asked`.
 pub fn Company.note_answer(edit self, asked: Micros, now: Micros) {
   if asked < @resumed { return }
+  if @standing(now) is not :together and (@answered is not none or @listens_until is not none) {
+    @listen_again(max(now - asked, 0), now)
+  }
+
   @answered = now
   @woke = none
 }
 
 // This peer hasn't run since `earlier`. If it was frozen, old answers may be waiting in its socket.
 pub fn Company.note_running(edit self, earlier: Micros, now: Micros) {
-  if now - earlier >= shortest_freeze { @resumed = now }
+  if now - earlier >= shortest_freeze { @resume(now) }
 }
 
 pub fn Company.note_sleep(edit self, now: Micros) {
   @woke = now
-  @resumed = now
+  @resume(now)
 }
+
+// A founder whom nobody has joined has no answer to wait for.
+fn Company.resume(edit self, now: Micros) {
+  @resumed = now
+  @listen_until(if @answered is none { now } else { now + quiet_time })
+}
+
+fn Company.listen_until(edit self, time: Deadline) {
+  @listens_until = max(@listens_until else 0, time)
+}
+
+// This peer has a new reason to doubt its timeline.
+pub fn Company.listen_again(edit self, round_trip: Micros, now: Micros) {
+  @listen_until(now + quiet_time + 2 * round_trip)
+}
+
+pub fn Company.note_caught_up(edit self) { @listens_until = none }
 
 pub fn Company.standing(self, now: Micros) -> Standing {
   claim (result is :together)

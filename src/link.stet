@@ -5,10 +5,12 @@ import ./session { SessionId, Status }
 import ./wire { Ping, Pong, Token }
 
 const patience = 10 * second
+const shortest_outage = 3 * second
 
 pub type Link {
   token: Token,
   opened: Micros,
+  found: Micros,  // when the neighbor was first heard since an outage or a sleep
   last_heard: Micros,
   last_answered: Micros? = none,  // when the latest ping that got its pong was sent
   has_slept: Bool = false,  // this peer has, and hasn't yet measured the neighbor's clock again
@@ -18,11 +20,16 @@ pub type Link {
   pub repair: Repair = Repair.new(),
 }
 
-type Delay = Int where 0 <= it <= patience
+pub type Delay = Int where 0 <= it <= patience
 
-pub fn Link.new(token: Token, now: Micros) -> Link { Link { token, opened: now, last_heard: now } }
+pub fn Link.new(token: Token, now: Micros) -> Link {
+  Link { token, opened: now, found: now, last_heard: now }
+}
 
-pub fn Link.note_heard(edit self, now: Micros) { @last_heard = now }
+pub fn Link.note_heard(edit self, now: Micros) {
+  if now - @last_heard >= shortest_outage { @found = now }
+  @last_heard = now
+}
 
 pub fn Link.is_gone(self, now: Micros) -> Bool { now - @last_heard > patience }
 
@@ -36,8 +43,16 @@ pub fn Link.is_opening(self, now: Micros) -> Bool {
   @last_answered is none and now - @opened <= patience
 }
 
+// The neighbor can be heard again, and its first answer since then may be on the way.
+pub fn Link.is_reopening(self, now: Micros) -> Bool {
+  (@last_answered else -1) < @found
+    and now - @found <= patience
+    and now - @last_heard <= second + @round_trip
+}
+
 // This peer has woken, so it has to measure the neighbor's clock afresh.
-pub fn Link.note_sleep(edit self) {
+pub fn Link.note_sleep(edit self, now: Micros) {
+  @found = now
   @has_slept = true
   @estimate = Estimate.new()
 }

@@ -5,7 +5,7 @@ import net
 import ./ballot { Ballot, PeerId, Proposal, Setting }
 import ./clock { Bearing, Estimate, Micros, Origin, Reading, millisecond, second }
 import ./control { Command, Reply }
-import ./link { Link }
+import ./link { Delay, Link }
 import ./listing { Listing }
 import ./music { Bar, is_at_or_after, max_bar }
 import ./playhead { has_played_on }
@@ -148,7 +148,7 @@ fn Node.watch_for_sleep(edit self, reading: Reading) {
   if @last_reading is some(earlier) and reading.shows_sleep_since(earlier) {
     @awake_since = reading.steady
     if edit @session is some(playing) { playing.note_sleep(reading.steady) }
-    for _, edit link in @links { link.note_sleep() }
+    for _, edit link in @links { link.note_sleep(reading.steady) }
   }
 
   @last_reading = reading
@@ -156,6 +156,37 @@ fn Node.watch_for_sleep(edit self, reading: Reading) {
 
 // This peer has woken, and doesn't yet know how far the others have got.
 fn Node.is_out_of_touch(self, now: Micros) -> Bool { @links.any((_, link) => link.is_stale(now)) }
+
+// This peer has come back, and its timeline may not be the band's.
+fn Node.is_catching_up(self, now: Micros) -> Bool {
+  playing = @session else return false
+  until = playing.company.listens_until else return false
+  playing.company.standing(now) is :together or now < until or @has_loose_ends(playing, now)
+}
+
+// A neighbor is about to answer, or its answer doesn't fit this peer's timeline.
+fn Node.has_loose_ends(self, playing: Session, now: Micros) -> Bool {
+  @links.any((_, link) => {
+    link.is_reopening(now)
+      or link.status_in(playing.id, now) is some(theirs) and playing.is_at_odds_with(theirs)
+  })
+}
+
+// After a neighbor's answer, a peer that has come back may have caught up. It has if it now has the
+// same changes, or if nothing has been amiss for a while, so that it needn't wait for a long plan.
+fn Node.take_stock(edit self, pong: Pong, now: Micros) {
+  round_trip = @slowest_trip()
+  has_loose_ends = @session is some(mine) and @has_loose_ends(mine, now)
+  edit playing = @session else return
+  until = playing.company.listens_until else return
+  theirs = pong.status else return
+  if theirs.session != playing.id or pong.ping.sent < playing.company.resumed { return }
+  if has_loose_ends {
+    playing.listen_again(round_trip, now)
+  } else if theirs.digest == playing.score.digest() or now >= until {
+    playing.note_caught_up()
+  }
+}
 
 fn Node.locate(self, now: Micros) -> Reply {
   peers = @links.count((_, link) => link.is_up(now))
@@ -191,10 +222,14 @@ fn Node.notice(self) -> Micros {
   claim every _, link in @links { result >= second + 2 * link.round_trip }
   claim result == second or any _, link in @links { result == second + 2 * link.round_trip }
 
-  var notice: Micros = min_notice
-  for _, link in @links { notice = max(notice, min_notice + 2 * link.round_trip) }
+  min_notice + 2 * @slowest_trip()
+}
 
-  notice
+fn Node.slowest_trip(self) -> Delay {
+  var slowest: Delay = 0
+  for _, link in @links { slowest = max(slowest, link.round_trip) }
+
+  slowest
 }
 
 fn Node.propose(edit self, setting: Setting, named: Bar?, now: Micros) -> (Reply, List<Outgoing>) {
@@ -202,8 +237,10 @@ fn Node.propose(edit self, setting: Setting, named: Bar?, now: Micros) -> (Reply
 
   if @is_out_of_touch(now) { return (:refused(:listening), []) }
   notice = @notice()
+  is_catching_up = @is_catching_up(now)
   edit playing = @session else return (:refused(:not_started), [])
   if playing.company.is_cut_off(now) { return (:refused(:cut_off), []) }
+  if is_catching_up { return (:refused(:listening), []) }
   others = @links.filter_map((_, link) => link.status_in(playing.id, now)?.place())
   match playing.propose(setting, @id, notice, others, named) {
     :proposed(proposal) => {
@@ -338,6 +375,7 @@ pub fn Node.receive(edit self, sender: net.Peer, packet: Packet, now: Micros) ->
     :pong(pong) => {
       if not link.hear_pong(pong, now) { return [] }
       @follow(pong, link.estimate, now)
+      @take_stock(pong, now)
       @repair(sender, pong.status)
     }
     :changes(changes) => @hear_changes(sender, changes, now)

@@ -282,3 +282,18 @@ test "lost news reaches a player with a latency in the next round, in a crowded 
   band.run(100ms)
   band.expect_all_reply("plan 779", band.ask(ann, "plan 779"))
 }
+
+// The bursts are cut short, so Bob would need over a minute to fetch the plan.
+test "two players who meet again don't wait for a long plan that one of them missed" {
+  var band = band_of(2, Network { max_burst: 3 })
+  band.expect_ok(ann, "start 120 4", 1)
+  band.run_until(5s)
+  unplanned = band.players[bob].node
+  band.plan_bars("tempo 100", 10_001, 2000)
+  band.players[bob].node = unplanned
+  band.players[bob].is_cut_off = true
+  band.run_until(20s)
+  band.players[bob].is_cut_off = false
+  expect band.insist(each(ann, bob), "tempo 90", within: 3s) is :accepted(12 | 13)
+  expect band.ask(bob, "plan 11001") != band.ask(ann, "plan 11001")
+}

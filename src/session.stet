@@ -67,7 +67,8 @@ pub data Status {
   position: Position,
   digest: Digest,
   standing: Standing = :alone,
-  latency_ms: LatencyMs = 0,  // only for giving it notice of changes
+  latency_ms: LatencyMs = 0,   // only for giving it notice of changes
+  landmark: Position? = none,  // where its timeline is a second after `elapsed`
 }
 
 pub fn Status.place(self) -> Place {
@@ -241,6 +242,12 @@ pub fn Session.note_answer(edit self, asked: Micros, now: Micros) {
   @company.note_answer(asked, now)
 }
 
+pub fn Session.listen_again(edit self, round_trip: Micros, now: Micros) {
+  @company.listen_again(round_trip, now)
+}
+
+pub fn Session.note_caught_up(edit self) { @company.note_caught_up() }
+
 pub fn Session.note_sleep(edit self, now: Micros) {
   @bearing = @bearing.after_sleep()
   @company.note_sleep(now)
@@ -267,7 +274,19 @@ pub fn Session.status(self) -> Status {
     digest: @score.digest(),
     standing: @company.standing(@playhead.time),
     latency_ms: @latency_ms,
+    landmark: @landmark(@elapsed()),
   }
+}
+
+// Peers that have heard the same changes for the bars up to here agree on it, whatever else they've
+// heard. No change that's being made now is for so early a bar.
+fn Session.landmark(self, elapsed: Elapsed) -> Position? {
+  @score.timeline.position_at(elapsed + second)
+}
+
+// One of the two has missed a change that matters by now.
+pub fn Session.is_at_odds_with(self, theirs: Status) -> Bool {
+  theirs.digest != @score.digest() and theirs.landmark != @landmark(theirs.elapsed)
 }
 
 pub fn Session.has_news_for(self, neighbor: Status?) -> Bool {
