@@ -6,6 +6,7 @@ import ./clock { millisecond }
 const ann = 0
 const bob = 1
 const cat = 2
+const dan = 3
 
 // Runs until Ann has begun the bar, and returns how long that took. She has to stay in step.
 fn Band.time_until(edit self, bar: Int) -> Duration {
@@ -97,6 +98,53 @@ test "a player who missed a slower tempo in an outage holds up nobody's change" 
   expect band.insist(cat, "tempo 90", within: 3s) is :accepted(15 | 16)
   band.run(20ms)
   expect band.command(ann, "tempo 100") is :accepted(15 | 16)
+}
+
+// Dan is linked only through Cat, who wakes at about 48. He has been awake since 46.
+fn band_with_two_wakers() -> Band {
+  var band = band_playing("start 120 4", [[], [ann], [ann], [cat]], Network {}, 1)
+  band.delay(ann, cat, 100ms)
+  band.run_until(5s)
+  for who in [cat, dan] { band.players[who].is_asleep = true }
+
+  band.run_until(46s)
+  band.players[dan].is_asleep = false
+  for _ in 0..(1750ms + any_phase()).ms() / 10 {
+    band.expect_refused(dan, "tempo 90", "listening")
+    band.run(10ms)
+  }
+
+  band.players[cat].is_asleep = false
+  band
+}
+
+test "a waker who's linked through another waker puts its change where the band is" {
+  var band = band_with_two_wakers()
+  :accepted(bar) = band.insist(dan, "tempo 90", within: 3s) else panic("it was refused")
+  expect 26 <= bar <= 29
+  band.expect_safe(bar)
+}
+
+test "a waker who's linked through another waker can't plan a bar that has gone" {
+  var band = band_with_two_wakers()
+  expect band.insist(dan, "tempo 90 at 10", within: 3s) is :too_soon(26..=29)
+}
+
+test "a band that has all slept can make changes, and be joined" {
+  var band = band_playing("start 120 4", [[], [ann], [bob]], Network {}, 1)
+  if each(false, true) { band.players[cat].greets.push(ann) }
+  band.run_until(5s)
+  for edit player in band.players { player.is_asleep = true }
+
+  band.run_until(25s + any_phase())
+  for edit player in band.players { player.is_asleep = false }
+
+  expect band.insist(cat, "tempo 90", within: 3s) is :accepted(_)
+  band.add_player([cat])
+  band.run(12s)
+  expect band.report(dan) is not none
+  band.run(10s)
+  band.expect_together(within: 20ms)
 }
 
 type UsualTempo = Int where 40 <= it <= 400
