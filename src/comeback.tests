@@ -161,7 +161,8 @@ fn Band.expect_right_bar(edit self, who: Int, steady: [Int], within: Duration) {
       lags = List.filled_by(@players.size, player => @report(player)?.lag else 0)
       lead = -(lags.filter(lag => lag > -5200 * millisecond).min() else 0)
       until_previous = @time_until(bar - 1)
-      expect until_previous <= 1400ms + Duration.from_ms(lead / millisecond)
+      delay = @network.congestion.values().max() else 0
+      expect until_previous <= 1400ms + Duration.from_ms((lead + 4 * delay) / millisecond)
       expect until_previous + @time_until(bar) >= 950ms
       return
     }
@@ -204,4 +205,67 @@ test "however a player was away, and whatever it missed, its change goes to the 
   band.change_during(Duration.from_ms(spell) + extra, changes)
   band.set_absent(cat, absence, false)
   band.expect_right_bar(cat, steady: if has_bob { [ann, bob] } else { [] }, within: 3s)
+}
+
+type Delay = Int where 0 <= it <= 100      // milliseconds
+type Lateness = Int where 0 <= it <= 3000  // milliseconds
+type Followers = Int where 1 <= it <= 3
+
+// Cat is the band's only link to a chain of followers.
+fn band_with_chain(followers: Followers, delay: Delay, seed: u32) -> Band {
+  var band = band_playing("start 120 2", [[], [ann], [ann]], Network {}, seed)
+  band.delay(ann, cat, Duration.from_ms(delay))
+  for last in cat..cat + followers { band.add_player([last]) }
+
+  band.run_until(10s)
+  band
+}
+
+// Cat may come back later than a sleeping Dan. Others would then be cut off together, which
+// README.md's Limits excuses.
+test "whoever else was away between a player and the band, its change goes to the right bar" (
+  absences: [Absence; 4],
+  followers: Followers,
+  spell: Spell,
+  lateness: Lateness,
+  change: UsualTempo?,
+  delay: Delay,
+  seed: u32,
+) with Random = FakeRandom.new() {
+  set_time_limit(120s)
+  var band = band_with_chain(followers, delay, seed)
+  for i in 0..=followers { band.set_absent(cat + i, absences[i], true) }
+
+  band.change_during(Duration.from_ms(spell), [(change else 120, false)])
+  for i in 1..=followers { band.set_absent(cat + i, absences[i], false) }
+
+  last = cat + followers
+  if absences[1] is :asleep {
+    for _ in 0..lateness / 20 {
+      expect band.command(last, "tempo 90") is :refused(:listening | :cut_off)
+      band.run(20ms)
+    }
+  }
+
+  band.set_absent(cat, absences[0], false)
+  band.expect_right_bar(last, steady: [ann, bob], within: 4s)
+}
+
+// A lone follower was out of touch too. More of them were together, but missed all that Cat did.
+test "a player who comes back isn't misled by followers who stayed, and misleads no lone one" (
+  absence: Absence,
+  followers: Followers,
+  spell: Spell,
+  change: UsualTempo,
+  delay: Delay,
+  does_dan_propose: Bool,
+  seed: u32,
+) with Random = FakeRandom.new() {
+  set_time_limit(120s)
+  var band = band_with_chain(followers, delay, seed)
+  band.set_absent(cat, absence, true)
+  band.change_during(Duration.from_ms(spell), [(change, false)])
+  band.set_absent(cat, absence, false)
+  proposer = if does_dan_propose and followers == 1 { dan } else { cat }
+  band.expect_right_bar(proposer, steady: [ann, bob], within: 4s)
 }
