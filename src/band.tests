@@ -219,8 +219,9 @@ fn Band.deliver(edit self) {
     packet = wire.decode(flight.text) else panic("a peer sent a bad packet")
     @send_all(flight.to, player.node.receive(address(flight.from), packet, player.clock))
 
-    // Late news can change the tempo twice in 20 ms, and the check has to see the one between.
-    if packet.message is :changes(_) { @watch(flight.to) }
+    // News or a move to another session can change the tempo twice in 20 ms, and the check has to
+    // see the one between.
+    if packet.message is :changes(_) | :pong(_) { @watch(flight.to) }
   }
 }
 

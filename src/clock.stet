@@ -14,7 +14,7 @@ pub type Lead = Int where -(1 << 56) <= it <= 1 << 56
 const micros_per_drift = 5000
 const leap = 5 * millisecond  // Samples that disagree by this much beyond their errors show a leap.
 const samples_to_settle = 4
-const far_apart = 50 * millisecond
+pub const far_apart = 50 * millisecond
 const max_doubtful_gap = 10 * millisecond
 const shortest_sleep = 100 * millisecond
 const wakers_doubt = 10 * second  // A longer sleep leaves a gap that's far on any link.
@@ -98,6 +98,9 @@ pub fn Bearing.taken_with(self, error: Uncertainty) -> Bearing {
 
 // A peer that has woken is less sure than any that stayed awake, however slow the link between.
 pub fn Bearing.after_sleep(self) -> Bearing { @taken_with(wakers_doubt) }
+
+// It comes from a clock that stood still, and nobody who stayed awake has put it right.
+pub fn is_from_sleep(doubt: Uncertainty) -> Bool { doubt >= wakers_doubt }
 
 // Returns this peer's bearing, once it has heard a neighbor's. One of them is less sure if it would
 // have clearly less doubt by taking the other's. If its extra doubt could explain the gap, it alone

@@ -152,7 +152,13 @@ type Spell = Int where 3200 <= it <= 40_000  // milliseconds
 
 // Expects that a player's change is accepted in time, and goes to the first barline that gives
 // notice by Ann's timeline. The `steady` players are never refused meanwhile.
-fn Band.expect_right_bar(edit self, who: Int, steady: [Int], within: Duration) {
+fn Band.expect_right_bar(
+  edit self,
+  who: Int,
+  steady: [Int],
+  within: Duration,
+  round_trip: Duration = 0s,
+) {
   for _ in 0..within.ms() / 20 {
     for other in steady { expect @command(other, "tempo 90 at 1") is :too_soon(_) }
 
@@ -161,8 +167,7 @@ fn Band.expect_right_bar(edit self, who: Int, steady: [Int], within: Duration) {
       lags = List.filled_by(@players.size, player => @report(player)?.lag else 0)
       lead = -(lags.filter(lag => lag > -5200 * millisecond).min() else 0)
       until_previous = @time_until(bar - 1)
-      delay = @network.congestion.values().max() else 0
-      expect until_previous <= 1400ms + Duration.from_ms((lead + 4 * delay) / millisecond)
+      expect until_previous <= 1400ms + round_trip * 2 + Duration.from_ms(lead / millisecond)
       expect until_previous + @time_until(bar) >= 950ms
       return
     }
@@ -221,8 +226,8 @@ fn band_with_chain(followers: Followers, delay: Delay, seed: u32) -> Band {
   band
 }
 
-// Cat may come back later than a sleeping Dan. Others would then be cut off together, which
-// README.md's Limits excuses.
+// Cat may come back later than followers who all slept. Any others would then be cut off together,
+// which README.md's Limits excuses.
 test "whoever else was away between a player and the band, its change goes to the right bar" (
   absences: [Absence; 4],
   followers: Followers,
@@ -240,15 +245,18 @@ test "whoever else was away between a player and the band, its change goes to th
   for i in 1..=followers { band.set_absent(cat + i, absences[i], false) }
 
   last = cat + followers
-  if absences[1] is :asleep {
-    for _ in 0..lateness / 20 {
-      expect band.command(last, "tempo 90") is :refused(:listening | :cut_off)
-      band.run(20ms)
-    }
+  late = if absences[1..=followers].all(absence => absence is :asleep) { lateness } else { 0 }
+  for _ in 0..late / 20 {
+    expect band.command(last, "tempo 90") is :refused(:listening | :cut_off)
+    band.run(20ms)
   }
 
   band.set_absent(cat, absences[0], false)
-  band.expect_right_bar(last, steady: [ann, bob], within: 4s)
+
+  // Pings that waited for Cat to thaw make for a slow round trip.
+  waited = if absences[0] is :frozen { late } else { 0 }
+  round_trip = Duration.from_ms(max(2 * delay, waited))
+  band.expect_right_bar(last, steady: [ann, bob], within: 4s, round_trip: round_trip)
 }
 
 // A lone follower was out of touch too. More of them were together, but missed all that Cat did.
@@ -267,5 +275,10 @@ test "a player who comes back isn't misled by followers who stayed, and misleads
   band.change_during(Duration.from_ms(spell), [(change, false)])
   band.set_absent(cat, absence, false)
   proposer = if does_dan_propose and followers == 1 { dan } else { cat }
-  band.expect_right_bar(proposer, steady: [ann, bob], within: 4s)
+  band.expect_right_bar(
+    proposer,
+    steady: [ann, bob],
+    within: 4s,
+    round_trip: Duration.from_ms(2 * delay),
+  )
 }

@@ -5,10 +5,11 @@ const answer_lasts = 3 * second
 const longest_cut_off = 60 * second  // After this, the last player left may carry on.
 const shortest_freeze = second       // A peer that isn't frozen runs every 20 ms.
 
-// A peer that has come back listens until it has had no reason to doubt its timeline for this long,
-// and two round trips. That's enough for its links to form again, and on quick ones keeps the whole
-// wait under three seconds.
+// A peer that has come back listens until it has had no reason to doubt its timeline for this long.
+// That's enough for its links to form again, and on quick ones keeps the whole wait under three
+// seconds.
 const quiet_time = 1400 * millisecond
+const max_relay_cost = 200 * millisecond
 
 pub type Deadline = Int where 0 <= it <= 1 << 55
 
@@ -38,7 +39,7 @@ pub fn Company.joined(now: Micros) -> Company { Company { answered: now } }
 pub fn Company.note_answer(edit self, asked: Micros, now: Micros) {
   if asked < @resumed { return }
   if @standing(now) is not :together and (@answered is not none or @listens_until is not none) {
-    @listen_again(max(now - asked, 0), now)
+    @listen_again(now)
   }
 
   @answered = now
@@ -66,11 +67,20 @@ fn Company.listen_until(edit self, time: Deadline) {
 }
 
 // This peer has a new reason to doubt its timeline.
-pub fn Company.listen_again(edit self, round_trip: Micros, now: Micros) {
-  @listen_until(now + quiet_time + 2 * round_trip)
+pub fn Company.listen_again(edit self, now: Micros) { @listen_until(now + quiet_time) }
+
+// A neighbor will listen for `wait`, so this peer does too. That gets shorter each time that it's
+// passed on, or it could go around a ring for good, but it outlasts a slow link.
+pub fn Company.listen_along(edit self, wait: Micros, asked: Micros, now: Micros) {
+  @listen_until(max(asked, now - max_relay_cost) + wait)
 }
 
 pub fn Company.note_caught_up(edit self) { @listens_until = none }
+
+// How much longer this peer will listen at least, or none if it has caught up.
+pub fn Company.listens_for(self, now: Micros) -> Micros? {
+  ((try @listens_until) - now).clamp(0, 1 << 53)
+}
 
 pub fn Company.standing(self, now: Micros) -> Standing {
   claim (result is :together)

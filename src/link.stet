@@ -1,11 +1,12 @@
 // What a peer knows about one of its neighbors.
-import ./clock { Estimate, Micros, Sample, second }
+import ./clock { Estimate, Micros, Sample, millisecond, second }
 import ./repair { Repair }
 import ./session { SessionId, Status }
 import ./wire { Ping, Pong, Token }
 
 const patience = 10 * second
 const shortest_outage = 3 * second
+const time_to_form = 900 * millisecond  // A greeting and a round of pings take up to 750 ms.
 
 pub type Link {
   token: Token,
@@ -20,7 +21,7 @@ pub type Link {
   pub repair: Repair = Repair.new(),
 }
 
-pub type Delay = Int where 0 <= it <= patience
+type Delay = Int where 0 <= it <= patience
 
 pub fn Link.new(token: Token, now: Micros) -> Link {
   Link { token, opened: now, found: now, last_heard: now }
@@ -43,9 +44,11 @@ pub fn Link.is_opening(self, now: Micros) -> Bool {
   @last_answered is none and now - @opened <= patience
 }
 
+fn Link.has_answered_since_found(self) -> Bool { @last_answered is some(sent) and sent >= @found }
+
 // The neighbor can be heard again, and its first answer since then may be on the way.
 pub fn Link.is_reopening(self, now: Micros) -> Bool {
-  (@last_answered else -1) < @found
+  not @has_answered_since_found()
     and now - @found <= patience
     and now - @last_heard <= second + @round_trip
 }
@@ -59,6 +62,11 @@ pub fn Link.note_sleep(edit self, now: Micros) {
 
 // The link seems to be up, but the neighbor may be far ahead of where this peer thinks it is.
 pub fn Link.is_stale(self, now: Micros) -> Bool { @has_slept and @is_up(now) }
+
+// It has been measured, and has worked for so long that any link that came back with it is known.
+pub fn Link.is_established(self, now: Micros) -> Bool {
+  not @has_slept and now - @found >= time_to_form
+}
 
 // The neighbor's latest status, if it's still playing in this session.
 pub fn Link.status_in(self, session: SessionId, now: Micros) -> Status? {
@@ -86,9 +94,11 @@ pub fn Link.hear_pong(edit self, pong: Pong, now: Micros) -> Bool {
   sent = pong.ping.sent
   round_trip = Delay.of(now - sent) else return false
   if pong.ping.token != @token or @last_answered is some(latest) and sent <= latest { return false }
+
+  // A trip that waited through a freeze or an outage says nothing of those after it.
+  @round_trip = max(round_trip, if @has_answered_since_found() { @round_trip * 7 / 8 } else { 0 })
   @last_answered = sent
   @status = pong.status
-  @round_trip = max(round_trip, @round_trip * 7 / 8)
   @estimate.add(Sample.new(sent, pong.clock, now))
   if @estimate.settled() is not none { @has_slept = false }
   true

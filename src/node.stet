@@ -5,7 +5,7 @@ import net
 import ./ballot { Ballot, PeerId, Proposal, Setting }
 import ./clock { Bearing, Estimate, Micros, Origin, Reading, millisecond, second }
 import ./control { Command, Reply }
-import ./link { Delay, Link }
+import ./link { Link }
 import ./listing { Listing }
 import ./music { Bar, is_at_or_after, max_bar }
 import ./playhead { has_played_on }
@@ -164,28 +164,52 @@ fn Node.is_catching_up(self, now: Micros) -> Bool {
   playing.company.standing(now) is :together or now < until or @has_loose_ends(playing, now)
 }
 
-// A neighbor is about to answer, or its answer doesn't fit this peer's timeline.
-fn Node.has_loose_ends(self, playing: Session, now: Micros) -> Bool {
-  @links.any((_, link) => {
-    link.is_reopening(now)
-      or link.status_in(playing.id, now) is some(theirs) and playing.is_at_odds_with(theirs)
-  })
+// A neighbor is about to answer, or may be the only one who can put this peer's clock right.
+fn Node.is_awaiting_anyone(self, playing: Session, now: Micros) -> Bool {
+  @links.any((_, link) => link.is_reopening(now))
+    or clock.is_from_sleep(playing.bearing.doubt) and @is_out_of_touch(now)
 }
 
-// After a neighbor's answer, a peer that has come back may have caught up. It has if it now has the
-// same changes, or if nothing has been amiss for a while, so that it needn't wait for a long plan.
-fn Node.take_stock(edit self, pong: Pong, now: Micros) {
-  round_trip = @slowest_trip()
-  has_loose_ends = @session is some(mine) and @has_loose_ends(mine, now)
-  edit playing = @session else return
-  until = playing.company.listens_until else return
+// The latest statuses of the neighbors that are playing along.
+fn Node.statuses_in(self, session: SessionId, now: Micros) -> List<Status> {
+  @links.filter_map((_, link) => link.status_in(session, now))
+}
+
+// A neighbor has yet to answer, or its answer doesn't fit this peer's timeline.
+fn Node.has_loose_ends(self, playing: Session, now: Micros) -> Bool {
+  @is_awaiting_anyone(playing, now)
+    or @statuses_in(playing.id, now).any(theirs => playing.is_at_odds_with(theirs))
+}
+
+// This peer has the same changes as a neighbor that's settled, and nobody else may know better.
+fn Node.can_rely_on(self, playing: Session, theirs: Status, now: Micros) -> Bool {
+  theirs.is_settled()
+    and theirs.digest == playing.score.digest()
+    and not @is_awaiting_anyone(playing, now)
+    and not @statuses_in(playing.id, now)
+      .any(other => other.is_settled() and playing.is_at_odds_with(other))
+}
+
+// Nothing has been amiss for a while, here or for any neighbor.
+fn Node.has_been_quiet(self, playing: Session, now: Micros) -> Bool {
+  now >= (playing.company.listens_until else 0)
+    and not @has_loose_ends(playing, now)
+    and not @statuses_in(playing.id, now).any(theirs => theirs.is_listening())
+}
+
+// After a neighbor's answer, a peer that has come back may have caught up. A quiet spell will do,
+// since everyone may have been away, and a long plan may keep the digests apart.
+fn Node.take_stock(edit self, pong: Pong, is_established: Bool, now: Micros) {
   theirs = pong.status else return
-  if theirs.session != playing.id or pong.ping.sent < playing.company.resumed { return }
-  if has_loose_ends {
-    playing.listen_again(round_trip, now)
-  } else if theirs.digest == playing.score.digest() or now >= until {
-    playing.note_caught_up()
-  }
+  mine = @session else return
+  if mine.company.listens_until is none { return }
+  if theirs.session != mine.id or pong.ping.sent < mine.company.resumed { return }
+  has_caught_up = is_established and @can_rely_on(mine, theirs, now) or @has_been_quiet(mine, now)
+  has_loose_ends = @has_loose_ends(mine, now)
+  edit playing = @session else return
+  if has_caught_up { return playing.note_caught_up() }
+  if has_loose_ends { playing.listen_again(now) }
+  playing.listen_along(theirs, pong.ping.sent, now)
 }
 
 fn Node.locate(self, now: Micros) -> Reply {
@@ -222,14 +246,10 @@ fn Node.notice(self) -> Micros {
   claim every _, link in @links { result >= second + 2 * link.round_trip }
   claim result == second or any _, link in @links { result == second + 2 * link.round_trip }
 
-  min_notice + 2 * @slowest_trip()
-}
+  var notice: Micros = min_notice
+  for _, link in @links { notice = max(notice, min_notice + 2 * link.round_trip) }
 
-fn Node.slowest_trip(self) -> Delay {
-  var slowest: Delay = 0
-  for _, link in @links { slowest = max(slowest, link.round_trip) }
-
-  slowest
+  notice
 }
 
 fn Node.propose(edit self, setting: Setting, named: Bar?, now: Micros) -> (Reply, List<Outgoing>) {
@@ -374,8 +394,9 @@ pub fn Node.receive(edit self, sender: net.Peer, packet: Packet, now: Micros) ->
     :ping(ping) => [@outgoing(sender, :pong(Pong { ping, clock: now, status: @session?.status() }))]
     :pong(pong) => {
       if not link.hear_pong(pong, now) { return [] }
+      is_established = link.is_established(now)
       @follow(pong, link.estimate, now)
-      @take_stock(pong, now)
+      @take_stock(pong, is_established, now)
       @repair(sender, pong.status)
     }
     :changes(changes) => @hear_changes(sender, changes, now)
@@ -413,6 +434,7 @@ fn Node.follow(edit self, pong: Pong, estimate: Estimate, now: Micros) {
     score = Score.new(status.session.opening, joining.ballot)
     @joining = none
     @join(status.session, score, theirs.taken_with(error), now)
+    if edit @session is some(joined) { joined.listen_along(status, pong.ping.sent, now) }
   }
 }
 

@@ -1,6 +1,8 @@
 // One peer's part in a session, which is everything that follows from one `start` command.
 import ./ballot { Ballot, Digest, PeerId, Proposal, Setting }
-import ./clock { Bearing, Lead, Micros, Origin, Sample, Uncertainty, millisecond, second }
+import ./clock {
+  Bearing, Lead, Micros, Origin, Sample, Uncertainty, far_apart, millisecond, second,
+}
 import ./company { Company, Standing }
 import ./music { Bar, Position, Pulse, Tempo, Thousandths, is_at_or_after, max_bar }
 import ./playhead { Cue, Playhead, has_played_on }
@@ -69,6 +71,8 @@ pub data Status {
   standing: Standing = :alone,
   latency_ms: LatencyMs = 0,   // only for giving it notice of changes
   landmark: Position? = none,  // where its timeline is a second after `elapsed`
+  // It has come back, and won't have caught up for at least this long.
+  listens_for: Micros? = none,
 }
 
 pub fn Status.place(self) -> Place {
@@ -78,6 +82,12 @@ pub fn Status.place(self) -> Place {
 }
 
 pub fn Status.rank(self) -> Rank { Rank { standing: @standing, session: @session } }
+
+// Its sender has company, and isn't catching up.
+pub fn Status.is_settled(self) -> Bool { @standing is :together and @listens_for is none }
+
+// Its sender has come back, and is waiting for someone who may know better.
+pub fn Status.is_listening(self) -> Bool { (@listens_for else 0) > 0 }
 
 // Returns when bar 1 began on this peer's clock, from a status that was sent as its sender's clock
 // read `theirs`. Returns none if the status can't be right.
@@ -242,8 +252,10 @@ pub fn Session.note_answer(edit self, asked: Micros, now: Micros) {
   @company.note_answer(asked, now)
 }
 
-pub fn Session.listen_again(edit self, round_trip: Micros, now: Micros) {
-  @company.listen_again(round_trip, now)
+pub fn Session.listen_again(edit self, now: Micros) { @company.listen_again(now) }
+
+pub fn Session.listen_along(edit self, theirs: Status, asked: Micros, now: Micros) {
+  if theirs.listens_for is some(wait) and wait > 0 { @company.listen_along(wait, asked, now) }
 }
 
 pub fn Session.note_caught_up(edit self) { @company.note_caught_up() }
@@ -275,6 +287,7 @@ pub fn Session.status(self) -> Status {
     standing: @company.standing(@playhead.time),
     latency_ms: @latency_ms,
     landmark: @landmark(@elapsed()),
+    listens_for: @company.listens_for(@playhead.time),
   }
 }
 
@@ -284,9 +297,10 @@ fn Session.landmark(self, elapsed: Elapsed) -> Position? {
   @score.timeline.position_at(elapsed + second)
 }
 
-// One of the two has missed a change that matters by now.
+// The neighbor's clock is clearly ahead, or one of the two has missed a change that matters by now.
 pub fn Session.is_at_odds_with(self, theirs: Status) -> Bool {
-  theirs.digest != @score.digest() and theirs.landmark != @landmark(theirs.elapsed)
+  theirs.elapsed - @elapsed() > far_apart
+    or theirs.digest != @score.digest() and theirs.landmark != @landmark(theirs.elapsed)
 }
 
 pub fn Session.has_news_for(self, neighbor: Status?) -> Bool {
