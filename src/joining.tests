@@ -1,0 +1,79 @@
+// Simulated newcomers join beside players who slept. Times are counted from Ann's `start`.
+import ./band { Band, Network, band_playing }
+import ./clock { millisecond }
+import ./music { ticks_per_beat }
+
+const ann = 0
+const bob = 1
+const cat = 2
+const dan = 3
+
+// Runs until the latest player has a position, which has to be within 50 ms of this player's.
+fn Band.expect_begins_beside(edit self, who: Int, within: Duration) {
+  for _ in 0..within.ms() / 10 {
+    there = @report(who) else panic("player {who} isn't playing")
+    expect there.lag.abs() <= 50 * millisecond
+    if @report(@players.size - 1) is some(first) {
+      beats = (first.position.bar - there.position.bar) * there.position.meter
+      ticks = beats * ticks_per_beat + first.position.ticks - there.position.ticks
+      expect ticks.abs() / there.tempo.units <= 50 * millisecond
+      return
+    }
+
+    @run(10ms)
+  }
+
+  panic("the newcomer had no position after {within}")
+}
+
+test "a newcomer who hears the band and a stranded waker begins with the band" {
+  var band = band_playing("start 120 4", [[], [ann], [ann], [bob]], Network {}, 1)
+  band.run_until(5s)
+  band.players[dan].is_asleep = true
+  band.run_until(30s)
+  band.players[bob].is_cut_off = true
+  band.run_until(65s)
+  band.players[dan].is_asleep = false
+  band.run_until(77s + each(0ms, 110ms, 220ms))
+  band.add_player([dan, ann])
+  band.delay(4, ann, 20ms)
+  band.expect_begins_beside(ann, within: 2s)
+}
+
+test "a newcomer whose only neighbor has woken waits for it to find the band" {
+  var band = band_playing("start 120 4", [[], [ann], [ann]], Network {}, 1)
+  band.run_until(5s)
+  band.players[cat].is_asleep = true
+  band.cut(ann, cat)
+  band.run_until(30s)
+  band.add_player([cat])
+  band.run_until(65s)
+  band.players[cat].is_asleep = false
+  band.run_until(67s)
+  band.network.cuts.clear()
+  band.expect_begins_beside(ann, within: 3s)
+}
+
+test "a newcomer who can reach only a waker begins at its place within ten seconds more" {
+  var band = band_playing("start 120 4", [[], [ann], [ann]], Network {}, 1)
+  band.run_until(5s)
+  band.players[cat].is_asleep = true
+  band.cut(ann, cat)
+  band.run_until(65s)
+  band.players[cat].is_asleep = false
+  band.add_player([cat])
+  band.expect_begins_beside(cat, within: 11500ms)
+
+  // One who joins through that newcomer has no neighbor that slept.
+  band.run(2s)
+  band.add_player([dan])
+  band.expect_begins_beside(cat, within: 1500ms)
+}
+
+test "where nobody has slept, a newcomer doesn't wait for an absent peer" {
+  var band = band_playing("start 120 4", [[], [ann]], Network {}, 1)
+  band.players[bob].is_cut_off = true
+  band.run_until(5s)
+  band.add_player([ann, bob])
+  band.expect_begins_beside(ann, within: 1500ms)
+}
