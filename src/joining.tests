@@ -1,4 +1,5 @@
 // Simulated newcomers join beside players who slept. Times are counted from Ann's `start`.
+import clock as system_clock { FakeRandom }
 import ./band { Band, Network, band_playing }
 import ./clock { millisecond }
 import ./music { ticks_per_beat }
@@ -76,4 +77,71 @@ test "where nobody has slept, a newcomer doesn't wait for an absent peer" {
   band.run_until(5s)
   band.add_player([ann, bob])
   band.expect_begins_beside(ann, within: 1500ms)
+}
+
+type Nap = Int where 200 <= it <= 30_000  // milliseconds
+type Wait = Int where 0 <= it <= 15_000   // milliseconds
+type Outage = Int where 0 <= it <= 6000   // milliseconds
+type Delay = Int where 0 <= it <= 100     // milliseconds
+
+// Who's stranded with Cat.
+type Companion = nobody | waker | newcomer
+
+// Cat sleeps, and wakes with no link to the band. Dan is linked only to her.
+fn band_with_stranded(nap: Nap, companion: Companion, has_band_slept: Bool, seed: u32) -> Band {
+  var band = band_playing("start 120 4", [[], [ann], [ann], []], Network {}, seed)
+  if companion is :waker { band.players[dan].greets.push(cat) }
+  band.run_until(4s)
+  if has_band_slept {
+    for edit player in band.players { player.calendar_error += 1s }
+
+    band.run(4s)
+  }
+
+  band.cut(ann, cat)
+  for who in [cat, dan] { band.players[who].is_asleep = true }
+
+  band.run(Duration.from_ms(nap))
+  for who in [cat, dan] { band.players[who].is_asleep = false }
+
+  if companion is :newcomer {
+    band.players[dan].greets.push(cat)
+    band.run(12s)
+    expect band.report(dan) is not none
+  }
+
+  band
+}
+
+// The newcomer's way to the band is its own link or Cat's, and may take a few seconds to work. It
+// doesn't wait for that if it has no neighbor that slept.
+test "whoever is stranded, a newcomer who soon hears of the band begins where the music is" (
+  nap: Nap,
+  companion: Companion,
+  has_band_slept: Bool,
+  has_tempo_changed: Bool,
+  arrives: Wait,
+  is_through_cat: Bool,
+  outage: Outage,
+  delay: Delay,
+  seed: u32,
+) with Random = FakeRandom.new() {
+  set_time_limit(120s)
+  var band = band_with_stranded(nap, companion, has_band_slept, seed)
+  if has_tempo_changed { expect band.command(ann, "tempo 150") is :accepted(_) }
+  band.run(Duration.from_ms(arrives))
+  eve = band.players.size
+  neighbor = if companion is :nobody { cat } else { dan }
+  is_direct = companion is :newcomer or not is_through_cat
+  band.add_player([neighbor])
+  if is_direct { band.players[eve].greets.push(ann) }
+  band.delay(eve, ann, Duration.from_ms(delay))
+  if companion is not :newcomer {
+    band.cut(eve, ann)
+    band.run(Duration.from_ms(outage))
+    band.network.cuts.clear()
+    if is_direct { band.cut(ann, cat) }
+  }
+
+  band.expect_begins_beside(ann, within: 12s)
 }
