@@ -36,6 +36,10 @@ README.md's Limits says where rules 4, 6, 10 and 11 stop.
   The one that a peer joins by counts. One to a ping from before a sleep, or a freeze of a second or more,
   doesn't.
 - A peer that's offered several sessions, as a newcomer may be, ranks them as it would against its own.
+- A newcomer waits up to ten seconds more for a neighbor that's listening, or that slept and hasn't been put right
+  by someone who stayed awake. So that's every join through the members of a band that has all slept, but not
+  through a founder who slept before anyone joined. While it can hear a neighbor who knows better, it never
+  begins at a waker's place.
 - `ok` means that a change was proposed. A rival for the same barline may still win.
 - A bar that has begun keeps its number of beats. A late meter applies from the next bar, and a late
   tempo at once.

@@ -22,6 +22,7 @@ pub type Standing =
 pub type Company {
   pub readonly answered: Micros? = none,  // when a neighbor in this session last answered
   pub readonly woke: Micros? = none,      // when this peer last woke, if none has answered since
+  pub readonly has_slept: Bool = false,   // since it first had company
   pub readonly resumed: Micros = 0,       // An answer to a ping from before this is old news.
 
   // It has this from when it comes back after a sleep, a freeze or being alone, until it has caught
@@ -53,6 +54,7 @@ pub fn Company.note_running(edit self, earlier: Micros, now: Micros) {
 
 pub fn Company.note_sleep(edit self, now: Micros) {
   @woke = now
+  @has_slept = @answered is not none
   @resume(now)
 }
 

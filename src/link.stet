@@ -1,5 +1,5 @@
 // What a peer knows about one of its neighbors.
-import ./clock { Estimate, Micros, Sample, millisecond, second }
+import ./clock { Estimate, Micros, Sample, far_apart, millisecond, second }
 import ./repair { Repair }
 import ./session { SessionId, Status }
 import ./wire { Ping, Pong, Token }
@@ -71,6 +71,14 @@ pub fn Link.is_established(self, now: Micros) -> Bool {
 // The neighbor's latest status, if it's still playing in this session.
 pub fn Link.status_in(self, session: SessionId, now: Micros) -> Status? {
   if @is_up(now) and @status?.session == session { @status } else { none }
+}
+
+// The neighbor has a better idea of the time than a waker that gave this status since it was
+// `asked`. Its own time doesn't come from a sleep, or else it's ahead for certain.
+pub fn Link.knows_better_than(self, waker: Status, asked: Micros, now: Micros) -> Bool {
+  theirs = @status_in(waker.session, now) else return false
+  latest_origin = (@last_answered else now) + @round_trip - theirs.elapsed
+  not clock.is_from_sleep(theirs.doubt) or asked - waker.elapsed - latest_origin > far_apart
 }
 
 pub fn Link.ping(self, now: Micros) -> Ping { Ping { token: @token, sent: now } }

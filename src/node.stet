@@ -22,11 +22,18 @@ const max_links = 64
 // session of its own.
 const listening_time = 2 * second
 
+// A newcomer waits this long for someone who knows better than a neighbor that slept.
+const longest_doubt = 10 * second
+
 pub data Outgoing { to: net.Peer, packet: Packet }
 
 // A session whose changes this peer is fetching. It joins once it has them all, if it should still
 // give way then.
-type Joining { id: SessionId, ballot: Ballot }
+type Joining {
+  id: SessionId,
+  ballot: Ballot,
+  doubted_since: Micros? = none,  // when it was first offered by a neighbor that's doubtful
+}
   claim @ballot.limit == max_changes
 
 pub type Node {
@@ -423,6 +430,10 @@ fn Node.follow(edit self, pong: Pong, estimate: Estimate, now: Micros) {
     @joining = Joining { id: status.session, ballot: Ballot.new(max_changes) }
   }
 
+  if gives_way and status.is_doubtful() and edit @joining is some(joining) {
+    joining.doubted_since = joining.doubted_since else now
+  }
+
   sample = estimate.settled() else return
   origin = status.origin(pong.clock, sample) else return
   theirs = Bearing { origin, doubt: status.doubt }
@@ -431,6 +442,7 @@ fn Node.follow(edit self, pong: Pong, estimate: Estimate, now: Micros) {
     lead = playing.lead_of(status.elapsed, pong.ping.sent)
     playing.steer(theirs, error, lead, @links.size)
   } else if gives_way and @joining is some(joining) and joining.ballot.digest == status.digest {
+    if @session is none and not @may_begin_by(status, pong.ping.sent, now) { return }
     score = Score.new(status.session.opening, joining.ballot)
     @joining = none
     @join(status.session, score, theirs.taken_with(error), now)
@@ -450,6 +462,23 @@ fn Node.gives_way_to(self, theirs: Status, asked: Micros, now: Micros) -> Bool {
       and rival.session != @session?.id
       and rival.rank().outranks(theirs.rank())
   })
+}
+
+// Whether a newcomer may take its first position from this neighbor. It can't jump afterward.
+fn Node.may_begin_by(self, theirs: Status, asked: Micros, now: Micros) -> Bool {
+  if not theirs.is_doubtful() { return true }
+  if clock.is_from_sleep(theirs.doubt)
+      and @links.any((_, link) => link.knows_better_than(theirs, asked, now)) {
+    return false
+  }
+
+  if @joining?.doubted_since is some(since) and now - since >= longest_doubt { return true }
+
+  // One that only took its time from a waker has already waited. And nobody has played on without a
+  // founder who slept before it was joined.
+  not theirs.has_slept
+    and not theirs.is_listening()
+    and @links.all((_, link) => not link.is_opening(now))
 }
 
 fn Node.join(edit self, id: SessionId, take score: Score, bearing: Bearing, now: Micros) {

@@ -72,6 +72,7 @@ pub data Status {
   latency_ms: LatencyMs = 0,   // only for giving it notice of changes
   landmark: Position? = none,  // where its timeline is a second after `elapsed`
   // It has come back, and won't have caught up for at least this long.
+  has_slept: Bool = false,     // since it first had company
   listens_for: Micros? = none,
 }
 
@@ -88,6 +89,9 @@ pub fn Status.is_settled(self) -> Bool { @standing is :together and @listens_for
 
 // Its sender has come back, and is waiting for someone who may know better.
 pub fn Status.is_listening(self) -> Bool { (@listens_for else 0) > 0 }
+
+// Its sender may not be where the music is.
+pub fn Status.is_doubtful(self) -> Bool { @is_listening() or clock.is_from_sleep(@doubt) }
 
 // Returns when bar 1 began on this peer's clock, from a status that was sent as its sender's clock
 // read `theirs`. Returns none if the status can't be right.
@@ -287,6 +291,7 @@ pub fn Session.status(self) -> Status {
     standing: @company.standing(@playhead.time),
     latency_ms: @latency_ms,
     landmark: @landmark(@elapsed()),
+    has_slept: @company.has_slept,
     listens_for: @company.listens_for(@playhead.time),
   }
 }
