@@ -3,14 +3,18 @@
 // the sequencers are told.
 import net { fake_sender }
 import random
+import ./ballot { Proposal }
 import ./clock { Micros, millisecond, second }
 import ./control { Reply }
 import ./music { ticks_per_beat }
 import ./node { Node, Outgoing }
 import ./session { Report }
-import ./wire { Packet }
+import ./wire { Changes, Packet }
 
 const step = 2 * millisecond
+
+// What can't be sent at once waits in a queue, and is dropped if that's already too long.
+pub data Pipe { kbits: Int, queue: Duration, free_at: Int = 0 }
 
 pub data Network {
   delay: Int = 4 * millisecond,
@@ -21,6 +25,7 @@ pub data Network {
   congestion: Map<(Int, Int), Int> = Map(),  // the extra delay from one player to another
   stalls: Map<(Int, Int), Int> = Map(),  // when what's held up from one to another is let through
   cuts: Set<(Int, Int)> = Set(),  // Nothing gets through from one to the other.
+  pipes: Map<(Int, Int), Pipe> = Map(),  // the thin links from one to another
 }
 
 pub data Player {
@@ -89,6 +94,10 @@ pub fn Band.delay(edit self, one: Int, other: Int, each_way: Duration) {
   for way in [(one, other), (other, one)] { @network.congestion[way] = each_way.micros() }
 }
 
+pub fn Band.throttle(edit self, one: Int, other: Int, kbits: Int, queue: Duration) {
+  for way in [(one, other), (other, one)] { @network.pipes[way] = Pipe { kbits, queue } }
+}
+
 fn address(who: Int) -> net.Peer { fake_sender([10, 0, 0, u8(who)], 7000) }
 
 fn Band.send(edit self, from: Int, to: Int, packet: Packet) {
@@ -97,9 +106,17 @@ fn Band.send(edit self, from: Int, to: Int, packet: Packet) {
   for _ in 0..if @rng.chance(@network.repeats) { 2 } else { 1 } {
     if @rng.chance(@network.loss) { continue }
     delay = @network.delay + (@network.congestion.get((from, to)) else 0)
-    leaves = max(@now, @network.stalls.get((from, to)) else 0)
+    text = packet.encode()
+    var leaves = max(@now, @network.stalls.get((from, to)) else 0)
+    if edit @network.pipes.get((from, to)) is some(pipe) {
+      if pipe.free_at - leaves > pipe.queue.micros() { continue }
+      bits = 8 * (text.size + 28)  // with the headers of IP and UDP
+      pipe.free_at = max(pipe.free_at, leaves) + bits * millisecond / pipe.kbits
+      leaves = pipe.free_at
+    }
+
     due = leaves + delay + @rng.below(@network.jitter + 1)
-    @flights.push(Flight { due, from, to, text: packet.encode() })
+    @flights.push(Flight { due, from, to, text })
   }
 }
 
@@ -112,12 +129,22 @@ fn Band.send_all(edit self, from: Int, all: [Outgoing]) {
 }
 
 // Gives everyone a packet of any size at once, so that nobody needs to pass it on.
-pub fn Band.tell_everyone(edit self, packet: Packet) {
+fn Band.tell_everyone(edit self, packet: Packet) {
   for who in 0..@players.size {
     neighbor = address(if who == 0 { 1 } else { who - 1 })
     edit player = @players[who]
     _ = player.node.receive(neighbor, packet, player.clock)
   }
+}
+
+// Player 0 plans a change for this many bars. To save time, all but the first are copies of its
+// news, and test/planning.py sends the real commands.
+pub fn Band.plan_bars(edit self, change: Str, first: Int, count: Int) {
+  @expect_ok(0, "{change} at {first}", first)
+  packet = wire.decode(@flights[@flights.size - 1].text) else panic("that's a packet")
+  :changes(news) = packet.message else panic("that's its news")
+  proposals = List.filled_by(count, i => Proposal { ..news.proposals[0], bar: first + i })
+  @tell_everyone(Packet { from: 1, message: :changes(Changes { ..news, proposals }) })
 }
 
 // Gives a player a line from its sequencer.

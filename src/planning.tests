@@ -1,8 +1,6 @@
 // Simulated ensembles plan their pieces. Times are counted from Ann's `start 120 4`.
-import ./ballot { Proposal }
 import ./band { Band, Flight, Network, band_of }
 import ./clock { second }
-import ./wire { Changes, Packet }
 
 const ann = 0
 const bob = 1
@@ -202,16 +200,6 @@ test "of a cancellation and its rival, the higher id wins, in either order" (see
   band.run(1s)
   does_ann_win = band.players[ann].id > band.players[bob].id
   band.expect_all_reply("plan", if does_ann_win { "changes" } else { "changes 20:tempo=80.000" })
-}
-
-// Ann plans a change for this many bars. To save time, all but the first are copies of her news,
-// and test/planning.py sends the real commands.
-fn Band.plan_bars(edit self, change: Str, first: Int, count: Int) {
-  @expect_ok(ann, "{change} at {first}", first)
-  packet = wire.decode(@flights[@flights.size - 1].text) else panic("that's a packet")
-  :changes(news) = packet.message else panic("that's her news")
-  proposals = List.filled_by(count, i => Proposal { ..news.proposals[0], bar: first + i })
-  @tell_everyone(Packet { from: 1, message: :changes(Changes { ..news, proposals }) })
 }
 
 // Ann's command is accepted, but all that she sends in the next 100 ms is lost.

@@ -1,0 +1,88 @@
+// How far off a change is put on links that are thin, slow or failing. Bars last half a second, and
+// times are counted from Ann's `start`.
+import ./band { Band, Network, band_playing }
+import ./music { ticks_per_beat }
+
+const ann = 0
+const bob = 1
+const cat = 2
+
+const no_jitter = Network { delay: 0, jitter: 0 }
+
+// How far Ann is from this barline.
+fn Band.distance_to(edit self, bar: Int) -> Duration {
+  report = @report(ann) else panic("Ann is playing")
+  ticks = (bar - report.position.bar) * ticks_per_beat - report.position.ticks
+  Duration.from_ms(ticks / report.tempo.units / 1000)
+}
+
+// How far off the first bar is that Ann may change.
+fn Band.first_barline(edit self) -> Duration {
+  :too_soon(earliest) = @command(ann, "tempo 120 at 1") else panic("it was refused otherwise")
+  @distance_to(earliest)
+}
+
+// This player speeds up gradually, with a change at each interval. Returns the furthest barline.
+fn Band.speed_up(edit self, who: Int, interval: Duration, time: Duration) -> Duration {
+  var furthest = 0s
+  for i in 0..time.ms() / interval.ms() {
+    line = "tempo {120 + i / 100}.{(i % 100).zero_pad(2)}"
+    :accepted(bar) = @command(who, line) else panic("{line} was refused")
+    furthest = max(furthest, @distance_to(bar))
+    @run(interval)
+  }
+
+  furthest
+}
+
+test "a long plan doesn't hold up a gradual change on a thin link" {
+  (kbits, interval, limit) = each((1000, 40ms, 2s), (256, 100ms, 3s))
+  var band = band_playing("start 120 1", [[], [ann]], no_jitter, 1)
+  band.delay(ann, bob, 20ms)
+  band.throttle(ann, bob, kbits, queue: 5s)
+  band.run_until(3s)
+  for bar in 10_001..=10_400 { band.expect_ok(ann, "tempo 100 at {bar}", bar) }
+
+  band.run_until(20s)
+  expect band.ask(bob, "plan 10400") == "changes 10400:tempo=100.000"
+  expect band.speed_up(ann, interval, 20s) <= limit
+  band.run(1s - interval)
+  expect band.ask(bob, "plan") == band.ask(ann, "plan")
+}
+
+// Ann has planned this many changes, and Cat has just been launched.
+fn band_with_newcomer(changes: Int, network: Network = no_jitter, seed: u32 = 1) -> Band {
+  var band = band_playing("start 120 1", [[], [ann]], network, seed)
+  band.run_until(3s)
+  band.plan_bars("tempo 100", 10_001, changes)
+  band.run_until(5s)
+  band.add_player([ann])
+  band
+}
+
+// Runs until Cat has a position. Returns the furthest that a change had to wait.
+fn Band.fetch(edit self, within: Duration) -> Duration {
+  var furthest = 0s
+  for _ in 0..within.ms() / 20 {
+    @run(20ms)
+    furthest = max(furthest, @first_barline())
+    if @report(cat) is not none { return furthest }
+  }
+
+  panic("Cat had no position after {within}")
+}
+
+test "a newcomer who fetches a long plan over a thin link holds up nobody" {
+  set_time_limit(120s)
+  var band = band_with_newcomer(10_000)
+  band.delay(ann, cat, each(0ms, 20ms))
+  band.throttle(ann, cat, kbits: 1000, queue: 1s)
+  expect band.fetch(within: 45s) <= 2s
+}
+
+test "a newcomer on a quick link fetches over a thousand changes a second" {
+  set_time_limit(120s)
+  (changes, time) = each((400, 1500ms), (10_000, 8700ms))
+  var band = band_with_newcomer(changes, Network {})
+  expect band.fetch(within: time) <= 1600ms
+}
