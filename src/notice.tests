@@ -1,5 +1,6 @@
 // How far off a change is put on links that are thin, slow or failing. Bars last half a second, and
 // times are counted from Ann's `start`.
+import clock as system_clock { FakeRandom }
 import ./band { Band, Network, band_playing }
 import ./music { ticks_per_beat }
 
@@ -85,4 +86,42 @@ test "a newcomer on a quick link fetches over a thousand changes a second" {
   (changes, time) = each((400, 1500ms), (10_000, 8700ms))
   var band = band_with_newcomer(changes, Network {})
   expect band.fetch(within: time) <= 1600ms
+}
+
+type Kbits = Int where 256 <= it <= 2000
+type Delay = Int where 0 <= it <= 100     // milliseconds
+type Queue = Int where 250 <= it <= 5000  // milliseconds
+type Changes = Int where 300 <= it <= 1500
+
+// Why the plan is being sent to Cat.
+type Lack = is_joining | missed_it | ann_speeds_up | cat_speeds_up
+
+// With no plan, a barline is up to a second, two round trips and a bar away. A plan may add the
+// time that the link needs for about 40 kB.
+test "whoever is sent the plan, on however thin a link, it hardly holds up a change" (
+  kbits: Kbits,
+  delay: Delay,
+  queue: Queue,
+  changes: Changes,
+  lack: Lack,
+  seed: u32,
+) with Random = FakeRandom.new() {
+  set_time_limit(120s)
+  var band = band_playing("start 120 1", [[], [ann], [ann]], Network { delay: 0 }, seed)
+  band.delay(ann, cat, Duration.from_ms(delay))
+  band.throttle(ann, cat, kbits, Duration.from_ms(queue))
+  band.run_until(4s)
+  unplanned = band.players[cat].node
+  band.plan_bars("tempo 100", 10_001, changes)
+  if lack is :is_joining { band.restart(cat) }
+  if lack is :missed_it { band.players[cat].node = unplanned }
+
+  furthest = match lack {
+    :ann_speeds_up => band.speed_up(ann, 100ms, 10s)
+    :cat_speeds_up => band.speed_up(cat, 100ms, 10s)
+    :is_joining | :missed_it => band.speed_up(ann, 500ms, 10s)
+  }
+
+  limit = Duration.from_ms(1650 + 4 * delay + 350_000 / kbits)
+  expect furthest <= limit and band.first_barline() <= limit
 }
