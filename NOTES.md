@@ -74,6 +74,7 @@ README.md's Limits says where rules 4, 6, 10 and 11 stop.
 - A peer keeps up to 64 links, and forgets one after ten seconds of silence. Alone, it plays on.
 - A session holds 20,000 changes, counting cancelled ones, and keeps the earliest. After that, a change can
   still be replaced or cancelled, but a new one is refused as `full`. No planned one is dropped to make room.
-  Any is `full` if not even the last bar would give notice. A newcomer takes about 16 seconds to fetch 20,000.
+  Any is `full` if not even the last bar would give notice. A newcomer takes about 14 seconds to fetch 20,000
+  on a quick link. It's about five times slower on one whose delay varies by 200 ms, since that looks like a queue.
 - Nothing is saved. A session ends when its last peer stops, and can't be joined or kept in time after
   ten years.

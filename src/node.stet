@@ -9,7 +9,7 @@ import ./link { Link }
 import ./listing { Listing }
 import ./music { Bar, is_at_or_after, max_bar }
 import ./playhead { has_played_on }
-import ./repair { pressing_changes }
+import ./repair { Receiver, pressing_changes }
 import ./score { Score, max_changes }
 import ./session { LatencyMs, Session, SessionId, Status, gives_notice, max_age }
 import ./wire { Changes, Message, Packet, Pong }
@@ -502,14 +502,18 @@ fn Node.repair(edit self, neighbor: net.Peer, theirs: Status?) -> List<Outgoing>
   notice = @notice()
   edit link = @links[neighbor]
   if @session is some(playing) and playing.has_news_for(theirs) {
+    changes = playing.score.changes
+
     // One that has yet to join needs them all, so none is more pressing than another.
-    pressing = if theirs is some(member) and member.session == playing.id {
-      pressing_changes(playing.score, playing.elapsed(), notice + member.latency_ms * millisecond)
+    pages = if theirs is some(member) and member.session == playing.id {
+      horizon = notice + member.latency_ms * millisecond
+      pressing = pressing_changes(playing.score, playing.elapsed(), horizon)
+      link.repair.pages(changes, receiver_for(member, changes), pressing)
     } else {
-      []
+      link.repair.pages(changes, :newcomer)
     }
 
-    return @resend(neighbor, playing.id, link.repair.pages(playing.score.changes, pressing))
+    return @resend(neighbor, playing.id, pages)
   }
 
   // A newcomer may have a change from someone who has left. Unless it passes that on, its digest
@@ -517,7 +521,12 @@ fn Node.repair(edit self, neighbor: net.Peer, theirs: Status?) -> List<Outgoing>
   joining = @joining else return []
   status = theirs else return []
   if status.session != joining.id or status.digest == joining.ballot.digest { return [] }
-  @resend(neighbor, joining.id, link.repair.pages(joining.ballot.in_order()))
+  fetched = joining.ballot.in_order()
+  @resend(neighbor, joining.id, link.repair.pages(fetched, receiver_for(status, fetched)))
+}
+
+fn receiver_for(member: Status, mine: [Proposal]) -> Receiver {
+  if member.changes > mine.size { :source } else { :player }
 }
 
 fn Node.resend(self, to: net.Peer, session: SessionId, pages: [List<Proposal>]) -> List<Outgoing> {

@@ -125,3 +125,9 @@ test "whoever is sent the plan, on however thin a link, it hardly holds up a cha
   limit = Duration.from_ms(1650 + 4 * delay + 350_000 / kbits)
   expect furthest <= limit and band.first_barline() <= limit
 }
+
+test "jitter isn't taken for a thin link" {
+  set_time_limit(120s)
+  var band = band_with_newcomer(5000, Network { jitter: each(30_000, 80_000) })
+  expect band.fetch(within: 7s) <= 2s
+}

@@ -1,15 +1,20 @@
 // Chooses which changes to send again to a neighbor whose digest differs. Nothing is acknowledged:
 // it goes through them all, over and over, until the digests agree. With a long plan that takes
-// many rounds, so the urgent ones are in every round.
+// many rounds, so the urgent ones are in every round, and the rest get what room the link has.
 import ./ballot { Proposal }
 import ./clock { Micros }
+import ./flow { Flow }
 import ./score { Score }
 import ./session { Elapsed }
 import ./wire { page_size }
 
-const pages_per_round = 40
+pub type Repair { next_page: Size = 0, pub flow: Flow = Flow.new() }
 
-pub type Repair { next_page: Size = 0 }
+// Who the changes are for.
+pub type Receiver =
+  | newcomer
+  | player  // It's playing along, and seldom lacks more than the urgent ones.
+  | source  // It has more than this peer, and needs the link to send them.
 
 pub fn Repair.new() -> Repair { Repair {} }
 
@@ -29,6 +34,7 @@ pub fn pressing_changes(score: Score, elapsed: Elapsed, notice: Micros) -> List<
 pub fn Repair.pages(
   edit self,
   changes: [Proposal],
+  to: Receiver,
   pressing: [Proposal] = [],
 ) -> List<List<Proposal>> {
   claim if changes.last_where(change => change.is_plain()) is some(latest) {
@@ -46,7 +52,8 @@ pub fn Repair.pages(
     urgent.push_unique(change)
   }
 
-  in_sending_order(in_pages(urgent), @take_turn(changes, except: urgent.first_items(page_size)))
+  others = @take_turn(changes, except: urgent.first_items(page_size), to: to)
+  in_sending_order(in_pages(urgent), others)
 }
 
 // One of the others goes second, so that they all get through even if each burst is cut short.
@@ -85,13 +92,23 @@ fn latest_plain(changes: [Proposal]) -> List<Proposal> {
 }
 
 // Returns the pages whose turn has come.
-fn Repair.take_turn(edit self, changes: [Proposal], except: [Proposal]) -> List<List<Proposal>> {
+fn Repair.take_turn(
+  edit self,
+  changes: [Proposal],
+  except: [Proposal],
+  to: Receiver,
+) -> List<List<Proposal>> {
   total = changes.size.ceil_div(page_size)
   if total == 0 { return [] }
 
+  count = match to {
+    :newcomer => @flow.allow(total, guess: 15)
+    :player => @flow.allow(total, guess: 5)
+    :source => 1
+  }
+
   // The order varies, or a network that drops the end of each burst could always drop the same
   // ones.
-  count = min(total, pages_per_round)
   first = Random.below(count)
   var pages = List<List<Proposal>>()
   for i in 0..count {

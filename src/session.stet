@@ -68,6 +68,7 @@ pub data Status {
   doubt: Uncertainty = 0,  // how far off that may be
   position: Position,
   digest: Digest,
+  changes: Size = 0,  // how many it has
   standing: Standing = :alone,
   latency_ms: LatencyMs = 0,   // only for giving it notice of changes
   landmark: Position? = none,  // where its timeline is a second after `elapsed`
@@ -288,6 +289,7 @@ pub fn Session.status(self) -> Status {
     doubt: @bearing.doubt,
     position: @playhead.position,
     digest: @score.digest(),
+    changes: @score.changes.size,
     standing: @company.standing(@playhead.time),
     latency_ms: @latency_ms,
     landmark: @landmark(@elapsed()),
