@@ -88,6 +88,35 @@ test "a newcomer on a quick link fetches over a thousand changes a second" {
   expect band.fetch(within: time) <= 1600ms
 }
 
+// From 5 to 15, the delay from Ann to Cat climbs to four seconds.
+fn band_with_slowing_link() -> Band {
+  var band = band_playing("start 120 1", [[], [ann], [ann]], no_jitter, 1)
+  for tenth in 0..=100 {
+    band.run_until(5s + 100ms * tenth)
+    band.network.congestion[(ann, cat)] = (40ms * tenth).micros()
+  }
+
+  band
+}
+
+test "a link that has failed one way adds nothing to the notice" {
+  var band = band_with_slowing_link()
+  band.run_until(21s)
+  band.network.cuts.add((ann, cat))
+  for time in [36s, 81s] {
+    band.run_until(time)
+    expect band.ask(ann, "where").contains(" peers=1 ")
+    expect band.speed_up(ann, 100ms, 500ms) <= 1550ms
+  }
+}
+
+test "a slow link that still works gets its full notice" {
+  var band = band_with_slowing_link()
+  band.run_until(36s)
+  expect band.ask(ann, "where").contains(" peers=2 ")
+  expect band.first_barline() >= 9s
+}
+
 type Kbits = Int where 256 <= it <= 2000
 type Delay = Int where 0 <= it <= 100     // milliseconds
 type Queue = Int where 250 <= it <= 5000  // milliseconds
