@@ -99,6 +99,9 @@ pub fn Link.hear_pong(edit self, pong: Pong, now: Micros) -> Bool {
     identical(self, old self)
   }
 
+  // A link that was down comes back with nothing of its old delay.
+  claim if result and not (old self).is_up(now) { @round_trip == now - pong.ping.sent }
+
   sent = pong.ping.sent
   round_trip = Delay.of(now - sent) else return false
   if pong.ping.token != @token or @last_answered is some(latest) and sent <= latest { return false }

@@ -248,10 +248,15 @@ fn Node.start(edit self, id: SessionId, now: Micros) -> Reply {
 }
 
 // How far ahead a change has to be for every neighbor to hear of it, even if a few tries are lost.
-fn Node.notice(self) -> Micros {
+fn Node.notice(self, now: Micros) -> Micros {
   claim result >= second
-  claim every _, link in @links { result >= second + 2 * link.round_trip }
-  claim result == second or any _, link in @links { result == second + 2 * link.round_trip }
+  claim every _, link in @links {
+    if link.is_up(now) { result >= second + 2 * link.round_trip }
+  }
+
+  // Only a link that counts in `peers` adds to it.
+  claim result == second
+    or any _, link in @links { link.is_up(now) and result == second + 2 * link.round_trip }
 
   var notice: Micros = min_notice
   for _, link in @links { notice = max(notice, min_notice + 2 * link.round_trip) }
@@ -263,7 +268,7 @@ fn Node.propose(edit self, setting: Setting, named: Bar?, now: Micros) -> (Reply
   claim @has_proposed(old @session?.score, setting, named, now, result.0, result.1)
 
   if @is_out_of_touch(now) { return (:refused(:listening), []) }
-  notice = @notice()
+  notice = @notice(now)
   is_catching_up = @is_catching_up(now)
   edit playing = @session else return (:refused(:not_started), [])
   if playing.company.is_cut_off(now) { return (:refused(:cut_off), []) }
@@ -404,7 +409,7 @@ pub fn Node.receive(edit self, sender: net.Peer, packet: Packet, now: Micros) ->
       is_established = link.is_established(now)
       @follow(pong, link.estimate, now)
       @take_stock(pong, is_established, now)
-      @repair(sender, pong.status)
+      @repair(sender, pong.status, now)
     }
     :changes(changes) => @hear_changes(sender, changes, now)
   }
@@ -493,13 +498,13 @@ fn Node.join(edit self, id: SessionId, take score: Score, bearing: Bearing, now:
 }
 
 // Sends changes to a neighbor whose status shows that it may lack some.
-fn Node.repair(edit self, neighbor: net.Peer, theirs: Status?) -> List<Outgoing> {
+fn Node.repair(edit self, neighbor: net.Peer, theirs: Status?, now: Micros) -> List<Outgoing> {
   require @links.has(neighbor)
 
   claim has_begun_repair(@session, neighbor, theirs, result)
-  claim @has_resent_what_is_due(neighbor, theirs, result)
+  claim @has_resent_what_is_due(neighbor, theirs, now, result)
 
-  notice = @notice()
+  notice = @notice(now)
   edit link = @links[neighbor]
   if @session is some(playing) and playing.has_news_for(theirs) {
     changes = playing.score.changes

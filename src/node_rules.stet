@@ -14,9 +14,9 @@ spec fn has_not_jumped(before: Session?, after: Session?) -> Bool {
 // A change for this bar gives the notice to this peer, and to each neighbor that's playing with it.
 spec fn Node.is_far_enough(self, known: Score, bar: Bar, now: Micros) -> Bool {
   playing = @session else return false
-  playing.is_far_enough(known, bar, @notice(), []) and every _, link in @links {
+  playing.is_far_enough(known, bar, @notice(now), []) and every _, link in @links {
     if link.status_in(playing.id, now) is some(theirs) {
-      gives_notice(known.timeline, bar, theirs.place(), playing.elapsed(), @notice())
+      gives_notice(known.timeline, bar, theirs.place(), playing.elapsed(), @notice(now))
     }
   }
 }
@@ -312,12 +312,13 @@ spec fn Node.has_resent_what_is_due(
   self,
   neighbor: net.Peer,
   theirs: Status?,
+  now: Micros,
   sent: [Outgoing],
 ) -> Bool {
   playing = @session else return true
   status = theirs else return true
   if status.session != playing.id or status.digest == playing.score.digest() { return true }
-  horizon = @notice() + status.latency_ms * millisecond
+  horizon = @notice(now) + status.latency_ms * millisecond
   every change in playing.score.changes {
     if 0 < playing.score.timeline.start_of(change.bar) - playing.elapsed() <= horizon {
       tells(sent, neighbor, playing.id, change)
