@@ -106,8 +106,9 @@ pub fn Link.hear_pong(edit self, pong: Pong, now: Micros) -> Bool {
   round_trip = Delay.of(now - sent) else return false
   if pong.ping.token != @token or @last_answered is some(latest) and sent <= latest { return false }
 
-  // A trip that waited through a freeze or an outage says nothing of those after it.
-  @round_trip = max(round_trip, if @has_answered_since_found() { @round_trip * 7 / 8 } else { 0 })
+  // A trip from before a failure, or that waited through a freeze, says nothing of those after it.
+  has_kept_working = @is_up(now) and @has_answered_since_found()
+  @round_trip = max(round_trip, if has_kept_working { @round_trip * 7 / 8 } else { 0 })
   @last_answered = sent
   @status = pong.status
   @repair.flow.note_round_trip(round_trip)

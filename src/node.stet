@@ -259,7 +259,9 @@ fn Node.notice(self, now: Micros) -> Micros {
     or any _, link in @links { link.is_up(now) and result == second + 2 * link.round_trip }
 
   var notice: Micros = min_notice
-  for _, link in @links { notice = max(notice, min_notice + 2 * link.round_trip) }
+  for _, link in @links {
+    if link.is_up(now) { notice = max(notice, min_notice + 2 * link.round_trip) }
+  }
 
   notice
 }

@@ -108,6 +108,12 @@ test "a link that has failed one way adds nothing to the notice" {
     expect band.ask(ann, "where").contains(" peers=1 ")
     expect band.speed_up(ann, 100ms, 500ms) <= 1550ms
   }
+
+  // Nor does its old delay, once it's back and quick.
+  band.network = no_jitter
+  for _ in 0..20 { expect band.speed_up(ann, 100ms, 100ms) <= 1550ms }
+
+  expect band.ask(ann, "where").contains(" peers=2 ")
 }
 
 test "a slow link that still works gets its full notice" {
