@@ -145,3 +145,25 @@ test "whoever is stranded, a newcomer who soon hears of the band begins where th
 
   band.expect_begins_beside(ann, within: 12s)
 }
+
+// Dan is still fetching the plan when Cat sleeps for the second time.
+test "a newcomer's wait for a waker isn't used up by an earlier one" {
+  var band = band_playing("start 120 4", [[], [ann], [ann]], Network {}, 1)
+  band.run_until(3s)
+  band.cut(bob, cat)  // The plan would otherwise link them.
+  band.plan_bars("tempo 100", 1001, 1000)
+  band.add_player([cat])
+  band.throttle(cat, dan, kbits: 64, queue: 5s)
+  band.run_until(5s)
+  band.players[cat].calendar_error = 1s
+  band.run_until(20s)
+  band.players[cat].is_asleep = true
+  band.cut(ann, cat)
+  band.run_until(25s)
+  expect band.report(dan) is none
+  band.players[cat].is_asleep = false
+  band.network.pipes.clear()
+  band.run_until(34s)
+  band.network.cuts.clear()
+  band.expect_begins_beside(ann, within: 3s)
+}

@@ -32,7 +32,7 @@ pub data Outgoing { to: net.Peer, packet: Packet }
 type Joining {
   id: SessionId,
   ballot: Ballot,
-  doubted_since: Micros? = none,  // when it was first offered by a neighbor that's doubtful
+  doubted_since: Micros? = none,  // since when only doubtful neighbors have offered it
 }
   claim @ballot.limit == max_changes
 
@@ -437,8 +437,8 @@ fn Node.follow(edit self, pong: Pong, estimate: Estimate, now: Micros) {
     @joining = Joining { id: status.session, ballot: Ballot.new(max_changes) }
   }
 
-  if gives_way and status.is_doubtful() and edit @joining is some(joining) {
-    joining.doubted_since = joining.doubted_since else now
+  if gives_way and edit @joining is some(joining) {
+    joining.doubted_since = if status.is_doubtful() { joining.doubted_since else now } else { none }
   }
 
   sample = estimate.settled() else return

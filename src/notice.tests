@@ -145,6 +145,7 @@ test "whoever is sent the plan, on however thin a link, it hardly holds up a cha
   var band = band_playing("start 120 1", [[], [ann], [ann]], Network { delay: 0 }, seed)
   band.delay(ann, cat, Duration.from_ms(delay))
   band.throttle(ann, cat, kbits, Duration.from_ms(queue))
+  band.cut(bob, cat)  // The plan would otherwise link them.
   band.run_until(4s)
   unplanned = band.players[cat].node
   band.plan_bars("tempo 100", 10_001, changes)
