@@ -38,6 +38,10 @@ pub fn Company.joined(now: Micros) -> Company { Company { answered: now } }
 
 // A neighbor in this session has answered a ping that was sent at `asked`.
 pub fn Company.note_answer(edit self, asked: Micros, now: Micros) {
+  claim if asked >= @resumed and old @answered is some(latest) and now - latest > 3 * second {
+    @listens_until is not none
+  }
+
   if asked < @resumed { return }
   if @standing(now) is not :together and (@answered is not none or @listens_until is not none) {
     @listen_again(now)
@@ -49,10 +53,14 @@ pub fn Company.note_answer(edit self, asked: Micros, now: Micros) {
 
 // This peer hasn't run since `earlier`. If it was frozen, old answers may be waiting in its socket.
 pub fn Company.note_running(edit self, earlier: Micros, now: Micros) {
+  claim if now - earlier >= second { @listens_until is not none }
+
   if now - earlier >= shortest_freeze { @resume(now) }
 }
 
 pub fn Company.note_sleep(edit self, now: Micros) {
+  claim @listens_until is not none
+
   @woke = now
   @has_slept = @answered is not none
   @resume(now)

@@ -54,6 +54,11 @@ pub type Node {
   claim every method { has_forgotten_nothing(old @session, @session) }
   // Only a pong takes it to another, or counts as company.
   claim every method except [receive, follow, join] { has_had_no_answer(old @session, @session) }
+  // Nor does anything else end its listening, once it has come back.
+  claim every method except [receive, follow, join, take_stock] {
+    old @session?.company.listens_until is none or @session?.company.listens_until is not none
+  }
+
   // Once a peer has a position it always has one, and nothing moves it backward.
   claim every method { has_not_gone_back(old @session, @session) }
   // Nor does it ever jump, even as the peer moves to another session.
@@ -207,6 +212,17 @@ fn Node.has_been_quiet(self, playing: Session, now: Micros) -> Bool {
 // After a neighbor's answer, a peer that has come back may have caught up. A quiet spell will do,
 // since everyone may have been away, and a long plan may keep the digests apart.
 fn Node.take_stock(edit self, pong: Pong, is_established: Bool, now: Micros) {
+  // It never stops listening while its timeline is at odds with a settled neighbor's.
+  claim if old @session?.company.listens_until is not none
+      and @session is some(after)
+      and after.company.listens_until is none {
+    every _, link in @links {
+      if link.status_in(after.id, now) is some(other) and other.is_settled() {
+        not after.is_at_odds_with(other)
+      }
+    }
+  }
+
   theirs = pong.status else return
   mine = @session else return
   if mine.company.listens_until is none { return }
@@ -383,6 +399,7 @@ pub fn Node.receive(edit self, sender: net.Peer, packet: Packet, now: Micros) ->
   }
 
   claim packet.message is :pong(_) or has_had_no_answer(old @session, @session)
+  claim has_listened_only_if_away(old @session, @session, now)
 
   claim if (old self).admits(sender, packet)
       and packet.message is :changes(changes)
@@ -426,6 +443,7 @@ fn Node.follow(edit self, pong: Pong, estimate: Estimate, now: Micros) {
   claim has_followed(old @session, @session, pong, estimate, now)
   claim has_fallen_in(old self, self, pong, estimate, now)
   claim has_kept_company(old @session, @session, pong, now)
+  claim has_listened_only_if_away(old @session, @session, now)
 
   status = pong.status else return
   if edit @session is some(playing) and playing.id == status.session {

@@ -76,6 +76,17 @@ spec fn Node.has_proposed(
     return reply == :refused(:cut_off) and identical(playing.score, known) and sent.is_empty()
   }
 
+  // Only a peer that has come back is listening. It is until its time is up, and then for as long
+  // as it has company, until an answer has ended that.
+  until = playing.company.listens_until
+  if reply == :refused(:listening) {
+    return until is not none and identical(playing.score, known) and sent.is_empty()
+  }
+
+  if until is some(time) and (now < time or playing.company.standing(now) is :together) {
+    return false
+  }
+
   :accepted(bar) = reply
     else return @may_refuse(known, setting, named, now, reply)
       and identical(playing.score, known)
@@ -222,7 +233,8 @@ spec fn has_followed(
 }
 
 // A peer sets out to join a session that outranks its own and any other on offer, and does join
-// once it has the sender's clock and digest. It joins no other.
+// once it has the sender's clock and digest, unless it's a newcomer that has a reason to wait. It
+// joins no other.
 spec fn has_fallen_in(
   before: Node,
   after: Node,
@@ -253,7 +265,40 @@ spec fn has_fallen_in(
   }
 
   if digest != status.digest { return after.joining?.id == offer }
+  if before.session is none and (status.doubt >= 10 * second or (status.listens_for else 0) > 0) {
+    since =
+      (if before.joining?.id == offer { before.joining?.doubted_since } else { none }) else now
+    has_waited = now - since >= 10 * second
+    if must_wait(after, status, has_waited, now) {
+      return after.session is none and after.joining?.doubted_since == since
+    }
+
+    may_wait = not has_waited
+      or any _, link in after.links { link.knows_better_than(status, pong.ping.sent, now) }
+    if may_wait and after.session is none and after.joining?.id == offer { return true }
+  }
+
   if 0 <= now - origin <= max_age { after.session?.id == offer } else { true }
+}
+
+// A newcomer gives a neighbor who slept, or is listening, ten seconds to find the band. It never
+// takes a waker's time while it can hear a player whose time isn't one.
+spec fn must_wait(newcomer: Node, offer: Status, has_waited: Bool, now: Micros) -> Bool {
+  not has_waited and (offer.has_slept or (offer.listens_for else 0) > 0)
+    or offer.doubt >= 10 * second and any _, link in newcomer.links {
+      link.status_in(offer.session, now) is some(other) and other.doubt < 10 * second
+    }
+}
+
+// A peer that was together a moment ago, and had caught up, still has, whatever it's told.
+spec fn has_listened_only_if_away(before: Session?, after: Session?, now: Micros) -> Bool {
+  earlier = before else return true
+  later = after else return false
+  later.id != earlier.id
+    or earlier.company.listens_until is not none
+    or earlier.company.standing(now) is not :together
+    or now - earlier.playhead.time >= second
+    or later.company.listens_until is none
 }
 
 // The peer hasn't joined or left a session, or changed its mind about when bar 1 began.
