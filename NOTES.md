@@ -59,7 +59,7 @@ README.md's Limits says where rules 4, 6, 10 and 11 stop.
   `listening` until it has caught up. That takes up to three seconds on quick links. It needn't have fetched
   changes for bars that are still far off. A founder whom nobody has joined has nothing to wait for.
 - It also listens for as long as a neighbor that has come back does, unless it agrees with one that has company
-  and has caught up. If all have slept and one doesn't answer, that's about twelve seconds.
+  and has caught up. If all have slept, that's up to four seconds, or about ten if one doesn't answer.
 - A last player left who sleeps is `cut_off` for a minute after each waking, however long ago the others
   went. A freeze isn't a sleep, and starts no new minute.
 - A peer that's far behind a neighbor waits to catch up until one of that neighbor's datagrams arrives

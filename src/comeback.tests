@@ -130,6 +130,41 @@ test "a waker who's linked through another waker can't plan a bar that has gone"
   expect band.insist(dan, "tempo 90 at 10", within: 3s) is :too_soon(26..=29)
 }
 
+test "the last of a long chain of wakers waits for the first to find the band" {
+  (wakers, loss) = each((8, 0.0), (3, 0.2))
+  var band = band_playing("start 120 4", [[], [ann], [ann]], Network {}, u32(each(0..10)))
+  last = cat + wakers - 1
+  for who in cat..last { band.add_player([who]) }
+
+  band.run_until(15s)
+  for who in cat..=last { band.players[who].is_asleep = true }
+
+  band.run_until(46s)
+  band.network.loss = loss
+  for who in dan..=last { band.players[who].is_asleep = false }
+
+  for _ in 0..100 {
+    band.expect_refused(last, "tempo 90", "listening")
+    band.run(20ms)
+  }
+
+  band.players[cat].is_asleep = false
+  expect band.insist(last, "tempo 90", within: 6s) is :accepted(26..=29)
+}
+
+test "wakers wait about ten seconds for one who never wakes" {
+  var band = band_playing("start 120 4", [[], [ann], [ann, bob]], Network {}, 1)
+  band.run_until(5s + any_phase())
+  for edit player in band.players { player.is_asleep = true }
+
+  band.run_until(25s)
+  for who in [ann, bob] { band.players[who].is_asleep = false }
+
+  band.run(9s)
+  band.expect_refused(bob, "tempo 90", "listening")
+  expect band.insist(bob, "tempo 90", within: 1600ms) is :accepted(_)
+}
+
 test "a band that has all slept can make changes, and be joined" {
   var band = band_playing("start 120 4", [[], [ann], [bob]], Network {}, 1)
   if each(false, true) { band.players[cat].greets.push(ann) }
@@ -139,7 +174,7 @@ test "a band that has all slept can make changes, and be joined" {
   band.run_until(25s + any_phase())
   for edit player in band.players { player.is_asleep = false }
 
-  expect band.insist(cat, "tempo 90", within: 3s) is :accepted(_)
+  expect band.insist(cat, "tempo 90", within: 4s) is :accepted(_)
   band.add_player([cat])
   band.run(12s)
   expect band.report(dan) is not none
@@ -281,4 +316,39 @@ test "a player who comes back isn't misled by followers who stayed, and misleads
     within: 4s,
     round_trip: Duration.from_ms(2 * delay),
   )
+}
+
+type Players = Int where 2 <= it <= 5
+
+test "a band that was all away, and is all linked, can soon make a change" (
+  size: Players,
+  absence: Absence,
+  spell: Spell,
+  seed: u32,
+) with Random = FakeRandom.new() {
+  set_time_limit(120s)
+  greetings = List.filled_by(size, who => List.filled_by(who, earlier => earlier))
+  var band = band_playing("start 120 2", greetings, Network {}, seed)
+  band.run_until(5s)
+  for who in 0..size { band.set_absent(who, absence, true) }
+
+  band.run(Duration.from_ms(spell))
+  for who in 0..size { band.set_absent(who, absence, false) }
+
+  band.expect_right_bar(size - 1, steady: [], within: if absence is :asleep { 4s } else { 3s })
+}
+
+test "a player who comes back to a band that keeps changing isn't kept waiting" (seed: u32)
+    with Random = FakeRandom.new() {
+  var band = band_playing("start 120 1", [[], [ann], [ann, bob]], Network { jitter: 30_000 }, seed)
+  band.run_until(5s)
+  band.players[cat].is_frozen = true
+  band.run_until(20s)
+  for tick in 0..200 {
+    if tick == 50 { band.thaw(cat) }
+    expect band.command(tick % 2, "tempo {120 + tick % 7}") is :accepted(_)
+    band.run(20ms)
+  }
+
+  expect band.command(cat, "tempo 90") is :accepted(_)
 }

@@ -9,6 +9,10 @@ const shortest_freeze = second       // A peer that isn't frozen runs every 20 m
 // That's enough for its links to form again, and on quick ones keeps the whole wait under three
 // seconds.
 const quiet_time = 1400 * millisecond
+
+// Wakers have only each other's word that someone is still looking for the band, and it may have
+// far to go.
+pub const wakers_quiet_time = 2400 * millisecond
 const max_relay_cost = 200 * millisecond
 
 pub type Deadline = Int where 0 <= it <= 1 << 55
@@ -77,7 +81,9 @@ fn Company.listen_until(edit self, time: Deadline) {
 }
 
 // This peer has a new reason to doubt its timeline.
-pub fn Company.listen_again(edit self, now: Micros) { @listen_until(now + quiet_time) }
+pub fn Company.listen_again(edit self, now: Micros, is_among_wakers: Bool = false) {
+  @listen_until(now + if is_among_wakers { wakers_quiet_time } else { quiet_time })
+}
 
 // A neighbor will listen for `wait`, so this peer does too. That gets shorter each time that it's
 // passed on, or it could go around a ring for good, but it outlasts a slow link.

@@ -1,5 +1,6 @@
 // What a peer knows about one of its neighbors.
 import ./clock { Estimate, Micros, Sample, far_apart, millisecond, second }
+import ./company { wakers_quiet_time }
 import ./repair { Repair }
 import ./session { SessionId, Status }
 import ./wire { Ping, Pong, Token }
@@ -62,6 +63,11 @@ pub fn Link.note_sleep(edit self, now: Micros) {
 
 // The link seems to be up, but the neighbor may be far ahead of where this peer thinks it is.
 pub fn Link.is_stale(self, now: Micros) -> Bool { @has_slept and @is_up(now) }
+
+// It's stale, and will stay so for as long as this peer would ask other wakers to wait.
+pub fn Link.is_worth_waiting_for(self, now: Micros) -> Bool {
+  @has_slept and @last_answered is some(sent) and now + wakers_quiet_time - sent <= patience
+}
 
 // It has been measured, and has worked for so long that any link that came back with it is known.
 pub fn Link.is_established(self, now: Micros) -> Bool {

@@ -178,8 +178,8 @@ fn Node.is_catching_up(self, now: Micros) -> Bool {
 
 // A neighbor is about to answer, or may be the only one who can put this peer's clock right.
 fn Node.is_awaiting_anyone(self, playing: Session, now: Micros) -> Bool {
-  @links.any((_, link) => link.is_reopening(now))
-    or clock.is_from_sleep(playing.bearing.doubt) and @is_out_of_touch(now)
+  is_lost = clock.is_from_sleep(playing.bearing.doubt)
+  @links.any((_, link) => link.is_reopening(now) or is_lost and link.is_worth_waiting_for(now))
 }
 
 // The latest statuses of the neighbors that are playing along.
@@ -229,9 +229,10 @@ fn Node.take_stock(edit self, pong: Pong, is_established: Bool, now: Micros) {
   if theirs.session != mine.id or pong.ping.sent < mine.company.resumed { return }
   has_caught_up = is_established and @can_rely_on(mine, theirs, now) or @has_been_quiet(mine, now)
   has_loose_ends = @has_loose_ends(mine, now)
+  is_among_wakers = @is_out_of_touch(now) and clock.is_from_sleep(theirs.doubt)
   edit playing = @session else return
   if has_caught_up { return playing.note_caught_up() }
-  if has_loose_ends { playing.listen_again(now) }
+  if has_loose_ends { playing.listen_again(now, is_among_wakers) }
   playing.listen_along(theirs, pong.ping.sent, now)
 }
 

@@ -257,7 +257,9 @@ pub fn Session.note_answer(edit self, asked: Micros, now: Micros) {
   @company.note_answer(asked, now)
 }
 
-pub fn Session.listen_again(edit self, now: Micros) { @company.listen_again(now) }
+pub fn Session.listen_again(edit self, now: Micros, is_among_wakers: Bool) {
+  @company.listen_again(now, is_among_wakers)
+}
 
 pub fn Session.listen_along(edit self, theirs: Status, asked: Micros, now: Micros) {
   if theirs.listens_for is some(wait) and wait > 0 { @company.listen_along(wait, asked, now) }
