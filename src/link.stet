@@ -1,4 +1,5 @@
 // What a peer knows about one of its neighbors.
+import ./ballot { Digest }
 import ./clock { Estimate, Micros, Sample, far_apart, millisecond, second }
 import ./company { wakers_quiet_time }
 import ./repair { Repair }
@@ -87,7 +88,9 @@ pub fn Link.knows_better_than(self, waker: Status, asked: Micros, now: Micros) -
   not clock.is_from_sleep(theirs.doubt) or asked - waker.elapsed - latest_origin > far_apart
 }
 
-pub fn Link.ping(self, now: Micros) -> Ping { Ping { token: @token, sent: now } }
+pub fn Link.ping(self, now: Micros, digest: Digest? = none) -> Ping {
+  Ping { token: @token, sent: now, digest }
+}
 
 // The pong answers a recent ping of this link's, which is later than any that's been answered.
 pub spec fn Link.awaits(self, pong: Pong, now: Micros) -> Bool {

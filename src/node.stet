@@ -12,7 +12,7 @@ import ./playhead { has_played_on }
 import ./repair { Receiver, pressing_changes }
 import ./score { Score, max_changes }
 import ./session { LatencyMs, Session, SessionId, Status, gives_notice, max_age }
-import ./wire { Changes, Message, Packet, Pong }
+import ./wire { Changes, Message, Packet, Ping, Pong }
 
 // Each change is proposed at least this long before its barline.
 const min_notice = second
@@ -350,7 +350,8 @@ pub fn Node.begin_round(edit self, now: Micros) -> List<Outgoing> {
   claim every address, link in old @links {
     if not link.is_gone(now) {
       any outgoing in result {
-        outgoing.to == address and outgoing.packet.message == :ping(link.ping(now))
+        outgoing.to == address
+          and outgoing.packet.message == :ping(link.ping(now, @session?.score.digest()))
       }
     }
   }
@@ -361,7 +362,7 @@ pub fn Node.begin_round(edit self, now: Micros) -> List<Outgoing> {
     @joining = none
   }
 
-  @links.map((address, link) => @outgoing(address, :ping(link.ping(now))))
+  @links.map((address, link) => @outgoing(address, :ping(link.ping(now, @session?.score.digest()))))
 }
 
 pub fn Node.receive(edit self, sender: net.Peer, packet: Packet, now: Micros) -> List<Outgoing> {
@@ -429,7 +430,7 @@ pub fn Node.receive(edit self, sender: net.Peer, packet: Packet, now: Micros) ->
       is_established = link.is_established(now)
       @follow(pong, link.estimate, now)
       @take_stock(pong, is_established, now)
-      @repair(sender, pong.status, now)
+      @repair(sender, pong.status, pong.ping, now)
     }
     :changes(changes) => @hear_changes(sender, changes, now)
   }
@@ -519,7 +520,13 @@ fn Node.join(edit self, id: SessionId, take score: Score, bearing: Bearing, now:
 }
 
 // Sends changes to a neighbor whose status shows that it may lack some.
-fn Node.repair(edit self, neighbor: net.Peer, theirs: Status?, now: Micros) -> List<Outgoing> {
+fn Node.repair(
+  edit self,
+  neighbor: net.Peer,
+  theirs: Status?,
+  ping: Ping,
+  now: Micros,
+) -> List<Outgoing> {
   require @links.has(neighbor)
 
   claim has_begun_repair(@session, neighbor, theirs, result)
@@ -533,8 +540,17 @@ fn Node.repair(edit self, neighbor: net.Peer, theirs: Status?, now: Micros) -> L
     // One that has yet to join needs them all, so none is more pressing than another.
     pages = if theirs is some(member) and member.session == playing.id {
       horizon = notice + member.latency_ms * millisecond
-      pressing = pressing_changes(playing.score, playing.elapsed(), horizon)
-      link.repair.pages(changes, receiver_for(member, changes), pressing)
+      to: Receiver = if member.digest == ping.digest {
+        :up_to_date
+      } else {
+        receiver_for(member, changes)
+      }
+
+      link.repair.pages(
+        changes,
+        to,
+        pressing_changes(playing.score, playing.elapsed(), horizon, to),
+      )
     } else {
       link.repair.pages(changes, :newcomer)
     }

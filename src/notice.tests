@@ -51,6 +51,21 @@ test "a long plan doesn't hold up a gradual change on a thin link" {
   expect band.ask(bob, "plan") == band.ask(ann, "plan")
 }
 
+test "on a link with no room to spare, a plan that everyone has makes no difference" {
+  var furthest = List<Duration>()
+  for has_plan in [false, true] {
+    var band = band_playing("start 120 1", [[], [ann]], no_jitter, 1)
+    band.delay(ann, bob, 20ms)
+    band.throttle(ann, bob, kbits: 128, queue: 5s)
+    band.run_until(3s)
+    if has_plan { band.plan_bars("tempo 120", each(15, 10_001), 400) }
+    band.run_until(5s)
+    furthest.push(band.speed_up(ann, 100ms, 20s))
+  }
+
+  expect furthest[0] <= 2s and furthest[1] <= furthest[0] + 200ms
+}
+
 // Ann has planned this many changes, and Cat has just been launched.
 fn band_with_newcomer(changes: Int, network: Network = no_jitter, seed: u32 = 1) -> Band {
   var band = band_playing("start 120 1", [[], [ann]], network, seed)

@@ -13,21 +13,28 @@ pub type Repair { next_page: Size = 0, pub flow: Flow = Flow.new() }
 // Who the changes are for.
 pub type Receiver =
   | newcomer
-  | player  // It's playing along, and seldom lacks more than the urgent ones.
-  | source  // It has more than this peer, and needs the link to send them.
+  | player      // It's playing along, and seldom lacks more than the urgent ones.
+  | source      // It has more than this peer, and needs the link to send them.
+  | up_to_date  // It had just what this peer had when it was asked, and any news is on its way.
 
 pub fn Repair.new() -> Repair { Repair {} }
 
-// What a neighbor who's playing along can't wait for: the newest changes, wherever they are, and
-// all that are due within `notice`, with a page more on each side.
-pub fn pressing_changes(score: Score, elapsed: Elapsed, notice: Micros) -> List<Proposal> {
+// What a neighbor who's playing along can't wait for: all that are due within `notice`. Unless it's
+// up to date, so are a page more on each side, and the newest, wherever they are.
+pub fn pressing_changes(
+  score: Score,
+  elapsed: Elapsed,
+  notice: Micros,
+  to: Receiver,
+) -> List<Proposal> {
   claim every change in score.changes {
     if elapsed < score.timeline.start_of(change.bar) <= elapsed + notice { result.has(change) }
   }
 
-  first = max(score.count_due_by(elapsed) - page_size, 0)
-  end = min(score.count_due_by(elapsed + notice) + page_size, score.changes.size)
-  score.newest + score.changes[first..end]
+  margin = if to is :up_to_date { 0 } else { page_size }
+  first = max(score.count_due_by(elapsed) - margin, 0)
+  end = min(score.count_due_by(elapsed + notice) + margin, score.changes.size)
+  score.newest.last_items(margin) + score.changes[first..end]
 }
 
 // Returns the pages for one round. The latest plain changes always go first.
@@ -105,6 +112,7 @@ fn Repair.take_turn(
     :newcomer => @flow.allow(total, guess: 15)
     :player => @flow.allow(total, guess: 5)
     :source => 1
+    :up_to_date => return []
   }
 
   // The order varies, or a network that drops the end of each burst could always drop the same

@@ -1,7 +1,7 @@
 // What peers send each other: one JSON object to a datagram. Each number's range is checked by its
 // type as it's read.
 import json { Json }
-import ./ballot { PeerId, Proposal }
+import ./ballot { Digest, PeerId, Proposal }
 import ./clock { Micros }
 import ./session { SessionId, Status }
 
@@ -11,7 +11,8 @@ pub const page_size = 8
 // A random number that a pong has to echo, to show that its sender's address isn't forged.
 pub type Token = Int where 0 <= it < 1 << 53
 
-pub data Ping { token: Token, sent: Micros }
+// The digest is its sender's, who gets it back in the pong.
+pub data Ping { token: Token, sent: Micros, digest: Digest? = none }
 
 // A peer that's waiting has no status.
 pub data Pong { ping: Ping, clock: Micros, status: Status? = none }
