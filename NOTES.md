@@ -1,13 +1,15 @@
 # Notes
 
 ## Open questions
-- Should a new `latency` take effect at once while the music is playing? The ticket says "from then on",
-  but that would be a jump, or a step back, against rules 1 and 2. For now the peer catches up or eases
-  off, and is within 10 ms after eight seconds at most.
-- Should a change wait for the latency of a player who isn't linked to the proposer? For now it doesn't, as
-  it doesn't for that player's links. Allowing 500 ms for everyone would delay changes where nobody needs it.
+- Should a waker give up sooner on a neighbor that doesn't answer? Coming back should take three seconds at most,
+  but that neighbor may be its only way to the band. For now it still waits ten.
+- Should planned changes be paced as they're made? Each is sent at once, so hundreds in a burst fill a thin link,
+  and lengthen the notice until it has drained, against rule 12. For now only resending is paced.
+- How long a chain of wakers has to keep rule 15? A longer one needs a longer wait whenever a whole band has
+  slept. For now it's tried with eight on good links, and three at 20% loss. Beyond that, the last may stop
+  listening too soon.
 
-README.md's Limits says where rules 4, 6, 10 and 11 stop.
+README.md's Limits says where rules 4, 6, 10, 11, 15 and 16 stop.
 
 ## Rules that must always hold
 1. My bar and beat never move backward.
@@ -25,6 +27,10 @@ README.md's Limits says where rules 4, 6, 10 and 11 stop.
 12. However long our plan is, it never holds up a change that we make now, or the news of it.
 13. Players whose latencies are set right sound each beat together.
 14. My latency never shifts anyone else's beat, even if they join through me.
+15. While our links work, my change never lands in a bar that the band has already played, even if I've only just
+    come back.
+16. A newcomer who can hear the band begins where the music is.
+17. A link that has failed never holds up a change that we make now.
 
 ## Other rules
 - A peer never starts the music by itself. It refuses `start` for two seconds after it's launched or

@@ -46,7 +46,11 @@ that applies of `bad_arguments`, `bad_tempo`, `bad_meter`, `bad_bar`, `bad_laten
 
 A peer that has been together with someone in its session, and is now alone (see Company, below), refuses
 `tempo`, `meter` and `cancel` as `cut_off`, and plays on. That ends once it's together again, or 60 seconds
-after its last answer or its waking, whichever came later. Where `listening` applies too, that's the reply.
+after its last answer or its waking, whichever came later.
+
+A peer that has come back from that, or from a sleep or a freeze, then refuses them as `listening` until it has
+caught up (see Coming back, below). That takes up to three seconds on quick links, so keep trying. A waker
+that has yet to measure its links says `listening` even while it's cut off.
 
 ### Planning a piece
 This one goes into seven at bar 33, and slows down at 49. Anyone may send its changes, in any order.
@@ -92,13 +96,19 @@ the four messages: `hello`, `ping`, `pong` and `changes`.
   and isn't before a waiting plain winner. It never waits for a planned change or a cancellation.
   That's for the proposer and each neighbor, allowing for their latencies, which pongs give. A player whose
   `lag_ms` is below -5000 counts as being where its timeline is, with no latency, and takes the change late.
+  A link that doesn't count in `peers` adds nothing.
   A proposal that knowingly replaces another wins. Otherwise the author with the higher random id does. A
   tempo and a meter don't compete with each other. A cancellation is a proposal that sets nothing.
 - **Loss.** Each pong has a digest of its sender's changes. They're sent again until the digests agree.
-  A playing neighbor gets the latest plain ones, the newest and those that are nearly due in every round.
-  The rest take turns, 320 at a time.
+  A playing neighbor gets the latest plain ones and those that are nearly due in every round. Unless it lacks
+  only what's on its way, it also gets the newest, and the rest take turns. Up to 384 go at a time, and fewer
+  if pings begin to queue, or if the neighbor has more changes than the sender.
 - **Joining.** A newcomer waits until it has a neighbor's clock and all of its changes, and then begins
-  where the music is.
+  where the music is. If that neighbor slept, or is catching up, it waits for someone who knows better.
+- **Coming back.** A peer has caught up once it has the same digest as a neighbor that has company and has
+  itself caught up, and its other links have had the time to answer. Or else it has once nothing has been amiss
+  for 1.4 seconds, or 2.4 among wakers. Something's amiss if a link has yet to answer, or a neighbor's clock is
+  ahead, or their timelines differ in the next second. Pongs pass that wait on to others who have come back.
 - **Company.** A playing peer is *alone* if no neighbor in its session has answered it in the last three
   seconds, or none has since it woke. Otherwise it's *together*. Its pongs say which.
 - **Two sessions.** Where they meet, a peer that's alone gives way to one that's together. Of two that are
@@ -126,17 +136,20 @@ the four messages: `hello`, `ping`, `pong` and `changes`.
   missed it shows the change too, until the news reaches them.
 - **A session has 20,000 places, and cancelling frees none.** A plan that fills them leaves no room for a new
   plain change. If two players take the last place at once, the change at the latest bar is dropped.
+- **A newcomer waits only ten seconds for a waker to find the band.** If it can reach nobody who knows better
+  by then, it begins at the waker's place, and has to catch up as the waker does.
+- **Joining a long plan over a thin link can take minutes.** At 1 Mbit/s, 20,000 changes take half a minute if
+  the link queues a second of traffic, and over four minutes if it queues only a tenth of that.
 
 ## What's proved, and what's tested
-The numbers are those of the rules in NOTES.md. REVIEWS.md has cases that break rules 4, 9, 10 and 12, in
-ways that the proofs don't cover.
+The numbers are those of the rules in NOTES.md.
 
 Each proof is about one peer, or compares two, for any packet, command and clock reading. They share
 these gaps, which are only tested:
 - The sockets, timers, JSON and the sequencer's text. The proofs stop at `Node` in src/node.stet.
 - What a peer knows of its neighbors: which links are up or forgotten, who's playing along and where they
   are, and which times it measures their clocks by. The proofs take all that as given.
-- That a peer notices a sleep or a freeze, and when it stops `listening` afterward.
+- That a peer notices a sleep or a freeze, and that it stops `listening` afterward, neither too soon nor too late.
 - That news reaches anyone, or does so in time.
 
 ### Proved of playing
@@ -162,15 +175,15 @@ these gaps, which are only tested:
 - **Notice (4, 9, 12).** A plain change goes to the first barline that gives notice, and isn't before a waiting
   plain winner. It waits for no other change. It becomes the proposer's winner there, and is sent on each link
   that's up. A playing peer refuses one only as `listening`, `cut_off` or `full`.
-  - Notice is a second, and twice the slowest link's round trip. A link's round trip counts as at least its
-    latest, and how slower ones fade is only tested.
+  - Notice is a second, and twice the slowest round trip of the links that are up. One that's down adds nothing
+    (17), and comes back with none of its old delay. A link's round trip counts as at least its latest, and how
+    slower ones fade is only tested.
   - The proposer and each neighbor that's playing along get that notice, both from their last known positions
     and from where they should be, allowing for their latencies. None of them is known to have reached the bar.
   - The exception is a player who's over five seconds ahead. Neither its position nor its latency delays anything.
-  - **All this is judged by the changes that the proposer has heard.** One that has missed a change can take
-    players who are in step to be far ahead, and put its own change in a bar that they've already played. It
-    can also put it much too late.
-  - A long plan can still hold up a change on a thin link, where resending it slows the round trips.
+  - **All this is judged by the changes that the proposer has heard, and by its own idea of the time.** That
+    those are the band's once it has caught up is only tested.
+  - So is that resending a long plan leaves a thin link's round trips short.
 - **The bar that was named (10).** A planned change or a cancellation that gets `ok` is the proposer's winner
   at exactly that bar, gives that same notice, and is sent on each link that's up. `too_soon` is given only
   for lack of notice, and names the first bar that has it. `no_change` is given only if there's nothing to
@@ -180,8 +193,11 @@ these gaps, which are only tested:
 - **Looking ahead.** A playing peer's `plan` lists just its winners, from the right bar up to any `more`, in
   order and without cancellations. `more` is a bar with a change. That it stops at 20 bars is only tested.
 - **Cut off (4).** A peer that has lost its company refuses its sequencer's changes for 60 seconds, from its
-  last answer or a later waking. One new answer ends that, even before the peer has heard what it missed. A
-  founder whom nobody has joined is never cut off.
+  last answer or a later waking. One new answer ends that. A founder whom nobody has joined is never cut off.
+- **Catching up (15).** A peer has to catch up once it notices a sleep or a freeze, or is answered after being
+  alone. It then refuses changes whenever it has company, until a pong ends that. In one session, none does while
+  a neighbor that has company and has caught up is clearly ahead, or has another timeline for the next second.
+  Nothing that a peer who has kept in touch is told makes it catch up, unless it moves to another session.
 - **Making up for loss (5, 12).** A playing peer hears each change that its links send for its session, passes
   on the new winners, and forgets none while it stays there. It pings each link, and answers with its real
   digest. Different winners are taken to have different digests, which rests on a 53-bit hash.
@@ -195,10 +211,14 @@ these gaps, which are only tested:
 - **No stray takes over (7).** A peer that's together leaves its session only for an earlier one, and only for a
   neighbor that says it's together too. Its own pongs say truly whether it is. Only an answer from its own
   session makes it together, for three seconds, and not one to a ping from before a sleep or a freeze.
-- **Joining (6).** A peer joins a neighbor's session when, and only when, it has that neighbor's clock and
-  digest, it should give way by the rules under Two sessions, and no better session is on offer. Of two peers
-  that agree on who's alone and who has slept, just one gives way. A newcomer begins ahead of the timeline, as
-  it estimates it, by exactly its latency.
+- **Joining (6).** A peer joins a neighbor's session only when it has that neighbor's clock and digest, it
+  should give way by the rules under Two sessions, and no better session is on offer. It then does, unless it's a
+  newcomer and the neighbor is listening or has a waker's time. Of two peers that agree on who's alone and who
+  has slept, just one gives way. A newcomer begins ahead of the timeline, as it estimates it, by exactly its latency.
+- **Not at a waker's place (16).** A newcomer waits ten seconds for a neighbor that says it's listening, or that it
+  slept and hasn't been put right. After that it joins, unless another link knows better. It never takes a
+  waker's time while it can hear a player in that session whose time isn't a waker's. Choosing among wakers is
+  only tested.
 - **Keeping time (6).** Only a pong from its own session changes a peer's idea of when bar 1 began.
   - If one of the two is clearly less sure, and that could explain the gap, it alone moves, and becomes surer.
   - Otherwise, if they're far apart, the one that's ahead stays put. The other goes the whole way, once a pong
@@ -213,8 +233,10 @@ bars is checked at run time instead, by a `panic`.
 
 ### Only tested
 That those steps bring everyone into step (2, 13), on one timeline (5) and in one session (8), and that someone
-who joins, restarts or wakes doesn't disturb the rest (6), within the limits above. So is when `start` is
+who joins, restarts or wakes doesn't disturb the rest (6), within the limits above. So is that a player who has
+come back changes the right bar (15), that a newcomer begins where the music is (16), and when `start` is
 refused. Simulated ensembles try those with drifting clocks, loss, repeats, outages, stalls, freezes,
-lopsided links and rival starts. The scripts in test/ run real peers over a lossy network, through a freeze,
-with latencies, with a long plan and at their quotas. A lone peer's planning is compared with a slow model.
+lopsided and thin links, and rival starts. The scripts in test/ run real peers over a lossy network, through a
+freeze, with latencies, with a long plan and at their quotas. slow/links.py has them make changes after a freeze
+or an outage, and over thin and failing links. A lone peer's planning is compared with a slow model.
 Sleeps are only simulated.

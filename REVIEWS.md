@@ -1,4 +1,5 @@
 # Reviews
+Bugs 1, 2, 4, 5 and 6 below have since been fixed. Bug 3 is now in README.md's Limits.
 
 ## 2027-01-07, at 28e397c
 All of this was on real peers, with relays that cut, delay, lose and throttle datagrams. Sleeps weren't tried.
