@@ -61,11 +61,10 @@ README.md's Limits says where rules 4, 6, 10, 11, 15 and 16 stop.
 - A peer that has woken refuses changes as `listening` until it has measured its links again. That takes
   about a second, or up to ten if a neighbor doesn't answer. It knows that it slept when its calendar
   gains 100 ms or more at once, so putting the date forward has the same effect.
-- A peer that comes back from a sleep, a freeze of a second or more, or being alone, refuses changes as
-  `listening` until it has caught up. That takes up to three seconds on quick links. It needn't have fetched
-  changes for bars that are still far off. A founder whom nobody has joined has nothing to wait for.
-- It also listens for as long as a neighbor that has come back does, unless it agrees with one that has company
-  and has caught up. If all have slept, that's up to four seconds, or about ten if one doesn't answer.
+- A peer that has come back may count as caught up before it has fetched the changes for bars that are far off.
+  A band that has all slept takes up to four seconds to catch up, or about ten if someone doesn't answer.
+- Of two players who lost touch, both have to catch up, whichever of them was away. After a freeze of a second or
+  more, even the last player left listens for a moment. A founder whom nobody has joined doesn't.
 - A last player left who sleeps is `cut_off` for a minute after each waking, however long ago the others
   went. A freeze isn't a sleep, and starts no new minute.
 - A peer that's far behind a neighbor waits to catch up until one of that neighbor's datagrams arrives

@@ -108,7 +108,7 @@ the four messages: `hello`, `ping`, `pong` and `changes`.
 - **Coming back.** A peer has caught up once it has the same digest as a neighbor that has company and has
   itself caught up, and its other links have had the time to answer. Or else it has once nothing has been amiss
   for 1.4 seconds, or 2.4 among wakers. Something's amiss if a link has yet to answer, or a neighbor's clock is
-  ahead, or their timelines differ in the next second. Pongs pass that wait on to others who have come back.
+  ahead, or their timelines differ about the next second. Pongs pass that wait on to others who have come back.
 - **Company.** A playing peer is *alone* if no neighbor in its session has answered it in the last three
   seconds, or none has since it woke. Otherwise it's *together*. Its pongs say which.
 - **Two sessions.** Where they meet, a peer that's alone gives way to one that's together. Of two that are
@@ -196,7 +196,8 @@ these gaps, which are only tested:
   last answer or a later waking. One new answer ends that. A founder whom nobody has joined is never cut off.
 - **Catching up (15).** A peer has to catch up once it notices a sleep or a freeze, or is answered after being
   alone. It then refuses changes whenever it has company, until a pong ends that. In one session, none does while
-  a neighbor that has company and has caught up is clearly ahead, or has another timeline for the next second.
+  a neighbor that has company and has caught up is clearly ahead, or has other changes, by which its place a
+  second later differs.
   Nothing that a peer who has kept in touch is told makes it catch up, unless it moves to another session.
 - **Making up for loss (5, 12).** A playing peer hears each change that its links send for its session, passes
   on the new winners, and forgets none while it stays there. It pings each link, and answers with its real

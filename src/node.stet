@@ -212,14 +212,11 @@ fn Node.has_been_quiet(self, playing: Session, now: Micros) -> Bool {
 // After a neighbor's answer, a peer that has come back may have caught up. A quiet spell will do,
 // since everyone may have been away, and a long plan may keep the digests apart.
 fn Node.take_stock(edit self, pong: Pong, is_established: Bool, now: Micros) {
-  // It never stops listening while its timeline is at odds with a settled neighbor's.
   claim if old @session?.company.listens_until is not none
       and @session is some(after)
       and after.company.listens_until is none {
     every _, link in @links {
-      if link.status_in(after.id, now) is some(other) and other.is_settled() {
-        not after.is_at_odds_with(other)
-      }
+      if link.status_in(after.id, now) is some(other) { has_nothing_to_learn(after, other) }
     }
   }
 
@@ -446,6 +443,9 @@ fn Node.follow(edit self, pong: Pong, estimate: Estimate, now: Micros) {
   claim has_fallen_in(old self, self, pong, estimate, now)
   claim has_kept_company(old @session, @session, pong, now)
   claim has_listened_only_if_away(old @session, @session, now)
+  claim if old @session?.company.listens_until is not none and @session?.id == old @session?.id {
+    @session?.company.listens_until is not none
+  }
 
   status = pong.status else return
   if edit @session is some(playing) and playing.id == status.session {

@@ -290,6 +290,15 @@ spec fn must_wait(newcomer: Node, offer: Status, has_waited: Bool, now: Micros) 
     }
 }
 
+// If the neighbor has company and has caught up, it isn't clearly ahead, and it has the same
+// changes or the same landmark.
+spec fn has_nothing_to_learn(playing: Session, neighbor: Status) -> Bool {
+  if neighbor.standing is not :together or neighbor.listens_for is not none { return true }
+  neighbor.elapsed <= playing.elapsed() + 50 * millisecond
+    and (neighbor.digest == playing.score.digest()
+      or neighbor.landmark == playing.score.timeline.position_at(neighbor.elapsed + second))
+}
+
 // A peer that was together a moment ago, and had caught up, still has, whatever it's told.
 spec fn has_listened_only_if_away(before: Session?, after: Session?, now: Micros) -> Bool {
   earlier = before else return true

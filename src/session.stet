@@ -284,6 +284,8 @@ pub fn Session.status(self) -> Status {
   claim result.doubt == @bearing.doubt and result.standing == @company.standing(@playhead.time)
   claim result.digest == @score.ballot.digest and @bearing.origin + result.elapsed == @playhead.time
   claim result.latency_ms == @latency_ms
+  claim result.landmark == @score.timeline.position_at(result.elapsed + second)
+  claim (result.listens_for is none) == (@company.listens_until is none)
 
   Status {
     session: @id,
