@@ -1,36 +1,25 @@
 # Notes
 
-## Open questions
-- Should a waker give up sooner on a neighbor that doesn't answer? Coming back should take three seconds at most,
-  but that neighbor may be its only way to the band. For now it still waits ten.
-- Should planned changes be paced as they're made? Each is sent at once, so hundreds in a burst fill a thin link,
-  and lengthen the notice until it has drained, against rule 12. For now only resending is paced.
-- How long a chain of wakers has to keep rule 15? A longer one needs a longer wait whenever a whole band has
-  slept. For now it's tried with eight on good links, and three at 20% loss. Beyond that, the last may stop
-  listening too soon.
-
-README.md's Limits says where rules 4, 6, 10, 11, 15 and 16 stop.
-
 ## Rules that must always hold
+README.md's Limits says where rules 4, 6, 9, 10 and 11 stop.
+
 1. My bar and beat never move backward.
 2. When I'm out of step, I catch up or ease off gradually. The music never jumps or stops.
 3. Everyone who has heard the same proposals plays the same winner, whatever order they came in.
-4. A change starts at a barline that's far enough ahead for the others to hear about it. One who's over five
-   seconds ahead of its timeline takes it as a late change.
+4. A change starts at a barline that's far enough ahead for the others to hear about it. So while our links work,
+   mine never lands in a bar that the band has already played, even if I've only just come back. A player who's
+   over five seconds ahead of its timeline takes it as a late change.
 5. Lost or repeated packets never leave me on a different timeline for good.
-6. Somebody who joins, restarts or wakes from sleep falls in with us, and we don't follow them.
+6. Somebody who joins, restarts or wakes from sleep falls in with us, and we don't follow them. A newcomer who can
+   hear the band begins where the music is.
 7. Players who are together never leave their session for one who's alone.
 8. Sessions that meet end as one, and nobody keeps swapping between them.
-9. A player who's far ahead never delays our changes.
+9. A change that we make now is never held up by a player who's far ahead, by a link that has failed, or by our
+   plan, however long that is. Nor does the plan hold up the news of it.
 10. A planned change goes to exactly the bar that I named, with notice, or it's refused.
 11. A change that I've seen cancelled never comes back, whatever arrives late and whoever rejoins.
-12. However long our plan is, it never holds up a change that we make now, or the news of it.
-13. Players whose latencies are set right sound each beat together.
-14. My latency never shifts anyone else's beat, even if they join through me.
-15. While our links work, my change never lands in a bar that the band has already played, even if I've only just
-    come back.
-16. A newcomer who can hear the band begins where the music is.
-17. A link that has failed never holds up a change that we make now.
+12. Players whose latencies are set right sound each beat together.
+13. My latency never shifts anyone else's beat, even if they join through me.
 
 ## Other rules
 - A peer never starts the music by itself. It refuses `start` for two seconds after it's launched or

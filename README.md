@@ -140,6 +140,13 @@ the four messages: `hello`, `ping`, `pong` and `changes`.
   by then, it begins at the waker's place, and has to catch up as the waker does.
 - **Joining a long plan over a thin link can take minutes.** At 1 Mbit/s, 20,000 changes take half a minute if
   the link queues a second of traffic, and over four minutes if it queues only a tenth of that.
+- **Heavy jitter makes the tempo wander a little, and slows the fetching of a long plan.** On a link whose delay
+  varies by 200 ms, the players stay together but lose about 0.2%, and fetching is about five times slower.
+- **A lone founder who has slept gives way to a later start,** and loses its plan.
+- **Hundreds of changes that are planned in one burst fill a thin link.** Until it drains, changes are put off, or
+  refused as `cut_off`.
+- **The last of a very long or very lossy chain of wakers may stop listening too soon,** and then change a bar
+  that has gone. Chains are tested with eight wakers on good links, and with three at 20% loss.
 
 ## What's proved, and what's tested
 The numbers are those of the rules in NOTES.md.
@@ -158,10 +165,10 @@ these gaps, which are only tested:
 - **No jump or standstill (2).** By its own clock, a peer always plays at between 75% of the slowest tempo on
   its way and 125% of the fastest. Only time moves its position, and never news, a new latency or a change of
   session. When it's a millisecond or more out, it plays faster if it's behind, and slower if it's ahead.
-- **Sounding together (13).** A peer plays by its lag, which allows for its latency. A founder and a newcomer
+- **Sounding together (12).** A peer plays by its lag, which allows for its latency. A founder and a newcomer
   begin with no lag. Two peers with the same lag sound a beat together, if they have the same timeline and
   agree on when bar 1 began.
-- **Nobody else's beat (14).** `latency` is always accepted, sends nothing and changes no winner, and nothing
+- **Nobody else's beat (13).** `latency` is always accepted, sends nothing and changes no winner, and nothing
   else changes a peer's latency. It has no part in when a founder's bar 1 begins, or in the time that a peer
   gives to its neighbors or takes on joining. That the others' positions are just what they'd be without it is
   only tested, and only with planned changes: a latency can put a plain one at a later bar.
@@ -172,11 +179,11 @@ these gaps, which are only tested:
   tempo and meter. Those come from the latest winners up to that bar that aren't cancellations, or else from
   `start`, and so do `next_meter` and `next_tempo`. A bar that has begun keeps its meter. Which of two rivals
   wins is only tested.
-- **Notice (4, 9, 12).** A plain change goes to the first barline that gives notice, and isn't before a waiting
+- **Notice (4, 9).** A plain change goes to the first barline that gives notice, and isn't before a waiting
   plain winner. It waits for no other change. It becomes the proposer's winner there, and is sent on each link
   that's up. A playing peer refuses one only as `listening`, `cut_off` or `full`.
   - Notice is a second, and twice the slowest round trip of the links that are up. One that's down adds nothing
-    (17), and comes back with none of its old delay. A link's round trip counts as at least its latest, and how
+    (9), and comes back with none of its old delay. A link's round trip counts as at least its latest, and how
     slower ones fade is only tested.
   - The proposer and each neighbor that's playing along get that notice, both from their last known positions
     and from where they should be, allowing for their latencies. None of them is known to have reached the bar.
@@ -194,12 +201,12 @@ these gaps, which are only tested:
   order and without cancellations. `more` is a bar with a change. That it stops at 20 bars is only tested.
 - **Cut off (4).** A peer that has lost its company refuses its sequencer's changes for 60 seconds, from its
   last answer or a later waking. One new answer ends that. A founder whom nobody has joined is never cut off.
-- **Catching up (15).** A peer has to catch up once it notices a sleep or a freeze, or is answered after being
+- **Catching up (4).** A peer has to catch up once it notices a sleep or a freeze, or is answered after being
   alone. It then refuses changes whenever it has company, until a pong ends that. In one session, none does while
   a neighbor that has company and has caught up is clearly ahead, or has other changes, by which its place a
   second later differs.
   Nothing that a peer who has kept in touch is told makes it catch up, unless it moves to another session.
-- **Making up for loss (5, 12).** A playing peer hears each change that its links send for its session, passes
+- **Making up for loss (5, 9).** A playing peer hears each change that its links send for its session, passes
   on the new winners, and forgets none while it stays there. It pings each link, and answers with its real
   digest. Different winners are taken to have different digests, which rests on a 53-bit hash.
   - However long the plan is, it resends its latest plain change to a neighbor that answers with another
@@ -216,7 +223,7 @@ these gaps, which are only tested:
   should give way by the rules under Two sessions, and no better session is on offer. It then does, unless it's a
   newcomer and the neighbor is listening or has a waker's time. Of two peers that agree on who's alone and who
   has slept, just one gives way. A newcomer begins ahead of the timeline, as it estimates it, by exactly its latency.
-- **Not at a waker's place (16).** A newcomer waits ten seconds for a neighbor that says it's listening, or that it
+- **Not at a waker's place (6).** A newcomer waits ten seconds for a neighbor that says it's listening, or that it
   slept and hasn't been put right. After that it joins, unless another link knows better. It never takes a
   waker's time while it can hear a player in that session whose time isn't a waker's. Choosing among wakers is
   only tested.
@@ -233,9 +240,9 @@ It's also proved that no sum overflows and no index is out of range. That no ses
 bars is checked at run time instead, by a `panic`.
 
 ### Only tested
-That those steps bring everyone into step (2, 13), on one timeline (5) and in one session (8), and that someone
+That those steps bring everyone into step (2, 12), on one timeline (5) and in one session (8), and that someone
 who joins, restarts or wakes doesn't disturb the rest (6), within the limits above. So is that a player who has
-come back changes the right bar (15), that a newcomer begins where the music is (16), and when `start` is
+come back changes the right bar (4), that a newcomer begins where the music is (6), and when `start` is
 refused. Simulated ensembles try those with drifting clocks, loss, repeats, outages, stalls, freezes,
 lopsided and thin links, and rival starts. The scripts in test/ run real peers over a lossy network, through a
 freeze, with latencies, with a long plan and at their quotas. slow/links.py has them make changes after a freeze
