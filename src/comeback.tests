@@ -69,6 +69,47 @@ test "the last player left listens only for a moment after a freeze, and a lone 
   band.expect_ok(ann, "tempo 90", 38)
 }
 
+test "a freeze of half a second isn't an absence" {
+  var band = band_playing("start 120 4", [[], [ann]], Network {}, 1)
+  band.run_until(4s)
+  band.players[bob].is_frozen = true
+  band.run_until(4500ms)
+  band.thaw(bob)
+  expect band.command(bob, "tempo 120") is :accepted(_)
+}
+
+test "a player who's listening judges no change by its plan, and answers all else as usual" {
+  var band = band_playing("start 120 4", [[], [ann], [ann]], Network {}, 1)
+  band.run_until(3s)
+  band.expect_ok(ann, "meter 3 at 40", 40)
+  band.run_until(5s)
+  band.players[cat].is_frozen = true
+  band.run_until(15s)
+  band.thaw(cat)
+  band.run_until(15400ms)
+  for line in ["cancel meter at 41", "tempo 90 at 1"] {
+    band.expect_refused(cat, line, "listening")
+  }
+
+  band.expect_refused(cat, "tempo 5", "bad_tempo")
+  band.expect_refused(cat, "start 90 3", "already_started")
+  expect band.ask(cat, "plan") == "changes 40:meter=3"
+  expect band.ask(cat, "latency 100") == "ok latency=100"
+}
+
+test "a player can cancel a change that it missed in an outage" {
+  var band = band_playing("start 120 4", [[], [ann], [ann]], Network {}, 1)
+  band.run_until(5s)
+  band.cut(ann, cat)
+  band.run_until(10s)
+  band.expect_ok(ann, "tempo 90 at 50", 50)
+  band.run_until(20s)
+  band.network.cuts.clear()
+  expect band.insist(cat, "cancel tempo at 50", within: 3s) == :accepted(50)
+  band.run(1s)
+  for who in [ann, bob, cat] { expect band.ask(who, "plan") == "changes" }
+}
+
 // Cat's only link is cut from 5 to 45, and Ann changes the tempo meanwhile.
 fn band_after_outage(change: Str) -> Band {
   var band = band_playing("start 120 4", [[cat], [ann], []], Network {}, 1)
@@ -163,6 +204,22 @@ test "wakers wait about ten seconds for one who never wakes" {
   band.run(9s)
   band.expect_refused(bob, "tempo 90", "listening")
   expect band.insist(bob, "tempo 90", within: 1600ms) is :accepted(_)
+}
+
+test "a waker waits about ten seconds for a neighbor that has left, though it hears the band" {
+  var band = band_playing("start 120 4", [[], [ann], [ann], [ann, bob]], Network {}, 1)
+  band.run_until(5s)
+  band.players[dan].is_asleep = true
+  band.run_until(8s)
+  band.players[bob].is_cut_off = true
+  band.run_until(15s)
+  band.players[dan].is_asleep = false
+  for _ in 0..9s / 20ms {
+    band.expect_refused(dan, "tempo 90", "listening")
+    band.run(20ms)
+  }
+
+  expect band.insist(dan, "tempo 90", within: 1500ms) is :accepted(14 | 15)
 }
 
 test "a band that has all slept can make changes, and be joined" {

@@ -9,15 +9,21 @@ const bob = 1
 const cat = 2
 const dan = 3
 
-// Runs until the latest player has a position, which has to be within 50 ms of this player's.
-fn Band.expect_begins_beside(edit self, who: Int, within: Duration) {
+// Runs until the latest player has a position, and compares that with this player's.
+fn Band.expect_begins_beside(
+  edit self,
+  who: Int,
+  within: Duration,
+  ahead: Duration = 0s,
+  give_or_take: Duration = 50ms,
+) {
   for _ in 0..within.ms() / 10 {
     there = @report(who) else panic("player {who} isn't playing")
     expect there.lag.abs() <= 50 * millisecond
     if @report(@players.size - 1) is some(first) {
       beats = (first.position.bar - there.position.bar) * there.position.meter
       ticks = beats * ticks_per_beat + first.position.ticks - there.position.ticks
-      expect ticks.abs() / there.tempo.units <= 50 * millisecond
+      expect (ticks / there.tempo.units - ahead.micros()).abs() <= give_or_take.micros()
       return
     }
 
@@ -53,6 +59,25 @@ test "a newcomer whose only neighbor has woken waits for it to find the band" {
   band.run_until(67s)
   band.network.cuts.clear()
   band.expect_begins_beside(ann, within: 3s)
+}
+
+test "a newcomer who's waiting for a waker can't start or plan, but can set its latency" {
+  var band = band_playing("start 120 4", [[], [ann], [ann]], Network {}, 1)
+  band.run_until(5s)
+  band.players[cat].is_asleep = true
+  band.cut(ann, cat)
+  band.run_until(25s)
+  band.players[cat].is_asleep = false
+  band.add_player([cat])
+  band.run_until(29s)
+  expect band.ask(dan, "where") == "waiting peers=1"
+  band.expect_refused(dan, "start 90 3", "already_started")
+  for line in ["plan", "tempo 90"] { band.expect_refused(dan, line, "not_started") }
+
+  expect band.ask(dan, "latency 200") == "ok latency=200"
+  band.run_until(30s)
+  band.network.cuts.clear()
+  band.expect_begins_beside(ann, within: 3s, ahead: 200ms, give_or_take: 20ms)
 }
 
 test "a newcomer who can reach only a waker begins at its place within ten seconds more" {

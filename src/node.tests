@@ -200,6 +200,23 @@ test "a sleeper's old session gives way to one that began while it slept" {
   expect band.report(0)?.tempo == 90
 }
 
+test "a lone founder who has slept gives way to a later start, and loses its plan" {
+  var band = band_of(1)
+  band.expect_ok(0, "start 120 4", 1)
+  band.expect_ok(0, "tempo 90 at 100", 100)
+  band.run_until(3s)
+  band.put_to_sleep(0, 3s)
+  band.add_player([0])
+  band.cut(0, 1)
+  band.run_until(35s)
+  band.expect_ok(1, "start 60 3", 1)
+  band.network.cuts.clear()
+  band.run_until(40s)
+  expect band.report(1) is some(report) and report.tempo == 60 and report.lag.abs() <= 50_000
+  expect band.ask(0, "where").contains(" tempo=60.000 pace=45.000 ")
+  expect band.ask(0, "plan") == "changes"
+}
+
 test "of two groups that meet, or two players who haven't slept, the earlier start wins" {
   size = each(1, 2)
   var band = band_of(size)

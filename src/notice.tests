@@ -51,6 +51,19 @@ test "a long plan doesn't hold up a gradual change on a thin link" {
   expect band.ask(bob, "plan") == band.ask(ann, "plan")
 }
 
+test "a thin link has drained fifteen seconds after a burst of planning" {
+  var band = band_playing("start 120 1", [[], [ann]], no_jitter, 1)
+  band.delay(ann, bob, 20ms)
+  band.throttle(ann, bob, kbits: 256, queue: 5s)
+  band.run_until(3s)
+  for bar in 10_001..=10_400 { band.expect_ok(ann, "tempo 100 at {bar}", bar) }
+
+  band.run_until(18s)
+  expect band.ask(bob, "plan 10400") == "changes 10400:tempo=100.000"
+  :accepted(bar) = band.command(ann, "tempo 120") else panic("it was refused")
+  expect band.distance_to(bar) <= 2s
+}
+
 test "on a link with no room to spare, a plan that everyone has makes no difference" {
   var furthest = List<Duration>()
   for has_plan in [false, true] {
