@@ -17,6 +17,7 @@ const samples_to_settle = 4
 pub const far_apart = 50 * millisecond
 const max_doubtful_gap = 10 * millisecond
 const shortest_sleep = 100 * millisecond
+const shortest_freeze = second    // A peer that isn't frozen runs every 20 ms.
 const wakers_doubt = 10 * second  // A longer sleep leaves a gap that's far on any link.
 
 // This peer's steady clock and its calendar, read together.
@@ -27,6 +28,9 @@ pub data Reading { steady: Micros, date: Moment }
 pub fn Reading.shows_sleep_since(self, earlier: Reading) -> Bool {
   (@date.micros() - earlier.date.micros()) - (@steady - earlier.steady) >= shortest_sleep
 }
+
+// Whether a peer that last ran at `earlier` has been frozen: stopped, while its clock ran on.
+pub fn is_freeze(earlier: Micros, now: Micros) -> Bool { now - earlier >= shortest_freeze }
 
 // How far another peer's clock is ahead of this one, give or take `error`.
 pub data Sample { offset: Offset, error: Micros, taken: Micros }

@@ -1,22 +1,21 @@
 // What a peer knows about one of its neighbors.
 import ./ballot { Digest }
-import ./clock { Estimate, Micros, Sample, far_apart, millisecond, second }
-import ./company { wakers_quiet_time }
+import ./clock { Estimate, Micros, Sample, far_apart, second }
 import ./repair { Repair }
 import ./session { SessionId, Status }
 import ./wire { Ping, Pong, Token }
 
 const patience = 10 * second
 const shortest_outage = 3 * second
-const time_to_form = 900 * millisecond  // A greeting and a round of pings take up to 750 ms.
 
 pub type Link {
   token: Token,
   opened: Micros,
-  found: Micros,  // when the neighbor was first heard since an outage or a sleep
+  pub readonly found: Micros,  // when the neighbor was first heard since an outage or a sleep
   last_heard: Micros,
   last_answered: Micros? = none,  // when the latest ping that got its pong was sent
-  has_slept: Bool = false,  // this peer has, and hasn't yet measured the neighbor's clock again
+  // this peer has, and hasn't yet measured the neighbor's clock again
+  pub readonly has_slept: Bool = false,
   pub readonly estimate: Estimate = Estimate.new(),
   pub readonly round_trip: Delay = 0,  // the slowest lately
   pub readonly status: Status? = none,
@@ -39,6 +38,11 @@ pub fn Link.is_gone(self, now: Micros) -> Bool { now - @last_heard > patience }
 // Whether datagrams have lately got through in both directions.
 pub fn Link.is_up(self, now: Micros) -> Bool {
   @last_answered is some(sent) and now - sent <= patience
+}
+
+// It will still be up after this long, even if nothing more is answered.
+pub fn Link.stays_up_for(self, span: Micros, now: Micros) -> Bool {
+  @last_answered is some(sent) and now + span - sent <= patience
 }
 
 // The neighbor has been heard from, and its first answer may be on the way.
@@ -64,16 +68,6 @@ pub fn Link.note_sleep(edit self, now: Micros) {
 
 // The link seems to be up, but the neighbor may be far ahead of where this peer thinks it is.
 pub fn Link.is_stale(self, now: Micros) -> Bool { @has_slept and @is_up(now) }
-
-// It's stale, and will stay so for as long as this peer would ask other wakers to wait.
-pub fn Link.is_worth_waiting_for(self, now: Micros) -> Bool {
-  @has_slept and @last_answered is some(sent) and now + wakers_quiet_time - sent <= patience
-}
-
-// It has been measured, and has worked for so long that any link that came back with it is known.
-pub fn Link.is_established(self, now: Micros) -> Bool {
-  not @has_slept and now - @found >= time_to_form
-}
 
 // The neighbor's latest status, if it's still playing in this session.
 pub fn Link.status_in(self, session: SessionId, now: Micros) -> Status? {

@@ -4,6 +4,7 @@ part node_rules
 import net
 import ./ballot { Ballot, PeerId, Proposal, Setting }
 import ./clock { Bearing, Estimate, Micros, Origin, Reading, millisecond, second }
+import ./comeback { Comeback, has_stale_link }
 import ./control { Command, Reply }
 import ./link { Link }
 import ./listing { Listing }
@@ -44,10 +45,12 @@ pub type Node {
   links: Map<net.Peer, Link> = Map(),
   session: Session? = none,
   joining: Joining? = none,
+  comeback: Comeback = Comeback.new(),
 }
   claim @links.size <= max_links
   claim if @joining is some(joining) { @session?.id != joining.id }
   claim if @session is some(playing) { playing.latency_ms == @latency_ms }
+  claim if @session is none { @comeback.listens_until is none }
   // Only its own sequencer changes its latency.
   claim every method except [obey, set_latency] { @latency_ms == old @latency_ms }
   // While a peer stays in a session, it forgets none of its changes.
@@ -55,8 +58,8 @@ pub type Node {
   // Only a pong takes it to another, or counts as company.
   claim every method except [receive, follow, join] { has_had_no_answer(old @session, @session) }
   // Nor does anything else end its listening, once it has come back.
-  claim every method except [receive, follow, join, take_stock] {
-    old @session?.company.listens_until is none or @session?.company.listens_until is not none
+  claim every method except [receive, follow] {
+    old @comeback.listens_until is none or @comeback.listens_until is not none
   }
 
   // Once a peer has a position it always has one, and nothing moves it backward.
@@ -71,7 +74,7 @@ pub type Node {
 pub fn Node.new(id: PeerId, now: Micros) -> Node { Node { id, awake_since: now } }
 
 fn Node.play_until(edit self, now: Micros) {
-  claim identical(self, Node { ..old self, session: @session })
+  claim identical(self, Node { ..old self, session: @session, comeback: @comeback })
   claim (@session is none) == (old @session is none)
   claim if old @session is some(before) and @session is some(after) {
     after.playhead.time == max(now, before.playhead.time)
@@ -80,7 +83,13 @@ fn Node.play_until(edit self, now: Micros) {
       and after.bearing == before.bearing
   }
 
-  if edit @session is some(playing) { playing.play_until(now) }
+  claim if old @session is some(before) and now - before.playhead.time >= second {
+    @comeback.listens_until is not none
+  }
+
+  edit playing = @session else return
+  @comeback.note_running(playing.company, playing.playhead.time, now)
+  playing.play_until(now)
 }
 
 // Returns the reply for the sequencer, and anything that the neighbors have to be told.
@@ -148,89 +157,41 @@ fn Node.watch_for_sleep(edit self, reading: Reading) {
   claim if old @last_reading is some(earlier) and reading.shows_sleep_since(earlier) {
     every _, link in @links { link.is_stale(reading.steady) == link.is_up(reading.steady) }
   } else {
-    identical(@links, old @links) and identical(@session, old @session)
+    identical(@links, old @links)
+      and identical(@session, old @session)
+      and @comeback == old @comeback
   }
 
   claim if old @last_reading is some(earlier)
       and reading.shows_sleep_since(earlier)
       and @session is some(playing) {
-    playing.company.woke == reading.steady and playing.company.resumed == reading.steady
+    playing.company.woke == reading.steady
+      and playing.company.resumed == reading.steady
+      and @comeback.listens_until is not none
   }
 
   if @last_reading is some(earlier) and reading.shows_sleep_since(earlier) {
     @awake_since = reading.steady
-    if edit @session is some(playing) { playing.note_sleep(reading.steady) }
     for _, edit link in @links { link.note_sleep(reading.steady) }
+
+    if edit @session is some(playing) {
+      playing.note_sleep(reading.steady)
+      @comeback.note_sleep(playing.company, reading.steady)
+    }
   }
 
   @last_reading = reading
 }
 
-// This peer has woken, and doesn't yet know how far the others have got.
-fn Node.is_out_of_touch(self, now: Micros) -> Bool { @links.any((_, link) => link.is_stale(now)) }
-
-// This peer has come back, and its timeline may not be the band's.
-fn Node.is_catching_up(self, now: Micros) -> Bool {
-  playing = @session else return false
-  until = playing.company.listens_until else return false
-  playing.company.standing(now) is :together or now < until or @has_loose_ends(playing, now)
-}
-
-// A neighbor is about to answer, or may be the only one who can put this peer's clock right.
-fn Node.is_awaiting_anyone(self, playing: Session, now: Micros) -> Bool {
-  is_lost = clock.is_from_sleep(playing.bearing.doubt)
-  @links.any((_, link) => link.is_reopening(now) or is_lost and link.is_worth_waiting_for(now))
-}
-
-// The latest statuses of the neighbors that are playing along.
-fn Node.statuses_in(self, session: SessionId, now: Micros) -> List<Status> {
-  @links.filter_map((_, link) => link.status_in(session, now))
-}
-
-// A neighbor has yet to answer, or its answer doesn't fit this peer's timeline.
-fn Node.has_loose_ends(self, playing: Session, now: Micros) -> Bool {
-  @is_awaiting_anyone(playing, now)
-    or @statuses_in(playing.id, now).any(theirs => playing.is_at_odds_with(theirs))
-}
-
-// This peer has the same changes as a neighbor that's settled, and nobody else may know better.
-fn Node.can_rely_on(self, playing: Session, theirs: Status, now: Micros) -> Bool {
-  theirs.is_settled()
-    and theirs.digest == playing.score.digest()
-    and not @is_awaiting_anyone(playing, now)
-    and not @statuses_in(playing.id, now)
-      .any(other => other.is_settled() and playing.is_at_odds_with(other))
-}
-
-// Nothing has been amiss for a while, here or for any neighbor.
-fn Node.has_been_quiet(self, playing: Session, now: Micros) -> Bool {
-  now >= (playing.company.listens_until else 0)
-    and not @has_loose_ends(playing, now)
-    and not @statuses_in(playing.id, now).any(theirs => theirs.is_listening())
-}
-
-// After a neighbor's answer, a peer that has come back may have caught up. A quiet spell will do,
-// since everyone may have been away, and a long plan may keep the digests apart.
-fn Node.take_stock(edit self, pong: Pong, is_established: Bool, now: Micros) {
-  claim if old @session?.company.listens_until is not none
-      and @session is some(after)
-      and after.company.listens_until is none {
-    every _, link in @links {
-      if link.status_in(after.id, now) is some(other) { has_nothing_to_learn(after, other) }
-    }
+fn Node.status(self) -> Status? {
+  claim (result is none) == (@session is none)
+  claim if result is some(status) {
+    Status { ..status, listens_for: none } == @session?.status()
+      and (status.listens_for is none) == (@comeback.listens_until is none)
   }
 
-  theirs = pong.status else return
-  mine = @session else return
-  if mine.company.listens_until is none { return }
-  if theirs.session != mine.id or pong.ping.sent < mine.company.resumed { return }
-  has_caught_up = is_established and @can_rely_on(mine, theirs, now) or @has_been_quiet(mine, now)
-  has_loose_ends = @has_loose_ends(mine, now)
-  is_among_wakers = @is_out_of_touch(now) and clock.is_from_sleep(theirs.doubt)
-  edit playing = @session else return
-  if has_caught_up { return playing.note_caught_up() }
-  if has_loose_ends { playing.listen_again(now, is_among_wakers) }
-  playing.listen_along(theirs, pong.ping.sent, now)
+  playing = try @session
+  Status { ..playing.status(), listens_for: @comeback.listens_for(playing.playhead.time) }
 }
 
 fn Node.locate(self, now: Micros) -> Reply {
@@ -250,7 +211,7 @@ fn Node.list(self, first: Bar?) -> Reply {
 // Others may be playing, who haven't yet had the time to say so.
 fn Node.is_listening(self, now: Micros) -> Bool {
   now - @awake_since < listening_time
-    or @is_out_of_touch(now)
+    or has_stale_link(@links, now)
     or @links.any((_, link) => link.is_opening(now))
 }
 
@@ -283,12 +244,11 @@ fn Node.notice(self, now: Micros) -> Micros {
 fn Node.propose(edit self, setting: Setting, named: Bar?, now: Micros) -> (Reply, List<Outgoing>) {
   claim @has_proposed(old @session?.score, setting, named, now, result.0, result.1)
 
-  if @is_out_of_touch(now) { return (:refused(:listening), []) }
+  if has_stale_link(@links, now) { return (:refused(:listening), []) }
   notice = @notice(now)
-  is_catching_up = @is_catching_up(now)
   edit playing = @session else return (:refused(:not_started), [])
   if playing.company.is_cut_off(now) { return (:refused(:cut_off), []) }
-  if is_catching_up { return (:refused(:listening), []) }
+  if @comeback.is_listening(playing, @links, now) { return (:refused(:listening), []) }
   others = @links.filter_map((_, link) => link.status_in(playing.id, now)?.place())
   match playing.propose(setting, @id, notice, others, named) {
     :proposed(proposal) => {
@@ -343,7 +303,7 @@ fn Node.outgoing(self, to: net.Peer, message: Message) -> Outgoing {
 // Forgets the neighbors that have gone quiet, and any session that only they offered. Pings the
 // rest.
 pub fn Node.begin_round(edit self, now: Micros) -> List<Outgoing> {
-  claim identical(@session, old @session)
+  claim identical(@session, old @session) and @comeback == old @comeback
   claim every address, link in old @links {
     if not link.is_gone(now) {
       any outgoing in result {
@@ -398,7 +358,7 @@ pub fn Node.receive(edit self, sender: net.Peer, packet: Packet, now: Micros) ->
   }
 
   claim packet.message is :pong(_) or has_had_no_answer(old @session, @session)
-  claim has_listened_only_if_away(old @session, @session, now)
+  claim has_listened_only_if_away(old self, self, now)
 
   claim if (old self).admits(sender, packet)
       and packet.message is :changes(changes)
@@ -410,7 +370,7 @@ pub fn Node.receive(edit self, sender: net.Peer, packet: Packet, now: Micros) ->
   claim if (old self).admits(sender, packet) and packet.message is :ping(ping) {
     result is [reply]
       and reply.to == sender
-      and reply.packet.message == :pong(Pong { ping, clock: now, status: @session?.status() })
+      and reply.packet.message == :pong(Pong { ping, clock: now, status: @status() })
   }
 
   // Everyone may be given the same list of peers, which then has this one on it.
@@ -421,12 +381,14 @@ pub fn Node.receive(edit self, sender: net.Peer, packet: Packet, now: Micros) ->
   link.note_heard(now)
   match packet.message {
     :hello => []
-    :ping(ping) => [@outgoing(sender, :pong(Pong { ping, clock: now, status: @session?.status() }))]
+    :ping(ping) => [@outgoing(sender, :pong(Pong { ping, clock: now, status: @status() }))]
     :pong(pong) => {
       if not link.hear_pong(pong, now) { return [] }
-      is_established = link.is_established(now)
       @follow(pong, link.estimate, now)
-      @take_stock(pong, is_established, now)
+      if @session is some(playing) {
+        @comeback.take_stock(playing, @links, @links[sender], pong, now)
+      }
+
       @repair(sender, pong.status, pong.ping, now)
     }
     :changes(changes) => @hear_changes(sender, changes, now)
@@ -442,13 +404,18 @@ fn Node.follow(edit self, pong: Pong, estimate: Estimate, now: Micros) {
   claim has_followed(old @session, @session, pong, estimate, now)
   claim has_fallen_in(old self, self, pong, estimate, now)
   claim has_kept_company(old @session, @session, pong, now)
-  claim has_listened_only_if_away(old @session, @session, now)
-  claim if old @session?.company.listens_until is not none and @session?.id == old @session?.id {
-    @session?.company.listens_until is not none
+  claim has_listened_only_if_away(old self, self, now)
+  claim if old @comeback.listens_until is not none and @session?.id == old @session?.id {
+    @comeback.listens_until is not none
+  }
+
+  claim if old @session is some(before) and is_answered_after_absence(before, pong, now) {
+    @comeback.listens_until is not none
   }
 
   status = pong.status else return
   if edit @session is some(playing) and playing.id == status.session {
+    @comeback.note_answer(playing.company, pong.ping.sent, now)
     playing.note_answer(pong.ping.sent, now)
   }
 
@@ -473,7 +440,7 @@ fn Node.follow(edit self, pong: Pong, estimate: Estimate, now: Micros) {
     score = Score.new(status.session.opening, joining.ballot)
     @joining = none
     @join(status.session, score, theirs.taken_with(error), now)
-    if edit @session is some(joined) { joined.listen_along(status, pong.ping.sent, now) }
+    if @session is not none { @comeback = Comeback.on_joining(status, pong.ping.sent, now) }
   }
 }
 

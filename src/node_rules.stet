@@ -78,7 +78,7 @@ spec fn Node.has_proposed(
 
   // Only a peer that has come back is listening. It is until its time is up, and then for as long
   // as it has company, until an answer has ended that.
-  until = playing.company.listens_until
+  until = @comeback.listens_until
   if reply == :refused(:listening) {
     return until is not none and identical(playing.score, known) and sent.is_empty()
   }
@@ -290,24 +290,24 @@ spec fn must_wait(newcomer: Node, offer: Status, has_waited: Bool, now: Micros) 
     }
 }
 
-// If the neighbor has company and has caught up, it isn't clearly ahead, and it has the same
-// changes or the same landmark.
-spec fn has_nothing_to_learn(playing: Session, neighbor: Status) -> Bool {
-  if neighbor.standing is not :together or neighbor.listens_for is not none { return true }
-  neighbor.elapsed <= playing.elapsed() + 50 * millisecond
-    and (neighbor.digest == playing.score.digest()
-      or neighbor.landmark == playing.score.timeline.position_at(neighbor.elapsed + second))
+// The pong is from this peer's session, which hadn't answered for over three seconds, and isn't
+// from before a sleep or a freeze.
+spec fn is_answered_after_absence(playing: Session, pong: Pong, now: Micros) -> Bool {
+  pong.status?.session == playing.id
+    and pong.ping.sent >= playing.company.resumed
+    and playing.company.answered is some(latest)
+    and now - latest > 3 * second
 }
 
-// A peer that was together a moment ago, and had caught up, still has, whatever it's told.
-spec fn has_listened_only_if_away(before: Session?, after: Session?, now: Micros) -> Bool {
-  earlier = before else return true
-  later = after else return false
+// A peer that was together a moment ago, and wasn't listening, still isn't, whatever it's told.
+spec fn has_listened_only_if_away(before: Node, after: Node, now: Micros) -> Bool {
+  earlier = before.session else return true
+  later = after.session else return false
   later.id != earlier.id
-    or earlier.company.listens_until is not none
+    or before.comeback.listens_until is not none
     or earlier.company.standing(now) is not :together
     or now - earlier.playhead.time >= second
-    or later.company.listens_until is none
+    or after.comeback.listens_until is none
 }
 
 // The peer hasn't joined or left a session, or changed its mind about when bar 1 began.

@@ -1,8 +1,6 @@
 // One peer's part in a session, which is everything that follows from one `start` command.
 import ./ballot { Ballot, Digest, PeerId, Proposal, Setting }
-import ./clock {
-  Bearing, Lead, Micros, Origin, Sample, Uncertainty, far_apart, millisecond, second,
-}
+import ./clock { Bearing, Lead, Micros, Origin, Sample, Uncertainty, millisecond, second }
 import ./company { Company, Standing }
 import ./music { Bar, Position, Pulse, Tempo, Thousandths, is_at_or_after, max_bar }
 import ./playhead { Cue, Playhead, has_played_on }
@@ -84,9 +82,6 @@ pub fn Status.place(self) -> Place {
 }
 
 pub fn Status.rank(self) -> Rank { Rank { standing: @standing, session: @session } }
-
-// Its sender has company, and isn't catching up.
-pub fn Status.is_settled(self) -> Bool { @standing is :together and @listens_for is none }
 
 // Its sender has come back, and is waiting for someone who may know better.
 pub fn Status.is_listening(self) -> Bool { (@listens_for else 0) > 0 }
@@ -257,16 +252,6 @@ pub fn Session.note_answer(edit self, asked: Micros, now: Micros) {
   @company.note_answer(asked, now)
 }
 
-pub fn Session.listen_again(edit self, now: Micros, is_among_wakers: Bool) {
-  @company.listen_again(now, is_among_wakers)
-}
-
-pub fn Session.listen_along(edit self, theirs: Status, asked: Micros, now: Micros) {
-  if theirs.listens_for is some(wait) and wait > 0 { @company.listen_along(wait, asked, now) }
-}
-
-pub fn Session.note_caught_up(edit self) { @company.note_caught_up() }
-
 pub fn Session.note_sleep(edit self, now: Micros) {
   @bearing = @bearing.after_sleep()
   @company.note_sleep(now)
@@ -279,13 +264,13 @@ pub fn Session.rank(self, now: Micros) -> Rank {
 // Returns the proposals that were news.
 pub fn Session.hear(edit self, proposals: [Proposal]) -> List<Proposal> { @score.hear(proposals) }
 
+// All but `listens_for`, which the session knows nothing of.
 pub fn Session.status(self) -> Status {
   claim result.session == @id and result.position == @playhead.position
   claim result.doubt == @bearing.doubt and result.standing == @company.standing(@playhead.time)
   claim result.digest == @score.ballot.digest and @bearing.origin + result.elapsed == @playhead.time
   claim result.latency_ms == @latency_ms
   claim result.landmark == @score.timeline.position_at(result.elapsed + second)
-  claim (result.listens_for is none) == (@company.listens_until is none)
 
   Status {
     session: @id,
@@ -298,20 +283,13 @@ pub fn Session.status(self) -> Status {
     latency_ms: @latency_ms,
     landmark: @landmark(@elapsed()),
     has_slept: @company.has_slept,
-    listens_for: @company.listens_for(@playhead.time),
   }
 }
 
 // Peers that have heard the same changes for the bars up to here agree on it, whatever else they've
 // heard. No change that's being made now is for so early a bar.
-fn Session.landmark(self, elapsed: Elapsed) -> Position? {
+pub fn Session.landmark(self, elapsed: Elapsed) -> Position? {
   @score.timeline.position_at(elapsed + second)
-}
-
-// The neighbor's clock is clearly ahead, or one of the two has missed a change that matters by now.
-pub fn Session.is_at_odds_with(self, theirs: Status) -> Bool {
-  theirs.elapsed - @elapsed() > far_apart
-    or theirs.digest != @score.digest() and theirs.landmark != @landmark(theirs.elapsed)
 }
 
 pub fn Session.has_news_for(self, neighbor: Status?) -> Bool {
