@@ -9,10 +9,9 @@
 // It ENDS at a pong, if a neighbor can vouch for this peer's timeline, or if there has been a quiet
 // spell. A peer that gets no pong stops refusing once its time is up and it has no loose ends, but
 // starts again as soon as it's answered.
-import net
 import ./clock { Micros, far_apart, is_freeze, is_from_sleep, millisecond, second }
 import ./company { Company }
-import ./link { Link }
+import ./link { Link, Links }
 import ./session { Session, Status }
 import ./wire { Pong }
 
@@ -27,7 +26,6 @@ const wakers_quiet_time = 2400 * millisecond
 const max_relay_cost = 200 * millisecond
 const time_to_form = 900 * millisecond  // A greeting and a round of pings take up to 750 ms.
 
-type Links = Map<net.Peer, Link>
 pub type Deadline = Int where 0 <= it <= 1 << 55
 
 pub type Comeback {

@@ -1,4 +1,5 @@
 // What a peer knows about one of its neighbors.
+import net
 import ./ballot { Digest }
 import ./clock { Estimate, Micros, Sample, far_apart, second }
 import ./repair { Repair }
@@ -21,6 +22,8 @@ pub type Link {
   pub readonly status: Status? = none,
   pub repair: Repair = Repair.new(),
 }
+
+pub type Links = Map<net.Peer, Link>
 
 type Delay = Int where 0 <= it <= patience
 

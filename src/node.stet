@@ -2,16 +2,17 @@
 part node_rules
 
 import net
-import ./ballot { Ballot, PeerId, Proposal, Setting }
-import ./clock { Bearing, Estimate, Micros, Origin, Reading, millisecond, second }
+import ./ballot { PeerId, Proposal, Setting }
+import ./clock { Bearing, Estimate, Micros, Reading, Uncertainty, millisecond, second }
 import ./comeback { Comeback, has_stale_link }
 import ./control { Command, Reply }
-import ./link { Link }
+import ./joining { Joining }
+import ./link { Link, Links }
 import ./listing { Listing }
 import ./music { Bar, is_at_or_after, max_bar }
 import ./playhead { has_played_on }
 import ./repair { Receiver, pressing_changes }
-import ./score { Score, max_changes }
+import ./score { Score }
 import ./session { LatencyMs, Session, SessionId, Status, gives_notice, max_age }
 import ./wire { Changes, Message, Packet, Ping, Pong }
 
@@ -23,26 +24,14 @@ const max_links = 64
 // session of its own.
 const listening_time = 2 * second
 
-// A newcomer waits this long for someone who knows better than a neighbor that slept.
-const longest_doubt = 10 * second
-
 pub data Outgoing { to: net.Peer, packet: Packet }
-
-// A session whose changes this peer is fetching. It joins once it has them all, if it should still
-// give way then.
-type Joining {
-  id: SessionId,
-  ballot: Ballot,
-  doubted_since: Micros? = none,  // since when only doubtful neighbors have offered it
-}
-  claim @ballot.limit == max_changes
 
 pub type Node {
   id: PeerId,
   awake_since: Micros,
   last_reading: Reading? = none,
   latency_ms: LatencyMs = 0,
-  links: Map<net.Peer, Link> = Map(),
+  links: Links = Map(),
   session: Session? = none,
   joining: Joining? = none,
   comeback: Comeback = Comeback.new(),
@@ -56,9 +45,11 @@ pub type Node {
   // While a peer stays in a session, it forgets none of its changes.
   claim every method { has_forgotten_nothing(old @session, @session) }
   // Only a pong takes it to another, or counts as company.
-  claim every method except [receive, follow, join] { has_had_no_answer(old @session, @session) }
+  claim every method except [receive, follow, keep_time, join_if_ready] {
+    has_had_no_answer(old @session, @session)
+  }
   // Nor does anything else end its listening, once it has come back.
-  claim every method except [receive, follow] {
+  claim every method except [receive, follow, join_if_ready] {
     old @comeback.listens_until is none or @comeback.listens_until is not none
   }
 
@@ -286,7 +277,7 @@ fn Node.hear_changes(edit self, sender: net.Peer, changes: Changes, now: Micros)
   }
 
   if edit @joining is some(joining) and joining.id == changes.session {
-    _ = joining.ballot.hear_all(changes.proposals)
+    joining.hear(changes.proposals)
   }
 
   edit playing = @session else return []
@@ -413,35 +404,33 @@ fn Node.follow(edit self, pong: Pong, estimate: Estimate, now: Micros) {
     @comeback.listens_until is not none
   }
 
-  status = pong.status else return
-  if edit @session is some(playing) and playing.id == status.session {
-    @comeback.note_answer(playing.company, pong.ping.sent, now)
-    playing.note_answer(pong.ping.sent, now)
+  theirs = pong.status else return
+  if @session?.id == theirs.session {
+    @keep_time(theirs, pong, estimate, now)
+  } else if @gives_way_to(theirs, pong.ping.sent, now) {
+    @note_offer(theirs, now)
+    @join_if_ready(theirs, pong, estimate, now)
   }
+}
 
-  gives_way = @gives_way_to(status, pong.ping.sent, now)
-  if gives_way and @joining?.id != status.session {
-    @joining = Joining { id: status.session, ballot: Ballot.new(max_changes) }
-  }
+// Returns a neighbor's bearing on this peer's clock, and the error in reading it so. Returns none
+// until the neighbor's clock has been measured, or if its status can't be right.
+fn measure(theirs: Status, pong: Pong, estimate: Estimate, now: Micros) -> (Bearing, Uncertainty)? {
+  sample = try estimate.settled()
+  origin = try theirs.origin(pong.clock, sample)
+  (Bearing { origin, doubt: theirs.doubt }, sample.error_at(now))
+}
 
-  if gives_way and edit @joining is some(joining) {
-    joining.doubted_since = if status.is_doubtful() { joining.doubted_since else now } else { none }
-  }
+// An answer from this peer's own session is company, and may move its idea of when bar 1 began.
+fn Node.keep_time(edit self, theirs: Status, pong: Pong, estimate: Estimate, now: Micros) {
+  require @links.size >= 1
 
-  sample = estimate.settled() else return
-  origin = status.origin(pong.clock, sample) else return
-  theirs = Bearing { origin, doubt: status.doubt }
-  error = sample.error_at(now)
-  if edit @session is some(playing) and playing.id == status.session {
-    lead = playing.lead_of(status.elapsed, pong.ping.sent)
-    playing.steer(theirs, error, lead, @links.size)
-  } else if gives_way and @joining is some(joining) and joining.ballot.digest == status.digest {
-    if @session is none and not @may_begin_by(status, pong.ping.sent, now) { return }
-    score = Score.new(status.session.opening, joining.ballot)
-    @joining = none
-    @join(status.session, score, theirs.taken_with(error), now)
-    if @session is not none { @comeback = Comeback.on_joining(status, pong.ping.sent, now) }
-  }
+  edit playing = @session else return
+  asked = pong.ping.sent
+  @comeback.note_answer(playing.company, asked, now)
+  playing.note_answer(asked, now)
+  (bearing, error) = measure(theirs, pong, estimate, now) else return
+  playing.steer(bearing, error, playing.lead_of(theirs.elapsed, asked), @links.size)
 }
 
 // Whether this peer should move to a neighbor's session, which has to outrank its own and any other
@@ -458,32 +447,33 @@ fn Node.gives_way_to(self, theirs: Status, asked: Micros, now: Micros) -> Bool {
   })
 }
 
-// Whether a newcomer may take its first position from this neighbor. It can't jump afterward.
-fn Node.may_begin_by(self, theirs: Status, asked: Micros, now: Micros) -> Bool {
-  if not theirs.is_doubtful() { return true }
-  if clock.is_from_sleep(theirs.doubt)
-      and @links.any((_, link) => link.knows_better_than(theirs, asked, now)) {
-    return false
-  }
+// Sets out to join a neighbor's session, unless this peer is already on its way there.
+fn Node.note_offer(edit self, theirs: Status, now: Micros) {
+  proved require @session?.id != theirs.session
 
-  if @joining?.doubted_since is some(since) and now - since >= longest_doubt { return true }
-
-  // One that only took its time from a waker has already waited. And nobody has played on without a
-  // founder who slept before it was joined.
-  not theirs.has_slept
-    and not theirs.is_listening()
-    and @links.all((_, link) => not link.is_opening(now))
+  if @joining?.id != theirs.session { @joining = Joining.new(theirs.session) }
+  if edit @joining is some(joining) { joining.note_offer(theirs, now) }
 }
 
-fn Node.join(edit self, id: SessionId, take score: Score, bearing: Bearing, now: Micros) {
-  require score.opening == id.opening
-  proved require @joining is none and @session?.id != id
+// Joins once it has the neighbor's clock and changes, unless it's a newcomer with a reason to wait.
+fn Node.join_if_ready(edit self, theirs: Status, pong: Pong, estimate: Estimate, now: Micros) {
+  proved require @joining?.id == theirs.session
 
+  joining = @joining else return
+  asked = pong.ping.sent
+  (bearing, error) = measure(theirs, pong, estimate, now) else return
+  if not joining.has_changes_of(theirs) { return }
+  if @session is none and not joining.may_begin_by(theirs, asked, @links, now) { return }
+
+  score = Score.new(theirs.session.opening, joining.ballot)
+  @joining = none
   if edit @session is some(playing) {
-    playing.switch_to(id, score, bearing, now)
+    playing.switch_to(theirs.session, score, bearing.taken_with(error), now)
   } else {
-    @session = Session.join(id, score, bearing, now, @latency_ms)
+    @session = Session.join(theirs.session, score, bearing.taken_with(error), now, @latency_ms)
   }
+
+  if @session is not none { @comeback = Comeback.on_joining(theirs, asked, now) }
 }
 
 // Sends changes to a neighbor whose status shows that it may lack some.
@@ -529,7 +519,7 @@ fn Node.repair(
   // will never match.
   joining = @joining else return []
   status = theirs else return []
-  if status.session != joining.id or status.digest == joining.ballot.digest { return [] }
+  if status.session != joining.id or joining.has_changes_of(status) { return [] }
   fetched = joining.ballot.in_order()
   @resend(neighbor, joining.id, link.repair.pages(fetched, receiver_for(status, fetched)))
 }

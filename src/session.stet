@@ -86,9 +86,6 @@ pub fn Status.rank(self) -> Rank { Rank { standing: @standing, session: @session
 // Its sender has come back, and is waiting for someone who may know better.
 pub fn Status.is_listening(self) -> Bool { (@listens_for else 0) > 0 }
 
-// Its sender may not be where the music is.
-pub fn Status.is_doubtful(self) -> Bool { @is_listening() or clock.is_from_sleep(@doubt) }
-
 // Returns when bar 1 began on this peer's clock, from a status that was sent as its sender's clock
 // read `theirs`. Returns none if the status can't be right.
 pub fn Status.origin(self, theirs: Micros, sample: Sample) -> Origin? {
