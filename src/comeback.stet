@@ -29,7 +29,7 @@ const time_to_form = 900 * millisecond  // A greeting and a round of pings take 
 pub type Deadline = Int where 0 <= it <= 1 << 55
 
 pub type Comeback {
-  // When the quiet spell will be over. It's none unless the peer is listening.
+  // When the quiet spell will be over. It's none until the listening starts, and once it has ended.
   pub readonly listens_until: Deadline? = none,
 }
 
@@ -144,7 +144,7 @@ fn Comeback.listen_until(edit self, time: Deadline) {
 
 // The link has been measured, and has worked for so long that any that came back with it is known.
 fn is_established(link: Link, now: Micros) -> Bool {
-  not link.has_slept and now - link.found >= time_to_form
+  not link.needs_remeasuring and now - link.found >= time_to_form
 }
 
 // This peer has the same changes as a neighbor that can vouch, and nobody else may know better.
@@ -166,7 +166,7 @@ fn can_vouch(theirs: Status) -> Bool { theirs.standing is :together and theirs.l
 // Nothing is amiss, here or for any neighbor.
 fn is_quiet(playing: Session, links: Links, now: Micros) -> Bool {
   not has_loose_ends(playing, links, now)
-    and not any_player(playing, links, now, theirs => theirs.is_listening())
+    and not any_player(playing, links, now, theirs => theirs.asks_to_wait())
 }
 
 // A neighbor has yet to answer, or its answer doesn't fit this peer's timeline.
@@ -181,7 +181,7 @@ fn is_awaiting_anyone(playing: Session, links: Links, now: Micros) -> Bool {
   is_lost = is_from_sleep(playing.bearing.doubt)
   links.any((_, link) => {
     link.is_reopening(now)
-      or is_lost and link.has_slept and link.stays_up_for(wakers_quiet_time, now)
+      or is_lost and link.needs_remeasuring and link.stays_up_for(wakers_quiet_time, now)
   })
 }
 

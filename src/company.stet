@@ -10,6 +10,7 @@ pub type Standing =
   | alone
   | slept  // It's alone, and has slept since it was last together, or since its start.
 
+// `Node.watch_for_sleep` says why a sleep is recorded both here and elsewhere.
 pub type Company {
   pub readonly answered: Micros? = none,  // when a neighbor in this session last answered
   pub readonly woke: Micros? = none,      // when this peer last woke, if none has answered since

@@ -46,9 +46,9 @@ pub fn Joining.may_begin_by(
   // One that only took its time from a waker has already waited. And nobody has played on without a
   // founder who slept before it was joined.
   not theirs.has_slept
-    and not theirs.is_listening()
+    and not theirs.asks_to_wait()
     and links.all((_, link) => not link.is_opening(now))
 }
 
 // The neighbor may not be where the music is.
-fn is_doubtful(theirs: Status) -> Bool { theirs.is_listening() or is_from_sleep(theirs.doubt) }
+fn is_doubtful(theirs: Status) -> Bool { theirs.asks_to_wait() or is_from_sleep(theirs.doubt) }

@@ -15,8 +15,8 @@ pub type Link {
   pub readonly found: Micros,  // when the neighbor was first heard since an outage or a sleep
   last_heard: Micros,
   last_answered: Micros? = none,  // when the latest ping that got its pong was sent
-  // this peer has, and hasn't yet measured the neighbor's clock again
-  pub readonly has_slept: Bool = false,
+  // from this peer's waking, until `estimate` has settled
+  pub readonly needs_remeasuring: Bool = false,
   pub readonly estimate: Estimate = Estimate.new(),
   pub readonly round_trip: Delay = 0,  // the slowest lately
   pub readonly status: Status? = none,
@@ -65,12 +65,12 @@ pub fn Link.is_reopening(self, now: Micros) -> Bool {
 // This peer has woken, so it has to measure the neighbor's clock afresh.
 pub fn Link.note_sleep(edit self, now: Micros) {
   @found = now
-  @has_slept = true
+  @needs_remeasuring = true
   @estimate = Estimate.new()
 }
 
 // The link seems to be up, but the neighbor may be far ahead of where this peer thinks it is.
-pub fn Link.is_stale(self, now: Micros) -> Bool { @has_slept and @is_up(now) }
+pub fn Link.is_stale(self, now: Micros) -> Bool { @needs_remeasuring and @is_up(now) }
 
 // The neighbor's latest status, if it's still playing in this session.
 pub fn Link.status_in(self, session: SessionId, now: Micros) -> Status? {
@@ -119,6 +119,6 @@ pub fn Link.hear_pong(edit self, pong: Pong, now: Micros) -> Bool {
   @status = pong.status
   @repair.flow.note_round_trip(round_trip)
   @estimate.add(Sample.new(sent, pong.clock, now))
-  if @estimate.settled() is not none { @has_slept = false }
+  if @estimate.settled() is not none { @needs_remeasuring = false }
   true
 }

@@ -22,7 +22,7 @@ const max_links = 64
 
 // A peer that's new or has woken gives the others this long to find it, before it may start a
 // session of its own.
-const listening_time = 2 * second
+const wait_before_start = 2 * second
 
 pub data Outgoing { to: net.Peer, packet: Packet }
 
@@ -141,6 +141,16 @@ fn Node.set_latency(edit self, latency_ms: LatencyMs) {
   if edit @session is some(playing) { playing.set_latency(latency_ms) }
 }
 
+// A sleep is recorded in several places, since each of its effects ends at a different time.
+// - `awake_since` holds back a `start`, for two seconds.
+// - Each link's `needs_remeasuring` lasts until that neighbor's clock has been measured again.
+// - The company's `woke` lasts until the first answer. Meanwhile it makes this peer's standing
+//   `slept`, so that its session gives way, and it times the minute of `cut_off`.
+// - The comeback holds back changes, until this peer has the band's timeline.
+// - The bearing's doubt lasts until a surer neighbor has put this peer's time right. It's the only
+//   one that's handed on to those who take their time from this peer.
+// - The company's `has_slept` lasts as long as the session. It lets a newcomer tell a waker, who
+//   may yet find the band, from a peer that was only handed a waker's doubt.
 fn Node.watch_for_sleep(edit self, reading: Reading) {
   claim has_held_course(old @session, @session)
   claim identical(@session?.score, old @session?.score)
@@ -199,16 +209,17 @@ fn Node.list(self, first: Bar?) -> Reply {
   :changes(Listing.new(playing.score.changes, first else next_bar))
 }
 
-// Others may be playing, who haven't yet had the time to say so.
-fn Node.is_listening(self, now: Micros) -> Bool {
-  now - @awake_since < listening_time
+// Others may be playing, who haven't yet had the time to say so. The sequencer is told `listening`,
+// as it is during a comeback, since all that it can do about either is to try again.
+fn Node.is_too_early_to_start(self, now: Micros) -> Bool {
+  now - @awake_since < wait_before_start
     or has_stale_link(@links, now)
     or @links.any((_, link) => link.is_opening(now))
 }
 
 fn Node.start(edit self, id: SessionId, now: Micros) -> Reply {
   if @session is not none or @joining is not none { return :refused(:already_started) }
-  if @is_listening(now) { return :refused(:listening) }
+  if @is_too_early_to_start(now) { return :refused(:listening) }
   @session = Session.start(id, now, @latency_ms)
   :accepted(1)
 }

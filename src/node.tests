@@ -83,7 +83,7 @@ test "a player who has just woken doesn't change a bar that the others played lo
 }
 
 // Player 0's slow round trips can't show that player 2's clock stood still. So once player 2 has
-// caught up with player 1, it seems to player 0 to be a second ahead.
+// taken its time from player 1, it seems to player 0 to be a second ahead.
 test "a player who slept behind a congested link doesn't rush the others" {
   var band = playing_band(3)
   band.network.congestion[(0, 2)] = 1500 * millisecond

@@ -281,7 +281,7 @@ spec fn has_fallen_in(
   if 0 <= now - origin <= max_age { after.session?.id == offer } else { true }
 }
 
-// A newcomer gives a neighbor who slept, or is listening, ten seconds to find the band. It never
+// A newcomer gives a neighbor who slept, or asks it to wait, ten seconds to find the band. It never
 // takes a waker's time while it can hear a player whose time isn't one.
 spec fn must_wait(newcomer: Node, offer: Status, has_waited: Bool, now: Micros) -> Bool {
   not has_waited and (offer.has_slept or (offer.listens_for else 0) > 0)

@@ -70,8 +70,8 @@ pub data Status {
   standing: Standing = :alone,
   latency_ms: LatencyMs = 0,   // only for giving it notice of changes
   landmark: Position? = none,  // where its timeline is a second after `elapsed`
-  // It has come back, and won't have caught up for at least this long.
   has_slept: Bool = false,     // since it first had company
+  // If it's listening, it will be for at least this long, which may be 0.
   listens_for: Micros? = none,
 }
 
@@ -83,8 +83,9 @@ pub fn Status.place(self) -> Place {
 
 pub fn Status.rank(self) -> Rank { Rank { standing: @standing, session: @session } }
 
-// Its sender has come back, and is waiting for someone who may know better.
-pub fn Status.is_listening(self) -> Bool { (@listens_for else 0) > 0 }
+// Its sender is listening, and its quiet spell isn't over. One whose `listens_for` is 0 only needs
+// a pong to finish, so nobody waits for it.
+pub fn Status.asks_to_wait(self) -> Bool { (@listens_for else 0) > 0 }
 
 // Returns when bar 1 began on this peer's clock, from a status that was sent as its sender's clock
 // read `theirs`. Returns none if the status can't be right.
