@@ -11,6 +11,13 @@ import ./node { Node, Outgoing }
 import ./session { Report }
 import ./wire { Changes, Packet }
 
+// The players, in the order that they're added.
+pub const ann = 0
+pub const bob = 1
+pub const cat = 2
+pub const dan = 3
+pub const eve = 4
+
 const step = 2 * millisecond
 
 // What can't be sent at once waits in a queue, and is dropped if that's already too long.
@@ -52,22 +59,34 @@ pub data Band {
   now: Int = 0,
 }
 
-// Each player greets all those before it, and they've all been listening for long enough to start.
-pub fn band_of(size: Int, network: Network = Network {}, seed: u32 = 1) -> Band {
+// The greetings of a band in which each player names all those before it.
+pub fn all_linked(size: Int) -> List<List<Int>> {
+  List.filled_by(size, who => List.filled_by(who, earlier => earlier))
+}
+
+// Each player greets those that are listed for it, and they've all waited long enough to start.
+pub fn band_waiting(greetings: [List<Int>], network: Network = Network {}, seed: u32 = 1) -> Band {
   var band = Band { network, rng: random.new(seed) }
-  for i in 0..size { band.add_player(List.filled_by(i, earlier => earlier)) }
+  for greets in greetings { band.add_player(greets) }
 
   band.run(3s)
   band
 }
 
-// Each player greets those that are listed for it, and player 0 has just sent `start`.
-pub fn band_playing(start: Str, greetings: [List<Int>], network: Network, seed: u32) -> Band {
-  var band = Band { network, rng: random.new(seed) }
-  for greets in greetings { band.add_player(greets) }
+// The players have set any `latencies`, Ann has sent `start`, and they've played `until` this time.
+pub fn band_playing(
+  greetings: [List<Int>],
+  network: Network = Network {},
+  seed: u32 = 1,
+  start: Str = "start 120 4",
+  latencies: [Int] = [],
+  until: Duration = 0s,
+) -> Band {
+  var band = band_waiting(greetings, network, seed)
+  for who, ms in latencies { band.set_latency(who, ms) }
 
-  band.run(3s)
-  band.expect_ok(0, start, 1)
+  band.expect_ok(ann, start, 1)
+  band.run_until(until)
   band
 }
 
@@ -162,6 +181,10 @@ pub fn Band.ask(edit self, who: Int, line: Str) -> Text { @command(who, line).li
 
 pub fn Band.expect_ok(edit self, who: Int, line: Str, bar: Int) {
   expect @ask(who, line) == "ok bar={bar}"
+}
+
+pub fn Band.set_latency(edit self, who: Int, ms: Int) {
+  expect @ask(who, "latency {ms}") == "ok latency={ms}"
 }
 
 pub fn Band.expect_too_soon(edit self, who: Int, line: Str, earliest: Int) {
@@ -277,7 +300,7 @@ pub fn Band.run(edit self, time: Duration) {
   }
 }
 
-// The time is counted from when `band_of` returned.
+// The time is counted from when `band_waiting` returned, which is when Ann starts a `band_playing`.
 pub fn Band.run_until(edit self, time: Duration) {
   @run(time - Duration.from_ms((@now - 3 * second) / 1000))
 }

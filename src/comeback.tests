@@ -1,12 +1,7 @@
 // Simulated players come back to a band that has played on. Times are counted from Ann's `start`.
 import clock as system_clock { FakeRandom }
-import ./band { Absence, Band, Network, band_playing }
+import ./band { Absence, Band, Network, all_linked, ann, band_playing, bob, cat, dan }
 import ./clock { millisecond }
-
-const ann = 0
-const bob = 1
-const cat = 2
-const dan = 3
 
 // Runs until Ann has begun the bar, and returns how long that took. She has to stay in step.
 fn Band.time_until(edit self, bar: Int) -> Duration {
@@ -26,8 +21,7 @@ fn Band.expect_safe(edit self, bar: Int) { expect @time_until(bar) >= 950ms }
 fn any_phase() -> Duration { each(0ms, 110ms, 220ms, 330ms, 440ms) }
 
 test "a player who was frozen through a change puts its own where the band is" {
-  var band = band_playing("start 120 4", [[], [ann], [ann, bob]], Network {}, 1)
-  band.run_until(5s)
+  var band = band_playing([[], [ann], [ann, bob]], until: 5s)
   band.players[cat].is_frozen = true
   band.run_until(18500ms)
   band.expect_ok(ann, "tempo 180", 11)
@@ -42,7 +36,7 @@ test "a player who was frozen through a change puts its own where the band is" {
 }
 
 test "a player who was frozen for over a minute waits for the answer on a slow link" {
-  var band = band_playing("start 120 4", [[], [ann], [ann]], Network {}, 1)
+  var band = band_playing([[], [ann], [ann]])
   band.delay(ann, cat, 800ms)
   band.run_until(10s)
   band.players[cat].is_frozen = true
@@ -54,7 +48,7 @@ test "a player who was frozen for over a minute waits for the answer on a slow l
 }
 
 test "the last player left listens only for a moment after a freeze, and a lone founder not at all" {
-  var band = band_playing("start 120 4", [[], [ann], []], Network {}, 1)
+  var band = band_playing([[], [ann], []])
   band.expect_ok(cat, "start 120 4", 1)
   band.run_until(5s)
   band.players[bob].is_cut_off = true
@@ -70,8 +64,7 @@ test "the last player left listens only for a moment after a freeze, and a lone 
 }
 
 test "a freeze of half a second isn't an absence" {
-  var band = band_playing("start 120 4", [[], [ann]], Network {}, 1)
-  band.run_until(4s)
+  var band = band_playing([[], [ann]], until: 4s)
   band.players[bob].is_frozen = true
   band.run_until(4500ms)
   band.thaw(bob)
@@ -79,8 +72,7 @@ test "a freeze of half a second isn't an absence" {
 }
 
 test "a player who's listening judges no change by its plan, and answers all else as usual" {
-  var band = band_playing("start 120 4", [[], [ann], [ann]], Network {}, 1)
-  band.run_until(3s)
+  var band = band_playing([[], [ann], [ann]], until: 3s)
   band.expect_ok(ann, "meter 3 at 40", 40)
   band.run_until(5s)
   band.players[cat].is_frozen = true
@@ -94,12 +86,11 @@ test "a player who's listening judges no change by its plan, and answers all els
   band.expect_refused(cat, "tempo 5", "bad_tempo")
   band.expect_refused(cat, "start 90 3", "already_started")
   expect band.ask(cat, "plan") == "changes 40:meter=3"
-  expect band.ask(cat, "latency 100") == "ok latency=100"
+  band.set_latency(cat, 100)
 }
 
 test "a player can cancel a change that it missed in an outage" {
-  var band = band_playing("start 120 4", [[], [ann], [ann]], Network {}, 1)
-  band.run_until(5s)
+  var band = band_playing([[], [ann], [ann]], until: 5s)
   band.cut(ann, cat)
   band.run_until(10s)
   band.expect_ok(ann, "tempo 90 at 50", 50)
@@ -112,8 +103,7 @@ test "a player can cancel a change that it missed in an outage" {
 
 // Cat's only link is cut from 5 to 45, and Ann changes the tempo meanwhile.
 fn band_after_outage(change: Str) -> Band {
-  var band = band_playing("start 120 4", [[cat], [ann], []], Network {}, 1)
-  band.run_until(5s)
+  var band = band_playing([[cat], [ann], []], until: 5s)
   band.cut(ann, cat)
   band.run_until(6500ms)
   band.expect_ok(ann, change, 5)
@@ -143,7 +133,7 @@ test "a player who missed a slower tempo in an outage holds up nobody's change" 
 
 // Dan is linked only through Cat, who wakes at about 48. He has been awake since 46.
 fn band_with_two_wakers() -> Band {
-  var band = band_playing("start 120 4", [[], [ann], [ann], [cat]], Network {}, 1)
+  var band = band_playing([[], [ann], [ann], [cat]])
   band.delay(ann, cat, 100ms)
   band.run_until(5s)
   for who in [cat, dan] { band.players[who].is_asleep = true }
@@ -173,7 +163,7 @@ test "a waker who's linked through another waker can't plan a bar that has gone"
 
 test "the last of a long chain of wakers waits for the first to find the band" {
   (wakers, loss) = each((8, 0.0), (3, 0.2))
-  var band = band_playing("start 120 4", [[], [ann], [ann]], Network {}, u32(each(0..10)))
+  var band = band_playing([[], [ann], [ann]], seed: u32(each(0..10)))
   last = cat + wakers - 1
   for who in cat..last { band.add_player([who]) }
 
@@ -194,7 +184,7 @@ test "the last of a long chain of wakers waits for the first to find the band" {
 }
 
 test "wakers wait about ten seconds for one who never wakes" {
-  var band = band_playing("start 120 4", [[], [ann], [ann, bob]], Network {}, 1)
+  var band = band_playing([[], [ann], [ann, bob]])
   band.run_until(5s + any_phase())
   for edit player in band.players { player.is_asleep = true }
 
@@ -207,8 +197,7 @@ test "wakers wait about ten seconds for one who never wakes" {
 }
 
 test "a waker waits about ten seconds for a neighbor that has left, though it hears the band" {
-  var band = band_playing("start 120 4", [[], [ann], [ann], [ann, bob]], Network {}, 1)
-  band.run_until(5s)
+  var band = band_playing([[], [ann], [ann], [ann, bob]], until: 5s)
   band.players[dan].is_asleep = true
   band.run_until(8s)
   band.players[bob].is_cut_off = true
@@ -223,7 +212,7 @@ test "a waker waits about ten seconds for a neighbor that has left, though it he
 }
 
 test "a band that has all slept can make changes, and be joined" {
-  var band = band_playing("start 120 4", [[], [ann], [bob]], Network {}, 1)
+  var band = band_playing([[], [ann], [bob]])
   if each(false, true) { band.players[cat].greets.push(ann) }
   band.run_until(5s)
   for edit player in band.players { player.is_asleep = true }
@@ -291,7 +280,7 @@ test "however a player was away, and whatever it missed, its change goes to the 
   seed: u32,
 ) with Random = FakeRandom.new() {
   set_time_limit(120s)
-  var band = band_playing("start 120 2", [[], [ann], []], Network {}, seed)
+  var band = band_playing([[], [ann], []], seed: seed, start: "start 120 2")
   if is_named { band.players[ann].greets.push(cat) } else { band.players[cat].greets.push(ann) }
   band.players[bob].is_cut_off = not has_bob
   band.run_until(5s)
@@ -310,7 +299,7 @@ type Followers = Int where 1 <= it <= 3
 
 // Cat is the band's only link to a chain of followers.
 fn band_with_chain(followers: Followers, delay: Delay, seed: u32) -> Band {
-  var band = band_playing("start 120 2", [[], [ann], [ann]], Network {}, seed)
+  var band = band_playing([[], [ann], [ann]], seed: seed, start: "start 120 2")
   band.delay(ann, cat, Duration.from_ms(delay))
   for last in cat..cat + followers { band.add_player([last]) }
 
@@ -384,9 +373,7 @@ test "a band that was all away, and is all linked, can soon make a change" (
   seed: u32,
 ) with Random = FakeRandom.new() {
   set_time_limit(120s)
-  greetings = List.filled_by(size, who => List.filled_by(who, earlier => earlier))
-  var band = band_playing("start 120 2", greetings, Network {}, seed)
-  band.run_until(5s)
+  var band = band_playing(all_linked(size), seed: seed, start: "start 120 2", until: 5s)
   for who in 0..size { band.set_absent(who, absence, true) }
 
   band.run(Duration.from_ms(spell))
@@ -397,8 +384,13 @@ test "a band that was all away, and is all linked, can soon make a change" (
 
 test "a player who comes back to a band that keeps changing isn't kept waiting" (seed: u32)
     with Random = FakeRandom.new() {
-  var band = band_playing("start 120 1", [[], [ann], [ann, bob]], Network { jitter: 30_000 }, seed)
-  band.run_until(5s)
+  var band = band_playing(
+    [[], [ann], [ann, bob]],
+    Network { jitter: 30_000 },
+    seed,
+    start: "start 120 1",
+    until: 5s,
+  )
   band.players[cat].is_frozen = true
   band.run_until(20s)
   for tick in 0..200 {

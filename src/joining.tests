@@ -1,13 +1,8 @@
 // Simulated newcomers join beside players who slept. Times are counted from Ann's `start`.
 import clock as system_clock { FakeRandom }
-import ./band { Band, Network, band_playing }
+import ./band { Band, ann, band_playing, bob, cat, dan, eve }
 import ./clock { millisecond }
 import ./music { ticks_per_beat }
-
-const ann = 0
-const bob = 1
-const cat = 2
-const dan = 3
 
 // Runs until the latest player has a position, and compares that with this player's.
 fn Band.expect_begins_beside(
@@ -34,8 +29,7 @@ fn Band.expect_begins_beside(
 }
 
 test "a newcomer who hears the band and a stranded waker begins with the band" {
-  var band = band_playing("start 120 4", [[], [ann], [ann], [bob]], Network {}, 1)
-  band.run_until(5s)
+  var band = band_playing([[], [ann], [ann], [bob]], until: 5s)
   band.players[dan].is_asleep = true
   band.run_until(30s)
   band.players[bob].is_cut_off = true
@@ -43,13 +37,12 @@ test "a newcomer who hears the band and a stranded waker begins with the band" {
   band.players[dan].is_asleep = false
   band.run_until(77s + each(0ms, 110ms, 220ms))
   band.add_player([dan, ann])
-  band.delay(4, ann, 20ms)
+  band.delay(eve, ann, 20ms)
   band.expect_begins_beside(ann, within: 2s)
 }
 
 test "a newcomer whose only neighbor has woken waits for it to find the band" {
-  var band = band_playing("start 120 4", [[], [ann], [ann]], Network {}, 1)
-  band.run_until(5s)
+  var band = band_playing([[], [ann], [ann]], until: 5s)
   band.players[cat].is_asleep = true
   band.cut(ann, cat)
   band.run_until(30s)
@@ -62,8 +55,7 @@ test "a newcomer whose only neighbor has woken waits for it to find the band" {
 }
 
 test "a newcomer who's waiting for a waker can't start or plan, but can set its latency" {
-  var band = band_playing("start 120 4", [[], [ann], [ann]], Network {}, 1)
-  band.run_until(5s)
+  var band = band_playing([[], [ann], [ann]], until: 5s)
   band.players[cat].is_asleep = true
   band.cut(ann, cat)
   band.run_until(25s)
@@ -74,15 +66,14 @@ test "a newcomer who's waiting for a waker can't start or plan, but can set its 
   band.expect_refused(dan, "start 90 3", "already_started")
   for line in ["plan", "tempo 90"] { band.expect_refused(dan, line, "not_started") }
 
-  expect band.ask(dan, "latency 200") == "ok latency=200"
+  band.set_latency(dan, 200)
   band.run_until(30s)
   band.network.cuts.clear()
   band.expect_begins_beside(ann, within: 3s, ahead: 200ms, give_or_take: 20ms)
 }
 
 test "a newcomer who can reach only a waker begins at its place within ten seconds more" {
-  var band = band_playing("start 120 4", [[], [ann], [ann]], Network {}, 1)
-  band.run_until(5s)
+  var band = band_playing([[], [ann], [ann]], until: 5s)
   band.players[cat].is_asleep = true
   band.cut(ann, cat)
   band.run_until(65s)
@@ -97,7 +88,7 @@ test "a newcomer who can reach only a waker begins at its place within ten secon
 }
 
 test "where nobody has slept, a newcomer doesn't wait for an absent peer" {
-  var band = band_playing("start 120 4", [[], [ann]], Network {}, 1)
+  var band = band_playing([[], [ann]])
   band.players[bob].is_cut_off = true
   band.run_until(5s)
   band.add_player([ann, bob])
@@ -114,7 +105,7 @@ type Companion = nobody | waker | newcomer
 
 // Cat sleeps, and wakes with no link to the band. Dan is linked only to her.
 fn band_with_stranded(nap: Nap, companion: Companion, has_band_slept: Bool, seed: u32) -> Band {
-  var band = band_playing("start 120 4", [[], [ann], [ann], []], Network {}, seed)
+  var band = band_playing([[], [ann], [ann], []], seed: seed)
   if companion is :waker { band.players[dan].greets.push(cat) }
   band.run_until(4s)
   if has_band_slept {
@@ -155,7 +146,6 @@ test "whoever is stranded, a newcomer who soon hears of the band begins where th
   var band = band_with_stranded(nap, companion, has_band_slept, seed)
   if has_tempo_changed { expect band.command(ann, "tempo 150") is :accepted(_) }
   band.run(Duration.from_ms(arrives))
-  eve = band.players.size
   neighbor = if companion is :nobody { cat } else { dan }
   is_direct = companion is :newcomer or not is_through_cat
   band.add_player([neighbor])
@@ -173,8 +163,7 @@ test "whoever is stranded, a newcomer who soon hears of the band begins where th
 
 // Dan is still fetching the plan when Cat sleeps for the second time.
 test "a newcomer's wait for a waker isn't used up by an earlier one" {
-  var band = band_playing("start 120 4", [[], [ann], [ann]], Network {}, 1)
-  band.run_until(3s)
+  var band = band_playing([[], [ann], [ann]], until: 3s)
   band.cut(bob, cat)  // The plan would otherwise link them.
   band.plan_bars("tempo 100", 1001, 1000)
   band.add_player([cat])

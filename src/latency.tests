@@ -1,26 +1,9 @@
 // Simulated players allow for their sound's latency. Times are counted from Ann's `start`.
 import clock as system_clock { FakeRandom }
-import ./band { Band, Network, band_of }
+import ./band { Band, Network, all_linked, ann, band_playing, band_waiting, bob, cat, dan }
 import ./clock { millisecond }
 import ./music { Thousandths, ticks_per_beat }
 import ./session { LatencyMs }
-
-const ann = 0
-const bob = 1
-const cat = 2
-const dan = 3
-
-fn Band.set_latency(edit self, who: Int, ms: Int) {
-  expect @ask(who, "latency {ms}") == "ok latency={ms}"
-}
-
-fn band_with(latencies: [Int], start: Str = "start 120 4") -> Band {
-  var band = band_of(latencies.size)
-  for who, ms in latencies { band.set_latency(who, ms) }
-
-  band.expect_ok(ann, start, 1)
-  band
-}
 
 // Expects that the player is in step, and within 10 ms of this beat.
 fn Band.expect_at(edit self, who: Int, bar: Int, beat: Thousandths) {
@@ -32,7 +15,7 @@ fn Band.expect_at(edit self, who: Int, bar: Int, beat: Thousandths) {
 }
 
 test "a player with a latency stays that far ahead, which is in step" {
-  var band = band_with([0, 200, 0])
+  var band = band_playing(all_linked(3), latencies: [0, 200, 0])
   for (time, bar) in [(5s, 3), (61s, 31)] {
     band.run_until(time)
     for who in [ann, cat] { band.expect_at(who, bar, 3.0) }
@@ -42,8 +25,7 @@ test "a player with a latency stays that far ahead, which is in step" {
 }
 
 test "a player with a latency reaches each change that much earlier, whatever the tempo" {
-  var band = band_with([0, 250, 0])
-  band.run_until(2200ms)
+  var band = band_playing(all_linked(3), latencies: [0, 250, 0], until: 2200ms)
   for line in ["tempo 60 at 5", "meter 3 at 5"] { band.expect_ok(ann, line, 5) }
 
   band.run_until(5900ms)
@@ -71,8 +53,7 @@ fn Band.expect_barline(edit self, players: [Int], bar: Int, time: Duration) {
 }
 
 test "a founder's latency puts it ahead from the start, and shifts nobody else" {
-  var band = band_with([500, 100, 0])
-  band.run_until(100ms)
+  var band = band_playing(all_linked(3), latencies: [500, 100, 0], until: 100ms)
   band.expect_at(ann, 1, 2.2)
   band.run_until(5s)
   band.expect_at(ann, 3, 4.0)
@@ -86,13 +67,12 @@ test "a founder's latency puts it ahead from the start, and shifts nobody else" 
 }
 
 test "a founder's latency may be longer than its first bars" {
-  var band = band_with([500], "start 1000 1")
+  var band = band_playing(all_linked(1), start: "start 1000 1", latencies: [500])
   band.expect_at(ann, 9, 1.333)
 }
 
 test "a newcomer has only its own latency, from its first position, and a restart clears one" {
-  var band = band_with([0, 200, 0])
-  band.run_until(8s)
+  var band = band_playing(all_linked(3), latencies: [0, 200, 0], until: 8s)
   band.add_player([])
   band.set_latency(dan, 40)
   band.run_until(10s)
@@ -114,7 +94,7 @@ test "a newcomer has only its own latency, from its first position, and a restar
 }
 
 test "a peer keeps its latency when it gives way" {
-  var band = band_of(2)
+  var band = band_waiting(all_linked(2))
   band.add_player([])
   band.set_latency(cat, 200)
   band.run(2s)  // Cat has to listen first, so each of these times is two seconds later.
@@ -132,8 +112,7 @@ test "a peer keeps its latency when it gives way" {
 
 // The band checks all the time that nobody jumps or goes back.
 test "a new latency is reached gradually, within eight seconds" {
-  var band = band_with([0, 0])
-  band.run_until(5s)
+  var band = band_playing(all_linked(2), latencies: [0, 0], until: 5s)
   band.set_latency(bob, 500)
   expect band.report(bob) is some(report) and report.lag > 490 * millisecond and report.pace > 149
   band.run_until(13s)
@@ -146,8 +125,7 @@ test "a new latency is reached gradually, within eight seconds" {
 }
 
 test "a latency is accepted while a peer is listening or cut off" {
-  var band = band_with([0, 0])
-  band.run_until(5s)
+  var band = band_playing(all_linked(2), latencies: [0, 0], until: 5s)
   band.players[bob].is_cut_off = true
   band.players[bob].is_asleep = true
   band.run(1s)
@@ -167,7 +145,7 @@ test "a latency is accepted while a peer is listening or cut off" {
 // Bob reaches bar 3 at 3.5, and a change needs a second and two round trips.
 test "a player with a latency gets its whole notice, whoever proposes" {
   (time, bar) = each((2400ms, 3), (2510ms, 4))
-  var band = band_with([0, 500, 0]), proposer = each(ann, bob)
+  var band = band_playing(all_linked(3), latencies: [0, 500, 0]), proposer = each(ann, bob)
   band.run_until(time)
   band.expect_too_soon(proposer, "meter 3 at {bar - 1}", bar)
   band.expect_ok(proposer, "tempo 90", bar)
@@ -175,16 +153,14 @@ test "a player with a latency gets its whole notice, whoever proposes" {
 
 // Bob reaches bar 7 at 11.5.
 test "a player's latency counts even if its latest pongs were lost" {
-  var band = band_with([0, 500, 0])
-  band.run_until(9s)
+  var band = band_playing(all_linked(3), latencies: [0, 500, 0], until: 9s)
   band.players[bob].is_cut_off = true
   band.run_until(10600ms)
   band.expect_ok(ann, "tempo 90", 8)
 }
 
 test "a new latency counts for notice before the player has caught up with it" {
-  var band = band_with([0, 0, 0])
-  band.run_until(10200ms)
+  var band = band_playing(all_linked(3), latencies: [0, 0, 0], until: 10200ms)
   band.set_latency(bob, 500)
   band.run_until(10600ms)
   band.expect_ok(each(ann, bob), "tempo 90", 8)
@@ -224,8 +200,12 @@ test "players whose latencies are set right sound each beat together, through an
   meter: UsualMeter,
 ) with Random = FakeRandom.new() {
   set_time_limit(120s)
-  var band = band_with(latencies.map(ms => Int(ms)), "start {tempos.0} 2")
-  band.run_until(3s)
+  var band = band_playing(
+    all_linked(3),
+    start: "start {tempos.0} 2",
+    latencies: latencies.map(ms => Int(ms)),
+    until: 3s,
+  )
   expect band.command(bob, "tempo {tempos.1}") is :accepted(_)
   expect band.command(cat, "meter {meter}") is :accepted(_)
 
@@ -241,7 +221,8 @@ type Step = dial(LatencyMs) | sleep | restart | restart_neighbor
 
 // Ann founds the session, and is the only link between Bob and Cat. Returns all that they're told.
 fn told_beside_ann(first: LatencyMs, steps: [Step], does_dial: Bool, seed: u32) -> List<Text> {
-  var band = band_of(2, Network { loss: 0.1, repeats: 0.1 }, seed), told = List<Text>()
+  var band = band_waiting(all_linked(2), Network { loss: 0.1, repeats: 0.1 }, seed)
+  var told = List<Text>()
   band.add_player([ann])
   band.run(3s)
   if does_dial { band.set_latency(ann, first) }

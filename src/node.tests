@@ -1,16 +1,9 @@
 import clock as system_clock { FakeRandom }
 import net { fake_sender }
-import ./band { Absence, Band, Network, band_of }
+import ./band { Absence, Band, Network, all_linked, band_playing, band_waiting }
 import ./music { Tempo, Thousandths, ticks_per_beat }
 
-fn playing_band(size: Int, network: Network = Network {}, seed: u32 = 1) -> Band {
-  var band = band_of(size, network, seed)
-  expect band.command(0, "start 120 4") == :accepted(1)
-  band.run(10s)
-  band
-}
-
-// How many microseconds a player's timeline is ahead of true time, in a `playing_band`.
+// How many microseconds a player's timeline is ahead of true time, in a `band_playing`.
 fn Band.gain(self, who: Int) -> Int {
   playing = @players[who].node.session else panic("player {who} isn't playing")
   @players[who].clock - playing.bearing.origin - (@now - 3 * second)
@@ -23,7 +16,7 @@ fn Band.make_up_lags(edit self) {
 }
 
 test "players whose clocks drift stay together, and keep the tempo" {
-  var band = playing_band(4)
+  var band = band_playing(all_linked(4), until: 10s)
   band.run(591s)
   band.expect_together()
 
@@ -34,12 +27,12 @@ test "players whose clocks drift stay together, and keep the tempo" {
 }
 
 test "a long link is as good as a short one" {
-  var band = playing_band(3, Network { delay: 150 * millisecond })
+  var band = band_playing(all_linked(3), Network { delay: 150 * millisecond }, until: 10s)
   band.expect_together()
 }
 
 test "a newcomer falls in through any one player, and disturbs nobody" {
-  var band = playing_band(2)
+  var band = band_playing(all_linked(2), until: 10s)
   band.add_player([1])
   for _ in 0..40 {
     band.run(100ms)
@@ -50,7 +43,7 @@ test "a newcomer falls in through any one player, and disturbs nobody" {
 }
 
 test "the player who started can restart, and can't start again" {
-  var band = playing_band(3)
+  var band = band_playing(all_linked(3), until: 10s)
   band.restart(0)
   expect band.command(0, "start 60 3") == :refused(:listening)
   band.run(3s)
@@ -59,7 +52,7 @@ test "the player who started can restart, and can't start again" {
 }
 
 test "a player whose machine slept catches up, and doesn't hold the others back" {
-  var band = playing_band(3), sleeper = each(0, 2)
+  var band = band_playing(all_linked(3), until: 10s), sleeper = each(0, 2)
   band.players[sleeper].is_asleep = true
   band.run(each(1s, 15s))
   band.players[sleeper].is_asleep = false
@@ -72,7 +65,7 @@ test "a player whose machine slept catches up, and doesn't hold the others back"
 }
 
 test "a player who has just woken doesn't change a bar that the others played long ago" {
-  var band = playing_band(3)
+  var band = band_playing(all_linked(3), until: 10s)
   band.players[2].is_asleep = true
   band.run(60s)
   band.players[2].is_asleep = false
@@ -85,7 +78,7 @@ test "a player who has just woken doesn't change a bar that the others played lo
 // Player 0's slow round trips can't show that player 2's clock stood still. So once player 2 has
 // taken its time from player 1, it seems to player 0 to be a second ahead.
 test "a player who slept behind a congested link doesn't rush the others" {
-  var band = playing_band(3)
+  var band = band_playing(all_linked(3), until: 10s)
   band.network.congestion[(0, 2)] = 1500 * millisecond
   band.run(2s)
   band.players[2].is_asleep = true
@@ -102,7 +95,7 @@ test "a player who slept behind a congested link doesn't rush the others" {
 }
 
 test "a newcomer with one lopsided link doesn't rush the others" {
-  var band = playing_band(2)
+  var band = band_playing(all_linked(2), until: 10s)
   band.network.congestion[each((2, 0), (0, 2))] = each(100, 400, 1500) * millisecond
   band.add_player([0, 1])
   band.run(60s)
@@ -113,7 +106,7 @@ test "a newcomer with one lopsided link doesn't rush the others" {
 }
 
 test "of two starts, the earlier wins" {
-  var band = band_of(2), first = each(0, 1)
+  var band = band_waiting(all_linked(2)), first = each(0, 1)
   band.players[1].is_cut_off = true
   expect band.command(first, "start 100 3") == :accepted(1)
   band.run(each(2ms, 5s))
@@ -139,9 +132,7 @@ fn Band.expect_undisturbed(edit self, players: [Int], tempo: Tempo, meter: Int, 
 
 // Player 2 is frozen while the others restart, and comes back 12 seconds into their new session.
 fn band_with_thawed_player() -> Band {
-  var band = band_of(3)
-  expect band.command(0, "start 200 3") == :accepted(1)
-  band.run(20s)
+  var band = band_playing(all_linked(3), start: "start 200 3", until: 20s)
   band.players[2].is_frozen = true
   for who in 0..2 { band.restart(who) }
 
@@ -169,7 +160,7 @@ test "the loser of two sessions, who's far ahead, doesn't put off a change" {
 }
 
 test "a later start on a slow calendar gives way to the band" {
-  var band = playing_band(2)
+  var band = band_playing(all_linked(2), until: 10s)
   band.add_player([0])
   band.players[2].calendar_error = -1h
   band.players[2].is_cut_off = true
@@ -184,7 +175,7 @@ test "a later start on a slow calendar gives way to the band" {
 
 test "a sleeper's old session gives way to one that began while it slept" {
   others = each(1, 2)
-  var band = playing_band(others + 1)
+  var band = band_playing(all_linked(others + 1), until: 10s)
   band.run(60s)
   band.players[others].is_asleep = true
   for who in 0..others { band.restart(who) }
@@ -201,8 +192,7 @@ test "a sleeper's old session gives way to one that began while it slept" {
 }
 
 test "a lone founder who has slept gives way to a later start, and loses its plan" {
-  var band = band_of(1)
-  band.expect_ok(0, "start 120 4", 1)
+  var band = band_playing(all_linked(1))
   band.expect_ok(0, "tempo 90 at 100", 100)
   band.run_until(3s)
   band.put_to_sleep(0, 3s)
@@ -219,7 +209,7 @@ test "a lone founder who has slept gives way to a later start, and loses its pla
 
 test "of two groups that meet, or two players who haven't slept, the earlier start wins" {
   size = each(1, 2)
-  var band = band_of(size)
+  var band = band_waiting(all_linked(size))
   for i in 0..size { band.add_player(List.filled(i, size)) }
 
   band.run(3s)
@@ -234,7 +224,7 @@ test "of two groups that meet, or two players who haven't slept, the earlier sta
 }
 
 test "of two starts at one instant, just one wins, and only its changes are played" {
-  var band = band_of(2)
+  var band = band_waiting(all_linked(2))
   band.players[1].is_cut_off = true
   for who in 0..2 {
     expect band.command(who, "start 120 4") == :accepted(1)
@@ -249,7 +239,7 @@ test "of two starts at one instant, just one wins, and only its changes are play
 }
 
 test "a change reaches the far end of a chain before its barline" {
-  var band = playing_band(2)
+  var band = band_playing(all_linked(2), until: 10s)
   for last in 1..4 { band.add_player([last]) }
 
   band.run(4500ms)
@@ -264,7 +254,7 @@ test "a change reaches the far end of a chain before its barline" {
 }
 
 test "players who propose at once all play the same winner" (seed: u32) {
-  var band = playing_band(3, Network { repeats: 0.3 }, seed)
+  var band = band_playing(all_linked(3), Network { repeats: 0.3 }, seed, until: 10s)
   for who in 0..3 { expect band.command(who, "tempo {90 + who}") == :accepted(7) }
 
   band.run(3s)
@@ -277,12 +267,12 @@ fn highest_id(band: Band) -> Int {
 }
 
 test "a slow link makes for more notice" {
-  var band = playing_band(2, Network { delay: 600 * millisecond })
+  var band = band_playing(all_linked(2), Network { delay: 600 * millisecond }, until: 10s)
   expect band.command(0, "tempo 90") == :accepted(8)
 }
 
 test "a player who misses a change hears of it later, and falls back into step" {
-  var band = playing_band(3)
+  var band = band_playing(all_linked(3), until: 10s)
   band.players[2].is_cut_off = true
   expect band.command(each(0, 2), each("tempo 80", "tempo 160", "meter 3", "meter 5"))
     == :accepted(7)
@@ -294,8 +284,7 @@ test "a player who misses a change hears of it later, and falls back into step" 
 }
 
 test "a newcomer stays silent until it has a long history, even if bursts are cut short" {
-  var band = band_of(1, Network { loss: 0.2, max_burst: 8 })
-  _ = band.command(0, "start 1000 1")
+  var band = band_playing(all_linked(1), Network { loss: 0.2, max_burst: 8 }, start: "start 1000 1")
   for i in 0..400 {
     expect band.command(0, "tempo {600 + i}") is :accepted(_)
     band.run(100ms)
@@ -311,7 +300,7 @@ test "a newcomer stays silent until it has a long history, even if bursts are cu
 }
 
 test "a newcomer who alone heard a departed player's change passes it on, and still joins" {
-  var band = playing_band(2)
+  var band = band_playing(all_linked(2), until: 10s)
   band.players[1].is_cut_off = true
   expect band.command(0, "tempo 110") == :accepted(7)
   band.add_player([0, 1])
@@ -324,7 +313,7 @@ test "a newcomer who alone heard a departed player's change passes it on, and st
 }
 
 test "a peer may start once the session that it was joining has gone" {
-  var band = playing_band(1)
+  var band = band_playing(all_linked(1), until: 10s)
   band.add_player([0])
   while band.command(1, "where") != :waiting(1) { band.run(2ms) }
 
@@ -388,7 +377,8 @@ test "whatever happens on a bad network, everyone ends up on one timeline" (
   seed: u32,
 ) {
   set_time_limit(120s)
-  var band = band_of(4, Network { jitter: 30 * millisecond, loss: 0.3, repeats: 0.2 }, seed)
+  var band =
+    band_waiting(all_linked(4), Network { jitter: 30 * millisecond, loss: 0.3, repeats: 0.2 }, seed)
   band.act_out(:start(0, 120, 4))
   for event in events { band.act_out(event) }
 
@@ -464,7 +454,8 @@ type Mishap =
 // link hides half of its delay from the clocks' estimates, so it may shift them by that much, but
 // that mustn't build up.
 fn expect_steady(mishaps: [Mishap], seed: u32) {
-  var band = playing_band(2, Network { repeats: 0.2 }, seed), worst_delay = 0
+  var band = band_playing(all_linked(2), Network { repeats: 0.2 }, seed, until: 10s)
+  var worst_delay = 0
   band.add_player([0, 1])
   for mishap in mishaps {
     match mishap {
@@ -525,7 +516,7 @@ test "restarts beside a lopsided link don't add up to much" {
 }
 
 test "a newcomer whose only link was lopsided gives way once it evens out" {
-  var band = playing_band(2)
+  var band = band_playing(all_linked(2), until: 10s)
   band.network.congestion[each((2, 0), (0, 2))] = 400 * millisecond
   band.add_player([0])
   band.run(20s)
@@ -550,7 +541,7 @@ fn Band.put_to_sleep(edit self, who: Int, time: Duration) {
 // network is out for `outage` milliseconds more, and its sequencer proposes changes from the moment
 // that it wakes, or if it takes no nap, from three seconds after it's cut off.
 fn expect_heard_in_time(nap: Nap?, neighbor_nap: Nap?, outage: Int, latency: Latency, seed: u32) {
-  var band = playing_band(2, Network { delay: latency * millisecond }, seed)
+  var band = band_playing(all_linked(2), Network { delay: latency * millisecond }, seed, until: 10s)
   band.add_player([1])
   band.run(5s)
   band.players[2].is_asleep = nap is not none
@@ -612,7 +603,7 @@ test "a waker whose only neighbor is still catching up goes by that neighbor's t
 }
 
 test "a waker whose neighbors have gone may propose again a minute after it woke" {
-  var band = playing_band(2)
+  var band = band_playing(all_linked(2), until: 10s)
   band.players[0].is_cut_off = true
   band.put_to_sleep(1, 5s)
   band.run(9s)
@@ -626,7 +617,7 @@ test "a waker whose neighbors have gone may propose again a minute after it woke
 }
 
 test "a newcomer that's waiting for a neighbor's first answer doesn't start a rival session" {
-  var band = playing_band(1, Network { delay: 400 * millisecond })
+  var band = band_playing(all_linked(1), Network { delay: 400 * millisecond }, until: 10s)
   band.add_player([0])
   band.run(2100ms)
   expect band.players[1].node.links.size == 1
@@ -644,7 +635,11 @@ test "nobody who has heard from a playing neighbor starts a rival session" (
   loss: Loss,
   seed: u32,
 ) with Random = FakeRandom.new() {
-  var band = band_of(if has_slept { 2 } else { 1 }, Network { delay: latency * millisecond }, seed)
+  var band = band_waiting(
+    all_linked(if has_slept { 2 } else { 1 }),
+    Network { delay: latency * millisecond },
+    seed,
+  )
   band.run(3s)
   if has_slept { band.players[1].is_asleep = true }
   expect band.command(0, "start 120 4") == :accepted(1)
@@ -663,7 +658,7 @@ test "nobody who has heard from a playing neighbor starts a rival session" (
 }
 
 test "a peer that slept alone listens again before it starts" {
-  var band = band_of(1)
+  var band = band_waiting(all_linked(1))
   band.put_to_sleep(0, 5s)
   band.run(1900ms)
   expect band.command(0, "start 90 3") == :refused(:listening)
@@ -672,7 +667,7 @@ test "a peer that slept alone listens again before it starts" {
 }
 
 test "a neighbor that never answers holds up a start for ten seconds at most" {
-  var band = band_of(1)
+  var band = band_waiting(all_linked(1))
   band.network.congestion[(0, 1)] = 60 * second
   band.add_player([0])
   band.run(9s)
@@ -682,7 +677,7 @@ test "a neighbor that never answers holds up a start for ten seconds at most" {
 }
 
 test "a waker whose link stalls once doesn't rush the others" {
-  var band = playing_band(2)
+  var band = band_playing(all_linked(2), until: 10s)
   band.add_player([0])
   band.run(5s)
   band.put_to_sleep(2, 5s)
@@ -702,7 +697,7 @@ test "however badly a player first measures the band, the band keeps its own tim
   seed: u32,
 ) with Random = FakeRandom.new() {
   set_time_limit(120s)
-  var band = playing_band(2, seed: seed)
+  var band = band_playing(all_linked(2), seed: seed, until: 10s)
   band.add_player([0])
   if has_follower { band.add_player([2]) }
   band.run(5s)
@@ -732,7 +727,7 @@ test "however badly a player first measures the band, the band keeps its own tim
 
 test "a waker whose link is slower than its sleep was long doesn't hold the others back" {
   (nap, delay) = each((150ms, 700), (300ms, 3999), (1s, 2500), (2s, 3999))
-  var band = playing_band(2)
+  var band = band_playing(all_linked(2), until: 10s)
   band.add_player([0])
   band.run(5s)
   band.put_to_sleep(2, nap)
@@ -745,7 +740,7 @@ test "a waker whose link is slower than its sleep was long doesn't hold the othe
 
 // Four players in a chain are cut off from each other while they take these naps.
 fn expect_together_after(naps: [(Who, Nap)], latency: Latency, seed: u32) {
-  var band = playing_band(1, Network { delay: latency * millisecond }, seed)
+  var band = band_playing(all_linked(1), Network { delay: latency * millisecond }, seed, until: 10s)
   for last in 0..3 { band.add_player([last]) }
 
   band.run(10s)
@@ -789,7 +784,7 @@ data Straying {
 
 fn expect_no_takeover(straying: Straying, latency: Latency, seed: u32) {
   Straying { absence, leaves, stays_away, own_start, has_newcomer } = straying
-  var band = playing_band(3, Network { delay: latency * millisecond }, seed)
+  var band = band_playing(all_linked(3), Network { delay: latency * millisecond }, seed, until: 10s)
   band.run(Duration.from_ms(leaves))
   band.set_absent(2, absence, true)
   band.run(200ms)  // Its last datagrams arrive, which would keep a restarted peer listening.
@@ -840,7 +835,7 @@ table Past              | is_together: Bool | has_slept: Bool {
 // Players 0 and 1 meet. Each has a partner, player 2 or 3, who's cut off unless its past says so.
 test "when two sessions meet, company decides, and then sleep, and then the earlier start" {
   pasts = [each(Past.all), each(Past.all)]
-  var band = band_of(1)
+  var band = band_waiting(all_linked(1))
   band.add_player([])
   for who in 0..2 {
     band.add_player([who])
@@ -900,7 +895,11 @@ test "sessions that meet end as one, and stay so" (
   seed: u32,
 ) with Random = FakeRandom.new() {
   set_time_limit(120s)
-  var band = band_of(1, Network { delay: latency * millisecond, loss: F64(loss) / 100.0 }, seed)
+  var band = band_waiting(
+    all_linked(1),
+    Network { delay: latency * millisecond, loss: F64(loss) / 100.0 },
+    seed,
+  )
   for _ in 0..3 { band.add_player([]) }
 
   for who, start in starts {
@@ -930,7 +929,7 @@ type History = Int where 0 <= it <= 70        // changes
 // Players 0 and 1 meet, and then both lose their partners. The bursts are cut short, so that a few
 // changes take as long to fetch as thousands would.
 fn expect_no_swapping(latency: LongLatency, history: History, until_left: Spell) {
-  var band = band_of(1, Network { delay: latency * millisecond, max_burst: 2 })
+  var band = band_waiting(all_linked(1), Network { delay: latency * millisecond, max_burst: 2 })
   band.add_player([])
   for who in 0..2 { band.add_player([who]) }
 
@@ -978,7 +977,7 @@ test "a change waits for a player who's a little ahead, and never for one who's 
   is_meter: Bool,
   seed: u32,
 ) with Random = FakeRandom.new() {
-  var band = band_of(2, seed: seed)
+  var band = band_waiting(all_linked(2), seed: seed)
   band.add_player([])
   band.run(2100ms)
   expect band.command(2, "start {opening.0} {opening.1}") == :accepted(1)
@@ -999,7 +998,7 @@ test "a change waits for a player who's a little ahead, and never for one who's 
 }
 
 test "a player who's cut off proposes nothing until it's back" {
-  var band = playing_band(3)
+  var band = band_playing(all_linked(3), until: 10s)
   band.players[2].is_cut_off = true
   band.run(5s)
   band.expect_refused(2, "tempo 60", "cut_off")
@@ -1018,7 +1017,7 @@ test "a player who's cut off proposes nothing until it's back" {
 }
 
 test "a waker whose network is slow to come back is listening, and then cut off" {
-  var band = playing_band(3)
+  var band = band_playing(all_linked(3), until: 10s)
   band.players[2].is_cut_off = true
   band.put_to_sleep(2, 10m)
   band.run(1s)
@@ -1031,9 +1030,7 @@ test "a waker whose network is slow to come back is listening, and then cut off"
 }
 
 test "a founder is never cut off until it's joined, and the last player left is for a minute" {
-  var band = band_of(1)
-  expect band.command(0, "start 120 4") == :accepted(1)
-  band.run(5s)
+  var band = band_playing(all_linked(1), until: 5s)
   expect band.command(0, "tempo 100") is :accepted(_)
   band.add_player([0])
   band.run(12s)

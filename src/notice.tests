@@ -1,12 +1,8 @@
 // How far off a change is put on links that are thin, slow or failing. Bars last half a second, and
 // times are counted from Ann's `start`.
 import clock as system_clock { FakeRandom }
-import ./band { Band, Network, band_playing }
+import ./band { Band, Network, ann, band_playing, bob, cat }
 import ./music { ticks_per_beat }
-
-const ann = 0
-const bob = 1
-const cat = 2
 
 const no_jitter = Network { delay: 0, jitter: 0 }
 
@@ -38,7 +34,7 @@ fn Band.speed_up(edit self, who: Int, interval: Duration, time: Duration) -> Dur
 
 test "a long plan doesn't hold up a gradual change on a thin link" {
   (kbits, interval, limit) = each((1000, 40ms, 2s), (256, 100ms, 3s))
-  var band = band_playing("start 120 1", [[], [ann]], no_jitter, 1)
+  var band = band_playing([[], [ann]], no_jitter, start: "start 120 1")
   band.delay(ann, bob, 20ms)
   band.throttle(ann, bob, kbits, queue: 5s)
   band.run_until(3s)
@@ -52,7 +48,7 @@ test "a long plan doesn't hold up a gradual change on a thin link" {
 }
 
 test "a thin link has drained fifteen seconds after a burst of planning" {
-  var band = band_playing("start 120 1", [[], [ann]], no_jitter, 1)
+  var band = band_playing([[], [ann]], no_jitter, start: "start 120 1")
   band.delay(ann, bob, 20ms)
   band.throttle(ann, bob, kbits: 256, queue: 5s)
   band.run_until(3s)
@@ -67,7 +63,7 @@ test "a thin link has drained fifteen seconds after a burst of planning" {
 test "on a link with no room to spare, a plan that everyone has makes no difference" {
   var furthest = List<Duration>()
   for has_plan in [false, true] {
-    var band = band_playing("start 120 1", [[], [ann]], no_jitter, 1)
+    var band = band_playing([[], [ann]], no_jitter, start: "start 120 1")
     band.delay(ann, bob, 20ms)
     band.throttle(ann, bob, kbits: 128, queue: 5s)
     band.run_until(3s)
@@ -81,8 +77,7 @@ test "on a link with no room to spare, a plan that everyone has makes no differe
 
 // Ann has planned this many changes, and Cat has just been launched.
 fn band_with_newcomer(changes: Int, network: Network = no_jitter, seed: u32 = 1) -> Band {
-  var band = band_playing("start 120 1", [[], [ann]], network, seed)
-  band.run_until(3s)
+  var band = band_playing([[], [ann]], network, seed, start: "start 120 1", until: 3s)
   band.plan_bars("tempo 100", 10_001, changes)
   band.run_until(5s)
   band.add_player([ann])
@@ -118,7 +113,7 @@ test "a newcomer on a quick link fetches over a thousand changes a second" {
 
 // From 5 to 15, the delay from Ann to Cat climbs to four seconds.
 fn band_with_slowing_link() -> Band {
-  var band = band_playing("start 120 1", [[], [ann], [ann]], no_jitter, 1)
+  var band = band_playing([[], [ann], [ann]], no_jitter, start: "start 120 1")
   for tenth in 0..=100 {
     band.run_until(5s + 100ms * tenth)
     band.network.congestion[(ann, cat)] = (40ms * tenth).micros()
@@ -170,7 +165,7 @@ test "whoever is sent the plan, on however thin a link, it hardly holds up a cha
   seed: u32,
 ) with Random = FakeRandom.new() {
   set_time_limit(120s)
-  var band = band_playing("start 120 1", [[], [ann], [ann]], Network { delay: 0 }, seed)
+  var band = band_playing([[], [ann], [ann]], Network { delay: 0 }, seed, start: "start 120 1")
   band.delay(ann, cat, Duration.from_ms(delay))
   band.throttle(ann, cat, kbits, Duration.from_ms(queue))
   band.cut(bob, cat)  // The plan would otherwise link them.

@@ -1,17 +1,6 @@
 // Simulated ensembles plan their pieces. Times are counted from Ann's `start 120 4`.
-import ./band { Band, Flight, Network, band_of }
+import ./band { Band, Flight, Network, all_linked, ann, band_playing, band_waiting, bob, cat }
 import ./clock { second }
-
-const ann = 0
-const bob = 1
-const cat = 2
-
-fn trio_at(time: Duration, network: Network = Network {}, seed: u32 = 1) -> Band {
-  var band = band_of(3, network, seed)
-  band.expect_ok(ann, "start 120 4", 1)
-  band.run_until(time)
-  band
-}
 
 fn Band.expect_all_reply(edit self, line: Str, reply: Str) {
   for who in 0..@players.size { expect @ask(who, line) == reply }
@@ -30,7 +19,7 @@ fn Band.expect_barline(edit self, bar: Int, time: Duration) {
 }
 
 test "changes that are planned in any order are shown, and then played at their bars" {
-  var band = trio_at(2500ms)
+  var band = band_playing(all_linked(3), until: 2500ms)
   band.expect_ok(ann, "tempo 180 at 7", 7)
   band.expect_ok(ann, "tempo 60 at 5", 5)
   band.expect_ok(bob, "meter 3 at 5", 5)
@@ -52,7 +41,7 @@ test "changes that are planned in any order are shown, and then played at their 
 }
 
 test "a plain change replaces a planned one at its barline, and leaves a later one" {
-  var band = trio_at(2500ms)
+  var band = band_playing(all_linked(3), until: 2500ms)
   band.expect_ok(ann, "tempo 90 at 100", 100)
   band.expect_ok(ann, "tempo 80 at 3", 3)
   band.run_until(2700ms)
@@ -62,7 +51,7 @@ test "a plain change replaces a planned one at its barline, and leaves a later o
 }
 
 test "a bar that gives too little notice is refused, with the first that would do" {
-  var band = trio_at(3500ms)
+  var band = band_playing(all_linked(3), until: 3500ms)
   for line in ["tempo 90 at 3", "meter 3 at 1"] { band.expect_too_soon(ann, line, 4) }
 
   band.expect_ok(ann, "tempo 90 at 4", 4)
@@ -75,12 +64,12 @@ test "a bar that gives too little notice is refused, with the first that would d
 }
 
 test "a refused command gives its first reason, and changes nothing" {
-  var band = band_of(3)
+  var band = band_waiting(all_linked(3))
   for line in ["plan", "tempo 90 at 9", "cancel tempo at 9"] {
     band.expect_refused(ann, line, "not_started")
   }
 
-  band = trio_at(2500ms)
+  band = band_playing(all_linked(3), until: 2500ms)
   for line in ["tempo 90 at", "tempo 90 on 9", "tempo 5 on 0", "plan 1 2"] {
     band.expect_refused(ann, line, "bad_arguments")
   }
@@ -104,7 +93,7 @@ test "a refused command gives its first reason, and changes nothing" {
 }
 
 test "a waker shows its plan while it's listening or cut off, but can't add to it" {
-  var band = trio_at(2500ms)
+  var band = band_playing(all_linked(3), until: 2500ms)
   band.expect_ok(cat, "meter 3 at 80", 80)
   band.players[cat].is_cut_off = true
   band.players[cat].is_asleep = true
@@ -121,7 +110,7 @@ test "a waker shows its plan while it's listening or cut off, but can't add to i
 }
 
 test "a peer that gives way drops its plan, and takes the band's" {
-  var band = trio_at(2500ms)
+  var band = band_playing(all_linked(3), until: 2500ms)
   band.expect_ok(ann, "meter 3 at 80", 80)
   band.add_player([])
   band.run(3s)
@@ -133,7 +122,7 @@ test "a peer that gives way drops its plan, and takes the band's" {
 }
 
 test "a cancelled bar carries on from the one before, and revives no loser" {
-  var band = trio_at(2500ms)
+  var band = band_playing(all_linked(3), until: 2500ms)
   band.expect_ok(ann, "tempo 60 at 10", 10)
   band.expect_ok(ann, "meter 3 at 10", 10)
   band.run_until(3s)
@@ -150,7 +139,7 @@ test "a cancelled bar carries on from the one before, and revives no loser" {
 }
 
 test "a plain change can be cancelled, and then holds up no other" {
-  var band = trio_at(2500ms)
+  var band = band_playing(all_linked(3), until: 2500ms)
   band.network.congestion[(ann, cat)] = 3 * second
   band.run_until(8s)
   band.expect_ok(ann, "meter 3", 9)
@@ -163,7 +152,7 @@ test "a plain change can be cancelled, and then holds up no other" {
 }
 
 test "a cancelled change doesn't come back with a lost player, a newcomer or old news" {
-  var band = trio_at(2500ms)
+  var band = band_playing(all_linked(3), until: 2500ms)
   band.expect_ok(cat, "meter 3 at 8", 8)
   band.expect_ok(cat, "tempo 60 at 30", 30)
   old_news = copy (band.flights.last_where(flight => flight.to == ann) else panic("Ann was told"))
@@ -189,7 +178,7 @@ test "a cancelled change doesn't come back with a lost player, a newcomer or old
 }
 
 test "of a cancellation and its rival, the higher id wins, in either order" (seed: u32) {
-  var band = trio_at(2500ms, seed: seed)
+  var band = band_playing(all_linked(3), seed: seed, until: 2500ms)
   band.expect_ok(cat, "tempo 60 at 20", 20)
   band.run(100ms)
   (early, late) = each((ann, bob), (bob, ann))
@@ -216,7 +205,7 @@ fn twenty_bars_from(first: Int) -> Text {
 
 test "a long plan is listed in parts, and holds up neither a change nor its lost news" {
   set_time_limit(120s)
-  var band = trio_at(2500ms)
+  var band = band_playing(all_linked(3), until: 2500ms)
   band.plan_bars("tempo 100", 10_001, 10_000)
   band.expect_all_reply("plan", twenty_bars_from(10_001) + " more=10021")
   band.expect_all_reply("plan 19981", twenty_bars_from(19_981))
@@ -234,7 +223,7 @@ test "a long plan is listed in parts, and holds up neither a change nor its lost
 }
 
 test "lost news of a change in the middle of a long plan is made up for in the next round" {
-  var band = trio_at(2500ms)
+  var band = band_playing(all_linked(3), until: 2500ms)
   band.plan_bars("tempo 100", 10, 3000)
   band.expect_ok_unheard(each("cancel tempo at 2000", "meter 3 at 2000"), 2000)
   band.run(300ms)
@@ -243,9 +232,7 @@ test "lost news of a change in the middle of a long plan is made up for in the n
 
 // Over a thousand changes have been played, and dozens more come before the lost one's barline.
 test "lost news arrives in time in a crowded plan, even if more is planned right after it" {
-  var band = band_of(3)
-  band.expect_ok(ann, "start 1000 1", 1)
-  band.run_until(2500ms)
+  var band = band_playing(all_linked(3), start: "start 1000 1", until: 2500ms)
   for change in ["tempo 1000", "meter 1"] { band.plan_bars(change, 70, 1200) }
 
   band.run_until(45s)
@@ -257,10 +244,7 @@ test "lost news arrives in time in a crowded plan, even if more is planned right
 
 // Bob is half a second ahead, so his notice puts the change that much further off for Ann.
 test "lost news reaches a player with a latency in the next round, in a crowded plan" {
-  var band = band_of(2)
-  expect band.ask(bob, "latency 500") == "ok latency=500"
-  band.expect_ok(ann, "start 1000 1", 1)
-  band.run_until(2500ms)
+  var band = band_playing(all_linked(2), start: "start 1000 1", latencies: [0, 500], until: 2500ms)
   for change in ["tempo 1000", "meter 1"] { band.plan_bars(change, 80, 1200) }
 
   band.run_until(45120ms)
@@ -273,9 +257,7 @@ test "lost news reaches a player with a latency in the next round, in a crowded 
 
 // The bursts are cut short, so Bob would need over a minute to fetch the plan.
 test "two players who meet again don't wait for a long plan that one of them missed" {
-  var band = band_of(2, Network { max_burst: 3 })
-  band.expect_ok(ann, "start 120 4", 1)
-  band.run_until(5s)
+  var band = band_playing(all_linked(2), Network { max_burst: 3 }, until: 5s)
   unplanned = band.players[bob].node
   band.plan_bars("tempo 100", 10_001, 2000)
   band.players[bob].node = unplanned
