@@ -6,7 +6,7 @@ import random
 import ./ballot { Proposal }
 import ./clock { Micros, millisecond, second }
 import ./control { Reply }
-import ./music { ticks_per_beat }
+import ./music { Position, ticks_per_beat }
 import ./node { Node, Outgoing }
 import ./session { Report }
 import ./wire { Changes, Packet }
@@ -147,11 +147,11 @@ fn Band.send_all(edit self, from: Int, all: [Outgoing]) {
   }
 }
 
-// Gives everyone a packet of any size at once, so that nobody needs to pass it on.
+// Gives everyone a packet of any size at once, so that nobody needs to pass it on. Each gets it
+// over a link that it already has.
 fn Band.tell_everyone(edit self, packet: Packet) {
-  for who in 0..@players.size {
-    neighbor = address(if who == 0 { 1 } else { who - 1 })
-    edit player = @players[who]
+  for edit player in @players {
+    neighbor = player.node.links.keys().first() else panic("a player has no link")
     _ = player.node.receive(neighbor, packet, player.clock)
   }
 }
@@ -220,6 +220,23 @@ pub fn Band.thaw(edit self, who: Int) {
   expect (after.position.bar, after.position.ticks) > (before.position.bar, before.position.ticks)
 }
 
+pub fn Band.everyone(self) -> List<Int> { List.filled_by(@players.size, who => who) }
+
+pub fn Band.fall_asleep(edit self, players: [Int]) {
+  for who in players { @players[who].is_asleep = true }
+}
+
+pub fn Band.wake(edit self, players: [Int]) {
+  for who in players { @players[who].is_asleep = false }
+}
+
+// The rest play on until these players have woken.
+pub fn Band.put_to_sleep(edit self, players: [Int], time: Duration) {
+  @fall_asleep(players)
+  @run(time)
+  @wake(players)
+}
+
 pub type Absence = frozen | asleep | cut_off
 
 pub fn Band.set_absent(edit self, who: Int, absence: Absence, is_absent: Bool) {
@@ -230,15 +247,15 @@ pub fn Band.set_absent(edit self, who: Int, absence: Absence, is_absent: Bool) {
   }
 }
 
-// The ticks from one report to another, which are less than a bar apart.
-fn distance(from: Report, to: Report) -> Int {
-  ticks = to.position.ticks - from.position.ticks
-  match to.position.bar - from.position.bar {
-    0 => ticks
-    1 => ticks + from.position.meter * ticks_per_beat
-    -1 => ticks - to.position.meter * ticks_per_beat
-    else => panic("bars {from.position.bar} and {to.position.bar} are far apart")
-  }
+// Any bars between the two are taken to have the earlier one's meter.
+fn ticks_between(from: Position, to: Position) -> Int {
+  meter = if from.bar <= to.bar { from.meter } else { to.meter }
+  (to.bar - from.bar) * meter * ticks_per_beat + to.ticks - from.ticks
+}
+
+// How long a player needs to reach a position at its tempo, which is negative if it has passed it.
+pub fn time_between(player: Report, to: Position) -> Duration {
+  ticks_between(player.position, to) / player.tempo.units * 1us
 }
 
 fn Band.watch(edit self, who: Int) {
@@ -248,8 +265,9 @@ fn Band.watch(edit self, who: Int) {
 
     // This goes by the player's own clock, which drifts, and stands still while it sleeps.
     span = @players[who].clock - @players[who].told_at
-    expect 4 * distance(before, after) >= 3 * min(before.tempo, after.tempo).units * span
-    expect 4 * distance(before, after) <= 5 * max(before.tempo, after.tempo).units * span
+    played = ticks_between(before.position, after.position)
+    expect 4 * played >= 3 * min(before.tempo, after.tempo).units * span
+    expect 4 * played <= 5 * max(before.tempo, after.tempo).units * span
   }
 
   @players[who].told = report
@@ -305,12 +323,23 @@ pub fn Band.run_until(edit self, time: Duration) {
   @run(time - Duration.from_ms((@now - 3 * second) / 1000))
 }
 
+// Runs until just after this time, and expects that these players begin the bar then.
+pub fn Band.expect_barline(edit self, players: [Int], bar: Int, time: Duration) {
+  @run_until(time - 10ms)
+  for who in players {
+    expect @ask(who, "where").starts_with("position bar={bar - 1} ")
+  }
+
+  @run_until(time + 10ms)
+  for who in players { expect @ask(who, "where").starts_with("position bar={bar} ") }
+}
+
 // Expects that everyone is playing the same tempo and meter, and is this near to the first player.
 pub fn Band.expect_together(edit self, within: Duration = 3ms) {
   first = @report(0) else panic("player 0 isn't playing")
   for who in 1..@players.size {
     other = @report(who) else panic("player {who} isn't playing")
-    expect distance(first, other).abs() / first.tempo.units <= within.micros()
+    expect time_between(first, other.position).abs() <= within
     if other.position.bar == first.position.bar {
       expect (other.tempo, other.position.meter) == (first.tempo, first.position.meter)
     }

@@ -136,16 +136,15 @@ fn band_with_two_wakers() -> Band {
   var band = band_playing([[], [ann], [ann], [cat]])
   band.delay(ann, cat, 100ms)
   band.run_until(5s)
-  for who in [cat, dan] { band.players[who].is_asleep = true }
-
+  band.fall_asleep([cat, dan])
   band.run_until(46s)
-  band.players[dan].is_asleep = false
+  band.wake([dan])
   for _ in 0..(1750ms + any_phase()).ms() / 10 {
     band.expect_refused(dan, "tempo 90", "listening")
     band.run(10ms)
   }
 
-  band.players[cat].is_asleep = false
+  band.wake([cat])
   band
 }
 
@@ -168,29 +167,25 @@ test "the last of a long chain of wakers waits for the first to find the band" {
   for who in cat..last { band.add_player([who]) }
 
   band.run_until(15s)
-  for who in cat..=last { band.players[who].is_asleep = true }
-
+  band.fall_asleep(band.everyone()[cat..])
   band.run_until(46s)
   band.network.loss = loss
-  for who in dan..=last { band.players[who].is_asleep = false }
-
+  band.wake(band.everyone()[dan..])
   for _ in 0..100 {
     band.expect_refused(last, "tempo 90", "listening")
     band.run(20ms)
   }
 
-  band.players[cat].is_asleep = false
+  band.wake([cat])
   expect band.insist(last, "tempo 90", within: 6s) is :accepted(26..=29)
 }
 
 test "wakers wait about ten seconds for one who never wakes" {
   var band = band_playing([[], [ann], [ann, bob]])
   band.run_until(5s + any_phase())
-  for edit player in band.players { player.is_asleep = true }
-
+  band.fall_asleep(band.everyone())
   band.run_until(25s)
-  for who in [ann, bob] { band.players[who].is_asleep = false }
-
+  band.wake([ann, bob])
   band.run(9s)
   band.expect_refused(bob, "tempo 90", "listening")
   expect band.insist(bob, "tempo 90", within: 1600ms) is :accepted(_)
@@ -198,11 +193,11 @@ test "wakers wait about ten seconds for one who never wakes" {
 
 test "a waker waits about ten seconds for a neighbor that has left, though it hears the band" {
   var band = band_playing([[], [ann], [ann], [ann, bob]], until: 5s)
-  band.players[dan].is_asleep = true
+  band.fall_asleep([dan])
   band.run_until(8s)
   band.players[bob].is_cut_off = true
   band.run_until(15s)
-  band.players[dan].is_asleep = false
+  band.wake([dan])
   for _ in 0..9s / 20ms {
     band.expect_refused(dan, "tempo 90", "listening")
     band.run(20ms)
@@ -215,11 +210,7 @@ test "a band that has all slept can make changes, and be joined" {
   var band = band_playing([[], [ann], [bob]])
   if each(false, true) { band.players[cat].greets.push(ann) }
   band.run_until(5s)
-  for edit player in band.players { player.is_asleep = true }
-
-  band.run_until(25s + any_phase())
-  for edit player in band.players { player.is_asleep = false }
-
+  band.put_to_sleep(band.everyone(), 20s + any_phase())
   expect band.insist(cat, "tempo 90", within: 4s) is :accepted(_)
   band.add_player([cat])
   band.run(12s)

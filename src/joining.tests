@@ -1,8 +1,7 @@
 // Simulated newcomers join beside players who slept. Times are counted from Ann's `start`.
 import clock as system_clock { FakeRandom }
-import ./band { Band, ann, band_playing, bob, cat, dan, eve }
+import ./band { Band, ann, band_playing, bob, cat, dan, eve, time_between }
 import ./clock { millisecond }
-import ./music { ticks_per_beat }
 
 // Runs until the latest player has a position, and compares that with this player's.
 fn Band.expect_begins_beside(
@@ -16,9 +15,7 @@ fn Band.expect_begins_beside(
     there = @report(who) else panic("player {who} isn't playing")
     expect there.lag.abs() <= 50 * millisecond
     if @report(@players.size - 1) is some(first) {
-      beats = (first.position.bar - there.position.bar) * there.position.meter
-      ticks = beats * ticks_per_beat + first.position.ticks - there.position.ticks
-      expect (ticks / there.tempo.units - ahead.micros()).abs() <= give_or_take.micros()
+      expect (time_between(there, first.position) - ahead).abs() <= give_or_take
       return
     }
 
@@ -30,11 +27,11 @@ fn Band.expect_begins_beside(
 
 test "a newcomer who hears the band and a stranded waker begins with the band" {
   var band = band_playing([[], [ann], [ann], [bob]], until: 5s)
-  band.players[dan].is_asleep = true
+  band.fall_asleep([dan])
   band.run_until(30s)
   band.players[bob].is_cut_off = true
   band.run_until(65s)
-  band.players[dan].is_asleep = false
+  band.wake([dan])
   band.run_until(77s + each(0ms, 110ms, 220ms))
   band.add_player([dan, ann])
   band.delay(eve, ann, 20ms)
@@ -43,12 +40,12 @@ test "a newcomer who hears the band and a stranded waker begins with the band" {
 
 test "a newcomer whose only neighbor has woken waits for it to find the band" {
   var band = band_playing([[], [ann], [ann]], until: 5s)
-  band.players[cat].is_asleep = true
+  band.fall_asleep([cat])
   band.cut(ann, cat)
   band.run_until(30s)
   band.add_player([cat])
   band.run_until(65s)
-  band.players[cat].is_asleep = false
+  band.wake([cat])
   band.run_until(67s)
   band.network.cuts.clear()
   band.expect_begins_beside(ann, within: 3s)
@@ -56,10 +53,8 @@ test "a newcomer whose only neighbor has woken waits for it to find the band" {
 
 test "a newcomer who's waiting for a waker can't start or plan, but can set its latency" {
   var band = band_playing([[], [ann], [ann]], until: 5s)
-  band.players[cat].is_asleep = true
   band.cut(ann, cat)
-  band.run_until(25s)
-  band.players[cat].is_asleep = false
+  band.put_to_sleep([cat], 20s)
   band.add_player([cat])
   band.run_until(29s)
   expect band.ask(dan, "where") == "waiting peers=1"
@@ -74,10 +69,8 @@ test "a newcomer who's waiting for a waker can't start or plan, but can set its 
 
 test "a newcomer who can reach only a waker begins at its place within ten seconds more" {
   var band = band_playing([[], [ann], [ann]], until: 5s)
-  band.players[cat].is_asleep = true
   band.cut(ann, cat)
-  band.run_until(65s)
-  band.players[cat].is_asleep = false
+  band.put_to_sleep([cat], 60s)
   band.add_player([cat])
   band.expect_begins_beside(cat, within: 11500ms)
 
@@ -115,11 +108,7 @@ fn band_with_stranded(nap: Nap, companion: Companion, has_band_slept: Bool, seed
   }
 
   band.cut(ann, cat)
-  for who in [cat, dan] { band.players[who].is_asleep = true }
-
-  band.run(Duration.from_ms(nap))
-  for who in [cat, dan] { band.players[who].is_asleep = false }
-
+  band.put_to_sleep([cat, dan], Duration.from_ms(nap))
   if companion is :newcomer {
     band.players[dan].greets.push(cat)
     band.run(12s)
@@ -164,18 +153,17 @@ test "whoever is stranded, a newcomer who soon hears of the band begins where th
 // Dan is still fetching the plan when Cat sleeps for the second time.
 test "a newcomer's wait for a waker isn't used up by an earlier one" {
   var band = band_playing([[], [ann], [ann]], until: 3s)
-  band.cut(bob, cat)  // The plan would otherwise link them.
   band.plan_bars("tempo 100", 1001, 1000)
   band.add_player([cat])
   band.throttle(cat, dan, kbits: 64, queue: 5s)
   band.run_until(5s)
   band.players[cat].calendar_error = 1s
   band.run_until(20s)
-  band.players[cat].is_asleep = true
+  band.fall_asleep([cat])
   band.cut(ann, cat)
   band.run_until(25s)
   expect band.report(dan) is none
-  band.players[cat].is_asleep = false
+  band.wake([cat])
   band.network.pipes.clear()
   band.run_until(34s)
   band.network.cuts.clear()

@@ -43,15 +43,6 @@ test "a player with a latency reaches each change that much earlier, whatever th
   band.expect_barline([ann, cat], 6, 11s)
 }
 
-// Runs until just after this time, and expects that these players begin the bar then.
-fn Band.expect_barline(edit self, players: [Int], bar: Int, time: Duration) {
-  @run_until(time - 10ms)
-  for who in players { expect @report(who)?.position.bar == bar - 1 }
-
-  @run_until(time + 10ms)
-  for who in players { expect @report(who)?.position.bar == bar }
-}
-
 test "a founder's latency puts it ahead from the start, and shifts nobody else" {
   var band = band_playing(all_linked(3), latencies: [500, 100, 0], until: 100ms)
   band.expect_at(ann, 1, 2.2)
@@ -127,9 +118,7 @@ test "a new latency is reached gradually, within eight seconds" {
 test "a latency is accepted while a peer is listening or cut off" {
   var band = band_playing(all_linked(2), latencies: [0, 0], until: 5s)
   band.players[bob].is_cut_off = true
-  band.players[bob].is_asleep = true
-  band.run(1s)
-  band.players[bob].is_asleep = false
+  band.put_to_sleep([bob], 1s)
   for (reason, ms) in [("listening", 100), ("cut_off", 300)] {
     band.run(6s)
     band.expect_refused(bob, "tempo 90", reason)
@@ -232,11 +221,7 @@ fn told_beside_ann(first: LatencyMs, steps: [Step], does_dial: Bool, seed: u32) 
   for step in steps {
     match step {
       :dial(ms) => if does_dial { band.set_latency(ann, ms) }
-      :sleep => {
-        band.players[ann].is_asleep = true
-        band.run(1s)
-        band.players[ann].is_asleep = false
-      }
+      :sleep => band.put_to_sleep([ann], 1s)
       :restart => band.restart(ann)
       :restart_neighbor => band.restart(cat)
     }

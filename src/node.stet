@@ -31,7 +31,7 @@ pub type Node {
   awake_since: Micros,
   last_reading: Reading? = none,
   latency_ms: LatencyMs = 0,
-  links: Links = Map(),
+  pub readonly links: Links = Map(),
   session: Session? = none,
   joining: Joining? = none,
   comeback: Comeback = Comeback.new(),

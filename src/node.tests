@@ -53,9 +53,7 @@ test "the player who started can restart, and can't start again" {
 
 test "a player whose machine slept catches up, and doesn't hold the others back" {
   var band = band_playing(all_linked(3), until: 10s), sleeper = each(0, 2)
-  band.players[sleeper].is_asleep = true
-  band.run(each(1s, 15s))
-  band.players[sleeper].is_asleep = false
+  band.put_to_sleep([sleeper], each(1s, 15s))
   for _ in 0..80 {
     band.run(1s)
     expect band.report(1) is some(report) and report.lag.abs() < 2 * millisecond
@@ -66,9 +64,7 @@ test "a player whose machine slept catches up, and doesn't hold the others back"
 
 test "a player who has just woken doesn't change a bar that the others played long ago" {
   var band = band_playing(all_linked(3), until: 10s)
-  band.players[2].is_asleep = true
-  band.run(60s)
-  band.players[2].is_asleep = false
+  band.put_to_sleep([2], 60s)
   band.run(100ms)
   _ = band.command(2, "tempo 100")
   band.run(3s)
@@ -81,9 +77,7 @@ test "a player who slept behind a congested link doesn't rush the others" {
   var band = band_playing(all_linked(3), until: 10s)
   band.network.congestion[(0, 2)] = 1500 * millisecond
   band.run(2s)
-  band.players[2].is_asleep = true
-  band.run(1s)
-  band.players[2].is_asleep = false
+  band.put_to_sleep([2], 1s)
   for _ in 0..20 {
     band.run(1s)
     expect band.report(1) is some(report) and report.lag.abs() < 2 * millisecond
@@ -177,13 +171,13 @@ test "a sleeper's old session gives way to one that began while it slept" {
   others = each(1, 2)
   var band = band_playing(all_linked(others + 1), until: 10s)
   band.run(60s)
-  band.players[others].is_asleep = true
+  band.fall_asleep([others])
   for who in 0..others { band.restart(who) }
 
   band.run(3s)
   expect band.command(0, "start 90 3") == :accepted(1)
   band.run(30s)
-  band.players[others].is_asleep = false
+  band.wake([others])
   band.expect_undisturbed([0], 90, 3, 5s)
   expect band.report(others) is some(report) and report.tempo == 90 and report.pace == 67.5
   band.make_up_lags()
@@ -195,7 +189,7 @@ test "a lone founder who has slept gives way to a later start, and loses its pla
   var band = band_playing(all_linked(1))
   band.expect_ok(0, "tempo 90 at 100", 100)
   band.run_until(3s)
-  band.put_to_sleep(0, 3s)
+  band.put_to_sleep([0], 3s)
   band.add_player([0])
   band.cut(0, 1)
   band.run_until(35s)
@@ -360,11 +354,7 @@ fn Band.act_out(edit self, event: Event) {
     :latency(who, ms) => expect @command(who, "latency {ms}") == :latency(ms)
     :cut_off(who) => @players[who].is_cut_off = true
     :reconnect(who) => @players[who].is_cut_off = false
-    :sleep(who) => {
-      @players[who].is_asleep = true
-      @run(2s)
-      @players[who].is_asleep = false
-    }
+    :sleep(who) => @put_to_sleep([who], 2s)
     :restart(who) => @restart(who)
     :pause => @run(3s)
   }
@@ -459,11 +449,7 @@ fn expect_steady(mishaps: [Mishap], seed: u32) {
   band.add_player([0, 1])
   for mishap in mishaps {
     match mishap {
-      :sleep(spell) => {
-        band.players[2].is_asleep = true
-        band.run(Duration.from_ms(spell))
-        band.players[2].is_asleep = false
-      }
+      :sleep(spell) => band.put_to_sleep([2], Duration.from_ms(spell))
       :restart => band.restart(2)
       :start => _ = band.command(2, "start 200 3")
       :cut_off => band.players[2].is_cut_off = true
@@ -531,12 +517,6 @@ type Nap = Int where 110 <= it <= 30_000  // milliseconds
 type Outage = Int where 0 <= it <= 5000   // milliseconds
 type Latency = Int where 0 <= it <= 150   // milliseconds
 
-fn Band.put_to_sleep(edit self, who: Int, time: Duration) {
-  @players[who].is_asleep = true
-  @run(time)
-  @players[who].is_asleep = false
-}
-
 // Player 2 is linked only to player 1, who may still be catching up from a sleep of its own. Its
 // network is out for `outage` milliseconds more, and its sequencer proposes changes from the moment
 // that it wakes, or if it takes no nap, from three seconds after it's cut off.
@@ -544,15 +524,14 @@ fn expect_heard_in_time(nap: Nap?, neighbor_nap: Nap?, outage: Int, latency: Lat
   var band = band_playing(all_linked(2), Network { delay: latency * millisecond }, seed, until: 10s)
   band.add_player([1])
   band.run(5s)
-  band.players[2].is_asleep = nap is not none
-  band.players[2].is_cut_off = nap is none
+  band.set_absent(2, if nap is none { :cut_off } else { :asleep }, true)
   if neighbor_nap is some(spell) {
-    band.put_to_sleep(1, Duration.from_ms(spell))
+    band.put_to_sleep([1], Duration.from_ms(spell))
     band.run(3s)
   }
 
   if nap is some(spell) {
-    band.put_to_sleep(2, Duration.from_ms(spell))
+    band.put_to_sleep([2], Duration.from_ms(spell))
   } else {
     band.run(3s + Duration.from_ms(latency + 10))  // Its last answer was still on the way.
   }
@@ -605,7 +584,7 @@ test "a waker whose only neighbor is still catching up goes by that neighbor's t
 test "a waker whose neighbors have gone may propose again a minute after it woke" {
   var band = band_playing(all_linked(2), until: 10s)
   band.players[0].is_cut_off = true
-  band.put_to_sleep(1, 5s)
+  band.put_to_sleep([1], 5s)
   band.run(9s)
   expect band.command(1, "tempo 90") == :refused(:listening)
   band.run(1s)
@@ -641,10 +620,10 @@ test "nobody who has heard from a playing neighbor starts a rival session" (
     seed,
   )
   band.run(3s)
-  if has_slept { band.players[1].is_asleep = true }
+  if has_slept { band.fall_asleep([1]) }
   expect band.command(0, "start 120 4") == :accepted(1)
   band.run(5s)
-  if has_slept { band.players[1].is_asleep = false } else { band.add_player([0]) }
+  if has_slept { band.wake([1]) } else { band.add_player([0]) }
   band.network.loss = F64(loss) / 100.0
   for _ in 0..300 {
     if not band.players[1].node.links.is_empty() {
@@ -659,7 +638,7 @@ test "nobody who has heard from a playing neighbor starts a rival session" (
 
 test "a peer that slept alone listens again before it starts" {
   var band = band_waiting(all_linked(1))
-  band.put_to_sleep(0, 5s)
+  band.put_to_sleep([0], 5s)
   band.run(1900ms)
   expect band.command(0, "start 90 3") == :refused(:listening)
   band.run(200ms)
@@ -680,7 +659,7 @@ test "a waker whose link stalls once doesn't rush the others" {
   var band = band_playing(all_linked(2), until: 10s)
   band.add_player([0])
   band.run(5s)
-  band.put_to_sleep(2, 5s)
+  band.put_to_sleep([2], 5s)
   band.stall(2, 0, 2s)
   band.run(8s)
   expect band.gain(1).abs() < 15 * millisecond
@@ -705,7 +684,7 @@ test "however badly a player first measures the band, the band keeps its own tim
     if has_follower { band.restart(3) }
     match arrival {
       :joins => band.restart(2)
-      :wakes(nap) => band.put_to_sleep(2, Duration.from_ms(nap))
+      :wakes(nap) => band.put_to_sleep([2], Duration.from_ms(nap))
     }
 
     before = band.gain(1)
@@ -730,7 +709,7 @@ test "a waker whose link is slower than its sleep was long doesn't hold the othe
   var band = band_playing(all_linked(2), until: 10s)
   band.add_player([0])
   band.run(5s)
-  band.put_to_sleep(2, nap)
+  band.put_to_sleep([2], nap)
   band.network.congestion[(2, 0)] = delay * millisecond
   band.run(8s)
   band.network.congestion.clear()
@@ -746,7 +725,7 @@ fn expect_together_after(naps: [(Who, Nap)], latency: Latency, seed: u32) {
   band.run(10s)
   for edit player in band.players { player.is_cut_off = true }
 
-  for (who, nap) in naps { band.put_to_sleep(who, Duration.from_ms(nap)) }
+  for (who, nap) in naps { band.put_to_sleep([who], Duration.from_ms(nap)) }
 
   for edit player in band.players { player.is_cut_off = false }
 
@@ -848,7 +827,7 @@ test "when two sessions meet, company decides, and then sleep, and then the earl
     band.run(1500ms)
     band.players[who + 2].is_cut_off = true
     if pasts[who] is :slept | :left_and_slept | :slept_and_joined | :slept_joined_and_left {
-      band.put_to_sleep(who, 200ms)
+      band.put_to_sleep([who], 200ms)
     }
 
     band.players[who + 2].is_cut_off = pasts[who] is :never_joined | :slept | :left_and_slept
@@ -1019,7 +998,7 @@ test "a player who's cut off proposes nothing until it's back" {
 test "a waker whose network is slow to come back is listening, and then cut off" {
   var band = band_playing(all_linked(3), until: 10s)
   band.players[2].is_cut_off = true
-  band.put_to_sleep(2, 10m)
+  band.put_to_sleep([2], 10m)
   band.run(1s)
   band.expect_refused(2, "tempo 60", "listening")
   band.run(11s)

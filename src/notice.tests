@@ -1,16 +1,15 @@
 // How far off a change is put on links that are thin, slow or failing. Bars last half a second, and
 // times are counted from Ann's `start`.
 import clock as system_clock { FakeRandom }
-import ./band { Band, Network, ann, band_playing, bob, cat }
-import ./music { ticks_per_beat }
+import ./band { Band, Network, ann, band_playing, bob, cat, time_between }
+import ./music { Bar, Position }
 
 const no_jitter = Network { delay: 0, jitter: 0 }
 
 // How far Ann is from this barline.
-fn Band.distance_to(edit self, bar: Int) -> Duration {
+fn Band.distance_to(edit self, bar: Bar) -> Duration {
   report = @report(ann) else panic("Ann is playing")
-  ticks = (bar - report.position.bar) * ticks_per_beat - report.position.ticks
-  Duration.from_ms(ticks / report.tempo.units / 1000)
+  time_between(report, Position { bar, meter: 1, ticks: 0 })
 }
 
 // How far off the first bar is that Ann may change.
@@ -168,7 +167,6 @@ test "whoever is sent the plan, on however thin a link, it hardly holds up a cha
   var band = band_playing([[], [ann], [ann]], Network { delay: 0 }, seed, start: "start 120 1")
   band.delay(ann, cat, Duration.from_ms(delay))
   band.throttle(ann, cat, kbits, Duration.from_ms(queue))
-  band.cut(bob, cat)  // The plan would otherwise link them.
   band.run_until(4s)
   unplanned = band.players[cat].node
   band.plan_bars("tempo 100", 10_001, changes)

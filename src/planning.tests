@@ -10,14 +10,6 @@ fn Band.expect_all_show(edit self, fields: Str) {
   for who in 0..@players.size { expect "{@ask(who, "where")} ".contains(" {fields} ") }
 }
 
-// Runs until just after this time, and expects that everyone begins the bar then.
-fn Band.expect_barline(edit self, bar: Int, time: Duration) {
-  @run_until(time - 10ms)
-  @expect_all_show("bar={bar - 1}")
-  @run_until(time + 10ms)
-  @expect_all_show("bar={bar}")
-}
-
 test "changes that are planned in any order are shown, and then played at their bars" {
   var band = band_playing(all_linked(3), until: 2500ms)
   band.expect_ok(ann, "tempo 180 at 7", 7)
@@ -25,19 +17,19 @@ test "changes that are planned in any order are shown, and then played at their 
   band.expect_ok(bob, "meter 3 at 5", 5)
   band.run(100ms)
   band.expect_all_reply("plan", "changes 5:tempo=60.000 5:meter=3 7:tempo=180.000")
-  band.expect_barline(3, 4s)
+  band.expect_barline(band.everyone(), 3, 4s)
   band.expect_all_show("next_meter=4 next_tempo=120.000")
-  band.expect_barline(4, 6s)
+  band.expect_barline(band.everyone(), 4, 6s)
   band.expect_all_show("next_meter=3 next_tempo=60.000")
-  band.expect_barline(5, 8s)
+  band.expect_barline(band.everyone(), 5, 8s)
   band.expect_all_show("next_meter=3 next_tempo=60.000")
   band.expect_all_reply("plan", "changes 7:tempo=180.000")
-  band.expect_barline(6, 11s)
+  band.expect_barline(band.everyone(), 6, 11s)
   band.expect_all_show("next_meter=3 next_tempo=180.000")
-  band.expect_barline(7, 14s)
+  band.expect_barline(band.everyone(), 7, 14s)
   band.expect_all_reply("plan", "changes")
   band.expect_all_reply("plan 5", "changes 5:tempo=60.000 5:meter=3 7:tempo=180.000")
-  band.expect_barline(9, 16s)
+  band.expect_barline(band.everyone(), 9, 16s)
 }
 
 test "a plain change replaces a planned one at its barline, and leaves a later one" {
@@ -58,7 +50,7 @@ test "a bar that gives too little notice is refused, with the first that would d
   band.run_until(5500ms)
   for line in ["cancel tempo at 4", "cancel meter at 4"] { band.expect_too_soon(ann, line, 5) }
 
-  band.expect_barline(4, 6s)
+  band.expect_barline(band.everyone(), 4, 6s)
   band.expect_all_show("meter=4 tempo=90.000")
   band.expect_all_reply("plan 1", "changes 4:tempo=90.000")
 }
@@ -96,9 +88,7 @@ test "a waker shows its plan while it's listening or cut off, but can't add to i
   var band = band_playing(all_linked(3), until: 2500ms)
   band.expect_ok(cat, "meter 3 at 80", 80)
   band.players[cat].is_cut_off = true
-  band.players[cat].is_asleep = true
-  band.run(5s)
-  band.players[cat].is_asleep = false
+  band.put_to_sleep([cat], 5s)
   for reason in ["listening", "cut_off"] {
     band.run(6s)
     for line in ["tempo 90 at 1", "tempo 90 at 90", "cancel meter at 81"] {
@@ -134,7 +124,7 @@ test "a cancelled bar carries on from the one before, and revives no loser" {
   band.expect_ok(ann, "tempo 240 at 6", 6)
   band.run(100ms)
   band.expect_all_reply("plan", "changes 6:tempo=240.000 10:meter=3")
-  band.expect_barline(10, 14s)
+  band.expect_barline(band.everyone(), 10, 14s)
   band.expect_all_show("meter=3 tempo=240.000")
 }
 
@@ -163,7 +153,7 @@ test "a cancelled change doesn't come back with a lost player, a newcomer or old
   band.expect_ok(ann, "cancel tempo at 30", 30)
   band.expect_refused(cat, "cancel meter at 8", "cut_off")
   expect band.ask(cat, "plan") == "changes 8:meter=3 30:tempo=60.000"
-  band.expect_barline(8, 14s)
+  band.expect_barline(band.everyone(), 8, 14s)
   band.expect_all_show("meter=3")
   band.run_until(25s)
   band.players[cat].is_cut_off = false
@@ -173,7 +163,7 @@ test "a cancelled change doesn't come back with a lost player, a newcomer or old
   band.run_until(35s)
   band.expect_all_reply("plan 1", "changes 8:meter=3")
   band.expect_ok(bob, "tempo 60 at 30", 30)
-  band.expect_barline(30, 47s)
+  band.expect_barline(band.everyone(), 30, 47s)
   band.expect_all_show("meter=3 tempo=60.000")
 }
 
