@@ -156,12 +156,12 @@ fn Band.tell_everyone(edit self, packet: Packet) {
   }
 }
 
-// Player 0 plans a change for this many bars. To save time, all but the first are copies of its
+// Ann plans a change for this many bars. To save time, all but the first are copies of her
 // news, and test/planning.py sends the real commands.
 pub fn Band.plan_bars(edit self, change: Str, first: Int, count: Int) {
-  @expect_ok(0, "{change} at {first}", first)
+  @expect_ok(ann, "{change} at {first}", first)
   packet = wire.decode(@flights[@flights.size - 1].text) else panic("that's a packet")
-  :changes(news) = packet.message else panic("that's its news")
+  :changes(news) = packet.message else panic("that's her news")
   proposals = List.filled_by(count, i => Proposal { ..news.proposals[0], bar: first + i })
   @tell_everyone(Packet { from: 1, message: :changes(Changes { ..news, proposals }) })
 }
@@ -336,7 +336,7 @@ pub fn Band.expect_barline(edit self, players: [Int], bar: Int, time: Duration) 
 
 // Expects that everyone is playing the same tempo and meter, and is this near to the first player.
 pub fn Band.expect_together(edit self, within: Duration = 3ms) {
-  first = @report(0) else panic("player 0 isn't playing")
+  first = @report(ann) else panic("Ann isn't playing")
   for who in 1..@players.size {
     other = @report(who) else panic("player {who} isn't playing")
     expect time_between(first, other.position).abs() <= within

@@ -1,6 +1,8 @@
 import clock as system_clock { FakeRandom }
 import net { fake_sender }
-import ./band { Absence, Band, Network, all_linked, band_playing, band_waiting }
+import ./band {
+  Absence, Band, Network, all_linked, ann, band_playing, band_waiting, bob, cat, dan, eve,
+}
 import ./music { Tempo, Thousandths, ticks_per_beat }
 
 // How many microseconds a player's timeline is ahead of true time, in a `band_playing`.
@@ -21,7 +23,7 @@ test "players whose clocks drift stay together, and keep the tempo" {
   band.expect_together()
 
   // Steering adds no drift of its own. The worst clock would be out by 60 ms, or 0.12 beats.
-  position = band.report(0)?.position else panic("it's playing")
+  position = band.report(ann)?.position else panic("it's playing")
   expect position.bar == 301
   expect (position.ticks - 2 * ticks_per_beat).abs() <= ticks_per_beat * 12 / 100
 }
@@ -33,10 +35,10 @@ test "a long link is as good as a short one" {
 
 test "a newcomer falls in through any one player, and disturbs nobody" {
   var band = band_playing(all_linked(2), until: 10s)
-  band.add_player([1])
+  band.add_player([bob])
   for _ in 0..40 {
     band.run(100ms)
-    expect band.report(0) is some(report) and report.lag.abs() < 2 * millisecond
+    expect band.report(ann) is some(report) and report.lag.abs() < 2 * millisecond
   }
 
   band.expect_together()
@@ -44,19 +46,19 @@ test "a newcomer falls in through any one player, and disturbs nobody" {
 
 test "the player who started can restart, and can't start again" {
   var band = band_playing(all_linked(3), until: 10s)
-  band.restart(0)
-  expect band.command(0, "start 60 3") == :refused(:listening)
+  band.restart(ann)
+  expect band.command(ann, "start 60 3") == :refused(:listening)
   band.run(3s)
-  expect band.command(0, "start 60 3") == :refused(:already_started)
+  expect band.command(ann, "start 60 3") == :refused(:already_started)
   band.expect_together()
 }
 
 test "a player whose machine slept catches up, and doesn't hold the others back" {
-  var band = band_playing(all_linked(3), until: 10s), sleeper = each(0, 2)
+  var band = band_playing(all_linked(3), until: 10s), sleeper = each(ann, cat)
   band.put_to_sleep([sleeper], each(1s, 15s))
   for _ in 0..80 {
     band.run(1s)
-    expect band.report(1) is some(report) and report.lag.abs() < 2 * millisecond
+    expect band.report(bob) is some(report) and report.lag.abs() < 2 * millisecond
   }
 
   band.expect_together()
@@ -64,23 +66,23 @@ test "a player whose machine slept catches up, and doesn't hold the others back"
 
 test "a player who has just woken doesn't change a bar that the others played long ago" {
   var band = band_playing(all_linked(3), until: 10s)
-  band.put_to_sleep([2], 60s)
+  band.put_to_sleep([cat], 60s)
   band.run(100ms)
-  _ = band.command(2, "tempo 100")
+  _ = band.command(cat, "tempo 100")
   band.run(3s)
-  expect band.report(0) is some(report) and report.lag.abs() < 2 * millisecond
+  expect band.report(ann) is some(report) and report.lag.abs() < 2 * millisecond
 }
 
-// Player 0's slow round trips can't show that player 2's clock stood still. So once player 2 has
-// taken its time from player 1, it seems to player 0 to be a second ahead.
+// Ann's slow round trips can't show that Cat's clock stood still. So once Cat has taken her time
+// from Bob, she seems to Ann to be a second ahead.
 test "a player who slept behind a congested link doesn't rush the others" {
   var band = band_playing(all_linked(3), until: 10s)
-  band.network.congestion[(0, 2)] = 1500 * millisecond
+  band.network.congestion[(ann, cat)] = 1500 * millisecond
   band.run(2s)
-  band.put_to_sleep([2], 1s)
+  band.put_to_sleep([cat], 1s)
   for _ in 0..20 {
     band.run(1s)
-    expect band.report(1) is some(report) and report.lag.abs() < 2 * millisecond
+    expect band.report(bob) is some(report) and report.lag.abs() < 2 * millisecond
   }
 
   band.network.congestion.clear()
@@ -90,26 +92,27 @@ test "a player who slept behind a congested link doesn't rush the others" {
 
 test "a newcomer with one lopsided link doesn't rush the others" {
   var band = band_playing(all_linked(2), until: 10s)
-  band.network.congestion[each((2, 0), (0, 2))] = each(100, 400, 1500) * millisecond
-  band.add_player([0, 1])
+  band.network.congestion[each((cat, ann), (ann, cat))] = each(100, 400, 1500) * millisecond
+  band.add_player([ann, bob])
   band.run(60s)
 
   // The bad link's pull stretches each of the two good ones by 10 ms. The rest is drift and jitter.
-  expect band.gain(0).abs() < 30 * millisecond
+  expect band.gain(ann).abs() < 30 * millisecond
   band.expect_together(within: 30ms)
 }
 
 test "of two starts, the earlier wins" {
-  var band = band_waiting(all_linked(2)), first = each(0, 1)
-  band.players[1].is_cut_off = true
-  expect band.command(first, "start 100 3") == :accepted(1)
+  var band = band_waiting(all_linked(2))
+  (earlier, later) = each((ann, bob), (bob, ann))
+  band.players[bob].is_cut_off = true
+  expect band.command(earlier, "start 100 3") == :accepted(1)
   band.run(each(2ms, 5s))
-  expect band.command(1 - first, "start 140 7") == :accepted(1)
+  expect band.command(later, "start 140 7") == :accepted(1)
   band.run(5s)
-  band.players[1].is_cut_off = false
+  band.players[bob].is_cut_off = false
   band.run(60s)
   band.expect_together()
-  expect band.report(0)?.tempo == 100
+  expect band.report(ann)?.tempo == 100
 }
 
 // Runs the band, and expects that these players keep this tempo and meter, and stay in step.
@@ -124,81 +127,80 @@ fn Band.expect_undisturbed(edit self, players: [Int], tempo: Tempo, meter: Int, 
   }
 }
 
-// Player 2 is frozen while the others restart, and comes back 12 seconds into their new session.
+// Cat is frozen while the others restart, and comes back 12 seconds into their new session.
 fn band_with_thawed_player() -> Band {
   var band = band_playing(all_linked(3), start: "start 200 3", until: 20s)
-  band.players[2].is_frozen = true
-  for who in 0..2 { band.restart(who) }
+  band.players[cat].is_frozen = true
+  for who in [ann, bob] { band.restart(who) }
 
   band.run(2500ms)
-  expect band.command(0, "start 100 4") == :accepted(1)
+  expect band.command(ann, "start 100 4") == :accepted(1)
   band.run(12s)
-  band.thaw(2)
+  band.thaw(cat)
   band
 }
 
 test "a player who was frozen through a restart falls in with the new session" {
   var band = band_with_thawed_player()
-  band.expect_undisturbed([0, 1], 100, 4, 5s)
-  expect band.report(2) is some(report) and report.tempo == 100 and report.pace == 75
-  band.expect_undisturbed([0, 1], 100, 4, 15s)
+  band.expect_undisturbed([ann, bob], 100, 4, 5s)
+  expect band.report(cat) is some(report) and report.tempo == 100 and report.pace == 75
+  band.expect_undisturbed([ann, bob], 100, 4, 15s)
 }
 
 test "the loser of two sessions, who's far ahead, doesn't put off a change" {
   var band = band_with_thawed_player()
   band.run(20s)
-  expect band.report(2) is some(report) and report.lag < -60 * second
-  expect band.command(each(0, 2), "tempo 104") == :accepted(15)
+  expect band.report(cat) is some(report) and report.lag < -60 * second
+  expect band.command(each(ann, cat), "tempo 104") == :accepted(15)
   band.run(2s)
-  for who in 0..3 { expect band.report(who)?.tempo == 104 }
+  for who in band.everyone() { expect band.report(who)?.tempo == 104 }
 }
 
 test "a later start on a slow calendar gives way to the band" {
   var band = band_playing(all_linked(2), until: 10s)
-  band.add_player([0])
-  band.players[2].calendar_error = -1h
-  band.players[2].is_cut_off = true
+  band.add_player([ann])
+  band.players[cat].calendar_error = -1h
+  band.players[cat].is_cut_off = true
   band.run(3s)
-  expect band.command(2, "start 90 3") == :accepted(1)
-  band.players[2].is_cut_off = false
-  band.expect_undisturbed([0, 1], 120, 4, 5s)
+  expect band.command(cat, "start 90 3") == :accepted(1)
+  band.players[cat].is_cut_off = false
+  band.expect_undisturbed([ann, bob], 120, 4, 5s)
   band.make_up_lags()
   band.expect_together()
-  expect band.report(2) is some(report) and report.tempo == 120 and report.position.meter == 4
+  expect band.report(cat) is some(report) and report.tempo == 120 and report.position.meter == 4
 }
 
 test "a sleeper's old session gives way to one that began while it slept" {
-  others = each(1, 2)
-  var band = band_playing(all_linked(others + 1), until: 10s)
-  band.run(60s)
-  band.fall_asleep([others])
-  for who in 0..others { band.restart(who) }
+  sleeper = each(bob, cat)
+  var band = band_playing(all_linked(sleeper + 1), until: 70s)
+  band.fall_asleep([sleeper])
+  for who in ann..sleeper { band.restart(who) }
 
   band.run(3s)
-  expect band.command(0, "start 90 3") == :accepted(1)
+  expect band.command(ann, "start 90 3") == :accepted(1)
   band.run(30s)
-  band.wake([others])
-  band.expect_undisturbed([0], 90, 3, 5s)
-  expect band.report(others) is some(report) and report.tempo == 90 and report.pace == 67.5
+  band.wake([sleeper])
+  band.expect_undisturbed([ann], 90, 3, 5s)
+  expect band.report(sleeper) is some(report) and report.tempo == 90 and report.pace == 67.5
   band.make_up_lags()
   band.expect_together()
-  expect band.report(0)?.tempo == 90
+  expect band.report(ann)?.tempo == 90
 }
 
 test "a lone founder who has slept gives way to a later start, and loses its plan" {
   var band = band_playing(all_linked(1))
-  band.expect_ok(0, "tempo 90 at 100", 100)
+  band.expect_ok(ann, "tempo 90 at 100", 100)
   band.run_until(3s)
-  band.put_to_sleep([0], 3s)
-  band.add_player([0])
-  band.cut(0, 1)
+  band.put_to_sleep([ann], 3s)
+  band.add_player([ann])
+  band.cut(ann, bob)
   band.run_until(35s)
-  band.expect_ok(1, "start 60 3", 1)
+  band.expect_ok(bob, "start 60 3", 1)
   band.network.cuts.clear()
   band.run_until(40s)
-  expect band.report(1) is some(report) and report.tempo == 60 and report.lag.abs() <= 50_000
-  expect band.ask(0, "where").contains(" tempo=60.000 pace=45.000 ")
-  expect band.ask(0, "plan") == "changes"
+  expect band.report(bob) is some(report) and report.tempo == 60 and report.lag.abs() <= 50_000
+  expect band.ask(ann, "where").contains(" tempo=60.000 pace=45.000 ")
+  expect band.ask(ann, "plan") == "changes"
 }
 
 test "of two groups that meet, or two players who haven't slept, the earlier start wins" {
@@ -207,53 +209,53 @@ test "of two groups that meet, or two players who haven't slept, the earlier sta
   for i in 0..size { band.add_player(List.filled(i, size)) }
 
   band.run(3s)
-  expect band.command(0, "start 100 4") == :accepted(1)
+  expect band.command(ann, "start 100 4") == :accepted(1)
   band.run(1s)
   expect band.command(size, "start 140 3") == :accepted(1)
   band.run(5s)
   band.players[size].greets.push(size - 1)
-  band.expect_undisturbed([0, size - 1], 100, 4, 40s)
-  band.expect_undisturbed([0, size - 1, size, 2 * size - 1], 100, 4, 20s)
+  band.expect_undisturbed([ann, size - 1], 100, 4, 40s)
+  band.expect_undisturbed([ann, size - 1, size, 2 * size - 1], 100, 4, 20s)
   band.expect_together()
 }
 
 test "of two starts at one instant, just one wins, and only its changes are played" {
   var band = band_waiting(all_linked(2))
-  band.players[1].is_cut_off = true
-  for who in 0..2 {
+  band.players[bob].is_cut_off = true
+  for who in [ann, bob] {
     expect band.command(who, "start 120 4") == :accepted(1)
     expect band.command(who, "tempo {100 + who}") == :accepted(2)
   }
 
   band.run(5s)
-  band.players[1].is_cut_off = false
+  band.players[bob].is_cut_off = false
   band.run(15s)
   band.expect_together()
-  expect band.report(0)?.tempo.units == 1000 * (100 + 1 - highest_id(band))
+  expect band.report(ann)?.tempo.units == 1000 * (100 + 1 - highest_id(band))
 }
 
 test "a change reaches the far end of a chain before its barline" {
   var band = band_playing(all_linked(2), until: 10s)
-  for last in 1..4 { band.add_player([last]) }
+  for last in [bob, cat, dan] { band.add_player([last]) }
 
   band.run(4500ms)
-  expect band.command(4, "tempo 90") == :accepted(9)
-  expect band.command(0, "meter 5") == :accepted(9)
+  expect band.command(eve, "tempo 90") == :accepted(9)
+  expect band.command(ann, "meter 5") == :accepted(9)
   for _ in 0..50 {
     band.run(100ms)
     band.expect_together()
   }
 
-  expect band.report(0)?.tempo == 90 and band.report(4)?.position.meter == 5
+  expect band.report(ann)?.tempo == 90 and band.report(eve)?.position.meter == 5
 }
 
 test "players who propose at once all play the same winner" (seed: u32) {
   var band = band_playing(all_linked(3), Network { repeats: 0.3 }, seed, until: 10s)
-  for who in 0..3 { expect band.command(who, "tempo {90 + who}") == :accepted(7) }
+  for who in band.everyone() { expect band.command(who, "tempo {90 + who}") == :accepted(7) }
 
   band.run(3s)
   band.expect_together()
-  expect band.report(0)?.tempo == Tempo.of(Thousandths.units(1000 * (90 + highest_id(band))))
+  expect band.report(ann)?.tempo == Tempo.of(Thousandths.units(1000 * (90 + highest_id(band))))
 }
 
 fn highest_id(band: Band) -> Int {
@@ -262,32 +264,32 @@ fn highest_id(band: Band) -> Int {
 
 test "a slow link makes for more notice" {
   var band = band_playing(all_linked(2), Network { delay: 600 * millisecond }, until: 10s)
-  expect band.command(0, "tempo 90") == :accepted(8)
+  expect band.command(ann, "tempo 90") == :accepted(8)
 }
 
 test "a player who misses a change hears of it later, and falls back into step" {
   var band = band_playing(all_linked(3), until: 10s)
-  band.players[2].is_cut_off = true
-  expect band.command(each(0, 2), each("tempo 80", "tempo 160", "meter 3", "meter 5"))
+  band.players[cat].is_cut_off = true
+  expect band.command(each(ann, cat), each("tempo 80", "tempo 160", "meter 3", "meter 5"))
     == :accepted(7)
   band.run(15s)
-  band.players[2].is_cut_off = false
+  band.players[cat].is_cut_off = false
   band.run(50s)
   band.expect_together()
-  expect band.report(0) is some(report) and (report.tempo, report.position.meter) != (120, 4)
+  expect band.report(ann) is some(report) and (report.tempo, report.position.meter) != (120, 4)
 }
 
 test "a newcomer stays silent until it has a long history, even if bursts are cut short" {
   var band = band_playing(all_linked(1), Network { loss: 0.2, max_burst: 8 }, start: "start 1000 1")
   for i in 0..400 {
-    expect band.command(0, "tempo {600 + i}") is :accepted(_)
+    expect band.command(ann, "tempo {600 + i}") is :accepted(_)
     band.run(100ms)
   }
 
-  band.add_player([0])
+  band.add_player([ann])
   for _ in 0..300 {
     band.run(100ms)
-    if band.report(1) is not none { band.expect_together() }
+    if band.report(bob) is not none { band.expect_together() }
   }
 
   band.expect_together()
@@ -295,30 +297,30 @@ test "a newcomer stays silent until it has a long history, even if bursts are cu
 
 test "a newcomer who alone heard a departed player's change passes it on, and still joins" {
   var band = band_playing(all_linked(2), until: 10s)
-  band.players[1].is_cut_off = true
-  expect band.command(0, "tempo 110") == :accepted(7)
-  band.add_player([0, 1])
-  while (band.players[2].node.joining?.ballot.digest else 0) == 0 { band.run(2ms) }
+  band.players[bob].is_cut_off = true
+  expect band.command(ann, "tempo 110") == :accepted(7)
+  band.add_player([ann, bob])
+  while (band.players[cat].node.joining?.ballot.digest else 0) == 0 { band.run(2ms) }
 
-  band.players[0].is_cut_off = true
-  band.players[1].is_cut_off = false
+  band.players[ann].is_cut_off = true
+  band.players[bob].is_cut_off = false
   band.run(10s)
-  expect band.report(1)?.tempo == 110 and band.report(2)?.tempo == 110
+  expect band.report(bob)?.tempo == 110 and band.report(cat)?.tempo == 110
 }
 
 test "a peer may start once the session that it was joining has gone" {
   var band = band_playing(all_linked(1), until: 10s)
-  band.add_player([0])
-  while band.command(1, "where") != :waiting(1) { band.run(2ms) }
+  band.add_player([ann])
+  while band.command(bob, "where") != :waiting(1) { band.run(2ms) }
 
-  band.players[0].is_cut_off = true
+  band.players[ann].is_cut_off = true
   band.run(3s)
-  expect band.command(1, "start 90 4") == :refused(:already_started)
+  expect band.command(bob, "start 90 4") == :refused(:already_started)
   band.run(8s)
-  expect band.command(1, "start 90 4") == :accepted(1)
+  expect band.command(bob, "start 90 4") == :accepted(1)
 }
 
-type Who = Int where 0 <= it < 4
+type Who = Int where ann <= it <= dan
 type UsualTempo = Int where 60 <= it <= 180
 type UsualMeter = Int where 2 <= it <= 7
 type NearBar = Int where 3 <= it <= 8
@@ -369,18 +371,18 @@ test "whatever happens on a bad network, everyone ends up on one timeline" (
   set_time_limit(120s)
   var band =
     band_waiting(all_linked(4), Network { jitter: 30 * millisecond, loss: 0.3, repeats: 0.2 }, seed)
-  band.act_out(:start(0, 120, 4))
+  band.act_out(:start(ann, 120, 4))
   for event in events { band.act_out(event) }
 
   for edit player in band.players { player.is_cut_off = false }
 
   // Their positions can only be compared without latencies.
-  for who in 0..4 { expect band.command(who, "latency 0") == :latency(0) }
+  for who in band.everyone() { expect band.command(who, "latency 0") == :latency(0) }
 
   band.run(15s)
 
   // This is refused, unless everyone who was playing has restarted.
-  band.act_out(:start(0, 120, 4))
+  band.act_out(:start(ann, 120, 4))
   band.run(10s)
   sessions = band.players.map(player => player.node.session else panic("somebody isn't playing"))
   expect sessions.all(session => session.id == sessions[0].id)
@@ -428,7 +430,7 @@ test "a peer doesn't link to itself, or to more than its quota" {
 }
 
 type Spell = Int where 100 <= it <= 4000  // milliseconds
-type Steady = Int where 0 <= it <= 1
+type AnnOrBob = Int where ann <= it <= bob
 
 type Mishap =
   | sleep(Spell)
@@ -436,26 +438,26 @@ type Mishap =
   | start
   | cut_off
   | reconnect
-  | congest(Steady, Spell)
+  | congest(AnnOrBob, Spell)
   | clear
   | pause(Spell)
 
-// Players 0 and 1 keep playing on a good link, while these things happen to player 2. A congested
-// link hides half of its delay from the clocks' estimates, so it may shift them by that much, but
-// that mustn't build up.
+// Ann and Bob keep playing on a good link, while these things happen to Cat. A congested link hides
+// half of its delay from the clocks' estimates, so it may shift them by that much, but that mustn't
+// build up.
 fn expect_steady(mishaps: [Mishap], seed: u32) {
   var band = band_playing(all_linked(2), Network { repeats: 0.2 }, seed, until: 10s)
   var worst_delay = 0
-  band.add_player([0, 1])
+  band.add_player([ann, bob])
   for mishap in mishaps {
     match mishap {
-      :sleep(spell) => band.put_to_sleep([2], Duration.from_ms(spell))
-      :restart => band.restart(2)
-      :start => _ = band.command(2, "start 200 3")
-      :cut_off => band.players[2].is_cut_off = true
-      :reconnect => band.players[2].is_cut_off = false
+      :sleep(spell) => band.put_to_sleep([cat], Duration.from_ms(spell))
+      :restart => band.restart(cat)
+      :start => _ = band.command(cat, "start 200 3")
+      :cut_off => band.players[cat].is_cut_off = true
+      :reconnect => band.players[cat].is_cut_off = false
       :congest(other, spell) => {
-        band.network.congestion = Map.of_pairs([((other, 2), spell * millisecond)])
+        band.network.congestion = Map.of_pairs([((other, cat), spell * millisecond)])
         worst_delay = max(worst_delay, spell * millisecond)
       }
       :clear => band.network.congestion.clear()
@@ -463,7 +465,7 @@ fn expect_steady(mishaps: [Mishap], seed: u32) {
     }
 
     band.run(1s)
-    for who in 0..2 {
+    for who in [ann, bob] {
       expect band.report(who)?.tempo == 120
       expect band.gain(who).abs() < 15 * millisecond + worst_delay / 2  // 15 for drift and jitter
     }
@@ -484,7 +486,7 @@ test "whatever happens to one player, the others keep their own time" (
 test "a sleeper whose link is lopsided doesn't rush the others" {
   lead_up: List<Mishap> = [
     :pause(3100),
-    :congest(0, 1783),
+    :congest(ann, 1783),
     :reconnect,
     :restart,
     :restart,
@@ -495,7 +497,7 @@ test "a sleeper whose link is lopsided doesn't rush the others" {
 
 test "restarts beside a lopsided link don't add up to much" {
   expect_steady(
-    [Mishap.congest(0, 252), :restart, :restart, :sleep(100), :pause(106)]
+    [Mishap.congest(ann, 252), :restart, :restart, :sleep(100), :pause(106)]
       + List.filled(6, Mishap.restart),
     0,
   )
@@ -503,44 +505,44 @@ test "restarts beside a lopsided link don't add up to much" {
 
 test "a newcomer whose only link was lopsided gives way once it evens out" {
   var band = band_playing(all_linked(2), until: 10s)
-  band.network.congestion[each((2, 0), (0, 2))] = 400 * millisecond
-  band.add_player([0])
+  band.network.congestion[each((cat, ann), (ann, cat))] = 400 * millisecond
+  band.add_player([ann])
   band.run(20s)
-  expect band.gain(1).abs() < 5 * millisecond
+  expect band.gain(bob).abs() < 5 * millisecond
   band.network.congestion.clear()
   band.run(40s)
-  expect band.gain(1).abs() < 15 * millisecond
+  expect band.gain(bob).abs() < 15 * millisecond
   band.expect_together()
 }
 
 type Nap = Int where 110 <= it <= 30_000  // milliseconds
 type Outage = Int where 0 <= it <= 5000   // milliseconds
-type Latency = Int where 0 <= it <= 150   // milliseconds
+type Delay = Int where 0 <= it <= 150     // milliseconds
 
-// Player 2 is linked only to player 1, who may still be catching up from a sleep of its own. Its
-// network is out for `outage` milliseconds more, and its sequencer proposes changes from the moment
-// that it wakes, or if it takes no nap, from three seconds after it's cut off.
-fn expect_heard_in_time(nap: Nap?, neighbor_nap: Nap?, outage: Int, latency: Latency, seed: u32) {
-  var band = band_playing(all_linked(2), Network { delay: latency * millisecond }, seed, until: 10s)
-  band.add_player([1])
+// Cat is linked only to Bob, who may still be catching up from a sleep of his own. Her network is
+// out for `outage` milliseconds more, and her sequencer proposes changes from the moment that she
+// wakes, or if she takes no nap, from three seconds after she's cut off.
+fn expect_heard_in_time(nap: Nap?, neighbor_nap: Nap?, outage: Int, delay: Delay, seed: u32) {
+  var band = band_playing(all_linked(2), Network { delay: delay * millisecond }, seed, until: 10s)
+  band.add_player([bob])
   band.run(5s)
-  band.set_absent(2, if nap is none { :cut_off } else { :asleep }, true)
+  band.set_absent(cat, if nap is none { :cut_off } else { :asleep }, true)
   if neighbor_nap is some(spell) {
-    band.put_to_sleep([1], Duration.from_ms(spell))
+    band.put_to_sleep([bob], Duration.from_ms(spell))
     band.run(3s)
   }
 
   if nap is some(spell) {
-    band.put_to_sleep([2], Duration.from_ms(spell))
+    band.put_to_sleep([cat], Duration.from_ms(spell))
   } else {
-    band.run(3s + Duration.from_ms(latency + 10))  // Its last answer was still on the way.
+    band.run(3s + Duration.from_ms(delay + 10))  // Her last answer was still on the way.
   }
 
   for tenth in 0..outage / 100 + 30 {
-    band.players[2].is_cut_off = 100 * tenth < outage
-    if band.command(2, "tempo {90 + tenth}") is :accepted(bar) {
+    band.players[cat].is_cut_off = 100 * tenth < outage
+    if band.command(cat, "tempo {90 + tenth}") is :accepted(bar) {
       band.run(500ms)
-      playing = band.players[0].node.session else panic("player 0 is playing")
+      playing = band.players[ann].node.session else panic("Ann is playing")
       expect playing.score.changes.last()?.bar == bar and playing.report().position.bar < bar
       return
     }
@@ -555,11 +557,11 @@ test "however soon a waker proposes, everyone hears before the barline" (
   nap: Nap,
   neighbor_nap: Nap?,
   outage: Outage,
-  latency: Latency,
+  delay: Delay,
   seed: u32,
 ) with Random = FakeRandom.new() {
   set_time_limit(120s)
-  expect_heard_in_time(nap, neighbor_nap, outage, latency, seed)
+  expect_heard_in_time(nap, neighbor_nap, outage, delay, seed)
 }
 
 type LongOutage = Int where 0 <= it <= 20_000  // milliseconds
@@ -569,65 +571,65 @@ test "however a player has lost touch, everyone hears of its next change before 
   nap: Nap?,
   neighbor_nap: Nap?,
   outage: LongOutage,
-  latency: Latency,
+  delay: Delay,
   seed: u32,
 ) with Random = FakeRandom.new() {
   set_time_limit(120s)
-  expect_heard_in_time(nap, neighbor_nap, outage, latency, seed)
+  expect_heard_in_time(nap, neighbor_nap, outage, delay, seed)
 }
 
-// Player 2 has forgotten its link, so it's together before it has measured the new one.
+// Cat has forgotten her link, so she's together before she has measured the new one.
 test "a waker whose only neighbor is still catching up goes by that neighbor's timeline" {
-  expect_heard_in_time(6502, 6498, outage: each(9601, 15_000), latency: 32, seed: 0)
+  expect_heard_in_time(6502, 6498, outage: each(9601, 15_000), delay: 32, seed: 0)
 }
 
 test "a waker whose neighbors have gone may propose again a minute after it woke" {
   var band = band_playing(all_linked(2), until: 10s)
-  band.players[0].is_cut_off = true
-  band.put_to_sleep([1], 5s)
+  band.players[ann].is_cut_off = true
+  band.put_to_sleep([bob], 5s)
   band.run(9s)
-  expect band.command(1, "tempo 90") == :refused(:listening)
+  expect band.command(bob, "tempo 90") == :refused(:listening)
   band.run(1s)
-  expect band.command(1, "tempo 90") == :refused(:cut_off)
+  expect band.command(bob, "tempo 90") == :refused(:cut_off)
   band.run(49900ms)
-  expect band.command(1, "tempo 90") == :refused(:cut_off)
+  expect band.command(bob, "tempo 90") == :refused(:cut_off)
   band.run(200ms)
-  expect band.command(1, "tempo 90") is :accepted(_)
+  expect band.command(bob, "tempo 90") is :accepted(_)
 }
 
 test "a newcomer that's waiting for a neighbor's first answer doesn't start a rival session" {
   var band = band_playing(all_linked(1), Network { delay: 400 * millisecond }, until: 10s)
-  band.add_player([0])
+  band.add_player([ann])
   band.run(2100ms)
-  expect band.players[1].node.links.size == 1
-  expect band.command(1, "start 90 3") == :refused(:listening)
+  expect band.players[bob].node.links.size == 1
+  expect band.command(bob, "start 90 3") == :refused(:listening)
 }
 
-type SlowLatency = Int where 0 <= it <= 700  // milliseconds
-type Loss = Int where 0 <= it <= 30          // percent
+type SlowDelay = Int where 0 <= it <= 700  // milliseconds
+type Loss = Int where 0 <= it <= 30        // percent
 
-// Player 1's sequencer keeps trying to start the music, once there's any sign of player 0. Player 1
-// has either just been launched, or slept through player 0's start.
+// Bob's sequencer keeps trying to start the music, once there's any sign of Ann. Bob has either
+// just been launched, or slept through Ann's start.
 test "nobody who has heard from a playing neighbor starts a rival session" (
   has_slept: Bool,
-  latency: SlowLatency,
+  delay: SlowDelay,
   loss: Loss,
   seed: u32,
 ) with Random = FakeRandom.new() {
   var band = band_waiting(
     all_linked(if has_slept { 2 } else { 1 }),
-    Network { delay: latency * millisecond },
+    Network { delay: delay * millisecond },
     seed,
   )
   band.run(3s)
-  if has_slept { band.fall_asleep([1]) }
-  expect band.command(0, "start 120 4") == :accepted(1)
+  if has_slept { band.fall_asleep([bob]) }
+  expect band.command(ann, "start 120 4") == :accepted(1)
   band.run(5s)
-  if has_slept { band.wake([1]) } else { band.add_player([0]) }
+  if has_slept { band.wake([bob]) } else { band.add_player([ann]) }
   band.network.loss = F64(loss) / 100.0
   for _ in 0..300 {
-    if not band.players[1].node.links.is_empty() {
-      expect band.command(1, "start 90 3") is :refused(:listening | :already_started)
+    if not band.players[bob].node.links.is_empty() {
+      expect band.command(bob, "start 90 3") is :refused(:listening | :already_started)
     }
 
     band.run(100ms)
@@ -638,38 +640,38 @@ test "nobody who has heard from a playing neighbor starts a rival session" (
 
 test "a peer that slept alone listens again before it starts" {
   var band = band_waiting(all_linked(1))
-  band.put_to_sleep([0], 5s)
+  band.put_to_sleep([ann], 5s)
   band.run(1900ms)
-  expect band.command(0, "start 90 3") == :refused(:listening)
+  expect band.command(ann, "start 90 3") == :refused(:listening)
   band.run(200ms)
-  expect band.command(0, "start 90 3") == :accepted(1)
+  expect band.command(ann, "start 90 3") == :accepted(1)
 }
 
 test "a neighbor that never answers holds up a start for ten seconds at most" {
   var band = band_waiting(all_linked(1))
-  band.network.congestion[(0, 1)] = 60 * second
-  band.add_player([0])
+  band.network.congestion[(ann, bob)] = 60 * second
+  band.add_player([ann])
   band.run(9s)
-  expect band.command(0, "start 90 3") == :refused(:listening)
+  expect band.command(ann, "start 90 3") == :refused(:listening)
   band.run(2s)
-  expect band.command(0, "start 90 3") == :accepted(1)
+  expect band.command(ann, "start 90 3") == :accepted(1)
 }
 
 test "a waker whose link stalls once doesn't rush the others" {
   var band = band_playing(all_linked(2), until: 10s)
-  band.add_player([0])
+  band.add_player([ann])
   band.run(5s)
-  band.put_to_sleep([2], 5s)
-  band.stall(2, 0, 2s)
+  band.put_to_sleep([cat], 5s)
+  band.stall(cat, ann, 2s)
   band.run(8s)
-  expect band.gain(1).abs() < 15 * millisecond
+  expect band.gain(bob).abs() < 15 * millisecond
 }
 
 type Arrival = joins | wakes(Nap)
 type Trouble = stall(Spell) | congestion(Spell)
 
-// Player 2 comes in again and again, each time over a link that's in trouble in one direction, and
-// player 3 may join through it meanwhile.
+// Cat comes in again and again, each time over a link that's in trouble in one direction, and Dan
+// may join through it meanwhile.
 test "however badly a player first measures the band, the band keeps its own time" (
   entrances: [(Arrival, Trouble, Bool); 3],
   has_follower: Bool,
@@ -677,18 +679,18 @@ test "however badly a player first measures the band, the band keeps its own tim
 ) with Random = FakeRandom.new() {
   set_time_limit(120s)
   var band = band_playing(all_linked(2), seed: seed, until: 10s)
-  band.add_player([0])
-  if has_follower { band.add_player([2]) }
+  band.add_player([ann])
+  if has_follower { band.add_player([cat]) }
   band.run(5s)
   for (arrival, trouble, is_outward) in entrances {
-    if has_follower { band.restart(3) }
+    if has_follower { band.restart(dan) }
     match arrival {
-      :joins => band.restart(2)
-      :wakes(nap) => band.put_to_sleep([2], Duration.from_ms(nap))
+      :joins => band.restart(cat)
+      :wakes(nap) => band.put_to_sleep([cat], Duration.from_ms(nap))
     }
 
-    before = band.gain(1)
-    (from, to) = if is_outward { (2, 0) } else { (0, 2) }
+    before = band.gain(bob)
+    (from, to) = if is_outward { (cat, ann) } else { (ann, cat) }
     match trouble {
       :stall(spell) => band.stall(from, to, Duration.from_ms(spell))
       :congestion(spell) => band.network.congestion[(from, to)] = spell * millisecond
@@ -697,7 +699,7 @@ test "however badly a player first measures the band, the band keeps its own tim
     band.run(8s)
     band.network.congestion.clear()
     band.run(8s)
-    expect (band.gain(1) - before).abs() < 15 * millisecond  // for drift and jitter
+    expect (band.gain(bob) - before).abs() < 15 * millisecond  // for drift and jitter
   }
 
   band.make_up_lags()
@@ -707,20 +709,20 @@ test "however badly a player first measures the band, the band keeps its own tim
 test "a waker whose link is slower than its sleep was long doesn't hold the others back" {
   (nap, delay) = each((150ms, 700), (300ms, 3999), (1s, 2500), (2s, 3999))
   var band = band_playing(all_linked(2), until: 10s)
-  band.add_player([0])
+  band.add_player([ann])
   band.run(5s)
-  band.put_to_sleep([2], nap)
-  band.network.congestion[(2, 0)] = delay * millisecond
+  band.put_to_sleep([cat], nap)
+  band.network.congestion[(cat, ann)] = delay * millisecond
   band.run(8s)
   band.network.congestion.clear()
   band.run(8s)
-  expect band.gain(1).abs() < 15 * millisecond
+  expect band.gain(bob).abs() < 15 * millisecond
 }
 
 // Four players in a chain are cut off from each other while they take these naps.
-fn expect_together_after(naps: [(Who, Nap)], latency: Latency, seed: u32) {
-  var band = band_playing(all_linked(1), Network { delay: latency * millisecond }, seed, until: 10s)
-  for last in 0..3 { band.add_player([last]) }
+fn expect_together_after(naps: [(Who, Nap)], delay: Delay, seed: u32) {
+  var band = band_playing(all_linked(1), Network { delay: delay * millisecond }, seed, until: 10s)
+  for last in [ann, bob, cat] { band.add_player([last]) }
 
   band.run(10s)
   for edit player in band.players { player.is_cut_off = true }
@@ -736,23 +738,27 @@ fn expect_together_after(naps: [(Who, Nap)], latency: Latency, seed: u32) {
 
 test "players who have all slept, each for its own time, end up together" (
   naps: [(Who, Nap); 6],
-  latency: Latency,
+  delay: Delay,
   seed: u32,
 ) with Random = FakeRandom.new() {
   set_time_limit(120s)
-  expect_together_after(naps, latency, seed)
+  expect_together_after(naps, delay, seed)
 }
 
 test "the middle of a chain doesn't go to and fro between two ends that are surer" {
-  expect_together_after([(1, 110), (2, 110), (3, 4938), (2, 110), (1, 110), (0, 5020)], 11, 0)
+  expect_together_after(
+    [(bob, 110), (cat, 110), (dan, 4938), (cat, 110), (bob, 110), (ann, 5020)],
+    delay: 11,
+    seed: 0,
+  )
 }
 
 fn Band.session_of(self, who: Int) -> SessionId? { @players[who].node.session?.id }
 
 type Skew = Int where -3600 <= it <= 3600  // seconds
 
-// Player 2 goes away, at any point in a round, while the others restart and begin afresh. It may
-// start a session of its own meanwhile, and a newcomer who names them all may join as it returns.
+// Cat goes away, at any point in a round, while the others restart and begin afresh. She may start
+// a session of her own meanwhile, and a newcomer who names them all may join as she returns.
 data Straying {
   absence: Absence,
   leaves: Spell,
@@ -761,39 +767,39 @@ data Straying {
   has_newcomer: Bool = false,
 }
 
-fn expect_no_takeover(straying: Straying, latency: Latency, seed: u32) {
+fn expect_no_takeover(straying: Straying, delay: Delay, seed: u32) {
   Straying { absence, leaves, stays_away, own_start, has_newcomer } = straying
-  var band = band_playing(all_linked(3), Network { delay: latency * millisecond }, seed, until: 10s)
+  var band = band_playing(all_linked(3), Network { delay: delay * millisecond }, seed, until: 10s)
   band.run(Duration.from_ms(leaves))
-  band.set_absent(2, absence, true)
-  band.run(200ms)  // Its last datagrams arrive, which would keep a restarted peer listening.
-  for who in 0..2 { band.restart(who) }
+  band.set_absent(cat, absence, true)
+  band.run(200ms)  // Her last datagrams arrive, which would keep a restarted peer listening.
+  for who in [ann, bob] { band.restart(who) }
 
   band.run(2100ms)
-  expect band.command(0, "start 100 3") == :accepted(1)
+  expect band.command(ann, "start 100 3") == :accepted(1)
   band.run(1500ms + Duration.from_ms(stays_away))
-  ours = band.session_of(0)
+  ours = band.session_of(ann)
   if own_start is some(skew) and absence is :cut_off {
-    band.restart(2)
-    band.players[2].calendar_error = Duration.from_seconds(skew)
-    band.players[2].is_cut_off = true
+    band.restart(cat)
+    band.players[cat].calendar_error = Duration.from_seconds(skew)
+    band.players[cat].is_cut_off = true
     band.run(2100ms)
-    expect band.command(2, "start 90 5") == :accepted(1)
+    expect band.command(cat, "start 90 5") == :accepted(1)
   }
 
-  band.set_absent(2, absence, false)
-  if has_newcomer { band.add_player([0, 1, 2]) }
-  band.expect_undisturbed([0, 1], 100, 3, 8s)
-  for who in 0..band.players.size { expect band.session_of(who) == ours }
+  band.set_absent(cat, absence, false)
+  if has_newcomer { band.add_player([ann, bob, cat]) }
+  band.expect_undisturbed([ann, bob], 100, 3, 8s)
+  for who in band.everyone() { expect band.session_of(who) == ours }
 }
 
 test "however one player strays, those who are together keep their session" (
   straying: Straying,
-  latency: Latency,
+  delay: Delay,
   seed: u32,
 ) with Random = FakeRandom.new() {
   set_time_limit(120s)
-  expect_no_takeover(straying, latency, seed)
+  expect_no_takeover(straying, delay, seed)
 }
 
 test "an answer that waited through a freeze doesn't count as company" {
@@ -801,7 +807,7 @@ test "an answer that waited through a freeze doesn't count as company" {
 }
 
 // What has happened to a player since its start.
-table Past              | is_together: Bool | has_slept: Bool {
+table Past              | is_together: Bool | is_sleeper: Bool {
   never_joined          | false             | false
   joined                | true              | false
   left                  | false             | false
@@ -811,18 +817,18 @@ table Past              | is_together: Bool | has_slept: Bool {
   slept_joined_and_left | false             | false
 }
 
-// Players 0 and 1 meet. Each has a partner, player 2 or 3, who's cut off unless its past says so.
+// Ann and Bob meet. Each has a partner, Cat or Dan, who's cut off unless its past says so.
 test "when two sessions meet, company decides, and then sleep, and then the earlier start" {
   pasts = [each(Past.all), each(Past.all)]
   var band = band_waiting(all_linked(1))
   band.add_player([])
-  for who in 0..2 {
+  for who in [ann, bob] {
     band.add_player([who])
     band.players[who + 2].is_cut_off = pasts[who] is not :left_and_slept
   }
 
   band.run(2100ms)
-  for who in 0..2 {
+  for who in [ann, bob] {
     expect band.command(who, "start {100 + who} 4") == :accepted(1)
     band.run(1500ms)
     band.players[who + 2].is_cut_off = true
@@ -834,20 +840,20 @@ test "when two sessions meet, company decides, and then sleep, and then the earl
   }
 
   band.run(2s)
-  for who in 0..2 {
+  for who in [ann, bob] {
     band.players[who + 2].is_cut_off = not pasts[who].is_together
   }
 
   band.run(3s)
-  band.players[1].greets.push(0)
+  band.players[bob].greets.push(ann)
   band.run(4s)
-  does_later_win = if pasts[0].is_together != pasts[1].is_together {
-    pasts[1].is_together
+  does_later_win = if pasts[ann].is_together != pasts[bob].is_together {
+    pasts[bob].is_together
   } else {
-    pasts[0].has_slept and not pasts[1].has_slept
+    pasts[ann].is_sleeper and not pasts[bob].is_sleeper
   }
 
-  for who in 0..2 {
+  for who in [ann, bob] {
     expect band.report(who)?.tempo == if does_later_win { 101 } else { 100 }
   }
 }
@@ -855,7 +861,7 @@ test "when two sessions meet, company decides, and then sleep, and then the earl
 // Expects that in this time these players come to one session, which none of them then leaves.
 fn Band.expect_one_session(edit self, players: [Int], within: Duration) {
   @run(within)
-  winner = @session_of(0) else panic("player 0 isn't playing")
+  winner = @session_of(ann) else panic("Ann isn't playing")
   for _ in 0..50 {
     for who in players { expect @session_of(who) == winner }
 
@@ -869,14 +875,14 @@ test "sessions that meet end as one, and stay so" (
   starts: [Skew?; 4],
   links: [(Who, Who); 2],
   troubles: [(Who, Absence, Spell); 4],
-  latency: SlowLatency,
+  delay: SlowDelay,
   loss: Loss,
   seed: u32,
 ) with Random = FakeRandom.new() {
   set_time_limit(120s)
   var band = band_waiting(
     all_linked(1),
-    Network { delay: latency * millisecond, loss: F64(loss) / 100.0 },
+    Network { delay: delay * millisecond, loss: F64(loss) / 100.0 },
     seed,
   )
   for _ in 0..3 { band.add_player([]) }
@@ -887,8 +893,8 @@ test "sessions that meet end as one, and stay so" (
 
   band.run(2100ms)
   for who, start in starts {
-    if who == 0 or start is not none { expect band.command(who, "start 120 4") == :accepted(1) }
-    if who > 0 { band.players[who].greets.push(who - 1) }
+    if who == ann or start is not none { expect band.command(who, "start 120 4") == :accepted(1) }
+    if who != ann { band.players[who].greets.push(who - 1) }
   }
 
   for (from, to) in links { band.players[from].greets.push(to) }
@@ -899,45 +905,45 @@ test "sessions that meet end as one, and stay so" (
     band.set_absent(who, absence, false)
   }
 
-  band.expect_one_session([0, 1, 2, 3], within: 40s)
+  band.expect_one_session([ann, bob, cat, dan], within: 40s)
 }
 
-type LongLatency = Int where 0 <= it <= 2000  // milliseconds
-type History = Int where 0 <= it <= 70        // changes
+type LongDelay = Int where 0 <= it <= 2000  // milliseconds
+type History = Int where 0 <= it <= 70      // changes
 
-// Players 0 and 1 meet, and then both lose their partners. The bursts are cut short, so that a few
+// Ann and Bob meet, and then both lose their partners. The bursts are cut short, so that a few
 // changes take as long to fetch as thousands would.
-fn expect_no_swapping(latency: LongLatency, history: History, until_left: Spell) {
-  var band = band_waiting(all_linked(1), Network { delay: latency * millisecond, max_burst: 2 })
+fn expect_no_swapping(delay: LongDelay, history: History, until_left: Spell) {
+  var band = band_waiting(all_linked(1), Network { delay: delay * millisecond, max_burst: 2 })
   band.add_player([])
-  for who in 0..2 { band.add_player([who]) }
+  for who in [ann, bob] { band.add_player([who]) }
 
   band.run(8s)
-  for who in 0..2 {
+  for who in [ann, bob] {
     expect band.command(who, "start 1000 1") == :accepted(1)
     band.run(1s)
   }
 
   band.run(6s)
   for _ in 0..history {
-    expect band.command(0, "tempo 1000") is :accepted(_)
+    expect band.command(ann, "tempo 1000") is :accepted(_)
     band.run(60ms)
   }
 
-  band.players[1].greets.push(0)
+  band.players[bob].greets.push(ann)
   band.run(Duration.from_ms(until_left))
-  for who in 2..4 { band.players[who].is_cut_off = true }
+  for who in [cat, dan] { band.players[who].is_cut_off = true }
 
-  band.expect_one_session([0, 1], within: 40s)
+  band.expect_one_session([ann, bob], within: 40s)
 }
 
 test "two players who are left alone as they meet don't keep swapping" (
-  latency: LongLatency,
+  delay: LongDelay,
   history: History,
   until_left: Spell,
 ) with Random = FakeRandom.new() {
   set_time_limit(120s)
-  expect_no_swapping(latency, history, until_left)
+  expect_no_swapping(delay, history, until_left)
 }
 
 test "two players don't each give way because the other was together a moment ago"
@@ -947,26 +953,26 @@ test "two players don't each give way because the other was together a moment ag
 
 type HeadStart = Int where 0 <= it <= 40_000  // milliseconds
 
-// Player 2 has played by itself for a while when it meets the others, and gives way. So it's ahead
-// by about its head start, and more if its bars were shorter.
+// Cat has played by herself for a while when she meets the others, and gives way. So she's ahead by
+// about her head start, and more if her bars were shorter.
 test "a change waits for a player who's a little ahead, and never for one who's far ahead" (
   head_start: HeadStart,
   opening: (UsualTempo, UsualMeter),
-  proposer: Steady?,
+  proposer: AnnOrBob?,
   is_meter: Bool,
   seed: u32,
 ) with Random = FakeRandom.new() {
   var band = band_waiting(all_linked(2), seed: seed)
   band.add_player([])
   band.run(2100ms)
-  expect band.command(2, "start {opening.0} {opening.1}") == :accepted(1)
+  expect band.command(cat, "start {opening.0} {opening.1}") == :accepted(1)
   band.run(Duration.from_ms(head_start))
-  expect band.command(0, "start 120 4") == :accepted(1)
+  expect band.command(ann, "start 120 4") == :accepted(1)
   band.run(2s)
-  band.players[2].greets = [0, 1]
+  band.players[cat].greets = [ann, bob]
   band.run(3500ms)
-  stray = band.report(2) else panic("player 2 is playing")
-  :accepted(bar) = band.command(proposer else 2, if is_meter { "meter 5" } else { "tempo 90" })
+  stray = band.report(cat) else panic("Cat is playing")
+  :accepted(bar) = band.command(proposer else cat, if is_meter { "meter 5" } else { "tempo 90" })
     else panic("it was refused")
 
   // The band is half a second from bar 4. The stray's lag was a little more in its latest status.
@@ -978,48 +984,48 @@ test "a change waits for a player who's a little ahead, and never for one who's 
 
 test "a player who's cut off proposes nothing until it's back" {
   var band = band_playing(all_linked(3), until: 10s)
-  band.players[2].is_cut_off = true
+  band.players[cat].is_cut_off = true
   band.run(5s)
-  band.expect_refused(2, "tempo 60", "cut_off")
-  band.expect_refused(2, "meter 3", "cut_off")
-  band.expect_undisturbed([0, 1, 2], 120, 4, 25s)
-  band.players[2].is_cut_off = false
-  band.expect_undisturbed([0, 1, 2], 120, 4, 2s)
+  band.expect_refused(cat, "tempo 60", "cut_off")
+  band.expect_refused(cat, "meter 3", "cut_off")
+  band.expect_undisturbed([ann, bob, cat], 120, 4, 25s)
+  band.players[cat].is_cut_off = false
+  band.expect_undisturbed([ann, bob, cat], 120, 4, 2s)
   band.expect_together(within: 15ms)  // Their clocks drifted apart by up to 6 ms.
 
   // That bar is two seconds away.
-  expect band.command(2, "tempo 60") == :accepted(23)
-  band.expect_undisturbed([0, 1, 2], 120, 4, 1900ms)
+  expect band.command(cat, "tempo 60") == :accepted(23)
+  band.expect_undisturbed([ann, bob, cat], 120, 4, 1900ms)
   band.run(100ms)
-  band.expect_undisturbed([0, 1, 2], 60, 4, 10s)
+  band.expect_undisturbed([ann, bob, cat], 60, 4, 10s)
   band.expect_together()
 }
 
 test "a waker whose network is slow to come back is listening, and then cut off" {
   var band = band_playing(all_linked(3), until: 10s)
-  band.players[2].is_cut_off = true
-  band.put_to_sleep([2], 10m)
+  band.players[cat].is_cut_off = true
+  band.put_to_sleep([cat], 10m)
   band.run(1s)
-  band.expect_refused(2, "tempo 60", "listening")
+  band.expect_refused(cat, "tempo 60", "listening")
   band.run(11s)
-  band.expect_refused(2, "tempo 60", "cut_off")
+  band.expect_refused(cat, "tempo 60", "cut_off")
   band.run(3s)
-  band.players[2].is_cut_off = false
-  band.expect_undisturbed([0, 1], 120, 4, 10s)
+  band.players[cat].is_cut_off = false
+  band.expect_undisturbed([ann, bob], 120, 4, 10s)
 }
 
 test "a founder is never cut off until it's joined, and the last player left is for a minute" {
   var band = band_playing(all_linked(1), until: 5s)
-  expect band.command(0, "tempo 100") is :accepted(_)
-  band.add_player([0])
+  expect band.command(ann, "tempo 100") is :accepted(_)
+  band.add_player([ann])
   band.run(12s)
-  band.players[1].is_cut_off = true
+  band.players[bob].is_cut_off = true
   band.run(1s)
-  expect band.command(0, "tempo 90") is :accepted(_)
+  expect band.command(ann, "tempo 90") is :accepted(_)
   band.run(4s)
-  band.expect_refused(0, "tempo 80", "cut_off")
+  band.expect_refused(ann, "tempo 80", "cut_off")
   band.run(50s)
-  band.expect_refused(0, "tempo 80", "cut_off")
+  band.expect_refused(ann, "tempo 80", "cut_off")
   band.run(10s)
-  expect band.command(0, "tempo 80") is :accepted(_)
+  expect band.command(ann, "tempo 80") is :accepted(_)
 }

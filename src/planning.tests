@@ -1,5 +1,5 @@
 // Simulated ensembles plan their pieces. Times are counted from Ann's `start 120 4`.
-import ./band { Band, Flight, Network, all_linked, ann, band_playing, band_waiting, bob, cat }
+import ./band { Band, Flight, Network, all_linked, ann, band_playing, band_waiting, bob, cat, dan }
 import ./clock { second }
 
 fn Band.expect_all_reply(edit self, line: Str, reply: Str) {
@@ -104,9 +104,9 @@ test "a peer that gives way drops its plan, and takes the band's" {
   band.expect_ok(ann, "meter 3 at 80", 80)
   band.add_player([])
   band.run(3s)
-  band.expect_ok(3, "start 90 3", 1)
-  band.expect_ok(3, "tempo 60 at 50", 50)
-  band.players[3].greets.push(cat)
+  band.expect_ok(dan, "start 90 3", 1)
+  band.expect_ok(dan, "tempo 60 at 50", 50)
+  band.players[dan].greets.push(cat)
   band.run(3s)
   band.expect_all_reply("plan 1", "changes 80:meter=3")
 }
