@@ -6,7 +6,7 @@ import random
 import ./ballot { Proposal }
 import ./clock { Micros, millisecond, second }
 import ./control { Reply }
-import ./music { Position, ticks_per_beat }
+import ./music { Position, Tempo, ticks_per_beat }
 import ./node { Node, Outgoing }
 import ./session { Report }
 import ./wire { Changes, Packet }
@@ -344,4 +344,33 @@ pub fn Band.expect_together(edit self, within: Duration = 3ms) {
       expect (other.tempo, other.position.meter) == (first.tempo, first.position.meter)
     }
   }
+}
+
+// At a quarter over or under the tempo, a lag takes four times its length to make up.
+pub fn Band.make_up_lags(edit self) {
+  lags = @players.filter_map(player => player.node.session?.report().lag.abs())
+  @run(Duration.from_ms(4 * (lags.max() else 0) / millisecond) + 15s)
+}
+
+// Runs the band, and expects that these players keep this tempo and meter, and stay in step.
+pub fn Band.expect_undisturbed(
+  edit self,
+  players: [Int],
+  tempo: Tempo,
+  meter: Int,
+  time: Duration,
+) {
+  for _ in 0..time.ms() / 100 {
+    @run(100ms)
+    for who in players {
+      report = @report(who) else panic("player {who} isn't playing")
+      expect report.tempo == tempo and report.position.meter == meter
+      expect report.lag.abs() <= 15 * millisecond
+    }
+  }
+}
+
+// The player whose proposal wins among rivals.
+pub fn Band.highest_id(self) -> Int {
+  @players.find_max_by(player => player.id) else panic("there are players")
 }

@@ -32,8 +32,8 @@ pub type Node {
   last_reading: Reading? = none,
   latency_ms: LatencyMs = 0,
   pub readonly links: Links = Map(),
-  session: Session? = none,
-  joining: Joining? = none,
+  pub readonly session: Session? = none,
+  pub readonly joining: Joining? = none,
   comeback: Comeback = Comeback.new(),
 }
   claim @links.size <= max_links

@@ -3,35 +3,10 @@ import net { fake_sender }
 import ./band {
   Absence, Band, Network, all_linked, ann, band_playing, band_waiting, bob, cat, dan, eve,
 }
-import ./music { Tempo, Thousandths, ticks_per_beat }
-
-// How many microseconds a player's timeline is ahead of true time, in a `band_playing`.
-fn Band.gain(self, who: Int) -> Int {
-  playing = @players[who].node.session else panic("player {who} isn't playing")
-  @players[who].clock - playing.bearing.origin - (@now - 3 * second)
+import ./inputs {
+  AnnOrBob, Delay, LongDelay, Loss, Nap, Outage, SlowDelay, Spell, UsualMeter, UsualTempo, Who,
 }
-
-// At a quarter over or under the tempo, a lag takes four times its length to make up.
-fn Band.make_up_lags(edit self) {
-  lags = @players.filter_map(player => player.node.session?.report().lag.abs())
-  @run(Duration.from_ms(4 * (lags.max() else 0) / millisecond) + 15s)
-}
-
-test "players whose clocks drift stay together, and keep the tempo" {
-  var band = band_playing(all_linked(4), until: 10s)
-  band.run(591s)
-  band.expect_together()
-
-  // Steering adds no drift of its own. The worst clock would be out by 60 ms, or 0.12 beats.
-  position = band.report(ann)?.position else panic("it's playing")
-  expect position.bar == 301
-  expect (position.ticks - 2 * ticks_per_beat).abs() <= ticks_per_beat * 12 / 100
-}
-
-test "a long link is as good as a short one" {
-  var band = band_playing(all_linked(3), Network { delay: 150 * millisecond }, until: 10s)
-  band.expect_together()
-}
+import ./music { Bar, Tempo, Thousandths }
 
 test "a newcomer falls in through any one player, and disturbs nobody" {
   var band = band_playing(all_linked(2), until: 10s)
@@ -53,17 +28,6 @@ test "the player who started can restart, and can't start again" {
   band.expect_together()
 }
 
-test "a player whose machine slept catches up, and doesn't hold the others back" {
-  var band = band_playing(all_linked(3), until: 10s), sleeper = each(ann, cat)
-  band.put_to_sleep([sleeper], each(1s, 15s))
-  for _ in 0..80 {
-    band.run(1s)
-    expect band.report(bob) is some(report) and report.lag.abs() < 2 * millisecond
-  }
-
-  band.expect_together()
-}
-
 test "a player who has just woken doesn't change a bar that the others played long ago" {
   var band = band_playing(all_linked(3), until: 10s)
   band.put_to_sleep([cat], 60s)
@@ -71,34 +35,6 @@ test "a player who has just woken doesn't change a bar that the others played lo
   _ = band.command(cat, "tempo 100")
   band.run(3s)
   expect band.report(ann) is some(report) and report.lag.abs() < 2 * millisecond
-}
-
-// Ann's slow round trips can't show that Cat's clock stood still. So once Cat has taken her time
-// from Bob, she seems to Ann to be a second ahead.
-test "a player who slept behind a congested link doesn't rush the others" {
-  var band = band_playing(all_linked(3), until: 10s)
-  band.network.congestion[(ann, cat)] = 1500 * millisecond
-  band.run(2s)
-  band.put_to_sleep([cat], 1s)
-  for _ in 0..20 {
-    band.run(1s)
-    expect band.report(bob) is some(report) and report.lag.abs() < 2 * millisecond
-  }
-
-  band.network.congestion.clear()
-  band.run(15s)
-  band.expect_together()
-}
-
-test "a newcomer with one lopsided link doesn't rush the others" {
-  var band = band_playing(all_linked(2), until: 10s)
-  band.network.congestion[each((cat, ann), (ann, cat))] = each(100, 400, 1500) * millisecond
-  band.add_player([ann, bob])
-  band.run(60s)
-
-  // The bad link's pull stretches each of the two good ones by 10 ms. The rest is drift and jitter.
-  expect band.gain(ann).abs() < 30 * millisecond
-  band.expect_together(within: 30ms)
 }
 
 test "of two starts, the earlier wins" {
@@ -113,18 +49,6 @@ test "of two starts, the earlier wins" {
   band.run(60s)
   band.expect_together()
   expect band.report(ann)?.tempo == 100
-}
-
-// Runs the band, and expects that these players keep this tempo and meter, and stay in step.
-fn Band.expect_undisturbed(edit self, players: [Int], tempo: Tempo, meter: Int, time: Duration) {
-  for _ in 0..time.ms() / 100 {
-    @run(100ms)
-    for who in players {
-      report = @report(who) else panic("player {who} isn't playing")
-      expect report.tempo == tempo and report.position.meter == meter
-      expect report.lag.abs() <= 15 * millisecond
-    }
-  }
 }
 
 // Cat is frozen while the others restart, and comes back 12 seconds into their new session.
@@ -231,7 +155,7 @@ test "of two starts at one instant, just one wins, and only its changes are play
   band.players[bob].is_cut_off = false
   band.run(15s)
   band.expect_together()
-  expect band.report(ann)?.tempo.units == 1000 * (100 + 1 - highest_id(band))
+  expect band.report(ann)?.tempo.units == 1000 * (100 + 1 - band.highest_id())
 }
 
 test "a change reaches the far end of a chain before its barline" {
@@ -255,11 +179,7 @@ test "players who propose at once all play the same winner" (seed: u32) {
 
   band.run(3s)
   band.expect_together()
-  expect band.report(ann)?.tempo == Tempo.of(Thousandths.units(1000 * (90 + highest_id(band))))
-}
-
-fn highest_id(band: Band) -> Int {
-  band.players.find_max_by(player => player.id) else panic("there are players")
+  expect band.report(ann)?.tempo == Tempo.of(Thousandths.units(1000 * (90 + band.highest_id())))
 }
 
 test "a slow link makes for more notice" {
@@ -320,9 +240,6 @@ test "a peer may start once the session that it was joining has gone" {
   expect band.command(bob, "start 90 4") == :accepted(1)
 }
 
-type Who = Int where ann <= it <= dan
-type UsualTempo = Int where 60 <= it <= 180
-type UsualMeter = Int where 2 <= it <= 7
 type NearBar = Int where 3 <= it <= 8
 
 type Event =
@@ -429,96 +346,6 @@ test "a peer doesn't link to itself, or to more than its quota" {
   expect node.begin_round(11 * second).is_empty()
 }
 
-type Spell = Int where 100 <= it <= 4000  // milliseconds
-type AnnOrBob = Int where ann <= it <= bob
-
-type Mishap =
-  | sleep(Spell)
-  | restart
-  | start
-  | cut_off
-  | reconnect
-  | congest(AnnOrBob, Spell)
-  | clear
-  | pause(Spell)
-
-// Ann and Bob keep playing on a good link, while these things happen to Cat. A congested link hides
-// half of its delay from the clocks' estimates, so it may shift them by that much, but that mustn't
-// build up.
-fn expect_steady(mishaps: [Mishap], seed: u32) {
-  var band = band_playing(all_linked(2), Network { repeats: 0.2 }, seed, until: 10s)
-  var worst_delay = 0
-  band.add_player([ann, bob])
-  for mishap in mishaps {
-    match mishap {
-      :sleep(spell) => band.put_to_sleep([cat], Duration.from_ms(spell))
-      :restart => band.restart(cat)
-      :start => _ = band.command(cat, "start 200 3")
-      :cut_off => band.players[cat].is_cut_off = true
-      :reconnect => band.players[cat].is_cut_off = false
-      :congest(other, spell) => {
-        band.network.congestion = Map.of_pairs([((other, cat), spell * millisecond)])
-        worst_delay = max(worst_delay, spell * millisecond)
-      }
-      :clear => band.network.congestion.clear()
-      :pause(spell) => band.run(Duration.from_ms(spell))
-    }
-
-    band.run(1s)
-    for who in [ann, bob] {
-      expect band.report(who)?.tempo == 120
-      expect band.gain(who).abs() < 15 * millisecond + worst_delay / 2  // 15 for drift and jitter
-    }
-  }
-}
-
-// Generated random numbers often repeat, which a link's 53-bit token doesn't. A restarted player
-// would then take pongs that were meant for the one before it.
-test "whatever happens to one player, the others keep their own time" (
-  mishaps: [Mishap; 12],
-  seed: u32,
-) with Random = FakeRandom.new() {
-  set_time_limit(120s)
-  expect_steady(mishaps.filter(mishap => mishap is not :congest(_, _)), seed)
-  expect_steady(mishaps, seed)
-}
-
-test "a sleeper whose link is lopsided doesn't rush the others" {
-  lead_up: List<Mishap> = [
-    :pause(3100),
-    :congest(ann, 1783),
-    :reconnect,
-    :restart,
-    :restart,
-    :reconnect,
-  ]
-  expect_steady(lead_up + [:sleep(884), :pause(100), :start], 17)
-}
-
-test "restarts beside a lopsided link don't add up to much" {
-  expect_steady(
-    [Mishap.congest(ann, 252), :restart, :restart, :sleep(100), :pause(106)]
-      + List.filled(6, Mishap.restart),
-    0,
-  )
-}
-
-test "a newcomer whose only link was lopsided gives way once it evens out" {
-  var band = band_playing(all_linked(2), until: 10s)
-  band.network.congestion[each((cat, ann), (ann, cat))] = 400 * millisecond
-  band.add_player([ann])
-  band.run(20s)
-  expect band.gain(bob).abs() < 5 * millisecond
-  band.network.congestion.clear()
-  band.run(40s)
-  expect band.gain(bob).abs() < 15 * millisecond
-  band.expect_together()
-}
-
-type Nap = Int where 110 <= it <= 30_000  // milliseconds
-type Outage = Int where 0 <= it <= 5000   // milliseconds
-type Delay = Int where 0 <= it <= 150     // milliseconds
-
 // Cat is linked only to Bob, who may still be catching up from a sleep of his own. Her network is
 // out for `outage` milliseconds more, and her sequencer proposes changes from the moment that she
 // wakes, or if she takes no nap, from three seconds after she's cut off.
@@ -605,9 +432,6 @@ test "a newcomer that's waiting for a neighbor's first answer doesn't start a ri
   expect band.command(bob, "start 90 3") == :refused(:listening)
 }
 
-type SlowDelay = Int where 0 <= it <= 700  // milliseconds
-type Loss = Int where 0 <= it <= 30        // percent
-
 // Bob's sequencer keeps trying to start the music, once there's any sign of Ann. Bob has either
 // just been launched, or slept through Ann's start.
 test "nobody who has heard from a playing neighbor starts a rival session" (
@@ -655,102 +479,6 @@ test "a neighbor that never answers holds up a start for ten seconds at most" {
   expect band.command(ann, "start 90 3") == :refused(:listening)
   band.run(2s)
   expect band.command(ann, "start 90 3") == :accepted(1)
-}
-
-test "a waker whose link stalls once doesn't rush the others" {
-  var band = band_playing(all_linked(2), until: 10s)
-  band.add_player([ann])
-  band.run(5s)
-  band.put_to_sleep([cat], 5s)
-  band.stall(cat, ann, 2s)
-  band.run(8s)
-  expect band.gain(bob).abs() < 15 * millisecond
-}
-
-type Arrival = joins | wakes(Nap)
-type Trouble = stall(Spell) | congestion(Spell)
-
-// Cat comes in again and again, each time over a link that's in trouble in one direction, and Dan
-// may join through it meanwhile.
-test "however badly a player first measures the band, the band keeps its own time" (
-  entrances: [(Arrival, Trouble, Bool); 3],
-  has_follower: Bool,
-  seed: u32,
-) with Random = FakeRandom.new() {
-  set_time_limit(120s)
-  var band = band_playing(all_linked(2), seed: seed, until: 10s)
-  band.add_player([ann])
-  if has_follower { band.add_player([cat]) }
-  band.run(5s)
-  for (arrival, trouble, is_outward) in entrances {
-    if has_follower { band.restart(dan) }
-    match arrival {
-      :joins => band.restart(cat)
-      :wakes(nap) => band.put_to_sleep([cat], Duration.from_ms(nap))
-    }
-
-    before = band.gain(bob)
-    (from, to) = if is_outward { (cat, ann) } else { (ann, cat) }
-    match trouble {
-      :stall(spell) => band.stall(from, to, Duration.from_ms(spell))
-      :congestion(spell) => band.network.congestion[(from, to)] = spell * millisecond
-    }
-
-    band.run(8s)
-    band.network.congestion.clear()
-    band.run(8s)
-    expect (band.gain(bob) - before).abs() < 15 * millisecond  // for drift and jitter
-  }
-
-  band.make_up_lags()
-  band.expect_together()
-}
-
-test "a waker whose link is slower than its sleep was long doesn't hold the others back" {
-  (nap, delay) = each((150ms, 700), (300ms, 3999), (1s, 2500), (2s, 3999))
-  var band = band_playing(all_linked(2), until: 10s)
-  band.add_player([ann])
-  band.run(5s)
-  band.put_to_sleep([cat], nap)
-  band.network.congestion[(cat, ann)] = delay * millisecond
-  band.run(8s)
-  band.network.congestion.clear()
-  band.run(8s)
-  expect band.gain(bob).abs() < 15 * millisecond
-}
-
-// Four players in a chain are cut off from each other while they take these naps.
-fn expect_together_after(naps: [(Who, Nap)], delay: Delay, seed: u32) {
-  var band = band_playing(all_linked(1), Network { delay: delay * millisecond }, seed, until: 10s)
-  for last in [ann, bob, cat] { band.add_player([last]) }
-
-  band.run(10s)
-  for edit player in band.players { player.is_cut_off = true }
-
-  for (who, nap) in naps { band.put_to_sleep([who], Duration.from_ms(nap)) }
-
-  for edit player in band.players { player.is_cut_off = false }
-
-  band.run(15s)
-  band.make_up_lags()
-  band.expect_together(within: 5ms)
-}
-
-test "players who have all slept, each for its own time, end up together" (
-  naps: [(Who, Nap); 6],
-  delay: Delay,
-  seed: u32,
-) with Random = FakeRandom.new() {
-  set_time_limit(120s)
-  expect_together_after(naps, delay, seed)
-}
-
-test "the middle of a chain doesn't go to and fro between two ends that are surer" {
-  expect_together_after(
-    [(bob, 110), (cat, 110), (dan, 4938), (cat, 110), (bob, 110), (ann, 5020)],
-    delay: 11,
-    seed: 0,
-  )
 }
 
 fn Band.session_of(self, who: Int) -> SessionId? { @players[who].node.session?.id }
@@ -908,8 +636,7 @@ test "sessions that meet end as one, and stay so" (
   band.expect_one_session([ann, bob, cat, dan], within: 40s)
 }
 
-type LongDelay = Int where 0 <= it <= 2000  // milliseconds
-type History = Int where 0 <= it <= 70      // changes
+type History = Int where 0 <= it <= 70  // changes
 
 // Ann and Bob meet, and then both lose their partners. The bursts are cut short, so that a few
 // changes take as long to fetch as thousands would.
