@@ -1,7 +1,8 @@
-// Simulated players come back to a band that has played on. Times are counted from Ann's `start`.
+// Simulated players come back from a sleep, a freeze or an outage, and make a change. Times are
+// counted from Ann's `start`.
 import clock as system_clock { FakeRandom }
 import ./band { Absence, Band, Network, all_linked, ann, band_playing, bob, cat, dan }
-import ./clock { millisecond }
+import ./inputs { Delay, Nap, Outage, ShortDelay }
 
 // Runs until Ann has begun the bar, and returns how long that took. She has to stay in step.
 fn Band.time_until(edit self, bar: Int) -> Duration {
@@ -219,8 +220,8 @@ test "a band that has all slept can make changes, and be joined" {
   band.expect_together(within: 20ms)
 }
 
-type UsualTempo = Int where 40 <= it <= 400
-type Spell = Int where 3200 <= it <= 40_000  // milliseconds
+type MissedTempo = Int where 40 <= it <= 400
+type LongSpell = Int where 3200 <= it <= 40_000  // milliseconds
 
 // Expects that a player's change is accepted in time, and goes to the first barline that gives
 // notice by Ann's timeline. The `steady` players are never refused meanwhile.
@@ -251,7 +252,7 @@ fn Band.expect_right_bar(
 }
 
 // Ann proposes these tempos in the course of a spell, at once or for a bar that's coming soon.
-fn Band.change_during(edit self, spell: Duration, changes: [(UsualTempo, Bool)]) {
+fn Band.change_during(edit self, spell: Duration, changes: [(MissedTempo, Bool)]) {
   for (tempo, is_planned) in changes {
     @run(100ms)
     bar = (@report(ann)?.position.bar else 0) + 3
@@ -263,9 +264,9 @@ fn Band.change_during(edit self, spell: Duration, changes: [(UsualTempo, Bool)])
 // Without Bob, Ann is alone too, and most of her changes are refused.
 test "however a player was away, and whatever it missed, its change goes to the right bar" (
   absence: Absence,
-  spell: Spell,
+  spell: LongSpell,
   is_over_a_minute: Bool,
-  changes: [(UsualTempo, Bool); 3],
+  changes: [(MissedTempo, Bool); 3],
   has_bob: Bool,
   is_named: Bool,
   seed: u32,
@@ -284,12 +285,11 @@ test "however a player was away, and whatever it missed, its change goes to the 
   band.expect_right_bar(cat, steady: if has_bob { [ann, bob] } else { [] }, within: 3s)
 }
 
-type Delay = Int where 0 <= it <= 100      // milliseconds
 type Lateness = Int where 0 <= it <= 3000  // milliseconds
 type Followers = Int where 1 <= it <= 3
 
 // Cat is the band's only link to a chain of followers.
-fn band_with_chain(followers: Followers, delay: Delay, seed: u32) -> Band {
+fn band_with_chain(followers: Followers, delay: ShortDelay, seed: u32) -> Band {
   var band = band_playing([[], [ann], [ann]], seed: seed, start: "start 120 2")
   band.delay(ann, cat, Duration.from_ms(delay))
   for last in cat..cat + followers { band.add_player([last]) }
@@ -303,10 +303,10 @@ fn band_with_chain(followers: Followers, delay: Delay, seed: u32) -> Band {
 test "whoever else was away between a player and the band, its change goes to the right bar" (
   absences: [Absence; 4],
   followers: Followers,
-  spell: Spell,
+  spell: LongSpell,
   lateness: Lateness,
-  change: UsualTempo?,
-  delay: Delay,
+  change: MissedTempo?,
+  delay: ShortDelay,
   seed: u32,
 ) with Random = FakeRandom.new() {
   set_time_limit(120s)
@@ -335,9 +335,9 @@ test "whoever else was away between a player and the band, its change goes to th
 test "a player who comes back isn't misled by followers who stayed, and misleads no lone one" (
   absence: Absence,
   followers: Followers,
-  spell: Spell,
-  change: UsualTempo,
-  delay: Delay,
+  spell: LongSpell,
+  change: MissedTempo,
+  delay: ShortDelay,
   does_dan_propose: Bool,
   seed: u32,
 ) with Random = FakeRandom.new() {
@@ -360,7 +360,7 @@ type Players = Int where 2 <= it <= 5
 test "a band that was all away, and is all linked, can soon make a change" (
   size: Players,
   absence: Absence,
-  spell: Spell,
+  spell: LongSpell,
   seed: u32,
 ) with Random = FakeRandom.new() {
   set_time_limit(120s)
@@ -391,4 +391,77 @@ test "a player who comes back to a band that keeps changing isn't kept waiting" 
   }
 
   expect band.command(cat, "tempo 90") is :accepted(_)
+}
+
+test "a player who has just woken doesn't change a bar that the others played long ago" {
+  var band = band_playing(all_linked(3), until: 10s)
+  band.put_to_sleep([cat], 60s)
+  band.run(100ms)
+  _ = band.command(cat, "tempo 100")
+  band.run(3s)
+  expect band.report(ann) is some(report) and report.lag.abs() < 2 * millisecond
+}
+
+// Cat is linked only to Bob, who may still be catching up from a sleep of his own. Her network is
+// out for `outage` milliseconds more, and her sequencer proposes changes from the moment that she
+// wakes, or if she takes no nap, from three seconds after she's cut off.
+fn expect_heard_in_time(nap: Nap?, neighbor_nap: Nap?, outage: Int, delay: Delay, seed: u32) {
+  var band = band_playing(all_linked(2), Network { delay: delay * millisecond }, seed, until: 10s)
+  band.add_player([bob])
+  band.run(5s)
+  band.set_absent(cat, if nap is none { :cut_off } else { :asleep }, true)
+  if neighbor_nap is some(spell) {
+    band.put_to_sleep([bob], Duration.from_ms(spell))
+    band.run(3s)
+  }
+
+  if nap is some(spell) {
+    band.put_to_sleep([cat], Duration.from_ms(spell))
+  } else {
+    band.run(3s + Duration.from_ms(delay + 10))  // Her last answer was still on the way.
+  }
+
+  for tenth in 0..outage / 100 + 30 {
+    band.players[cat].is_cut_off = 100 * tenth < outage
+    if band.command(cat, "tempo {90 + tenth}") is :accepted(bar) {
+      band.run(500ms)
+      playing = band.players[ann].node.session else panic("Ann is playing")
+      expect playing.score.changes.last()?.bar == bar and playing.report().position.bar < bar
+      return
+    }
+
+    band.run(100ms)
+  }
+
+  panic("every proposal was refused")
+}
+
+test "however soon a waker proposes, everyone hears before the barline" (
+  nap: Nap,
+  neighbor_nap: Nap?,
+  outage: Outage,
+  delay: Delay,
+  seed: u32,
+) with Random = FakeRandom.new() {
+  set_time_limit(120s)
+  expect_heard_in_time(nap, neighbor_nap, outage, delay, seed)
+}
+
+type LongOutage = Int where 0 <= it <= 20_000  // milliseconds
+
+// A neighbor's nap adds up to 33 seconds, so the outage ends within its first minute.
+test "however a player has lost touch, everyone hears of its next change before the barline" (
+  nap: Nap?,
+  neighbor_nap: Nap?,
+  outage: LongOutage,
+  delay: Delay,
+  seed: u32,
+) with Random = FakeRandom.new() {
+  set_time_limit(120s)
+  expect_heard_in_time(nap, neighbor_nap, outage, delay, seed)
+}
+
+// Cat has forgotten her link, so she's together before she has measured the new one.
+test "a waker whose only neighbor is still catching up goes by that neighbor's timeline" {
+  expect_heard_in_time(6502, 6498, outage: each(9601, 15_000), delay: 32, seed: 0)
 }

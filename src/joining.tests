@@ -1,7 +1,8 @@
-// Simulated newcomers join beside players who slept. Times are counted from Ann's `start`.
+// When and where a simulated newcomer begins to play. Times are counted from Ann's `start`.
 import clock as system_clock { FakeRandom }
-import ./band { Band, ann, band_playing, bob, cat, dan, eve, time_between }
+import ./band { Band, Network, all_linked, ann, band_playing, bob, cat, dan, eve, time_between }
 import ./clock { millisecond }
+import ./inputs { ShortDelay }
 
 // Runs until the latest player has a position, and compares that with this player's.
 fn Band.expect_begins_beside(
@@ -23,6 +24,46 @@ fn Band.expect_begins_beside(
   }
 
   panic("the newcomer had no position after {within}")
+}
+
+test "a newcomer falls in through any one player, and disturbs nobody" {
+  var band = band_playing(all_linked(2), until: 10s)
+  band.add_player([bob])
+  for _ in 0..40 {
+    band.run(100ms)
+    expect band.report(ann) is some(report) and report.lag.abs() < 2 * millisecond
+  }
+
+  band.expect_together()
+}
+
+test "a newcomer stays silent until it has a long history, even if bursts are cut short" {
+  var band = band_playing(all_linked(1), Network { loss: 0.2, max_burst: 8 }, start: "start 1000 1")
+  for i in 0..400 {
+    expect band.command(ann, "tempo {600 + i}") is :accepted(_)
+    band.run(100ms)
+  }
+
+  band.add_player([ann])
+  for _ in 0..300 {
+    band.run(100ms)
+    if band.report(bob) is not none { band.expect_together() }
+  }
+
+  band.expect_together()
+}
+
+test "a newcomer who alone heard a departed player's change passes it on, and still joins" {
+  var band = band_playing(all_linked(2), until: 10s)
+  band.players[bob].is_cut_off = true
+  expect band.command(ann, "tempo 110") == :accepted(7)
+  band.add_player([ann, bob])
+  while (band.players[cat].node.joining?.ballot.digest else 0) == 0 { band.run(2ms) }
+
+  band.players[ann].is_cut_off = true
+  band.players[bob].is_cut_off = false
+  band.run(10s)
+  expect band.report(bob)?.tempo == 110 and band.report(cat)?.tempo == 110
 }
 
 test "a newcomer who hears the band and a stranded waker begins with the band" {
@@ -91,7 +132,6 @@ test "where nobody has slept, a newcomer doesn't wait for an absent peer" {
 type Nap = Int where 200 <= it <= 30_000  // milliseconds
 type Wait = Int where 0 <= it <= 15_000   // milliseconds
 type Outage = Int where 0 <= it <= 6000   // milliseconds
-type Delay = Int where 0 <= it <= 100     // milliseconds
 
 // Who's stranded with Cat.
 type Companion = nobody | waker | newcomer
@@ -128,7 +168,7 @@ test "whoever is stranded, a newcomer who soon hears of the band begins where th
   arrives: Wait,
   is_through_cat: Bool,
   outage: Outage,
-  delay: Delay,
+  delay: ShortDelay,
   seed: u32,
 ) with Random = FakeRandom.new() {
   set_time_limit(120s)

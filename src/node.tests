@@ -1,19 +1,8 @@
 import clock as system_clock { FakeRandom }
 import net { fake_sender }
 import ./band { Band, Network, all_linked, ann, band_playing, band_waiting, bob, cat, dan, eve }
-import ./inputs { AnnOrBob, Delay, Loss, Nap, Outage, SlowDelay, UsualMeter, UsualTempo, Who }
+import ./inputs { AnnOrBob, Loss, SlowDelay, UsualMeter, UsualTempo, Who }
 import ./music { Bar, Tempo, Thousandths }
-
-test "a newcomer falls in through any one player, and disturbs nobody" {
-  var band = band_playing(all_linked(2), until: 10s)
-  band.add_player([bob])
-  for _ in 0..40 {
-    band.run(100ms)
-    expect band.report(ann) is some(report) and report.lag.abs() < 2 * millisecond
-  }
-
-  band.expect_together()
-}
 
 test "the player who started can restart, and can't start again" {
   var band = band_playing(all_linked(3), until: 10s)
@@ -22,15 +11,6 @@ test "the player who started can restart, and can't start again" {
   band.run(3s)
   expect band.command(ann, "start 60 3") == :refused(:already_started)
   band.expect_together()
-}
-
-test "a player who has just woken doesn't change a bar that the others played long ago" {
-  var band = band_playing(all_linked(3), until: 10s)
-  band.put_to_sleep([cat], 60s)
-  band.run(100ms)
-  _ = band.command(cat, "tempo 100")
-  band.run(3s)
-  expect band.report(ann) is some(report) and report.lag.abs() < 2 * millisecond
 }
 
 test "a change reaches the far end of a chain before its barline" {
@@ -72,35 +52,6 @@ test "a player who misses a change hears of it later, and falls back into step" 
   band.run(50s)
   band.expect_together()
   expect band.report(ann) is some(report) and (report.tempo, report.position.meter) != (120, 4)
-}
-
-test "a newcomer stays silent until it has a long history, even if bursts are cut short" {
-  var band = band_playing(all_linked(1), Network { loss: 0.2, max_burst: 8 }, start: "start 1000 1")
-  for i in 0..400 {
-    expect band.command(ann, "tempo {600 + i}") is :accepted(_)
-    band.run(100ms)
-  }
-
-  band.add_player([ann])
-  for _ in 0..300 {
-    band.run(100ms)
-    if band.report(bob) is not none { band.expect_together() }
-  }
-
-  band.expect_together()
-}
-
-test "a newcomer who alone heard a departed player's change passes it on, and still joins" {
-  var band = band_playing(all_linked(2), until: 10s)
-  band.players[bob].is_cut_off = true
-  expect band.command(ann, "tempo 110") == :accepted(7)
-  band.add_player([ann, bob])
-  while (band.players[cat].node.joining?.ballot.digest else 0) == 0 { band.run(2ms) }
-
-  band.players[ann].is_cut_off = true
-  band.players[bob].is_cut_off = false
-  band.run(10s)
-  expect band.report(bob)?.tempo == 110 and band.report(cat)?.tempo == 110
 }
 
 test "a peer may start once the session that it was joining has gone" {
@@ -221,84 +172,6 @@ test "a peer doesn't link to itself, or to more than its quota" {
   expect node.begin_round(11 * second).is_empty()
 }
 
-// Cat is linked only to Bob, who may still be catching up from a sleep of his own. Her network is
-// out for `outage` milliseconds more, and her sequencer proposes changes from the moment that she
-// wakes, or if she takes no nap, from three seconds after she's cut off.
-fn expect_heard_in_time(nap: Nap?, neighbor_nap: Nap?, outage: Int, delay: Delay, seed: u32) {
-  var band = band_playing(all_linked(2), Network { delay: delay * millisecond }, seed, until: 10s)
-  band.add_player([bob])
-  band.run(5s)
-  band.set_absent(cat, if nap is none { :cut_off } else { :asleep }, true)
-  if neighbor_nap is some(spell) {
-    band.put_to_sleep([bob], Duration.from_ms(spell))
-    band.run(3s)
-  }
-
-  if nap is some(spell) {
-    band.put_to_sleep([cat], Duration.from_ms(spell))
-  } else {
-    band.run(3s + Duration.from_ms(delay + 10))  // Her last answer was still on the way.
-  }
-
-  for tenth in 0..outage / 100 + 30 {
-    band.players[cat].is_cut_off = 100 * tenth < outage
-    if band.command(cat, "tempo {90 + tenth}") is :accepted(bar) {
-      band.run(500ms)
-      playing = band.players[ann].node.session else panic("Ann is playing")
-      expect playing.score.changes.last()?.bar == bar and playing.report().position.bar < bar
-      return
-    }
-
-    band.run(100ms)
-  }
-
-  panic("every proposal was refused")
-}
-
-test "however soon a waker proposes, everyone hears before the barline" (
-  nap: Nap,
-  neighbor_nap: Nap?,
-  outage: Outage,
-  delay: Delay,
-  seed: u32,
-) with Random = FakeRandom.new() {
-  set_time_limit(120s)
-  expect_heard_in_time(nap, neighbor_nap, outage, delay, seed)
-}
-
-type LongOutage = Int where 0 <= it <= 20_000  // milliseconds
-
-// A neighbor's nap adds up to 33 seconds, so the outage ends within its first minute.
-test "however a player has lost touch, everyone hears of its next change before the barline" (
-  nap: Nap?,
-  neighbor_nap: Nap?,
-  outage: LongOutage,
-  delay: Delay,
-  seed: u32,
-) with Random = FakeRandom.new() {
-  set_time_limit(120s)
-  expect_heard_in_time(nap, neighbor_nap, outage, delay, seed)
-}
-
-// Cat has forgotten her link, so she's together before she has measured the new one.
-test "a waker whose only neighbor is still catching up goes by that neighbor's timeline" {
-  expect_heard_in_time(6502, 6498, outage: each(9601, 15_000), delay: 32, seed: 0)
-}
-
-test "a waker whose neighbors have gone may propose again a minute after it woke" {
-  var band = band_playing(all_linked(2), until: 10s)
-  band.players[ann].is_cut_off = true
-  band.put_to_sleep([bob], 5s)
-  band.run(9s)
-  expect band.command(bob, "tempo 90") == :refused(:listening)
-  band.run(1s)
-  expect band.command(bob, "tempo 90") == :refused(:cut_off)
-  band.run(49900ms)
-  expect band.command(bob, "tempo 90") == :refused(:cut_off)
-  band.run(200ms)
-  expect band.command(bob, "tempo 90") is :accepted(_)
-}
-
 test "a newcomer that's waiting for a neighbor's first answer doesn't start a rival session" {
   var band = band_playing(all_linked(1), Network { delay: 400 * millisecond }, until: 10s)
   band.add_player([ann])
@@ -385,52 +258,4 @@ test "a change waits for a player who's a little ahead, and never for one who's 
   if stray.lag > -4900 * millisecond { expect bar > stray.position.bar }
   band.run(500ms)
   for player in band.players { expect player.node.session?.score.changes.last()?.bar == bar }
-}
-
-test "a player who's cut off proposes nothing until it's back" {
-  var band = band_playing(all_linked(3), until: 10s)
-  band.players[cat].is_cut_off = true
-  band.run(5s)
-  band.expect_refused(cat, "tempo 60", "cut_off")
-  band.expect_refused(cat, "meter 3", "cut_off")
-  band.expect_undisturbed([ann, bob, cat], 120, 4, 25s)
-  band.players[cat].is_cut_off = false
-  band.expect_undisturbed([ann, bob, cat], 120, 4, 2s)
-  band.expect_together(within: 15ms)  // Their clocks drifted apart by up to 6 ms.
-
-  // That bar is two seconds away.
-  expect band.command(cat, "tempo 60") == :accepted(23)
-  band.expect_undisturbed([ann, bob, cat], 120, 4, 1900ms)
-  band.run(100ms)
-  band.expect_undisturbed([ann, bob, cat], 60, 4, 10s)
-  band.expect_together()
-}
-
-test "a waker whose network is slow to come back is listening, and then cut off" {
-  var band = band_playing(all_linked(3), until: 10s)
-  band.players[cat].is_cut_off = true
-  band.put_to_sleep([cat], 10m)
-  band.run(1s)
-  band.expect_refused(cat, "tempo 60", "listening")
-  band.run(11s)
-  band.expect_refused(cat, "tempo 60", "cut_off")
-  band.run(3s)
-  band.players[cat].is_cut_off = false
-  band.expect_undisturbed([ann, bob], 120, 4, 10s)
-}
-
-test "a founder is never cut off until it's joined, and the last player left is for a minute" {
-  var band = band_playing(all_linked(1), until: 5s)
-  expect band.command(ann, "tempo 100") is :accepted(_)
-  band.add_player([ann])
-  band.run(12s)
-  band.players[bob].is_cut_off = true
-  band.run(1s)
-  expect band.command(ann, "tempo 90") is :accepted(_)
-  band.run(4s)
-  band.expect_refused(ann, "tempo 80", "cut_off")
-  band.run(50s)
-  band.expect_refused(ann, "tempo 80", "cut_off")
-  band.run(10s)
-  expect band.command(ann, "tempo 80") is :accepted(_)
 }
