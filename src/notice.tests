@@ -1,12 +1,14 @@
-// How far off a change is put on links that are thin, slow or failing. Bars last half a second, and
-// times are counted from Ann's `start`.
+// How far off a change is put, on links that are thin, slow or failing, or beside a player who's
+// ahead. Times are counted from Ann's `start`.
 import clock as system_clock { FakeRandom }
-import ./band { Band, Network, ann, band_playing, bob, cat, time_between }
+import ./band { Band, Network, all_linked, ann, band_playing, band_waiting, bob, cat, time_between }
+import ./clock { millisecond, second }
+import ./inputs { AnnOrBob, ShortDelay, UsualMeter, UsualTempo }
 import ./music { Bar, Position }
 
 const no_jitter = Network { delay: 0, jitter: 0 }
 
-// How far Ann is from this barline.
+// How far Ann is from this barline, with one beat to a bar.
 fn Band.distance_to(edit self, bar: Bar) -> Duration {
   report = @report(ann) else panic("Ann is playing")
   time_between(report, Position { bar, meter: 1, ticks: 0 })
@@ -146,7 +148,6 @@ test "a slow link that still works gets its full notice" {
 }
 
 type Kbits = Int where 256 <= it <= 2000
-type Delay = Int where 0 <= it <= 100     // milliseconds
 type Queue = Int where 250 <= it <= 5000  // milliseconds
 type Changes = Int where 300 <= it <= 1500
 
@@ -157,7 +158,7 @@ type Lack = is_joining | missed_it | ann_speeds_up | cat_speeds_up
 // time that the link needs for about 40 kB.
 test "whoever is sent the plan, on however thin a link, it hardly holds up a change" (
   kbits: Kbits,
-  delay: Delay,
+  delay: ShortDelay,
   queue: Queue,
   changes: Changes,
   lack: Lack,
@@ -187,4 +188,40 @@ test "jitter isn't taken for a thin link" {
   set_time_limit(120s)
   var band = band_with_newcomer(5000, Network { jitter: each(30_000, 80_000) })
   expect band.fetch(within: 7s) <= 2s
+}
+
+test "a slow link makes for more notice" {
+  var band = band_playing(all_linked(2), Network { delay: 600 * millisecond }, until: 10s)
+  expect band.command(ann, "tempo 90") == :accepted(8)
+}
+
+type HeadStart = Int where 0 <= it <= 40_000  // milliseconds
+
+// Cat has played by herself for a while when she meets the others, and gives way. So she's ahead by
+// about her head start, and more if her bars were shorter.
+test "a change waits for a player who's a little ahead, and never for one who's far ahead" (
+  head_start: HeadStart,
+  opening: (UsualTempo, UsualMeter),
+  proposer: AnnOrBob?,
+  is_meter: Bool,
+  seed: u32,
+) with Random = FakeRandom.new() {
+  var band = band_waiting(all_linked(2), seed: seed)
+  band.add_player([])
+  band.run(2100ms)
+  expect band.command(cat, "start {opening.0} {opening.1}") == :accepted(1)
+  band.run(Duration.from_ms(head_start))
+  expect band.command(ann, "start 120 4") == :accepted(1)
+  band.run(2s)
+  band.players[cat].greets = [ann, bob]
+  band.run(3500ms)
+  stray = band.report(cat) else panic("Cat is playing")
+  :accepted(bar) = band.command(proposer else cat, if is_meter { "meter 5" } else { "tempo 90" })
+    else panic("it was refused")
+
+  // The band is half a second from bar 4. The stray's lag was a little more in its latest status.
+  if stray.lag < -5100 * millisecond { expect bar == 5 }
+  if stray.lag > -4900 * millisecond { expect bar > stray.position.bar }
+  band.run(500ms)
+  for player in band.players { expect player.node.session?.score.changes.last()?.bar == bar }
 }
