@@ -3,7 +3,6 @@
 
 This takes a minute and a half. Run it as `PROGRAM=tmp/main slow/links.py`.
 """
-import queue
 import signal
 import sys
 import time
@@ -11,48 +10,7 @@ from concurrent.futures import ThreadPoolExecutor
 from pathlib import Path
 
 sys.path.insert(0, str(Path(__file__).parent.parent / "test"))
-from harness import HOST, Peer, in_background, port_of, udp_socket, wait_until
-
-
-class Way:
-    """One direction of a link. It drops what would have to queue for over `longest` seconds."""
-
-    def __init__(self, sock, delay, kbits, longest):
-        self.sock, self.delay, self.kbits, self.longest = sock, delay, kbits, longest
-        self.is_cut, self.free_at, self.flights = False, 0, queue.Queue()
-        in_background(self.deliver)
-
-    def send(self, datagram, to):
-        now = time.monotonic()
-        if not self.is_cut and self.free_at - now <= self.longest:
-            self.free_at = max(self.free_at, now) + (len(datagram) + 28) * 8 / self.kbits / 1000
-            self.flights.put((self.free_at + self.delay, datagram, to))
-
-    def deliver(self):
-        while True:
-            due, datagram, to = self.flights.get()
-            time.sleep(max(due - time.monotonic(), 0))
-            self.sock.sendto(datagram, to)
-
-
-class Link:
-    """Stands between one peer and whichever other peer writes to it."""
-
-    def __init__(self, peer, delay=0, kbits=1e6, longest=1):
-        self.sock, self.target = udp_socket(), (HOST, peer.port)
-        self.port = port_of(self.sock)
-        self.inward, self.outward = (Way(self.sock, delay, kbits, longest) for _ in range(2))
-        in_background(self.run)
-
-    def run(self):
-        caller = None
-        while True:
-            datagram, sender = self.sock.recvfrom(2000)
-            if sender == self.target:
-                self.outward.send(datagram, caller)
-            else:
-                caller = sender
-                self.inward.send(datagram, self.target)
+from harness import Peer, Relay, wait_until
 
 
 def start(peer, opening):
@@ -104,22 +62,22 @@ def after_freeze():
 
 def after_outage(missed, bars):
     cat = Peer()
-    link = Link(cat, delay=0.005)
+    link = Relay(cat, delay=0.005)
     ann = Peer([link.port])
     Peer([ann.port])
     until = start(ann, "120 4")
     until(5)
-    link.inward.is_cut = link.outward.is_cut = True
+    link.cut()
     until(6.5)
     assert ann.ask(missed) == "ok bar=5\n"
     until(45)
-    link.inward.is_cut = link.outward.is_cut = False
+    link.mend()
     expect_safe(ann, insist(cat, "tempo 90"), bars)
 
 
 def speeding_up(kbits, per_second, limit):
     ann = Peer()
-    bob = Peer([Link(ann, delay=0.02, kbits=kbits, longest=5).port])
+    bob = Peer([Relay(ann, delay=0.02, kbits=kbits, longest=5).port])
     until = start(ann, "120 1")
     until(3)
     plan(ann, 400)
@@ -143,7 +101,7 @@ def beside_newcomer():
     wait_until("Bob has the plan", lambda: bob.ask("plan 20000") != "changes\n")
     time.sleep(15)
     began, furthest = time.monotonic(), 0
-    cat = Peer([Link(ann, kbits=1000).port])
+    cat = Peer([Relay(ann, kbits=1000).port])
     while not cat.told:
         assert time.monotonic() - began <= 45
         furthest = max(furthest, distance(ann, ann.ask("tempo 120 at 1")))
@@ -154,7 +112,7 @@ def beside_newcomer():
 
 def failing_one_way():
     ann = Peer()
-    link = Link(ann)
+    link = Relay(ann)
     Peer([ann.port])
     Peer([link.port])
     until = start(ann, "120 1")

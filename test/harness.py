@@ -1,6 +1,8 @@
 """Runs the built program for the scripts beside this file."""
 import atexit
+import heapq
 import os
+import random
 import socket
 import subprocess
 import threading
@@ -69,6 +71,64 @@ class Peer:
         assert self.process.wait(10) == 0
         positions = [(told["bar"], told["beat"]) for told in self.told]
         assert positions and positions == sorted(positions), "the position moved backward"
+
+
+class Way:
+    """One direction of a relay.
+
+    It sends each datagram a number of times that's drawn from `copies`, and drops what would have
+    to queue for over `longest`. Times are in seconds.
+    """
+
+    def __init__(self, sock, delay=0, jitter=0, copies=(1,), kbits=1e6, longest=1):
+        self.sock, self.delay, self.jitter, self.copies = sock, delay, jitter, copies
+        self.kbits, self.longest, self.is_cut = kbits, longest, False
+        self.free_at, self.flights, self.changed = 0, [], threading.Condition()
+        in_background(self.deliver)
+
+    def send(self, datagram, to):
+        now = time.monotonic()
+        if self.is_cut or self.free_at - now > self.longest:
+            return
+        self.free_at = max(self.free_at, now) + (len(datagram) + 28) * 8 / self.kbits / 1000
+        with self.changed:
+            for _ in range(random.choice(self.copies)):
+                due = self.free_at + self.delay + random.uniform(0, self.jitter)
+                heapq.heappush(self.flights, (due, datagram, to))
+            self.changed.notify()
+
+    def deliver(self):
+        with self.changed:
+            while True:
+                while self.flights and self.flights[0][0] <= time.monotonic():
+                    self.sock.sendto(*heapq.heappop(self.flights)[1:])
+                self.changed.wait(self.flights[0][0] - time.monotonic() if self.flights else None)
+
+
+class Relay:
+    """Stands between one peer and whichever other peer writes to it. It takes a Way's options."""
+
+    def __init__(self, peer, **options):
+        self.sock, self.target = udp_socket(), (HOST, peer.port)
+        self.port = port_of(self.sock)
+        self.inward, self.outward = Way(self.sock, **options), Way(self.sock, **options)
+        in_background(self.run)
+
+    def run(self):
+        caller = None
+        while True:
+            datagram, sender = self.sock.recvfrom(2000)
+            if sender == self.target:
+                self.outward.send(datagram, caller)
+            else:
+                caller = sender
+                self.inward.send(datagram, self.target)
+
+    def cut(self):
+        self.inward.is_cut = self.outward.is_cut = True
+
+    def mend(self):
+        self.inward.is_cut = self.outward.is_cut = False
 
 
 def are_together(peers, seconds=0.005):
