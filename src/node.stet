@@ -3,9 +3,9 @@ part node_rules
 
 import net
 import ./ballot { PeerId, Proposal, Setting }
-import ./clock { Bearing, Estimate, Micros, Reading, Uncertainty, millisecond, second }
+import ./clock { Bearing, Estimate, Micros, Origin, Reading, Uncertainty, millisecond, second }
 import ./comeback { Comeback, has_stale_link }
-import ./control { Command, Reply }
+import ./control { Command, Refusal, Reply }
 import ./joining { Joining }
 import ./link { Link, Links }
 import ./listing { Listing }

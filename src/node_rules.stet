@@ -1,5 +1,9 @@
-// The terms that Node's claims are written in. None of this runs.
+// The terms that Node's claims are written in. None of this runs. They state their own numbers, so
+// that a slip in one of the code's constants can't change the rule too.
 part of node
+
+const doubt_of_a_waker = 10 * second    // Any time that's this doubtful comes from a sleep.
+const wait_of_a_newcomer = 10 * second  // for a doubtful neighbor to find the band
 
 spec fn has_not_gone_back(before: Session?, after: Session?) -> Bool {
   earlier = before else return true
@@ -30,7 +34,7 @@ spec fn Node.is_right_bar(self, known: Score, named: Bar?, chosen: Bar, now: Mic
   }
 }
 
-// The refusals that a peer may give while it's playing and in touch.
+// The refusals that the change itself may be given, by a peer that's playing and in touch.
 spec fn Node.may_refuse(
   self,
   known: Score,
@@ -57,6 +61,7 @@ spec fn Node.may_refuse(
 }
 
 // What has to be true once a sequencer has proposed a change to a peer that had the score `before`.
+// Either nothing stands in the way and the change is made, or it's rightly refused and nothing is.
 spec fn Node.has_proposed(
   self,
   before: Score?,
@@ -66,39 +71,77 @@ spec fn Node.has_proposed(
   reply: Reply,
   sent: [Outgoing],
 ) -> Bool {
-  if any _, link in @links { link.is_stale(now) } {
-    return reply == :refused(:listening) and identical(@session?.score, before)
-  }
-
-  known = before else return reply == :refused(:not_started)
-  playing = @session else return false
-  if playing.company.is_cut_off(now) {
-    return reply == :refused(:cut_off) and identical(playing.score, known) and sent.is_empty()
-  }
-
-  // Only a peer that has come back is listening. It is until its time is up, and then for as long
-  // as it has company, until an answer has ended that.
-  until = @comeback.listens_until
-  if reply == :refused(:listening) {
-    return until is not none and identical(playing.score, known) and sent.is_empty()
-  }
-
-  if until is some(time) and (now < time or playing.company.standing(now) is :together) {
-    return false
-  }
-
-  :accepted(bar) = reply
-    else return @may_refuse(known, setting, named, now, reply)
-      and identical(playing.score, known)
+  if reply is :accepted(bar) {
+    @obstacle(now) is none
+      and before is some(known)
+      and @is_right_bar(known, named, bar, now)
+      and @has_made_change(known, setting, named, bar, now, sent)
+  } else {
+    @is_right_refusal(before, setting, named, now, reply)
+      and identical(@session?.score, before)
       and sent.is_empty()
+  }
+}
 
-  winner = playing.score.ballot.winners.get(setting.slot_at(bar)) else return false
-  winner.setting == setting
+// The refusal that a peer has to give, whatever the change is.
+spec fn Node.obstacle(self, now: Micros) -> Refusal? {
+  if any _, link in @links { link.is_stale(now) } {
+    :listening
+  } else if @session is none {
+    :not_started
+  } else if @session is some(playing) and playing.company.is_cut_off(now) {
+    :cut_off
+  } else if @must_listen(now) {
+    :listening
+  } else {
+    none
+  }
+}
+
+// A peer that has come back has to listen until its time is up, and then for as long as it has
+// company, until a pong has ended that.
+spec fn Node.must_listen(self, now: Micros) -> Bool {
+  @comeback.listens_until is some(time)
+    and (now < time or @session is some(playing) and playing.company.standing(now) is :together)
+}
+
+// An obstacle comes first. With none, a peer that has come back may still be listening, and any
+// other refusal has to be about the change.
+spec fn Node.is_right_refusal(
+  self,
+  before: Score?,
+  setting: Setting,
+  named: Bar?,
+  now: Micros,
+  reply: Reply,
+) -> Bool {
+  if @obstacle(now) is some(reason) {
+    reply == :refused(reason)
+  } else if reply == :refused(:listening) {
+    @comeback.listens_until is not none
+  } else {
+    before is some(known) and @may_refuse(known, setting, named, now, reply)
+  }
+}
+
+// The change is the one thing that this peer has heard since it had the score `known`. It's the
+// winner at its bar, and is sent on each link that's up. A cancellation had something to cancel.
+spec fn Node.has_made_change(
+  self,
+  known: Score,
+  setting: Setting,
+  named: Bar?,
+  bar: Bar,
+  now: Micros,
+  sent: [Outgoing],
+) -> Bool {
+  @session is some(playing)
+    and playing.score.ballot.winners.get(setting.slot_at(bar)) is some(winner)
+    and winner.setting == setting
     and winner.is_planned == (named is not none)
     and playing.score.ballot.heard == known.ballot.heard + [winner]
-    and (not setting.is_cancellation() or known.has_change_at(setting.slot_at(bar)))
+    and (if setting.is_cancellation() { known.has_change_at(setting.slot_at(bar)) })
     and (if known.ballot.winners.get(winner.slot()) is some(replaced) { winner.beats(replaced) })
-    and @is_right_bar(known, named, bar, now)
     and every address, link in @links {
       if link.is_up(now) { tells(sent, address, playing.id, winner) }
     }
@@ -232,9 +275,24 @@ spec fn has_followed(
   }
 }
 
-// A peer sets out to join a session that outranks its own and any other on offer, and does join
-// once it has the sender's clock and digest, unless it's a newcomer that has a reason to wait. It
-// joins no other.
+// What a peer has to do about the session that a pong offers.
+type Duty =
+  | stay          // It doesn't join.
+  | fetch         // It's on its way in.
+  | wait          // It's a newcomer, and is timing its wait for a doubtful neighbor.
+  | wait_or_join  // It's a newcomer, and may do either.
+  | join
+
+// The first row that fits applies. The terms below define the columns.
+table duty(is_best: Bool, is_ready: Bool, must_wait: Bool, may_wait: Bool) -> Duty {
+  false | _     | _    | _    => :stay
+  _     | false | _    | _    => :fetch
+  _     | _     | true | _    => :wait
+  _     | _     | _    | true => :wait_or_join
+  _     | _     | _    | _    => :join
+}
+
+// A peer does its duty by the session of a pong's sender, and joins no other.
 spec fn has_fallen_in(
   before: Node,
   after: Node,
@@ -242,52 +300,87 @@ spec fn has_fallen_in(
   estimate: Estimate,
   now: Micros,
 ) -> Bool {
-  status = pong.status else return after.session?.id == before.session?.id
-  offer = status.session
-  beats_own = if before.session is some(playing) {
-    status.rank().outranks(playing.rank(pong.ping.sent))
+  has_stayed = after.session?.id == before.session?.id
+  offer = pong.status else return has_stayed
+  asked = pong.ping.sent
+  origin = offered_origin(offer, pong.clock, estimate)
+  since = doubted_since(before, offer, now)
+  has_waited = now - since >= wait_of_a_newcomer
+  is_newcomer = before.session is none
+
+  is_joining = after.joining?.id == offer.session
+  has_joined = if origin is some(began) and 0 <= now - began <= max_age {
+    after.session?.id == offer.session
   }
 
-  beats_others = every _, link in after.links {
-    if link.is_up(now) and link.status is some(rival) and rival.session != before.session?.id {
-      not rival.rank().outranks(status.rank())
-    }
+  match duty(
+    is_best: is_best_offer(before, after.links, offer, asked, now),
+    is_ready: origin is not none and has_fetched(before, offer),
+    must_wait: is_newcomer and must_wait(after.links, offer, has_waited, now),
+    may_wait: is_newcomer and may_wait(after.links, offer, has_waited, asked, now),
+  ) {
+    :stay => has_stayed
+    :fetch => is_joining
+    :wait => after.session is none and after.joining?.doubted_since == since
+    :wait_or_join => after.session is none and is_joining or has_joined
+    :join => has_joined
   }
-
-  if not (beats_own and beats_others) { return after.session?.id == before.session?.id }
-
-  sample = estimate.settled() else return after.joining?.id == offer
-  origin = status.origin(pong.clock, sample) else return after.joining?.id == offer
-  digest = if before.joining is some(joining) and joining.id == offer {
-    joining.ballot.digest
-  } else {
-    0
-  }
-
-  if digest != status.digest { return after.joining?.id == offer }
-  if before.session is none and (status.doubt >= 10 * second or (status.listens_for else 0) > 0) {
-    since =
-      (if before.joining?.id == offer { before.joining?.doubted_since } else { none }) else now
-    has_waited = now - since >= 10 * second
-    if must_wait(after, status, has_waited, now) {
-      return after.session is none and after.joining?.doubted_since == since
-    }
-
-    may_wait = not has_waited
-      or any _, link in after.links { link.knows_better_than(status, pong.ping.sent, now) }
-    if may_wait and after.session is none and after.joining?.id == offer { return true }
-  }
-
-  if 0 <= now - origin <= max_age { after.session?.id == offer } else { true }
 }
 
-// A newcomer gives a neighbor who slept, or asks it to wait, ten seconds to find the band. It never
-// takes a waker's time while it can hear a player whose time isn't one.
-spec fn must_wait(newcomer: Node, offer: Status, has_waited: Bool, now: Micros) -> Bool {
-  not has_waited and (offer.has_slept or (offer.listens_for else 0) > 0)
-    or offer.doubt >= 10 * second and any _, link in newcomer.links {
-      link.status_in(offer.session, now) is some(other) and other.doubt < 10 * second
+// The session outranks the peer's own as that stood when it `asked`, and no other on offer is
+// better.
+spec fn is_best_offer(peer: Node, links: Links, offer: Status, asked: Micros, now: Micros) -> Bool {
+  (if peer.session is some(playing) { offer.rank().outranks(playing.rank(asked)) })
+    and every _, link in links {
+      if link.is_up(now) and link.status is some(rival) and rival.session != peer.session?.id {
+        not rival.rank().outranks(offer.rank())
+      }
     }
+}
+
+// When the session's bar 1 began, once the neighbor's clock has been measured.
+spec fn offered_origin(offer: Status, clock: Micros, estimate: Estimate) -> Origin? {
+  if estimate.settled() is some(sample) { offer.origin(clock, sample) } else { none }
+}
+
+// The peer has the neighbor's digest. One that hasn't set out has that of no changes.
+spec fn has_fetched(peer: Node, offer: Status) -> Bool {
+  if peer.joining is some(joining) and joining.id == offer.session {
+    offer.digest == joining.ballot.digest
+  } else {
+    offer.digest == 0
+  }
+}
+
+// When a newcomer's wait for this session began, which is now unless it was already waiting.
+spec fn doubted_since(peer: Node, offer: Status, now: Micros) -> Micros {
+  if peer.joining?.id == offer.session { peer.joining?.doubted_since else now } else { now }
+}
+
+spec fn has_wakers_time(neighbor: Status) -> Bool { neighbor.doubt >= doubt_of_a_waker }
+
+spec fn is_still_looking(neighbor: Status) -> Bool { (neighbor.listens_for else 0) > 0 }
+
+// A newcomer has to wait out its time for a neighbor that's still looking for the band, or that
+// slept and hasn't been put right. It never takes a waker's time while it can hear a player whose
+// time isn't one.
+spec fn must_wait(links: Links, offer: Status, has_waited: Bool, now: Micros) -> Bool {
+  not has_waited and (is_still_looking(offer) or offer.has_slept and has_wakers_time(offer))
+    or has_wakers_time(offer) and any _, link in links {
+      link.status_in(offer.session, now) is some(other) and not has_wakers_time(other)
+    }
+}
+
+// It may wait for any doubtful neighbor until its time is up, and then while a link knows better.
+spec fn may_wait(
+  links: Links,
+  offer: Status,
+  has_waited: Bool,
+  asked: Micros,
+  now: Micros,
+) -> Bool {
+  (has_wakers_time(offer) or is_still_looking(offer))
+    and (not has_waited or any _, link in links { link.knows_better_than(offer, asked, now) })
 }
 
 // The pong is from this peer's session, which hadn't answered for over three seconds, and isn't
