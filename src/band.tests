@@ -9,7 +9,7 @@ import ./control { Reply }
 import ./music { Position, Tempo, ticks_per_beat }
 import ./node { Node, Outgoing }
 import ./session { Report }
-import ./wire { Changes, Packet }
+import ./wire { Changes, Packet, greeting_interval, round_interval }
 
 // The players, in the order that they're added.
 pub const ann = 0
@@ -299,8 +299,8 @@ fn Band.take_turn(edit self, who: Int) {
   player.clock += step + if @now % (100 * millisecond) == 0 { player.drift / 10 } else { 0 }
   if player.is_frozen { return }
   turn = @now + who * 17 * step
-  if turn % (250 * millisecond) == 0 { @send_all(who, player.node.begin_round(player.clock)) }
-  if turn % (500 * millisecond) == 0 {
+  if turn % round_interval.micros() == 0 { @send_all(who, player.node.begin_round(player.clock)) }
+  if turn % greeting_interval.micros() == 0 {
     for to in copy @players[who].greets {
       @send(who, to, Packet { from: @players[who].id, message: :hello })
     }

@@ -2,7 +2,7 @@
 // comes back it *listens*: it refuses its sequencer's changes until its timeline is the band's.
 //
 // The listening STARTS when the peer wakes, runs again after a freeze, or is answered after being
-// alone. It also starts if the peer joins a session through a neighbor who's listening.
+// alone. It also starts if the peer joins a session through a neighbor who asks it to wait.
 //
 // It's PROLONGED by each pong that leaves a loose end, and by a neighbor who asks it to wait.
 //
@@ -13,7 +13,7 @@ import ./clock { Micros, far_apart, is_freeze, is_from_sleep, millisecond, secon
 import ./company { Company }
 import ./link { Link, Links }
 import ./session { Session, Status }
-import ./wire { Pong }
+import ./wire { Pong, greeting_interval, round_interval }
 
 // How long a quiet spell is. That's enough for this peer's links to form again, and on quick ones
 // keeps the whole wait under three seconds.
@@ -23,8 +23,11 @@ const quiet_time = 1400 * millisecond
 // far to go.
 const wakers_quiet_time = 2400 * millisecond
 
+// The most that's taken off a neighbor's wait for the time that its pong took.
 const max_relay_cost = 200 * millisecond
-const time_to_form = 900 * millisecond  // A greeting and a round of pings take up to 750 ms.
+
+// A link forms after a greeting and a round of pings. The rest is for their datagrams to travel.
+const time_to_form = (greeting_interval + round_interval + 150ms).micros()
 
 pub type Deadline = Int where 0 <= it <= 1 << 55
 
@@ -85,8 +88,7 @@ pub fn Comeback.note_answer(edit self, company: Company, asked: Micros, now: Mic
   if company.counts_answer(asked) and was_alone and was_away { @listen_until(now + quiet_time) }
 }
 
-// A peer that joins a session has nothing to come back to, unless the neighbor that it joins by
-// has.
+// A peer that joins a session listens only if the neighbor that it joins by asks it to wait.
 pub fn Comeback.on_joining(theirs: Status, asked: Micros, now: Micros) -> Comeback {
   var comeback = Comeback.new()
   comeback.listen_along(theirs, asked, now)
@@ -152,12 +154,7 @@ fn is_vouched_for(playing: Session, theirs: Status, links: Links, now: Micros) -
   can_vouch(theirs)
     and theirs.digest == playing.score.digest()
     and not is_awaiting_anyone(playing, links, now)
-    and not any_player(
-      playing,
-      links,
-      now,
-      other => can_vouch(other) and is_at_odds(playing, other),
-    )
+    and not any_player(playing, links, now, one => can_vouch(one) and is_at_odds(playing, one))
 }
 
 // The neighbor has company, and isn't listening itself.

@@ -1,8 +1,9 @@
 // Judges how many pages a link can take in a round. Sending more only builds a queue, which holds
 // up the news of a change, and lengthens the round trips that its notice goes by.
 import ./clock { Micros, millisecond, second }
+import ./wire { round_interval }
 
-const round = 250 * millisecond
+const round = round_interval.micros()
 pub const max_pages = 48
 
 // A queue that comes and goes may be only jitter, so what a link has carried is forgotten slowly:

@@ -117,7 +117,7 @@ pub fn Link.hear_pong(edit self, pong: Pong, now: Micros) -> Bool {
   @round_trip = max(round_trip, if has_kept_working { @round_trip * 7 / 8 } else { 0 })
   @last_answered = sent
   @status = pong.status
-  @repair.flow.note_round_trip(round_trip)
+  @repair.note_round_trip(round_trip)
   @estimate.add(Sample.new(sent, pong.clock, now))
   if @estimate.settled() is not none { @needs_remeasuring = false }
   true

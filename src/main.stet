@@ -12,13 +12,11 @@ import tasks
 import ./ballot { PeerId }
 import ./control { Command, Reply }
 import ./node { Node, Outgoing }
-import ./wire { Packet }
+import ./wire { Packet, greeting_interval, round_interval }
 
 const this_machine: Host = "127.0.0.1"
 const max_datagram_size = 1400
 const report_interval = 20ms
-const round_interval = 250ms
-const greeting_interval = 500ms
 
 shared port Local = Node { obey, begin_round, receive }
 

@@ -11,7 +11,6 @@ import ./link { Link, Links }
 import ./listing { Listing }
 import ./music { Bar, is_at_or_after, max_bar }
 import ./playhead { has_played_on }
-import ./repair { Receiver, pressing_changes }
 import ./score { Score }
 import ./session { LatencyMs, Session, SessionId, Status, gives_notice, max_age }
 import ./wire { Changes, Message, Packet, Ping, Pong }
@@ -502,43 +501,8 @@ fn Node.repair(
 
   notice = @notice(now)
   edit link = @links[neighbor]
-  if @session is some(playing) and playing.has_news_for(theirs) {
-    changes = playing.score.changes
-
-    // One that has yet to join needs them all, so none is more pressing than another.
-    pages = if theirs is some(member) and member.session == playing.id {
-      horizon = notice + member.latency_ms * millisecond
-      to: Receiver = if member.digest == ping.digest {
-        :up_to_date
-      } else {
-        receiver_for(member, changes)
-      }
-
-      link.repair.pages(
-        changes,
-        to,
-        pressing_changes(playing.score, playing.elapsed(), horizon, to),
-      )
-    } else {
-      link.repair.pages(changes, :newcomer)
-    }
-
-    return @resend(neighbor, playing.id, pages)
-  }
-
-  // A newcomer may have a change from someone who has left. Unless it passes that on, its digest
-  // will never match.
-  joining = @joining else return []
-  status = theirs else return []
-  if status.session != joining.id or joining.has_changes_of(status) { return [] }
-  fetched = joining.ballot.in_order()
-  @resend(neighbor, joining.id, link.repair.pages(fetched, receiver_for(status, fetched)))
-}
-
-fn receiver_for(member: Status, mine: [Proposal]) -> Receiver {
-  if member.changes > mine.size { :source } else { :player }
-}
-
-fn Node.resend(self, to: net.Peer, session: SessionId, pages: [List<Proposal>]) -> List<Outgoing> {
-  pages.map(proposals => @outgoing(to, :changes(Changes { session, proposals })))
+  batch = link.repair.next_batch(@session, @joining, theirs, ping, notice) else return []
+  batch.pages.map(proposals => {
+    @outgoing(neighbor, :changes(Changes { session: batch.session, proposals }))
+  })
 }

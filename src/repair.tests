@@ -4,7 +4,7 @@ test "the latest change is in every round, and the rest all get their turn" {
     List.filled_by(size, i => Proposal { bar: i + 1, setting: :meter(3), revision: 0, author: 1 })
   var repair = Repair.new(), bars = Set<Int>()
   for _ in 0..1 + size.ceil_div(page_size * 40) {
-    repair.flow.note_round_trip(0)
+    repair.note_round_trip(0)
     pages = repair.pages(changes, :newcomer)
     expect pages[0].last() == changes.last()
     expect pages.size <= 1 + flow.max_pages and pages.all(page => 1 <= page.size <= page_size)

@@ -290,15 +290,6 @@ pub fn Session.landmark(self, elapsed: Elapsed) -> Position? {
   @score.timeline.position_at(elapsed + second)
 }
 
-pub fn Session.has_news_for(self, neighbor: Status?) -> Bool {
-  theirs = neighbor else return true
-  if theirs.session == @id {
-    theirs.digest != @score.digest()
-  } else {
-    @rank(@playhead.time).outranks(theirs.rank())
-  }
-}
-
 pub fn Session.play_until(edit self, now: Micros) {
   claim @playhead.time == max(now, old @playhead.time)
   claim has_played_on(@score.timeline, old @playhead, @playhead)

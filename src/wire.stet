@@ -1,9 +1,15 @@
-// What peers send each other: one JSON object to a datagram. Each number's range is checked by its
-// type as it's read.
+// What peers send each other, and how often: one JSON object to a datagram. Each number's range is
+// checked by its type as it's read.
 import json { Json }
 import ./ballot { Digest, PeerId, Proposal }
 import ./clock { Micros }
 import ./session { SessionId, Status }
+
+// A peer pings each of its links once in a round, and resends changes as the pongs come back.
+pub const round_interval = 250ms
+
+// It says `hello` this often to each peer that its options name.
+pub const greeting_interval = 500ms
 
 // This many keep a datagram under 1,232 bytes, which any path carries whole.
 pub const page_size = 8
