@@ -244,6 +244,7 @@ fn Node.notice(self, now: Micros) -> Micros {
 
 fn Node.propose(edit self, setting: Setting, named: Bar?, now: Micros) -> (Reply, List<Outgoing>) {
   claim @has_proposed(old @session?.score, setting, named, now, result.0, result.1)
+  claim @comeback == old @comeback
 
   if has_stale_link(@links, now) { return (:refused(:listening), []) }
   notice = @notice(now)
